@@ -1,0 +1,81 @@
+// What stands where in the tank, and the two things that follow from it: which metal the supply
+// reaches, and which of the outline the bath reaches.
+import ./grid { Cell, Face, beyond, cell_count, columns, face_count, owner }
+import ./reach { Layout, is_joined }
+
+// The top row of cells is the tank's rim, so this is the first cell of the surface. Nothing may
+// stand there, which leaves somewhere for the solution to go whatever else is covered.
+pub const surface: Cell = columns + 1
+
+// How much real outline a face stands for, in percent of its length. A slope is a staircase of
+// faces, which is up to 1.41 times as long as the slope itself.
+pub type Area = Int where 70 <= it <= 100
+
+// A wire from the supply ends at each of `clips`. `inlets` are where the open bath begins.
+pub type Tank {
+  pub readonly layout: Layout,
+  pub readonly areas: List<Area>,
+  pub readonly clips: List<Cell>,
+  pub readonly inlets: List<Cell>,
+  pub readonly is_wired: List<Bool>,
+  pub readonly is_open: List<Bool>,
+} where areas.size == face_count and is_wired.size == cell_count and is_open.size == cell_count
+  claim @layout[surface] is :liquid
+  claim every cell: Cell { @inlets.has(cell) == is_inlet(@layout, cell) }
+  claim every cell: Cell { @is_wired[cell] == is_joined(@layout, :metal, @clips, cell) }
+  claim every cell: Cell { @is_open[cell] == is_joined(@layout, :liquid, @inlets, cell) }
+
+pub fn Tank.new(layout: Layout, areas: List<Area>, clips: List<Cell>) -> Tank {
+  require layout[surface] is :liquid and areas.size == face_count
+  claim result.layout == layout and result.areas == areas and result.clips == clips
+
+  inlets = find_inlets(layout)
+  Tank {
+    layout,
+    areas,
+    clips,
+    inlets,
+    is_wired: reach.flood(layout, :metal, clips),
+    is_open: reach.flood(layout, :liquid, inlets),
+  }
+}
+
+// The solution beside a bar counts as open bath, even under a lid that cuts it off from the
+// surface.
+fn is_inlet(layout: Layout, cell: Cell) -> Bool {
+  cell == surface
+    or (cell + 1 < cell_count and layout[cell + 1] is :bar)
+    or (cell > 0 and layout[cell - 1] is :bar)
+}
+
+fn find_inlets(layout: Layout) -> List<Cell> {
+  claim every cell: Cell { result.has(cell) == is_inlet(layout, cell) }
+
+  var found = List<Cell>()
+  for cell in 0..cell_count {
+    invariant every other: Cell {
+      found.has(other) == (other < cell and is_inlet(layout, other))
+    }
+
+    if is_inlet(layout, cell) { found.push(cell) }
+  }
+
+  found
+}
+
+pub fn Tank.is_wet(self, cell: Cell) -> Bool { @layout[cell] is :liquid }
+
+// The outline is wherever metal meets anything else.
+pub fn Tank.is_outline(self, face: Face) -> Bool {
+  @layout[owner(face)] is :metal and beyond(face) is some(cell) and @layout[cell] is not :metal
+}
+
+// The exposed outline leaves out what's pressed against plastic, and any hole that's sealed off.
+pub fn Tank.is_exposed(self, face: Face) -> Bool {
+  claim result
+    == (@layout[owner(face)] is :metal
+      and beyond(face) is some(cell)
+      and is_joined(@layout, :liquid, @inlets, cell))
+
+  @layout[owner(face)] is :metal and beyond(face) is some(cell) and @is_open[cell]
+}
