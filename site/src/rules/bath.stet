@@ -1,0 +1,156 @@
+// All the copper there is, counted in whole grains. Other modules can only move it through these
+// methods, so the rules here hold however the physics is tuned.
+import ./grid { Cell, Face, beyond, cell_count, face_count, owner }
+import ./level { displace, pour }
+import ./reach { is_joined }
+import ./tank { Tank }
+
+pub const bar_count = 4
+pub type BarId = Int where 0 <= it < bar_count
+
+// A cell of fresh solution holds about this many grains.
+pub const full_strength = 100_000
+pub const fresh_bar = 500_000_000
+pub const fresh_solution = 760_000_000
+pub const all_copper = bar_count * fresh_bar + fresh_solution
+
+// `dissolved` goes by cell, and `coat` by face.
+pub type Bath {
+  pub readonly tank: Tank,
+  pub readonly bars: List<Size>,
+  pub readonly dissolved: List<Size>,
+  pub readonly coat: List<Size>,
+  pub is_switched_on: Bool = true,
+} where bars.size == bar_count and dissolved.size == cell_count and coat.size == face_count
+  claim @bars.sum() + @dissolved.sum() + @coat.sum() == all_copper
+
+  // No copper hides inside a solid, or clings to anything but the outline.
+  claim every cell: Cell { @tank.is_wet(cell) or @dissolved[cell] == 0 }
+  claim every face: Face { @tank.is_outline(face) or @coat[face] == 0 }
+
+pub fn Bath.new(tank: Tank) -> Bath {
+  claim every face: Face { result.coat[face] == 0 }
+
+  var dissolved = List.filled(cell_count, Size(0))
+  pour(edit dissolved, tank, fresh_solution)
+  Bath {
+    tank,
+    bars: List.filled(bar_count, Size(fresh_bar)),
+    dissolved,
+    coat: List.filled(face_count, Size(0)),
+  }
+}
+
+// Whether a path of metal leads from this face to a wire, and the supply is on.
+pub spec fn is_connected(bath: Bath, face: Face) -> Bool {
+  bath.is_switched_on and is_joined(bath.tank.layout, :metal, bath.tank.clips, owner(face))
+}
+
+// Takes grains off a bar, as far as it has them, into a cell of solution.
+pub fn Bath.dissolve(edit self, bar: BarId, cell: Cell, wanted: Size) {
+  spec moved = if old @is_switched_on and (old @tank).is_wet(cell) {
+    min(wanted, old @bars[bar])
+  } else {
+    0
+  }
+
+  claim @bars[bar] == old @bars[bar] - moved and @dissolved[cell] == old @dissolved[cell] + moved
+  claim identical(self, Bath { ..old self, bars: @bars, dissolved: @dissolved })
+
+  if not @is_switched_on or not @tank.is_wet(cell) { return }
+  grains = min(wanted, @bars[bar])
+  @bars[bar] -= grains
+  @dissolved[cell] += grains
+}
+
+// Moves grains from one cell of solution to another, as far as the first has them.
+pub fn Bath.carry(edit self, from: Cell, to: Cell, wanted: Size) {
+  spec moved = if (old @tank).is_wet(to) and from != to {
+    min(wanted, old @dissolved[from])
+  } else {
+    0
+  }
+
+  claim @dissolved[from] == old @dissolved[from] - moved
+    and @dissolved[to] == old @dissolved[to] + moved
+  claim identical(self, Bath { ..old self, dissolved: @dissolved })
+
+  if not @tank.is_wet(to) { return }
+  grains = min(wanted, @dissolved[from])
+  @dissolved[from] -= grains
+  @dissolved[to] += grains
+}
+
+// Lays grains on a face from the cell in front of it, and returns how many settled. This is the
+// only way for a coat to grow.
+pub fn Bath.settle(edit self, face: Face, wanted: Size) -> Size {
+  spec at_hand = if beyond(face) is some(cell) { old @dissolved[cell] } else { 0 }
+  claim result == if is_connected(old self, face) { min(wanted, at_hand) } else { 0 }
+  claim @coat[face] == old @coat[face] + result
+  claim every other: Face { other == face or @coat[other] == (old @coat)[other] }
+  claim identical(self, Bath { ..old self, dissolved: @dissolved, coat: @coat })
+
+  if not @is_switched_on or not @tank.is_wired[owner(face)] { return 0 }
+  cell = beyond(face) else return 0
+  grains = min(wanted, @dissolved[cell])
+  @dissolved[cell] -= grains
+  @coat[face] += grains
+  grains
+}
+
+// Strips the coat, and casts it and what's left of the bars into equal bars.
+pub fn Bath.strip(edit self) {
+  claim every face: Face { @coat[face] == 0 }
+  claim identical(self, Bath { ..old self, bars: @bars, coat: @coat })
+
+  melt = @bars.sum() + @coat.sum()
+  @coat = List.filled(face_count, Size(0))
+  @bars = List.filled(bar_count, Size(0))
+  share_among_bars(edit @bars, melt)
+}
+
+// Stirs the solution until it's the same strength everywhere.
+pub fn Bath.mix(edit self) {
+  claim identical(self, Bath { ..old self, dissolved: @dissolved })
+
+  grains = @dissolved.sum()
+  @dissolved = List.filled(cell_count, Size(0))
+  pour(edit @dissolved, @tank, grains)
+}
+
+// Changes what stands in the tank. The solution makes way, and the coat on any outline that has
+// gone is returned to the bars.
+pub fn Bath.rearrange(edit self, take tank: Tank) {
+  claim identical(@tank, tank) and @is_switched_on == old @is_switched_on
+  claim every face: Face {
+    @coat[face] == if tank.is_outline(face) { (old @coat)[face] } else { 0 }
+  }
+
+  scrap = take_lost_coat(edit @coat, tank)
+  share_among_bars(edit @bars, scrap)
+  displace(edit @dissolved, @tank, tank)
+  @tank = tank
+}
+
+fn take_lost_coat(edit coat: List<Size>, tank: Tank) -> Size {
+  require coat.size == face_count
+  claim coat.size == face_count and coat.sum() + result == (old coat).sum()
+  claim every face: Face {
+    coat[face] == if tank.is_outline(face) { (old coat)[face] } else { 0 }
+  }
+
+  var scrap: Size = 0
+  for face in 0..face_count {
+    if coat[face] > 0 and not tank.is_outline(face) { scrap += replace(edit coat[face], 0) }
+  }
+
+  scrap
+}
+
+fn share_among_bars(edit bars: List<Size>, grains: Size) {
+  require bars.size == bar_count
+  claim bars.size == bar_count and bars.sum() == (old bars).sum() + grains
+
+  for bar in 0..bar_count { bars[bar] += grains / bar_count }
+  bars[0] += grains % bar_count
+}

@@ -1,0 +1,49 @@
+import ./grid { east, face_of, west }
+import ./sketch { at, tank_of }
+
+fn is_about_level(bath: Bath, cell: Cell) -> Bool {
+  (bath.dissolved[cell] - bath.dissolved[at(50, 30)]).abs() < 100
+}
+
+test "copper settles on wired metal while the supply is on, and nowhere else" {
+  var bath = Bath(tank_of(["@#.#"]))
+  expect bath.settle(face_of(at(1, 0), east), 500) == 500
+  expect bath.settle(face_of(at(3, 0), west), 500) == 0
+  expect bath.settle(face_of(at(0, 0), east), 500) == 0
+
+  bath.is_switched_on = false
+  expect bath.settle(face_of(at(1, 0), east), 500) == 0
+  expect bath.coat.sum() == 500
+}
+
+test "a face can't take more than the cell in front of it holds" {
+  var bath = Bath(tank_of(["@"]))
+  held = bath.dissolved[at(1, 0)]
+  expect bath.settle(face_of(at(0, 0), east), all_copper) == held
+  expect bath.dissolved[at(1, 0)] == 0
+}
+
+test "stripping the coat casts it back into equal bars" {
+  var bath = Bath(tank_of(["@"]))
+  bath.dissolve(2, at(1, 0), 8000)
+  _ = bath.settle(face_of(at(0, 0), east), 8000)
+  bath.strip()
+  expect bath.bars.all(grains => grains == fresh_bar)
+}
+
+test "erasing metal returns its coat to the bars, and the solution closes over it" {
+  var bath = Bath(tank_of(["@##"]))
+  _ = bath.settle(face_of(at(0, 0), west), 300)
+  _ = bath.settle(face_of(at(2, 0), east), 400)
+  bath.rearrange(tank_of(["@..==="]))
+  expect bath.coat.sum() == 300 and bath.bars.sum() == bar_count * fresh_bar + 400
+  expect is_about_level(bath, at(2, 0)) and bath.dissolved[at(3, 0)] == 0
+}
+
+test "mixing evens out a pale patch" {
+  var bath = Bath(tank_of(["@"]))
+  bath.carry(at(5, 5), at(6, 5), 50_000)
+  expect not is_about_level(bath, at(5, 5))
+  bath.mix()
+  expect is_about_level(bath, at(5, 5)) and is_about_level(bath, at(6, 5))
+}
