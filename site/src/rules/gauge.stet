@@ -1,0 +1,70 @@
+// Measuring the coat.
+import ./bath { Bath }
+import ./grid { Face, face_count }
+
+// On a face that lies flat, this many grains make a coat one nanometer thick.
+pub const grains_per_nanometer = 50
+
+pub data Spot { face: Face, nanometers: Int }
+pub data Survey { thinnest: Spot, thickest: Spot }
+
+pub fn thickness(bath: Bath, face: Face) -> Int {
+  // It's rounded down to a whole nanometer.
+  spec grains_per_layer = bath.tank.areas[face] * grains_per_nanometer
+  claim result * grains_per_layer <= bath.coat[face] * 100 < (result + 1) * grains_per_layer
+
+  bath.coat[face] * 100 / (bath.tank.areas[face] * grains_per_nanometer)
+}
+
+spec fn is_true(bath: Bath, spot: Spot) -> Bool {
+  bath.tank.is_exposed(spot.face) and spot.nanometers == thickness(bath, spot.face)
+}
+
+// Finds the thinnest and thickest spots of the exposed outline, or none if nothing is exposed.
+pub fn survey(bath: Bath) -> Survey? {
+  claim (result is none) == every face: Face { not bath.tank.is_exposed(face) }
+  claim if result is some(found) {
+    is_true(bath, found.thinnest) and is_true(bath, found.thickest)
+  }
+
+  claim if result is some(found) {
+    every face: Face {
+      if bath.tank.is_exposed(face) {
+        found.thinnest.nanometers <= thickness(bath, face) <= found.thickest.nanometers
+      }
+    }
+  }
+
+  var so_far: Survey? = none
+  for face in 0..face_count {
+    invariant if so_far is some(found) {
+      is_true(bath, found.thinnest) and is_true(bath, found.thickest)
+    }
+
+    invariant every done in 0..face {
+      if bath.tank.is_exposed(done) {
+        so_far is some(found)
+          and found.thinnest.nanometers <= thickness(bath, done) <= found.thickest.nanometers
+      }
+    }
+
+    if not bath.tank.is_exposed(face) { continue }
+    spot = Spot { face, nanometers: thickness(bath, face) }
+    so_far = (so_far else Survey { thinnest: spot, thickest: spot }).including(spot)
+  }
+
+  so_far
+}
+
+fn Survey.including(self, spot: Spot) -> Survey {
+  Survey {
+    thinnest: if spot.nanometers < @thinnest.nanometers { spot } else { @thinnest },
+    thickest: if spot.nanometers > @thickest.nanometers { spot } else { @thickest },
+  }
+}
+
+// The thinnest spot as a percentage of the thickest, or none while there's no coat at all.
+pub fn Survey.evenness(self) -> Int? {
+  if @thickest.nanometers <= 0 { return none }
+  @thinnest.nanometers * 100 / @thickest.nanometers
+}
