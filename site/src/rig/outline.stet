@@ -1,0 +1,50 @@
+// The metal's outline, as points in order around each piece.
+import shading { Vec2, saturate }
+import ../rules/grid { Cell, Face, Side, face_count, face_of, neighbor }
+import ../rules/tank { Tank }
+import ./geometry { center_of }
+import ./rig { Rig }
+
+// The place where the smooth edge crosses one face. `outside` is the cell in front of the face,
+// whose center is `gap` from the edge, and `next` is the position of the next point clockwise.
+pub data Point { face: Face, outside: Cell, at: Vec2, normal: Vec2, gap: F32, next: Size }
+
+pub fn trace(rig: Rig, tank: Tank) -> List<Point> {
+  var points = List<Point>(), is_traced = List.filled(face_count, false)
+  for start in 0..face_count {
+    if is_traced[start] or not tank.is_outline(start) { continue }
+    first = points.size
+    var face = start
+    while not is_traced[face] {
+      is_traced[face] = true
+      following = clockwise_from(face, tank)
+      points.push(point_on(rig, face, if following == start { first } else { points.size + 1 }))
+      face = following
+    }
+  }
+
+  points
+}
+
+// The outline turns outward at a corner, inward where it meets more metal, or else goes straight
+// on.
+fn clockwise_from(face: Face, tank: Tank) -> Face {
+  (cell, side) = (grid.owner(face), grid.side_of(face))
+  onward = (side + 1) % 4
+  ahead = metal_beside(cell, onward, tank) else return face_of(cell, onward)
+  diagonal = metal_beside(ahead, side, tank) else return face_of(ahead, side)
+  face_of(diagonal, (side + 3) % 4)
+}
+
+fn metal_beside(cell: Cell, side: Side, tank: Tank) -> Cell? {
+  other = try neighbor(cell, side)
+  if tank.layout[other] is :metal { other } else { none }
+}
+
+fn point_on(rig: Rig, face: Face, next: Size) -> Point {
+  inside = grid.owner(face)
+  outside = grid.beyond(face) else panic("an outline has a cell beyond it")
+  (depth, gap) = (-rig.metal.distances[inside], rig.metal.distances[outside])
+  at = center_of(inside).mix(center_of(outside), depth / (depth + gap))
+  Point { face, outside, at, normal: rig.normal_of(face), gap: saturate(gap), next }
+}
