@@ -1,5 +1,6 @@
 // What the jeweler has put in the tank, and how that becomes cells.
 import shading { Vec2, vec2 }
+import ../rules/bath { BarId }
 import ../rules/grid { Cell, Face, cell_count, columns, face_count, rows }
 import ../rules/reach { Stuff }
 import ../rules/tank { Area, Tank }
@@ -53,4 +54,11 @@ pub fn Rig.normal_of(self, face: Face) -> Vec2 {
   outside = grid.beyond(face) else panic("metal is kept clear of the glass")
   straight_out = center_of(outside) - center_of(inside)
   (@metal.slope(inside) + @metal.slope(outside) + straight_out * 0.05).normalize_or_zero()
+}
+
+// The nearest bar, if it's within `reach` of a place.
+pub fn Rig.bar_near(self, at: Vec2, reach: F32) -> BarId? {
+  ids = List.filled_by(@bars.size, id => BarId(id))
+  nearest = try ids.min_by(id => @bars[id].distance_to(at))
+  if @bars[nearest].distance_to(at) <= reach { nearest } else { none }
 }

@@ -1,0 +1,105 @@
+// The pendant, which is plated.
+import shading { smoothstep }
+import ../rig/outline { Point, smoothed }
+import ../rules/bath { Bath, full_strength, is_connected }
+import ../rules/gauge { grains_per_nanometer }
+import ../rules/grid { Face, face_count }
+import ./field { Contact, Field }
+
+// How many grains a second one unit of current carries, at one volt.
+pub const grains_per_volt = 1_000_000.0
+
+// At one volt, the metal's surface resists as much as this many cells of solution do. That's what
+// lets any copper reach a hollow. It falls as the voltage rises, so a slow coat is a more even one.
+const surface_resistance = 8.0
+
+// Copper begins to go on rough when it's laid at this many nanometers a second from full-strength
+// solution, or at less from a weaker one.
+const rough_rate: F32 = 1000
+
+// How one face is getting on. `rate` is in nanometers a second. `strain` runs from 0, where copper
+// goes on smooth, to 1, where it's all rough, and `roughness` is how many nanometers have.
+pub data Growth { rate: F64 = 0.0, strain: F64 = 0.0, roughness: F64 = 0.0 }
+
+// `growth` goes by face.
+pub type Cathode { pub readonly growth: List<Growth> }
+
+pub fn Cathode.new() -> Cathode { Cathode { growth: List.filled(face_count, Growth {}) } }
+
+// How strong the solution is in front of each point.
+fn strengths(bath: Bath, points: [Point]) -> List<F64> {
+  smoothed(
+    points,
+    bath.tank,
+    points.map(point => F64(bath.dissolved[point.outside]) / full_strength),
+  )
+}
+
+fn area_of(bath: Bath, point: Point) -> F64 { F64(bath.tank.areas[point.face]) / 100 }
+
+// Weak solution passes less current. A rough patch has more surface, so it passes more, and grows
+// rougher still.
+pub fn Cathode.contacts(self, bath: Bath, points: [Point], volts: F64) -> List<Contact> {
+  supplies = strengths(bath, points)
+  List.filled_by(points.size, k => {
+    point = points[k]
+    roughness = @growth[point.face].roughness
+    surface = if bath.tank.is_wired[grid.owner(point.face)] {
+      1 + 2 * roughness / (roughness + 30_000)
+    } else {
+      0.0
+    }
+
+    ease = max(supplies[k], 0).sqrt() * surface * volts / surface_resistance
+    Contact {
+      cell: point.outside,
+      conductance: area_of(bath, point) * ease / (F64(point.gap) * ease + 1),
+    }
+  })
+}
+
+// The current into each point, for each unit of its area.
+fn Cathode.densities(self, bath: Bath, points: [Point], field: Field, volts: F64) -> List<F64> {
+  contacts = @contacts(bath, points, volts)
+  raw = List.filled_by(points.size, k => field.current_into(contacts[k]) / area_of(bath, points[k]))
+  smoothed(points, bath.tank, raw)
+}
+
+// Plates the outline for a moment, and returns how many grains settled.
+pub fn Cathode.plate(
+  edit self,
+  edit bath: Bath,
+  points: [Point],
+  field: Field,
+  volts: F64,
+  seconds: F64,
+) -> Size {
+  claim every face: Face {
+    bath.coat[face] == (old bath).coat[face] or is_connected(old bath, face)
+  }
+
+  (densities, supplies) = (@densities(bath, points, field, volts), strengths(bath, points))
+  var total: Size = 0
+  for k, point in points {
+    area = area_of(bath, point)
+    wanted = densities[k] * area * volts * grains_per_volt * seconds
+    grains = bath.settle(point.face, wanted.round().to_int_clamped(0, 10 * full_strength))
+    @growth[point.face].add(F64(grains) / area / grains_per_nanometer, supplies[k], seconds)
+    total += grains
+  }
+
+  total
+}
+
+fn Growth.add(edit self, nanometers: F64, strength: F64, seconds: F64) {
+  @rate = nanometers / seconds
+  @strain = F64(smoothstep(rough_rate, rough_rate * 3, F32(@rate / max(strength, 0.02))))
+  @roughness += nanometers * @strain
+}
+
+// Lumps go when the coat that they're part of does.
+pub fn Cathode.forget_bare_faces(edit self, bath: Bath) {
+  for face in 0..face_count {
+    if bath.coat[face] == 0 { @growth[face] = Growth {} }
+  }
+}
