@@ -1,0 +1,72 @@
+// Draws the world from the back to the front.
+import browser
+import gpu
+import graphics { Frame, RenderPass }
+import shading { Camera2d }
+import ../world { World }
+import ./cells { Blended, CellValues }
+import ./hardware { Ingot, Rod }
+import ./lens { Lens }
+import ./pendant
+import ./room
+import ./water
+
+// One moment of the world, as the GPU needs it. It's made afresh for each frame, so nothing is lost
+// if the GPU is.
+pub type Scene {
+  time: F32,
+  cells: gpu.Buffer<CellValues>,
+  ingots: gpu.Buffer<Ingot>,
+  rods: gpu.Buffer<Rod>,
+}
+
+pub fn Scene.new(world: World) -> Scene {
+  Scene {
+    time: F32(world.time),
+    cells: cells.upload(world),
+    ingots: gpu.Buffer.of(hardware.ingots(world)),
+    rods: gpu.Buffer.of(hardware.rods(world)),
+  }
+}
+
+pub fn Scene.draw(self, canvas: HTMLCanvasElement, camera: Camera2d) {
+  var frame = Frame.new(canvas)
+  lens = Lens { camera, pixel: camera.size.y / F32(frame.height), time: @time }
+  blended = cells.blend(edit frame, @cells, lens)
+  frame.render_to_screen(shading.black, (edit pass) => {
+    pass.camera = camera
+    draw_tank(edit pass, blended)
+    pass.fill_with_alpha(:alpha, pixel => pendant.plastic(pixel.position_2d(), blended))
+    pass.fill_with_alpha(:alpha, pixel => pendant.metal(pixel.position_2d(), blended))
+    @draw_hardware(edit pass, lens)
+  })
+}
+
+fn draw_tank(edit pass: RenderPass, blended: Blended) {
+  pass.fill(pixel => {
+    at = pixel.position_2d()
+    wet = blended.lens.cover(water.distance_to(at, blended.lens.time))
+    if wet == 0 {
+      room.color(at, blended.lens)
+    } else if wet == 1 {
+      water.color(at, blended)
+    } else {
+      room.color(at, blended.lens).mix(water.color(at, blended), wet)
+    }
+  })
+}
+
+fn Scene.draw_hardware(self, edit pass: RenderPass, lens: Lens) {
+  pass.draw_quads(
+    @ingots,
+    :alpha,
+    ingot => ingot.quad(),
+    (pixel, ingot) => ingot.color_at(pixel.uv, lens),
+  )
+  pass.draw_quads(
+    @rods,
+    :alpha,
+    rod => rod.quad(lens),
+    (pixel, rod) => rod.color_at(pixel.position_2d(), lens),
+  )
+}

@@ -1,0 +1,41 @@
+// The solution, which is lit from behind.
+import shading { Rgb, Vec2, exp, noise, rgb, sin, smoothstep, vec2 }
+import ../rig/geometry { tank_size }
+import ./cells { Blended }
+import ./room
+
+const clear = rgb(0.72, 0.9, 0.95)
+
+// Copper takes the red out of light, and then the green.
+const absorption = rgb(4.6, 2.15, 0.8)
+
+// The distance to the edge of the solution, whose surface ripples a little.
+pub fn distance_to(at: Vec2, time: F32) -> F32 {
+  level = 0.8 + sin(at.x * 0.31 + time * 1.7) * 0.09 + sin(at.x * 0.53 - time * 2.3) * 0.06
+  max(room.to_inside(at), level - at.y)
+}
+
+pub fn color(at: Vec2, cells: Blended) -> Rgb {
+  time = cells.lens.time
+  tinted = clear * (absorption * -heightened(cells.strength(at))).map(exp)
+  edge = exp(distance_to(at, time) * 3)
+  tinted * (backlight(at, time) * shadow(at, cells))
+    + rgb(0.25, 0.45, 0.55) * (edge * smoothstep(4, 1, at.y))
+}
+
+// Small differences from full strength are exaggerated, so that a faint plume can be followed.
+fn heightened(strength: F32) -> F32 {
+  change = strength - 1
+  1 + change * 0.65 + 0.4 * change / (change.abs() + 0.15)
+}
+
+fn backlight(at: Vec2, time: F32) -> F32 {
+  lamp = exp(-((at - tank_size * vec2(0.52, 0.38)) / vec2(70, 55)).length_squared())
+  shafts = noise(vec2((at.x - at.y * 0.35) * 0.13 + time * 0.12, time * 0.25)) * exp(-at.y / 25)
+  0.4 + lamp * 0.65 + shafts * 0.3
+}
+
+// The pendant throws a soft shadow on the back of the tank.
+fn shadow(at: Vec2, cells: Blended) -> F32 {
+  0.68 + 0.32 * smoothstep(-2, 2.5, cells.to_metal(at - vec2(1.8, 2.4)))
+}

@@ -1,0 +1,44 @@
+// What a visitor to the page does and sees, for the tests that open it.
+import shading { Vec2 }
+import test_tabs { BrowserTab, TestColor, css, open_blank_tab, wait }
+
+// Each frame is four steps of the world. Few of them are drawn, since this GPU is slow.
+pub fn open_bath() -> BrowserTab {
+  tab = open_blank_tab()
+  tab.add_gpu()
+  tab.resize(900, 600)
+  tab.set_frame_rate(15)
+  tab.visit("/")
+  watch(tab, 100ms)
+  tab
+}
+
+pub fn watch(tab: BrowserTab, time: Duration) {
+  tab.set_gpu_drawing(false)
+  wait(time)
+  tab.set_gpu_drawing(true)
+  wait(140ms)
+}
+
+// Where a place in the tank is on the canvas. The scene is 128 by 91 cells, with the tank's corner
+// at (4, 13), and is centered.
+pub fn pixel_of(tab: BrowserTab, at: Vec2) -> (F64, F64) {
+  box = tab.bounding_box(css("#tank"))
+  scale = min(box.width / 128, box.height / 91)
+  (box.width / 2 + (F64(at.x) - 60) * scale, box.height / 2 + (F64(at.y) - 32.5) * scale)
+}
+
+pub fn color_of(tab: BrowserTab, at: Vec2) -> TestColor {
+  (x, y) = pixel_of(tab, at)
+  tab.color_at(css("#tank"), x, y)
+}
+
+pub fn is_blue(color: TestColor) -> Bool { color.b > 110 and Int(color.b) > Int(color.r) + 70 }
+
+pub fn is_copper(color: TestColor) -> Bool {
+  color.r > 90 and Int(color.r) > Int(color.b) * 3 / 2 and color.g > 40
+}
+
+pub fn is_silver(color: TestColor) -> Bool {
+  color.r > 50 and (Int(color.b) - Int(color.r)).abs() < 35
+}
