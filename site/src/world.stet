@@ -2,6 +2,7 @@
 import ./physics/anodes { Anode }
 import ./physics/cathode { Cathode }
 import ./physics/field { Field }
+import ./physics/flow { Flow }
 import ./physics/transport
 import ./rig/designs { Design }
 import ./rig/outline { Point }
@@ -19,6 +20,7 @@ pub type World {
   pub readonly anodes: List<Anode>,
   pub readonly cathode: Cathode,
   pub readonly field: Field,
+  pub readonly flow: Flow,
   pub readonly volts: F64 = 2.0,
   pub readonly grains_per_second: F64 = 0.0,
   pub readonly time: F64 = 0.0,
@@ -34,6 +36,7 @@ pub fn World.new(design: Design) -> World {
     anodes: anodes.find(rig, tank),
     cathode: Cathode(),
     field: Field(tank),
+    flow: Flow(tank),
   }
 
   world.solve_field(600)
@@ -59,7 +62,8 @@ pub fn World.step(edit self) {
   volts = @drive()
   plated = @cathode.plate(edit @bath, @outline, @field, volts, step_seconds)
   anodes.dissolve(edit @anodes, edit @bath, @field, plated)
-  transport.spread(edit @bath, @field.potentials(), volts, step_seconds)
+  @flow.step(@bath, step_seconds)
+  transport.spread(edit @bath, @field.potentials(), @flow, volts, step_seconds)
   @grains_per_second = F64(plated) / step_seconds
 }
 

@@ -51,3 +51,10 @@ test "nothing is plated or dissolved while the supply is off" {
   run_for(edit world, 1)
   expect world.bath.coat.sum() == 0 and world.bath.bars.all(grains => grains == bath.fresh_bar)
 }
+
+test "spent solution rises from the pendant, and rich solution sinks from the bars" {
+  var world = World(:star)
+  run_for(edit world, 6)
+  expect world.flow.velocity(middle + near_tip - vec2(0, 4)).y < -1
+  expect world.flow.velocity(world.rig.bars[3].center + vec2(2.5, 4)).y > 1
+}

@@ -29,7 +29,7 @@ pub fn Field.solve(edit self, anodes: [Contact], cathodes: [Contact], sweeps: In
 
   for contact in cathodes { @leaks[contact.cell] += contact.conductance }
   for cell in 0..cell_count { @solver.hold(cell, @sources[cell], @leaks[cell]) }
-  @solver.sweep(sweeps)
+  @solver.sweep(sweeps, 1.9)
 }
 
 pub fn Field.current_from(self, anode: Contact) -> F64 {

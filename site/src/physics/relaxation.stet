@@ -3,9 +3,6 @@
 import ../rules/grid { Cell, cell_count, columns }
 import ../rules/tank { Tank }
 
-// Each sweep overshoots by this much, which gets there many times sooner.
-const overshoot = 1.9
-
 // A dry cell's value is always 0, so a cell can add up all four neighbors without asking which are
 // wet. `links` counts the wet ones, and `shares` is 1 over all that pulls on a cell.
 pub type Relaxation {
@@ -45,11 +42,12 @@ pub fn Relaxation.hold(edit self, cell: Cell, source: F64, leak: F64) {
   @shares[cell] = if @links[cell] > 0 { 1 / pull } else { 0.0 }
 }
 
-pub fn Relaxation.sweep(edit self, times: Int) {
-  for _ in 0..times { sweep_once(edit @values, @sources, @shares) }
+// An `overshoot` of nearly 2 gets there many times sooner than 1 does, but rings on the way.
+pub fn Relaxation.sweep(edit self, times: Int, overshoot: F64) {
+  for _ in 0..times { sweep_once(edit @values, @sources, @shares, overshoot) }
 }
 
-fn sweep_once(edit values: List<F64>, sources: [F64], shares: [F64]) {
+fn sweep_once(edit values: List<F64>, sources: [F64], shares: [F64], overshoot: F64) {
   for cell in columns..cell_count - columns {
     around = values[cell - columns] + values[cell + columns] + values[cell + 1] + values[cell - 1]
     values[cell] += overshoot * ((around + sources[cell]) * shares[cell] - values[cell])
