@@ -13,3 +13,16 @@ test "the first screen has a silver star in a blue bath, opposite copper bars" {
   expect is_copper(color_of(tab, vec2(10.5, 27))) and is_copper(color_of(tab, vec2(30.5, 58)))
   expect color_of(tab, vec2(-3, 30)).b < 70
 }
+
+test "the near tip grows a coat and pales the solution, while the far hollow stays bare" {
+  set_time_limit(3m)
+  tab = open_bath()
+  (off_the_tip, in_the_hollow) = (middle + vec2(-23.7, -6.4), middle + vec2(10.2, 4))
+  under_the_arm = middle + vec2(-10.5, 3.8)
+  fresh = color_of(tab, under_the_arm)
+  expect is_blue(color_of(tab, off_the_tip))
+
+  watch(tab, 6s)
+  expect is_copper(color_of(tab, off_the_tip)) and is_blue(color_of(tab, in_the_hollow))
+  expect Int(color_of(tab, under_the_arm).g) > Int(fresh.g) + 25
+}

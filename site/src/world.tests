@@ -58,3 +58,13 @@ test "spent solution rises from the pendant, and rich solution sinks from the ba
   expect world.flow.velocity(middle + near_tip - vec2(0, 4)).y < -1
   expect world.flow.velocity(world.rig.bars[3].center + vec2(2.5, 4)).y > 1
 }
+
+test "tips go rough and hollows don't, and nothing does at a gentle voltage" {
+  var fierce = World(:star), gentle = World(:star)
+  gentle.set_supply(true, 0.8)
+  run_for(edit fierce, 5)
+  run_for(edit gentle, 5)
+  expect fierce.cathode.growth[point_near(fierce, near_tip).face].roughness > 3000
+  expect fierce.cathode.growth[point_near(fierce, near_hollow).face].roughness == 0
+  expect gentle.cathode.growth.all(growth => growth.roughness == 0)
+}

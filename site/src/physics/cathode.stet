@@ -11,11 +11,11 @@ pub const grains_per_volt = 1_000_000.0
 
 // At one volt, the metal's surface resists as much as this many cells of solution do. That's what
 // lets any copper reach a hollow. It falls as the voltage rises, so a slow coat is a more even one.
-const surface_resistance = 8.0
+const surface_resistance = 5.0
 
 // Copper begins to go on rough when it's laid at this many nanometers a second from full-strength
-// solution, or at less from a weaker one.
-const rough_rate: F32 = 1000
+// solution, or at half that from solution that's spent.
+const rough_rate: F32 = 1100
 
 // How one face is getting on. `rate` is in nanometers a second. `strain` runs from 0, where copper
 // goes on smooth, to 1, where it's all rough, and `roughness` is how many nanometers have.
@@ -93,7 +93,7 @@ pub fn Cathode.plate(
 
 fn Growth.add(edit self, nanometers: F64, strength: F64, seconds: F64) {
   @rate = nanometers / seconds
-  @strain = F64(smoothstep(rough_rate, rough_rate * 3, F32(@rate / max(strength, 0.02))))
+  @strain = F64(smoothstep(rough_rate, rough_rate * 2, F32(@rate / (0.5 + strength / 2))))
   @roughness += nanometers * @strain
 }
 

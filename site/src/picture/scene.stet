@@ -5,8 +5,10 @@ import graphics { Frame, RenderPass }
 import shading { Camera2d }
 import ../world { World }
 import ./cells { Blended, CellValues }
+import ./coat { Stretch }
 import ./hardware { Ingot, Rod }
 import ./lens { Lens }
+import ./lumps { Lump }
 import ./pendant
 import ./room
 import ./water
@@ -16,6 +18,8 @@ import ./water
 pub type Scene {
   time: F32,
   cells: gpu.Buffer<CellValues>,
+  stretches: gpu.Buffer<Stretch>,
+  lumps: gpu.Buffer<Lump>,
   ingots: gpu.Buffer<Ingot>,
   rods: gpu.Buffer<Rod>,
 }
@@ -24,6 +28,8 @@ pub fn Scene.new(world: World) -> Scene {
   Scene {
     time: F32(world.time),
     cells: cells.upload(world),
+    stretches: gpu.Buffer.of(coat.stretches(world)),
+    lumps: gpu.Buffer.of(lumps.all(world)),
     ingots: gpu.Buffer.of(hardware.ingots(world)),
     rods: gpu.Buffer.of(hardware.rods(world)),
   }
@@ -33,10 +39,18 @@ pub fn Scene.draw(self, canvas: HTMLCanvasElement, camera: Camera2d) {
   var frame = Frame.new(canvas)
   lens = Lens { camera, pixel: camera.size.y / F32(frame.height), time: @time }
   blended = cells.blend(edit frame, @cells, lens)
+  skin = coat.skin(edit frame, @stretches, lens)
   frame.render_to_screen(shading.black, (edit pass) => {
     pass.camera = camera
     draw_tank(edit pass, blended)
     pass.fill_with_alpha(:alpha, pixel => pendant.plastic(pixel.position_2d(), blended))
+    pass.fill_with_alpha(:alpha, pixel => coat.color(pixel.position_2d(), skin, blended))
+    pass.draw_quads(
+      @lumps,
+      :alpha,
+      lump => lump.quad(lens),
+      (pixel, lump) => lump.color_at(pixel.position_2d(), lens),
+    )
     pass.fill_with_alpha(:alpha, pixel => pendant.metal(pixel.position_2d(), blended))
     @draw_hardware(edit pass, lens)
   })

@@ -19,7 +19,7 @@ pub fn color(at: Vec2, cells: Blended) -> Rgb {
   time = cells.lens.time
   tinted = clear * (absorption * -heightened(cells.strength(at))).map(exp)
   edge = exp(distance_to(at, time) * 3)
-  tinted * (backlight(at, time) * shadow(at, cells))
+  tinted * shadow(at, cells) * backlight(at, time)
     + rgb(0.25, 0.45, 0.55) * (edge * smoothstep(4, 1, at.y))
 }
 
@@ -36,6 +36,6 @@ fn backlight(at: Vec2, time: F32) -> F32 {
 }
 
 // The pendant throws a soft shadow on the back of the tank.
-fn shadow(at: Vec2, cells: Blended) -> F32 {
-  0.68 + 0.32 * smoothstep(-2, 2.5, cells.to_metal(at - vec2(1.8, 2.4)))
+fn shadow(at: Vec2, cells: Blended) -> Rgb {
+  rgb(0.5, 0.64, 0.8).mix(shading.white, smoothstep(-2, 2.5, cells.to_metal(at - vec2(1.8, 2.4))))
 }
