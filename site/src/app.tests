@@ -1,7 +1,7 @@
 import shading { vec2 }
 import test_tabs
 import ./rig/designs { middle }
-import ./visitor { color_of, is_blue, is_copper, is_silver, open_bath, watch }
+import ./visitor { color_of, count_down, is_blue, is_copper, is_silver, open_bath, watch }
 
 with test_tabs
 
@@ -25,4 +25,11 @@ test "the near tip grows a coat and pales the solution, while the far hollow sta
   watch(tab, 6s)
   expect is_copper(color_of(tab, off_the_tip)) and is_blue(color_of(tab, in_the_hollow))
   expect Int(color_of(tab, under_the_arm).g) > Int(fresh.g) + 25
+}
+
+test "ions stream across the gap, but not behind the pendant" {
+  set_time_limit(2m)
+  tab = open_bath()
+  expect count_down(tab, vec2(38, 45), 20, color => color.r > 110) >= 2
+  expect count_down(tab, vec2(114, 45), 20, color => color.r > 110) == 0
 }

@@ -42,3 +42,12 @@ pub fn is_copper(color: TestColor) -> Bool {
 pub fn is_silver(color: TestColor) -> Bool {
   color.r > 50 and (Int(color.b) - Int(color.r)).abs() < 35
 }
+
+// How many of the pixels down a line, from one place to another that's below it, pass a test.
+pub fn count_down(tab: BrowserTab, top: Vec2, length: F32, test: fn(TestColor) -> Bool) -> Int {
+  (x, from) = pixel_of(tab, top)
+  (_, to) = pixel_of(tab, top + shading.vec2(0, length))
+  List
+    .filled_by((to - from).to_int_clamped(0, 999), k => from + F64(k))
+    .count(y => test(tab.color_at(css("#tank"), x, y)))
+}

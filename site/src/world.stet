@@ -3,6 +3,7 @@ import ./physics/anodes { Anode }
 import ./physics/cathode { Cathode }
 import ./physics/field { Field }
 import ./physics/flow { Flow }
+import ./physics/ions { Ions }
 import ./physics/transport
 import ./rig/designs { Design }
 import ./rig/outline { Point }
@@ -21,6 +22,7 @@ pub type World {
   pub readonly cathode: Cathode,
   pub readonly field: Field,
   pub readonly flow: Flow,
+  pub readonly ions: Ions = Ions(),
   pub readonly volts: F64 = 2.0,
   pub readonly grains_per_second: F64 = 0.0,
   pub readonly time: F64 = 0.0,
@@ -39,7 +41,10 @@ pub fn World.new(design: Design) -> World {
     flow: Flow(tank),
   }
 
+  // The current is already running when the visitor arrives.
   world.solve_field(600)
+  anodes.dissolve(edit world.anodes, edit world.bath, world.field, 0)
+  for _ in 0..120 { world.move_ions(0.08) }
   world
 }
 
@@ -64,6 +69,7 @@ pub fn World.step(edit self) {
   anodes.dissolve(edit @anodes, edit @bath, @field, plated)
   @flow.step(@bath, step_seconds)
   transport.spread(edit @bath, @field.potentials(), @flow, volts, step_seconds)
+  @move_ions(step_seconds)
   @grains_per_second = F64(plated) / step_seconds
 }
 
@@ -71,4 +77,9 @@ fn World.solve_field(edit self, sweeps: Int) {
   sources = @anodes.map(anode => anode.contact(@bath))
   sinks = @cathode.contacts(@bath, @outline, @volts)
   @field.solve(sources, sinks, sweeps)
+}
+
+fn World.move_ions(edit self, seconds: F64) {
+  @ions.release(@anodes, @drive(), seconds)
+  @ions.drift(@bath.tank, @field, @flow, @drive(), seconds)
 }

@@ -68,3 +68,14 @@ test "tips go rough and hollows don't, and nothing does at a gentle voltage" {
   expect fierce.cathode.growth[point_near(fierce, near_hollow).face].roughness == 0
   expect gentle.cathode.growth.all(growth => growth.roughness == 0)
 }
+
+test "ions head from the bars toward the pendant, and none set out while the supply is off" {
+  var world = World(:star)
+  run_for(edit world, 1)
+  crossing = world.ions.all.filter(ion => 34 < ion.at.x < 42)
+  expect crossing.size > 30 and crossing.all(ion => ion.velocity.x > 0)
+
+  world.set_supply(false, 2)
+  run_for(edit world, 1)
+  expect world.ions.all.all(ion => ion.age > 0.99)
+}

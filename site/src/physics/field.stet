@@ -1,6 +1,8 @@
 // The electric field in the solution. Its potential runs from 1 at the bars to 0 at the pendant,
 // and is scaled by the supply's voltage where it's used.
-import ../rules/grid { Cell, cell_count }
+import shading { Vec2, mix, saturate, vec2 }
+import ../rig/geometry { cell_near, center_of }
+import ../rules/grid { Cell, cell_count, columns }
 import ../rules/tank { Tank }
 import ./relaxation { Relaxation }
 
@@ -38,4 +40,22 @@ pub fn Field.current_from(self, anode: Contact) -> F64 {
 
 pub fn Field.current_into(self, cathode: Contact) -> F64 {
   cathode.conductance * max(@solver.values[cathode.cell], 0)
+}
+
+// Which way the field draws copper at a place, and how hard.
+pub fn Field.pull_at(self, at: Vec2, tank: Tank) -> Vec2 {
+  cell = cell_near(at)
+  within = (at - center_of(cell) + 0.5).map(saturate)
+  vec2(
+    mix(@fall(cell - 1, cell, tank), @fall(cell, cell + 1, tank), within.x),
+    mix(@fall(cell - columns, cell, tank), @fall(cell, cell + columns, tank), within.y),
+  )
+}
+
+fn Field.fall(self, from: Cell, to: Cell, tank: Tank) -> F32 {
+  if tank.is_wet(from) and tank.is_wet(to) {
+    F32(@solver.values[from] - @solver.values[to])
+  } else {
+    0
+  }
 }

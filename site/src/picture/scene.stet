@@ -3,12 +3,14 @@ import browser
 import gpu
 import graphics { Frame, RenderPass }
 import shading { Camera2d }
+import ../physics/ions { Ion }
 import ../world { World }
 import ./cells { Blended, CellValues }
 import ./coat { Stretch }
 import ./hardware { Ingot, Rod }
 import ./lens { Lens }
 import ./lumps { Lump }
+import ./motes
 import ./pendant
 import ./room
 import ./water
@@ -17,7 +19,9 @@ import ./water
 // if the GPU is.
 pub type Scene {
   time: F32,
+  volts: F32,
   cells: gpu.Buffer<CellValues>,
+  ions: gpu.Buffer<Ion>,
   stretches: gpu.Buffer<Stretch>,
   lumps: gpu.Buffer<Lump>,
   ingots: gpu.Buffer<Ingot>,
@@ -27,7 +31,9 @@ pub type Scene {
 pub fn Scene.new(world: World) -> Scene {
   Scene {
     time: F32(world.time),
+    volts: F32(world.drive()),
     cells: cells.upload(world),
+    ions: gpu.Buffer.of(world.ions.all),
     stretches: gpu.Buffer.of(coat.stretches(world)),
     lumps: gpu.Buffer.of(lumps.all(world)),
     ingots: gpu.Buffer.of(hardware.ingots(world)),
@@ -42,7 +48,13 @@ pub fn Scene.draw(self, canvas: HTMLCanvasElement, camera: Camera2d) {
   skin = coat.skin(edit frame, @stretches, lens)
   frame.render_to_screen(shading.black, (edit pass) => {
     pass.camera = camera
-    draw_tank(edit pass, blended)
+    draw_tank(edit pass, blended, @volts)
+    pass.draw_quads(
+      @ions,
+      :alpha,
+      ion => motes.ion_quad(ion),
+      (pixel, ion) => motes.ion_color(ion, pixel.uv),
+    )
     pass.fill_with_alpha(:alpha, pixel => pendant.plastic(pixel.position_2d(), blended))
     pass.fill_with_alpha(:alpha, pixel => coat.color(pixel.position_2d(), skin, blended))
     pass.draw_quads(
@@ -56,16 +68,16 @@ pub fn Scene.draw(self, canvas: HTMLCanvasElement, camera: Camera2d) {
   })
 }
 
-fn draw_tank(edit pass: RenderPass, blended: Blended) {
+fn draw_tank(edit pass: RenderPass, blended: Blended, volts: F32) {
   pass.fill(pixel => {
     at = pixel.position_2d()
     wet = blended.lens.cover(water.distance_to(at, blended.lens.time))
     if wet == 0 {
       room.color(at, blended.lens)
     } else if wet == 1 {
-      water.color(at, blended)
+      water.color(at, blended, volts)
     } else {
-      room.color(at, blended.lens).mix(water.color(at, blended), wet)
+      room.color(at, blended.lens).mix(water.color(at, blended, volts), wet)
     }
   })
 }

@@ -1,7 +1,7 @@
 // The solution, which is lit from behind.
-import shading { Rgb, Vec2, exp, noise, rgb, sin, smoothstep, vec2 }
+import shading { Rgb, Vec2, exp, fract, noise, rgb, sin, smoothstep, vec2 }
 import ../rig/geometry { tank_size }
-import ./cells { Blended }
+import ./cells { Blended, slope }
 import ./room
 
 const clear = rgb(0.72, 0.9, 0.95)
@@ -15,11 +15,12 @@ pub fn distance_to(at: Vec2, time: F32) -> F32 {
   max(room.to_inside(at), level - at.y)
 }
 
-pub fn color(at: Vec2, cells: Blended) -> Rgb {
+pub fn color(at: Vec2, cells: Blended, volts: F32) -> Rgb {
   time = cells.lens.time
   tinted = clear * (absorption * -heightened(cells.strength(at))).map(exp)
   edge = exp(distance_to(at, time) * 3)
   tinted * shadow(at, cells) * backlight(at, time)
+    + rgb(0.03, 0.07, 0.1) * contour(at, cells, volts)
     + rgb(0.25, 0.45, 0.55) * (edge * smoothstep(4, 1, at.y))
 }
 
@@ -38,4 +39,12 @@ fn backlight(at: Vec2, time: F32) -> F32 {
 // The pendant throws a soft shadow on the back of the tank.
 fn shadow(at: Vec2, cells: Blended) -> Rgb {
   rgb(0.5, 0.64, 0.8).mix(shading.white, smoothstep(-2, 2.5, cells.to_metal(at - vec2(1.8, 2.4))))
+}
+
+// There's a faint line at each tenth of a volt. They crowd together where the current is strong.
+fn contour(at: Vec2, cells: Blended, volts: F32) -> F32 {
+  steepness = slope(at, 0.7, place => cells.potential(place)).length() * volts * 10
+  distance = (fract(cells.potential(at) * volts * 10) - 0.5).abs() / max(steepness, 0.001)
+  cells.lens.cover(distance - 0.06) * smoothstep(0.03, 0.2, steepness)
+    * smoothstep(2.5, 1, steepness)
 }

@@ -4,7 +4,7 @@ import shading { Vec2, direction, vec2 }
 import ./geometry { distance_to_box, distance_to_polygon, distance_to_segment }
 import ./shape { Shape }
 
-pub const middle = vec2(68.5, 37)
+pub const middle = vec2(72.5, 37)
 
 // `hook` is where the wire is clipped, measured from the middle.
 pub table Design | label: Str | hook: Vec2 {
