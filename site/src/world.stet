@@ -1,5 +1,6 @@
 // The whole tank, moving on a step at a time. Nothing here needs a GPU.
 import ./physics/anodes { Anode }
+import ./physics/bubbles { Bubbles }
 import ./physics/cathode { Cathode }
 import ./physics/field { Field }
 import ./physics/flow { Flow }
@@ -13,7 +14,7 @@ import ./rules/grid { Face }
 
 pub const step_seconds = 1.0 / 60.0
 
-// `grains_per_second` is how fast the pendant is being plated.
+// `air` runs from 0 to 1, and `grains_per_second` is how fast the pendant is being plated.
 pub type World {
   pub readonly rig: Rig,
   pub readonly bath: Bath,
@@ -23,7 +24,9 @@ pub type World {
   pub readonly field: Field,
   pub readonly flow: Flow,
   pub readonly ions: Ions = Ions(),
+  pub readonly bubbles: Bubbles = Bubbles(),
   pub readonly volts: F64 = 2.0,
+  pub air: F64 = 0.0,
   pub readonly grains_per_second: F64 = 0.0,
   pub readonly time: F64 = 0.0,
 }
@@ -70,6 +73,7 @@ pub fn World.step(edit self) {
   @flow.step(@bath, step_seconds)
   transport.spread(edit @bath, @field.potentials(), @flow, volts, step_seconds)
   @move_ions(step_seconds)
+  @move_bubbles()
   @grains_per_second = F64(plated) / step_seconds
 }
 
@@ -82,4 +86,10 @@ fn World.solve_field(edit self, sweeps: Int) {
 fn World.move_ions(edit self, seconds: F64) {
   @ions.release(@anodes, @drive(), seconds)
   @ions.drift(@bath.tank, @field, @flow, @drive(), seconds)
+}
+
+fn World.move_bubbles(edit self) {
+  @bubbles.blow(@air, step_seconds)
+  @bubbles.fizz(@outline, @cathode, step_seconds)
+  @bubbles.rise(edit @flow, @rig, step_seconds)
 }

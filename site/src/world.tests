@@ -79,3 +79,15 @@ test "ions head from the bars toward the pendant, and none set out while the sup
   run_for(edit world, 1)
   expect world.ions.all.all(ion => ion.age > 0.99)
 }
+
+fn mean_strength_at_outline(world: World) -> F64 {
+  world.outline.sum(point => strength_of(world, point.outside)) / F64(world.outline.size)
+}
+
+test "air stirs fresh solution up to the pendant" {
+  var still = World(:star), stirred = World(:star)
+  stirred.air = 1
+  run_for(edit still, 15)
+  run_for(edit stirred, 15)
+  expect mean_strength_at_outline(stirred) > mean_strength_at_outline(still) + 0.08
+}

@@ -1,10 +1,11 @@
 // Specks that show the way that copper travels. They're only markers: the copper itself is counted
 // in the cells, and they move faster than it does.
-import shading { Vec2, random, vec2 }
+import shading { Vec2, vec2 }
 import ../rig/geometry { cell_near, center_of }
 import ../rules/grid { Cell, columns }
 import ../rules/tank { Tank }
 import ./anodes { Anode }
+import ./chance { Chance }
 import ./field { Field }
 import ./flow { Flow }
 
@@ -17,21 +18,16 @@ const mobility: F32 = 260
 
 pub data Ion { at: Vec2, velocity: Vec2 = Vec2.zero(), age: F32 = 0 }
 
-pub type Ions { pub readonly all: List<Ion> = [], draws: Int = 0 }
+pub type Ions { pub readonly all: List<Ion> = [], chance: Chance = Chance(1) }
 
 pub fn Ions.new() -> Ions { Ions {} }
-
-fn Ions.draw_lot(edit self) -> F32 {
-  @draws += 1
-  random(@draws)
-}
 
 // Each part of a bar sends out ions in proportion to its current.
 pub fn Ions.release(edit self, anodes: [Anode], volts: F64, seconds: F64) {
   for anode in anodes {
     if @all.size < most_ions
-        and F64(@draw_lot()) < anode.current * volts * ions_per_current * seconds {
-      offset = vec2(@draw_lot(), @draw_lot()) - 0.5
+        and @chance.happens(anode.current * volts * ions_per_current * seconds) {
+      offset = vec2(@chance.next(), @chance.next()) - 0.5
       @all.push(Ion { at: center_of(anode.cell) + offset })
     }
   }

@@ -1,11 +1,12 @@
 // The copper bars, and the rails and wires that everything hangs from.
 import shading { Quad, Rgb, Rgba, Vec2, fract, noise, rgb, smoothstep, vec2 }
+import ../physics/bubbles { nozzles, pipe_y }
 import ../rig/bar { Bar, half_length, half_width }
 import ../rig/geometry { center_of, distance_to_box, share_along, tank_size }
 import ../rules/bath { fresh_bar }
 import ../world { World }
 import ./lens { Lens }
-import ./light { brass, copper, polished, rounded }
+import ./light { brass, copper, polished, rounded, silver }
 
 const red = rgb(0.62, 0.03, 0.025)
 const black = rgb(0.05, 0.05, 0.06)
@@ -17,7 +18,7 @@ pub data Rod { from: Vec2, to: Vec2, radius: F32, color: Rgb }
 
 // The rods, from the back to the front.
 pub fn rods(world: World) -> List<Rod> {
-  var rods = rail(positive_rail, red)
+  var rods = air_pipe() + rail(positive_rail, red)
   for bar in world.rig.bars {
     rods.extend(wire(positive_rail, bar.center - vec2(0, bar.half_size().y + 0.2), red))
   }
@@ -25,6 +26,22 @@ pub fn rods(world: World) -> List<Rod> {
   rods.extend(rail(negative_rail, black))
   for clip in world.rig.clips { rods.extend(wire(negative_rail, center_of(clip), black)) }
   rods
+}
+
+fn air_pipe() -> List<Rod> {
+  (color, corner) = (rgb(0.2, 0.42, 0.6), vec2(tank_size.x - 1.7, pipe_y))
+  bend = vec2(corner.x, -3.7)
+  [
+    Rod { from: bend, to: bend + vec2(400, 0), radius: 0.4, color },
+    Rod { from: bend, to: corner, radius: 0.4, color },
+    Rod { from: corner, to: vec2(nozzles[0], pipe_y), radius: 0.4, color },
+  ].list()
+    + nozzles.map(x => Rod {
+      from: vec2(x - 1, pipe_y),
+      to: vec2(x + 1, pipe_y),
+      radius: 0.7,
+      color: silver,
+    })
 }
 
 // A brass rail, with a lead of its own color that runs off to the supply.

@@ -3,6 +3,7 @@ import browser
 import gpu
 import graphics { Frame, RenderPass }
 import shading { Camera2d }
+import ../physics/bubbles { Bubble }
 import ../physics/ions { Ion }
 import ../world { World }
 import ./cells { Blended, CellValues }
@@ -22,6 +23,7 @@ pub type Scene {
   volts: F32,
   cells: gpu.Buffer<CellValues>,
   ions: gpu.Buffer<Ion>,
+  bubbles: gpu.Buffer<Bubble>,
   stretches: gpu.Buffer<Stretch>,
   lumps: gpu.Buffer<Lump>,
   ingots: gpu.Buffer<Ingot>,
@@ -34,6 +36,7 @@ pub fn Scene.new(world: World) -> Scene {
     volts: F32(world.drive()),
     cells: cells.upload(world),
     ions: gpu.Buffer.of(world.ions.all),
+    bubbles: gpu.Buffer.of(world.bubbles.all),
     stretches: gpu.Buffer.of(coat.stretches(world)),
     lumps: gpu.Buffer.of(lumps.all(world)),
     ingots: gpu.Buffer.of(hardware.ingots(world)),
@@ -65,6 +68,12 @@ pub fn Scene.draw(self, canvas: HTMLCanvasElement, camera: Camera2d) {
     )
     pass.fill_with_alpha(:alpha, pixel => pendant.metal(pixel.position_2d(), blended))
     @draw_hardware(edit pass, lens)
+    pass.draw_quads(
+      @bubbles,
+      :alpha,
+      bubble => motes.bubble_quad(bubble, lens),
+      (pixel, bubble) => motes.bubble_color(bubble, pixel.position_2d(), lens),
+    )
   })
 }
 
