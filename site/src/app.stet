@@ -1,56 +1,25 @@
-// The page: it steps the world 60 times a second, and draws it on each frame.
-import browser
-import gpu
-import graphics
-import ./picture/lens
-import ./picture/scene { Scene }
-import ./world { World, step_seconds }
-
-var screen: HTMLCanvasElement? = none
-var has_gpu: Bool? = none
-
-// A browser may take its GPU away, as after a long sleep, and then have none for a while.
-task find_gpu {
-  loop {
-    @has_gpu = await gpu.start()
-    if @has_gpu == true {
-      await gpu.lost()
-      @has_gpu = none
-    }
-
-    await sleep(2s)
-  }
-}
-
-task play {
-  var world = World(:star)
-  var last_frame = await Window.next_frame(), unspent = step_seconds / 4
-  loop {
-    now = await Window.next_frame()
-
-    // Steps are all the same length. A hidden tab gets no frames, so the gap is limited.
-    unspent = min(unspent + (now - last_frame) / 1000, 4.25 * step_seconds)
-    last_frame = now
-    while unspent >= step_seconds {
-      world.step()
-      unspent -= step_seconds
-    }
-
-    if @has_gpu == true and @screen is some(canvas) {
-      graphics.resize_to_display(canvas)
-      Scene(world).draw(canvas, lens.whole_scene(F32(canvas.width) / F32(canvas.height)))
-    }
-  }
-}
+// The page: the tank with its tools, and a panel beside it.
+import widgets/shortcuts
+import widgets/tooltips
+import ./page/controls
+import ./page/stage { Stage }
 
 view Page() {
-  <main>
-    <canvas
-      id="tank"
-      role="img"
-      aria-label="A pendant hangs in a blue bath, opposite four copper bars."
-      on.mount={@screen = element}
-    ></canvas>
-    if @has_gpu == false { <p>"This page needs WebGPU."</p> }
+  var listener = shortcuts.Listener()
+
+  <main
+    class="workshop dark"
+    on.keydown={
+      if @listener.press(event, controls.commands) is some(chosen) { controls.run(chosen) }
+    }
+  >
+    <header>
+      <h1>"The Copper Plating Bath"</h1>
+      <controls.Designs/>
+    </header>
+    <Stage/>
+    <footer><controls.Tools/></footer>
+    <aside><controls.Supply/></aside>
+    <tooltips.Tooltips/>
   </main>
 }

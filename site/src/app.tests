@@ -1,7 +1,9 @@
 import shading { vec2 }
 import test_tabs
 import ./rig/designs { middle }
-import ./visitor { color_of, count_down, is_blue, is_copper, is_silver, open_bath, watch }
+import ./visitor {
+  color_of, count_down, drag, is_blue, is_copper, is_plastic, is_silver, open_bath, watch,
+}
 
 with test_tabs
 
@@ -32,4 +34,39 @@ test "ions stream across the gap, but not behind the pendant" {
   tab = open_bath()
   expect count_down(tab, vec2(38, 45), 20, color => color.r > 110) >= 2
   expect count_down(tab, vec2(114, 45), 20, color => color.r > 110) == 0
+}
+
+test "a bar that's dragged is drawn where it was put, on a red wire" {
+  set_time_limit(2m)
+  tab = open_bath()
+  drag(tab, [vec2(10.5, 27), vec2(110.5, 50)])
+  expect is_copper(color_of(tab, vec2(110.5, 56))) and is_blue(color_of(tab, vec2(10.5, 27)))
+  wire = color_of(tab, vec2(110.5, 20))
+  expect wire.r > wire.b
+}
+
+test "a pendant can be drawn, shielded and erased" {
+  set_time_limit(2m)
+  tab = open_bath()
+  tab.click("Blank")
+  drag(tab, [vec2(70, 20), vec2(95, 20), vec2(95, 45), vec2(70, 21)])
+  expect is_silver(color_of(tab, vec2(87, 28))) and is_blue(color_of(tab, vec2(78, 40)))
+
+  tab.press("3")
+  drag(tab, [vec2(105, 20), vec2(105, 40)])
+  expect is_plastic(color_of(tab, vec2(105, 30)))
+
+  tab.click("Erase")
+  drag(tab, [vec2(85, 28), vec2(112, 30)])
+  expect is_blue(color_of(tab, vec2(105, 29.5))) and is_blue(color_of(tab, vec2(88, 28)))
+}
+
+test "air sends bubbles up from the pipe" {
+  set_time_limit(2m)
+  tab = open_bath()
+  tab.click("Blank")
+  expect count_down(tab, vec2(103, 55), 13, color => color.r > 70) == 0
+  tab.type("Air", "100")
+  watch(tab, 2s)
+  expect count_down(tab, vec2(103, 55), 13, color => color.r > 70) >= 2
 }

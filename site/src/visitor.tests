@@ -6,7 +6,7 @@ import test_tabs { BrowserTab, TestColor, css, open_blank_tab, wait }
 pub fn open_bath() -> BrowserTab {
   tab = open_blank_tab()
   tab.add_gpu()
-  tab.resize(900, 600)
+  tab.resize(1100, 680)
   tab.set_frame_rate(15)
   tab.visit("/")
   watch(tab, 100ms)
@@ -50,4 +50,20 @@ pub fn count_down(tab: BrowserTab, top: Vec2, length: F32, test: fn(TestColor) -
   List
     .filled_by((to - from).to_int_clamped(0, 999), k => from + F64(k))
     .count(y => test(tab.color_at(css("#tank"), x, y)))
+}
+
+pub fn drag(tab: BrowserTab, path: [Vec2]) {
+  tab.set_gpu_drawing(false)
+  for k, at in path {
+    (x, y) = pixel_of(tab, at)
+    tab.point_at(css("#tank"), x, y)
+    if k == 0 { tab.pointer_down() }
+  }
+
+  tab.pointer_up()
+  watch(tab, 70ms)
+}
+
+pub fn is_plastic(color: TestColor) -> Bool {
+  color.g > 150 and color.g > color.r and color.r > color.b
 }

@@ -1,4 +1,5 @@
 // The whole tank, moving on a step at a time. Nothing here needs a GPU.
+import shading { Vec2 }
 import ./physics/anodes { Anode }
 import ./physics/bubbles { Bubbles }
 import ./physics/cathode { Cathode }
@@ -44,12 +45,42 @@ pub fn World.new(design: Design) -> World {
     flow: Flow(tank),
   }
 
-  // The current is already running when the visitor arrives.
-  world.solve_field(600)
-  anodes.dissolve(edit world.anodes, edit world.bath, world.field, 0)
-  for _ in 0..120 { world.move_ions(0.08) }
+  world.start_current()
   world
 }
+
+// The current is already running when a pendant appears.
+fn World.start_current(edit self) {
+  @solve_field(600)
+  anodes.dissolve(edit @anodes, edit @bath, @field, 0)
+  @ions = Ions()
+  for _ in 0..120 { @move_ions(0.08) }
+}
+
+pub fn World.rearrange(edit self, take rig: Rig) {
+  @bath.rearrange(rig.tank())
+  @outline = outline.trace(rig, @bath.tank)
+  @anodes = anodes.find(rig, @bath.tank)
+  @rig = rig
+  @cathode.forget_bare_faces(@bath)
+  @field.fit(@bath.tank)
+  @flow.fit(@bath.tank)
+}
+
+// Begins another try with the same rig, and the same copper.
+pub fn World.strip(edit self) {
+  @bath.strip()
+  @bath.mix()
+  @cathode.forget_bare_faces(@bath)
+}
+
+pub fn World.hang(edit self, design: Design) {
+  @rearrange(Rig(design))
+  @strip()
+  @start_current()
+}
+
+pub fn World.stir(edit self, at: Vec2, velocity: Vec2) { @flow.push(at, 5, velocity, 0.3) }
 
 pub fn World.set_supply(edit self, is_on: Bool, volts: F64) {
   (@bath.is_switched_on, @volts) = (is_on, volts)

@@ -1,4 +1,4 @@
-import shading { Vec2, vec2 }
+import shading { vec2 }
 import ./rig/designs { middle }
 import ./rig/geometry { cell_near }
 import ./rules/bath { full_strength }

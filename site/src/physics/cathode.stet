@@ -11,7 +11,7 @@ pub const grains_per_volt = 1_000_000.0
 
 // At one volt, the metal's surface resists as much as this many cells of solution do. That's what
 // lets any copper reach a hollow. It falls as the voltage rises, so a slow coat is a more even one.
-const surface_resistance = 5.0
+const surface_resistance = 10.0
 
 // Copper begins to go on rough when it's laid at this many nanometers a second from full-strength
 // solution, or at half that from solution that's spent.
@@ -50,7 +50,7 @@ pub fn Cathode.contacts(self, bath: Bath, points: [Point], volts: F64) -> List<C
       0.0
     }
 
-    ease = max(supplies[k], 0).sqrt() * surface * volts / surface_resistance
+    ease = max(supplies[k], 0).sqrt() * surface * volts * volts / surface_resistance
     Contact {
       cell: point.outside,
       conductance: area_of(bath, point) * ease / (F64(point.gap) * ease + 1),

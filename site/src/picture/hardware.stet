@@ -1,5 +1,6 @@
 // The copper bars, and the rails and wires that everything hangs from.
 import shading { Quad, Rgb, Rgba, Vec2, fract, noise, rgb, smoothstep, vec2 }
+import ../hand { Hand }
 import ../physics/bubbles { nozzles, pipe_y }
 import ../rig/bar { Bar, half_length, half_width }
 import ../rig/geometry { center_of, distance_to_box, share_along, tank_size }
@@ -17,7 +18,7 @@ const negative_rail: F32 = -6
 pub data Rod { from: Vec2, to: Vec2, radius: F32, color: Rgb }
 
 // The rods, from the back to the front.
-pub fn rods(world: World) -> List<Rod> {
+pub fn rods(world: World, hand: Hand) -> List<Rod> {
   var rods = air_pipe() + rail(positive_rail, red)
   for bar in world.rig.bars {
     rods.extend(wire(positive_rail, bar.center - vec2(0, bar.half_size().y + 0.2), red))
@@ -25,7 +26,16 @@ pub fn rods(world: World) -> List<Rod> {
 
   rods.extend(rail(negative_rail, black))
   for clip in world.rig.clips { rods.extend(wire(negative_rail, center_of(clip), black)) }
+  if hand.grip is :rod(at) { rods.extend(stirring_rod(at)) }
   rods
+}
+
+fn stirring_rod(at: Vec2) -> List<Rod> {
+  glass = rgb(0.55, 0.85, 0.85)
+  [
+    Rod { from: at - vec2(0, 400), to: at, radius: 0.6, color: glass },
+    Rod { from: at, to: at, radius: 1.5, color: glass },
+  ]
 }
 
 fn air_pipe() -> List<Rod> {

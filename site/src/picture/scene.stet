@@ -1,8 +1,9 @@
 // Draws the world from the back to the front.
 import browser
 import gpu
-import graphics { Frame, RenderPass }
+import graphics { Frame, RenderPass, Texture }
 import shading { Camera2d }
+import ../hand { Hand, Tool }
 import ../physics/bubbles { Bubble }
 import ../physics/ions { Ion }
 import ../world { World }
@@ -13,6 +14,7 @@ import ./lens { Lens }
 import ./lumps { Lump }
 import ./motes
 import ./pendant
+import ./rings { Ring }
 import ./room
 import ./water
 
@@ -28,9 +30,10 @@ pub type Scene {
   lumps: gpu.Buffer<Lump>,
   ingots: gpu.Buffer<Ingot>,
   rods: gpu.Buffer<Rod>,
+  rings: gpu.Buffer<Ring>,
 }
 
-pub fn Scene.new(world: World) -> Scene {
+pub fn Scene.new(world: World, hand: Hand, tool: Tool) -> Scene {
   Scene {
     time: F32(world.time),
     volts: F32(world.drive()),
@@ -40,7 +43,8 @@ pub fn Scene.new(world: World) -> Scene {
     stretches: gpu.Buffer.of(coat.stretches(world)),
     lumps: gpu.Buffer.of(lumps.all(world)),
     ingots: gpu.Buffer.of(hardware.ingots(world)),
-    rods: gpu.Buffer.of(hardware.rods(world)),
+    rods: gpu.Buffer.of(hardware.rods(world, hand)),
+    rings: gpu.Buffer.of([rings.for_pointer(world, hand, tool)].filter_map(ring => ring)),
   }
 }
 
@@ -51,47 +55,37 @@ pub fn Scene.draw(self, canvas: HTMLCanvasElement, camera: Camera2d) {
   skin = coat.skin(edit frame, @stretches, lens)
   frame.render_to_screen(shading.black, (edit pass) => {
     pass.camera = camera
-    draw_tank(edit pass, blended, @volts)
-    pass.draw_quads(
-      @ions,
-      :alpha,
-      ion => motes.ion_quad(ion),
-      (pixel, ion) => motes.ion_color(ion, pixel.uv),
-    )
-    pass.fill_with_alpha(:alpha, pixel => pendant.plastic(pixel.position_2d(), blended))
-    pass.fill_with_alpha(:alpha, pixel => coat.color(pixel.position_2d(), skin, blended))
-    pass.draw_quads(
-      @lumps,
-      :alpha,
-      lump => lump.quad(lens),
-      (pixel, lump) => lump.color_at(pixel.position_2d(), lens),
-    )
-    pass.fill_with_alpha(:alpha, pixel => pendant.metal(pixel.position_2d(), blended))
-    @draw_hardware(edit pass, lens)
-    pass.draw_quads(
-      @bubbles,
-      :alpha,
-      bubble => motes.bubble_quad(bubble, lens),
-      (pixel, bubble) => motes.bubble_color(bubble, pixel.position_2d(), lens),
-    )
+    @draw_solution(edit pass, blended)
+    @draw_pendant(edit pass, blended, skin)
+    @draw_foreground(edit pass, lens)
   })
 }
 
-fn draw_tank(edit pass: RenderPass, blended: Blended, volts: F32) {
-  pass.fill(pixel => {
-    at = pixel.position_2d()
-    wet = blended.lens.cover(water.distance_to(at, blended.lens.time))
-    if wet == 0 {
-      room.color(at, blended.lens)
-    } else if wet == 1 {
-      water.color(at, blended, volts)
-    } else {
-      room.color(at, blended.lens).mix(water.color(at, blended, volts), wet)
-    }
-  })
+fn Scene.draw_solution(self, edit pass: RenderPass, blended: Blended) {
+  pass.fill(pixel => room.color(pixel.position_2d(), blended.lens))
+  pass.fill_with_alpha(:alpha, pixel => water.color(pixel.position_2d(), blended, @volts))
+  pass.draw_quads(
+    @ions,
+    :alpha,
+    ion => motes.ion_quad(ion),
+    (pixel, ion) => motes.ion_color(ion, pixel.uv),
+  )
 }
 
-fn Scene.draw_hardware(self, edit pass: RenderPass, lens: Lens) {
+fn Scene.draw_pendant(self, edit pass: RenderPass, blended: Blended, skin: Texture) {
+  lens = blended.lens
+  pass.fill_with_alpha(:alpha, pixel => coat.color(pixel.position_2d(), skin, blended))
+  pass.draw_quads(
+    @lumps,
+    :alpha,
+    lump => lump.quad(lens),
+    (pixel, lump) => lump.color_at(pixel.position_2d(), lens),
+  )
+  pass.fill_with_alpha(:alpha, pixel => pendant.plastic(pixel.position_2d(), blended))
+  pass.fill_with_alpha(:alpha, pixel => pendant.metal(pixel.position_2d(), blended))
+}
+
+fn Scene.draw_foreground(self, edit pass: RenderPass, lens: Lens) {
   pass.draw_quads(
     @ingots,
     :alpha,
@@ -103,5 +97,17 @@ fn Scene.draw_hardware(self, edit pass: RenderPass, lens: Lens) {
     :alpha,
     rod => rod.quad(lens),
     (pixel, rod) => rod.color_at(pixel.position_2d(), lens),
+  )
+  pass.draw_quads(
+    @bubbles,
+    :alpha,
+    bubble => motes.bubble_quad(bubble, lens),
+    (pixel, bubble) => motes.bubble_color(bubble, pixel.position_2d(), lens),
+  )
+  pass.draw_quads(
+    @rings,
+    :alpha,
+    ring => ring.quad(lens),
+    (pixel, ring) => ring.color_at(pixel.position_2d(), lens),
   )
 }

@@ -1,5 +1,5 @@
 // The solution, which is lit from behind.
-import shading { Rgb, Vec2, exp, fract, noise, rgb, sin, smoothstep, vec2 }
+import shading { Rgb, Rgba, Vec2, exp, fract, noise, rgb, sin, smoothstep, vec2 }
 import ../rig/geometry { tank_size }
 import ./cells { Blended, slope }
 import ./room
@@ -10,18 +10,21 @@ const clear = rgb(0.72, 0.9, 0.95)
 const absorption = rgb(4.6, 2.15, 0.8)
 
 // The distance to the edge of the solution, whose surface ripples a little.
-pub fn distance_to(at: Vec2, time: F32) -> F32 {
+fn distance_to(at: Vec2, time: F32) -> F32 {
   level = 0.8 + sin(at.x * 0.31 + time * 1.7) * 0.09 + sin(at.x * 0.53 - time * 2.3) * 0.06
   max(room.to_inside(at), level - at.y)
 }
 
-pub fn color(at: Vec2, cells: Blended, volts: F32) -> Rgb {
-  time = cells.lens.time
+pub fn color(at: Vec2, cells: Blended, volts: F32) -> Rgba {
+  outside = distance_to(at, cells.lens.time)
+  cover = cells.lens.cover(outside)
+  if cover == 0 { return shading.transparent }
+
   tinted = clear * (absorption * -heightened(cells.strength(at))).map(exp)
-  edge = exp(distance_to(at, time) * 3)
-  tinted * shadow(at, cells) * backlight(at, time)
-    + rgb(0.03, 0.07, 0.1) * contour(at, cells, volts)
-    + rgb(0.25, 0.45, 0.55) * (edge * smoothstep(4, 1, at.y))
+  lit = tinted * shadow(at, cells) * backlight(at, cells.lens.time)
+  lines = rgb(0.03, 0.07, 0.1) * contour(at, cells, volts)
+  meniscus = rgb(0.25, 0.45, 0.55) * (exp(min(outside, 0) * 3) * smoothstep(2.5, 1, at.y))
+  (lit + lines + meniscus).with_alpha(cover)
 }
 
 // Small differences from full strength are exaggerated, so that a faint plume can be followed.

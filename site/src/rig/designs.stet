@@ -9,7 +9,7 @@ pub const middle = vec2(72.5, 37)
 // `hook` is where the wire is clipped, measured from the middle.
 pub table Design | label: Str | hook: Vec2 {
   star           | "Star"     | vec2(0, -18)
-  maple          | "Maple"    | vec2(0, 20)
+  maple          | "Maple"    | vec2(0, -17)
   heart          | "Heart"    | vec2(0, -6)
   key            | "Key"      | vec2(0, -23)
   moon           | "Moon"     | vec2(-7, -17)

@@ -50,13 +50,16 @@ fn point_on(rig: Rig, face: Face, next: Size) -> Point {
 }
 
 // Blurs a value for each point along the outline, which hides the staircase of cells. Nothing is
-// passed to or from a point that isn't in the solution.
+// passed to or from a point that isn't exposed.
 pub fn smoothed(points: [Point], tank: Tank, take values: List<F64>) -> List<F64> {
   var blurred = values
   for _ in 0..4 {
     before = copy blurred
     for k, point in points {
-      if not tank.is_wet(point.outside) or not tank.is_wet(points[point.next].outside) { continue }
+      if not tank.is_open[point.outside] or not tank.is_open[points[point.next].outside] {
+        continue
+      }
+
       passed = (before[k] - before[point.next]) / 4
       blurred[k] -= passed
       blurred[point.next] += passed

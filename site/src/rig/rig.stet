@@ -6,8 +6,18 @@ import ../rules/reach { Stuff }
 import ../rules/tank { Area, Tank }
 import ./bar { Bar }
 import ./designs { Design }
-import ./geometry { cell_near, center_of }
+import ./geometry {
+  cell_near, center_of, distance_to_box, distance_to_polygon, distance_to_segment, tank_size,
+}
 import ./shape { Shape }
+
+// Metal is kept this far from the bars, or it would short the supply.
+const clearance: F32 = 2.5
+
+pub const metal_radius: F32 = 1.7
+pub const plastic_radius: F32 = 0.9
+pub const eraser_radius: F32 = 2.6
+const most_clips = 6
 
 pub type Rig {
   pub readonly metal: Shape,
@@ -26,6 +36,72 @@ pub fn Rig.new(design: Design) -> Rig {
     clips: [cell_near(designs.middle + design.hook)].filter(cell => metal.covers(cell)),
   }
 }
+
+// ## Changing it
+
+pub fn Rig.draw_metal(edit self, from: Vec2, to: Vec2) {
+  @metal.add(
+    at => max(distance_to_segment(at, from, to) - metal_radius, to_room_for_metal(at, @bars))
+  )
+}
+
+pub fn Rig.fill_metal(edit self, corners: [Vec2]) {
+  @metal.add(
+    at => max(distance_to_polygon(at, corners) - metal_radius, to_room_for_metal(at, @bars))
+  )
+}
+
+// A shield may reach the walls and the floor, but stops short of the surface.
+pub fn Rig.draw_plastic(edit self, from: Vec2, to: Vec2) {
+  @plastic.add(at => {
+    room = max(to_room(at, @bars, 1, 1.2), 2.2 - at.y)
+    max(distance_to_segment(at, from, to) - plastic_radius, room)
+  })
+}
+
+fn to_room_for_metal(at: Vec2, bars: [Bar]) -> F32 { to_room(at, bars, 3.5, clearance) }
+
+// The distance to the part of the tank that's this far from its edges and from the bars.
+fn to_room(at: Vec2, bars: [Bar], from_edges: F32, from_bars: F32) -> F32 {
+  var distance = distance_to_box(at, tank_size / 2, tank_size / 2 - from_edges)
+  for bar in bars { distance = max(distance, from_bars - bar.distance_to(at)) }
+  distance
+}
+
+// A wire goes when the metal under its clip does.
+pub fn Rig.erase(edit self, from: Vec2, to: Vec2) {
+  @metal.cut(at => distance_to_segment(at, from, to) - eraser_radius)
+  @plastic.cut(at => distance_to_segment(at, from, to) - eraser_radius)
+  @clips.retain(cell => @metal.covers(cell))
+}
+
+// Takes off the wire that's near a place, or else clips one on if there's metal there.
+pub fn Rig.toggle_clip(edit self, at: Vec2) {
+  if @clips.find_where(cell => (center_of(cell) - at).length() < 2.5) is some(index) {
+    _ = @clips.remove(index)
+  } else if @metal.covers(cell_near(at)) {
+    if @clips.size == most_clips { _ = @clips.remove(0) }
+    @clips.push(cell_near(at))
+  }
+}
+
+// Returns false, and leaves the bar where it was, if something is in the way.
+pub fn Rig.move_bar(edit self, id: BarId, wanted: Bar) -> Bool {
+  bar = wanted.kept_in_tank()
+  for other_id, other in @bars {
+    if other_id != id and bar.gap_to(other) < 1.2 { return false }
+  }
+
+  for cell in 0..cell_count {
+    if @metal.covers(cell) and bar.distance_to(center_of(cell)) < clearance { return false }
+    if @plastic.covers(cell) and bar.distance_to(center_of(cell)) < 1.2 { return false }
+  }
+
+  @bars[id] = bar
+  true
+}
+
+// ## Reading it
 
 pub fn Rig.tank(self) -> Tank {
   layout = List.filled_by(cell_count, cell => @stuff_at(cell))

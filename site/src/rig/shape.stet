@@ -1,7 +1,7 @@
 // A drawing, kept as the distance from the center of each cell to its edge. That says which cells
 // are solid, and also where between them the edge runs, so it can be drawn and plated smoothly.
 import shading { Vec2, vec2 }
-import ../rules/grid { Cell, cell_count, columns }
+import ../rules/grid { Cell, Side, cell_count, columns, east, north, south, west }
 import ./geometry
 
 const far: F32 = 12
@@ -22,8 +22,43 @@ pub fn Shape.add(edit self, distance_to: fn(Vec2) -> F32) {
 
 pub fn Shape.cut(edit self, distance_to: fn(Vec2) -> F32) {
   for cell in 0..cell_count {
-    @distances[cell] = min(max(@distances[cell], -distance_to(geometry.center_of(cell))), far)
+    @distances[cell] = max(@distances[cell], -distance_to(geometry.center_of(cell)))
   }
+
+  @measure_again()
+}
+
+// After a cut, the cells outside still hold their distance to the part that's gone. Those at the
+// edge are kept, and the rest are worked out from them.
+fn Shape.measure_again(edit self) {
+  stale = List.filled_by(cell_count, cell => cell).filter(cell => not @is_near(cell))
+  for cell in stale { @distances[cell] = far }
+  for _ in 0..3 {
+    for cell in stale { @measure_from_neighbors(cell) }
+    for cell in reverse stale { @measure_from_neighbors(cell) }
+  }
+}
+
+// Whether the shape covers this cell, or one that touches it.
+fn Shape.is_near(self, cell: Cell) -> Bool {
+  @covers(cell) or [north, east, south, west].any(side => @beside(cell, side) < 0)
+}
+
+fn Shape.beside(self, cell: Cell, side: Side) -> F32 {
+  if grid.neighbor(cell, side) is some(other) { @distances[other] } else { far }
+}
+
+// The distance grows by 1 for each cell's width, in whichever direction it grows fastest.
+fn Shape.measure_from_neighbors(edit self, cell: Cell) {
+  across = min(@beside(cell, west), @beside(cell, east))
+  down = min(@beside(cell, north), @beside(cell, south))
+  distance = if (across - down).abs() >= 1 {
+    min(across, down) + 1
+  } else {
+    (across + down + (2 - (across - down).powi(2)).sqrt()) / 2
+  }
+
+  @distances[cell] = min(@distances[cell], distance)
 }
 
 // The way that the distance grows fastest, at a cell that's inside the glass.

@@ -1,0 +1,107 @@
+// What the pointer does to the world, with each tool.
+import shading { Vec2 }
+import ./rig/bar { Bar }
+import ./rig/geometry { cell_near }
+import ./rig/rig { Rig }
+import ./rules/bath { BarId }
+import ./world { World, step_seconds }
+
+pub type Tool = move | draw | shield | erase | wire
+
+// `offset` goes from the pointer to the bar's center. A rod follows the pointer, a little behind.
+pub type Grip =
+  | nothing
+  | bar(id: BarId, offset: Vec2)
+  | rod(at: Vec2)
+  | pen(path: List<Vec2>)
+  | plastic
+  | eraser
+
+// A longer line isn't filled in, since that would take long enough to be felt.
+const longest_loop = 400
+
+// `at` is none while the pointer is away from the tank. `travel` is how far this drag has gone.
+pub type Hand { pub readonly at: Vec2? = none, pub readonly grip: Grip = :nothing, travel: F32 = 0 }
+
+pub fn Hand.new() -> Hand { Hand {} }
+
+// The bar that a press here would pick up.
+pub fn bar_under(world: World, at: Vec2) -> BarId? { world.rig.bar_near(at, 2) }
+
+pub fn Hand.press(edit self, edit world: World, tool: Tool, at: Vec2) {
+  (@at, @travel) = (at, 0)
+  @grip = match tool {
+    :move => if bar_under(world, at) is some(id) {
+      :bar(id, world.rig.bars[id].center - at)
+    } else {
+      :rod(at)
+    }
+    :draw => :pen([at])
+    :shield => :plastic
+    :erase => :eraser
+    :wire => :nothing
+  }
+
+  if tool == :wire { change_rig(edit world, (edit rig) => rig.toggle_clip(at)) }
+  @move(edit world, at)
+}
+
+pub fn Hand.move(edit self, edit world: World, to: Vec2) {
+  from = @at else to
+  @at = to
+  @travel += (to - from).length()
+  match edit @grip {
+    :nothing | :rod(_) => {}
+    :bar(id, offset) => drag_bar(edit world, id, to + offset)
+    :pen(path) => {
+      if (to - path[path.size - 1]).length() > 1 { path.push(to) }
+      change_rig(edit world, (edit rig) => rig.draw_metal(from, to))
+    }
+    :plastic => change_rig(edit world, (edit rig) => rig.draw_plastic(from, to))
+    :eraser => change_rig(edit world, (edit rig) => rig.erase(from, to))
+  }
+}
+
+pub fn Hand.release(edit self, edit world: World) {
+  match replace(edit @grip, :nothing) {
+    :bar(id, _) if @travel < 1 => turn_bar(edit world, id)
+    :pen(path) => finish_drawing(edit world, path, @travel)
+    else => {}
+  }
+}
+
+pub fn Hand.leave(edit self) { (@at, @grip) = (none, :nothing) }
+
+// The rod stirs for as long as it's moving, so this is called at each step of the world.
+pub fn Hand.step(edit self, edit world: World) {
+  if edit @grip is :rod(at) and @at is some(goal) {
+    velocity = (goal - at) * 14
+    at += velocity * step_seconds
+    world.stir(at, velocity * (24 / max(velocity.length(), 24)))
+  }
+}
+
+fn change_rig(edit world: World, change: fn(edit Rig)) {
+  var rig = copy world.rig
+  change(edit rig)
+  world.rearrange(rig)
+}
+
+fn drag_bar(edit world: World, id: BarId, center: Vec2) {
+  change_rig(edit world, (edit rig) => _ = rig.move_bar(id, Bar { ..rig.bars[id], center }))
+}
+
+fn turn_bar(edit world: World, id: BarId) {
+  turned = Bar { ..world.rig.bars[id], is_upright: not world.rig.bars[id].is_upright }
+  change_rig(edit world, (edit rig) => _ = rig.move_bar(id, turned))
+}
+
+// A line that ends where it began is filled in. If nothing has a wire yet, the drawing gets one.
+fn finish_drawing(edit world: World, path: [Vec2], length: F32) {
+  is_closed = length > 20 and (path[0] - path[path.size - 1]).length() < 5
+  change_rig(edit world, (edit rig) => {
+    if is_closed and path.size <= longest_loop { rig.fill_metal(path) }
+    top = path.filter(at => rig.metal.covers(cell_near(at))).min_by(at => at.y)
+    if rig.clips.is_empty() and top is some(at) { rig.toggle_clip(at) }
+  })
+}

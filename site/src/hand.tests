@@ -1,0 +1,107 @@
+import math { tau }
+import shading { direction, vec2 }
+import ./rig/designs { Design, middle }
+import ./rules/gauge
+
+fn drag(edit world: World, tool: Tool, path: [Vec2]) {
+  var hand = Hand()
+  hand.press(edit world, tool, path[0])
+  for at in path[1..] {
+    hand.move(edit world, at)
+    hand.step(edit world)
+    world.step()
+  }
+
+  hand.release(edit world)
+}
+
+fn arc(turns: F32) -> List<Vec2> {
+  List.filled_by(17, k => middle + direction(F32(k) / 16 * turns * tau) * 12)
+}
+
+// Strips the coat once the field has settled, and plates for two seconds.
+fn try_again(edit world: World) {
+  for _ in 0..120 { world.step() }
+  world.strip()
+  for _ in 0..120 { world.step() }
+}
+
+fn survey_of(world: World) -> gauge.Survey {
+  gauge.survey(world.bath) else panic("nothing is exposed")
+}
+
+fn evenness_after_a_try(edit world: World) -> Int {
+  try_again(edit world)
+  survey_of(world).evenness() else panic("nothing was plated")
+}
+
+test "a bar is carried by the spot where it was picked up, and a tap turns it" {
+  var world = World(:star)
+  drag(edit world, :move, [vec2(10.5, 20), vec2(50, 20), vec2(105.5, 30)])
+  expect world.rig.bars[1] == Bar { center: vec2(105.5, 37) }
+  drag(edit world, :move, [vec2(105.5, 30)])
+  expect not world.rig.bars[1].is_upright
+}
+
+test "dragging through open water stirs it" {
+  var world = World(:star)
+  drag(edit world, :move, List.filled_by(12, k => vec2(108, 20 + F32(k))))
+  expect world.flow.velocity(vec2(108, 27)).y > 5
+}
+
+test "a closed line is filled and wired, and an open one isn't filled" {
+  var closed = World(:blank), open = World(:blank)
+  drag(edit closed, :draw, arc(1))
+  drag(edit open, :draw, arc(0.75))
+  expect closed.bath.tank.is_wired[cell_near(middle)]
+  expect open.bath.tank.is_wet(cell_near(middle)) and open.rig.clips.size == 1
+}
+
+test "a cut through the metal stops the plating beyond it, until that has its own wire" {
+  var world = World(:key)
+  drag(edit world, :erase, [middle + vec2(-8, 4), middle + vec2(8, 4)])
+  try_again(edit world)
+  expect survey_of(world).thinnest.nanometers == 0
+  drag(edit world, :wire, [middle + vec2(0, 15)])
+  try_again(edit world)
+  expect survey_of(world).thinnest.nanometers > 0
+}
+
+test "bars all round make a more even coat, and shields at the tips improve on that" {
+  var world = World(:star)
+  world.set_supply(true, 1)
+  one_sided = evenness_after_a_try(edit world)
+
+  for id, goal in [vec2(98, 14), vec2(47, 14), vec2(44, 48), vec2(101, 48)] {
+    drag(edit world, :move, [world.rig.bars[id].center, goal])
+  }
+
+  surrounded = evenness_after_a_try(edit world)
+  for k in 0..5 {
+    outward = direction((F32(k) / 5 - 0.25) * tau)
+    (tip, sideways) = (middle + vec2(0, 1) + outward * 23, outward.perpendicular() * 7)
+    drag(edit world, :shield, [
+      tip - outward * 3 + sideways,
+      tip + outward * 4,
+      tip - outward * 3 - sideways,
+    ])
+  }
+
+  shielded = evenness_after_a_try(edit world)
+  expect surrounded > 3 * one_sided and shielded > surrounded + 5
+}
+
+// These reach a little past the tank on every side.
+type Column = Int where -5 <= it <= 125
+type Row = Int where -5 <= it <= 77
+data Gesture { tool: Tool, from: (Column, Row), to: (Column, Row) }
+
+test "the tank stands up to any gestures" (design: Design, gestures: [Gesture; 4]) {
+  set_time_limit(3m)
+  var world = World(design)
+  for gesture in gestures {
+    drag(edit world, gesture.tool, [gesture.from, gesture.to].map(((x, y)) => vec2(F32(x), F32(y))))
+    expect world.field.potentials().all(potential => -1 < potential < 2)
+    expect world.outline.all(point => point.at.is_finite())
+  }
+}

@@ -1,0 +1,113 @@
+// The tools, the choice of pendant, and the supply's knobs.
+import icons { Icon }
+import widgets/shortcuts { Command }
+import ../hand { Tool }
+import ../rig/designs { Design }
+import ./orders
+
+pub var tool = Tool.move
+pub var design = Design.star
+pub var is_switched_on = true
+pub var is_fast = false
+var tenths_of_a_volt = 20
+var percent_air = 0
+
+pub live volts = F64(@tenths_of_a_volt) / 10
+pub live air = F64(@percent_air) / 100
+
+table label_of(tool: Tool) -> Str {
+  :move   => "Move"
+  :draw   => "Draw"
+  :shield => "Shield"
+  :erase  => "Erase"
+  :wire   => "Wire"
+}
+
+table hint_for(tool: Tool) -> Str {
+  :move   => "Drag a bar to move it, or tap it to turn it. Drag the solution to stir."
+  :draw   => "Draw in silver. A line that ends where it began is filled in."
+  :shield => "Draw plastic a little way off a greedy tip, and the current has to go round."
+  :erase  => "Rub out silver or plastic."
+  :wire   => "Tap silver to clip a wire on, or tap a clip to take it off."
+}
+
+fn hang(design: Design) {
+  @design = design
+  @tool = if design == :blank { :draw } else { :move }
+  orders.send(:hang(design))
+}
+
+pub type Action = pick(Tool) | switch_supply | fast_forward | strip
+
+fn key_for(tool: Tool) -> Text { "{Int(tool) + 1}" }
+
+pub live commands = Tool.all.map(each => Command {
+  id: Action.pick(each),
+  label: label_of(each),
+  keys: key_for(each),
+})
+  + [
+    Command { id: Action.switch_supply, label: "Switch the supply on or off", keys: "p" },
+    Command { id: Action.fast_forward, label: "Fast forward", keys: "f" },
+    Command { id: Action.strip, label: "Strip the coat", keys: "s" },
+  ]
+
+pub fn run(chosen: Action) {
+  match chosen {
+    :pick(picked) => @tool = picked
+    :switch_supply => @is_switched_on = not @is_switched_on
+    :fast_forward => @is_fast = not @is_fast
+    :strip => orders.send(:strip)
+  }
+}
+
+pub view Designs() {
+  <div class="segmented" role="group" aria-label="Pendant">
+    for each in Design.all {
+      <button aria-pressed={@design == each} on.click={hang(each)}>{each.label}</button>
+    }
+  </div>
+}
+
+pub view Tools() {
+  <div class="segmented" role="group" aria-label="Tool">
+    for each in Tool.all {
+      <button
+        aria-pressed={@tool == each}
+        data-tip={label_of(each)}
+        data-tip-keys={key_for(each)}
+        on.click={@tool = each}
+      >
+        match each {
+          :move => <Icon name={icons.hand}/>
+          :draw => <Icon name={icons.pencil}/>
+          :shield => <Icon name={icons.shield}/>
+          :erase => <Icon name={icons.eraser}/>
+          :wire => <Icon name={icons.cable}/>
+        }
+        {label_of(each)}
+      </button>
+    }
+  </div>
+  <p class="hint muted">{hint_for(@tool)}</p>
+}
+
+pub view Supply() {
+  <section class="supply" aria-label="Supply">
+    <div class="switches">
+      <label><input type="checkbox" role="switch" checked={edit @is_switched_on}/>"Supply"</label>
+      <label><input type="checkbox" role="switch" checked={edit @is_fast}/>"Fast forward"</label>
+    </div>
+    <div class="knob">
+      <label for="voltage">"Voltage"</label>
+      <input id="voltage" type="range" min="7" max="40" value={edit @tenths_of_a_volt}/>
+      <span class="number">"{@volts.to_fixed(1)} V"</span>
+    </div>
+    <div class="knob">
+      <label for="air">"Air"</label>
+      <input id="air" type="range" min="0" max="100" step="5" value={edit @percent_air}/>
+      <span class="number">"{@percent_air}%"</span>
+    </div>
+    <button class="primary" on.click={run(:strip)}>"Strip the coat and try again"</button>
+  </section>
+}

@@ -1,0 +1,13 @@
+// What the visitor has asked for since the last frame. Handlers add to it, and the world takes it.
+import shading { Vec2 }
+import ../rig/designs { Design }
+
+pub type Order = press(Vec2) | move(Vec2) | release | leave | hang(Design) | strip
+
+var waiting: List<Order> = []
+
+pub fn send(order: Order) { @waiting.push(order) }
+
+pub fn take_all() -> List<Order> {
+  if @waiting.is_empty() { [] } else { replace(edit @waiting, []) }
+}

@@ -1,0 +1,113 @@
+// The tank on the page. It steps the world 60 times a second, and draws it on each frame.
+import browser
+import gpu
+import graphics
+import shading { Vec2, vec2 }
+import ../hand { Hand }
+import ../picture/lens
+import ../picture/scene { Scene }
+import ../world { World, step_seconds }
+import ./controls
+import ./orders { Order }
+
+const fast_forward = 3
+
+var screen: HTMLCanvasElement? = none
+var has_gpu: Bool? = none
+
+// Only one finger works the tank at a time.
+var pressed_pointer: Int? = none
+
+// A browser may take its GPU away, as after a long sleep, and then have none for a while.
+task find_gpu {
+  loop {
+    @has_gpu = await gpu.start()
+    if @has_gpu == true {
+      await gpu.lost()
+      @has_gpu = none
+    }
+
+    await sleep(2s)
+  }
+}
+
+task play {
+  var world = World(controls.design), hand = Hand()
+  var last_frame = await Window.next_frame(), unspent = step_seconds / 4
+  loop {
+    now = await Window.next_frame()
+    for order in orders.take_all() { obey(order, edit world, edit hand) }
+    world.set_supply(controls.is_switched_on, controls.volts)
+    world.air = controls.air
+
+    // Steps are all the same length. A hidden tab gets no frames, so the gap is limited.
+    unspent = min(unspent + (now - last_frame) / 1000, 4.25 * step_seconds)
+    last_frame = now
+    while unspent >= step_seconds {
+      hand.step(edit world)
+      for _ in 0..if controls.is_fast { fast_forward } else { 1 } { world.step() }
+      unspent -= step_seconds
+    }
+
+    if @has_gpu == true { draw(Scene(world, hand, controls.tool)) }
+  }
+}
+
+fn obey(order: Order, edit world: World, edit hand: Hand) {
+  match order {
+    :press(at) => hand.press(edit world, controls.tool, at)
+    :move(at) => hand.move(edit world, at)
+    :release => hand.release(edit world)
+    :leave => hand.leave()
+    :hang(design) => world.hang(design)
+    :strip => world.strip()
+  }
+}
+
+fn draw(scene: Scene) {
+  canvas = @screen else return
+  graphics.resize_to_display(canvas, most_pixels: 2_500_000)
+  scene.draw(canvas, lens.whole_scene(F32(canvas.width) / F32(canvas.height)))
+}
+
+fn place_of(event: PointerEvent) -> Vec2 {
+  size = vec2(F32(max(event.width, 1)), F32(max(event.height, 1)))
+  camera = lens.whole_scene(size.x / size.y)
+  camera.top_left + vec2(F32(event.x), F32(event.y)) / size * camera.size
+}
+
+fn press(event: PointerEvent) {
+  if event.button != 0 or @pressed_pointer is not none { return }
+  @pressed_pointer = event.id
+  orders.send(:press(place_of(event)))
+}
+
+fn move(event: PointerEvent) {
+  if (@pressed_pointer else event.id) == event.id { orders.send(:move(place_of(event))) }
+}
+
+fn release(event: PointerEvent) {
+  if @pressed_pointer != event.id { return }
+  @pressed_pointer = none
+  orders.send(:release)
+}
+
+pub view Stage() {
+  <div class="stage">
+    <canvas
+      id="tank"
+      class="with-{controls.tool.name}"
+      role="img"
+      aria-label="A pendant hangs in a blue bath with four copper bars."
+      on.mount={@screen = element}
+      on.pointerdown={press(event)}
+      on.pointermove={move(event)}
+      on.pointerup={release(event)}
+      on.pointercancel={release(event)}
+      on.pointerleave={if @pressed_pointer is none { orders.send(:leave) }}
+    ></canvas>
+    if @has_gpu == false {
+      <p class="alert">"This page needs WebGPU to show the tank."</p>
+    }
+  </div>
+}

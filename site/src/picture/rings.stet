@@ -1,0 +1,35 @@
+// Rings that are drawn over the scene, to point things out.
+import shading { Quad, Rgb, Rgba, Vec2, black, white }
+import ../hand { Hand, Tool }
+import ../rig/rig { eraser_radius, metal_radius, plastic_radius }
+import ../world { World }
+import ./lens { Lens }
+
+pub data Ring { at: Vec2, radius: F32, color: Rgb }
+
+// Shows how wide the tool is, or that a bar can be picked up.
+pub fn for_pointer(world: World, pointer: Hand, tool: Tool) -> Ring? {
+  at = try pointer.at
+  radius: F32 = match tool {
+    :move => if pointer.grip is :bar(..) or hand.bar_under(world, at) is not none {
+      3.2
+    } else {
+      return none
+    }
+    :draw => metal_radius
+    :shield => plastic_radius
+    :erase => eraser_radius
+    :wire => 1.2
+  }
+
+  Ring { at, radius, color: white }
+}
+
+pub fn Ring.quad(self, lens: Lens) -> Quad { Quad.square(@at, @radius + lens.pixel * 4) }
+
+// A dark edge keeps the ring clear against pale solution.
+pub fn Ring.color_at(self, at: Vec2, lens: Lens) -> Rgba {
+  distance = ((at - @at).length() - @radius).abs()
+  line = lens.cover(distance - lens.pixel * 1.1)
+  black.mix(@color, line).with_alpha(max(line, lens.cover(distance - lens.pixel * 2.4) * 0.4))
+}

@@ -1,0 +1,46 @@
+import ./designs { middle }
+
+fn stuff_near(rig: Rig, at: Vec2) -> Stuff { rig.tank().layout[cell_near(at)] }
+
+test "a bar can't be put on the pendant, a shield or another bar, or out of the tank" {
+  var rig = Rig(:star)
+  rig.draw_plastic(vec2(105, 10), vec2(105, 30))
+  for center in [middle, vec2(105, 20), rig.bars[1].center] {
+    expect not rig.move_bar(0, Bar { center })
+  }
+
+  expect rig.move_bar(0, Bar { center: vec2(500, 500) })
+  expect rig.bars[0].center == vec2(115.5, 60)
+}
+
+test "a drawing keeps clear of the bars and the glass" {
+  var rig = Rig(:blank)
+  rig.draw_metal(vec2(-20, 27), vec2(22, 27))
+  expect [1.5, 4.5, 7.5, 10.5, 13.5, 16.5].map(x => stuff_near(rig, vec2(F32(x), 27)))
+    == [:liquid, :metal, :liquid, :bar, :liquid, :metal]
+}
+
+test "a shield can't break the surface" {
+  var rig = Rig(:blank)
+  rig.draw_plastic(vec2(1.5, -5), vec2(1.5, 5))
+  expect stuff_near(rig, vec2(1, 1)) is :liquid and stuff_near(rig, vec2(1, 2)) is :plastic
+}
+
+test "erasing leaves no trace of the metal, and takes its wire" {
+  var rig = Rig(:blank)
+  rig.draw_metal(vec2(60, 30), vec2(80, 30))
+  rig.toggle_clip(vec2(79, 30))
+  rig.erase(vec2(70, 30), vec2(82, 30))
+  expect rig.clips.is_empty() and rig.metal.covers(cell_near(vec2(62, 30)))
+  expect (rig.metal.distances[cell_near(vec2(75.5, 30))] - 8).abs() < 0.5
+}
+
+test "a wire only clips onto metal, and a second touch takes it off" {
+  var rig = Rig(:star)
+  rig.toggle_clip(vec2(110, 10))
+  expect rig.clips.size == 1
+  rig.toggle_clip(middle)
+  expect rig.clips.size == 2
+  rig.toggle_clip(middle + 1)
+  expect rig.clips == Rig(:star).clips
+}
