@@ -2,6 +2,7 @@
 import widgets/shortcuts
 import widgets/tooltips
 import ./page/controls
+import ./page/panel
 import ./page/stage { Stage }
 
 view Page() {
@@ -19,7 +20,11 @@ view Page() {
     </header>
     <Stage/>
     <footer><controls.Tools/></footer>
-    <aside><controls.Supply/></aside>
+    <aside>
+      if stage.latest is some(readings) { <panel.Gauges readings={readings}/> }
+      <controls.Supply/>
+      if stage.latest is some(readings) { <panel.Ledger tally={readings.tally}/> }
+    </aside>
     <tooltips.Tooltips/>
   </main>
 }

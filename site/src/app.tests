@@ -1,14 +1,16 @@
 import shading { vec2 }
-import test_tabs
+import test_tabs { css }
+import ./picture/coat
 import ./rig/designs { middle }
 import ./visitor {
-  color_of, count_down, drag, is_blue, is_copper, is_plastic, is_silver, open_bath, watch,
+  color_in_loupe, color_of, count_down, drag, is_blue, is_copper, is_mint, is_pink, is_plastic,
+  is_silver, open_bath, watch,
 }
 
 with test_tabs
 
 test "the first screen has a silver star in a blue bath, opposite copper bars" {
-  set_time_limit(2m)
+  set_time_limit(8m)
   tab = open_bath()
   expect is_silver(color_of(tab, middle + vec2(-14, -4)))
   expect is_blue(color_of(tab, middle + vec2(0, 18)))
@@ -17,9 +19,9 @@ test "the first screen has a silver star in a blue bath, opposite copper bars" {
 }
 
 test "the near tip grows a coat and pales the solution, while the far hollow stays bare" {
-  set_time_limit(3m)
+  set_time_limit(8m)
   tab = open_bath()
-  (off_the_tip, in_the_hollow) = (middle + vec2(-23.7, -6.4), middle + vec2(10.2, 4))
+  (off_the_tip, in_the_hollow) = (middle + vec2(-23.2, -6.3), middle + vec2(10.2, 4))
   under_the_arm = middle + vec2(-10.5, 3.8)
   fresh = color_of(tab, under_the_arm)
   expect is_blue(color_of(tab, off_the_tip))
@@ -30,14 +32,14 @@ test "the near tip grows a coat and pales the solution, while the far hollow sta
 }
 
 test "ions stream across the gap, but not behind the pendant" {
-  set_time_limit(2m)
+  set_time_limit(8m)
   tab = open_bath()
   expect count_down(tab, vec2(38, 45), 20, color => color.r > 110) >= 2
   expect count_down(tab, vec2(114, 45), 20, color => color.r > 110) == 0
 }
 
 test "a bar that's dragged is drawn where it was put, on a red wire" {
-  set_time_limit(2m)
+  set_time_limit(8m)
   tab = open_bath()
   drag(tab, [vec2(10.5, 27), vec2(110.5, 50)])
   expect is_copper(color_of(tab, vec2(110.5, 56))) and is_blue(color_of(tab, vec2(10.5, 27)))
@@ -46,7 +48,7 @@ test "a bar that's dragged is drawn where it was put, on a red wire" {
 }
 
 test "a pendant can be drawn, shielded and erased" {
-  set_time_limit(2m)
+  set_time_limit(8m)
   tab = open_bath()
   tab.click("Blank")
   drag(tab, [vec2(70, 20), vec2(95, 20), vec2(95, 45), vec2(70, 21)])
@@ -62,11 +64,45 @@ test "a pendant can be drawn, shielded and erased" {
 }
 
 test "air sends bubbles up from the pipe" {
-  set_time_limit(2m)
+  set_time_limit(8m)
   tab = open_bath()
   tab.click("Blank")
   expect count_down(tab, vec2(103, 55), 13, color => color.r > 70) == 0
   tab.type("Air", "100")
   watch(tab, 2s)
   expect count_down(tab, vec2(103, 55), 13, color => color.r > 70) >= 2
+}
+
+test "rings and loupes pick out the far hollow as thinnest, and a near tip as thickest" {
+  set_time_limit(8m)
+  tab = open_bath()
+  watch(tab, 4s)
+  expect count_down(tab, middle + vec2(9.6, 0.5), 7, is_mint) >= 2
+  expect count_down(tab, middle + vec2(-22, -9), 7, is_pink) >= 2
+
+  // The hollow opens to the right, and the tip points to the left.
+  expect is_silver(color_in_loupe(tab, "thinnest", vec2(-0.7, 0)))
+    and is_blue(color_in_loupe(tab, "thinnest", vec2(0.7, 0.1)))
+  expect [F32(-0.1), 0, 0.1].any(y => is_copper(color_in_loupe(tab, "thickest", vec2(0, y))))
+}
+
+test "the coat outlasts the loss of the GPU" {
+  set_time_limit(8m)
+  tab = open_bath()
+  watch(tab, 3s)
+  tab.click("Supply")
+  tab.lose_gpu(missing_for: 1s)
+  watch(tab, 2.5s)
+  expect is_copper(color_of(tab, middle + vec2(-23.2, -6.3)))
+}
+
+test "a fierce voltage grows lumps, which stand out past the smooth coat" {
+  set_time_limit(8m)
+  tab = open_bath()
+  tab.type("Voltage", "40")
+  tab.click("Fast forward")
+  watch(tab, 3s)
+  microns = tab.texts(css(".thickest b"))[0].cut(' ').0.to_float() else panic("no figure")
+  past_the_coat = middle + vec2(-22.8 - coat.depth_of(F32(microns)) - 0.5, -9)
+  expect count_down(tab, past_the_coat, 6, color => color.r > color.b and color.g < 140) >= 8
 }

@@ -8,16 +8,18 @@ pub fn open_bath() -> BrowserTab {
   tab.add_gpu()
   tab.resize(1100, 680)
   tab.set_frame_rate(15)
+  tab.set_gpu_drawing(false)
   tab.visit("/")
   watch(tab, 100ms)
   tab
 }
 
+// Lets time pass, and then draws a picture to look at.
 pub fn watch(tab: BrowserTab, time: Duration) {
-  tab.set_gpu_drawing(false)
   wait(time)
   tab.set_gpu_drawing(true)
   wait(140ms)
+  tab.set_gpu_drawing(false)
 }
 
 // Where a place in the tank is on the canvas. The scene is 128 by 91 cells, with the tank's corner
@@ -31,6 +33,13 @@ pub fn pixel_of(tab: BrowserTab, at: Vec2) -> (F64, F64) {
 pub fn color_of(tab: BrowserTab, at: Vec2) -> TestColor {
   (x, y) = pixel_of(tab, at)
   tab.color_at(css("#tank"), x, y)
+}
+
+// A place in a loupe, which runs from -1 to 1 each way.
+pub fn color_in_loupe(tab: BrowserTab, end: Str, at: Vec2) -> TestColor {
+  loupe = css(".{end} canvas")
+  radius = tab.bounding_box(loupe).width / 2
+  tab.color_at(loupe, (1 + F64(at.x)) * radius, (1 + F64(at.y)) * radius)
 }
 
 pub fn is_blue(color: TestColor) -> Bool { color.b > 110 and Int(color.b) > Int(color.r) + 70 }
@@ -53,7 +62,6 @@ pub fn count_down(tab: BrowserTab, top: Vec2, length: F32, test: fn(TestColor) -
 }
 
 pub fn drag(tab: BrowserTab, path: [Vec2]) {
-  tab.set_gpu_drawing(false)
   for k, at in path {
     (x, y) = pixel_of(tab, at)
     tab.point_at(css("#tank"), x, y)
@@ -67,3 +75,6 @@ pub fn drag(tab: BrowserTab, path: [Vec2]) {
 pub fn is_plastic(color: TestColor) -> Bool {
   color.g > 150 and color.g > color.r and color.r > color.b
 }
+
+pub fn is_mint(color: TestColor) -> Bool { color.g > 200 and color.r < 160 and color.g > color.b }
+pub fn is_pink(color: TestColor) -> Bool { color.r > 210 and Int(color.b) > Int(color.g) + 30 }

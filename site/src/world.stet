@@ -82,6 +82,10 @@ pub fn World.hang(edit self, design: Design) {
 
 pub fn World.stir(edit self, at: Vec2, velocity: Vec2) { @flow.push(at, 5, velocity, 0.3) }
 
+pub fn World.point_on(self, face: Face) -> Point? {
+  @outline.first_where(point => point.face == face)
+}
+
 pub fn World.set_supply(edit self, is_on: Bool, volts: F64) {
   (@bath.is_switched_on, @volts) = (is_on, volts)
 }

@@ -1,4 +1,5 @@
 import shading { vec2 }
+import ./readings
 import ./rig/designs { middle }
 import ./rig/geometry { cell_near }
 import ./rules/bath { full_strength }
@@ -90,4 +91,24 @@ test "air stirs fresh solution up to the pendant" {
   run_for(edit still, 15)
   run_for(edit stirred, 15)
   expect mean_strength_at_outline(stirred) > mean_strength_at_outline(still) + 0.08
+}
+
+// Moves all but a crumb of each bar onto the pendant, as a quarter of an hour's plating would.
+fn wear_out_bars(edit world: World) {
+  point = point_near(world, near_tip)
+  for bar in 0..bath.bar_count {
+    world.bath.dissolve(bar, point.outside, bath.fresh_bar - 200_000)
+    _ = world.bath.settle(point.face, bath.fresh_bar - 200_000)
+  }
+}
+
+test "when the bars are used up the current stops, and stripping starts it again" {
+  var world = World(:star)
+  wear_out_bars(edit world)
+  run_for(edit world, 3)
+  expect world.grains_per_second == 0 and readings.read(world).advice is :spent
+
+  world.strip()
+  run_for(edit world, 1)
+  expect world.grains_per_second > 0 and readings.read(world).advice is not :spent
 }

@@ -5,14 +5,24 @@ import graphics
 import shading { Vec2, vec2 }
 import ../hand { Hand }
 import ../picture/lens
+import ../picture/loupe { Loupe }
 import ../picture/scene { Scene }
+import ../readings { Readings }
 import ../world { World, step_seconds }
 import ./controls
 import ./orders { Order }
 
 const fast_forward = 3
+const reading_gap_ms = 120
 
+pub table End | class: Literal {
+  thinnest    | "thinnest"
+  thickest    | "thickest"
+}
+
+pub var latest: Readings? = none
 var screen: HTMLCanvasElement? = none
+var loupe_screens: [HTMLCanvasElement?; 2] = [none, none]
 var has_gpu: Bool? = none
 
 // Only one finger works the tank at a time.
@@ -32,24 +42,39 @@ task find_gpu {
 }
 
 task play {
-  var world = World(controls.design), hand = Hand()
-  var last_frame = await Window.next_frame(), unspent = step_seconds / 4
+  var world = World(controls.design), hand = Hand(), loupes = [Loupe(), Loupe()]
+  var last_frame = await Window.next_frame(), last_reading = 0.0, unspent = step_seconds / 4
   loop {
     now = await Window.next_frame()
     for order in orders.take_all() { obey(order, edit world, edit hand) }
-    world.set_supply(controls.is_switched_on, controls.volts)
-    world.air = controls.air
 
     // Steps are all the same length. A hidden tab gets no frames, so the gap is limited.
     unspent = min(unspent + (now - last_frame) / 1000, 4.25 * step_seconds)
     last_frame = now
     while unspent >= step_seconds {
-      hand.step(edit world)
-      for _ in 0..if controls.is_fast { fast_forward } else { 1 } { world.step() }
+      step(edit world, edit hand, edit loupes)
       unspent -= step_seconds
     }
 
-    if @has_gpu == true { draw(Scene(world, hand, controls.tool)) }
+    if @latest is none or now - last_reading >= reading_gap_ms {
+      @latest = readings.read(world)
+      last_reading = now
+    }
+
+    if @has_gpu == true {
+      draw(Scene(world, hand, controls.tool, @latest?.survey), loupes)
+    }
+  }
+}
+
+fn step(edit world: World, edit hand: Hand, edit loupes: [Loupe; 2]) {
+  world.set_supply(controls.is_switched_on, controls.volts)
+  world.air = controls.air
+  hand.step(edit world)
+  for _ in 0..if controls.is_fast { fast_forward } else { 1 } { world.step() }
+  if @latest?.survey is some(survey) {
+    loupes[Int(End.thinnest)].follow(world, survey.thinnest, step_seconds)
+    loupes[Int(End.thickest)].follow(world, survey.thickest, step_seconds)
   }
 }
 
@@ -64,7 +89,13 @@ fn obey(order: Order, edit world: World, edit hand: Hand) {
   }
 }
 
-fn draw(scene: Scene) {
+fn draw(scene: Scene, loupes: [Loupe]) {
+  for k, loupe in loupes {
+    glass = @loupe_screens[k] else continue
+    graphics.resize_to_display(glass)
+    scene.draw(glass, loupe.camera())
+  }
+
   canvas = @screen else return
   graphics.resize_to_display(canvas, most_pixels: 2_500_000)
   scene.draw(canvas, lens.whole_scene(F32(canvas.width) / F32(canvas.height)))
@@ -110,4 +141,8 @@ pub view Stage() {
       <p class="alert">"This page needs WebGPU to show the tank."</p>
     }
   </div>
+}
+
+pub view LoupeCanvas(end: End, label: Str) {
+  <canvas role="img" aria-label={label} on.mount={@loupe_screens[Int(end)] = element}></canvas>
 }

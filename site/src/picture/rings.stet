@@ -1,7 +1,8 @@
 // Rings that are drawn over the scene, to point things out.
-import shading { Quad, Rgb, Rgba, Vec2, black, white }
+import shading { Quad, Rgb, Rgba, Vec2, black, srgb, white }
 import ../hand { Hand, Tool }
 import ../rig/rig { eraser_radius, metal_radius, plastic_radius }
+import ../rules/gauge { Survey }
 import ../world { World }
 import ./lens { Lens }
 
@@ -23,6 +24,15 @@ pub fn for_pointer(world: World, pointer: Hand, tool: Tool) -> Ring? {
   }
 
   Ring { at, radius, color: white }
+}
+
+// These have the colors of the two loupes' rims.
+pub fn for_survey(world: World, survey: Survey) -> List<Ring> {
+  [(survey.thinnest, srgb(0x7df0d0)), (survey.thickest, srgb(0xff7ab0))].filter_map(
+    ((spot, color)) => {
+      world.point_on(spot.face).map(point => Ring { at: point.at, radius: 1.5, color })
+    }
+  )
 }
 
 pub fn Ring.quad(self, lens: Lens) -> Quad { Quad.square(@at, @radius + lens.pixel * 4) }

@@ -6,6 +6,7 @@ import shading { Camera2d }
 import ../hand { Hand, Tool }
 import ../physics/bubbles { Bubble }
 import ../physics/ions { Ion }
+import ../rules/gauge { Survey }
 import ../world { World }
 import ./cells { Blended, CellValues }
 import ./coat { Stretch }
@@ -33,7 +34,9 @@ pub type Scene {
   rings: gpu.Buffer<Ring>,
 }
 
-pub fn Scene.new(world: World, hand: Hand, tool: Tool) -> Scene {
+pub fn Scene.new(world: World, hand: Hand, tool: Tool, survey: Survey?) -> Scene {
+  var marks = if survey is some(found) { rings.for_survey(world, found) } else { [] }
+  if rings.for_pointer(world, hand, tool) is some(ring) { marks.push(ring) }
   Scene {
     time: F32(world.time),
     volts: F32(world.drive()),
@@ -44,7 +47,7 @@ pub fn Scene.new(world: World, hand: Hand, tool: Tool) -> Scene {
     lumps: gpu.Buffer.of(lumps.all(world)),
     ingots: gpu.Buffer.of(hardware.ingots(world)),
     rods: gpu.Buffer.of(hardware.rods(world, hand)),
-    rings: gpu.Buffer.of([rings.for_pointer(world, hand, tool)].filter_map(ring => ring)),
+    rings: gpu.Buffer.of(marks),
   }
 }
 

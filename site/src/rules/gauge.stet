@@ -1,5 +1,5 @@
 // Measuring the coat.
-import ./bath { Bath }
+import ./bath { Bath, all_copper }
 import ./grid { Face, face_count }
 
 // On a face that lies flat, this many grains make a coat one nanometer thick.
@@ -67,4 +67,27 @@ fn Survey.including(self, spot: Spot) -> Survey {
 pub fn Survey.evenness(self) -> Int? {
   if @thickest.nanometers <= 0 { return none }
   @thinnest.nanometers * 100 / @thickest.nanometers
+}
+
+pub const grains_per_milligram = 1_000_000
+
+// Where the copper is, in milligrams.
+pub data Tally { bars: Int, solution: Int, coat: Int }
+
+// Each figure is less than a milligram out, and they're rounded so that they still add up.
+pub fn tally(bath: Bath) -> Tally {
+  claim (result.bars + result.solution + result.coat) * grains_per_milligram == all_copper
+  claim is_near(result.bars, bath.bars.sum()) and is_near(result.coat, bath.coat.sum())
+  claim is_near(result.solution, bath.dissolved.sum())
+
+  (in_bars, in_solution, in_coat) = (bath.bars.sum(), bath.dissolved.sum(), bath.coat.sum())
+  bars = milligrams(in_bars)
+  solution = milligrams(in_bars + in_solution) - bars
+  Tally { bars, solution, coat: milligrams(in_bars + in_solution + in_coat) - bars - solution }
+}
+
+fn milligrams(grains: Int) -> Int { (grains + grains_per_milligram / 2) / grains_per_milligram }
+
+spec fn is_near(weight: Int, grains: Int) -> Bool {
+  (weight * grains_per_milligram - grains).abs() < grains_per_milligram
 }

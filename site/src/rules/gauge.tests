@@ -33,3 +33,10 @@ test "an empty tank has no thinnest spot, and a bare piece has no evenness" {
   expect survey(Bath(tank_of([]))) is none
   expect survey(Bath(tank_of(["@"]))) is some(found) and found.evenness() is none
 }
+
+test "a tally adds up, even when two of its parts would both round up" {
+  var bath = Bath(tank_of(["@"]))
+  bath.dissolve(0, at(1, 0), 1_400_000)
+  _ = bath.settle(face_of(at(0, 0), east), 700_000)
+  expect tally(bath) == Tally { bars: 1999, solution: 760, coat: 1 }
+}

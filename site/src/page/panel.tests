@@ -1,0 +1,66 @@
+import test_tabs { BrowserTab, css, open_tab, wait }
+import ../readings
+import ../world { World }
+
+with test_tabs
+
+// These tabs have no GPU. The world runs all the same, and the panel reports on it.
+fn number_in(tab: BrowserTab, selector: Str) -> F64 {
+  text = tab.texts(css(selector))[0].replace(",", "").replace("%", "")
+  text.split(' ').list().filter_map(word => word.to_float()).first()
+    else panic("no number in {text}")
+}
+
+fn readings_after(steps: Int) -> Readings {
+  var world = World(:star)
+  world.set_supply(true, 1)
+  for _ in 0..steps { world.step() }
+  readings.read(world)
+}
+
+fn is_between(shown: F64, early: Spot?, late: Spot?) -> Bool {
+  early is some(low)
+    and late is some(high)
+    and F64(low.nanometers - 10) <= shown * 1000 <= F64(high.nanometers)
+}
+
+test "the panel reports what the same world has when it's run by itself" {
+  set_time_limit(2m)
+  tab = open_tab("/")
+  tab.type("Voltage", "10")
+  wait(10s)
+  (early, late) = (readings_after(570), readings_after(630))
+  expect is_between(number_in(tab, ".thinnest b"), early.survey?.thinnest, late.survey?.thinnest)
+  expect is_between(number_in(tab, ".thickest b"), early.survey?.thickest, late.survey?.thickest)
+  expect number_in(tab, "#evenness") == F64(late.survey?.evenness() else -1)
+  expect F64(early.tally.coat) <= number_in(tab, ".ledger li.coat") <= F64(late.tally.coat)
+  expect number_in(tab, ".ledger li.solution") == 760
+  expect number_in(tab, ".ledger li.bars") + number_in(tab, ".ledger li.coat") == 2000
+  expect tab.texts(css(".ledger b")) == ["2,760 mg"]
+}
+
+test "the coat stands still while the supply is off, and stripping clears it" {
+  tab = open_tab("/")
+  wait(1s)
+  tab.click("Supply")
+  wait(300ms)
+  thickest = number_in(tab, ".thickest b")
+  wait(1s)
+  expect number_in(tab, ".thickest b") == thickest > 1
+  expect tab.is_visible("The supply is off, so no copper settles.")
+
+  tab.click("Strip the coat and try again")
+  wait(300ms)
+  expect tab.texts(css(".loupes b")) == ["0.00 µm", "0.00 µm"]
+  expect tab.texts(css(".ledger li")) == ["Bars 2,000", "Bath 760", "Coat 0"]
+}
+
+test "an empty tank has no figures, and says what to do" {
+  tab = open_tab("/")
+  tab.click("Blank")
+  wait(300ms)
+  expect tab.texts(css(".loupes b")) == ["–", "–"]
+    and tab.texts(css("#evenness")) == ["no coat yet"]
+  expect tab.is_visible("Nothing is exposed to the bath. Draw a pendant, or pick one above.")
+  expect tab.is_visible("This page needs WebGPU to show the tank.")
+}

@@ -1,0 +1,68 @@
+// What the instruments say about one moment of the world.
+import ./rig/outline { Point }
+import ./rules/bath
+import ./rules/gauge { Survey, Tally }
+import ./rules/grid
+import ./world { World }
+
+// The job is done once the thinnest spot has this much.
+pub const goal_nanometers = 10_000
+
+// One point of the exposed outline. `rate` is in nanometers a second.
+pub data Sample { nanometers: Int, rate: F64 }
+
+pub table Advice | text: Str {
+  empty          | "Nothing is exposed to the bath. Draw a pendant, or pick one above."
+  switched_off   | "The supply is off, so no copper settles."
+  spent          | "The bars are used up. Strip the coat to cast new ones."
+  loose          | "Some of the silver has no wire, so it's staying bare. Clip one on with Wire."
+  blocked        | "No current is getting through to the pendant."
+  lopsided       | "Part of the outline is getting almost nothing. Drag some bars round to face it."
+  rough          | "The tips are going on rough. Lower the voltage, or shield them."
+  starved        | "The solution is running out at the surface. Stir it, or turn on the air."
+  uneven         | "The tips are ahead of the hollows. Try shields, and a gentler voltage."
+  even           | "It's going on nicely. Strip the coat for a clean try with this rig."
+}
+
+// `samples` go clockwise round each piece, from its top.
+pub data Readings { survey: Survey?, tally: Tally, samples: List<Sample>, advice: Advice }
+
+pub fn read(world: World) -> Readings {
+  claim result.survey == gauge.survey(world.bath) and result.tally == gauge.tally(world.bath)
+
+  exposed = world.outline.filter(point => world.bath.tank.is_exposed(point.face))
+  samples = exposed.map(point => Sample {
+    nanometers: gauge.thickness(world.bath, point.face),
+    rate: world.cathode.growth[point.face].rate,
+  })
+
+  Readings {
+    survey: gauge.survey(world.bath),
+    tally: gauge.tally(world.bath),
+    samples,
+    advice: advise(world, exposed),
+  }
+}
+
+// The most pressing thing is named first.
+fn advise(world: World, exposed: [Point]) -> Advice {
+  growth = exposed.map(point => world.cathode.growth[point.face])
+  rates = growth.map(each => each.rate)
+  (some(slowest), some(fastest)) = (rates.min(), rates.max()) else return :empty
+  if not world.bath.is_switched_on { return :switched_off }
+  if world.drive() == 0 { return :spent }
+  if exposed.any(point => not world.bath.tank.is_wired[grid.owner(point.face)]) { return :loose }
+  if fastest < 5 { return :blocked }
+  if slowest < fastest * 0.035 { return :lopsided }
+  if growth.any(each => each.strain > 0.1) { return :rough }
+  starved = exposed.count(point => world.bath.dissolved[point.outside] < bath.full_strength / 3)
+  if starved > exposed.size / 20 { return :starved }
+  if slowest < fastest * 0.45 { :uneven } else { :even }
+}
+
+// Shows a thickness such as "12.05 µm". It's rounded down, so the goal never shows until it's met.
+pub fn microns(nanometers: Int) -> Text {
+  "{nanometers / 1000}.{(nanometers % 1000 / 10).zero_pad(2)} µm"
+}
+
+expect microns(9_999) == "9.99 µm" and microns(12_050) == "12.05 µm"
