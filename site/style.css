@@ -71,6 +71,10 @@ aside b { color: var(--foreground); font-weight: 600; font-variant-numeric: tabu
 /* It keeps room for two lines, so that the knobs below don't jump as it changes. */
 .advice { flex: none; min-height: 2.7em; margin: 0; padding-left: 0.7rem; line-height: 1.35; border-left: 2px solid #d9773f; }
 
+.target progress { display: block; width: 100%; --primary: #7df0d0; accent-color: #7df0d0; }
+.target p { margin: 0.35rem 0 0; font-size: 0.85rem; }
+.toasts { --toasts-inset: auto 23rem 5rem auto; }
+
 .supply { display: grid; gap: 0.5rem; }
 .switches { display: flex; gap: 1.5rem; }
 .knob { display: grid; grid-template-columns: 3.5rem 1fr 2.6rem; align-items: center; gap: 0.5rem; }
@@ -81,4 +85,8 @@ aside b { color: var(--foreground); font-weight: 600; font-variant-numeric: tabu
   .workshop > header, .workshop > footer { padding-inline: 0.6rem; }
   .stage { aspect-ratio: 128 / 91; max-height: 90dvh; width: 100%; }
   aside { border-left: none; }
+  .toasts { --toasts-inset: auto 1rem 1rem auto; }
+  .workshop > header .segmented { order: 1; }
+  .segmented { width: 100%; }
+  .segmented button { flex: 1; padding-inline: 0.3rem; }
 }

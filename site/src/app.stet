@@ -1,7 +1,10 @@
 // The page: the tank with its tools, and a panel beside it.
 import widgets/shortcuts
+import widgets/toasts
 import widgets/tooltips
 import ./page/controls
+import ./page/goal { Goal }
+import ./page/help { Help }
 import ./page/panel
 import ./page/stage { Stage }
 
@@ -17,14 +20,21 @@ view Page() {
     <header>
       <h1>"The Copper Plating Bath"</h1>
       <controls.Designs/>
+      <Help/>
     </header>
     <Stage/>
     <footer><controls.Tools/></footer>
     <aside>
-      if stage.latest is some(readings) { <panel.Gauges readings={readings}/> }
+      if stage.latest is some(readings) {
+        <panel.Loupes survey={readings.survey}/>
+        <Goal survey={readings.survey}/>
+        <panel.Profile samples={readings.samples} evenness={readings.survey?.evenness()}/>
+        <p class="advice">{readings.advice.text}</p>
+      }
       <controls.Supply/>
       if stage.latest is some(readings) { <panel.Ledger tally={readings.tally}/> }
     </aside>
     <tooltips.Tooltips/>
+    <toasts.ToastList/>
   </main>
 }

@@ -1,20 +1,18 @@
 // The instruments beside the tank.
-import ../readings { Readings, Sample, goal_nanometers, microns }
+import ../readings { Sample, goal_nanometers, microns }
 import ../rules/gauge { Spot, Survey, Tally }
 import ./stage { LoupeCanvas }
 
-pub view Gauges(readings: Readings) {
+pub view Loupes(survey: Survey?) {
   <div class="loupes">
-    <Loupe title="Thinnest" spot={readings.survey?.thinnest} end={:thinnest}/>
-    <Loupe title="Thickest" spot={readings.survey?.thickest} end={:thickest}/>
+    <Loupe title="Thinnest" spot={survey?.thinnest} end={:thinnest}/>
+    <Loupe title="Thickest" spot={survey?.thickest} end={:thickest}/>
   </div>
-  <Profile samples={readings.samples} evenness={readings.survey?.evenness()}/>
-  <p class="advice">{readings.advice.text}</p>
 }
 
 view Loupe(title: Str, spot: Spot?, end: stage.End) {
   <figure class={end.class}>
-    <LoupeCanvas end={end} label="The {title} spot, magnified"/>
+    <LoupeCanvas end={end} label="{title} spot, magnified"/>
     <figcaption>
       {title}
       <b class="number">
@@ -28,7 +26,7 @@ const chart_width = 320.0
 const chart_height = 72.0
 
 // The outline, cut at its top and laid out flat.
-view Profile(samples: List<Sample>, evenness: Int?) {
+pub view Profile(samples: List<Sample>, evenness: Int?) {
   live depths = samples.map(sample => F64(sample.nanometers))
   live rates = samples.map(sample => sample.rate)
   live ceiling = max(@depths.max() else 0.0, goal_nanometers * 1.25)

@@ -1,4 +1,4 @@
-import test_tabs { BrowserTab, css, open_tab, wait }
+import test_tabs { BrowserTab, becomes_true, css, open_tab, wait }
 import ../readings
 import ../world { World }
 
@@ -11,7 +11,7 @@ fn number_in(tab: BrowserTab, selector: Str) -> F64 {
     else panic("no number in {text}")
 }
 
-fn readings_after(steps: Int) -> Readings {
+fn readings_after(steps: Int) -> readings.Readings {
   var world = World(:star)
   world.set_supply(true, 1)
   for _ in 0..steps { world.step() }
@@ -63,4 +63,30 @@ test "an empty tank has no figures, and says what to do" {
     and tab.texts(css("#evenness")) == ["no coat yet"]
   expect tab.is_visible("Nothing is exposed to the bath. Draw a pendant, or pick one above.")
   expect tab.is_visible("This page needs WebGPU to show the tank.")
+}
+
+test "a bead that's covered all over is judged, and the best is kept for that pendant" {
+  set_time_limit(4m)
+  tab = open_tab("/")
+  tab.set_frame_rate(15)
+  tab.click("Blank")
+  tab.type("Voltage", "10")
+  tab.click(css("#tank"))
+  expect becomes_true(20s, () => number_in(tab, ".target b") == 100)
+  expect 10 <= number_in(tab, ".thinnest b") < 10.5
+
+  evenness = number_in(tab, "#evenness").to_int_clamped()
+  expect tab.is_visible("Covered all over, and {evenness}% even: a masterpiece.")
+  expect tab.is_visible("Your best is {evenness}% even: a masterpiece.")
+
+  tab.click("Key")
+  expect tab.texts(css("#best")) == ["The more even it is by then, the better."]
+}
+
+test "the help opens and closes" {
+  tab = open_tab("/")
+  tab.click("How it works")
+  expect tab.has_text(css("dialog"), "Strip the coat")
+  tab.click("Back to the bath")
+  expect tab.count(css("dialog")) == 0
 }

@@ -10,6 +10,7 @@ import ../picture/scene { Scene }
 import ../readings { Readings }
 import ../world { World, step_seconds }
 import ./controls
+import ./goal
 import ./orders { Order }
 
 const fast_forward = 3
@@ -58,6 +59,7 @@ task play {
 
     if @latest is none or now - last_reading >= reading_gap_ms {
       @latest = readings.read(world)
+      goal.consider(@latest?.survey)
       last_reading = now
     }
 

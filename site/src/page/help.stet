@@ -1,0 +1,34 @@
+// A few words on what's going on, and the keys.
+import icons { Icon }
+import widgets/dialog
+import widgets/shortcuts
+import ./controls
+
+pub view Help() {
+  var is_open = false
+
+  <button
+    class="ghost icon"
+    aria-label="How it works"
+    data-tip="How it works"
+    on.click={@is_open = true}
+  >
+    <Icon name={icons.circle_question_mark}/>
+  </button>
+  if @is_open {
+    <dialog.Dialog aria-label="How it works" on.close={@is_open = false}>
+      <h2>"How it works"</h2>
+      <p>
+        "Copper dissolves from the bars, follows the electric field, and settles on any silver that has a wire. The field crowds onto points, so they grow thick and lumpy while hollows stay bare."
+      </p>
+      <p>
+        "The solution turns pale where its copper is used up, and pale solution rises. The coat is drawn magnified, with a ring for every 10 µm."
+      </p>
+      <p>
+        "For an even coat, put bars all round, draw shields off the tips, lower the voltage and keep the bath moving. Watch the “Arriving now” line flatten, and then strip the coat for a clean try."
+      </p>
+      <shortcuts.Sheet commands={controls.commands}/>
+      <button class="primary" on.click={@is_open = false}>"Back to the bath"</button>
+    </dialog.Dialog>
+  }
+}
