@@ -25,7 +25,7 @@ h1 { margin: 0 auto 0 0; font-size: 1.35rem; font-weight: 500; color: #f0b48c; }
 .hint { flex: 1 1 12rem; margin: 0; line-height: 1.25; }
 
 .stage { grid-area: stage; position: relative; }
-.stage .alert { position: absolute; inset: 40% 15% auto; }
+.stage .alert { position: absolute; inset: 40% 15% auto; pointer-events: none; }
 #tank { position: absolute; inset: 0; width: 100%; height: 100%; touch-action: none; cursor: crosshair; }
 #tank.with-move { cursor: grab; }
 #tank.with-move:active { cursor: grabbing; }
@@ -71,7 +71,7 @@ aside b { color: var(--foreground); font-weight: 600; font-variant-numeric: tabu
 /* It keeps room for two lines, so that the knobs below don't jump as it changes. */
 .advice { flex: none; min-height: 2.7em; margin: 0; padding-left: 0.7rem; line-height: 1.35; border-left: 2px solid #d9773f; }
 
-.target progress { display: block; width: 100%; --primary: #7df0d0; accent-color: #7df0d0; }
+.target progress { display: block; width: 100%; }
 .target p { margin: 0.35rem 0 0; font-size: 0.85rem; }
 .toasts { --toasts-inset: auto 23rem 5rem auto; }
 

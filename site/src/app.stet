@@ -29,7 +29,7 @@ view Page() {
         <panel.Loupes survey={readings.survey}/>
         <Goal survey={readings.survey}/>
         <panel.Profile samples={readings.samples} evenness={readings.survey?.evenness()}/>
-        <p class="advice">{readings.advice.text}</p>
+        <panel.AdviceLine advice={readings.advice}/>
       }
       <controls.Supply/>
       if stage.latest is some(readings) { <panel.Ledger tally={readings.tally}/> }

@@ -19,7 +19,7 @@ pub table Advice | text: Str {
   blocked        | "No current is getting through to the pendant."
   lopsided       | "Part of the outline is getting almost nothing. Drag some bars round to face it."
   rough          | "The tips are going on rough. Lower the voltage, or shield them."
-  starved        | "The solution is running out at the surface. Stir it, or turn on the air."
+  starved        | "The solution has run out where it's palest. Stir it there, or turn up the air."
   uneven         | "The tips are ahead of the hollows. Try shields, and a gentler voltage."
   even           | "It's going on nicely. Strip the coat for a clean try with this rig."
 }
@@ -53,11 +53,15 @@ fn advise(world: World, exposed: [Point]) -> Advice {
   if world.drive() == 0 { return :spent }
   if exposed.any(point => not world.bath.tank.is_wired[grid.owner(point.face)]) { return :loose }
   if fastest < 5 { return :blocked }
+  laggard = exposed.min_by(point => world.cathode.growth[point.face].rate)
+  if laggard is some(point) and is_starved(world, point) { return :starved }
   if slowest < fastest * 0.035 { return :lopsided }
   if growth.any(each => each.strain > 0.1) { return :rough }
-  starved = exposed.count(point => world.bath.dissolved[point.outside] < bath.full_strength / 3)
-  if starved > exposed.size / 20 { return :starved }
   if slowest < fastest * 0.45 { :uneven } else { :even }
+}
+
+fn is_starved(world: World, point: Point) -> Bool {
+  world.bath.dissolved[point.outside] < bath.full_strength / 8
 }
 
 // Shows a thickness such as "12.05 µm". It's rounded down, so the goal never shows until it's met.

@@ -58,7 +58,7 @@ test "the coat stands still while the supply is off, and stripping clears it" {
 test "an empty tank has no figures, and says what to do" {
   tab = open_tab("/")
   tab.click("Blank")
-  wait(300ms)
+  wait(1s)
   expect tab.texts(css(".loupes b")) == ["–", "–"]
     and tab.texts(css("#evenness")) == ["no coat yet"]
   expect tab.is_visible("Nothing is exposed to the bath. Draw a pendant, or pick one above.")

@@ -19,7 +19,7 @@ fn microns_at(depth: F32) -> F32 { deepest * 10 * depth / max(deepest - depth, 0
 expect (microns_at(depth_of(35)) - 35).abs() < 0.01
 
 // The coat between one point of the outline and the next.
-pub data Stretch { from: Vec2, to: Vec2, from_depth: F32, to_depth: F32 }
+pub data Stretch { from: Vec2, to: Vec2, normal: Vec2, from_depth: F32, to_depth: F32 }
 
 pub fn stretches(world: World) -> List<Stretch> {
   depths = world.outline.map(point => depth_of(F32(gauge.thickness(world.bath, point.face)) / 1000))
@@ -28,6 +28,7 @@ pub fn stretches(world: World) -> List<Stretch> {
     Stretch {
       from: point.at,
       to: world.outline[point.next].at,
+      normal: point.normal,
       from_depth: depths[k],
       to_depth: depths[point.next],
     }
@@ -56,11 +57,12 @@ fn Stretch.quad(self) -> Quad {
   Quad.square(@from, max(@from_depth, @to_depth) + 1.5 + margin)
 }
 
+// It stops just behind the outline, or a thick coat would show through to a thin piece's bare side.
 fn Stretch.inside_at(self, at: Vec2) -> Rgba {
   along = share_along(at, @from, @to)
   depth = mix(@from_depth, @to_depth, along)
-  inside = depth - (at - @from.mix(@to, along)).length() + margin
-  rgba(inside, 0, 0, 0)
+  offset = at - @from.mix(@to, along)
+  rgba(min(depth - offset.length(), (offset.dot(@normal) + 1.5) * 3) + margin, 0, 0, 0)
 }
 
 // The coat has a growth ring at every 10 microns, by which its thickness can be read.

@@ -65,13 +65,20 @@ pub fn Scene.draw(self, canvas: HTMLCanvasElement, camera: Camera2d) {
 }
 
 fn Scene.draw_solution(self, edit pass: RenderPass, blended: Blended) {
-  pass.fill(pixel => room.color(pixel.position_2d(), blended.lens))
+  lens = blended.lens
+  pass.fill(pixel => room.color(pixel.position_2d(), lens))
   pass.fill_with_alpha(:alpha, pixel => water.color(pixel.position_2d(), blended, @volts))
   pass.draw_quads(
     @ions,
     :alpha,
     ion => motes.ion_quad(ion),
     (pixel, ion) => motes.ion_color(ion, pixel.uv),
+  )
+  pass.draw_quads(
+    @bubbles,
+    :alpha,
+    bubble => motes.bubble_quad(bubble, lens),
+    (pixel, bubble) => motes.bubble_color(bubble, pixel.position_2d(), lens),
   )
 }
 
@@ -100,12 +107,6 @@ fn Scene.draw_foreground(self, edit pass: RenderPass, lens: Lens) {
     :alpha,
     rod => rod.quad(lens),
     (pixel, rod) => rod.color_at(pixel.position_2d(), lens),
-  )
-  pass.draw_quads(
-    @bubbles,
-    :alpha,
-    bubble => motes.bubble_quad(bubble, lens),
-    (pixel, bubble) => motes.bubble_color(bubble, pixel.position_2d(), lens),
   )
   pass.draw_quads(
     @rings,

@@ -68,12 +68,9 @@ fn add_maple(edit shape: Shape) {
 fn distance_to_key(at: Vec2) -> F32 {
   bow = ((at - vec2(0, -15)).length() - 7.5).abs() - 2.6
   shaft = distance_to_segment(at, vec2(0, -7), vec2(0, 22)) - 2.4
-  collar = distance_to_segment(at, vec2(-4, -1), vec2(4, -1)) - 1.5
-  teeth = min(
-    distance_to_box(at, vec2(6, 11), vec2(5, 1)),
-    distance_to_box(at, vec2(7, 19.5), vec2(6, 1)),
-  )
-  min(min(bow, shaft), min(collar, teeth - rounding))
+  teeth =
+    min(distance_to_box(at, vec2(5, 8), vec2(4, 1)), distance_to_box(at, vec2(6, 20), vec2(5, 1)))
+  min(min(bow, shaft), teeth - rounding)
 }
 
 // The star doesn't touch the moon, so it stays bare until it has a wire of its own.
