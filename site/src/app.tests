@@ -106,3 +106,23 @@ test "a fierce voltage grows lumps, which stand out past the smooth coat" {
   past_the_coat = middle + vec2(-22.8 - coat.depth_of(F32(microns)) - 0.5, -9)
   expect count_down(tab, past_the_coat, 6, color => color.r > color.b and color.g < 140) >= 8
 }
+
+test "the stirring rod shows while it's held" {
+  set_time_limit(8m)
+  tab = open_bath()
+  (x, y) = visitor.pixel_of(tab, vec2(110, 40))
+  tab.point_at(css("#tank"), x, y)
+  tab.pointer_down()
+  watch(tab, 70ms)
+  expect color_of(tab, vec2(109.8, 20)).r > 100
+  tab.pointer_up()
+  watch(tab, 70ms)
+  expect is_blue(color_of(tab, vec2(109.8, 20)))
+}
+
+test "the page fits a phone" {
+  tab = test_tabs.open_tab("/")
+  tab.resize(360, 740)
+  test_tabs.wait(100ms)
+  expect not tab.overflows_horizontally(css("html")) and tab.bounding_box(css("#tank")).height > 240
+}

@@ -112,3 +112,23 @@ test "when the bars are used up the current stops, and stripping starts it again
   run_for(edit world, 1)
   expect world.grains_per_second > 0 and readings.read(world).advice is not :spent
 }
+
+test "the bath stays sane when it's whipped at full voltage, and calms down afterward" {
+  set_time_limit(2m)
+  var world = World(:maple)
+  world.set_supply(true, 4)
+  world.air = 1
+  for tick in 0..900 {
+    turn = shading.direction(F32(tick) * 0.05)
+    world.stir(middle + turn * 27, turn.perpendicular() * 24)
+    world.step()
+  }
+
+  expect world.bath.dissolved.all(grains => grains < 3 * full_strength)
+
+  world.set_supply(false, 4)
+  world.air = 0
+  world.strip()
+  run_for(edit world, 20)
+  expect (world.flow.east + world.flow.south).all(speed => speed.abs() < 2)
+}
