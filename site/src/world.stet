@@ -58,6 +58,8 @@ fn World.start_current(edit self) {
 }
 
 pub fn World.rearrange(edit self, take rig: Rig) {
+  claim every face: Face { @bath.coat[face] <= (old @bath).coat[face] }
+
   @bath.rearrange(rig.tank())
   @outline = outline.trace(rig, @bath.tank)
   @anodes = anodes.find(rig, @bath.tank)
@@ -69,12 +71,16 @@ pub fn World.rearrange(edit self, take rig: Rig) {
 
 // Begins another try with the same rig, and the same copper.
 pub fn World.strip(edit self) {
+  claim every face: Face { @bath.coat[face] == 0 }
+
   @bath.strip()
   @bath.mix()
   @cathode.forget_bare_faces(@bath)
 }
 
 pub fn World.hang(edit self, design: Design) {
+  claim every face: Face { @bath.coat[face] == 0 }
+
   @rearrange(Rig(design))
   @strip()
   @start_current()

@@ -90,3 +90,18 @@ test "the help opens and closes" {
   tab.click("Back to the bath")
   expect tab.count(css("dialog")) == 0
 }
+
+// How far along the chart a line is highest, in percent.
+fn peak_of(tab: BrowserTab, line: Str) -> F64 {
+  text = tab.attribute(css(line), "points") else panic("no line")
+  points =
+    text.split(' ').list().map(pair => pair.split(',').list().filter_map(part => part.to_float()))
+  top = points.min_by(point => point[1]) else panic("no points")
+  top[0] / 3.2
+}
+
+test "the chart peaks at the star's left tip, four fifths of the way round" {
+  tab = open_tab("/")
+  wait(2s)
+  expect 78 < peak_of(tab, "polygon.coat") < 84 and 78 < peak_of(tab, "polyline.arriving") < 84
+}

@@ -1,6 +1,8 @@
 // What stands where in the tank, and the two things that follow from it: which metal the supply
 // reaches, and which of the outline the bath reaches.
-import ./grid { Cell, Face, beyond, cell_count, columns, face_count, owner }
+import ./grid {
+  Cell, Face, beyond, cell_count, columns, east, face_count, neighbor, north, owner, south, west,
+}
 import ./reach { Layout, is_joined }
 
 // The top row of cells is the tank's rim, so this is the first cell of the surface. Nothing may
@@ -44,8 +46,9 @@ pub fn Tank.new(layout: Layout, areas: List<Area>, clips: List<Cell>) -> Tank {
 // surface.
 fn is_inlet(layout: Layout, cell: Cell) -> Bool {
   cell == surface
-    or (cell + 1 < cell_count and layout[cell + 1] is :bar)
-    or (cell > 0 and layout[cell - 1] is :bar)
+    or [north, east, south, west].any(
+      side => neighbor(cell, side) is some(other) and layout[other] is :bar
+    )
 }
 
 fn find_inlets(layout: Layout) -> List<Cell> {

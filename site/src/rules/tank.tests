@@ -1,4 +1,4 @@
-import ./grid { east, face_of, north, south, west }
+import ./grid { face_of }
 import ./sketch { at, tank_of }
 
 test "a wire feeds the piece that it's clipped to, and not one that's behind plastic or a gap" {
@@ -23,5 +23,6 @@ test "plastic masks the face that it lies on" {
 test "metal that's boxed in with a bar is exposed, and without one it isn't" {
   face = face_of(at(1, 1), east)
   expect tank_of(["=====", "=@.B=", "====="]).is_exposed(face)
+  expect tank_of(["====", "=@.=", "==B=", "===="]).is_exposed(face)
   expect not tank_of(["=====", "=@..=", "====="]).is_exposed(face)
 }
