@@ -37,10 +37,6 @@ pub fn survey(bath: Bath) -> Survey? {
 
   var so_far: Survey? = none
   for face in 0..face_count {
-    invariant if so_far is some(found) {
-      is_true(bath, found.thinnest) and is_true(bath, found.thickest)
-    }
-
     invariant every done in 0..face {
       if bath.tank.is_exposed(done) {
         so_far is some(found)

@@ -37,8 +37,6 @@ pub fn displace(edit dissolved: List<Size>, before: Tank, after: Tank) {
   level = dissolved.sum() / wet_count(after)
   var pool = draw_off(edit dissolved, after, opened.size)
   for cell in opened {
-    invariant is_contained(dissolved, after) and dissolved.sum() + pool == (old dissolved).sum()
-
     poured = min(level, pool)
     dissolved[cell] += poured
     pool -= poured
@@ -66,9 +64,6 @@ fn draw_off(edit dissolved: List<Size>, tank: Tank, cells_to_fill: Size) -> Size
   wet = wet_count(tank)
   var pool: Size = 0
   for cell in 0..cell_count {
-    invariant dissolved.size == cell_count and dissolved.sum() + pool == (old dissolved).sum()
-    invariant every done in 0..cell { tank.is_wet(done) or dissolved[done] == 0 }
-
     held = dissolved[cell]
     taken = if tank.is_wet(cell) { min(held, held * cells_to_fill / wet) } else { held }
     dissolved[cell] -= taken

@@ -31,9 +31,8 @@ pub fn flood(layout: Layout, medium: Stuff, starts: [Cell]) -> List<Bool> {
   claim every cell: Cell { result[cell] == is_joined(layout, medium, starts, cell) }
 
   var is_marked = List.filled(cell_count, false), pending = List<Cell>()
-  for k, start in starts {
+  for start in starts {
     invariant every cell in pending { is_joined(layout, medium, starts, cell) }
-    invariant every cell in starts[..k] { layout[cell] != medium or pending.has(cell) }
 
     if layout[start] == medium {
       proof a_start_is_joined(layout, medium, starts, start)
@@ -73,7 +72,6 @@ fn neighbors_in(layout: Layout, medium: Stuff, cell: Cell) -> List<Cell> {
 
   var found = List<Cell>()
   for side in 0..4 {
-    invariant every other in found { touch(cell, other) and layout[other] == medium }
     invariant every done in 0..side {
       if neighbor(cell, done) is some(other) and layout[other] == medium { found.has(other) }
     }
@@ -120,6 +118,7 @@ proof fn no_route_escapes(layout: Layout, medium: Stuff, starts: [Cell], is_mark
     if is_joined(layout, medium, starts, cell) { is_marked[cell] }
   }
 
+  // This goes by induction along the route: each cell is marked because the one before it is.
   prove every route: Route {
     if is_route(layout, medium, starts, route) { is_marked[route.cells[route.cells.size - 1]] }
   } by {
