@@ -26,7 +26,16 @@ h1 { margin: 0 auto 0 0; font-size: 1.35rem; font-weight: 500; color: #f0b48c; }
 
 .stage { grid-area: stage; position: relative; }
 .stage .alert { position: absolute; inset: 40% 15% auto; pointer-events: none; }
-#tank { position: absolute; inset: 0; width: 100%; height: 100%; touch-action: none; cursor: crosshair; }
+
+#tank {
+  position: absolute;
+  inset: 0;
+  width: 100%;
+  height: 100%;
+  touch-action: none;
+  cursor: crosshair;
+}
+
 #tank.with-move { cursor: grab; }
 #tank.with-move:active { cursor: grabbing; }
 
@@ -41,12 +50,26 @@ aside {
   border-left: 1px solid #252a36;
 }
 
-aside h2 { display: flex; justify-content: space-between; margin: 0 0 0.4rem; font: inherit; color: var(--muted-foreground); }
+aside h2 {
+  display: flex;
+  justify-content: space-between;
+  margin: 0 0 0.4rem;
+  font: inherit;
+  color: var(--muted-foreground);
+}
+
 aside b { color: var(--foreground); font-weight: 600; font-variant-numeric: tabular-nums; }
 
 .loupes { display: grid; grid-template-columns: 1fr 1fr; }
 .loupes figure { display: grid; justify-items: center; gap: 0.4rem; margin: 0; }
-.loupes canvas { width: 8.5rem; height: 8.5rem; border-radius: 50%; box-shadow: 0 0 0 2px var(--rim); }
+
+.loupes canvas {
+  width: 8.5rem;
+  height: 8.5rem;
+  border-radius: 50%;
+  box-shadow: 0 0 0 2px var(--rim);
+}
+
 .loupes figcaption { display: flex; gap: 0.4rem; font-size: 1rem; color: var(--rim); }
 .thinnest { --rim: #7df0d0; }
 .thickest { --rim: #ff7ab0; }
@@ -57,19 +80,50 @@ aside b { color: var(--foreground); font-weight: 600; font-variant-numeric: tabu
 .arriving { --ink: #9fd2ff; }
 .goal { --ink: #7df0d0; }
 
-.profile svg { display: block; width: 100%; height: 4.8rem; background: #0d0f15; border-radius: 4px; }
+.profile svg {
+  display: block;
+  width: 100%;
+  height: 4.8rem;
+  background: #0d0f15;
+  border-radius: 4px;
+}
+
 .profile polygon { fill: var(--ink); opacity: 0.85; }
-.profile polyline { fill: none; stroke: var(--ink); stroke-width: 1.2; vector-effect: non-scaling-stroke; }
+
+.profile polyline {
+  fill: none;
+  stroke: var(--ink);
+  stroke-width: 1.2;
+  vector-effect: non-scaling-stroke;
+}
+
 .profile polyline.goal { stroke-dasharray: 3 4; }
 
-.key { display: flex; justify-content: space-between; margin: 0.35rem 0 0; padding: 0; list-style: none; font-size: 0.85rem; font-variant-numeric: tabular-nums; color: var(--muted-foreground); }
+.key {
+  display: flex;
+  justify-content: space-between;
+  margin: 0.35rem 0 0;
+  padding: 0;
+  list-style: none;
+  font-size: 0.85rem;
+  font-variant-numeric: tabular-nums;
+  color: var(--muted-foreground);
+}
+
 .key li { margin: 0; }
 .key li::before { content: "●"; margin-right: 0.3rem; color: var(--ink); }
 .shares { display: flex; height: 0.6rem; overflow: hidden; border-radius: 4px; }
 .shares span { background: var(--ink); }
 
 /* It keeps room for two lines, so that the knobs below don't jump as it changes. */
-.advice { flex: none; min-height: 2.7em; margin: 0; padding-left: 0.7rem; line-height: 1.35; border-left: 2px solid #d9773f; }
+.advice {
+  flex: none;
+  min-height: 2.7em;
+  margin: 0;
+  padding-left: 0.7rem;
+  line-height: 1.35;
+  border-left: 2px solid #d9773f;
+}
 
 .target progress { display: block; width: 100%; }
 .target p { margin: 0.35rem 0 0; font-size: 0.85rem; }
