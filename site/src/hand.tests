@@ -1,7 +1,7 @@
 import math { tau }
 import shading { direction, vec2 }
+import ./jeweler { survey_of }
 import ./rig/designs { Design, middle }
-import ./rules/gauge
 
 fn drag(edit world: World, tool: Tool, path: [Vec2]) {
   var hand = Hand()
@@ -24,10 +24,6 @@ fn try_again(edit world: World) {
   for _ in 0..120 { world.step() }
   world.strip()
   for _ in 0..120 { world.step() }
-}
-
-fn survey_of(world: World) -> gauge.Survey {
-  gauge.survey(world.bath) else panic("nothing is exposed")
 }
 
 fn evenness_after_a_try(edit world: World) -> Int {

@@ -1,22 +1,15 @@
 import shading { vec2 }
+import ./jeweler { coat_at, point_at, run_for }
 import ./readings
 import ./rig/designs { middle }
 import ./rig/geometry { cell_near }
 import ./rules/bath { full_strength }
 import ./rules/gauge
 
-fn run_for(edit world: World, seconds: Int) {
-  for _ in 0..seconds * 60 { world.step() }
-}
-
 // The point of the outline that's nearest to a place, which is measured from the pendant's middle.
-fn point_near(world: World, offset: Vec2) -> Point {
-  world.outline.min_by(point => (point.at - middle - offset).length()) else panic("no outline")
-}
+fn point_near(world: World, offset: Vec2) -> Point { point_at(world, middle + offset) }
 
-fn coat_near(world: World, offset: Vec2) -> Int {
-  gauge.thickness(world.bath, point_near(world, offset).face)
-}
+fn coat_near(world: World, offset: Vec2) -> Int { coat_at(world, middle + offset) }
 
 fn strength_of(world: World, cell: Int) -> F64 { F64(world.bath.dissolved[cell]) / full_strength }
 

@@ -1,0 +1,53 @@
+// What a careful jeweler sets up and measures, for the tests that plate a pendant for minutes.
+import math
+import shading { Vec2, vec2 }
+import ./rig/bar { Bar }
+import ./rig/designs { Design, middle }
+import ./rig/outline { Point }
+import ./rig/rig { Rig }
+import ./rules/gauge { Survey }
+import ./world { World }
+
+// Bars all round, a wire on every piece, the lowest voltage, full air and a clean start.
+pub fn careful_rig(design: Design) -> World {
+  var world = World(design)
+  change_rig(edit world, (edit rig) => {
+    for id, center in [vec2(41, 16), vec2(104, 16), vec2(41, 56), vec2(104, 56)] {
+      if not rig.move_bar(id, Bar { center }) { panic("a bar doesn't fit") }
+    }
+
+    if design == :moon { rig.toggle_clip(vec2(84.5, 37)) }
+  })
+
+  world.set_supply(true, 0.7)
+  world.air = 1
+  world.strip()
+  world
+}
+
+pub fn change_rig(edit world: World, change: fn(edit Rig)) {
+  var rig = copy world.rig
+  change(edit rig)
+  world.rearrange(rig)
+}
+
+pub fn run_for(edit world: World, seconds: Int) {
+  for _ in 0..seconds * 60 { world.step() }
+}
+
+pub fn point_at(world: World, at: Vec2) -> Point {
+  world.outline.min_by(point => (point.at - at).length()) else panic("no outline")
+}
+
+pub fn coat_at(world: World, at: Vec2) -> Int {
+  gauge.thickness(world.bath, point_at(world, at).face)
+}
+
+pub fn survey_of(world: World) -> Survey { gauge.survey(world.bath) else panic("nothing is exposed") }
+
+pub fn are_within_a_fifth(a: Int, b: Int) -> Bool { 5 * (a - b).abs() <= min(a, b) }
+
+// The star's tips, clockwise from the top.
+pub fn star_tip(k: Int) -> Vec2 {
+  middle + vec2(0, 1) + shading.direction((F32(k) / 5 - 0.25) * math.tau) * 24
+}
