@@ -3,7 +3,7 @@ import ./jeweler { coat_at, point_at, run_for }
 import ./readings
 import ./rig/designs { middle }
 import ./rig/geometry { cell_near }
-import ./rules/bath { full_strength }
+import ./rules/bath { Demand, full_strength }
 import ./rules/gauge
 
 // The point of the outline that's nearest to a place, which is measured from the pendant's middle.
@@ -91,7 +91,7 @@ fn wear_out_bars(edit world: World) {
   point = point_near(world, near_tip)
   for bar in 0..bath.bar_count {
     world.bath.dissolve(bar, point.outside, bath.fresh_bar - 200_000)
-    _ = world.bath.settle(point.face, bath.fresh_bar - 200_000)
+    _ = world.bath.settle([Demand { face: point.face, grains: bath.fresh_bar - 200_000 }])
   }
 }
 

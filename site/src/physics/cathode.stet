@@ -1,7 +1,7 @@
 // The pendant, which is plated.
 import shading { smoothstep }
 import ../rig/outline { Point, smoothed }
-import ../rules/bath { Bath, full_strength, is_connected }
+import ../rules/bath { Bath, Demand, full_strength, is_connected }
 import ../rules/gauge { grains_per_nanometer }
 import ../rules/grid { Face, face_count }
 import ./field { Contact, Field }
@@ -79,16 +79,17 @@ pub fn Cathode.plate(
   }
 
   (densities, supplies) = (@densities(bath, points, field, volts), strengths(bath, points))
-  var total: Size = 0
+  settled = bath.settle(List.filled_by(points.size, k => {
+    wanted = densities[k] * area_of(bath, points[k]) * volts * grains_per_volt * seconds
+    Demand { face: points[k].face, grains: wanted.round().to_int_clamped(0, 10 * full_strength) }
+  }))
+
   for k, point in points {
-    area = area_of(bath, point)
-    wanted = densities[k] * area * volts * grains_per_volt * seconds
-    grains = bath.settle(point.face, wanted.round().to_int_clamped(0, 10 * full_strength))
-    @growth[point.face].add(F64(grains) / area / grains_per_nanometer, supplies[k], seconds)
-    total += grains
+    nanometers = F64(settled[k]) / area_of(bath, point) / grains_per_nanometer
+    @growth[point.face].add(nanometers, supplies[k], seconds)
   }
 
-  total
+  settled.sum()
 }
 
 fn Growth.add(edit self, nanometers: F64, strength: F64, seconds: F64) {

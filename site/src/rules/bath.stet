@@ -81,9 +81,36 @@ pub fn Bath.carry(edit self, from: Cell, to: Cell, wanted: Size) {
   @dissolved[to] += grains
 }
 
-// Lays grains on a face from the cell in front of it, and returns how many settled. This is the
-// only way for a coat to grow.
-pub fn Bath.settle(edit self, face: Face, wanted: Size) -> Size {
+// What the physics would like to lay on one face.
+pub data Demand { face: Face, grains: Size }
+
+// Lays grains on faces from the cells in front of them, and returns how many each demand got. This
+// is the only way for a coat to grow.
+pub fn Bath.settle(edit self, demands: [Demand]) -> List<Size> {
+  claim result.size == demands.size
+  claim every face: Face {
+    @coat[face] == (old @coat)[face] or is_connected(old self, face)
+  }
+
+  claim identical(self, Bath { ..old self, dissolved: @dissolved, coat: @coat })
+
+  // Of two walls that face the same cell, one that asks for as much never gets less.
+  claim every i, a in demands {
+    every j, b in demands {
+      if is_connected(old self, a.face)
+          and beyond(a.face) == beyond(b.face)
+          and a.grains >= b.grains {
+        result[i] >= result[j]
+      }
+    }
+  }
+
+  var settled = List<Size>()
+  for demand in demands { settled.push(@settle_one(demand.face, demand.grains)) }
+  settled
+}
+
+fn Bath.settle_one(edit self, face: Face, wanted: Size) -> Size {
   spec at_hand = if beyond(face) is some(cell) { old @dissolved[cell] } else { 0 }
   claim result == if is_connected(old self, face) { min(wanted, at_hand) } else { 0 }
   claim @coat[face] == old @coat[face] + result

@@ -1,5 +1,5 @@
 import ./grid { east, face_of, west }
-import ./sketch { at, tank_of }
+import ./sketch { at, settle_on, tank_of }
 
 fn is_about_level(bath: Bath, cell: Cell) -> Bool {
   (bath.dissolved[cell] - bath.dissolved[at(50, 30)]).abs() < 100
@@ -7,34 +7,34 @@ fn is_about_level(bath: Bath, cell: Cell) -> Bool {
 
 test "copper settles on wired metal while the supply is on, and nowhere else" {
   var bath = Bath(tank_of(["@#.#"]))
-  expect bath.settle(face_of(at(1, 0), east), 500) == 500
-  expect bath.settle(face_of(at(3, 0), west), 500) == 0
-  expect bath.settle(face_of(at(0, 0), east), 500) == 0
+  expect settle_on(edit bath, face_of(at(1, 0), east), 500) == 500
+  expect settle_on(edit bath, face_of(at(3, 0), west), 500) == 0
+  expect settle_on(edit bath, face_of(at(0, 0), east), 500) == 0
 
   bath.is_switched_on = false
-  expect bath.settle(face_of(at(1, 0), east), 500) == 0
+  expect settle_on(edit bath, face_of(at(1, 0), east), 500) == 0
   expect bath.coat.sum() == 500
 }
 
 test "a face can't take more than the cell in front of it holds" {
   var bath = Bath(tank_of(["@"]))
   held = bath.dissolved[at(1, 0)]
-  expect bath.settle(face_of(at(0, 0), east), all_copper) == held
+  expect settle_on(edit bath, face_of(at(0, 0), east), all_copper) == held
   expect bath.dissolved[at(1, 0)] == 0
 }
 
 test "stripping the coat casts it back into equal bars" {
   var bath = Bath(tank_of(["@"]))
   bath.dissolve(2, at(1, 0), 8000)
-  _ = bath.settle(face_of(at(0, 0), east), 8000)
+  _ = settle_on(edit bath, face_of(at(0, 0), east), 8000)
   bath.strip()
   expect bath.bars.all(grains => grains == fresh_bar)
 }
 
 test "erasing metal returns its coat to the bars, and the solution closes over it" {
   var bath = Bath(tank_of(["@##"]))
-  _ = bath.settle(face_of(at(0, 0), west), 300)
-  _ = bath.settle(face_of(at(2, 0), east), 400)
+  _ = settle_on(edit bath, face_of(at(0, 0), west), 300)
+  _ = settle_on(edit bath, face_of(at(2, 0), east), 400)
   bath.rearrange(tank_of(["@..==="]))
   expect bath.coat.sum() == 300 and bath.bars.sum() == bar_count * fresh_bar + 400
   expect is_about_level(bath, at(2, 0)) and bath.dissolved[at(3, 0)] == 0

@@ -1,6 +1,7 @@
 // Small tanks for tests, drawn as text: `#` is metal, `@` is metal with a wire clipped to it, `=`
 // is plastic and `B` is a bar.
-import ./grid { Cell, cell_at, cell_count, face_count }
+import ./bath { Bath, Demand }
+import ./grid { Cell, Face, cell_at, cell_count, face_count }
 import ./reach { Stuff }
 import ./tank { Area, Tank }
 
@@ -24,4 +25,9 @@ table stuff_of(mark: u8) -> Stuff {
   '='        => :plastic
   'B'        => :bar
   else       => :liquid
+}
+
+// Asks for copper for one face alone, and returns how much settled.
+pub fn settle_on(edit bath: Bath, face: Face, grains: Size) -> Size {
+  bath.settle([Demand { face, grains }])[0]
 }

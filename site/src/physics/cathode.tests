@@ -1,0 +1,49 @@
+import ../jeweler { are_within_a_fifth, careful_rig }
+import ../rig/designs { Design }
+import ../rules/gauge
+import ../rules/grid { Cell }
+import ../rules/tank { surface }
+import ../world { World, step_seconds }
+
+// Each two points that face the same cell, and that gain within a twentieth of each other from
+// fresh solution.
+fn alike_walls(world: World) -> List<(Point, Point)> {
+  var bath = copy world.bath, cathode = Cathode(), pairs = List<(Point, Point)>()
+  _ = cathode.plate(edit bath, world.outline, world.field, world.volts, step_seconds)
+  for k, a in world.outline {
+    for b in world.outline[..k] {
+      (first, second) = (cathode.growth[a.face].rate, cathode.growth[b.face].rate)
+      if a.outside == b.outside and (first - second).abs() < first / 20 { pairs.push((a, b)) }
+    }
+  }
+
+  pairs
+}
+
+// Empties the cells along the outline, and then plates while each is fed so many grains a step.
+fn plated_from_a_trickle(world: World, grains: Size) -> Bath {
+  var bath = copy world.bath, cathode = Cathode()
+  fronts = Set.of(world.outline.map(point => point.outside))
+  for cell in fronts { bath.carry(cell, surface, full_strength) }
+  for _ in 0..max(4000 / grains, 40) {
+    for cell in fronts { bath.carry(surface, cell, grains) }
+    _ = cathode.plate(edit bath, world.outline, world.field, world.volts, step_seconds)
+  }
+
+  bath
+}
+
+test "walls that gain alike from fresh solution gain alike from the palest" {
+  set_time_limit(8m)
+  var world = careful_rig(each(Design.star, :maple, :heart, :key, :moon))
+  world.set_supply(true, each(0.7, 4.0))
+  for _ in 0..60 { world.step() }
+  world.strip()
+
+  pairs = alike_walls(world)
+  bath = plated_from_a_trickle(world, each(1, 3, 40, 1000))
+  expect pairs.size >= 5
+  for (a, b) in pairs {
+    expect are_within_a_fifth(gauge.thickness(bath, a.face), gauge.thickness(bath, b.face))
+  }
+}
