@@ -21,8 +21,9 @@ It needs a browser that has WebGPU.
 Copper is counted in whole grains, on a grid of cells. The physics only proposes moves, and the code in `site/src/rules` makes them. These are proved:
 
 1. **The copper in the bars, the bath and the coat always adds up to the same amount.** None of it is dissolved inside a solid, or coats anything but the metal's outline. The three figures that are worked out for the panel add up too, and each is less than a milligram out.
-2. **Copper settles only on metal that's connected to the supply.** That means that the supply is on, and that a path of metal cells, joined side to side, leads to a wire. No step of the world changes the coat anywhere else, and moving, drawing, erasing or stripping never adds to it. Connected metal does take what's proposed for it, as far as the solution in front of it has any.
-3. **The thinnest spot that's reported is the true thinnest on the exposed outline,** to the nanometer, and so is the thickest. There's no report only if nothing is exposed. The panel takes a reading about eight times a second.
+2. **Copper settles only on metal that's connected to the supply.** That means that the supply is on, and that a path of metal cells, joined side to side, leads to a wire. No step of the world changes the coat anywhere else, and moving, drawing, erasing or stripping never adds to it.
+3. **Neither of two walls that face the same cell is served ahead of the other.** Connected metal takes all that's proposed for it if the cell in front of it has enough for all its walls. If not, they all go short in proportion, rounded down to a grain, whatever order they come in. That the physics proposes about the same for walls that the rig treats alike is only tested.
+4. **The thinnest spot that's reported is the true thinnest on the exposed outline,** to the nanometer, and so is the thickest. There's no report only if nothing is exposed. The panel takes a reading about eight times a second.
 
 The rest is only tested:
 
@@ -34,6 +35,7 @@ The rest is only tested:
 
 - **Exposed** means touching solution that's joined to the surface or to a bar. A sealed hole, such as the key's, doesn't count, and nor does metal that's pressed against plastic. A loose piece does count, so it holds the thinnest spot at zero until it's wired.
 - A loose piece blocks the current as plastic does. Real metal would pass some along.
+- Where the solution is below an eighth of its strength, a wall takes only in proportion to what's left, so some copper always gets past the mouth of a notch.
 - The coat doesn't change the pendant's shape in the field. It's drawn a cell deep for each 10 µm at first, and is squeezed as it thickens, so read it by its rings. The lumps are a drawing of how much of it went on rough.
 - The streaks are markers that move faster than the copper does, and aren't counted.
 - If outline is erased or drawn over, its coat goes back to the bars.

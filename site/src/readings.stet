@@ -1,6 +1,6 @@
 // What the instruments say about one moment of the world.
+import ./physics/cathode { starving_strength }
 import ./rig/outline { Point }
-import ./rules/bath
 import ./rules/gauge { Survey, Tally }
 import ./rules/grid
 import ./world { World }
@@ -61,7 +61,7 @@ fn advise(world: World, exposed: [Point]) -> Advice {
 }
 
 fn is_starved(world: World, point: Point) -> Bool {
-  world.bath.dissolved[point.outside] < bath.full_strength / 8
+  world.bath.dissolved[point.outside] < starving_strength
 }
 
 // Shows a thickness such as "12.05 µm". It's rounded down, so the goal never shows until it's met.

@@ -17,9 +17,14 @@ const surface_resistance = 10.0
 // solution, or at half that from solution that's spent.
 const rough_rate: F32 = 1100
 
+// From a cell that holds fewer grains than this, a face takes only in proportion to what's left.
+// So the walls at the mouth of a notch always let some copper by.
+pub const starving_strength = full_strength / 8
+
 // How one face is getting on. `rate` is in nanometers a second. `strain` runs from 0, where copper
-// goes on smooth, to 1, where it's all rough, and `roughness` is how many nanometers have.
-pub data Growth { rate: F64 = 0.0, strain: F64 = 0.0, roughness: F64 = 0.0 }
+// goes on smooth, to 1, where it's all rough, and `roughness` is how many nanometers have. `owed`
+// is the fraction of a grain that it hasn't asked for yet.
+pub data Growth { rate: F64 = 0.0, strain: F64 = 0.0, roughness: F64 = 0.0, owed: F64 = 0.0 }
 
 // `growth` goes by face.
 pub type Cathode { pub readonly growth: List<Growth> }
@@ -79,17 +84,36 @@ pub fn Cathode.plate(
   }
 
   (densities, supplies) = (@densities(bath, points, field, volts), strengths(bath, points))
-  settled = bath.settle(List.filled_by(points.size, k => {
-    wanted = densities[k] * area_of(bath, points[k]) * volts * grains_per_volt * seconds
-    Demand { face: points[k].face, grains: wanted.round().to_int_clamped(0, 10 * full_strength) }
-  }))
+  wanted = List.filled_by(points.size, k => {
+    grains = densities[k] * area_of(bath, points[k]) * volts * grains_per_volt * seconds
+    grains * min(F64(bath.dissolved[points[k].outside]) / starving_strength, 1)
+  })
 
+  var demands = List<Demand>()
   for k, point in points {
-    nanometers = F64(settled[k]) / area_of(bath, point) / grains_per_nanometer
-    @growth[point.face].add(nanometers, supplies[k], seconds)
+    demands.push(Demand { face: point.face, grains: @growth[point.face].ask_for(wanted[k]) })
+  }
+
+  settled = bath.settle(demands)
+  for k, point in points {
+    // Going by whole grains would make a slow face's rate flicker.
+    grains = if settled[k] < demands[k].grains { F64(settled[k]) } else { wanted[k] }
+    @growth[point.face].add(
+      grains / area_of(bath, point) / grains_per_nanometer,
+      supplies[k],
+      seconds,
+    )
   }
 
   settled.sum()
+}
+
+// Returns whole grains, and keeps the fraction for next time. If it were rounded off, then of two
+// walls that share a trickle, the one that wants a little more would get it all.
+fn Growth.ask_for(edit self, grains: F64) -> Size {
+  due = @owed + grains
+  @owed = due - due.floor()
+  due.floor().to_int_clamped(0, 10 * full_strength)
 }
 
 fn Growth.add(edit self, nanometers: F64, strength: F64, seconds: F64) {

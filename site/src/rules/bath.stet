@@ -84,10 +84,34 @@ pub fn Bath.carry(edit self, from: Cell, to: Cell, wanted: Size) {
 // What the physics would like to lay on one face.
 pub data Demand { face: Face, grains: Size }
 
+// The cell that a face can take copper from, or none if the supply doesn't reach it.
+fn Bath.source_for(self, face: Face) -> Cell? {
+  claim result == if is_connected(self, face) { beyond(face) } else { none }
+
+  if @is_switched_on and @tank.is_wired[owner(face)] { beyond(face) } else { none }
+}
+
+// All that's asked of one cell.
+spec fn asked_of(bath: Bath, demands: [Demand], cell: Cell) -> Int {
+  demands.sum(demand => if bath.source_for(demand.face) == cell { demand.grains } else { 0 })
+}
+
+// A demand is met in full if its cell can meet them all. If not, they all go short in proportion.
+spec fn share_for(bath: Bath, demands: [Demand], demand: Demand) -> Int {
+  cell = bath.source_for(demand.face) else return 0
+  (asked, held) = (asked_of(bath, demands, cell), bath.dissolved[cell])
+  if asked <= held { demand.grains } else { demand.grains * held / asked }
+}
+
 // Lays grains on faces from the cells in front of them, and returns how many each demand got. This
 // is the only way for a coat to grow.
 pub fn Bath.settle(edit self, demands: [Demand]) -> List<Size> {
   claim result.size == demands.size
+  claim every k, demand in demands { result[k] == share_for(old self, demands, demand) }
+  claim every face: Face {
+    @coat[face] == (old @coat)[face] + laid_on(face, demands, result, demands.size)
+  }
+
   claim every face: Face {
     @coat[face] == (old @coat)[face] or is_connected(old self, face)
   }
@@ -105,24 +129,42 @@ pub fn Bath.settle(edit self, demands: [Demand]) -> List<Size> {
     }
   }
 
-  var settled = List<Size>()
-  for demand in demands { settled.push(@settle_one(demand.face, demand.grains)) }
-  settled
+  shares = @shares(demands)
+  for k, demand in demands {
+    invariant every face: Face {
+      @coat[face] == (old @coat)[face] + laid_on(face, demands, shares, k)
+    }
+
+    cell = @source_for(demand.face) else continue
+    @dissolved[cell] -= shares[k]
+    @coat[demand.face] += shares[k]
+  }
+
+  shares
 }
 
-fn Bath.settle_one(edit self, face: Face, wanted: Size) -> Size {
-  spec at_hand = if beyond(face) is some(cell) { old @dissolved[cell] } else { 0 }
-  claim result == if is_connected(old self, face) { min(wanted, at_hand) } else { 0 }
-  claim @coat[face] == old @coat[face] + result
-  claim every other: Face { other == face or @coat[other] == (old @coat)[other] }
-  claim identical(self, Bath { ..old self, dissolved: @dissolved, coat: @coat })
+// What the first `count` demands lay on one face.
+spec fn laid_on(face: Face, demands: [Demand], shares: [Size], count: Int) -> Int {
+  range_list(0, count).sum(k => if demands[k].face == face { shares[k] } else { 0 })
+}
 
-  if not @is_switched_on or not @tank.is_wired[owner(face)] { return 0 }
-  cell = beyond(face) else return 0
-  grains = min(wanted, @dissolved[cell])
-  @dissolved[cell] -= grains
-  @coat[face] += grains
-  grains
+// The shares are all worked out before any is laid, so that none depends on its turn.
+fn Bath.shares(self, demands: [Demand]) -> List<Size> {
+  claim result.size == demands.size
+  claim every k, demand in demands { result[k] == share_for(self, demands, demand) }
+
+  var asked = List.filled(cell_count, Size(0))
+  for k, demand in demands {
+    invariant every cell: Cell { asked[cell] == asked_of(self, demands[..k], cell) }
+
+    if @source_for(demand.face) is some(cell) { asked[cell] += demand.grains }
+  }
+
+  demands.map(demand => {
+    cell = @source_for(demand.face) else return 0
+    held = @dissolved[cell]
+    if asked[cell] <= held { demand.grains } else { demand.grains * held / asked[cell] }
+  })
 }
 
 // Strips the coat, and casts it and what's left of the bars into equal bars.

@@ -23,6 +23,22 @@ test "a face can't take more than the cell in front of it holds" {
   expect bath.dissolved[at(1, 0)] == 0
 }
 
+test "walls that want more than their cell holds all go short in proportion, in any order" {
+  var bath = Bath(tank_of(["@.@"]))
+  bath.carry(at(1, 0), at(1, 5), bath.dissolved[at(1, 0)] - 100)
+  left = Demand { face: face_of(at(0, 0), east), grains: 100 }
+  right = Demand { face: face_of(at(2, 0), west), grains: 300 }
+  _ = bath.settle(each([left, right], [right, left]))
+  expect bath.coat[left.face] == 25 and bath.coat[right.face] == 75
+}
+
+test "a loose wall takes no share of the cell that it faces" {
+  var bath = Bath(tank_of(["#.@"]))
+  held = bath.dissolved[at(1, 0)]
+  faces = [face_of(at(0, 0), east), face_of(at(2, 0), west)]
+  expect bath.settle(faces.map(face => Demand { face, grains: held })) == [0, held]
+}
+
 test "stripping the coat casts it back into equal bars" {
   var bath = Bath(tank_of(["@"]))
   bath.dissolve(2, at(1, 0), 8000)
