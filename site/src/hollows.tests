@@ -24,3 +24,13 @@ test "with no air, the walls of the star's lower hollow lag behind the tips toge
   expect are_within_a_fifth(left, right)
   for k in 0..5 { expect max(left, right) < coat_at(world, star_tip(k)) }
 }
+
+test "the maple's notches get to the goal within six minutes" {
+  set_time_limit(20m)
+  var world = careful_rig(:maple)
+  while survey_of(world).thinnest.nanometers < goal_nanometers and world.time < 360 {
+    run_for(edit world, 1)
+  }
+
+  expect survey_of(world).thinnest.nanometers >= goal_nanometers
+}
