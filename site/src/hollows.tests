@@ -1,7 +1,12 @@
 // How hollows fare once their solution has gone pale.
-import shading { vec2 }
-import ./jeweler { are_within_a_fifth, careful_rig, coat_at, run_for, star_tip, survey_of }
+import math { tau }
+import shading { direction, vec2 }
+import ./jeweler {
+  are_within_a_fifth, careful_rig, change_rig, coat_at, run_for, star_tip, survey_of,
+}
 import ./readings { goal_nanometers }
+import ./rig/designs { middle }
+import ./world { World }
 
 test "the heart's notch keeps gaining, on both of its walls" {
   set_time_limit(8m)
@@ -25,12 +30,33 @@ test "with no air, the walls of the star's lower hollow lag behind the tips toge
   for k in 0..5 { expect max(left, right) < coat_at(world, star_tip(k)) }
 }
 
+fn is_finished_in_six_minutes(edit world: World) -> Bool {
+  for _ in 0..360 {
+    run_for(edit world, 1)
+    if survey_of(world).thinnest.nanometers >= goal_nanometers { return true }
+  }
+
+  false
+}
+
 test "the maple's notches get to the goal within six minutes" {
   set_time_limit(20m)
   var world = careful_rig(:maple)
-  while survey_of(world).thinnest.nanometers < goal_nanometers and world.time < 360 {
-    run_for(edit world, 1)
-  }
+  expect is_finished_in_six_minutes(edit world)
+}
 
-  expect survey_of(world).thinnest.nanometers >= goal_nanometers
+// With an odd number of teeth, each notch crosses the grid in a way of its own.
+test "a drawing with sharp notches that open every way can be finished" {
+  set_time_limit(30m)
+  teeth = each(7, 11, 13)
+  var world = careful_rig(:blank)
+  change_rig(edit world, (edit rig) => {
+    rig.fill_metal(List.filled_by(2 * teeth, k => {
+      middle + direction(F32(k) / F32(2 * teeth) * tau) * if k % 2 == 0 { 19 } else { 7 }
+    }))
+
+    rig.toggle_clip(middle)
+  })
+
+  expect is_finished_in_six_minutes(edit world)
 }
