@@ -2,10 +2,11 @@
 import math { tau }
 import shading { direction, vec2 }
 import ./jeweler {
-  are_within_a_fifth, careful_rig, change_rig, coat_at, run_for, star_tip, survey_of,
+  are_within_a_fifth, careful_rig, change_rig, coat_at, point_at, run_for, star_tip, survey_of,
 }
 import ./readings { goal_nanometers }
 import ./rig/designs { middle }
+import ./rules/bath { full_strength }
 import ./world { World }
 
 test "the heart's notch keeps gaining, on both of its walls" {
@@ -59,4 +60,35 @@ test "a drawing with sharp notches that open every way can be finished" {
   })
 
   expect is_finished_in_six_minutes(edit world)
+}
+
+const left_notch = vec2(65.5, 30.7)
+const right_notch = vec2(79.5, 30.7)
+
+test "with no air a deep notch lags badly but never stops, and stirring it helps" {
+  set_time_limit(8m)
+  var world = careful_rig(:maple)
+  world.air = 0
+  run_for(edit world, 45)
+  (left, right) = (coat_at(world, left_notch), coat_at(world, right_notch))
+  for tick in 0..30 * 60 {
+    turn = direction(F32(tick) / 30 * tau)
+    world.stir(left_notch + vec2(-2, -4) + turn * 2, turn.perpendicular() * 24)
+    world.step()
+  }
+
+  expect coat_at(world, left_notch) - left > 3 * (coat_at(world, right_notch) - right) > 60
+}
+
+test "full air doesn't stop a notch from paling, or the tips from outrunning it and going rough" {
+  set_time_limit(4m)
+  var world = careful_rig(:maple)
+  run_for(edit world, 30)
+  tip = point_at(world, vec2(50, 39.5))
+  expect world.bath.dissolved[point_at(world, left_notch).outside] < full_strength / 2
+  expect coat_at(world, tip.at) > 3 * coat_at(world, left_notch)
+
+  world.set_supply(true, 4)
+  run_for(edit world, 3)
+  expect world.cathode.growth[tip.face].roughness > 3000
 }

@@ -112,7 +112,7 @@ pub fn World.step(edit self) {
   plated = @cathode.plate(edit @bath, @outline, @field, volts, step_seconds)
   anodes.dissolve(edit @anodes, edit @bath, @field, plated)
   @flow.step(@bath, step_seconds)
-  transport.spread(edit @bath, @field.potentials(), @flow, volts, step_seconds)
+  transport.spread(edit @bath, @field.potentials(), @flow, volts, @air, step_seconds)
   @move_ions(step_seconds)
   @move_bubbles()
   @grains_per_second = F64(plated) / step_seconds

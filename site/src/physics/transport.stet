@@ -7,12 +7,16 @@ import ./flow { Flow }
 // In square cells a second.
 const diffusion = 0.3
 
+// Air also sets off eddies that are too fine for the grid, and so act as more diffusion. They reach
+// into a narrow notch, where the flow has no room to turn. This is how much full air adds.
+const eddies = 2.0
+
 // Copper carries this share of the current through the solution, and acid carries the rest. But all
 // the current that reaches the pendant lays copper, so it's used there faster than it's brought.
 const copper_share = 0.4
 
 // All the moves are worked out from how things stood beforehand, so that none depends on its turn.
-pub fn spread(edit bath: Bath, potentials: [F64], flow: Flow, volts: F64, seconds: F64) {
+pub fn spread(edit bath: Bath, potentials: [F64], flow: Flow, volts: F64, air: F64, seconds: F64) {
   claim bath.coat == (old bath).coat
 
   held = bath.dissolved.map(grains => F64(grains))
@@ -24,7 +28,7 @@ pub fn spread(edit bath: Bath, potentials: [F64], flow: Flow, volts: F64, second
       if not bath.tank.is_wet(next) { continue }
       speed = if direction == 0 { flow.east[cell] } else { flow.south[cell] }
       drift = (potentials[cell] - potentials[next]) * mobility
-      diffused = (held[cell] - held[next]) * diffusion
+      diffused = (held[cell] - held[next]) * (diffusion + eddies * air)
       drawn = drift * held[if drift > 0 { cell } else { next }]
       exchange(edit bath, cell, next, (diffused + drawn + swept(held, cell, next, speed)) * seconds)
     }
