@@ -1,3 +1,7 @@
+import shading { vec2 }
+import ./jeweler { careful_rig, change_rig, run_for, star_tip, survey_of }
+import ./world { World }
+
 fn coat_of(thinnest: Int, thickest: Int) -> Survey {
   Survey {
     thinnest: gauge.Spot { face: 0, nanometers: thinnest },
@@ -16,3 +20,36 @@ test "each try is judged once, when its thinnest spot gets to 10 microns" {
 
 expect [14, 15, 35, 55].map(evenness => rank_for(evenness))
   == ["a lumpy keepsake", "apprentice work", "journeyman work", "a masterpiece"]
+
+// Plates until there's a verdict, and returns its evenness, or none if the time runs out.
+fn verdict_within(edit world: World, seconds: Int) -> Int? {
+  var judge = Judge()
+  for _ in 0..seconds {
+    run_for(edit world, 1)
+    if judge.inspect(gauge.survey(world.bath)) is some(evenness) { return evenness }
+  }
+
+  none
+}
+
+test "a heart with plastic in its notch gets no verdict" {
+  set_time_limit(10m)
+  var world = careful_rig(:heart)
+  change_rig(edit world, (edit rig) => rig.draw_plastic(vec2(72.5, 22.5), vec2(72.5, 25)))
+  world.strip()
+  expect verdict_within(edit world, 120) is none
+  expect survey_of(world).thinnest.nanometers > 0
+}
+
+test "a star with plastic on all but one arm gets no verdict" {
+  set_time_limit(5m)
+  var world = careful_rig(:star)
+  masked = world.outline.filter(point => (point.at - star_tip(4)).length() > 12)
+  change_rig(edit world, (edit rig) => {
+    for point in masked { rig.draw_plastic(point.at, point.at + point.normal) }
+  })
+
+  world.strip()
+  expect verdict_within(edit world, 50) is none
+  expect survey_of(world).thinnest.nanometers > goal_nanometers
+}

@@ -1,5 +1,7 @@
+import shading { vec2 }
 import test_tabs { BrowserTab, becomes_true, css, open_tab, wait }
 import ../readings
+import ../visitor { drag }
 import ../world { World }
 
 with test_tabs
@@ -80,6 +82,24 @@ test "a bead that's covered all over is judged, and the best is kept for that pe
   expect tab.is_visible("Your best is {evenness}% even: a masterpiece.")
 
   tab.click("Key")
+  expect tab.texts(css("#best")) == ["The more even it is by then, the better."]
+}
+
+test "a bead with a bare patch under plastic makes no progress, and isn't judged" {
+  set_time_limit(4m)
+  tab = open_tab("/")
+  tab.set_frame_rate(15)
+  tab.click("Blank")
+  tab.type("Voltage", "10")
+  tab.click("Supply")
+  drag(tab, [vec2(60.5, 32.5)])
+  tab.click("Shield")
+  drag(tab, [vec2(62.5, 31), vec2(62.5, 34)])
+  tab.click("Supply")
+  expect becomes_true(20s, () => number_in(tab, ".thinnest b") > 10.5)
+
+  expect tab.texts(css(".target b")) == ["0%"] and tab.attribute(css("progress"), "value") == "0"
+  expect not tab.has_text(css("body"), "Covered all over")
   expect tab.texts(css("#best")) == ["The more even it is by then, the better."]
 }
 
