@@ -43,7 +43,9 @@ pub fn coat_at(world: World, at: Vec2) -> Int {
   gauge.thickness(world.bath, point_at(world, at).face)
 }
 
-pub fn survey_of(world: World) -> Survey { gauge.survey(world.bath) else panic("nothing is exposed") }
+pub fn survey_of(world: World) -> Survey {
+  gauge.survey(world.bath) else panic("nothing is exposed")
+}
 
 pub fn are_within_a_fifth(a: Int, b: Int) -> Bool { 5 * (a - b).abs() <= min(a, b) }
 

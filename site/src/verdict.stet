@@ -1,6 +1,9 @@
 // Judging a pendant, at the moment when its thinnest spot reaches the goal.
 import ./readings { goal_nanometers }
-import ./rules/gauge { Survey }
+import ./rules/bath { Bath }
+import ./rules/gauge { thickness }
+import ./rules/grid { Face }
+import ./rules/tank { would_be_exposed }
 
 pub table rank_for(evenness: Int) -> Str {
   0..=14  => "a lumpy keepsake"
@@ -9,16 +12,23 @@ pub table rank_for(evenness: Int) -> Str {
   else    => "a masterpiece"
 }
 
+// There's a pendant, and it would have the goal on all its exposed outline with the plastic gone.
+spec fn is_covered_all_over(bath: Bath) -> Bool {
+  (any face: Face { would_be_exposed(bath.tank, face) }) and every face: Face {
+    if would_be_exposed(bath.tank, face) { thickness(bath, face) >= goal_nanometers }
+  }
+}
+
 pub type Judge { was_covered: Bool = false }
 
 pub fn Judge.new() -> Judge { Judge {} }
 
 // Returns the evenness if the goal has just been reached, and not again until it has been lost.
-pub fn Judge.inspect(edit self, survey: Survey?) -> Int? {
-  claim if result is not none {
-    survey is some(found) and found.thinnest.nanometers >= goal_nanometers
-  }
+pub fn Judge.inspect(edit self, bath: Bath) -> Int? {
+  claim (result is not none) == (is_covered_all_over(bath) and not old @was_covered)
+  claim @was_covered == is_covered_all_over(bath)
 
+  survey = gauge.survey(bath)
   is_covered = survey is some(found) and found.thinnest.nanometers >= goal_nanometers
   was_covered = replace(edit @was_covered, is_covered)
   if is_covered and not was_covered { survey?.evenness() } else { none }

@@ -1,17 +1,24 @@
 import shading { vec2 }
 import ./jeweler { careful_rig, change_rig, run_for, star_tip, survey_of }
+import ./rules/sketch { at, settle_on, tank_of }
 import ./world { World }
 
-fn coat_of(thinnest: Int, thickest: Int) -> Survey {
-  Survey {
-    thinnest: gauge.Spot { face: 0, nanometers: thinnest },
-    thickest: gauge.Spot { face: 1, nanometers: thickest },
+// A speck of metal, whose left side has the thinnest coat and whose other three have the thickest.
+fn coat_of(thinnest: Size, thickest: Size) -> Bath {
+  var bath = Bath(tank_of(["@"]))
+  for side in 0..4 {
+    face = grid.face_of(at(0, 0), side)
+    grains = gauge.grains_per_nanometer * if side == grid.west { thinnest } else { thickest }
+    bath.dissolve(0, grid.beyond(face) else panic("no cell"), grains)
+    _ = settle_on(edit bath, face, grains)
   }
+
+  bath
 }
 
 test "each try is judged once, when its thinnest spot gets to 10 microns" {
   var judge = Judge()
-  expect judge.inspect(none) is none and judge.inspect(coat_of(9_999, 40_000)) is none
+  expect judge.inspect(Bath(tank_of([]))) is none and judge.inspect(coat_of(9_999, 40_000)) is none
   expect judge.inspect(coat_of(10_000, 40_000)) == 25
   expect judge.inspect(coat_of(11_000, 41_000)) is none
   expect judge.inspect(coat_of(0, 0)) is none
@@ -26,7 +33,7 @@ fn verdict_within(edit world: World, seconds: Int) -> Int? {
   var judge = Judge()
   for _ in 0..seconds {
     run_for(edit world, 1)
-    if judge.inspect(gauge.survey(world.bath)) is some(evenness) { return evenness }
+    if judge.inspect(world.bath) is some(evenness) { return evenness }
   }
 
   none

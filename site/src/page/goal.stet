@@ -2,6 +2,7 @@
 import widgets/toasts
 import ../readings { goal_nanometers }
 import ../rig/designs { Design }
+import ../rules/bath { Bath }
 import ../rules/gauge { Survey }
 import ../verdict { Judge, rank_for }
 import ./controls
@@ -9,8 +10,8 @@ import ./controls
 var judge = Judge()
 var best = Map<Design, Int>()
 
-pub fn consider(survey: Survey?) {
-  evenness = @judge.inspect(survey) else return
+pub fn consider(bath: Bath) {
+  evenness = @judge.inspect(bath) else return
   toasts.show(
     "Covered all over, and {evenness}% even: {rank_for(evenness)}.",
     kind: :success,

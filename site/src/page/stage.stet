@@ -59,7 +59,7 @@ task play {
 
     if @latest is none or now - last_reading >= reading_gap_ms {
       @latest = readings.read(world)
-      goal.consider(@latest?.survey)
+      goal.consider(world.bath)
       last_reading = now
     }
 

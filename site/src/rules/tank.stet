@@ -82,3 +82,19 @@ pub fn Tank.is_exposed(self, face: Face) -> Bool {
 
   @layout[owner(face)] is :metal and beyond(face) is some(cell) and @is_open[cell]
 }
+
+// Whether a face would be exposed if all the plastic were taken away. The inlets would stay as they
+// are, since they only go by the bars.
+pub spec fn would_be_exposed(tank: Tank, face: Face) -> Bool {
+  tank.layout[owner(face)] is :metal
+    and beyond(face) is some(cell)
+    and is_joined(without_plastic(tank.layout), :liquid, tank.inlets, cell)
+}
+
+fn without_plastic(layout: Layout) -> Layout {
+  claim every cell: Cell {
+    result[cell] == if layout[cell] is :plastic { :liquid } else { layout[cell] }
+  }
+
+  layout.map(stuff => if stuff is :plastic { :liquid } else { stuff })
+}
