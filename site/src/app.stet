@@ -27,7 +27,7 @@ view Page() {
     <aside>
       if stage.latest is some(readings) {
         <panel.Loupes survey={readings.survey}/>
-        <Goal survey={readings.survey}/>
+        <Goal nanometers={readings.progress}/>
         <panel.Profile samples={readings.samples} evenness={readings.survey?.evenness()}/>
         <panel.AdviceLine advice={readings.advice}/>
       }

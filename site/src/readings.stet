@@ -1,11 +1,12 @@
 // What the instruments say about one moment of the world.
 import ./physics/cathode { starving_strength }
 import ./rig/outline { Point }
+import ./rules/bath { Bath }
 import ./rules/gauge { Survey, Tally }
-import ./rules/grid
+import ./rules/grid { Face }
 import ./world { World }
 
-// The job is done once the thinnest spot has this much.
+// The job is done once the whole outline has this much, even where it's under plastic.
 pub const goal_nanometers = 10_000
 
 // One point of the exposed outline. `rate` is in nanometers a second.
@@ -24,11 +25,13 @@ pub table Advice | text: Str {
   even           | "It's going on nicely. Strip the coat for a clean try with this rig."
 }
 
-// `samples` go clockwise round each piece, from its top.
-pub data Readings { survey: Survey?, tally: Tally, samples: List<Sample>, advice: Advice }
+// `survey` and `samples` are of the exposed outline, and the samples go clockwise round each piece,
+// from its top. `progress` is how many of the goal's nanometers the whole outline has.
+pub data Readings { survey: Survey?, progress: Int, tally: Tally, samples: List<Sample>, advice: Advice }
 
 pub fn read(world: World) -> Readings {
   claim result.survey == gauge.survey(world.bath) and result.tally == gauge.tally(world.bath)
+  claim result.progress == progress(world.bath)
 
   exposed = world.outline.filter(point => world.bath.tank.is_exposed(point.face))
   samples = exposed.map(point => Sample {
@@ -38,10 +41,17 @@ pub fn read(world: World) -> Readings {
 
   Readings {
     survey: gauge.survey(world.bath),
+    progress: progress(world.bath),
     tally: gauge.tally(world.bath),
     samples,
     advice: advise(world, exposed),
   }
+}
+
+fn progress(bath: Bath) -> Int {
+  claim every face: Face { if bath.tank.would_be_exposed(face) { result <= gauge.thickness(bath, face) } }
+
+  min(gauge.survey(bath, extent: :whole)?.thinnest.nanometers else 0, goal_nanometers)
 }
 
 // The most pressing thing is named first.

@@ -1,9 +1,8 @@
-// Judging a pendant, at the moment when its thinnest spot reaches the goal.
+// Judging a pendant, at the moment when its whole outline reaches the goal.
 import ./readings { goal_nanometers }
 import ./rules/bath { Bath }
 import ./rules/gauge { thickness }
 import ./rules/grid { Face }
-import ./rules/tank { would_be_exposed }
 
 pub table rank_for(evenness: Int) -> Str {
   0..=14  => "a lumpy keepsake"
@@ -14,8 +13,8 @@ pub table rank_for(evenness: Int) -> Str {
 
 // There's a pendant, and it would have the goal on all its exposed outline with the plastic gone.
 spec fn is_covered_all_over(bath: Bath) -> Bool {
-  (any face: Face { would_be_exposed(bath.tank, face) }) and every face: Face {
-    if would_be_exposed(bath.tank, face) { thickness(bath, face) >= goal_nanometers }
+  (any face: Face { bath.tank.would_be_exposed(face) }) and every face: Face {
+    if bath.tank.would_be_exposed(face) { thickness(bath, face) >= goal_nanometers }
   }
 }
 
@@ -27,8 +26,9 @@ pub fn Judge.new() -> Judge { Judge {} }
 pub fn Judge.inspect(edit self, bath: Bath) -> Int? {
   claim (result is not none) == (is_covered_all_over(bath) and not old @was_covered)
   claim @was_covered == is_covered_all_over(bath)
+  claim result is none or result == gauge.survey(bath, extent: :whole)?.evenness()
 
-  survey = gauge.survey(bath)
+  survey = gauge.survey(bath, extent: :whole)
   is_covered = survey is some(found) and found.thinnest.nanometers >= goal_nanometers
   was_covered = replace(edit @was_covered, is_covered)
   if is_covered and not was_covered { survey?.evenness() } else { none }

@@ -1,13 +1,13 @@
 import shading { vec2 }
-import ./jeweler { careful_rig, change_rig, run_for, star_tip, survey_of }
+import ./jeweler { careful_rig, change_rig, point_at, run_for, star_tip, survey_of }
 import ./rules/sketch { at, settle_on, tank_of }
 import ./world { World }
 
 // A speck of metal, whose left side has the thinnest coat and whose other three have the thickest.
 fn coat_of(thinnest: Size, thickest: Size) -> Bath {
-  var bath = Bath(tank_of(["@"]))
+  var bath = Bath(tank_of(["", ".@"]))
   for side in 0..4 {
-    face = grid.face_of(at(0, 0), side)
+    face = grid.face_of(at(1, 1), side)
     grains = gauge.grains_per_nanometer * if side == grid.west { thinnest } else { thickest }
     bath.dissolve(0, grid.beyond(face) else panic("no cell"), grains)
     _ = settle_on(edit bath, face, grains)
@@ -45,7 +45,7 @@ test "a heart with plastic in its notch gets no verdict" {
   change_rig(edit world, (edit rig) => rig.draw_plastic(vec2(72.5, 22.5), vec2(72.5, 25)))
   world.strip()
   expect verdict_within(edit world, 120) is none
-  expect survey_of(world).thinnest.nanometers > 0
+  expect survey_of(world).thinnest.nanometers > 0 and readings.read(world).progress == 0
 }
 
 test "a star with plastic on all but one arm gets no verdict" {
@@ -59,4 +59,28 @@ test "a star with plastic on all but one arm gets no verdict" {
   world.strip()
   expect verdict_within(edit world, 50) is none
   expect survey_of(world).thinnest.nanometers > goal_nanometers
+  expect readings.read(world).progress == 0
+}
+
+test "a tip that's masked once it has its coat is fair, and counts toward the evenness" {
+  set_time_limit(10m)
+  var world = careful_rig(:star)
+  run_for(edit world, 35)
+  tip = point_at(world, star_tip(4))
+  change_rig(edit world, (edit rig) => rig.draw_plastic(tip.at, tip.at + tip.normal))
+  masked = world.outline.filter(point => not world.bath.tank.is_exposed(point.face))
+  expect masked.size > 0
+    and masked.all(point => thickness(world.bath, point.face) > goal_nanometers)
+  expect readings.read(world).progress < goal_nanometers
+
+  evenness = verdict_within(edit world, 60)
+  coats = world.outline.map(point => thickness(world.bath, point.face)).sorted()
+  expect goal_nanometers <= coats[0] < goal_nanometers + 200
+  expect evenness == coats[0] * 100 / coats[coats.size - 1]
+}
+
+test "the evenness counts a thinnest or a thickest spot that's under plastic" {
+  var bath = coat_of(10_000, 40_000), judge = Judge()
+  bath.rearrange(tank_of(each(["...", "=@.", "..."], [".=.", ".@=", ".=."], ["===", "=@=", "==="])))
+  expect judge.inspect(bath) == 25
 }

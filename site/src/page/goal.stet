@@ -3,7 +3,6 @@ import widgets/toasts
 import ../readings { goal_nanometers }
 import ../rig/designs { Design }
 import ../rules/bath { Bath }
-import ../rules/gauge { Survey }
 import ../verdict { Judge, rank_for }
 import ./controls
 
@@ -20,18 +19,16 @@ pub fn consider(bath: Bath) {
   @best[controls.design] = max(@best.get(controls.design) else 0, evenness)
 }
 
-pub view Goal(survey: Survey?) {
-  live nanometers = min(survey?.thinnest.nanometers else 0, goal_nanometers)
-
+pub view Goal(nanometers: Int) {
   <section class="target">
     <h2>
       "Get {goal_nanometers / 1000} µm on the thinnest spot"
-      <b>"{@nanometers * 100 / goal_nanometers}%"</b>
+      <b>"{nanometers * 100 / goal_nanometers}%"</b>
     </h2>
     <progress
       aria-label="Progress to the goal"
       max="{goal_nanometers}"
-      value="{@nanometers}"
+      value="{nanometers}"
     ></progress>
     <p id="best" class="muted">
       if @best.get(controls.design) is some(evenness) {

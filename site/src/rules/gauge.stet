@@ -1,6 +1,7 @@
 // Measuring the coat.
 import ./bath { Bath, all_copper }
 import ./grid { Face, face_count }
+import ./tank { Tank }
 
 // On a face that lies flat, this many grains make a coat one nanometer thick.
 pub const grains_per_nanometer = 50
@@ -16,20 +17,30 @@ pub fn thickness(bath: Bath, face: Face) -> Int {
   bath.coat[face] * 100 / (bath.tank.areas[face] * grains_per_nanometer)
 }
 
-spec fn is_true(bath: Bath, spot: Spot) -> Bool {
-  bath.tank.is_exposed(spot.face) and spot.nanometers == thickness(bath, spot.face)
+// The `whole` outline is all that would be exposed with the plastic taken away.
+pub type Extent = exposed | whole
+
+fn Extent.has(self, tank: Tank, face: Face) -> Bool {
+  match self {
+    :exposed => tank.is_exposed(face)
+    :whole => tank.would_be_exposed(face)
+  }
 }
 
-// Finds the thinnest and thickest spots of the exposed outline, or none if nothing is exposed.
-pub fn survey(bath: Bath) -> Survey? {
-  claim (result is none) == every face: Face { not bath.tank.is_exposed(face) }
+spec fn is_true(bath: Bath, extent: Extent, spot: Spot) -> Bool {
+  extent.has(bath.tank, spot.face) and spot.nanometers == thickness(bath, spot.face)
+}
+
+// Finds the thinnest and thickest spots of that much of the outline, or none if it has no faces.
+pub fn survey(bath: Bath, extent: Extent = :exposed) -> Survey? {
+  claim (result is none) == every face: Face { not extent.has(bath.tank, face) }
   claim if result is some(found) {
-    is_true(bath, found.thinnest) and is_true(bath, found.thickest)
+    is_true(bath, extent, found.thinnest) and is_true(bath, extent, found.thickest)
   }
 
   claim if result is some(found) {
     every face: Face {
-      if bath.tank.is_exposed(face) {
+      if extent.has(bath.tank, face) {
         found.thinnest.nanometers <= thickness(bath, face) <= found.thickest.nanometers
       }
     }
@@ -38,13 +49,13 @@ pub fn survey(bath: Bath) -> Survey? {
   var so_far: Survey? = none
   for face in 0..face_count {
     invariant every done in 0..face {
-      if bath.tank.is_exposed(done) {
+      if extent.has(bath.tank, done) {
         so_far is some(found)
           and found.thinnest.nanometers <= thickness(bath, done) <= found.thickest.nanometers
       }
     }
 
-    if not bath.tank.is_exposed(face) { continue }
+    if not extent.has(bath.tank, face) { continue }
     spot = Spot { face, nanometers: thickness(bath, face) }
     so_far = (so_far else Survey { thinnest: spot, thickest: spot }).including(spot)
   }

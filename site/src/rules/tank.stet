@@ -13,7 +13,8 @@ pub const surface: Cell = columns + 1
 // faces, which is up to 1.41 times as long as the slope itself.
 pub type Area = Int where 70 <= it <= 100
 
-// A wire from the supply ends at each of `clips`. `inlets` are where the open bath begins.
+// A wire from the supply ends at each of `clips`. `inlets` are where the open bath begins, and
+// `would_be_open` is how far it would reach if all the plastic were taken away.
 pub type Tank {
   pub readonly layout: Layout,
   pub readonly areas: List<Area>,
@@ -21,11 +22,19 @@ pub type Tank {
   pub readonly inlets: List<Cell>,
   pub readonly is_wired: List<Bool>,
   pub readonly is_open: List<Bool>,
-} where areas.size == face_count and is_wired.size == cell_count and is_open.size == cell_count
+  would_be_open: List<Bool>,
+}
+  where areas.size == face_count
+    and is_wired.size == cell_count
+    and is_open.size == cell_count
+    and would_be_open.size == cell_count
   claim @layout[surface] is :liquid
   claim every cell: Cell { @inlets.has(cell) == is_inlet(@layout, cell) }
   claim every cell: Cell { @is_wired[cell] == is_joined(@layout, :metal, @clips, cell) }
   claim every cell: Cell { @is_open[cell] == is_joined(@layout, :liquid, @inlets, cell) }
+  claim every cell: Cell {
+    @would_be_open[cell] == is_joined(without_plastic(@layout), :liquid, @inlets, cell)
+  }
 
 pub fn Tank.new(layout: Layout, areas: List<Area>, clips: List<Cell>) -> Tank {
   require layout[surface] is :liquid and areas.size == face_count
@@ -39,6 +48,7 @@ pub fn Tank.new(layout: Layout, areas: List<Area>, clips: List<Cell>) -> Tank {
     inlets,
     is_wired: reach.flood(layout, :metal, clips),
     is_open: reach.flood(layout, :liquid, inlets),
+    would_be_open: reach.flood(without_plastic(layout), :liquid, inlets),
   }
 }
 
@@ -85,10 +95,13 @@ pub fn Tank.is_exposed(self, face: Face) -> Bool {
 
 // Whether a face would be exposed if all the plastic were taken away. The inlets would stay as they
 // are, since they only go by the bars.
-pub spec fn would_be_exposed(tank: Tank, face: Face) -> Bool {
-  tank.layout[owner(face)] is :metal
-    and beyond(face) is some(cell)
-    and is_joined(without_plastic(tank.layout), :liquid, tank.inlets, cell)
+pub fn Tank.would_be_exposed(self, face: Face) -> Bool {
+  claim result
+    == (@layout[owner(face)] is :metal
+      and beyond(face) is some(cell)
+      and is_joined(without_plastic(@layout), :liquid, @inlets, cell))
+
+  @layout[owner(face)] is :metal and beyond(face) is some(cell) and @would_be_open[cell]
 }
 
 fn without_plastic(layout: Layout) -> Layout {

@@ -26,3 +26,12 @@ test "metal that's boxed in with a bar is exposed, and without one it isn't" {
   expect tank_of(["====", "=@.=", "==B=", "===="]).is_exposed(face)
   expect not tank_of(["=====", "=@..=", "====="]).is_exposed(face)
 }
+
+test "what plastic covers or shuts in would be exposed without it, but a hole in the metal wouldn't" {
+  face = face_of(at(1, 1), east)
+  expect tank_of(["...", ".@="]).would_be_exposed(face)
+  expect tank_of(["=====", "=@..=", "====="]).would_be_exposed(face)
+  expect tank_of([".###", ".@.=", ".###"]).would_be_exposed(face)
+  expect not tank_of([".###", ".@.#", ".###"]).would_be_exposed(face)
+  expect not tank_of([".###", ".@=#", ".###"]).would_be_exposed(face)
+}
