@@ -24,17 +24,20 @@ Copper is counted in whole grains, on a grid of cells. The physics only proposes
 2. **Copper settles only on metal that's connected to the supply.** That means that the supply is on, and that a path of metal cells, joined side to side, leads to a wire. No step of the world changes the coat anywhere else, and moving, drawing, erasing or stripping never adds to it.
 3. **Neither of two walls that face the same cell is served ahead of the other.** Connected metal takes all that's proposed for it if the cell in front of it has enough for all its walls. If not, they all go short in proportion, rounded down to a grain, whatever order they come in. That the physics proposes about the same for walls that the rig treats alike is only tested.
 4. **The thinnest spot that's reported is the true thinnest on the exposed outline,** to the nanometer, and so is the thickest. There's no report only if nothing is exposed. The panel takes a reading about eight times a second.
-5. **"Covered all over" is said just when the whole outline comes to have 10 µm,** which is all that would be exposed if the plastic were taken away. The verdict's evenness is that of the whole outline, and the goal's progress is never more than any spot of it has. That the page shows these, and keeps the best, is only tested.
+5. **"Covered all over" is said just when the whole outline comes to have 10 µm,** which is all that would be exposed if the plastic were taken away. The verdict's evenness is that of the whole outline, and the goal's progress is never more than any spot of it has. The advice speaks of plastic only while it hides outline that's short of 10 µm, and then says nothing of how the coat is going. That the page shows these, and keeps the best, is only tested.
 
 The rest is only tested:
 
 - The physics: that copper drifts along the field, that tips get more than hollows and go rough, that the solution pales and rises, that bars all round, shields, air and stirring each help, and that notches keep gaining.
+- That each of the five pendants can be finished in six minutes, with bars all round, 0.7 V and full air.
 - Turning a drawing into cells, which includes how much outline each cell's side stands for.
 - The picture and the page. Tests look at pixels for the solution, pendant, bars, wires, shields, coat, lumps, ions, bubbles, rod, rings and loupes, and read the panel's figures and chart back. Nothing tests the room or the lines of equal voltage.
 
 ## How a try is judged
 
 A pendant is judged as it would come out of the tank. The goal's progress, the verdict, its evenness and the best score go by the whole outline that would be exposed if all the plastic were taken away. Outline that's under plastic, or shut in by it, counts with the coat that it has. So masking a part that already has its 10 µm is fair, and masking a bare one holds the goal at zero. A hole that the metal itself seals doesn't count.
+
+While plastic hides outline that's short of the goal, the advice says so. Only a supply that's off, used-up bars or a loose piece is named first.
 
 The thinnest and thickest figures, their loupes and the chart, with its own "% even", go by the exposed outline.
 

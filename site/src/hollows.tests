@@ -40,12 +40,6 @@ fn is_finished_in_six_minutes(edit world: World) -> Bool {
   false
 }
 
-test "the maple's notches get to the goal within six minutes" {
-  set_time_limit(20m)
-  var world = careful_rig(:maple)
-  expect is_finished_in_six_minutes(edit world)
-}
-
 // With an odd number of teeth, each notch crosses the grid in a way of its own.
 test "a drawing with sharp notches that open every way can be finished" {
   set_time_limit(30m)

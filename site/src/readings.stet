@@ -17,6 +17,7 @@ pub table Advice | text: Str {
   switched_off   | "The supply is off, so no copper settles."
   spent          | "The bars are used up. Strip the coat to cast new ones."
   loose          | "Some of the silver has no wire, so it's staying bare. Clip one on with Wire."
+  hidden         | "Plastic is hiding outline that's short of the goal. Erase the plastic there."
   blocked        | "No current is getting through to the pendant."
   lopsided       | "Part of the outline is getting almost nothing. Drag some bars round to face it."
   rough          | "The tips are going on rough. Lower the voltage, or shield them."
@@ -27,7 +28,13 @@ pub table Advice | text: Str {
 
 // `survey` and `samples` are of the exposed outline, and the samples go clockwise round each piece,
 // from its top. `progress` is how many of the goal's nanometers the whole outline has.
-pub data Readings { survey: Survey?, progress: Int, tally: Tally, samples: List<Sample>, advice: Advice }
+pub data Readings {
+  survey: Survey?,
+  progress: Int,
+  tally: Tally,
+  samples: List<Sample>,
+  advice: Advice,
+}
 
 pub fn read(world: World) -> Readings {
   claim result.survey == gauge.survey(world.bath) and result.tally == gauge.tally(world.bath)
@@ -49,19 +56,38 @@ pub fn read(world: World) -> Readings {
 }
 
 fn progress(bath: Bath) -> Int {
-  claim every face: Face { if bath.tank.would_be_exposed(face) { result <= gauge.thickness(bath, face) } }
+  claim every face: Face {
+    if bath.tank.would_be_exposed(face) { result <= gauge.thickness(bath, face) }
+  }
 
   min(gauge.survey(bath, extent: :whole)?.thinnest.nanometers else 0, goal_nanometers)
 }
 
 // The most pressing thing is named first.
 fn advise(world: World, exposed: [Point]) -> Advice {
+  spec is_hiding = any face: Face {
+    world.bath.tank.would_be_exposed(face)
+      and not world.bath.tank.is_exposed(face)
+      and gauge.thickness(world.bath, face) < goal_nanometers
+  }
+
+  claim if is_hiding {
+    result is :hidden | :switched_off | :spent | :loose
+  } else {
+    result is not :hidden
+  }
+
+  hides_thin_coat = gauge.survey(world.bath, extent: :hidden) is some(found)
+    and found.thinnest.nanometers < goal_nanometers
+  if exposed.is_empty() and hides_thin_coat { return :hidden }
+
   growth = exposed.map(point => world.cathode.growth[point.face])
   rates = growth.map(each => each.rate)
   (some(slowest), some(fastest)) = (rates.min(), rates.max()) else return :empty
   if not world.bath.is_switched_on { return :switched_off }
   if world.drive() == 0 { return :spent }
   if exposed.any(point => not world.bath.tank.is_wired[grid.owner(point.face)]) { return :loose }
+  if hides_thin_coat { return :hidden }
   if fastest < 5 { return :blocked }
   laggard = exposed.min_by(point => world.cathode.growth[point.face].rate)
   if laggard is some(point) and is_starved(world, point) { return :starved }

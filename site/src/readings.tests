@@ -24,6 +24,6 @@ test "a pendant that's boxed in with no bar has nothing exposed, and gets no cop
   corners = [vec2(42, 8), vec2(105, 8), vec2(105, 66), vec2(42, 66)]
   for k in 0..4 { rig.draw_plastic(corners[k], corners[(k + 1) % 4]) }
   world.rearrange(rig)
-  expect advice_after_a_moment(edit world) is :empty
-  expect advice_after_a_moment(edit world) is :empty and world.grains_per_second == 0
+  expect advice_after_a_moment(edit world) is :hidden and read(world).survey is none
+  expect advice_after_a_moment(edit world) is :hidden and world.grains_per_second == 0
 }

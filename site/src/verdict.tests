@@ -1,5 +1,6 @@
 import shading { vec2 }
 import ./jeweler { careful_rig, change_rig, point_at, run_for, star_tip, survey_of }
+import ./rig/designs { Design }
 import ./rules/sketch { at, settle_on, tank_of }
 import ./world { World }
 
@@ -28,15 +29,28 @@ test "each try is judged once, when its thinnest spot gets to 10 microns" {
 expect [14, 15, 35, 55].map(evenness => rank_for(evenness))
   == ["a lumpy keepsake", "apprentice work", "journeyman work", "a masterpiece"]
 
-// Plates until there's a verdict, and returns its evenness, or none if the time runs out.
-fn verdict_within(edit world: World, seconds: Int) -> Int? {
+// Plates until there's a verdict, and returns its evenness, or none if the time runs out. All the
+// while, the advice has to speak of plastic if `is_hiding`, and otherwise mustn't.
+fn verdict_within(edit world: World, seconds: Int, is_hiding: Bool = false) -> Int? {
   var judge = Judge()
   for _ in 0..seconds {
     run_for(edit world, 1)
+    expect (readings.read(world).advice is :hidden) == is_hiding
     if judge.inspect(world.bath) is some(evenness) { return evenness }
   }
 
   none
+}
+
+test "with the careful rig, each pendant gets its verdict within six minutes" {
+  set_time_limit(40m)
+  design = each(Design.star, :maple, :heart, :key, :moon)
+  var world = careful_rig(design)
+  expect verdict_within(edit world, 360) is not none
+  expect readings.read(world).progress == goal_nanometers
+
+  // Only the key's sealed hole is left bare.
+  expect world.outline.any(point => world.bath.coat[point.face] == 0) == (design == :key)
 }
 
 test "a heart with plastic in its notch gets no verdict" {
@@ -44,7 +58,7 @@ test "a heart with plastic in its notch gets no verdict" {
   var world = careful_rig(:heart)
   change_rig(edit world, (edit rig) => rig.draw_plastic(vec2(72.5, 22.5), vec2(72.5, 25)))
   world.strip()
-  expect verdict_within(edit world, 120) is none
+  expect verdict_within(edit world, 120, is_hiding: true) is none
   expect survey_of(world).thinnest.nanometers > 0 and readings.read(world).progress == 0
 }
 
@@ -57,7 +71,7 @@ test "a star with plastic on all but one arm gets no verdict" {
   })
 
   world.strip()
-  expect verdict_within(edit world, 50) is none
+  expect verdict_within(edit world, 50, is_hiding: true) is none
   expect survey_of(world).thinnest.nanometers > goal_nanometers
   expect readings.read(world).progress == 0
 }

@@ -100,6 +100,7 @@ test "a bead with a bare patch under plastic makes no progress, and isn't judged
 
   expect tab.texts(css(".target b")) == ["0%"] and tab.attribute(css("progress"), "value") == "0"
   expect not tab.has_text(css("body"), "Covered all over")
+  expect tab.has_text(css(".advice"), "Plastic is hiding outline that's short of the goal.")
   expect tab.texts(css("#best")) == ["The more even it is by then, the better."]
 }
 

@@ -17,12 +17,14 @@ pub fn thickness(bath: Bath, face: Face) -> Int {
   bath.coat[face] * 100 / (bath.tank.areas[face] * grains_per_nanometer)
 }
 
-// The `whole` outline is all that would be exposed with the plastic taken away.
-pub type Extent = exposed | whole
+// The `whole` outline is all that would be exposed with the plastic taken away, and `hidden` is the
+// part of that which isn't exposed now.
+pub type Extent = exposed | hidden | whole
 
 fn Extent.has(self, tank: Tank, face: Face) -> Bool {
   match self {
     :exposed => tank.is_exposed(face)
+    :hidden => tank.would_be_exposed(face) and not tank.is_exposed(face)
     :whole => tank.would_be_exposed(face)
   }
 }
