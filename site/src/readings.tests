@@ -1,4 +1,5 @@
 import shading { vec2 }
+import ./jeweler { careful_rig, run_for }
 import ./rig/designs { Design }
 
 fn advice_after_a_moment(edit world: World) -> Advice {
@@ -26,4 +27,26 @@ test "a pendant that's boxed in with no bar has nothing exposed, and gets no cop
   world.rearrange(rig)
   expect advice_after_a_moment(edit world) is :hidden and read(world).survey is none
   expect advice_after_a_moment(edit world) is :hidden and world.grains_per_second == 0
+}
+
+// All that's said in a minute of plating the maple with full air.
+fn said_of_the_maple(volts: F64) -> List<Text> {
+  var world = careful_rig(:maple), said = List<Text>()
+  world.set_supply(true, volts)
+  for _ in 0..60 {
+    run_for(edit world, 1)
+    said.push(read(world).advice.text)
+  }
+
+  said
+}
+
+test "with full air, the advice never says to turn it up" {
+  set_time_limit(5m)
+  expect not said_of_the_maple(4).any(text => text.contains("air"))
+}
+
+test "at the lowest voltage, the advice never says to lower it" {
+  set_time_limit(5m)
+  expect not said_of_the_maple(0.7).any(text => text.contains("voltage"))
 }
