@@ -26,6 +26,18 @@ pub table Advice | text: Str {
   even           | "It's going on nicely. Strip the coat for a clean try with this rig."
 }
 
+// Which of the knobs are already as far as the advice could want them.
+pub data Limits { is_voltage_lowest: Bool, is_air_full: Bool }
+
+pub fn Advice.words(self, limits: Limits) -> Str { @text }
+
+// The advice never asks for a knob to be turned further than it goes.
+claim every advice: Advice, is_voltage_lowest: Bool, is_air_full: Bool {
+  words = advice.words(Limits { is_voltage_lowest, is_air_full })
+  not (is_voltage_lowest and words.contains("voltage"))
+    and not (is_air_full and words.contains("air"))
+}
+
 // `survey` and `samples` are of the exposed outline, and the samples go clockwise round each piece,
 // from its top. `progress` is how many of the goal's nanometers the whole outline has.
 pub data Readings {
