@@ -25,6 +25,7 @@ Copper is counted in whole grains, on a grid of cells. The physics only proposes
 3. **Neither of two walls that face the same cell is served ahead of the other.** Connected metal takes all that's proposed for it if the cell in front of it has enough for all its walls. If not, they all go short in proportion, rounded down to a grain, whatever order they come in. That the physics proposes about the same for walls that the rig treats alike is only tested.
 4. **The thinnest spot that's reported is the true thinnest on the exposed outline,** to the nanometer, and so is the thickest. There's no report only if nothing is exposed. The panel takes a reading about eight times a second.
 5. **"Covered all over" is said just when the whole outline comes to have 10 µm,** which is all that would be exposed if the plastic were taken away. The verdict's evenness is that of the whole outline, and the goal's progress is never more than any spot of it has. The advice speaks of plastic only while it hides outline that's short of 10 µm, and then says nothing of how the coat is going. That the page shows these, and keeps the best, is only tested.
+6. **The advice's words leave out the voltage when it's at its lowest, and the air when it's full.** That the page tells it where the knobs are is only tested.
 
 The rest is only tested:
 

@@ -29,7 +29,7 @@ view Page() {
         <panel.Loupes survey={readings.survey}/>
         <Goal nanometers={readings.progress}/>
         <panel.Profile samples={readings.samples} evenness={readings.survey?.evenness()}/>
-        <panel.AdviceLine advice={readings.advice}/>
+        <panel.AdviceLine advice={readings.advice} limits={controls.limits}/>
       }
       <controls.Supply/>
       if stage.latest is some(readings) { <panel.Ledger tally={readings.tally}/> }

@@ -12,6 +12,7 @@ pub const goal_nanometers = 10_000
 // One point of the exposed outline. `rate` is in nanometers a second.
 pub data Sample { nanometers: Int, rate: F64 }
 
+// `text` is what it says while both knobs have room to turn.
 pub table Advice | text: Str {
   empty          | "Nothing is exposed to the bath. Draw a pendant, or pick one above."
   switched_off   | "The supply is off, so no copper settles."
@@ -29,7 +30,14 @@ pub table Advice | text: Str {
 // Which of the knobs are already as far as the advice could want them.
 pub data Limits { is_voltage_lowest: Bool, is_air_full: Bool }
 
-pub fn Advice.words(self, limits: Limits) -> Str { @text }
+pub fn Advice.words(self, limits: Limits) -> Str {
+  match self {
+    :rough if limits.is_voltage_lowest => "The tips are going on rough. Shield them."
+    :starved if limits.is_air_full => "The solution has run out where it's palest. Stir it there."
+    :uneven if limits.is_voltage_lowest => "The tips are ahead of the hollows. Try shields."
+    else => @text
+  }
+}
 
 // The advice never asks for a knob to be turned further than it goes.
 claim every advice: Advice, is_voltage_lowest: Bool, is_air_full: Bool {

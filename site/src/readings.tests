@@ -35,7 +35,8 @@ fn said_of_the_maple(volts: F64) -> List<Text> {
   world.set_supply(true, volts)
   for _ in 0..60 {
     run_for(edit world, 1)
-    said.push(read(world).advice.text)
+    said.push(read(world).advice
+      .words(Limits { is_voltage_lowest: volts == 0.7, is_air_full: true }))
   }
 
   said

@@ -2,8 +2,12 @@
 import icons { Icon }
 import widgets/shortcuts { Command }
 import ../hand { Tool }
+import ../readings { Limits }
 import ../rig/designs { Design }
 import ./orders
+
+const fewest_tenths = 7
+const full_air = 100
 
 pub var tool = Tool.move
 pub var design = Design.star
@@ -13,7 +17,8 @@ var tenths_of_a_volt = 20
 var percent_air = 0
 
 pub live volts = F64(@tenths_of_a_volt) / 10
-pub live air = F64(@percent_air) / 100
+pub live air = F64(@percent_air) / full_air
+pub live limits = Limits { is_voltage_lowest: @tenths_of_a_volt == fewest_tenths, is_air_full: @percent_air == full_air }
 
 table label_of(tool: Tool) -> Str {
   :move   => "Move"
@@ -100,12 +105,12 @@ pub view Supply() {
     </div>
     <div class="knob">
       <label for="voltage">"Voltage"</label>
-      <input id="voltage" type="range" min="7" max="40" value={edit @tenths_of_a_volt}/>
+      <input id="voltage" type="range" min="{fewest_tenths}" max="40" value={edit @tenths_of_a_volt}/>
       <span class="number">"{@volts.to_fixed(1)} V"</span>
     </div>
     <div class="knob">
       <label for="air">"Air"</label>
-      <input id="air" type="range" min="0" max="100" step="5" value={edit @percent_air}/>
+      <input id="air" type="range" min="0" max="{full_air}" step="5" value={edit @percent_air}/>
       <span class="number">"{@percent_air}%"</span>
     </div>
     <button class="primary" on.click={run(:strip)}>"Strip the coat and try again"</button>

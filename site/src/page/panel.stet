@@ -1,5 +1,5 @@
 // The instruments beside the tank.
-import ../readings { Advice, Sample, goal_nanometers, microns }
+import ../readings { Advice, Limits, Sample, goal_nanometers, microns }
 import ../rules/gauge { Spot, Survey, Tally }
 import ./stage { LoupeCanvas }
 
@@ -72,8 +72,9 @@ fn chart_line(values: [F64], ceiling: F64) -> Text {
 
 expect chart_line([0, 5, 10], 10) == "0.0,72.0 160.0,37.0 320.0,2.0"
 
-// New advice has to hold for a moment before it's shown, so that the line doesn't flicker.
-pub view AdviceLine(advice: Advice) {
+// New advice has to hold for a moment before it's shown, so that the line doesn't flicker. Its
+// words follow the knobs at once.
+pub view AdviceLine(advice: Advice, limits: Limits) {
   var shown: Advice? = none
 
   task settle {
@@ -83,7 +84,7 @@ pub view AdviceLine(advice: Advice) {
     @shown = advice
   }
 
-  <p class="advice">{@shown?.text else ""}</p>
+  <p class="advice">{@shown?.words(limits) else ""}</p>
 }
 
 pub view Ledger(tally: Tally) {

@@ -104,6 +104,30 @@ test "a bead with a bare patch under plastic makes no progress, and isn't judged
   expect tab.texts(css("#best")) == ["The more even it is by then, the better."]
 }
 
+test "the advice drops the voltage as soon as that's at its lowest, and not before" {
+  set_time_limit(2m)
+  tab = open_tab("/")
+  tab.type("Voltage", "8")
+  wait(2s)
+  expect tab.is_visible("The tips are ahead of the hollows. Try shields, and a gentler voltage.")
+  tab.type("Voltage", "7")
+  expect tab.is_visible("The tips are ahead of the hollows. Try shields.")
+}
+
+test "the advice drops the air as soon as that's full, and not before" {
+  set_time_limit(4m)
+  tab = open_tab("/")
+  tab.set_frame_rate(15)
+  tab.click("Heart")
+  tab.type("Voltage", "14")
+  tab.click("Fast forward")
+  expect becomes_true(20s, () => tab.has_text(css(".advice"), "run out"))
+  tab.type("Air", "95")
+  expect tab.has_text(css(".advice"), "Stir it there, or turn up the air.")
+  tab.type("Air", "100")
+  expect tab.is_visible("The solution has run out where it's palest. Stir it there.")
+}
+
 test "the help opens and closes" {
   tab = open_tab("/")
   tab.click("How it works")
