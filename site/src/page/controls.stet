@@ -18,7 +18,11 @@ var percent_air = 0
 
 pub live volts = F64(@tenths_of_a_volt) / 10
 pub live air = F64(@percent_air) / full_air
-pub live limits = Limits { is_voltage_lowest: @tenths_of_a_volt == fewest_tenths, is_air_full: @percent_air == full_air }
+
+pub live limits = Limits {
+  is_voltage_lowest: @tenths_of_a_volt == fewest_tenths,
+  is_air_full: @percent_air == full_air,
+}
 
 table label_of(tool: Tool) -> Str {
   :move   => "Move"
@@ -105,7 +109,13 @@ pub view Supply() {
     </div>
     <div class="knob">
       <label for="voltage">"Voltage"</label>
-      <input id="voltage" type="range" min="{fewest_tenths}" max="40" value={edit @tenths_of_a_volt}/>
+      <input
+        id="voltage"
+        type="range"
+        min="{fewest_tenths}"
+        max="40"
+        value={edit @tenths_of_a_volt}
+      />
       <span class="number">"{@volts.to_fixed(1)} V"</span>
     </div>
     <div class="knob">

@@ -41,14 +41,19 @@ pub fn Tank.new(layout: Layout, areas: List<Area>, clips: List<Cell>) -> Tank {
   claim result.layout == layout and result.areas == areas and result.clips == clips
 
   inlets = find_inlets(layout)
+  (is_open, unshielded) = (reach.flood(layout, :liquid, inlets), without_plastic(layout))
   Tank {
     layout,
     areas,
     clips,
     inlets,
     is_wired: reach.flood(layout, :metal, clips),
-    is_open: reach.flood(layout, :liquid, inlets),
-    would_be_open: reach.flood(without_plastic(layout), :liquid, inlets),
+    is_open,
+    would_be_open: if unshielded == layout {
+      is_open
+    } else {
+      reach.flood(unshielded, :liquid, inlets)
+    },
   }
 }
 
