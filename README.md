@@ -46,8 +46,8 @@ The thinnest and thickest figures, their loupes and the chart, with its own "% e
 
 - **Exposed** means touching solution that's joined to the surface or to a bar. A sealed hole, such as the key's, doesn't count, and nor does metal that's pressed against plastic. A loose piece does count, so it holds the thinnest spot at zero until it's wired.
 - A loose piece blocks the current as plastic does. Real metal would pass some along.
-- Where the solution is below an eighth of its strength, a wall takes only in proportion to what's left, so some copper always gets past the mouth of a notch.
-- Air mixes the bath in two ways. Its bubbles drive the flow, and it speeds up diffusion everywhere, which stands for eddies too fine for the grid. Only that reaches the bottom of a narrow notch. A slit that's much deeper than the maple's notches may still take too long to finish.
+- Where the solution is below an eighth of its strength, a wall takes only in proportion to what's left, so some copper gets past the mouth of a notch.
+- Air mixes the bath in two ways. Its bubbles drive the flow, and it speeds up diffusion everywhere, which stands for eddies too fine for the grid. That's what feeds the bottom of a narrow notch. A slit that's much deeper than the maple's notches may still take too long to finish.
 - The coat doesn't change the pendant's shape in the field. It's drawn a cell deep for each 10 µm at first, and is squeezed as it thickens, so read it by its rings. The lumps are a drawing of how much of it went on rough.
 - The streaks are markers that move faster than the copper does, and aren't counted.
 - If outline is erased or drawn over, its coat goes back to the bars.

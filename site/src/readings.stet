@@ -56,9 +56,22 @@ pub data Readings {
   advice: Advice,
 }
 
+spec fn is_hiding(bath: Bath) -> Bool {
+  any face: Face {
+    bath.tank.would_be_exposed(face)
+      and not bath.tank.is_exposed(face)
+      and gauge.thickness(bath, face) < goal_nanometers
+  }
+}
+
 pub fn read(world: World) -> Readings {
   claim result.survey == gauge.survey(world.bath) and result.tally == gauge.tally(world.bath)
   claim result.progress == progress(world.bath)
+  claim if is_hiding(world.bath) {
+    result.advice is :hidden | :switched_off | :spent | :loose
+  } else {
+    result.advice is not :hidden
+  }
 
   exposed = world.outline.filter(point => world.bath.tank.is_exposed(point.face))
   samples = exposed.map(point => Sample {
@@ -85,18 +98,6 @@ fn progress(bath: Bath) -> Int {
 
 // The most pressing thing is named first.
 fn advise(world: World, exposed: [Point]) -> Advice {
-  spec is_hiding = any face: Face {
-    world.bath.tank.would_be_exposed(face)
-      and not world.bath.tank.is_exposed(face)
-      and gauge.thickness(world.bath, face) < goal_nanometers
-  }
-
-  claim if is_hiding {
-    result is :hidden | :switched_off | :spent | :loose
-  } else {
-    result is not :hidden
-  }
-
   hides_thin_coat = gauge.survey(world.bath, extent: :hidden) is some(found)
     and found.thinnest.nanometers < goal_nanometers
   if exposed.is_empty() and hides_thin_coat { return :hidden }
