@@ -27,9 +27,6 @@ pub view Help() {
       <p>
         "For an even coat, put bars all round, draw shields off the tips, lower the voltage and keep the bath moving. Watch the “Arriving now” line flatten, and then strip the coat for a clean try."
       </p>
-      <p>
-        "The pendant is judged as it comes out of the tank, so outline that's under plastic needs its 10 µm too."
-      </p>
       <shortcuts.Sheet commands={controls.commands}/>
       <button class="primary" on.click={@is_open = false}>"Back to the bath"</button>
     </dialog.Dialog>
