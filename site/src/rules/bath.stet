@@ -55,6 +55,11 @@ pub fn Bath.dissolve(edit self, bar: BarId, cell: Cell, wanted: Size) {
   }
 
   claim @bars[bar] == old @bars[bar] - moved and @dissolved[cell] == old @dissolved[cell] + moved
+  claim every other: BarId { other == bar or @bars[other] == (old @bars)[other] }
+  claim every other: Cell {
+    other == cell or @dissolved[other] == (old @dissolved)[other]
+  }
+
   claim identical(self, Bath { ..old self, bars: @bars, dissolved: @dissolved })
 
   if not @is_switched_on or not @tank.is_wet(cell) { return }
@@ -73,6 +78,10 @@ pub fn Bath.carry(edit self, from: Cell, to: Cell, wanted: Size) {
 
   claim @dissolved[from] == old @dissolved[from] - moved
     and @dissolved[to] == old @dissolved[to] + moved
+  claim every other: Cell {
+    other == from or other == to or @dissolved[other] == (old @dissolved)[other]
+  }
+
   claim identical(self, Bath { ..old self, dissolved: @dissolved })
 
   if not @tank.is_wet(to) { return }
@@ -112,6 +121,11 @@ pub fn Bath.settle(edit self, demands: [Demand]) -> List<Size> {
     @coat[face] == (old @coat)[face] + laid_on(face, demands, result, demands.size)
   }
 
+  // Each cell loses just what the walls that face it gain.
+  claim every cell: Cell {
+    @dissolved[cell] == (old @dissolved)[cell] - drawn_from(cell, demands, result, demands.size)
+  }
+
   claim every face: Face {
     @coat[face] == (old @coat)[face] or is_connected(old self, face)
   }
@@ -135,6 +149,10 @@ pub fn Bath.settle(edit self, demands: [Demand]) -> List<Size> {
       @coat[face] == (old @coat)[face] + laid_on(face, demands, shares, k)
     }
 
+    invariant every cell: Cell {
+      @dissolved[cell] == (old @dissolved)[cell] - drawn_from(cell, demands, shares, k)
+    }
+
     cell = @source_for(demand.face) else continue
     @dissolved[cell] -= shares[k]
     @coat[demand.face] += shares[k]
@@ -146,6 +164,11 @@ pub fn Bath.settle(edit self, demands: [Demand]) -> List<Size> {
 // What the first `count` demands lay on one face.
 spec fn laid_on(face: Face, demands: [Demand], shares: [Size], count: Int) -> Int {
   range_list(0, count).sum(k => if demands[k].face == face { shares[k] } else { 0 })
+}
+
+// What the first `count` demands lay on the faces that look into one cell.
+spec fn drawn_from(cell: Cell, demands: [Demand], shares: [Size], count: Int) -> Int {
+  range_list(0, count).sum(k => if beyond(demands[k].face) == cell { shares[k] } else { 0 })
 }
 
 // The shares are all worked out before any is laid, so that none depends on its turn.

@@ -32,6 +32,19 @@ test "walls that want more than their cell holds all go short in proportion, in 
   expect bath.coat[left.face] == 25 and bath.coat[right.face] == 75
 }
 
+test "what settles comes out of the cells in front of the walls, and no others" {
+  var bath = Bath(tank_of(["@.@"])), expected = copy bath.dissolved
+  _ = bath.settle([
+    Demand { face: face_of(at(0, 0), east), grains: 100 },
+    Demand { face: face_of(at(2, 0), west), grains: 20 },
+    Demand { face: face_of(at(2, 0), east), grains: 3 },
+  ])
+
+  expected[at(1, 0)] -= 120
+  expected[at(3, 0)] -= 3
+  expect bath.dissolved == expected
+}
+
 test "a loose wall takes no share of the cell that it faces" {
   var bath = Bath(tank_of(["#.@"]))
   held = bath.dissolved[at(1, 0)]

@@ -46,6 +46,17 @@ pub fn neighbor(cell: Cell, side: Side) -> Cell? {
 // The cell that a face looks into.
 pub fn beyond(face: Face) -> Cell? { neighbor(owner(face), side_of(face)) }
 
+// Claims and code both find the cell in front of a face this way, so it's pinned down here.
+pub proof fn a_face_looks_out_of_its_own_side(cell: Cell, side: Side) {
+  spec column = column_of(cell) + [0, 1, 0, -1][side]
+  spec row = row_of(cell) + [-1, 0, 1, 0][side]
+  claim owner(face_of(cell, side)) == cell and side_of(face_of(cell, side)) == side
+  claim match beyond(face_of(cell, side)) {
+    some(other) => column_of(other) == column and row_of(other) == row
+    none => not (0 <= column < columns and 0 <= row < rows)
+  }
+}
+
 pub proof fn touching_cells_are_neighbors(a: Cell, b: Cell) {
   require touch(a, b)
   claim neighbor(a, north) == b
