@@ -1,6 +1,7 @@
 // Where a copper bar hangs.
 import shading { Vec2, vec2 }
-import ./geometry { distance_to_box }
+import ../rules/grid { Cell }
+import ./geometry { center_of, distance_to_box }
 
 pub const half_length: F32 = 9
 pub const half_width: F32 = 1.5
@@ -12,6 +13,8 @@ pub fn Bar.half_size(self) -> Vec2 {
 }
 
 pub fn Bar.distance_to(self, at: Vec2) -> F32 { distance_to_box(at, @center, @half_size()) }
+
+pub fn Bar.covers(self, cell: Cell) -> Bool { @distance_to(center_of(cell)) < 0 }
 
 pub fn Bar.gap_to(self, other: Bar) -> F32 {
   distance_to_box(other.center, @center, @half_size() + other.half_size())

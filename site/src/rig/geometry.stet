@@ -28,6 +28,18 @@ pub fn distance_to_box(at: Vec2, center: Vec2, half_size: Vec2) -> F32 {
   past.max(Vec2.zero()).length() + min(max(past.x, past.y), 0)
 }
 
+pub proof fn inside_a_box(at: Vec2, center: Vec2, half_size: Vec2) {
+  require distance_to_box(at, center, half_size) < 0
+
+  spec past = (at - center).abs() - half_size
+  claim past.x < 0 and past.y < 0
+
+  spec outside = past.max(Vec2.zero()).length()
+  prove not outside < 0
+  prove outside + min(max(past.x, past.y), 0) < 0
+  prove min(max(past.x, past.y), 0) < 0
+}
+
 // A place is inside a polygon if a ray from it crosses an odd number of edges.
 pub fn distance_to_polygon(at: Vec2, corners: [Vec2]) -> F32 {
   var nearest: F32 = 1e6, is_inside = false

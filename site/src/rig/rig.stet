@@ -1,7 +1,7 @@
 // What the jeweler has put in the tank, and how that becomes cells.
 import shading { Vec2, vec2 }
-import ../rules/bath { BarId }
-import ../rules/grid { Cell, Face, cell_count, columns, face_count, rows }
+import ../rules/bath { BarId, bar_count }
+import ../rules/grid { Cell, Face, cell_count, face_count }
 import ../rules/reach { Stuff }
 import ../rules/tank { Area, Tank }
 import ./bar { Bar }
@@ -10,6 +10,8 @@ import ./geometry {
   cell_near, center_of, distance_to_box, distance_to_polygon, distance_to_segment, tank_size,
 }
 import ./shape { Shape }
+
+part submerged
 
 // Metal is kept this far from the bars, or it would short the supply.
 const clearance: F32 = 2.5
@@ -25,14 +27,36 @@ pub type Rig {
   pub readonly bars: List<Bar>,
   pub readonly clips: List<Cell>,
 }
+  claim @bars.size == bar_count
+  claim every cell in @clips { @metal.covers(cell) }
+  claim every cell: Cell {
+    if @metal.covers(cell) or @plastic.covers(cell) { is_submerged(cell) }
+  }
+  claim every bar in @bars {
+    every cell: Cell {
+      if bar.covers(cell) {
+        is_submerged(cell) and not @metal.covers(cell) and not @plastic.covers(cell)
+      }
+    }
+  }
+
+// Inside the glass, and below the top row of the solution.
+spec fn is_submerged(cell: Cell) -> Bool { not grid.is_edge(cell) and grid.row_of(cell) > 1 }
 
 pub fn Rig.new(design: Design) -> Rig {
-  metal = design.shape()
+  var metal = design.shape()
   centers = [vec2(25.5, 15), vec2(10.5, 27), vec2(15.5, 48), vec2(30.5, 58)]
+  bars = centers.map(center => Bar { center }.kept_in_tank())
+  prove every center in centers { stays_submerged(Bar { center }.kept_in_tank()) } by {
+    a_kept_bar_is_submerged(Bar { center })
+  }
+
+  proof room_for_metal_is_free(bars)
+  metal.trim(at => to_room_for_metal(at, bars))
   Rig {
     metal,
     plastic: Shape(),
-    bars: centers.map(center => Bar { center }),
+    bars,
     clips: [cell_near(designs.middle + design.hook)].filter(cell => metal.covers(cell)),
   }
 }
@@ -40,31 +64,48 @@ pub fn Rig.new(design: Design) -> Rig {
 // ## Changing it
 
 pub fn Rig.draw_metal(edit self, from: Vec2, to: Vec2) {
+  proof room_for_metal_is_free(@bars)
   @metal.add(
     at => max(distance_to_segment(at, from, to) - metal_radius, to_room_for_metal(at, @bars))
   )
 }
 
 pub fn Rig.fill_metal(edit self, corners: [Vec2]) {
+  proof room_for_metal_is_free(@bars)
   @metal.add(
     at => max(distance_to_polygon(at, corners) - metal_radius, to_room_for_metal(at, @bars))
   )
 }
 
-// A shield may reach the walls and the floor, but stops short of the surface.
 pub fn Rig.draw_plastic(edit self, from: Vec2, to: Vec2) {
-  @plastic.add(at => {
-    room = max(to_room(at, @bars, 1, 1.2), 2.2 - at.y)
-    max(distance_to_segment(at, from, to) - plastic_radius, room)
-  })
+  proof room_for_plastic_is_free(@bars)
+  @plastic.add(
+    at => max(distance_to_segment(at, from, to) - plastic_radius, to_room_for_plastic(at, @bars))
+  )
 }
+
+// A shield may reach the walls and the floor, but stops short of the surface.
+fn to_room_for_plastic(at: Vec2, bars: [Bar]) -> F32 { max(to_room(at, bars, 1, 1.2), 2.2 - at.y) }
 
 fn to_room_for_metal(at: Vec2, bars: [Bar]) -> F32 { to_room(at, bars, 3.5, clearance) }
 
 // The distance to the part of the tank that's this far from its edges and from the bars.
 fn to_room(at: Vec2, bars: [Bar], from_edges: F32, from_bars: F32) -> F32 {
+  claim if result < 0 {
+    distance_to_box(at, tank_size / 2, tank_size / 2 - from_edges) < 0
+      and every bar in bars { from_bars - bar.distance_to(at) < 0 }
+  }
+
   var distance = distance_to_box(at, tank_size / 2, tank_size / 2 - from_edges)
-  for bar in bars { distance = max(distance, from_bars - bar.distance_to(at)) }
+  for k, bar in bars {
+    invariant if distance < 0 {
+      distance_to_box(at, tank_size / 2, tank_size / 2 - from_edges) < 0
+        and every done in bars[..k] { from_bars - done.distance_to(at) < 0 }
+    }
+
+    distance = max(distance, from_bars - bar.distance_to(at))
+  }
+
   distance
 }
 
@@ -97,25 +138,41 @@ pub fn Rig.move_bar(edit self, id: BarId, wanted: Bar) -> Bool {
     if @plastic.covers(cell) and bar.distance_to(center_of(cell)) < 1.2 { return false }
   }
 
+  proof a_kept_bar_is_submerged(wanted)
   @bars[id] = bar
   true
 }
 
 // ## Reading it
 
+// Whether a tank has just what's in this rig, cell for cell and wire for wire. Where plastic has
+// been drawn across metal, it passes behind.
+pub spec fn Rig.is_shown_by(self, tank: Tank) -> Bool {
+  tank.clips == @clips
+    and (every cell: Cell { @holds(cell, tank.layout[cell]) })
+    and (every face: Face { tank.areas[face] == @area_of(face) })
+}
+
+spec fn Rig.holds(self, cell: Cell, stuff: Stuff) -> Bool {
+  (stuff is :metal) == @metal.covers(cell)
+    and (stuff is :plastic) == (@plastic.covers(cell) and not @metal.covers(cell))
+    and (stuff is :bar) == (any bar in @bars { bar.covers(cell) })
+    and (stuff is :glass) == grid.is_edge(cell)
+}
+
 pub fn Rig.tank(self) -> Tank {
+  claim @is_shown_by(result)
+
   layout = List.filled_by(cell_count, cell => @stuff_at(cell))
   areas = List.filled_by(face_count, face => @area_of(face))
   Tank(layout, areas, @clips)
 }
 
 fn Rig.stuff_at(self, cell: Cell) -> Stuff {
-  (column, row) = (grid.column_of(cell), grid.row_of(cell))
-  if column == 0 or column == columns - 1 or row == 0 or row == rows - 1 { return :glass }
+  if grid.is_edge(cell) { return :glass }
   if @metal.covers(cell) { return :metal }
   if @plastic.covers(cell) { return :plastic }
-  at = center_of(cell)
-  if @bars.any(bar => bar.distance_to(at) < 0) { :bar } else { :liquid }
+  if @bars.any(bar => bar.covers(cell)) { :bar } else { :liquid }
 }
 
 fn Rig.area_of(self, face: Face) -> Area {

@@ -20,6 +20,11 @@ test "a drawing keeps clear of the bars and the glass" {
     == [:liquid, :metal, :liquid, :bar, :liquid, :metal]
 }
 
+test "each ready-made pendant fits the room for metal, so it hangs untrimmed" {
+  design = each(Design.all)
+  expect Rig(design).metal == design.shape()
+}
+
 test "a shield can't break the surface" {
   var rig = Rig(:blank)
   rig.draw_plastic(vec2(1.5, -5), vec2(1.5, 5))

@@ -2,7 +2,7 @@
 // are solid, and also where between them the edge runs, so it can be drawn and plated smoothly.
 import shading { Vec2, vec2 }
 import ../rules/grid { Cell, Side, cell_count, columns, east, north, south, west }
-import ./geometry
+import ./geometry { center_of }
 
 const far: F32 = 12
 
@@ -15,22 +15,40 @@ pub fn Shape.covers(self, cell: Cell) -> Bool { @distances[cell] < 0 }
 pub fn Shape.is_empty(self) -> Bool { @distances.all(distance => distance >= 0) }
 
 pub fn Shape.add(edit self, distance_to: fn(Vec2) -> F32) {
+  claim every cell: Cell {
+    @covers(cell) == ((old self).covers(cell) or distance_to(center_of(cell)) < 0)
+  }
+
   for cell in 0..cell_count {
-    @distances[cell] = min(@distances[cell], distance_to(geometry.center_of(cell)))
+    @distances[cell] = @distances[cell].min_ignoring_nan(distance_to(center_of(cell)))
+  }
+}
+
+// Keeps only the part that's inside another solid.
+pub fn Shape.trim(edit self, distance_to: fn(Vec2) -> F32) {
+  claim every cell: Cell {
+    @covers(cell) == ((old self).covers(cell) and distance_to(center_of(cell)) < 0)
+  }
+
+  for cell in 0..cell_count {
+    @distances[cell] = max(@distances[cell], distance_to(center_of(cell)))
   }
 }
 
 pub fn Shape.cut(edit self, distance_to: fn(Vec2) -> F32) {
-  for cell in 0..cell_count {
-    @distances[cell] = max(@distances[cell], -distance_to(geometry.center_of(cell)))
+  claim every cell: Cell {
+    @covers(cell) == ((old self).covers(cell) and distance_to(center_of(cell)) > 0)
   }
 
+  @trim(at => -distance_to(at))
   @measure_again()
 }
 
 // After a cut, the cells outside still hold their distance to the part that's gone. Those at the
 // edge are kept, and the rest are worked out from them.
 fn Shape.measure_again(edit self) {
+  claim every cell: Cell { @covers(cell) == (old self).covers(cell) }
+
   stale = List.filled_by(cell_count, cell => cell).filter(cell => not @is_near(cell))
   for cell in stale { @distances[cell] = far }
   for _ in 0..3 {
@@ -50,6 +68,9 @@ fn Shape.beside(self, cell: Cell, side: Side) -> F32 {
 
 // The distance grows by 1 for each cell's width, in whichever direction it grows fastest.
 fn Shape.measure_from_neighbors(edit self, cell: Cell) {
+  proved require not @is_near(cell)
+  claim every other: Cell { @covers(other) == (old self).covers(other) }
+
   across = min(@beside(cell, west), @beside(cell, east))
   down = min(@beside(cell, north), @beside(cell, south))
   distance = if (across - down).abs() >= 1 {

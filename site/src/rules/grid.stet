@@ -21,6 +21,11 @@ pub fn cell_at(column: Int, row: Int) -> Cell { row * columns + column }
 pub fn column_of(cell: Cell) -> Int { cell % columns }
 pub fn row_of(cell: Cell) -> Int { cell / columns }
 
+pub fn is_edge(cell: Cell) -> Bool {
+  (column, row) = (column_of(cell), row_of(cell))
+  column == 0 or column == columns - 1 or row == 0 or row == rows - 1
+}
+
 pub fn face_of(cell: Cell, side: Side) -> Face { 4 * cell + side }
 pub fn owner(face: Face) -> Cell { face / 4 }
 pub fn side_of(face: Face) -> Side { face % 4 }
