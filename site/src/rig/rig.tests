@@ -31,6 +31,13 @@ test "a shield can't break the surface" {
   expect stuff_near(rig, vec2(1, 1)) is :liquid and stuff_near(rig, vec2(1, 2)) is :plastic
 }
 
+test "a shield from the floor to the top doesn't shut off the side that has no bar" {
+  var rig = Rig(:blank)
+  rig.draw_plastic(vec2(60, -5), vec2(60, 80))
+  tank = rig.tank()
+  expect tank.layout[cell_near(vec2(60, 2))] is :plastic and tank.is_open[cell_near(vec2(100, 60))]
+}
+
 test "erasing leaves no trace of the metal, and takes its wire" {
   var rig = Rig(:blank)
   rig.draw_metal(vec2(60, 30), vec2(80, 30))

@@ -1,12 +1,20 @@
 // What stands where in the tank, and the two things that follow from it: which metal the supply
 // reaches, and which of the outline the bath reaches.
 import ./grid {
-  Cell, Face, beyond, cell_count, columns, east, face_count, neighbor, north, owner, south, west,
+  Cell, Face, beyond, cell_count, columns, east, face_count, neighbor, north, owner, south, touch,
+  west,
 }
 import ./reach { Layout, is_joined }
 
-// The top row of cells is the tank's rim, so this is the first cell of the surface. Nothing may
-// stand there, which leaves somewhere for the solution to go whatever else is covered.
+// The top row of cells is the tank's rim, so the surface is the next one, from wall to wall.
+// Nothing may stand there, which leaves somewhere for the solution to go whatever else is covered.
+pub fn is_surface(cell: Cell) -> Bool {
+  claim result == (grid.row_of(cell) == 1 and not grid.is_edge(cell))
+
+  columns < cell < 2 * columns - 1
+}
+
+// The first cell of the surface.
 pub const surface: Cell = columns + 1
 
 // How much real outline a face stands for, in percent of its length. A slope is a staircase of
@@ -28,7 +36,9 @@ pub type Tank {
     and is_wired.size == cell_count
     and is_open.size == cell_count
     and would_be_open.size == cell_count
-  claim @layout[surface] is :liquid
+  claim every cell: Cell {
+    if is_surface(cell) { @layout[cell] is :liquid }
+  }
   claim every cell: Cell { @inlets.has(cell) == is_inlet(@layout, cell) }
   claim every cell: Cell { @is_wired[cell] == is_joined(@layout, :metal, @clips, cell) }
   claim every cell: Cell { @is_open[cell] == is_joined(@layout, :liquid, @inlets, cell) }
@@ -37,7 +47,11 @@ pub type Tank {
   }
 
 pub fn Tank.new(layout: Layout, areas: List<Area>, clips: List<Cell>) -> Tank {
-  require layout[surface] is :liquid and areas.size == face_count
+  require areas.size == face_count
+  proved require every cell: Cell {
+    if is_surface(cell) { layout[cell] is :liquid }
+  }
+
   claim result.layout == layout and result.areas == areas and result.clips == clips
 
   inlets = find_inlets(layout)
@@ -60,7 +74,18 @@ pub fn Tank.new(layout: Layout, areas: List<Area>, clips: List<Cell>) -> Tank {
 // The solution beside a bar counts as open bath, even under a lid that cuts it off from the
 // surface.
 fn is_inlet(layout: Layout, cell: Cell) -> Bool {
-  cell == surface
+  claim result
+    == (is_surface(cell) or any other: Cell { touch(cell, other) and layout[other] is :bar })
+
+  prove every other: Cell {
+    if touch(cell, other) {
+      [north, east, south, west].any(side => neighbor(cell, side) == other)
+    }
+  } by {
+    grid.touching_cells_are_neighbors(cell, other)
+  }
+
+  is_surface(cell)
     or [north, east, south, west].any(
       side => neighbor(cell, side) is some(other) and layout[other] is :bar
     )
