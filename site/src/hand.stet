@@ -4,6 +4,7 @@ import ./rig/bar { Bar }
 import ./rig/geometry { cell_near }
 import ./rig/rig { Rig }
 import ./rules/bath { BarId }
+import ./rules/grid { Face }
 import ./world { World, step_seconds }
 
 pub type Tool = move | draw | shield | erase | wire
@@ -28,7 +29,13 @@ pub fn Hand.new() -> Hand { Hand {} }
 // The bar that a press here would pick up.
 pub fn bar_under(world: World, at: Vec2) -> BarId? { world.rig.bar_near(at, 2) }
 
+spec fn gains_no_coat(before: World, after: World) -> Bool {
+  every face: Face { after.bath.coat[face] <= before.bath.coat[face] }
+}
+
 pub fn Hand.press(edit self, edit world: World, tool: Tool, at: Vec2) {
+  claim gains_no_coat(old world, world)
+
   (@at, @travel) = (at, 0)
   @grip = match tool {
     :move => if bar_under(world, at) is some(id) {
@@ -47,6 +54,8 @@ pub fn Hand.press(edit self, edit world: World, tool: Tool, at: Vec2) {
 }
 
 pub fn Hand.move(edit self, edit world: World, to: Vec2) {
+  claim gains_no_coat(old world, world)
+
   from = @at else to
   @at = to
   @travel += (to - from).length()
@@ -63,6 +72,8 @@ pub fn Hand.move(edit self, edit world: World, to: Vec2) {
 }
 
 pub fn Hand.release(edit self, edit world: World) {
+  claim gains_no_coat(old world, world)
+
   match replace(edit @grip, :nothing) {
     :bar(id, _) if @travel < 1 => turn_bar(edit world, id)
     :pen(path) => finish_drawing(edit world, path, @travel)
@@ -74,6 +85,8 @@ pub fn Hand.leave(edit self) { (@at, @grip) = (none, :nothing) }
 
 // The rod stirs for as long as it's moving, so this is called at each step of the world.
 pub fn Hand.step(edit self, edit world: World) {
+  claim identical(world.bath, (old world).bath)
+
   if edit @grip is :rod(at) and @at is some(goal) {
     velocity = (goal - at) * 14
     at += velocity * step_seconds

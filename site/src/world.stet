@@ -31,8 +31,12 @@ pub type World {
   pub readonly grains_per_second: F64 = 0.0,
   pub readonly time: F64 = 0.0,
 }
+  // The bath's rules go by its tank, and the jeweler draws and sees the rig. They never differ.
+  claim @rig.is_shown_by(@bath.tank)
 
 pub fn World.new(design: Design) -> World {
+  claim every face: Face { result.bath.coat[face] == 0 }
+
   rig = Rig(design)
   tank = rig.tank()
   var world = World {
@@ -58,6 +62,7 @@ fn World.start_current(edit self) {
 }
 
 pub fn World.rearrange(edit self, take rig: Rig) {
+  claim identical(@rig, rig)
   claim every face: Face { @bath.coat[face] <= (old @bath).coat[face] }
 
   @bath.rearrange(rig.tank())
@@ -72,6 +77,7 @@ pub fn World.rearrange(edit self, take rig: Rig) {
 // Begins another try with the same rig, and the same copper.
 pub fn World.strip(edit self) {
   claim every face: Face { @bath.coat[face] == 0 }
+  claim identical(@rig, old @rig)
 
   @bath.strip()
   @bath.mix()
@@ -105,6 +111,9 @@ pub fn World.step(edit self) {
   claim every face: Face {
     @bath.coat[face] == (old @bath).coat[face] or is_connected(old @bath, face)
   }
+
+  claim every face: Face { @bath.coat[face] >= (old @bath).coat[face] }
+  claim identical(@rig, old @rig)
 
   @time += step_seconds
   @solve_field(6)
