@@ -2,6 +2,7 @@ import math { tau }
 import shading { direction, vec2 }
 import ./jeweler { survey_of }
 import ./rig/designs { Design, middle }
+import ./rig/outline { Point }
 
 fn drag(edit world: World, tool: Tool, path: [Vec2]) {
   var hand = Hand()
@@ -87,6 +88,16 @@ test "bars all round make a more even coat, and shields at the tips improve on t
   expect surrounded > 3 * one_sided and shielded > surrounded + 5
 }
 
+// Each point leads to one that's close by, which is the next in the list unless it closes a loop.
+fn is_in_unbroken_loops(points: [Point]) -> Bool {
+  var first = 0
+  for k, point in points {
+    if point.next == first { first = k + 1 } else if point.next != k + 1 { return false }
+  }
+
+  first == points.size and points.all(point => (points[point.next].at - point.at).length() < 2.01)
+}
+
 // These reach a little past the tank on every side.
 type Column = Int where -5 <= it <= 125
 type Row = Int where -5 <= it <= 77
@@ -99,5 +110,6 @@ test "the tank stands up to any gestures" (design: Design, gestures: [Gesture; 4
     drag(edit world, gesture.tool, [gesture.from, gesture.to].map(((x, y)) => vec2(F32(x), F32(y))))
     expect world.field.potentials().all(potential => -1 < potential < 2)
     expect world.outline.all(point => point.at.is_finite())
+    expect is_in_unbroken_loops(world.outline)
   }
 }

@@ -10,7 +10,7 @@ import ./world { World }
 pub const goal_nanometers = 10_000
 
 // One point of the exposed outline. `rate` is in nanometers a second.
-pub data Sample { nanometers: Int, rate: F64 }
+pub data Sample { face: Face, nanometers: Int, rate: F64 }
 
 // `text` is what it says while both knobs have room to turn.
 pub table Advice | text: Str {
@@ -67,6 +67,20 @@ spec fn is_hiding(bath: Bath) -> Bool {
 pub fn read(world: World) -> Readings {
   claim result.survey == gauge.survey(world.bath) and result.tally == gauge.tally(world.bath)
   claim result.progress == progress(world.bath)
+
+  // The chart has each exposed face once and no other, in the outline's order, as thick as it is.
+  claim every face: Face {
+    result.samples.count(sample => sample.face == face)
+      == if world.bath.tank.is_exposed(face) { 1 } else { 0 }
+  }
+
+  claim result.samples.map(sample => sample.face)
+    == world.outline.map(point => point.face).filter(face => world.bath.tank.is_exposed(face))
+  claim every sample in result.samples {
+    sample.nanometers == gauge.thickness(world.bath, sample.face)
+      and identical(sample.rate, world.cathode.growth[sample.face].rate)
+  }
+
   claim if is_hiding(world.bath) {
     result.advice is :hidden | :switched_off | :spent | :loose
   } else {
@@ -75,9 +89,19 @@ pub fn read(world: World) -> Readings {
 
   exposed = world.outline.filter(point => world.bath.tank.is_exposed(point.face))
   samples = exposed.map(point => Sample {
+    face: point.face,
     nanometers: gauge.thickness(world.bath, point.face),
     rate: world.cathode.growth[point.face].rate,
   })
+
+  prove every face: Face {
+    exposed.count(point => point.face == face)
+      == if world.bath.tank.is_exposed(face) { 1 } else { 0 }
+  }
+
+  prove every face: Face {
+    samples.count(sample => sample.face == face) == exposed.count(point => point.face == face)
+  }
 
   Readings {
     survey: gauge.survey(world.bath),

@@ -8,7 +8,7 @@ import ./physics/flow { Flow }
 import ./physics/ions { Ions }
 import ./physics/transport
 import ./rig/designs { Design }
-import ./rig/outline { Point }
+import ./rig/outline { Point, is_outline_of }
 import ./rig/rig { Rig }
 import ./rules/bath { Bath, is_connected }
 import ./rules/grid { Face }
@@ -33,6 +33,7 @@ pub type World {
 }
   // The bath's rules go by its tank, and the jeweler draws and sees the rig. They never differ.
   claim @rig.is_shown_by(@bath.tank)
+  claim is_outline_of(@outline, @bath.tank)
 
 pub fn World.new(design: Design) -> World {
   claim every face: Face { result.bath.coat[face] == 0 }
@@ -95,6 +96,8 @@ pub fn World.hang(edit self, design: Design) {
 pub fn World.stir(edit self, at: Vec2, velocity: Vec2) { @flow.push(at, 5, velocity, 0.3) }
 
 pub fn World.point_on(self, face: Face) -> Point? {
+  claim if result is some(point) { point.face == face } else { not @bath.tank.is_outline(face) }
+
   @outline.first_where(point => point.face == face)
 }
 

@@ -136,12 +136,46 @@ test "the help opens and closes" {
   expect tab.count(css("dialog")) == 0
 }
 
+// Each point of one of the chart's lines, as its x and y.
+fn points_of(tab: BrowserTab, line: Str) -> List<List<F64>> {
+  text = tab.attribute(css(line), "points") else panic("no line")
+  text.split(' ').list().map(pair => pair.split(',').list().filter_map(part => part.to_float()))
+}
+
+// The coat in nanometers, as it would be read off the chart against the line at 10 µm.
+fn charted_coat(tab: BrowserTab) -> List<F64> {
+  (corners, goal) = (points_of(tab, "polygon.coat"), points_of(tab, "polyline.goal")[0][1])
+  floor = corners[0][1]
+  corners[1..corners.size - 1].map(corner => (floor - corner[1]) / (floor - goal) * 10_000)
+}
+
+test "the chart draws each sample in its turn, to the scale of the goal's line" {
+  set_time_limit(2m)
+  tab = open_tab("/")
+  tab.type("Voltage", "10")
+  wait(10s)
+  (early, late, charted) = (readings_after(570), readings_after(630), charted_coat(tab))
+  expect charted.size == late.samples.size > 100
+
+  // A tenth of a pixel is 18 nm.
+  for k, nanometers in charted {
+    expect F64(early.samples[k].nanometers - 18)
+      <= nanometers
+      <= F64(late.samples[k].nanometers + 18)
+  }
+}
+
+test "the chart leaves out the key's sealed hole, which stays bare" {
+  tab = open_tab("/")
+  tab.click("Key")
+  wait(2s)
+  charted = charted_coat(tab)
+  expect 100 < charted.size < World(:key).outline.size and charted.all(nanometers => nanometers > 0)
+}
+
 // How far along the chart a line is highest, in percent.
 fn peak_of(tab: BrowserTab, line: Str) -> F64 {
-  text = tab.attribute(css(line), "points") else panic("no line")
-  points =
-    text.split(' ').list().map(pair => pair.split(',').list().filter_map(part => part.to_float()))
-  top = points.min_by(point => point[1]) else panic("no points")
+  top = points_of(tab, line).min_by(point => point[1]) else panic("no points")
   top[0] / 3.2
 }
 

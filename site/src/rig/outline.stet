@@ -9,13 +9,39 @@ import ./rig { Rig }
 // whose center is `gap` from the edge, and `next` is the position of the next point clockwise.
 pub data Point { face: Face, outside: Cell, at: Vec2, normal: Vec2, gap: F32, next: Size }
 
+// Each face of the outline has one point, and no other face has any.
+pub spec fn is_outline_of(points: [Point], tank: Tank) -> Bool {
+  (every face: Face {
+    points_on(points, face) == if tank.is_outline(face) { 1 } else { 0 }
+  }) and (every point in points { grid.beyond(point.face) == point.outside })
+}
+
+spec fn points_on(points: [Point], face: Face) -> Int { points.count(point => point.face == face) }
+
+// The faces that are marked have a point each, and they include all the outline before `start`.
+spec fn is_traced_up_to(start: Int, points: [Point], is_traced: [Bool], tank: Tank) -> Bool {
+  is_traced.size == face_count and every face: Face {
+    points_on(points, face) == (if is_traced[face] { 1 } else { 0 })
+      and (if is_traced[face] { tank.is_outline(face) })
+      and (if face < start and tank.is_outline(face) { is_traced[face] })
+  }
+}
+
 pub fn trace(rig: Rig, tank: Tank) -> List<Point> {
+  proved require rig.is_shown_by(tank)
+  claim is_outline_of(result, tank)
+
   var points = List<Point>(), is_traced = List.filled(face_count, false)
   for start in 0..face_count {
+    invariant is_traced_up_to(start, points, is_traced, tank)
+
     if is_traced[start] or not tank.is_outline(start) { continue }
     first = points.size
     var face = start
     while not is_traced[face] {
+      invariant is_traced_up_to(start, points, is_traced, tank)
+      invariant tank.is_outline(face) and (face == start or is_traced[start])
+
       is_traced[face] = true
       following = clockwise_from(face, tank)
       points.push(point_on(rig, face, if following == start { first } else { points.size + 1 }))
@@ -29,6 +55,12 @@ pub fn trace(rig: Rig, tank: Tank) -> List<Point> {
 // The outline turns outward at a corner, inward where it meets more metal, or else goes straight
 // on.
 fn clockwise_from(face: Face, tank: Tank) -> Face {
+  proved require tank.is_outline(face) and every cell: Cell {
+    if grid.is_edge(cell) { tank.layout[cell] is not :metal }
+  }
+
+  claim tank.is_outline(result)
+
   (cell, side) = (grid.owner(face), grid.side_of(face))
   onward = (side + 1) % 4
   ahead = metal_beside(cell, onward, tank) else return face_of(cell, onward)
