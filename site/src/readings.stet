@@ -113,8 +113,18 @@ pub fn read(world: World) -> Readings {
 }
 
 fn progress(bath: Bath) -> Int {
+  claim 0 <= result <= goal_nanometers
   claim every face: Face {
     if bath.tank.would_be_exposed(face) { result <= gauge.thickness(bath, face) }
+  }
+
+  // Short of the goal, it's just what some spot has. An empty tank has made none.
+  claim if any face: Face { bath.tank.would_be_exposed(face) } {
+    result == goal_nanometers or any face: Face {
+      bath.tank.would_be_exposed(face) and gauge.thickness(bath, face) == result
+    }
+  } else {
+    result == 0
   }
 
   min(gauge.survey(bath, extent: :whole)?.thinnest.nanometers else 0, goal_nanometers)

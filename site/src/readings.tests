@@ -51,3 +51,10 @@ test "at the lowest voltage, the advice never says to lower it" {
   set_time_limit(5m)
   expect not said_of_the_maple(0.7).any(text => text.contains("voltage"))
 }
+
+test "a thickness is shown to the hundredth of a micron below it" (nanometers: u32) {
+  (whole, rest) = microns(nanometers).cut('.')
+  hundredths = rest?.strip_suffix(" µm") else panic("no unit")
+  shown = "{whole}{hundredths}0".to_int() else panic("no number")
+  expect hundredths.size == 2 and shown <= Int(nanometers) < shown + 10
+}

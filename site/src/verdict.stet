@@ -3,6 +3,7 @@ import ./readings { goal_nanometers }
 import ./rules/bath { Bath }
 import ./rules/gauge { thickness }
 import ./rules/grid { Face }
+import ./world { World }
 
 pub table rank_for(evenness: Int) -> Str {
   0..=14  => "a lumpy keepsake"
@@ -20,13 +21,25 @@ spec fn is_covered_all_over(bath: Bath) -> Bool {
 
 pub type Judge { was_covered: Bool = false }
 
-pub fn Judge.new() -> Judge { Judge {} }
+pub fn Judge.new() -> Judge {
+  claim not result.was_covered
+
+  Judge {}
+}
+
+// The goal's bar is full just when the judge would call the pendant covered.
+pub proof fn progress_is_full_just_when_covered(world: World) {
+  claim if readings.read(world) returns shown {
+    (shown.progress == goal_nanometers) == is_covered_all_over(world.bath)
+  }
+}
 
 // Returns the evenness if the goal has just been reached, and not again until it has been lost.
 pub fn Judge.inspect(edit self, bath: Bath) -> Int? {
   claim (result is not none) == (is_covered_all_over(bath) and not old @was_covered)
   claim @was_covered == is_covered_all_over(bath)
   claim result is none or result == gauge.survey(bath, extent: :whole)?.evenness()
+  claim if result is some(evenness) { 0 <= evenness <= 100 }
 
   survey = gauge.survey(bath, extent: :whole)
   is_covered = survey is some(found) and found.thinnest.nanometers >= goal_nanometers

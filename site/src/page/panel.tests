@@ -85,6 +85,46 @@ test "a bead that's covered all over is judged, and the best is kept for that pe
   expect tab.texts(css("#best")) == ["The more even it is by then, the better."]
 }
 
+test "on the way to the goal, its bar and its percentage follow the thinnest spot" {
+  set_time_limit(4m)
+  tab = open_tab("/")
+  tab.set_frame_rate(15)
+  tab.click("Blank")
+  tab.type("Voltage", "10")
+  tab.click(css("#tank"))
+  expect becomes_true(20s, () => number_in(tab, ".thinnest b") > 4)
+
+  bar = tab.attribute(css("progress"), "value")?.to_int() else panic("no value")
+  expect 4000 < bar < 5000 and tab.attribute(css("progress"), "max") == "10000"
+  expect tab.texts(css(".thinnest b")) == [readings.microns(bar)]
+  expect tab.texts(css(".target b")) == ["{bar / 100}%"]
+  expect not tab.has_text(css("body"), "Covered all over")
+}
+
+// Strips the coat, plates at this many tenths of a volt until there's a verdict, and returns how
+// even the coat is then.
+fn try_at(tab: BrowserTab, tenths: Str) -> Int {
+  tab.type("Voltage", tenths)
+  tab.click("Strip the coat and try again")
+  expect becomes_true(1s, () => number_in(tab, ".target b") < 100)
+  expect becomes_true(30s, () => number_in(tab, ".target b") == 100)
+  evenness = number_in(tab, "#evenness").to_int_clamped()
+  expect tab.has_text(css("body"), "Covered all over, and {evenness}% even")
+  evenness
+}
+
+test "a better try becomes the best, and a worse one doesn't" {
+  set_time_limit(4m)
+  tab = open_tab("/")
+  tab.set_frame_rate(15)
+  tab.click("Blank")
+  tab.click(css("#tank"))
+  first = try_at(tab, "20")
+  better = try_at(tab, "10")
+  expect better > first and tab.has_text(css("#best"), "Your best is {better}% even")
+  expect try_at(tab, "30") < better and tab.has_text(css("#best"), "Your best is {better}% even")
+}
+
 test "a bead with a bare patch under plastic makes no progress, and isn't judged" {
   set_time_limit(4m)
   tab = open_tab("/")

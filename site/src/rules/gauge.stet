@@ -74,6 +74,7 @@ fn Survey.including(self, spot: Spot) -> Survey {
 
 // The thinnest spot as a percentage of the thickest, or none while there's no coat at all.
 pub fn Survey.evenness(self) -> Int? {
+  claim (result is none) == (@thickest.nanometers <= 0)
   claim if @thinnest.nanometers >= 0 and result is some(percent) {
     percent * @thickest.nanometers
       <= 100 * @thinnest.nanometers
