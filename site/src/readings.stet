@@ -1,7 +1,7 @@
 // What the instruments say about one moment of the world.
 import ./physics/cathode { starving_strength }
 import ./rig/outline { Point }
-import ./rules/bath { Bath }
+import ./rules/bath { Bath, is_connected }
 import ./rules/gauge { Survey, Tally }
 import ./rules/grid { Face }
 import ./world { World }
@@ -46,6 +46,12 @@ claim every advice: Advice, is_voltage_lowest: Bool, is_air_full: Bool {
     and not (is_air_full and words.contains("air"))
 }
 
+// Nor does it lose any words while the knobs have room, or ever fall silent.
+claim every advice: Advice, is_voltage_lowest: Bool, is_air_full: Bool {
+  words = advice.words(Limits { is_voltage_lowest, is_air_full })
+  words.size > 0 and (is_voltage_lowest or is_air_full or words == advice.text)
+}
+
 // `survey` and `samples` are of the exposed outline, and the samples go clockwise round each piece,
 // from its top. `progress` is how many of the goal's nanometers the whole outline has.
 pub data Readings {
@@ -62,6 +68,10 @@ spec fn is_hiding(bath: Bath) -> Bool {
       and not bath.tank.is_exposed(face)
       and gauge.thickness(bath, face) < goal_nanometers
   }
+}
+
+spec fn exposes_loose_metal(bath: Bath) -> Bool {
+  any face: Face { bath.tank.is_exposed(face) and not is_connected(bath, face) }
 }
 
 pub fn read(world: World) -> Readings {
@@ -86,6 +96,15 @@ pub fn read(world: World) -> Readings {
   } else {
     result.advice is not :hidden
   }
+
+  // What stops the plating is named if it's so, and only then, with the most pressing first.
+  spec is_on = world.bath.is_switched_on
+  spec is_empty = every face: Face { not world.bath.tank.is_exposed(face) }
+  spec has_bars = any grains in world.bath.bars { grains > 0 }
+  claim (result.advice is :empty) == (is_empty and not is_hiding(world.bath))
+  claim (result.advice is :switched_off) == (not is_empty and not is_on)
+  claim (result.advice is :spent) == (not is_empty and is_on and not has_bars)
+  claim (result.advice is :loose) == (is_on and has_bars and exposes_loose_metal(world.bath))
 
   exposed = world.outline.filter(point => world.bath.tank.is_exposed(point.face))
   samples = exposed.map(point => Sample {
@@ -140,7 +159,7 @@ fn advise(world: World, exposed: [Point]) -> Advice {
   rates = growth.map(each => each.rate)
   (some(slowest), some(fastest)) = (rates.min(), rates.max()) else return :empty
   if not world.bath.is_switched_on { return :switched_off }
-  if world.drive() == 0 { return :spent }
+  if world.bath.bars.all(grains => grains == 0) { return :spent }
   if exposed.any(point => not world.bath.tank.is_wired[grid.owner(point.face)]) { return :loose }
   if hides_thin_coat { return :hidden }
   if fastest < 5 { return :blocked }
