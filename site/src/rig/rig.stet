@@ -63,7 +63,20 @@ pub fn Rig.new(design: Design) -> Rig {
 
 // ## Changing it
 
+// How far a cell is outside the stroke of a round tool.
+spec fn past_stroke(cell: Cell, from: Vec2, to: Vec2, radius: F32) -> F32 {
+  distance_to_segment(center_of(cell), from, to) - radius
+}
+
 pub fn Rig.draw_metal(edit self, from: Vec2, to: Vec2) {
+  claim identical(self, Rig { ..old self, metal: @metal })
+  claim every cell: Cell {
+    @metal.covers(cell)
+      == ((old @metal).covers(cell)
+        or (past_stroke(cell, from, to, metal_radius) < 0
+          and to_room_for_metal(center_of(cell), @bars) < 0))
+  }
+
   proof room_for_metal_is_free(@bars)
   @metal.add(
     at => max(distance_to_segment(at, from, to) - metal_radius, to_room_for_metal(at, @bars))
@@ -71,6 +84,11 @@ pub fn Rig.draw_metal(edit self, from: Vec2, to: Vec2) {
 }
 
 pub fn Rig.fill_metal(edit self, corners: [Vec2]) {
+  claim identical(self, Rig { ..old self, metal: @metal })
+  claim every cell: Cell {
+    if (old @metal).covers(cell) { @metal.covers(cell) }
+  }
+
   proof room_for_metal_is_free(@bars)
   @metal.add(
     at => max(distance_to_polygon(at, corners) - metal_radius, to_room_for_metal(at, @bars))
@@ -78,6 +96,14 @@ pub fn Rig.fill_metal(edit self, corners: [Vec2]) {
 }
 
 pub fn Rig.draw_plastic(edit self, from: Vec2, to: Vec2) {
+  claim identical(self, Rig { ..old self, plastic: @plastic })
+  claim every cell: Cell {
+    @plastic.covers(cell)
+      == ((old @plastic).covers(cell)
+        or (past_stroke(cell, from, to, plastic_radius) < 0
+          and to_room_for_plastic(center_of(cell), @bars) < 0))
+  }
+
   proof room_for_plastic_is_free(@bars)
   @plastic.add(
     at => max(distance_to_segment(at, from, to) - plastic_radius, to_room_for_plastic(at, @bars))
@@ -111,6 +137,14 @@ fn to_room(at: Vec2, bars: [Bar], from_edges: F32, from_bars: F32) -> F32 {
 
 // A wire goes when the metal under its clip does.
 pub fn Rig.erase(edit self, from: Vec2, to: Vec2) {
+  claim identical(@bars, old @bars)
+  claim every cell: Cell {
+    is_missed = past_stroke(cell, from, to, eraser_radius) > 0
+    @metal.covers(cell) == ((old @metal).covers(cell) and is_missed)
+      and @plastic.covers(cell) == ((old @plastic).covers(cell) and is_missed)
+      and @clips.has(cell) == ((old @clips).has(cell) and is_missed)
+  }
+
   @metal.cut(at => distance_to_segment(at, from, to) - eraser_radius)
   @plastic.cut(at => distance_to_segment(at, from, to) - eraser_radius)
   @clips.retain(cell => @metal.covers(cell))
@@ -118,6 +152,9 @@ pub fn Rig.erase(edit self, from: Vec2, to: Vec2) {
 
 // Takes off the wire that's near a place, or else clips one on if there's metal there.
 pub fn Rig.toggle_clip(edit self, at: Vec2) {
+  claim identical(self, Rig { ..old self, clips: @clips })
+  claim every cell in @clips { (old @clips).has(cell) or cell == cell_near(at) }
+
   if @clips.find_where(cell => (center_of(cell) - at).length() < 2.5) is some(index) {
     _ = @clips.remove(index)
   } else if @metal.covers(cell_near(at)) {
@@ -128,6 +165,14 @@ pub fn Rig.toggle_clip(edit self, at: Vec2) {
 
 // Returns false, and leaves the bar where it was, if something is in the way.
 pub fn Rig.move_bar(edit self, id: BarId, wanted: Bar) -> Bool {
+  claim identical(self, Rig { ..old self, bars: @bars })
+  claim every other: BarId {
+    identical(
+      @bars[other],
+      if result and other == id { wanted.kept_in_tank() } else { (old @bars)[other] },
+    )
+  }
+
   bar = wanted.kept_in_tank()
   for other_id, other in @bars {
     if other_id != id and bar.gap_to(other) < 1.2 { return false }
