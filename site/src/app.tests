@@ -63,6 +63,21 @@ test "a pendant can be drawn, shielded and erased" {
   expect is_blue(color_of(tab, vec2(105, 29.5))) and is_blue(color_of(tab, vec2(88, 28)))
 }
 
+test "a speck that the eraser leaves can be seen, since it holds the goal at zero" {
+  set_time_limit(8m)
+  tab = open_bath()
+  tab.click("Blank")
+  tab.click("Supply")
+  drag(tab, [vec2(60.5, 32.5)])
+  tab.click("Erase")
+  drag(tab, [vec2(59.5, 31.5)])
+  tab.click("Move")
+  tab.click("Supply")
+  watch(tab, 1s)
+  expect tab.has_text(css(".advice"), "Some of the silver has no wire")
+  expect is_silver(color_of(tab, vec2(61.5, 33.5))) and is_blue(color_of(tab, vec2(59.5, 31.5)))
+}
+
 test "air sends bubbles up from the pipe" {
   set_time_limit(8m)
   tab = open_bath()

@@ -2,8 +2,9 @@
 import gpu
 import graphics { Frame, Texture }
 import shading { Rgba, Vec2, floor, rgba, transparent, vec2 }
+import ../rig/shape { Shape }
 import ../rules/bath { full_strength }
-import ../rules/grid { cell_count, columns, rows }
+import ../rules/grid { Cell, cell_count, columns, rows }
 import ../world { World }
 import ./lens { Lens }
 
@@ -13,13 +14,51 @@ pub CellValues is vector
 
 pub fn upload(world: World) -> gpu.Buffer<CellValues> {
   potentials = world.field.potentials()
+  (metal, plastic) =
+    (with_slivers_swollen(world.rig.metal), with_slivers_swollen(world.rig.plastic))
   gpu.Buffer.of(List.filled_by(cell_count, cell => CellValues {
     wet: if world.bath.tank.is_wet(cell) { 1 } else { 0 },
     strength: F32(world.bath.dissolved[cell]) / full_strength,
     potential: F32(potentials[cell]),
-    metal: world.rig.metal.distances[cell],
-    plastic: world.rig.plastic.distances[cell],
+    metal: metal[cell],
+    plastic: plastic[cell],
   }))
+}
+
+// The middle of a sliver is drawn this far inside its edge, which makes it about a cell across.
+const sliver_depth: F32 = 0.3
+
+// Blending would wipe out a sliver that the eraser has left, though it still counts in the tank. So
+// a solid cell is deepened if it wouldn't show plainly, and touches none that would.
+fn with_slivers_swollen(shape: Shape) -> List<F32> {
+  var distances = copy shape.distances
+  for cell in 0..cell_count {
+    if not shape.covers(cell) or shows(shape, cell) { continue }
+    if [cell - columns, cell + 1, cell + columns, cell - 1].any(other => shows(shape, other)) {
+      continue
+    }
+
+    distances[cell] -= (blended_at(shape, cell) + sliver_depth) / spline(0).powi(2)
+  }
+
+  distances
+}
+
+fn shows(shape: Shape, cell: Cell) -> Bool {
+  shape.covers(cell) and blended_at(shape, cell) < -sliver_depth / 2
+}
+
+// The distance that blending gives to the center of a cell that's inside the glass.
+fn blended_at(shape: Shape, cell: Cell) -> F32 {
+  var sum: F32 = 0
+  for down in -1..=1 {
+    for across in -1..=1 {
+      sum += shape.distances[cell + down * columns + across] * spline(F32(across))
+        * spline(F32(down))
+    }
+  }
+
+  sum
 }
 
 // The values at any place that the lens shows.
