@@ -102,6 +102,8 @@ pub fn World.point_on(self, face: Face) -> Point? {
 }
 
 pub fn World.set_supply(edit self, is_on: Bool, volts: F64) {
+  claim @bath.is_switched_on == is_on and @bath.coat == (old @bath).coat
+
   (@bath.is_switched_on, @volts) = (is_on, volts)
 }
 
@@ -116,7 +118,8 @@ pub fn World.step(edit self) {
   }
 
   claim every face: Face { @bath.coat[face] >= (old @bath).coat[face] }
-  claim identical(@rig, old @rig)
+  claim (old @bath).is_switched_on or @bath.bars == (old @bath).bars
+  claim identical(@rig, old @rig) and @bath.is_switched_on == (old @bath).is_switched_on
 
   @time += step_seconds
   @solve_field(6)

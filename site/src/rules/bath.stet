@@ -214,6 +214,7 @@ pub fn Bath.mix(edit self) {
 // gone is returned to the bars.
 pub fn Bath.rearrange(edit self, take tank: Tank) {
   claim identical(@tank, tank) and @is_switched_on == old @is_switched_on
+  claim @dissolved.sum() == (old @dissolved).sum()
   claim every face: Face {
     @coat[face] == if tank.is_outline(face) { (old @coat)[face] } else { 0 }
   }
