@@ -70,6 +70,21 @@ spec fn is_hiding(bath: Bath) -> Bool {
   }
 }
 
+spec fn is_true_of_exposed(survey: Survey, bath: Bath) -> Bool {
+  (every spot in [survey.thinnest, survey.thickest] {
+    bath.tank.is_exposed(spot.face) and spot.nanometers == gauge.thickness(bath, spot.face)
+  })
+    and every face: Face {
+      if bath.tank.is_exposed(face) {
+        survey.thinnest.nanometers <= gauge.thickness(bath, face) <= survey.thickest.nanometers
+      }
+    }
+}
+
+spec fn exposes_nothing(bath: Bath) -> Bool {
+  every face: Face { not bath.tank.is_exposed(face) }
+}
+
 spec fn exposes_loose_metal(bath: Bath) -> Bool {
   any face: Face { bath.tank.is_exposed(face) and not is_connected(bath, face) }
 }
@@ -77,6 +92,12 @@ spec fn exposes_loose_metal(bath: Bath) -> Bool {
 pub fn read(world: World) -> Readings {
   claim result.survey == gauge.survey(world.bath) and result.tally == gauge.tally(world.bath)
   claim result.progress == progress(world.bath)
+
+  // The gauge can survey other extents too, so this says outright which one is reported.
+  claim match result.survey {
+    some(found) => is_true_of_exposed(found, world.bath)
+    none => exposes_nothing(world.bath)
+  }
 
   // The chart has each exposed face once and no other, in the outline's order, as thick as it is.
   claim every face: Face {
@@ -99,7 +120,7 @@ pub fn read(world: World) -> Readings {
 
   // What stops the plating is named if it's so, and only then, with the most pressing first.
   spec is_on = world.bath.is_switched_on
-  spec is_empty = every face: Face { not world.bath.tank.is_exposed(face) }
+  spec is_empty = exposes_nothing(world.bath)
   spec has_bars = any grains in world.bath.bars { grains > 0 }
   claim (result.advice is :empty) == (is_empty and not is_hiding(world.bath))
   claim (result.advice is :switched_off) == (not is_empty and not is_on)
@@ -151,6 +172,10 @@ fn progress(bath: Bath) -> Int {
 
 // The most pressing thing is named first.
 fn advise(world: World, exposed: [Point]) -> Advice {
+  proved require every face: Face {
+    exposed.any(point => point.face == face) == world.bath.tank.is_exposed(face)
+  }
+
   hides_thin_coat = gauge.survey(world.bath, extent: :hidden) is some(found)
     and found.thinnest.nanometers < goal_nanometers
   if exposed.is_empty() and hides_thin_coat { return :hidden }
@@ -160,7 +185,7 @@ fn advise(world: World, exposed: [Point]) -> Advice {
   (some(slowest), some(fastest)) = (rates.min(), rates.max()) else return :empty
   if not world.bath.is_switched_on { return :switched_off }
   if world.bath.bars.all(grains => grains == 0) { return :spent }
-  if exposed.any(point => not world.bath.tank.is_wired[grid.owner(point.face)]) { return :loose }
+  if has_loose_metal(world.bath, exposed) { return :loose }
   if hides_thin_coat { return :hidden }
   if fastest < 5 { return :blocked }
   laggard = exposed.min_by(point => world.cathode.growth[point.face].rate)
@@ -168,6 +193,16 @@ fn advise(world: World, exposed: [Point]) -> Advice {
   if slowest < fastest * 0.035 { return :lopsided }
   if growth.any(each => each.strain > 0.1) { return :rough }
   if slowest < fastest * 0.45 { :uneven } else { :even }
+}
+
+fn has_loose_metal(bath: Bath, exposed: [Point]) -> Bool {
+  proved require every face: Face {
+    exposed.any(point => point.face == face) == bath.tank.is_exposed(face)
+  }
+
+  claim if bath.is_switched_on { result == exposes_loose_metal(bath) }
+
+  exposed.any(point => not bath.tank.is_wired[grid.owner(point.face)])
 }
 
 fn is_starved(world: World, point: Point) -> Bool {

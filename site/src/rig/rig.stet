@@ -86,7 +86,11 @@ pub fn Rig.draw_metal(edit self, from: Vec2, to: Vec2) {
 pub fn Rig.fill_metal(edit self, corners: [Vec2]) {
   claim identical(self, Rig { ..old self, metal: @metal })
   claim every cell: Cell {
-    if (old @metal).covers(cell) { @metal.covers(cell) }
+    at = center_of(cell)
+    @metal.covers(cell)
+      == ((old @metal).covers(cell)
+        or (distance_to_polygon(at, corners) - metal_radius < 0
+          and to_room_for_metal(at, @bars) < 0))
   }
 
   proof room_for_metal_is_free(@bars)
