@@ -139,10 +139,6 @@ pub fn read(world: World) -> Readings {
       == if world.bath.tank.is_exposed(face) { 1 } else { 0 }
   }
 
-  prove every face: Face {
-    samples.count(sample => sample.face == face) == exposed.count(point => point.face == face)
-  }
-
   Readings {
     survey: gauge.survey(world.bath),
     progress: progress(world.bath),

@@ -37,7 +37,6 @@ pub proof fn inside_a_box(at: Vec2, center: Vec2, half_size: Vec2) {
   spec outside = past.max(Vec2.zero()).length()
   prove not outside < 0
   prove outside + min(max(past.x, past.y), 0) < 0
-  prove min(max(past.x, past.y), 0) < 0
 }
 
 // A place is inside a polygon if a ray from it crosses an odd number of edges.

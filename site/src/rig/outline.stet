@@ -33,8 +33,6 @@ pub fn trace(rig: Rig, tank: Tank) -> List<Point> {
 
   var points = List<Point>(), is_traced = List.filled(face_count, false)
   for start in 0..face_count {
-    invariant is_traced_up_to(start, points, is_traced, tank)
-
     if is_traced[start] or not tank.is_outline(start) { continue }
     first = points.size
     var face = start

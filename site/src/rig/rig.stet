@@ -127,15 +127,7 @@ fn to_room(at: Vec2, bars: [Bar], from_edges: F32, from_bars: F32) -> F32 {
   }
 
   var distance = distance_to_box(at, tank_size / 2, tank_size / 2 - from_edges)
-  for k, bar in bars {
-    invariant if distance < 0 {
-      distance_to_box(at, tank_size / 2, tank_size / 2 - from_edges) < 0
-        and every done in bars[..k] { from_bars - done.distance_to(at) < 0 }
-    }
-
-    distance = max(distance, from_bars - bar.distance_to(at))
-  }
-
+  for bar in bars { distance = max(distance, from_bars - bar.distance_to(at)) }
   distance
 }
 

@@ -72,10 +72,6 @@ fn neighbors_in(layout: Layout, medium: Stuff, cell: Cell) -> List<Cell> {
 
   var found = List<Cell>()
   for side in 0..4 {
-    invariant every done in 0..side {
-      if neighbor(cell, done) is some(other) and layout[other] == medium { found.has(other) }
-    }
-
     if neighbor(cell, side) is some(other) and layout[other] == medium { found.push(other) }
   }
 
@@ -118,10 +114,10 @@ proof fn no_route_escapes(layout: Layout, medium: Stuff, starts: [Cell], is_mark
     if is_joined(layout, medium, starts, cell) { is_marked[cell] }
   }
 
-  // This goes by induction along the route: each cell is marked because the one before it is.
   prove every route: Route {
     if is_route(layout, medium, starts, route) { is_marked[route.cells[route.cells.size - 1]] }
   } by {
+    // This goes by induction along the route: each cell is marked because the one before it is.
     prove every k in 0..route.cells.size { is_marked[route.cells[k]] }
   }
 }

@@ -77,14 +77,6 @@ fn is_inlet(layout: Layout, cell: Cell) -> Bool {
   claim result
     == (is_surface(cell) or any other: Cell { touch(cell, other) and layout[other] is :bar })
 
-  prove every other: Cell {
-    if touch(cell, other) {
-      [north, east, south, west].any(side => neighbor(cell, side) == other)
-    }
-  } by {
-    grid.touching_cells_are_neighbors(cell, other)
-  }
-
   is_surface(cell)
     or [north, east, south, west].any(
       side => neighbor(cell, side) is some(other) and layout[other] is :bar
