@@ -14,7 +14,7 @@ pub fn Bar.half_size(self) -> Vec2 {
 
 pub fn Bar.distance_to(self, at: Vec2) -> F32 { distance_to_box(at, @center, @half_size()) }
 
-pub fn Bar.covers(self, cell: Cell) -> Bool { @distance_to(center_of(cell)) < 0 }
+pub spec fn Bar.covers(self, cell: Cell) -> Bool { @distance_to(center_of(cell)) < 0 }
 
 pub fn Bar.gap_to(self, other: Bar) -> F32 {
   distance_to_box(other.center, @center, @half_size() + other.half_size())

@@ -213,7 +213,8 @@ fn Rig.stuff_at(self, cell: Cell) -> Stuff {
   if grid.is_edge(cell) { return :glass }
   if @metal.covers(cell) { return :metal }
   if @plastic.covers(cell) { return :plastic }
-  if @bars.any(bar => bar.covers(cell)) { :bar } else { :liquid }
+  at = center_of(cell)
+  if @bars.any(bar => bar.distance_to(at) < 0) { :bar } else { :liquid }
 }
 
 fn Rig.area_of(self, face: Face) -> Area {
