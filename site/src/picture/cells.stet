@@ -38,7 +38,7 @@ fn with_slivers_swollen(shape: Shape) -> List<F32> {
       continue
     }
 
-    distances[cell] -= (blended_at(shape, cell) + sliver_depth) / spline(0).powi(2)
+    distances[cell] -= (blended_at(shape, cell) + sliver_depth) / own_weight.powi(2)
   }
 
   distances
@@ -48,17 +48,19 @@ fn shows(shape: Shape, cell: Cell) -> Bool {
   shape.covers(cell) and blended_at(shape, cell) < -sliver_depth / 2
 }
 
+// How much a cell's own value counts at its center, and how much the next one's does.
+const own_weight = spline(0)
+const next_weight = spline(1)
+
 // The distance that blending gives to the center of a cell that's inside the glass.
 fn blended_at(shape: Shape, cell: Cell) -> F32 {
-  var sum: F32 = 0
-  for down in -1..=1 {
-    for across in -1..=1 {
-      sum += shape.distances[cell + down * columns + across] * spline(F32(across))
-        * spline(F32(down))
-    }
-  }
+  blended_across(shape, cell) * own_weight
+    + (blended_across(shape, cell - columns) + blended_across(shape, cell + columns)) * next_weight
+}
 
-  sum
+fn blended_across(shape: Shape, cell: Cell) -> F32 {
+  shape.distances[cell] * own_weight
+    + (shape.distances[cell - 1] + shape.distances[cell + 1]) * next_weight
 }
 
 // The values at any place that the lens shows.
