@@ -20,18 +20,23 @@ It needs a browser that has WebGPU.
 
 Copper is counted in whole grains, on a grid of cells. The physics only proposes moves, and the code in `site/src/rules` makes them. These are proved:
 
-1. **The copper in the bars, the bath and the coat always adds up to the same amount.** None of it is dissolved inside a solid, or coats anything but the metal's outline. The three figures that are worked out for the panel add up too, and each is less than a milligram out.
-2. **Copper settles only on metal that's connected to the supply.** That means that the supply is on, and that a path of metal cells, joined side to side, leads to a wire. No step of the world changes the coat anywhere else, and moving, drawing, erasing or stripping never adds to it.
+1. **The copper in the bars, the bath and the coat always adds up to the same amount.** None of it is dissolved inside a solid, or coats anything but the metal's outline. What settles on a wall comes out of the cell in front of it, and no other. The three figures that are worked out for the panel add up too, and each is less than a milligram out.
+2. **Copper settles only on metal that's connected to the supply.** That means that the supply is on, and that a path of metal cells, joined side to side, leads to a wire. No step of the world changes the coat anywhere else, thins it, or wears the bars while the supply is off. Moving, drawing, erasing, stirring or stripping never adds to it. That any copper is proposed at all is only tested.
 3. **Neither of two walls that face the same cell is served ahead of the other.** Connected metal takes all that's proposed for it if the cell in front of it has enough for all its walls. If not, they all go short in proportion, rounded down to a grain, whatever order they come in. That the physics proposes about the same for walls that the rig treats alike is only tested.
-4. **The thinnest spot that's reported is the true thinnest on the exposed outline,** to the nanometer, and so is the thickest. There's no report only if nothing is exposed. The panel takes a reading about eight times a second.
-5. **"Covered all over" is said just when the whole outline comes to have 10 µm,** which is all that would be exposed if the plastic were taken away. The verdict's evenness is that of the whole outline, and the goal's progress is never more than any spot of it has. The advice speaks of plastic only while it hides outline that's short of 10 µm, and then says nothing of how the coat is going. That the page shows these, and keeps the best, is only tested.
-6. **The advice's words leave out the voltage when it's at its lowest, and the air when it's full.** That the page tells it where the knobs are is only tested.
+4. **The thinnest spot that's reported is the true thinnest on the exposed outline,** to the nanometer, and so is the thickest. There's no report only if nothing is exposed. The chart's samples are each exposed side of a cell just once, with its true thickness. That they run clockwise, and that the chart draws them, is only tested. The panel takes a reading about eight times a second.
+5. **"Covered all over" is said just when the whole outline comes to have 10 µm,** which is all that would be exposed if the plastic were taken away. The verdict's evenness is that of the whole outline. The goal's progress is just what its thinnest spot has, up to 10 µm, or zero if it has no spots, so it's full just when the pendant is covered. That the page shows these, and keeps the best, is only tested.
+6. **The advice names what stops the plating only when it's so:** nothing exposed, a supply that's off, used-up bars, a loose piece that's exposed, or plastic that hides outline that's short of 10 µm. If any of them is so, it names one, and says nothing of how the coat is going. Its words leave out the voltage when it's at its lowest, and the air when it's full. Its choice among the other advice, and that the page tells it where the knobs are, is only tested.
+7. **The cells and wires that these rules go by are always the jeweler's.** A cell is metal, plastic or bar just when the drawing or a bar covers its center, except that plastic passes behind metal. The wires are the ones that were clipped on, and each is on metal. A brush adds just the cells under its stroke, where there's room for them, and the eraser takes just the cells and wires under its own. The geometry that measures strokes, bars and that room is only tested, and so is the pointer's way to each tool.
+8. **The whole top row of the solution stays liquid,** whatever is drawn or moved, and "joined to the surface" means to any cell of it. Nothing stands in the glass, and no bar shares a cell with metal or plastic.
+
+The proofs are about calls that return. The sizes of the lists, and some indexes and sums, are checked as the program runs, and one that failed would stop the world. A test makes random gestures to look for that.
 
 The rest is only tested:
 
 - The physics: that copper drifts along the field, that tips get more than hollows and go rough, that the solution pales and rises, that bars all round, shields, air and stirring each help, and that notches keep gaining.
 - That each of the five pendants can be finished in six minutes, with bars all round, 0.7 V and full air.
-- Turning a drawing into cells, which includes how much outline each cell's side stands for.
+- How much outline each cell's side stands for, which a thickness is worked out from, and where the smooth edge runs between the cells.
+- That each cell of metal or plastic is drawn, or touches one that is, even a sliver that the eraser has left.
 - The picture and the page. Tests look at pixels for the solution, pendant, bars, wires, shields, coat, lumps, ions, bubbles, rod, rings and loupes, and read the panel's figures and chart back. Nothing tests the room or the lines of equal voltage.
 
 ## How a try is judged
@@ -45,6 +50,7 @@ The thinnest and thickest figures, their loupes and the chart, with its own "% e
 ## What the brief left open
 
 - **Exposed** means touching solution that's joined to the surface or to a bar. A sealed hole, such as the key's, doesn't count, and nor does metal that's pressed against plastic. A loose piece does count, so it holds the thinnest spot at zero until it's wired.
+- The picture smooths the cells, so a sliver is drawn about a cell across however thin it is. Two pieces that only meet at a corner, or have a hair's gap, can look joined. The one with no wire stays bare, and the advice says that there's a loose piece.
 - A loose piece blocks the current as plastic does. Real metal would pass some along.
 - Where the solution is below an eighth of its strength, a wall takes only in proportion to what's left, so some copper gets past the mouth of a notch.
 - Air mixes the bath in two ways. Its bubbles drive the flow, and it speeds up diffusion everywhere, which stands for eddies too fine for the grid. That's what feeds the bottom of a narrow notch. A slit that's much deeper than the maple's notches may still take too long to finish.
@@ -59,7 +65,7 @@ It's all in `site/src`. Start with `world.stet`, which steps everything on the C
 | | |
 |-|-|
 | `rules/` | The copper, what's connected and exposed, and the gauges, with their proofs |
-| `rig/` | Drawings, bars and wires, and how they become cells and an outline |
+| `rig/` | Drawings, bars and wires, and how they become cells and an outline, with the proofs of that |
 | `physics/` | The field, the flow, plating, ions and bubbles |
 | `hand.stet`, `readings.stet`, `verdict.stet` | What the pointer does, what the instruments say, and how a try is judged |
 | `picture/` | The shaders |
