@@ -1,8 +1,9 @@
 import math { tau }
 import shading { direction, vec2 }
-import ./jeweler { survey_of }
+import ./jeweler { run_for, survey_of }
 import ./rig/designs { Design, middle }
 import ./rig/outline { Point }
+import ./rules/gauge
 
 fn drag(edit world: World, tool: Tool, path: [Vec2]) {
   var hand = Hand()
@@ -112,4 +113,16 @@ test "the tank stands up to any gestures" (design: Design, gestures: [Gesture; 4
     expect world.outline.all(point => point.at.is_finite())
     expect is_in_unbroken_loops(world.outline)
   }
+}
+
+fn thicknesses(world: World) -> List<Int> {
+  world.outline.map(point => gauge.thickness(world.bath, point.face))
+}
+
+test "erasing in open water leaves the coat as thick as it was" {
+  var world = World(:maple)
+  run_for(edit world, 2)
+  before = thicknesses(world)
+  drag(edit world, :erase, [vec2(5, 5)])
+  expect thicknesses(world) == before
 }
