@@ -4,7 +4,7 @@ import ./rig/bar { Bar }
 import ./rig/geometry { cell_near }
 import ./rig/rig { Rig }
 import ./rules/bath { BarId }
-import ./rules/grid { Face }
+import ./rules/gauge { keeps_coat }
 import ./world { World, step_seconds }
 
 pub type Tool = move | draw | shield | erase | wire
@@ -29,12 +29,8 @@ pub fn Hand.new() -> Hand { Hand {} }
 // The bar that a press here would pick up.
 pub fn bar_under(world: World, at: Vec2) -> BarId? { world.rig.bar_near(at, 2) }
 
-spec fn gains_no_coat(before: World, after: World) -> Bool {
-  every face: Face { after.bath.coat[face] <= before.bath.coat[face] }
-}
-
 pub fn Hand.press(edit self, edit world: World, tool: Tool, at: Vec2) {
-  claim gains_no_coat(old world, world)
+  claim keeps_coat((old world).bath, world.bath)
 
   (@at, @travel) = (at, 0)
   @grip = match tool {
@@ -54,7 +50,7 @@ pub fn Hand.press(edit self, edit world: World, tool: Tool, at: Vec2) {
 }
 
 pub fn Hand.move(edit self, edit world: World, to: Vec2) {
-  claim gains_no_coat(old world, world)
+  claim keeps_coat((old world).bath, world.bath)
 
   from = @at else to
   @at = to
@@ -72,7 +68,7 @@ pub fn Hand.move(edit self, edit world: World, to: Vec2) {
 }
 
 pub fn Hand.release(edit self, edit world: World) {
-  claim gains_no_coat(old world, world)
+  claim keeps_coat((old world).bath, world.bath)
 
   match replace(edit @grip, :nothing) {
     :bar(id, _) if @travel < 1 => turn_bar(edit world, id)

@@ -11,6 +11,7 @@ import ./rig/designs { Design }
 import ./rig/outline { Point, is_outline_of }
 import ./rig/rig { Rig }
 import ./rules/bath { Bath, is_connected }
+import ./rules/gauge { keeps_coat }
 import ./rules/grid { Face }
 
 pub const step_seconds = 1.0 / 60.0
@@ -64,7 +65,7 @@ fn World.start_current(edit self) {
 
 pub fn World.rearrange(edit self, take rig: Rig) {
   claim identical(@rig, rig)
-  claim every face: Face { @bath.coat[face] <= (old @bath).coat[face] }
+  claim keeps_coat(old @bath, @bath)
 
   @bath.rearrange(rig.tank())
   @outline = outline.trace(rig, @bath.tank)

@@ -17,6 +17,15 @@ pub fn thickness(bath: Bath, face: Face) -> Int {
   bath.coat[face] * 100 / (bath.tank.areas[face] * grains_per_nanometer)
 }
 
+// Outline that's still there has the copper and the thickness that it had. New outline is bare.
+pub spec fn keeps_coat(before: Bath, after: Bath) -> Bool {
+  every face: Face {
+    if after.tank.is_outline(face) {
+      after.coat[face] == before.coat[face] and thickness(after, face) == thickness(before, face)
+    }
+  }
+}
+
 // The `whole` outline is all that would be exposed with the plastic taken away, and `hidden` is the
 // part of that which isn't exposed now.
 pub type Extent = exposed | hidden | whole
