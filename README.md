@@ -21,7 +21,7 @@ It needs a browser that has WebGPU.
 Copper is counted in whole grains, on a grid of cells. The physics only proposes moves, and the code in `site/src/rules` makes them. These are proved:
 
 1. **The copper in the bars, the bath and the coat always adds up to the same amount.** None of it is dissolved inside a solid, or coats anything but the metal's outline. What settles on a wall comes out of the cell in front of it, and no other. The three figures that are worked out for the panel add up too, and each is less than a milligram out.
-2. **Copper settles only on metal that's connected to the supply.** That means that the supply is on, and that a path of metal cells, joined side to side, leads to a wire. No step of the world changes the coat anywhere else, thins it, or wears the bars while the supply is off. Moving, drawing, erasing, stirring or stripping never adds to it. That any copper is proposed at all is only tested.
+2. **Copper settles only on metal that's connected to the supply.** That means that the supply is on, and that a path of metal cells, joined side to side, leads to a wire. No step of the world changes the coat anywhere else, thins it, or wears the bars while the supply is off. Moving, drawing, erasing, wiring or stirring never adds to it, and outline that's still there keeps just the copper and the thickness that it had. That any copper is proposed at all is only tested.
 3. **Neither of two walls that face the same cell is served ahead of the other.** Connected metal takes all that's proposed for it if the cell in front of it has enough for all its walls. If not, they all go short in proportion, rounded down to a grain, whatever order they come in. That the physics proposes about the same for walls that the rig treats alike is only tested.
 4. **The thinnest spot that's reported is the true thinnest on the exposed outline,** to the nanometer, and so is the thickest. There's no report only if nothing is exposed. The chart's samples are each exposed side of a cell just once, with its true thickness. That they run clockwise, and that the chart draws them, is only tested. The panel takes a reading about eight times a second.
 5. **"Covered all over" is said just when the whole outline comes to have 10 µm,** which is all that would be exposed if the plastic were taken away. The verdict's evenness is that of the whole outline. The goal's progress is just what its thinnest spot has, up to 10 µm, or zero if it has no spots, so it's full just when the pendant is covered. That the page shows these, and keeps the best, is only tested.
@@ -56,7 +56,7 @@ The thinnest and thickest figures, their loupes and the chart, with its own "% e
 - Air mixes the bath in two ways. Its bubbles drive the flow, and it speeds up diffusion everywhere, which stands for eddies too fine for the grid. That's what feeds the bottom of a narrow notch. A slit that's much deeper than the maple's notches may still take too long to finish.
 - The coat doesn't change the pendant's shape in the field. It's drawn a cell deep for each 10 µm at first, and is squeezed as it thickens, so read it by its rings. The lumps are a drawing of how much of it went on rough.
 - The streaks are markers that move faster than the copper does, and aren't counted.
-- If outline is erased or drawn over, its coat goes back to the bars.
+- If outline is erased or drawn over, its coat goes back to the bars. If an edit only changes its slant, its coat is measured over the area that it was laid on, until it's stripped.
 
 ## The code
 

@@ -40,7 +40,7 @@ fn strengths(bath: Bath, points: [Point]) -> List<F64> {
   )
 }
 
-fn area_of(bath: Bath, point: Point) -> F64 { F64(bath.tank.areas[point.face]) / 100 }
+fn area_of(bath: Bath, point: Point) -> F64 { F64(bath.areas[point.face]) / 100 }
 
 // Weak solution passes less current. A rough patch has more surface, so it passes more, and grows
 // rougher still.

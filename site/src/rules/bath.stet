@@ -3,7 +3,7 @@
 import ./grid { Cell, Face, beyond, cell_count, face_count, owner }
 import ./level { displace, pour }
 import ./reach { is_joined }
-import ./tank { Tank }
+import ./tank { Area, Tank }
 
 pub const bar_count = 4
 pub type BarId = Int where 0 <= it < bar_count
@@ -14,19 +14,27 @@ pub const fresh_bar = 500_000_000
 pub const fresh_solution = 760_000_000
 pub const all_copper = bar_count * fresh_bar + fresh_solution
 
-// `dissolved` goes by cell, and `coat` by face.
+// `dissolved` goes by cell, and `coat` by face. `areas` is how much outline each coat lies on.
 pub type Bath {
   pub readonly tank: Tank,
   pub readonly bars: List<Size>,
   pub readonly dissolved: List<Size>,
   pub readonly coat: List<Size>,
+  pub readonly areas: List<Area>,
   pub is_switched_on: Bool = true,
-} where bars.size == bar_count and dissolved.size == cell_count and coat.size == face_count
+}
+  where bars.size == bar_count
+    and dissolved.size == cell_count
+    and coat.size == face_count
+    and areas.size == face_count
   claim @bars.sum() + @dissolved.sum() + @coat.sum() == all_copper
 
   // No copper hides inside a solid, or clings to anything but the outline.
   claim every cell: Cell { @tank.is_wet(cell) or @dissolved[cell] == 0 }
   claim every face: Face { @tank.is_outline(face) or @coat[face] == 0 }
+
+  // An edit can shift the tank's areas. A coat stays on the one that it was laid on.
+  claim every face: Face { @coat[face] > 0 or @areas[face] == @tank.areas[face] }
 
 pub fn Bath.new(tank: Tank) -> Bath {
   claim every face: Face { result.coat[face] == 0 }
@@ -38,6 +46,7 @@ pub fn Bath.new(tank: Tank) -> Bath {
     bars: List.filled(bar_count, Size(fresh_bar)),
     dissolved,
     coat: List.filled(face_count, Size(0)),
+    areas: tank.areas,
   }
 }
 
@@ -193,10 +202,11 @@ fn Bath.shares(self, demands: [Demand]) -> List<Size> {
 // Strips the coat, and casts it and what's left of the bars into equal bars.
 pub fn Bath.strip(edit self) {
   claim every face: Face { @coat[face] == 0 }
-  claim identical(self, Bath { ..old self, bars: @bars, coat: @coat })
+  claim identical(self, Bath { ..old self, bars: @bars, coat: @coat, areas: @areas })
 
   melt = @bars.sum() + @coat.sum()
   @coat = List.filled(face_count, Size(0))
+  @areas = @tank.areas
   @bars = List.filled(bar_count, Size(0))
   share_among_bars(edit @bars, melt)
 }
@@ -219,7 +229,15 @@ pub fn Bath.rearrange(edit self, take tank: Tank) {
     @coat[face] == if tank.is_outline(face) { (old @coat)[face] } else { 0 }
   }
 
+  claim every face: Face { @coat[face] == 0 or @areas[face] == (old @areas)[face] }
+
   scrap = take_lost_coat(edit @coat, tank)
+  @areas = List.filled_by(face_count, face => if @coat[face] > 0 {
+    @areas[face]
+  } else {
+    tank.areas[face]
+  })
+
   share_among_bars(edit @bars, scrap)
   displace(edit @dissolved, @tank, tank)
   @tank = tank

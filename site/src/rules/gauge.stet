@@ -11,10 +11,10 @@ pub data Survey { thinnest: Spot, thickest: Spot }
 
 pub fn thickness(bath: Bath, face: Face) -> Int {
   // It's rounded down to a whole nanometer.
-  spec grains_per_layer = bath.tank.areas[face] * grains_per_nanometer
+  spec grains_per_layer = bath.areas[face] * grains_per_nanometer
   claim result * grains_per_layer <= bath.coat[face] * 100 < (result + 1) * grains_per_layer
 
-  bath.coat[face] * 100 / (bath.tank.areas[face] * grains_per_nanometer)
+  bath.coat[face] * 100 / (bath.areas[face] * grains_per_nanometer)
 }
 
 // Outline that's still there has the copper and the thickness that it had. New outline is bare.
