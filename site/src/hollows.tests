@@ -5,6 +5,7 @@ import ./jeweler {
   are_within_a_fifth, careful_rig, change_rig, coat_at, point_at, run_for, star_tip, survey_of,
 }
 import ./readings { goal_nanometers }
+import ./rig/bar { Bar }
 import ./rig/designs { middle }
 import ./rules/bath { full_strength }
 import ./world { World }
@@ -85,4 +86,20 @@ test "full air doesn't stop a notch from paling, or the tips from outrunning it 
   world.set_supply(true, 4)
   run_for(edit world, 3)
   expect world.cathode.growth[tip.face].roughness > 3000
+}
+
+test "shaking a bar on the far side of the tank doesn't feed a pale notch" {
+  set_time_limit(4m)
+  var world = careful_rig(:maple)
+  world.air = 0
+  run_for(edit world, 30)
+  notch = point_at(world, right_notch).outside
+  before = world.bath.dissolved[notch]
+  for k in 0..20 {
+    change_rig(edit world, (edit rig) => {
+      expect rig.move_bar(2, Bar { center: vec2(10.5 + F32(k % 2) * 5, 56) })
+    })
+  }
+
+  expect before < full_strength / 10 and are_within_a_fifth(world.bath.dissolved[notch], before)
 }
