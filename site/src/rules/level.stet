@@ -42,7 +42,26 @@ pub fn displace(edit dissolved: List<Size>, before: Tank, after: Tank) {
     pool -= poured
   }
 
-  pour(edit dissolved, after, pool)
+  strengthen(edit dissolved, after, pool)
+}
+
+// Shares grains among the cells in proportion to what they hold, so that a pale one stays pale.
+fn strengthen(edit dissolved: List<Size>, tank: Tank, grains: Size) {
+  proved require is_contained(dissolved, tank)
+  claim is_contained(dissolved, tank) and dissolved.sum() == (old dissolved).sum() + grains
+
+  whole = dissolved.sum()
+  if whole == 0 { return pour(edit dissolved, tank, grains) }
+
+  var carry = 0
+  for cell in 0..cell_count {
+    invariant is_contained(dissolved, tank) and 0 <= carry < whole
+    invariant (dissolved.sum() - whole) * whole + carry == grains * (old dissolved)[..cell].sum()
+
+    due = grains * dissolved[cell] + carry
+    dissolved[cell] += due / whole
+    carry = due % whole
+  }
 }
 
 fn newly_wet(before: Tank, after: Tank) -> List<Cell> {
