@@ -1,5 +1,5 @@
 import shading { vec2 }
-import ./jeweler { coat_at, point_at, run_for }
+import ./jeweler { change_rig, coat_at, point_at, run_for }
 import ./readings
 import ./rig/designs { middle }
 import ./rig/geometry { cell_near }
@@ -124,4 +124,22 @@ test "the bath stays sane when it's whipped at full voltage, and calms down afte
   world.strip()
   run_for(edit world, 20)
   expect (world.flow.east + world.flow.south).all(speed => speed.abs() < 2)
+}
+
+// A plaque that fills the tank from its right wall to `left`, in a bath that's just been mixed.
+fn with_plaque(left: F32) -> World {
+  var world = World(:blank)
+  change_rig(edit world, (edit rig) => {
+    rig.fill_metal([vec2(left, 5), vec2(115, 5), vec2(115, 67), vec2(left, 67)])
+    rig.toggle_clip(vec2(114, 6))
+  })
+
+  world.strip()
+  world
+}
+
+test "a plaque that takes up most of the tank is plated" {
+  var world = with_plaque(37)
+  run_for(edit world, 3)
+  expect coat_at(world, vec2(35, 40)) > 1000
 }
