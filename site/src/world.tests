@@ -143,3 +143,18 @@ test "a plaque that takes up most of the tank is plated" {
   run_for(edit world, 3)
   expect coat_at(world, vec2(35, 40)) > 1000
 }
+
+test "round a drawing of any size, a mixed bath stays level until the supply is on, and then plates" {
+  set_time_limit(3m)
+  var world = with_plaque(each(110, 90, 70, 50, 30, 0))
+  world.set_supply(false, 2)
+  run_for(edit world, 10)
+  (top, bottom) =
+    (strength_of(world, cell_near(vec2(2, 2))), strength_of(world, cell_near(vec2(2, 69))))
+  expect (top / bottom - 1).abs() < 0.002
+
+  world.set_supply(true, 2)
+  run_for(edit world, 5)
+  expect world.grains_per_second > 1_000_000
+  expect (world.bath.dissolved.sum() - bath.fresh_solution).abs() < full_strength
+}
