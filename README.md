@@ -34,6 +34,7 @@ The proofs are about calls that return. The sizes of the lists, and some indexes
 The rest is only tested:
 
 - The physics: that copper drifts along the field, that tips get more than hollows and go rough, that the solution pales and rises, that bars all round, shields, air and stirring each help, and that notches keep gaining.
+- That a drawing of any size is plated, and that pale solution stays pale when it makes way.
 - That each of the five pendants can be finished in six minutes, with bars all round, 0.7 V and full air.
 - How much outline each cell's side stands for, which a thickness is worked out from, and where the smooth edge runs between the cells.
 - That each cell of metal or plastic is drawn, or touches one that is, even a sliver that the eraser has left.
@@ -51,6 +52,7 @@ The thinnest and thickest figures, their loupes and the chart, with its own "% e
 
 - **Exposed** means touching solution that's joined to the surface or to a bar. A sealed hole, such as the key's, doesn't count, and nor does metal that's pressed against plastic. A loose piece does count, so it holds the thinnest spot at zero until it's wired.
 - The picture smooths the cells, so a sliver is drawn about a cell across however thin it is. Two pieces that only meet at a corner, or have a hair's gap, can look joined. The one with no wire stays bare, and the advice says that there's a loose piece.
+- The solution never overflows. What a drawing or a bar pushes aside is shared among the other cells in proportion to what they hold, so a large drawing has a stronger, darker bath.
 - A loose piece blocks the current as plastic does. Real metal would pass some along.
 - Where the solution is below an eighth of its strength, a wall takes only in proportion to what's left, so some copper gets past the mouth of a notch.
 - Air mixes the bath in two ways. Its bubbles drive the flow, and it speeds up diffusion everywhere, which stands for eddies too fine for the grid. That's what feeds the bottom of a narrow notch. A slit that's much deeper than the maple's notches may still take too long to finish.

@@ -135,7 +135,7 @@ pub fn World.step(edit self) {
 }
 
 fn World.solve_field(edit self, sweeps: Int) {
-  sources = @anodes.map(anode => anode.contact(@bath))
+  sources = anodes.contacts(@anodes, @bath)
   sinks = @cathode.contacts(@bath, @outline, @volts)
   @field.solve(sources, sinks, sweeps)
 }

@@ -1,12 +1,12 @@
 // The bars, which dissolve.
 import ../rig/geometry { center_of }
 import ../rig/rig { Rig }
-import ../rules/bath { Bath, BarId, full_strength }
+import ../rules/bath { Bath, BarId }
 import ../rules/grid { Cell, face_count }
 import ../rules/tank { Tank }
 import ./field { Contact, Field }
 
-// A bar stops dissolving into solution that's this many times full strength.
+// A bar stops dissolving into solution that's this many times as strong as the mixed bath.
 const saturation = 2.4
 
 // A cell of solution that touches a bar, and the current that it last took from it.
@@ -24,9 +24,15 @@ pub fn find(rig: Rig, tank: Tank) -> List<Anode> {
   anodes
 }
 
-pub fn Anode.contact(self, bath: Bath) -> Contact {
-  room = max(1 - F64(bath.dissolved[@cell]) / full_strength / saturation, 0)
-  Contact { cell: @cell, conductance: if bath.bars[@bar] > 0 { 0.5 * room } else { 0.0 } }
+pub fn contacts(anodes: [Anode], bath: Bath) -> List<Contact> {
+  saturated = saturation * F64(bath.mixed_strength())
+  anodes.map(anode => {
+    room = max(1 - F64(bath.dissolved[anode.cell]) / saturated, 0)
+    Contact {
+      cell: anode.cell,
+      conductance: if bath.bars[anode.bar] > 0 { 0.5 * room } else { 0.0 },
+    }
+  })
 }
 
 // The same current runs through the whole circuit, so the bars give up as many grains as the
@@ -34,7 +40,7 @@ pub fn Anode.contact(self, bath: Bath) -> Contact {
 pub fn dissolve(edit anodes: List<Anode>, edit bath: Bath, field: Field, grains: Size) {
   claim bath.coat == (old bath).coat
 
-  for edit anode in anodes { anode.current = field.current_from(anode.contact(bath)) }
+  for k, contact in contacts(anodes, bath) { anodes[k].current = field.current_from(contact) }
   total = max(anodes.sum(anode => anode.current), 1e-9)
   for anode in anodes {
     share = F64(grains) * anode.current / total

@@ -1,7 +1,7 @@
 // The solution's own motion. Spent solution is light and rises, and rich solution sinks.
 import shading { Vec2, vec2 }
 import ../rig/geometry { cell_near, center_of }
-import ../rules/bath { Bath, full_strength }
+import ../rules/bath { Bath }
 import ../rules/grid { Cell, cell_count, columns }
 import ../rules/tank { Tank }
 import ./relaxation { Relaxation }
@@ -56,6 +56,7 @@ fn Flow.coast(edit self, bath: Bath, seconds: F64) {
   east = replace(edit @east, List.filled(cell_count, 0.0))
   south = replace(edit @south, List.filled(cell_count, 0.0))
   tank = bath.tank
+  mixed = F64(bath.mixed_strength())
   for cell in columns + 1..cell_count - columns - 1 {
     if not tank.is_wet(cell) { continue }
     if tank.is_wet(cell + 1) {
@@ -65,8 +66,7 @@ fn Flow.coast(edit self, bath: Bath, seconds: F64) {
 
     if tank.is_wet(cell + columns) {
       across = (east[cell] + east[cell - 1] + east[cell + columns] + east[cell + columns - 1]) / 4
-      heaviness =
-        F64(bath.dissolved[cell] + bath.dissolved[cell + columns]) / (2 * full_strength) - 1
+      heaviness = F64(bath.dissolved[cell] + bath.dissolved[cell + columns]) / (2 * mixed) - 1
       change = change_in(south, cell, across, south[cell]) + heaviness * buoyancy
       @south[cell] = limited(south[cell] + change * seconds)
     }

@@ -20,6 +20,7 @@ pub fn spread(edit bath: Bath, potentials: [F64], flow: Flow, volts: F64, air: F
   claim bath.coat == (old bath).coat
 
   held = bath.dissolved.map(grains => F64(grains))
+  mixed = F64(bath.mixed_strength())
   mobility = copper_share * volts * grains_per_volt / full_strength
   for cell in columns..cell_count - columns {
     if not bath.tank.is_wet(cell) { continue }
@@ -30,15 +31,20 @@ pub fn spread(edit bath: Bath, potentials: [F64], flow: Flow, volts: F64, air: F
       drift = (potentials[cell] - potentials[next]) * mobility
       diffused = (held[cell] - held[next]) * (diffusion + eddies * air)
       drawn = drift * held[if drift > 0 { cell } else { next }]
-      exchange(edit bath, cell, next, (diffused + drawn + swept(held, cell, next, speed)) * seconds)
+      exchange(
+        edit bath,
+        cell,
+        next,
+        (diffused + drawn + swept(held, mixed, cell, next, speed)) * seconds,
+      )
     }
   }
 }
 
-// How many grains a second the flow takes from one cell to the next. Only the difference from full
-// strength is counted. That comes to the same in a flow that keeps its volume, and it stops the
-// solver's small errors from piling copper up.
-fn swept(held: [F64], cell: Cell, next: Cell, speed: F64) -> F64 {
+// How many grains a second the flow takes from one cell to the next. Only the difference from the
+// `mixed` strength is counted. That comes to the same in a flow that keeps its volume, and it stops
+// the solver's small errors from piling copper up.
+fn swept(held: [F64], mixed: F64, cell: Cell, next: Cell, speed: F64) -> F64 {
   from = if speed > 0 { cell } else { next }
   stride = if speed > 0 { next - cell } else { cell - next }
   (behind, ahead) = (held[from] - held[from - stride], held[from + stride] - held[from])
@@ -47,7 +53,7 @@ fn swept(held: [F64], cell: Cell, next: Cell, speed: F64) -> F64 {
   // cell is taken for a solid, which says nothing of the slope.
   is_smooth = behind * ahead > 0 and held[from - stride] > 0
   lean = if is_smooth { behind * ahead / (behind + ahead) * (1 - speed.abs() / 60) } else { 0.0 }
-  speed * (held[from] + lean - full_strength)
+  speed * (held[from] + lean - mixed)
 }
 
 // A negative number of grains goes the other way.

@@ -1,14 +1,14 @@
 // All the copper there is, counted in whole grains. Other modules can only move it through these
 // methods, so the rules here hold however the physics is tuned.
 import ./grid { Cell, Face, beyond, cell_count, face_count, owner }
-import ./level { displace, pour }
+import ./level { displace, pour, wet_count }
 import ./reach { is_joined }
 import ./tank { Area, Tank }
 
 pub const bar_count = 4
 pub type BarId = Int where 0 <= it < bar_count
 
-// A cell of fresh solution holds about this many grains.
+// A cell of fresh solution holds about this many grains, round a pendant of the usual size.
 pub const full_strength = 100_000
 pub const fresh_bar = 500_000_000
 pub const fresh_solution = 760_000_000
@@ -49,6 +49,9 @@ pub fn Bath.new(tank: Tank) -> Bath {
     areas: tank.areas,
   }
 }
+
+// What a cell holds when the solution is well mixed. A large drawing leaves it fewer cells.
+pub fn Bath.mixed_strength(self) -> Int { fresh_solution / wet_count(@tank) }
 
 // Whether a path of metal leads from this face to a wire, and the supply is on.
 pub spec fn is_connected(bath: Bath, face: Face) -> Bool {

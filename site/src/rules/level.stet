@@ -26,7 +26,7 @@ pub fn pour(edit dissolved: List<Size>, tank: Tank, grains: Size) {
   dissolved[surface] += left
 }
 
-fn wet_count(tank: Tank) -> Int { tank.layout.count(stuff => stuff is :liquid) }
+pub fn wet_count(tank: Tank) -> Int { tank.layout.count(stuff => stuff is :liquid) }
 
 // Empties the cells that have been covered, and fills those that have been uncovered.
 pub fn displace(edit dissolved: List<Size>, before: Tank, after: Tank) {
