@@ -55,6 +55,23 @@ test "a closed line is filled and wired, and an open one isn't filled" {
   expect open.bath.tank.is_wet(cell_near(middle)) and open.rig.clips.size == 1
 }
 
+test "a star that's drawn in one crossing line is filled to its middle" {
+  var world = World(:blank)
+  drag(edit world, :draw, List.filled_by(6, k => middle + direction(F32(k) * 0.4 * tau) * 22))
+  expect world.bath.tank.is_wired[cell_near(middle)]
+}
+
+test "a flower with a very long edge is filled" {
+  set_time_limit(3m)
+  var world = World(:blank)
+  drag(edit world, :draw, List.filled_by(601, k => {
+    angle = F32(k) / 600 * tau
+    middle + direction(angle) * (20 + 10 * (angle * 18).sin())
+  }))
+
+  expect world.bath.tank.is_wired[cell_near(middle)]
+}
+
 test "a cut through the metal stops the plating beyond it, until that has its own wire" {
   var world = World(:key)
   drag(edit world, :erase, [middle + vec2(-8, 4), middle + vec2(8, 4)])
