@@ -1,3 +1,4 @@
+import math
 import ./designs { middle }
 
 fn stuff_near(rig: Rig, at: Vec2) -> Stuff { rig.tank().layout[cell_near(at)] }
@@ -18,6 +19,30 @@ test "a drawing keeps clear of the bars and the glass" {
   rig.draw_metal(vec2(-20, 27), vec2(22, 27))
   expect [1.5, 4.5, 7.5, 10.5, 13.5, 16.5].map(x => stuff_near(rig, vec2(F32(x), 27)))
     == [:liquid, :metal, :liquid, :bar, :liquid, :metal]
+}
+
+type Reach = Int where 8 <= it <= 28
+type Laps = Int where -4 <= it <= 4 and it != 0
+
+test "all that a line goes round is filled, whichever way and however often" (
+  laps: Laps,
+  reaches: [Reach; 13],
+) {
+  set_time_limit(3m)
+  var rig = Rig(:blank)
+  corners = List.filled_by(
+    13,
+    k => middle + shading.direction(F32(k * laps) / 13 * math.tau) * F32(reaches[k]),
+  )
+  rig.fill_metal(corners)
+  for corner in corners {
+    for tenths in 0..=10 {
+      expect rig.metal.covers(cell_near(middle.mix(corner, F32(tenths) / 10)))
+    }
+  }
+
+  expect not rig.metal.covers(cell_near(middle + vec2(31, 0)))
+  expect not rig.metal.covers(cell_near(middle - vec2(31, 0)))
 }
 
 test "each ready-made pendant fits the room for metal, so it hangs untrimmed" {
