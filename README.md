@@ -51,6 +51,7 @@ The thinnest and thickest figures, their loupes and the chart, with its own "% e
 ## What the brief left open
 
 - **Exposed** means touching solution that's joined to the surface or to a bar. A sealed hole, such as the key's, doesn't count, and nor does metal that's pressed against plastic. A loose piece does count, so it holds the thinnest spot at zero until it's wired.
+- A line is filled in if it ends within five cells of where it began. One that's under twenty cells long isn't, so a small loop stays open as an eye.
 - The picture smooths the cells, so a sliver is drawn about a cell across however thin it is. Two pieces that only meet at a corner, or have a hair's gap, can look joined. The one with no wire stays bare, and the advice says that there's a loose piece.
 - The solution never overflows. What a drawing or a bar pushes aside is shared among the other cells in proportion to what they hold, so a large drawing has a stronger, darker bath.
 - A loose piece blocks the current as plastic does. Real metal would pass some along.

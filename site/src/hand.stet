@@ -18,9 +18,6 @@ pub type Grip =
   | plastic
   | eraser
 
-// A longer line isn't filled in, since that would take long enough to be felt.
-const longest_loop = 400
-
 // `at` is none while the pointer is away from the tank. `travel` is how far this drag has gone.
 pub type Hand { pub readonly at: Vec2? = none, pub readonly grip: Grip = :nothing, travel: F32 = 0 }
 
@@ -109,7 +106,7 @@ fn turn_bar(edit world: World, id: BarId) {
 fn finish_drawing(edit world: World, path: [Vec2], length: F32) {
   is_closed = length > 20 and (path[0] - path[path.size - 1]).length() < 5
   change_rig(edit world, (edit rig) => {
-    if is_closed and path.size <= longest_loop { rig.fill_metal(path) }
+    if is_closed { rig.fill_metal(path) }
     top = path.filter(at => rig.metal.covers(cell_near(at))).min_by(at => at.y)
     if rig.clips.is_empty() and top is some(at) { rig.toggle_clip(at) }
   })

@@ -39,19 +39,20 @@ pub proof fn inside_a_box(at: Vec2, center: Vec2, half_size: Vec2) {
   prove outside + min(max(past.x, past.y), 0) < 0
 }
 
-// A place is inside a polygon if a ray from it crosses an odd number of edges.
+// A place is inside a polygon if the edges go round it, however many times. A ray from it then
+// crosses more of them going one way than the other.
 pub fn distance_to_polygon(at: Vec2, corners: [Vec2]) -> F32 {
-  var nearest: F32 = 1e6, is_inside = false
+  var nearest: F32 = 1e6, laps = 0
   for k, from in corners {
     to = corners[(k + 1) % corners.size]
     nearest = min(nearest, distance_to_segment(at, from, to))
     is_level = (from.y > at.y) != (to.y > at.y)
     if is_level and at.x < from.x + (to.x - from.x) * (at.y - from.y) / (to.y - from.y) {
-      is_inside = not is_inside
+      laps += if to.y > from.y { 1 } else { -1 }
     }
   }
 
-  if is_inside { -nearest } else { nearest }
+  if laps != 0 { -nearest } else { nearest }
 }
 
 expect distance_to_segment(vec2(7, 4), vec2(0, 0), vec2(4, 0)) == 5
