@@ -82,6 +82,15 @@ test "a cut through the metal stops the plating beyond it, until that has its ow
   expect survey_of(world).thinnest.nanometers > 0
 }
 
+test "a name of seven letters can have all of them plated" {
+  var world = World(:blank)
+  places = List.filled_by(7, k => vec2(45 + 9 * F32(k), 30))
+  for at in places { drag(edit world, :draw, [at, at + vec2(0, 10)]) }
+  for at in places[1..] { drag(edit world, :wire, [at]) }
+  try_again(edit world)
+  expect survey_of(world).thinnest.nanometers > 0
+}
+
 test "bars all round make a more even coat, and shields at the tips improve on that" {
   var world = World(:star)
   world.set_supply(true, 1)
