@@ -146,12 +146,20 @@ pub fn Rig.erase(edit self, from: Vec2, to: Vec2) {
   @clips.retain(cell => @metal.covers(cell))
 }
 
+fn is_tapped(clip: Cell, at: Vec2) -> Bool { (center_of(clip) - at).length() < 2.5 }
+
 // Takes off the wire that's near a place, or else clips one on if there's metal there.
 pub fn Rig.toggle_clip(edit self, at: Vec2) {
   claim identical(self, Rig { ..old self, clips: @clips })
   claim every cell in @clips { (old @clips).has(cell) or cell == cell_near(at) }
+  claim every cell in old @clips { @clips.has(cell) or is_tapped(cell, at) }
+  claim if (old @clips).any(cell => is_tapped(cell, at)) {
+    @clips.size == (old @clips).size - 1
+  } else {
+    @clips.has(cell_near(at)) == @metal.covers(cell_near(at))
+  }
 
-  if @clips.find_where(cell => (center_of(cell) - at).length() < 2.5) is some(index) {
+  if @clips.find_where(cell => is_tapped(cell, at)) is some(index) {
     _ = @clips.remove(index)
   } else if @metal.covers(cell_near(at)) {
     if @clips.size == most_clips { _ = @clips.remove(0) }
