@@ -19,7 +19,6 @@ const clearance: F32 = 2.5
 pub const metal_radius: F32 = 1.7
 pub const plastic_radius: F32 = 0.9
 pub const eraser_radius: F32 = 2.6
-const most_clips = 6
 
 pub type Rig {
   pub readonly metal: Shape,
@@ -162,7 +161,6 @@ pub fn Rig.toggle_clip(edit self, at: Vec2) {
   if @clips.find_where(cell => is_tapped(cell, at)) is some(index) {
     _ = @clips.remove(index)
   } else if @metal.covers(cell_near(at)) {
-    if @clips.size == most_clips { _ = @clips.remove(0) }
     @clips.push(cell_near(at))
   }
 }

@@ -72,12 +72,12 @@ test "erasing leaves no trace of the metal, and takes its wire" {
   expect (rig.metal.distances[cell_near(vec2(75.5, 30))] - 8).abs() < 0.5
 }
 
-test "a seventh wire takes the place of the oldest" {
+test "a seventh wire leaves the other six on" {
   var rig = Rig(:blank)
   rig.draw_metal(vec2(50, 30), vec2(90, 30))
   places = List.filled_by(7, k => vec2(50 + 5 * F32(k), 30))
   for at in places { rig.toggle_clip(at) }
-  expect rig.clips == places[1..].map(at => cell_near(at))
+  expect rig.clips == places.map(at => cell_near(at))
 }
 
 test "a wire only clips onto metal, and a second touch takes it off" {
