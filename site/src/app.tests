@@ -78,6 +78,17 @@ test "a speck that the eraser leaves can be seen, since it holds the goal at zer
   expect is_silver(color_of(tab, vec2(61.5, 33.5))) and is_blue(color_of(tab, vec2(59.5, 31.5)))
 }
 
+test "a hair's gap between two strokes can be seen, since it leaves one of them loose" {
+  set_time_limit(8m)
+  tab = open_bath()
+  tab.click("Blank")
+  drag(tab, [vec2(50, 25.75), vec2(70, 25.75)])
+  drag(tab, [vec2(50, 29.25), vec2(70, 29.25)])
+  watch(tab, 1s)
+  expect tab.has_text(css(".advice"), "Some of the silver has no wire")
+  expect count_down(tab, vec2(60, 26.5), 2, is_blue) >= 2
+}
+
 test "air sends bubbles up from the pipe" {
   set_time_limit(8m)
   tab = open_bath()
