@@ -1,5 +1,7 @@
 import ../rig/designs { Design, middle }
+import ../rig/geometry
 import ../rig/rig { Rig }
+import ../rules/tank { surface }
 
 // What the shader makes of the center of a cell, with the spline's weights written out.
 fn seen_at(distances: [F32], cell: Int) -> F32 {
@@ -46,4 +48,81 @@ test "whatever the eraser leaves is drawn, to within a cell" (
 test "a ready-made pendant has no slivers to swell" {
   metal = Rig(each(Design.all)).metal
   expect with_slivers_swollen(metal) == metal.distances
+}
+
+// The picture is looked at in dots, four to a cell each way.
+const dots_across = 4 * columns
+const dot_count = 16 * cell_count
+
+fn dot_in(cell: Cell) -> Int {
+  (4 * grid.row_of(cell) + 2) * dots_across + 4 * grid.column_of(cell) + 2
+}
+
+// The spline's weights, in 384ths, for a cell whose center is this many dots away.
+const weights: [F32; _] = [256, 235, 184, 121, 64, 27, 8, 1]
+
+fn solid_dots(distances: [F32]) -> List<Bool> {
+  var sums = List.filled(dot_count, F32(0))
+  for cell in 2 * columns + 2..cell_count - 2 * columns - 2 {
+    (center, distance) = (dot_in(cell), distances[cell])
+    for down in -7..=7 {
+      for across in -7..=7 {
+        sums[center + down * dots_across + across] += distance * weights[down.abs()]
+          * weights[across.abs()]
+      }
+    }
+  }
+
+  sums.map(sum => sum < 0)
+}
+
+// The dots that an eye can follow from one cell's center without crossing an edge.
+fn followed_from(start: Cell, is_solid: [Bool]) -> List<Bool> {
+  var is_reached = List.filled(dot_count, false), pending: List<Int> = [dot_in(start)]
+  while pending.pop() is some(dot) {
+    if is_solid.get(dot) != is_solid[dot_in(start)] or is_reached[dot] { continue }
+    is_reached[dot] = true
+    pending.extend([dot - dots_across, dot + 1, dot + dots_across, dot - 1])
+  }
+
+  is_reached
+}
+
+// The cells that look joined to the wire or to the open bath and aren't, or the other way round.
+fn misleading_cells(take rig: Rig) -> List<Int> {
+  cells = List.filled_by(cell_count, cell => cell)
+  if rig.clips.is_empty() {
+    deepest = cells.min_by(cell => rig.metal.distances[cell]) else panic("no cells")
+    rig.toggle_clip(geometry.center_of(deepest))
+  }
+
+  clip = rig.clips.first() else return []
+  tank = rig.tank()
+  is_solid = solid_dots(with_slivers_swollen(rig.metal))
+  (looks_wired, looks_open) = (followed_from(clip, is_solid), followed_from(surface, is_solid))
+
+  // The corner where a loose piece meets a wired one stops the solution too, which can't be shown.
+  is_all_wired = cells.all(cell => tank.is_wired[cell] == rig.metal.covers(cell))
+  cells.filter(cell => match (tank.layout[cell], is_solid[dot_in(cell)]) {
+    (:metal, true) => looks_wired[dot_in(cell)] != tank.is_wired[cell]
+    (:liquid, false) if is_all_wired or tank.is_open[cell] =>
+      looks_open[dot_in(cell)] != tank.is_open[cell]
+    else => false
+  })
+}
+
+fn scribbled(design: Design, lines: [Stroke], cuts: [Stroke]) -> Rig {
+  var rig = Rig(design)
+  for line in lines { rig.draw_metal(place(line.from), place(line.to)) }
+  for cut in cuts { rig.erase(place(cut.from), place(cut.to)) }
+  rig
+}
+
+test "silver looks joined to its wire, and solution to the bath, just when it is" (
+  design: Design,
+  lines: [Stroke; 5],
+  cuts: [Stroke; 2],
+) {
+  set_time_limit(5m)
+  expect misleading_cells(scribbled(design, lines, cuts)) == []
 }
