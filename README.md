@@ -37,7 +37,7 @@ The rest is only tested:
 - That a drawing of any size is plated, and that pale solution stays pale when it makes way.
 - That each of the five pendants can be finished in six minutes, with bars all round, 0.7 V and full air.
 - How much outline each cell's side stands for, which a thickness is worked out from, and where the smooth edge runs between the cells.
-- That each cell of metal or plastic is drawn, or touches one that is, even a sliver that the eraser has left.
+- That each cell of metal or plastic is drawn, or touches one that is, even a sliver that the eraser has left. That silver looks joined to its wire, and solution to the open bath, just when it is, apart from solution behind the corner of a loose piece.
 - The picture and the page. Tests look at pixels for the solution, pendant, bars, wires, shields, coat, lumps, ions, bubbles, rod, rings and loupes, and read the panel's figures and chart back. Nothing tests the room or the lines of equal voltage.
 
 ## How a try is judged
@@ -52,7 +52,7 @@ The thinnest and thickest figures, their loupes and the chart, with its own "% e
 
 - **Exposed** means touching solution that's joined to the surface or to a bar. A sealed hole, such as the key's, doesn't count, and nor does metal that's pressed against plastic. A loose piece does count, so it holds the thinnest spot at zero until it's wired.
 - A line is filled in if it ends within five cells of where it began. One that's under twenty cells long isn't, so a small loop stays open as an eye.
-- The picture smooths the cells, so a sliver is drawn about a cell across however thin it is. Two pieces that only meet at a corner, or have a hair's gap, can look joined. The one with no wire stays bare, and the advice says that there's a loose piece.
+- The picture smooths the cells, but draws a sliver, a neck or a hair's gap about a cell across, however thin it is. A corner where two cells of metal meet passes neither current nor solution. It's drawn as a gap if just one of them is wired, and otherwise closed.
 - The solution never overflows. What a drawing or a bar pushes aside is shared among the other cells in proportion to what they hold, so a large drawing has a stronger, darker bath.
 - A loose piece blocks the current as plastic does. Real metal would pass some along.
 - Where the solution is below an eighth of its strength, a wall takes only in proportion to what's left, so some copper gets past the mouth of a notch.

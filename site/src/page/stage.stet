@@ -5,6 +5,7 @@ import graphics
 import shading { Vec2, vec2 }
 import ../hand { Hand }
 import ../picture/lens
+import ../picture/likeness { Likeness }
 import ../picture/loupe { Loupe }
 import ../picture/scene { Scene }
 import ../readings { Readings }
@@ -44,6 +45,7 @@ task find_gpu {
 
 task play {
   var world = World(controls.design), hand = Hand(), loupes = [Loupe(), Loupe()]
+  var drawn = Likeness(world)
   var last_frame = await Window.next_frame(), last_reading = 0.0, unspent = step_seconds / 4
   loop {
     now = await Window.next_frame()
@@ -64,7 +66,8 @@ task play {
     }
 
     if @has_gpu == true {
-      draw(Scene(world, hand, controls.tool, @latest?.survey), loupes)
+      drawn.follow(world)
+      draw(Scene(world, drawn, hand, controls.tool, @latest?.survey), loupes)
     }
   }
 }

@@ -12,6 +12,7 @@ import ./cells { Blended, CellValues }
 import ./coat { Stretch }
 import ./hardware { Ingot, Rod }
 import ./lens { Lens }
+import ./likeness { Likeness }
 import ./lumps { Lump }
 import ./motes
 import ./pendant
@@ -34,13 +35,13 @@ pub type Scene {
   rings: gpu.Buffer<Ring>,
 }
 
-pub fn Scene.new(world: World, hand: Hand, tool: Tool, survey: Survey?) -> Scene {
+pub fn Scene.new(world: World, drawn: Likeness, hand: Hand, tool: Tool, survey: Survey?) -> Scene {
   var marks = if survey is some(found) { rings.for_survey(world, found) } else { [] }
   if rings.for_pointer(world, hand, tool) is some(ring) { marks.push(ring) }
   Scene {
     time: F32(world.time),
     volts: F32(world.drive()),
-    cells: cells.upload(world),
+    cells: cells.upload(world, drawn),
     ions: gpu.Buffer.of(world.ions.all),
     bubbles: gpu.Buffer.of(world.bubbles.all),
     stretches: gpu.Buffer.of(coat.stretches(world)),

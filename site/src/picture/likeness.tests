@@ -1,3 +1,4 @@
+import ../jeweler { change_rig }
 import ../rig/designs { Design, middle }
 import ../rig/geometry
 import ../rig/rig { Rig }
@@ -12,7 +13,7 @@ fn seen_at(distances: [F32], cell: Int) -> F32 {
 }
 
 fn expect_true_likeness(shape: Shape) {
-  drawn = with_slivers_swollen(shape)
+  drawn = distances_for(shape, (_, _) => true)
   for cell in 0..cell_count {
     if grid.is_edge(cell) { continue }
     if shape.covers(cell) {
@@ -45,9 +46,16 @@ test "whatever the eraser leaves is drawn, to within a cell" (
   expect_true_likeness(rig.plastic)
 }
 
-test "a ready-made pendant has no slivers to swell" {
-  metal = Rig(each(Design.all)).metal
-  expect with_slivers_swollen(metal) == metal.distances
+test "a ready-made pendant is drawn as it is, but for the hair's gaps in the maple's notches" {
+  design = each(Design.all)
+  metal = Rig(design).metal
+  drawn = distances_for(metal, (_, _) => true)
+  notches = [vec2(65.5, 30.5), vec2(79.5, 30.5)].filter(_ => design == :maple)
+  expect notches.all(at => seen_at(drawn, geometry.cell_near(at)) > 0.1)
+  for cell in 0..cell_count {
+    expect drawn[cell] == metal.distances[cell]
+      or notches.any(at => (center_of(cell) - at).length() < 4)
+  }
 }
 
 // The picture is looked at in dots, four to a cell each way.
@@ -98,8 +106,13 @@ fn misleading_cells(take rig: Rig) -> List<Int> {
 
   clip = rig.clips.first() else return []
   tank = rig.tank()
-  is_solid = solid_dots(with_slivers_swollen(rig.metal))
-  (looks_wired, looks_open) = (followed_from(clip, is_solid), followed_from(surface, is_solid))
+  is_solid = solid_dots(distances_for(rig.metal, (a, b) => tank.is_wired[a] == tank.is_wired[b]))
+
+  // A clip is wider than a cell, so one at the very edge holds the silver beside it.
+  held = [clip, clip - columns, clip + 1, clip + columns, clip - 1].first_where(
+    cell => rig.metal.covers(cell) and is_solid[dot_in(cell)]
+  ) else return [clip]
+  (looks_wired, looks_open) = (followed_from(held, is_solid), followed_from(surface, is_solid))
 
   // The corner where a loose piece meets a wired one stops the solution too, which can't be shown.
   is_all_wired = cells.all(cell => tank.is_wired[cell] == rig.metal.covers(cell))
@@ -125,4 +138,22 @@ test "silver looks joined to its wire, and solution to the bath, just when it is
 ) {
   set_time_limit(5m)
   expect misleading_cells(scribbled(design, lines, cuts)) == []
+}
+
+test "a corner is drawn open just while it keeps a piece from its wire" {
+  var world = World(:blank), drawn = Likeness(world)
+  (upper, lower) = (vec2(58.5, 28.5), vec2(61.5, 31.5))
+  corner = 4 * 30 * dots_across + 4 * 60
+  change_rig(edit world, (edit rig) => {
+    rig.draw_metal(upper, upper)
+    rig.draw_metal(lower, lower)
+    rig.toggle_clip(upper)
+  })
+
+  drawn.follow(world)
+  expect not solid_dots(drawn.metal)[corner]
+
+  change_rig(edit world, (edit rig) => rig.toggle_clip(lower))
+  drawn.follow(world)
+  expect solid_dots(drawn.metal)[corner]
 }
