@@ -1,4 +1,5 @@
 // The page: the tank with its tools, and a panel beside it.
+import widgets/dialog
 import widgets/shortcuts
 import widgets/toasts
 import widgets/tooltips
@@ -19,7 +20,7 @@ view Page() {
   >
     <header>
       <h1>"The Copper Plating Bath"</h1>
-      <controls.Designs/>
+      <controls.Designs has_work={stage.has_work}/>
       <Help/>
     </header>
     <Stage/>
@@ -34,6 +35,7 @@ view Page() {
       <controls.Supply/>
       if stage.latest is some(readings) { <panel.Ledger tally={readings.tally}/> }
     </aside>
+    <dialog.ConfirmDialog/>
     <tooltips.Tooltips/>
     <toasts.ToastList/>
   </main>

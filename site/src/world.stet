@@ -16,7 +16,7 @@ import ./rules/grid { Face }
 
 pub const step_seconds = 1.0 / 60.0
 
-// `air` runs from 0 to 1, and `grains_per_second` is how fast the pendant is being plated.
+// `air` runs from 0 to 1, and `grains_per_second` is how fast the pendant is being plated. `is_altered` says whether the rig has been changed since the pendant was hung.
 pub type World {
   pub readonly rig: Rig,
   pub readonly bath: Bath,
@@ -31,6 +31,7 @@ pub type World {
   pub air: F64 = 0.0,
   pub readonly grains_per_second: F64 = 0.0,
   pub readonly time: F64 = 0.0,
+  pub readonly is_altered: Bool = false,
 }
   // The bath's rules go by its tank, and the jeweler draws and sees the rig. They never differ.
   claim @rig.is_shown_by(@bath.tank)
@@ -70,6 +71,7 @@ pub fn World.rearrange(edit self, take rig: Rig) {
   @bath.rearrange(rig.tank())
   @outline = outline.trace(rig, @bath.tank)
   @anodes = anodes.find(rig, @bath.tank)
+  if rig != @rig { @is_altered = true }
   @rig = rig
   @cathode.forget_bare_faces(@bath)
   @field.fit(@bath.tank)
@@ -90,6 +92,7 @@ pub fn World.hang(edit self, design: Design) {
   claim every face: Face { @bath.coat[face] == 0 }
 
   @rearrange(Rig(design))
+  @is_altered = false
   @strip()
   @start_current()
 }

@@ -1,5 +1,6 @@
 // The tools, the choice of pendant, and the supply's knobs.
 import icons { Icon }
+import widgets/dialog
 import widgets/shortcuts { Command }
 import ../hand { Tool }
 import ../readings { Limits }
@@ -40,7 +41,20 @@ table hint_for(tool: Tool) -> Str {
   :wire   => "Tap silver to clip a wire on, or tap a clip to take it off."
 }
 
-fn hang(design: Design) {
+action hang(design: Design, has_work: Bool) {
+  skip if running
+
+  if has_work {
+    is_sure = await dialog.confirm(
+      "Start over with {design.label}?",
+      detail: "Your drawing, shields and wires will go, and the bars will be put back.",
+      accept: "Start over",
+      decline: "Keep mine",
+      is_destructive: true,
+    )
+    if not is_sure { return }
+  }
+
   @design = design
   @tool = if design == :blank { :draw } else { :move }
   orders.send(:hang(design))
@@ -70,10 +84,10 @@ pub fn run(chosen: Action) {
   }
 }
 
-pub view Designs() {
+pub view Designs(has_work: Bool) {
   <div class="segmented" role="group" aria-label="Pendant">
     for each in Design.all {
-      <button aria-pressed={@design == each} on.click={hang(each)}>{each.label}</button>
+      <button aria-pressed={@design == each} on.click={hang(each, has_work)}>{each.label}</button>
     }
   </div>
 }

@@ -2,6 +2,7 @@
 import browser
 import gpu
 import graphics
+import router
 import shading { Vec2, vec2 }
 import ../hand { Hand }
 import ../picture/lens
@@ -23,6 +24,7 @@ pub table End | class: Literal {
 }
 
 pub var latest: Readings? = none
+pub var has_work = false
 var screen: HTMLCanvasElement? = none
 var loupe_screens: [HTMLCanvasElement?; 2] = [none, none]
 var has_gpu: Bool? = none
@@ -43,6 +45,13 @@ task find_gpu {
   }
 }
 
+// Nothing is saved.
+task guard_work {
+  run while @has_work
+
+  await router.ask_before_leaving("Leave, and lose what's in the tank?")
+}
+
 task play {
   var world = World(controls.design), hand = Hand(), loupes = [Loupe(), Loupe()]
   var drawn = Likeness(world)
@@ -50,6 +59,7 @@ task play {
   loop {
     now = await Window.next_frame()
     for order in orders.take_all() { obey(order, edit world, edit hand) }
+    @has_work = world.is_altered
 
     // Steps are all the same length. A hidden tab gets no frames, so the gap is limited.
     unspent = min(unspent + (now - last_frame) / 1000, 4.25 * step_seconds)
