@@ -25,3 +25,40 @@ test "a pendant can be drawn with the keyboard alone" {
   tab.press("space")
   expect not advises(tab, "Nothing is exposed")
 }
+
+fn stroke(tab: BrowserTab, keys: [Str]) {
+  tab.key_down("space")
+  for key in keys { tab.press(key) }
+  tab.key_up("space")
+}
+
+test "each tool can be worked from the keyboard" {
+  set_time_limit(2m)
+  tab = at_the_tank("Blank")
+  stroke(tab, ["shift+down"; 4])
+
+  // The line is cut in two, and its lower half is wired and then masked.
+  for key in ["4", "shift+up", "shift+up", "space"] { tab.press(key) }
+  expect advises(tab, "has no wire")
+  for key in ["5", "shift+down", "space"] { tab.press(key) }
+  expect not advises(tab, "has no wire")
+  for key in ["3", "right", "right", "space"] { tab.press(key) }
+  expect advises(tab, "Plastic is hiding")
+}
+
+test "a bar can be moved from the keyboard, and is let go when the focus leaves" {
+  set_time_limit(2m)
+  tab = at_the_tank("Star")
+  for key in ["shift+left"; 8].list() + ["left", "left"] + ["shift+down"; 4] { tab.press(key) }
+  is_held = each(true, false)
+  tab.key_down("space")
+  if not is_held {
+    tab.focus("Voltage")
+    tab.focus(css("#tank"))
+  }
+
+  tab.press("shift+right")
+  wait(200ms)
+  tab.click("Heart")
+  expect tab.is_visible("Keep mine") == is_held
+}
