@@ -10,6 +10,8 @@ The job is to get 10 µm on the whole outline, as evenly as you can.
 - Lower the **voltage** for a slower and smoother coat, and turn on the **air** to keep the bath mixed.
 - **Strip** the coat to try again. Its copper is cast back into the bars.
 
+With a keyboard, tab to the tank. The arrow keys move the tool, five cells at a time with Shift, and Space presses it for as long as it's held.
+
 Nothing is saved. Once you've changed what's in the tank, the page asks before it hangs another pendant, and has the browser ask before a reload.
 
 It needs a browser that has WebGPU.

@@ -36,6 +36,7 @@ h1 { margin: 0 auto 0 0; font-size: 1.35rem; font-weight: 500; color: #f0b48c; }
   cursor: crosshair;
 }
 
+#tank:focus-visible { outline-offset: -2px; }
 #tank.with-move { cursor: grab; }
 #tank.with-move:active { cursor: grabbing; }
 

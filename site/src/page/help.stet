@@ -27,6 +27,9 @@ pub view Help() {
       <p>
         "For an even coat, put bars all round, draw shields off the tips, lower the voltage and keep the bath moving. Watch the “Arriving now” line flatten, and then strip the coat for a clean try."
       </p>
+      <p>
+        "With a keyboard, tab to the tank. The arrow keys move the tool, and go further with Shift. Tap Space to tap, or hold it to drag."
+      </p>
       <shortcuts.Sheet commands={controls.commands}/>
       <button class="primary" on.click={@is_open = false}>"Back to the bath"</button>
     </dialog.Dialog>

@@ -10,6 +10,8 @@ import ../picture/likeness { Likeness }
 import ../picture/loupe { Loupe }
 import ../picture/scene { Scene }
 import ../readings { Readings }
+import ../rig/designs
+import ../rig/geometry { tank_size }
 import ../world { World, step_seconds }
 import ./controls
 import ./goal
@@ -29,8 +31,13 @@ var screen: HTMLCanvasElement? = none
 var loupe_screens: [HTMLCanvasElement?; 2] = [none, none]
 var has_gpu: Bool? = none
 
-// Only one finger works the tank at a time.
+// Only one finger works the tank at a time. The keyboard counts as one, by an id that no pointer
+// has.
 var pressed_pointer: Int? = none
+const keyboard = -2
+
+// Where the tool last was, which is where the arrow keys move it from.
+var aim = designs.middle
 
 // A browser may take its GPU away, as after a long sleep, and then have none for a while.
 task find_gpu {
@@ -122,20 +129,37 @@ fn place_of(event: PointerEvent) -> Vec2 {
   camera.top_left + vec2(F32(event.x), F32(event.y)) / size * camera.size
 }
 
-fn press(event: PointerEvent) {
-  if event.button != 0 or @pressed_pointer is not none { return }
-  @pressed_pointer = event.id
-  orders.send(:press(place_of(event)))
+fn press(pointer: Int, at: Vec2) {
+  if @pressed_pointer is not none { return }
+  @pressed_pointer = pointer
+  orders.send(:press(at))
 }
 
-fn move(event: PointerEvent) {
-  if (@pressed_pointer else event.id) == event.id { orders.send(:move(place_of(event))) }
+fn move(pointer: Int, to: Vec2) {
+  if (@pressed_pointer else pointer) != pointer { return }
+  @aim = to
+  orders.send(:move(to))
 }
 
-fn release(event: PointerEvent) {
-  if @pressed_pointer != event.id { return }
+fn release(pointer: Int) {
+  if @pressed_pointer != pointer { return }
   @pressed_pointer = none
   orders.send(:release)
+}
+
+fn steer(event: KeyEvent) {
+  if event.ctrl or event.alt or event.meta { return }
+  heading = match event.key {
+    "ArrowLeft" => vec2(-1, 0)
+    "ArrowRight" => vec2(1, 0)
+    "ArrowUp" => vec2(0, -1)
+    "ArrowDown" => vec2(0, 1)
+    else => return
+  }
+
+  event.prevent_default()
+  cells: F32 = if event.shift { 5 } else { 1 }
+  move(keyboard, (@aim + heading * cells).max(Vec2.zero()).min(tank_size))
 }
 
 pub view Stage() {
@@ -143,14 +167,19 @@ pub view Stage() {
     <canvas
       id="tank"
       class="with-{controls.tool.name}"
-      role="img"
-      aria-label="A pendant hangs in a blue bath with four copper bars."
+      role="application"
+      tabindex="0"
+      aria-label="A pendant hangs in a blue bath with four copper bars. The arrow keys move the tool, and Space presses it."
       on.mount={@screen = element}
-      on.pointerdown={press(event)}
-      on.pointermove={move(event)}
-      on.pointerup={release(event)}
-      on.pointercancel={release(event)}
+      on.pointerdown={if event.button == 0 { press(event.id, place_of(event)) }}
+      on.pointermove={move(event.id, place_of(event))}
+      on.pointerup={release(event.id)}
+      on.pointercancel={release(event.id)}
       on.pointerleave={if @pressed_pointer is none { orders.send(:leave) }}
+      on.keydown={steer(event)}
+      on.keydown.space.prevent={press(keyboard, @aim)}
+      on.keyup={if event.key == " " { release(keyboard) }}
+      on.blur={release(keyboard)}
     ></canvas>
     if @has_gpu == false {
       <p class="alert">"This page needs WebGPU to show the tank."</p>

@@ -23,7 +23,8 @@ test "a pendant can be drawn with the keyboard alone" {
   tab = at_the_tank("Blank")
   expect advises(tab, "Nothing is exposed")
   tab.press("space")
-  expect not advises(tab, "Nothing is exposed")
+  wait(300ms)
+  expect tab.has_text(css(".thickest b"), "µm")
 }
 
 fn stroke(tab: BrowserTab, keys: [Str]) {
@@ -46,19 +47,22 @@ test "each tool can be worked from the keyboard" {
   expect advises(tab, "Plastic is hiding")
 }
 
-test "a bar can be moved from the keyboard, and is let go when the focus leaves" {
+test "a bar can be moved from the keyboard" {
   set_time_limit(2m)
   tab = at_the_tank("Star")
   for key in ["shift+left"; 8].list() + ["left", "left"] + ["shift+down"; 4] { tab.press(key) }
-  is_held = each(true, false)
-  tab.key_down("space")
-  if not is_held {
-    tab.focus("Voltage")
-    tab.focus(css("#tank"))
-  }
-
-  tab.press("shift+right")
+  stroke(tab, ["shift+right"])
   wait(200ms)
   tab.click("Heart")
-  expect tab.is_visible("Keep mine") == is_held
+  expect tab.is_visible("Keep mine")
+}
+
+test "the keyboard's pen is lifted when the focus leaves, which wires the drawing" {
+  set_time_limit(2m)
+  tab = at_the_tank("Blank")
+  tab.key_down("space")
+  expect advises(tab, "has no wire")
+  tab.focus("Voltage")
+  wait(1s)
+  expect tab.texts(css(".thinnest b")) != ["0.00 µm"]
 }

@@ -8,14 +8,14 @@ import ./lens { Lens }
 
 pub data Ring { at: Vec2, radius: F32, color: Rgb }
 
-// Shows how wide the tool is, or that a bar can be picked up.
+// Shows where the tool is and how wide, or that a bar can be picked up.
 pub fn for_pointer(world: World, pointer: Hand, tool: Tool) -> Ring? {
   at = try pointer.at
   radius: F32 = match tool {
     :move => if pointer.grip is :bar(..) or hand.bar_under(world, at) is not none {
       3.2
     } else {
-      return none
+      0.6
     }
     :draw => metal_radius
     :shield => plastic_radius
