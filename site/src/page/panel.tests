@@ -168,6 +168,19 @@ test "the advice drops the air as soon as that's full, and not before" {
   expect tab.is_visible("The solution has run out where it's palest. Stir it there.")
 }
 
+test "once a bead is drawn, the advice stops saying that nothing is exposed" {
+  set_time_limit(2m)
+  tab = open_tab("/")
+  tab.set_frame_rate(15)
+  tab.click("Blank")
+  wait(1s)
+  expect tab.has_text(css(".advice"), "Nothing is exposed")
+  drag(tab, [vec2(72.5, 37)])
+  wait(600ms)
+  expect number_in(tab, ".thinnest b") > 1
+    and not tab.has_text(css(".advice"), "Nothing is exposed")
+}
+
 test "the help opens and closes" {
   tab = open_tab("/")
   tab.click("How it works")
