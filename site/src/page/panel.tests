@@ -181,6 +181,31 @@ test "once a bead is drawn, the advice stops saying that nothing is exposed" {
     and not tab.has_text(css(".advice"), "Nothing is exposed")
 }
 
+// Expects the advice to have some words, and to drop them at the first reading after a remedy.
+fn expect_dropped(tab: BrowserTab, words: Str, remedy: fn()) {
+  expect becomes_true(3s, () => tab.has_text(css(".advice"), words))
+  remedy()
+  wait(210ms)
+  expect not tab.has_text(css(".advice"), words)
+}
+
+test "the advice drops each obstacle as soon as it's gone" {
+  set_time_limit(4m)
+  tab = open_tab("/")
+  tab.set_frame_rate(15)
+  tab.click("Blank")
+  expect_dropped(tab, "Nothing is exposed", () => drag(tab, [vec2(60.5, 32.5)]))
+  tab.click("Supply")
+  expect_dropped(tab, "The supply is off", () => tab.click("Supply"))
+  drag(tab, [vec2(80.5, 32.5)])
+  tab.click("Wire")
+  expect_dropped(tab, "has no wire", () => drag(tab, [vec2(80.5, 32.5)]))
+  tab.click("Shield")
+  drag(tab, [vec2(82.5, 32.5)])
+  tab.click("Erase")
+  expect_dropped(tab, "Plastic is hiding", () => drag(tab, [vec2(84.5, 32.5)]))
+}
+
 test "the help opens and closes" {
   tab = open_tab("/")
   tab.click("How it works")
