@@ -29,7 +29,7 @@ Copper is counted in whole grains, on a grid of cells. The physics only proposes
 3. **Neither of two walls that face the same cell is served ahead of the other.** Connected metal takes all that's proposed for it if the cell in front of it has enough for all its walls. If not, they all go short in proportion, rounded down to a grain, whatever order they come in. That the physics proposes about the same for walls that the rig treats alike is only tested.
 4. **The thinnest spot that's reported is the true thinnest on the exposed outline,** to the nanometer, and so is the thickest. There's no report only if nothing is exposed. The chart's samples are each exposed side of a cell just once, with its true thickness. That they run clockwise, and that the chart draws them, is only tested. The panel takes a reading about eight times a second.
 5. **"Covered all over" is said just when the whole outline comes to have 10 µm,** which is all that would be exposed if the plastic were taken away. The verdict's evenness is that of the whole outline. The goal's progress is just what its thinnest spot has, up to 10 µm, or zero if it has no spots, so it's full just when the pendant is covered. That the page shows these, and keeps the best, is only tested.
-6. **The advice names what stops the plating only when it's so:** nothing exposed, a supply that's off, used-up bars, a loose piece that's exposed, or plastic that hides outline that's short of 10 µm. If any of them is so, it names one, and says nothing of how the coat is going. Its words leave out the voltage when it's at its lowest, and the air when it's full. Its choice among the other advice, and that the page tells it where the knobs are, is only tested.
+6. **The advice names what stops the plating only when it's so:** nothing exposed, a supply that's off, used-up bars, a loose piece that's exposed, or plastic that hides outline that's short of 10 µm. If any of them is so, it names one, and says nothing of how the coat is going. Its words leave out the voltage when it's at its lowest, and the air when it's full. Its choice among the other advice, and that the page tells it where the knobs are, is only tested. So is its timing: the page shows new advice once it has held for 0.6 seconds, but drops one of these at the first reading where it isn't so.
 7. **The cells and wires that these rules go by are always the jeweler's.** A cell is metal, plastic or bar just when the drawing or a bar covers its center, except that plastic passes behind metal. The wires are just those that the rig has, and each is on metal. A brush adds just the cells under its stroke, where there's room for them, and the eraser takes just the cells and wires under its own. A tap takes off one wire that it touches, or else clips one on if there's metal there, and leaves all the others. The geometry that measures strokes, taps, bars, that room and the inside of a closed line is only tested. So is that the pointer works each tool, and that a bar moves when it has room.
 8. **The whole top row of the solution stays liquid,** whatever is drawn or moved, and "joined to the surface" means to any cell of it. Nothing stands in the glass, and no bar shares a cell with metal or plastic.
 

@@ -27,6 +27,11 @@ pub table Advice | text: Str {
   even           | "It's going on nicely. Strip the coat for a clean try with this rig."
 }
 
+// Whether it names something that stops the plating. The rest say how the coat is going.
+pub fn Advice.is_obstacle(self) -> Bool {
+  self is :empty | :switched_off | :spent | :loose | :hidden | :blocked
+}
+
 // Which of the knobs are already as far as the advice could want them.
 pub data Limits { is_voltage_lowest: Bool, is_air_full: Bool }
 

@@ -72,15 +72,15 @@ fn chart_line(values: [F64], ceiling: F64) -> Text {
 
 expect chart_line([0, 5, 10], 10) == "0.0,72.0 160.0,37.0 320.0,2.0"
 
-// New advice has to hold for a moment before it's shown, so that the line doesn't flicker. Its
-// words follow the knobs at once.
+// New advice has to hold for a moment before it's shown, so that the line doesn't flicker. But
+// an obstacle is dropped as soon as it's gone, and the words follow the knobs at once.
 pub view AdviceLine(advice: Advice, limits: Limits) {
   var shown: Advice? = none
 
   task settle {
     restart on advice
 
-    await sleep(600ms)
+    if @shown?.is_obstacle() != true { await sleep(600ms) }
     @shown = advice
   }
 
