@@ -82,6 +82,7 @@ test "a bead that's covered all over is judged, and the best is kept for that pe
   expect tab.is_visible("Your best is {evenness}% even: a masterpiece.")
 
   tab.click("Key")
+  tab.click("Start over")
   expect tab.texts(css("#best")) == ["The more even it is by then, the better."]
 }
 
