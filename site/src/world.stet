@@ -16,7 +16,8 @@ import ./rules/grid { Face }
 
 pub const step_seconds = 1.0 / 60.0
 
-// `air` runs from 0 to 1, and `grains_per_second` is how fast the pendant is being plated. `is_altered` says whether the rig has been changed since the pendant was hung.
+// `air` runs from 0 to 1, and `grains_per_second` is how fast the pendant is being plated.
+// `is_altered` says whether the rig has been changed since the pendant was hung.
 pub type World {
   pub readonly rig: Rig,
   pub readonly bath: Bath,

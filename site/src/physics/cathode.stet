@@ -83,6 +83,8 @@ pub fn Cathode.plate(
     bath.coat[face] == (old bath).coat[face] or is_connected(old bath, face)
   }
 
+  claim every face: Face { bath.coat[face] >= (old bath).coat[face] }
+
   (densities, supplies) = (@densities(bath, points, field, volts), strengths(bath, points))
   wanted = List.filled_by(points.size, k => {
     grains = densities[k] * area_of(bath, points[k]) * volts * grains_per_volt * seconds
