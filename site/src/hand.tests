@@ -4,6 +4,8 @@ import ./jeweler { run_for, survey_of }
 import ./rig/designs { Design, middle }
 import ./rig/outline { Point }
 import ./rules/gauge
+import ./rules/reach { Stuff }
+import ./readings
 
 fn drag(edit world: World, tool: Tool, path: [Vec2]) {
   var hand = Hand()
@@ -151,4 +153,38 @@ test "erasing in open water leaves the coat as thick as it was" {
   before = thicknesses(world)
   drag(edit world, :erase, [vec2(5, 5)])
   expect thicknesses(world) == before
+}
+
+fn cells_of(world: World, stuff: Stuff) -> Int {
+  world.bath.tank.layout.count(each => each == stuff)
+}
+
+// A star with a shield across its top point, plated for ten seconds and then switched off.
+fn shielded_star() -> World {
+  var world = World(:star)
+  drag(edit world, :shield, [vec2(60, 24), vec2(85, 24)])
+  run_for(edit world, 10)
+  world.set_supply(false, 2)
+  expect cells_of(world, :metal) == 748 and cells_of(world, :plastic) == 38
+  expect world.rig.clips.size == 1
+  world
+}
+
+// Erases along a path, which has to take all the star's shield and nothing else.
+fn expect_shield_comes_off(path: [Vec2]) {
+  before = shielded_star()
+  var world = copy before
+  drag(edit world, :erase, path)
+  expect cells_of(world, :metal) == 748 and world.rig.plastic.is_empty()
+  expect world.rig.metal == before.rig.metal and world.rig.clips == before.rig.clips
+  expect thicknesses(world) == thicknesses(before)
+
+  world.set_supply(true, 2)
+  run_for(edit world, 1)
+  expect readings.read(world).advice is not :hidden | :loose
+}
+
+test "erasing along a shield takes it off the star, and nothing else" {
+  set_time_limit(2m)
+  expect_shield_comes_off([vec2(60, 24), vec2(85, 24)])
 }
