@@ -2,9 +2,11 @@
 import shading { Vec2 }
 import ./rig/bar { Bar }
 import ./rig/geometry { cell_near }
-import ./rig/rig { Rig }
+import ./rig/rig { Rig, is_under_eraser }
 import ./rules/bath { BarId }
-import ./rules/gauge { keeps_coat }
+import ./rules/gauge { keeps_coat, thickness }
+import ./rules/grid { Cell, Face }
+import ./rules/reach { Stuff }
 import ./world { World, step_seconds }
 
 pub type Tool = move | draw | shield | erase | wire
@@ -26,8 +28,28 @@ pub fn Hand.new() -> Hand { Hand {} }
 // The bar that a press here would pick up.
 pub fn bar_under(world: World, at: Vec2) -> BarId? { world.rig.bar_near(at, 2) }
 
+// Whether the eraser's ring covers some stuff as it moves. The tank has no plastic behind silver.
+spec fn reaches(world: World, stuff: Stuff, from: Vec2, to: Vec2) -> Bool {
+  any cell: Cell {
+    world.bath.tank.layout[cell] == stuff and is_under_eraser(cell, from, to)
+  }
+}
+
+// The silver, its wires and its coat are all just as they were.
+spec fn spares_pendant(before: World, after: World) -> Bool {
+  identical(after.rig.metal, before.rig.metal)
+    and after.rig.clips == before.rig.clips
+    and every face: Face {
+      after.bath.coat[face] == before.bath.coat[face]
+        and thickness(after.bath, face) == thickness(before.bath, face)
+    }
+}
+
 pub fn Hand.press(edit self, edit world: World, tool: Tool, at: Vec2) {
   claim keeps_coat((old world).bath, world.bath)
+  claim if tool == :erase and reaches(old world, :plastic, at, at) {
+    spares_pendant(old world, world)
+  }
 
   (@at, @travel) = (at, 0)
   @grip = match tool {

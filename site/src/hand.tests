@@ -188,3 +188,62 @@ test "erasing along a shield takes it off the star, and nothing else" {
   set_time_limit(2m)
   expect_shield_comes_off([vec2(60, 24), vec2(85, 24)])
 }
+
+// A plain model of the eraser, on the cells that have silver and plastic, hidden or not.
+data Drawing { silver: List<Cell>, plastic: List<Cell>, clips: List<Cell> }
+
+fn drawing_in(world: World) -> Drawing {
+  cells = List.filled_by(grid.cell_count, cell => Cell(cell))
+  Drawing {
+    silver: cells.filter(cell => world.rig.metal.covers(cell)),
+    plastic: cells.filter(cell => world.rig.plastic.covers(cell)),
+    clips: world.rig.clips,
+  }
+}
+
+fn is_in_ring(cell: Cell, from: Vec2, to: Vec2) -> Bool {
+  geometry.distance_to_segment(geometry.center_of(cell), from, to) <= 2.6
+}
+
+// Returns whether the stroke reached silver alone before any plastic.
+fn Drawing.erase(edit self, path: [Vec2]) -> Bool {
+  moves = List.filled_by(path.size, k => (path[max(k - 1, 0)], path[k]))
+  in_sight = @plastic.filter(cell => not @silver.has(cell))
+  to_plastic = moves.find_where(((from, to)) => in_sight.any(cell => is_in_ring(cell, from, to)))
+  to_silver = moves.find_where(((from, to)) => @silver.any(cell => is_in_ring(cell, from, to)))
+  is_silver_first = (to_silver else moves.size) < (to_plastic else moves.size)
+  for (from, to) in moves {
+    @plastic.retain(cell => not is_in_ring(cell, from, to))
+    if is_silver_first {
+      @silver.retain(cell => not is_in_ring(cell, from, to))
+      @clips.retain(cell => not is_in_ring(cell, from, to))
+    }
+  }
+
+  is_silver_first
+}
+
+// In half cells from the middle of the star's shield, so that strokes often meet it.
+type Offset = Int where -30 <= it <= 30
+
+test "any stroke of the eraser goes by the first thing that it reaches" (
+  strokes: [[(Offset, Offset); 3]; 2],
+) {
+  set_time_limit(5m)
+  var world = World(:star), hand = Hand()
+  drag(edit world, :shield, [vec2(60, 24), vec2(85, 24), vec2(70, 36)])
+  var model = drawing_in(world)
+  for stroke in strokes {
+    path = stroke.map(((x, y)) => vec2(72.5, 24) + vec2(F32(x), F32(y)) / 2)
+    before = copy world
+    hand.press(edit world, :erase, path[0])
+    for at in path[1..] { hand.move(edit world, at) }
+    hand.release(edit world)
+
+    is_silver_first = model.erase(path)
+    expect drawing_in(world) == model
+    if not is_silver_first {
+      expect world.rig.metal == before.rig.metal and thicknesses(world) == thicknesses(before)
+    }
+  }
+}

@@ -130,6 +130,10 @@ fn to_room(at: Vec2, bars: [Bar], from_edges: F32, from_bars: F32) -> F32 {
   distance
 }
 
+pub spec fn is_under_eraser(cell: Cell, from: Vec2, to: Vec2) -> Bool {
+  not (past_stroke(cell, from, to, eraser_radius) > 0)
+}
+
 // A wire goes when the metal under its clip does.
 pub fn Rig.erase(edit self, from: Vec2, to: Vec2) {
   claim identical(@bars, old @bars)
