@@ -6,7 +6,7 @@ The job is to get 10 µm on the whole outline, as evenly as you can.
 
 - **Move** the bars, or tap one to turn it. Drag through the solution to stir it.
 - **Draw** your own pendant, or pick one of five. **Erase** cuts it, and **Wire** connects a loose piece.
-- **Shield** a greedy tip with plastic, so that the current has to go round.
+- **Shield** a greedy tip with plastic, so that the current has to go round. To take a shield off without harm, start the eraser on it.
 - Lower the **voltage** for a slower and smoother coat, and turn on the **air** to keep the bath mixed.
 - **Strip** the coat to try again. Its copper is cast back into the bars.
 
@@ -23,7 +23,6 @@ It needs a browser that has WebGPU.
 ## Questions for the owner
 
 - **Should an altered pendant count toward its best?** It does, so the Star can be erased and a bead drawn in its place, for 95%. All drawings on Blank share one best, too. The alternative is a best for each shape of metal.
-- **Should the eraser spare silver while it's on plastic?** It cuts both, so following "Erase the plastic there" can bite the pendant. The alternative is that a stroke that starts on plastic takes only plastic.
 - **Must every slit be finishable?** One that's a cell wide and ten deep has under 4 µm after six minutes, with bars all round, 0.7 V and full air. It can be drawn over. The alternative is to leave such slits out of the goal.
 - **Should work be saved, or a stroke be undone?** Neither is. A reload loses the best scores without asking, and the S key strips the coat at once.
 
@@ -37,8 +36,9 @@ Copper is counted in whole grains, on a grid of cells. The physics only proposes
 4. **The thinnest spot that's reported is the true thinnest on the exposed outline,** to the nanometer, and so is the thickest. There's no report only if nothing is exposed. The chart's samples are each exposed side of a cell just once, with its true thickness. That they run clockwise, and that the chart draws them, is only tested. The panel takes a reading about eight times a second.
 5. **"Covered all over" is said just when the whole outline comes to have 10 µm,** which is all that would be exposed if the plastic were taken away. The verdict's evenness is that of the whole outline. The goal's progress is just what its thinnest spot has, up to 10 µm, or zero if it has no spots, so it's full just when the pendant is covered. That the page shows these, and keeps the best, is only tested.
 6. **The advice names what stops the plating only when it's so:** nothing exposed, a supply that's off, used-up bars, a loose piece that's exposed, or plastic that hides outline that's short of 10 µm. If any of them is so, it names one, and says nothing of how the coat is going. Its words leave out the voltage when it's at its lowest, and the air when it's full. Its choice among the other advice, which includes "No current is getting through", and that the page tells it where the knobs are, is only tested. So is its timing: the page shows new advice once it has held for 0.6 seconds, but drops one of these at the first reading where it isn't so.
-7. **The cells and wires that these rules go by are always the jeweler's.** A cell is metal, plastic or bar just when the drawing or a bar covers its center, except that plastic passes behind metal. The wires are just those that the rig has, and each is on metal. A brush adds just the cells under its stroke, where there's room for them, and the eraser takes just the cells and wires under its own. A tap takes off one wire that it touches, or else clips one on if there's metal there, and leaves all the others. The geometry that measures strokes, taps, bars, that room and the inside of a closed line is only tested. So is that the pointer works each tool, and that a bar moves when it has room.
+7. **The cells and wires that these rules go by are always the jeweler's.** A cell is metal, plastic or bar just when the drawing or a bar covers its center, except that plastic passes behind metal. The wires are just those that the rig has, and each is on metal. A brush adds just the cells under its stroke, where there's room for them. A tap takes off one wire that it touches, or else clips one on if there's metal there, and leaves all the others. The geometry that measures strokes, taps, bars, that room and the inside of a closed line is only tested. So is that the pointer works each tool, and that a bar moves when it has room.
 8. **The whole top row of the solution stays liquid,** whatever is drawn or moved, and "joined to the surface" means to any cell of it. Nothing stands in the glass, and no bar shares a cell with metal or plastic.
+9. **A stroke of the eraser that reaches plastic first never changes any silver, coat or wire.** It takes just the plastic under it. One that reaches silver alone first takes just the cells and wires under it. This is proved of each press, movement and lift, and so is that a stroke keeps to what it has settled on. That the page passes them on, from the pointer or the keyboard, is only tested, as is the geometry of the ring.
 
 The proofs are about calls that return. The sizes of the lists, and some indexes and sums, are checked as the program runs, and one that failed would stop the world. A test makes random gestures to look for that.
 
@@ -50,6 +50,14 @@ The rest is only tested:
 - How much outline each cell's side stands for, which a thickness is worked out from, and where the smooth edge runs between the cells.
 - That each cell of metal or plastic is drawn, or touches one that is, even a sliver that the eraser has left. That silver looks joined to its wire, and solution to the open bath, just when it is, apart from solution behind the corner of a loose piece.
 - The picture and the page. Tests look at pixels for the solution, pendant, bars, wires, shields, coat, lumps, ions, bubbles, rod, rings and loupes, and read the panel's figures and chart back. Others work the tools from the keyboard, and see that the page asks before work is lost. Nothing tests the room or the lines of equal voltage.
+
+## What the eraser takes
+
+A stroke goes by the first thing that its ring covers. Each one is decided afresh, and the keyboard works the same way.
+
+- **Plastic first:** it takes only plastic until it's lifted, including any that passes behind silver. All silver, coat and wires stay. If the press, or one movement of the pointer, reaches plastic and silver together, that counts as plastic.
+- **Silver alone first:** it takes everything under it.
+- Plastic that's hidden behind silver doesn't count as reached. Nor do solution, bars or glass, and until a stroke reaches something, it changes nothing.
 
 ## How a try is judged
 

@@ -5,11 +5,14 @@ import ./rig/geometry { cell_near }
 import ./rig/rig { Rig, is_under_eraser }
 import ./rules/bath { BarId }
 import ./rules/gauge { keeps_coat, thickness }
-import ./rules/grid { Cell, Face }
+import ./rules/grid { Cell, Face, cell_count }
 import ./rules/reach { Stuff }
 import ./world { World, step_seconds }
 
 pub type Tool = move | draw | shield | erase | wire
+
+// What a stroke of the eraser takes. That's settled by the first thing that it reaches.
+pub type Erasing = nothing_yet | only_plastic | everything
 
 // `offset` goes from the pointer to the bar's center. A rod follows the pointer, a little behind.
 pub type Grip =
@@ -18,7 +21,7 @@ pub type Grip =
   | rod(at: Vec2)
   | pen(path: List<Vec2>)
   | plastic
-  | eraser
+  | eraser(Erasing)
 
 // `at` is none while the pointer is away from the tank. `travel` is how far this drag has gone.
 pub type Hand { pub readonly at: Vec2? = none, pub readonly grip: Grip = :nothing, travel: F32 = 0 }
@@ -29,10 +32,22 @@ pub fn Hand.new() -> Hand { Hand {} }
 pub fn bar_under(world: World, at: Vec2) -> BarId? { world.rig.bar_near(at, 2) }
 
 // Whether the eraser's ring covers some stuff as it moves. The tank has no plastic behind silver.
-spec fn reaches(world: World, stuff: Stuff, from: Vec2, to: Vec2) -> Bool {
-  any cell: Cell {
+fn reaches(world: World, stuff: Stuff, from: Vec2, to: Vec2) -> Bool {
+  claim result == any cell: Cell {
     world.bath.tank.layout[cell] == stuff and is_under_eraser(cell, from, to)
   }
+
+  for cell in 0..cell_count {
+    if world.bath.tank.layout[cell] == stuff and is_under_eraser(cell, from, to) { return true }
+  }
+
+  false
+}
+
+// What this movement settles, for a stroke that has reached nothing before it.
+fn erasing_for(world: World, from: Vec2, to: Vec2) -> Erasing {
+  if reaches(world, :plastic, from, to) { return :only_plastic }
+  if reaches(world, :metal, from, to) { :everything } else { :nothing_yet }
 }
 
 // The silver, its wires and its coat are all just as they were.
@@ -45,11 +60,30 @@ spec fn spares_pendant(before: World, after: World) -> Bool {
     }
 }
 
+// The plastic under the eraser has gone. So have the silver and wires, if it takes everything.
+spec fn has_erased(before: World, after: World, erasing: Erasing, from: Vec2, to: Vec2) -> Bool {
+  every cell: Cell {
+    is_missed = not is_under_eraser(cell, from, to)
+    is_spared = is_missed or erasing is not :everything
+    after.rig.plastic.covers(cell) == (before.rig.plastic.covers(cell) and is_missed)
+      and after.rig.metal.covers(cell) == (before.rig.metal.covers(cell) and is_spared)
+      and after.rig.clips.has(cell) == (before.rig.clips.has(cell) and is_spared)
+  }
+}
+
 pub fn Hand.press(edit self, edit world: World, tool: Tool, at: Vec2) {
   claim keeps_coat((old world).bath, world.bath)
   claim if tool == :erase and reaches(old world, :plastic, at, at) {
     spares_pendant(old world, world)
   }
+
+  // Each stroke of the eraser is decided afresh.
+  spec erasing = erasing_for(old world, at, at)
+  claim if tool == :erase {
+    @grip == :eraser(erasing) and has_erased(old world, world, erasing, at, at)
+  }
+
+  claim if @grip is :eraser(:nothing_yet) { identical(world, old world) }
 
   (@at, @travel) = (at, 0)
   @grip = match tool {
@@ -60,7 +94,7 @@ pub fn Hand.press(edit self, edit world: World, tool: Tool, at: Vec2) {
     }
     :draw => :pen([at])
     :shield => :plastic
-    :erase => :eraser
+    :erase => :eraser(:nothing_yet)
     :wire => :nothing
   }
 
@@ -70,6 +104,20 @@ pub fn Hand.press(edit self, edit world: World, tool: Tool, at: Vec2) {
 
 pub fn Hand.move(edit self, edit world: World, to: Vec2) {
   claim keeps_coat((old world).bath, world.bath)
+
+  // The eraser keeps to what it has settled on.
+  spec start = (old @at) else to
+  claim if old @grip is :eraser(so_far) {
+    settled = if so_far is :nothing_yet { erasing_for(old world, start, to) } else { so_far }
+    @grip == :eraser(settled) and has_erased(old world, world, settled, start, to)
+  }
+
+  // A stroke that reaches plastic first does no harm, on its way there or from then on.
+  claim if @grip is :eraser(:nothing_yet) { identical(world, old world) }
+  claim if @grip is :eraser(:only_plastic) { spares_pendant(old world, world) }
+  claim if old @grip is :eraser(:nothing_yet) and reaches(old world, :plastic, start, to) {
+    @grip is :eraser(:only_plastic)
+  }
 
   from = @at else to
   @at = to
@@ -82,12 +130,16 @@ pub fn Hand.move(edit self, edit world: World, to: Vec2) {
       change_rig(edit world, (edit rig) => rig.draw_metal(from, to))
     }
     :plastic => change_rig(edit world, (edit rig) => rig.draw_plastic(from, to))
-    :eraser => change_rig(edit world, (edit rig) => rig.erase(from, to))
+    :eraser(erasing) => {
+      if erasing is :nothing_yet { erasing = erasing_for(world, from, to) }
+      rub_out(edit world, erasing, from, to)
+    }
   }
 }
 
 pub fn Hand.release(edit self, edit world: World) {
   claim keeps_coat((old world).bath, world.bath)
+  claim if old @grip is :eraser(_) { identical(world, old world) }
 
   match replace(edit @grip, :nothing) {
     :bar(id, _) if @travel < 1 => turn_bar(edit world, id)
@@ -101,6 +153,7 @@ pub fn Hand.leave(edit self) { (@at, @grip) = (none, :nothing) }
 // The rod stirs for as long as it's moving, so this is called at each step of the world.
 pub fn Hand.step(edit self, edit world: World) {
   claim identical(world.bath, (old world).bath)
+  claim if old @grip is :eraser(_) { identical(self, old self) and identical(world, old world) }
 
   if edit @grip is :rod(at) and @at is some(goal) {
     velocity = (goal - at) * 14
@@ -113,6 +166,15 @@ fn change_rig(edit world: World, change: fn(edit Rig)) {
   var rig = copy world.rig
   change(edit rig)
   world.rearrange(rig)
+}
+
+// Even a cut that takes no cell reshapes the silver's edge, so none is made until it's settled.
+fn rub_out(edit world: World, erasing: Erasing, from: Vec2, to: Vec2) {
+  match erasing {
+    :nothing_yet => {}
+    :only_plastic => change_rig(edit world, (edit rig) => rig.erase_plastic(from, to))
+    :everything => change_rig(edit world, (edit rig) => rig.erase(from, to))
+  }
 }
 
 fn drag_bar(edit world: World, id: BarId, center: Vec2) {

@@ -189,6 +189,36 @@ test "erasing along a shield takes it off the star, and nothing else" {
   expect_shield_comes_off([vec2(60, 24), vec2(85, 24)])
 }
 
+test "the shield comes off just as well from open solution, in steps or in one movement" {
+  set_time_limit(2m)
+  in_steps = List.filled_by(36, k => vec2(55 + F32(k), 24))
+  expect_shield_comes_off(each(in_steps, [vec2(55, 24), vec2(90, 24)].list()))
+}
+
+test "a tap on plastic and silver takes the plastic, and a second tap takes the silver" {
+  set_time_limit(2m)
+  var world = shielded_star()
+  drag(edit world, :erase, [vec2(67, 24)])
+  expect cells_of(world, :plastic) == 38 - 9 and cells_of(world, :metal) == 748
+  drag(edit world, :erase, [vec2(67, 24)])
+  expect cells_of(world, :plastic) == 38 - 9 and cells_of(world, :metal) == 748 - 4
+}
+
+test "a stroke that begins on silver takes everything, though plastic is hidden there" {
+  set_time_limit(2m)
+  var world = shielded_star()
+  expect world.rig.plastic.covers(cell_near(vec2(72.5, 24)))
+  drag(edit world, :erase, [vec2(72.5, 24), vec2(85, 24)])
+  expect cells_of(world, :metal) == 713 and cells_of(world, :plastic) == 19
+}
+
+test "a stroke that begins on the glass and crosses a bar has still reached nothing" {
+  var world = World(:star)
+  drag(edit world, :shield, [vec2(60, 24), vec2(85, 24)])
+  drag(edit world, :erase, [vec2(0, 24), vec2(10.5, 24), vec2(55, 24), vec2(90, 24)])
+  expect cells_of(world, :metal) == 748 and world.rig.plastic.is_empty()
+}
+
 // A plain model of the eraser, on the cells that have silver and plastic, hidden or not.
 data Drawing { silver: List<Cell>, plastic: List<Cell>, clips: List<Cell> }
 

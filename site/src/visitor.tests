@@ -61,10 +61,14 @@ pub fn count_down(tab: BrowserTab, top: Vec2, length: F32, test: fn(TestColor) -
     .count(y => test(tab.color_at(css("#tank"), x, y)))
 }
 
+pub fn point_to(tab: BrowserTab, at: Vec2) {
+  (x, y) = pixel_of(tab, at)
+  tab.point_at(css("#tank"), x, y)
+}
+
 pub fn drag(tab: BrowserTab, path: [Vec2]) {
   for k, at in path {
-    (x, y) = pixel_of(tab, at)
-    tab.point_at(css("#tank"), x, y)
+    point_to(tab, at)
     if k == 0 { tab.pointer_down() }
   }
 

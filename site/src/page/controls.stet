@@ -37,7 +37,7 @@ table hint_for(tool: Tool) -> Str {
   :move   => "Drag a bar to move it, or tap it to turn it. Drag the solution to stir."
   :draw   => "Draw in silver. A line that ends where it began is filled in."
   :shield => "Draw plastic a little way off a greedy tip, and the current has to go round."
-  :erase  => "Rub out silver or plastic."
+  :erase  => "Rub out silver and plastic. A stroke that reaches plastic first takes only plastic."
   :wire   => "Tap silver to clip a wire on, or tap a clip to take it off."
 }
 

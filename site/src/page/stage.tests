@@ -1,4 +1,6 @@
+import shading { vec2 }
 import test_tabs { BrowserTab, css, open_tab, wait }
+import ../visitor { drag, point_to }
 
 with test_tabs
 
@@ -65,4 +67,30 @@ test "the keyboard's pen is lifted when the focus leaves, which wires the drawin
   tab.focus("Voltage")
   wait(1s)
   expect tab.texts(css(".thinnest b")) != ["0.00 µm"]
+}
+
+test "a shield comes off the star without harm, by the keyboard or the pointer" {
+  set_time_limit(4m)
+  tab = at_the_tank("Star")
+  tab.press("3")
+  drag(tab, [vec2(60, 24), vec2(85, 24)])
+  wait(10s)
+  expect advises(tab, "Erase the plastic there")
+  tab.press("p")
+  tab.press("4")
+  expect advises(tab, "The supply is off")
+  expect tab.has_text(css(".hint"), "A stroke that reaches plastic first takes only plastic.")
+  ledger = tab.texts(css(".ledger li"))
+
+  if each(true, false) {
+    point_to(tab, vec2(55, 24))
+    stroke(tab, ["right"; 35])
+  } else {
+    drag(tab, [vec2(55, 24), vec2(90, 24)])
+  }
+
+  wait(300ms)
+  expect tab.texts(css(".ledger li")) == ledger
+  tab.press("p")
+  expect advises(tab, "Part of the outline is getting almost nothing")
 }

@@ -130,8 +130,24 @@ fn to_room(at: Vec2, bars: [Bar], from_edges: F32, from_bars: F32) -> F32 {
   distance
 }
 
-pub spec fn is_under_eraser(cell: Cell, from: Vec2, to: Vec2) -> Bool {
-  not (past_stroke(cell, from, to, eraser_radius) > 0)
+pub fn is_under_eraser(cell: Cell, from: Vec2, to: Vec2) -> Bool {
+  claim result == not (past_stroke(cell, from, to, eraser_radius) > 0)
+
+  not (to_eraser(center_of(cell), from, to) > 0)
+}
+
+fn to_eraser(at: Vec2, from: Vec2, to: Vec2) -> F32 {
+  distance_to_segment(at, from, to) - eraser_radius
+}
+
+// This takes plastic from behind the metal too.
+pub fn Rig.erase_plastic(edit self, from: Vec2, to: Vec2) {
+  claim identical(self, Rig { ..old self, plastic: @plastic })
+  claim every cell: Cell {
+    @plastic.covers(cell) == ((old @plastic).covers(cell) and not is_under_eraser(cell, from, to))
+  }
+
+  @plastic.cut(at => to_eraser(at, from, to))
 }
 
 // A wire goes when the metal under its clip does.
@@ -144,8 +160,8 @@ pub fn Rig.erase(edit self, from: Vec2, to: Vec2) {
       and @clips.has(cell) == ((old @clips).has(cell) and is_missed)
   }
 
-  @metal.cut(at => distance_to_segment(at, from, to) - eraser_radius)
-  @plastic.cut(at => distance_to_segment(at, from, to) - eraser_radius)
+  @erase_plastic(from, to)
+  @metal.cut(at => to_eraser(at, from, to))
   @clips.retain(cell => @metal.covers(cell))
 }
 
