@@ -38,7 +38,7 @@ Copper is counted in whole grains, on a grid of cells. The physics only proposes
 6. **The advice names what stops the plating only when it's so:** nothing exposed, a supply that's off, used-up bars, a loose piece that's exposed, or plastic that hides outline that's short of 10 µm. If any of them is so, it names one, and says nothing of how the coat is going. Its words leave out the voltage when it's at its lowest, and the air when it's full. Its choice among the other advice, which includes "No current is getting through", and that the page tells it where the knobs are, is only tested. So is its timing: the page shows new advice once it has held for 0.6 seconds, but drops one of these at the first reading where it isn't so.
 7. **The cells and wires that these rules go by are always the jeweler's.** A cell is metal, plastic or bar just when the drawing or a bar covers its center, except that plastic passes behind metal. The wires are just those that the rig has, and each is on metal. A brush adds just the cells under its stroke, where there's room for them. A tap takes off one wire that it touches, or else clips one on if there's metal there, and leaves all the others. The geometry that measures strokes, taps, bars, that room and the inside of a closed line is only tested. So is that the pointer works each tool, and that a bar moves when it has room.
 8. **The whole top row of the solution stays liquid,** whatever is drawn or moved, and "joined to the surface" means to any cell of it. Nothing stands in the glass, and no bar shares a cell with metal or plastic.
-9. **A stroke of the eraser that reaches plastic first never changes any silver, coat or wire.** It takes just the plastic under it. One that reaches silver alone first takes just the cells and wires under it. This is proved of each press, movement and lift, and so is that a stroke keeps to what it has settled on. That the page passes them on, from the pointer or the keyboard, is only tested, as is the geometry of the ring.
+9. **A stroke of the eraser that reaches plastic first never changes any silver, coat or wire.** It takes just the plastic under it. One that reaches silver alone first takes just the cells and wires under it. This is proved of each press, movement and lift, and so is that a stroke keeps to what it has settled on. That the page passes them on, from the pointer or the keyboard, is only tested, as are the ring's geometry and its color.
 
 The proofs are about calls that return. The sizes of the lists, and some indexes and sums, are checked as the program runs, and one that failed would stop the world. A test makes random gestures to look for that.
 
@@ -58,6 +58,8 @@ A stroke goes by the first thing that its ring covers. Each one is decided afres
 - **Plastic first:** it takes only plastic until it's lifted, including any that passes behind silver. All silver, coat and wires stay. If the press, or one movement of the pointer, reaches plastic and silver together, that counts as plastic.
 - **Silver alone first:** it takes everything under it.
 - Plastic that's hidden behind silver doesn't count as reached. Nor do solution, bars or glass, and until a stroke reaches something, it changes nothing.
+
+The ring has the plastic's color while a stroke takes only plastic, and while it hovers where a press would start such a stroke.
 
 ## How a try is judged
 

@@ -4,7 +4,7 @@ import ./picture/coat
 import ./rig/designs { middle }
 import ./visitor {
   color_in_loupe, color_of, count_down, drag, is_blue, is_copper, is_mint, is_pink, is_plastic,
-  is_silver, open_bath, watch,
+  is_silver, is_white, open_bath, point_to, watch,
 }
 
 with test_tabs
@@ -61,6 +61,24 @@ test "a pendant can be drawn, shielded and erased" {
   tab.click("Erase")
   drag(tab, [vec2(85, 28), vec2(112, 30)])
   expect is_blue(color_of(tab, vec2(105, 29.5))) and is_blue(color_of(tab, vec2(88, 28)))
+}
+
+test "the eraser's ring is drawn in the plastic's color over a shield, and white over silver" {
+  set_time_limit(8m)
+  tab = open_bath()
+  tab.click("Supply")
+  tab.click("Shield")
+  drag(tab, [vec2(60, 24), vec2(85, 24)])
+  tab.click("Erase")
+  point_to(tab, vec2(67, 24))
+  watch(tab, 70ms)
+  expect count_down(tab, vec2(67, 20.9), 1, is_plastic) >= 1
+  expect count_down(tab, vec2(67, 20.9), 1, is_white) == 0
+
+  point_to(tab, vec2(72.5, 24))
+  watch(tab, 70ms)
+  expect count_down(tab, vec2(72.5, 20.9), 1, is_plastic) == 0
+  expect count_down(tab, vec2(72.5, 20.9), 1, is_white) >= 1
 }
 
 test "a speck that the eraser leaves can be seen, since it holds the goal at zero" {

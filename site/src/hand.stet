@@ -150,6 +150,15 @@ pub fn Hand.release(edit self, edit world: World) {
 
 pub fn Hand.leave(edit self) { (@at, @grip) = (none, :nothing) }
 
+// Whether this stroke takes only plastic, or a press where the tool hovers would start such a one.
+pub fn Hand.takes_only_plastic(self, world: World, tool: Tool) -> Bool {
+  match @grip {
+    :eraser(erasing) => erasing is :only_plastic
+    :nothing => tool == :erase and @at is some(at) and erasing_for(world, at, at) is :only_plastic
+    else => false
+  }
+}
+
 // The rod stirs for as long as it's moving, so this is called at each step of the world.
 pub fn Hand.step(edit self, edit world: World) {
   claim identical(world.bath, (old world).bath)

@@ -80,5 +80,6 @@ pub fn is_plastic(color: TestColor) -> Bool {
   color.g > 150 and color.g > color.r and color.r > color.b
 }
 
+pub fn is_white(color: TestColor) -> Bool { min(color.r, min(color.g, color.b)) > 245 }
 pub fn is_mint(color: TestColor) -> Bool { color.g > 200 and color.r < 160 and color.g > color.b }
 pub fn is_pink(color: TestColor) -> Bool { color.r > 210 and Int(color.b) > Int(color.g) + 30 }

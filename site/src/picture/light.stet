@@ -4,6 +4,7 @@ import shading { Rgb, Vec2, Vec3, rgb, saturate, smoothstep, vec3 }
 pub const copper = rgb(0.9, 0.27, 0.095)
 pub const silver = rgb(0.66, 0.69, 0.76)
 pub const brass = rgb(0.85, 0.58, 0.2)
+pub const lime_plastic = rgb(0.5, 0.6, 0.12)
 
 const blue_bath = rgb(0.02, 0.12, 0.4)
 

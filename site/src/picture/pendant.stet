@@ -1,7 +1,7 @@
 // The jeweler's own work: the silver of the pendant, and plastic shields.
 import shading { Rgba, Vec2, noise, rgb, smoothstep, vec2 }
 import ./cells { Blended, slope }
-import ./light { polished, silver }
+import ./light { lime_plastic, polished, silver }
 
 // The silver rises to a ridge along its middle, and has a raised lip.
 pub fn metal(at: Vec2, cells: Blended) -> Rgba {
@@ -23,6 +23,6 @@ pub fn plastic(at: Vec2, cells: Blended) -> Rgba {
 
   edge = smoothstep(0.6, 0, depth)
   outward = slope(at, 0.3, place => cells.to_plastic(place))
-  color = rgb(0.5, 0.6, 0.12) + polished(rgb(0.4, 0.45, 0.2), outward * (edge * 1.4)) * (0.3 + edge)
+  color = lime_plastic + polished(rgb(0.4, 0.45, 0.2), outward * (edge * 1.4)) * (0.3 + edge)
   color.with_alpha(cover * (0.8 + edge * 0.2))
 }

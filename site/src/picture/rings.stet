@@ -5,10 +5,12 @@ import ../rig/rig { eraser_radius, metal_radius, plastic_radius }
 import ../rules/gauge { Survey }
 import ../world { World }
 import ./lens { Lens }
+import ./light { lime_plastic }
 
 pub data Ring { at: Vec2, radius: F32, color: Rgb }
 
-// Shows where the tool is and how wide, or that a bar can be picked up.
+// Shows where the tool is and how wide, that a bar can be picked up, or that silver is safe from
+// the eraser.
 pub fn for_pointer(world: World, pointer: Hand, tool: Tool) -> Ring? {
   at = try pointer.at
   radius: F32 = match tool {
@@ -23,7 +25,11 @@ pub fn for_pointer(world: World, pointer: Hand, tool: Tool) -> Ring? {
     :wire => 1.2
   }
 
-  Ring { at, radius, color: white }
+  Ring {
+    at,
+    radius,
+    color: if pointer.takes_only_plastic(world, tool) { lime_plastic } else { white },
+  }
 }
 
 // These have the colors of the two loupes' rims.
