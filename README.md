@@ -22,7 +22,6 @@ It needs a browser that has WebGPU.
 
 ## Questions for the owner
 
-- **Should an altered pendant count toward its best?** It does, so the Star can be erased and a bead drawn in its place, for 95%. All drawings on Blank share one best, too. The alternative is a best for each shape of metal.
 - **Must every slit be finishable?** One that's a cell wide and ten deep has under 4 µm after six minutes, with bars all round, 0.7 V and full air. It can be drawn over. The alternative is to leave such slits out of the goal.
 - **Should work be saved, or a stroke be undone?** Neither is. A reload loses the best scores without asking, and the S key strips the coat at once.
 
@@ -34,11 +33,12 @@ Copper is counted in whole grains, on a grid of cells. The physics only proposes
 2. **Copper settles only on metal that's connected to the supply.** That means that the supply is on, and that a path of metal cells, joined side to side, leads to a wire. No step of the world changes the coat anywhere else, thins it, or wears the bars while the supply is off. Moving, drawing, erasing, wiring or stirring never adds to it, and outline that's still there keeps just the copper and the thickness that it had. That any copper is proposed at all is only tested.
 3. **Neither of two walls that face the same cell is served ahead of the other.** Connected metal takes all that's proposed for it if the cell in front of it has enough for all its walls. If not, they all go short in proportion, rounded down to a grain, whatever order they come in. That the physics proposes about the same for walls that the rig treats alike is only tested.
 4. **The thinnest spot that's reported is the true thinnest on the exposed outline,** to the nanometer, and so is the thickest. There's no report only if nothing is exposed. The chart's samples are each exposed side of a cell just once, with its true thickness. That they run clockwise, and that the chart draws them, is only tested. The panel takes a reading about eight times a second.
-5. **"Covered all over" is said just when the whole outline comes to have 10 µm,** which is all that would be exposed if the plastic were taken away. The verdict's evenness is that of the whole outline. The goal's progress is just what its thinnest spot has, up to 10 µm, or zero if it has no spots, so it's full just when the pendant is covered. That the page shows these, and keeps the best, is only tested.
+5. **"Covered all over" is said just when the whole outline comes to have 10 µm,** which is all that would be exposed if the plastic were taken away. The verdict's evenness is that of the whole outline. The goal's progress is just what its thinnest spot has, up to 10 µm, or zero if it has no spots, so it's full just when the pendant is covered. That the page shows these is only tested.
 6. **The advice names what stops the plating only when it's so:** nothing exposed, a supply that's off, used-up bars, a loose piece that's exposed, or plastic that hides outline that's short of 10 µm. If any of them is so, it names one, and says nothing of how the coat is going. Its words leave out the voltage when it's at its lowest, and the air when it's full. Its choice among the other advice, which includes "No current is getting through", and that the page tells it where the knobs are, is only tested. So is its timing: the page shows new advice once it has held for 0.6 seconds, but drops one of these at the first reading where it isn't so.
 7. **The cells and wires that these rules go by are always the jeweler's.** A cell is metal, plastic or bar just when the drawing or a bar covers its center, except that plastic passes behind metal. The wires are just those that the rig has, and each is on metal. A brush adds just the cells under its stroke, where there's room for them. A tap takes off one wire that it touches, or else clips one on if there's metal there, and leaves all the others. The geometry that measures strokes, taps, bars, that room and the inside of a closed line is only tested. So is that the pointer works each tool, and that a bar moves when it has room.
 8. **The whole top row of the solution stays liquid,** whatever is drawn or moved, and "joined to the surface" means to any cell of it. Nothing stands in the glass, and no bar shares a cell with metal or plastic.
 9. **A stroke of the eraser that reaches plastic first never changes any silver, coat or wire.** It takes just the plastic under it. One that reaches silver alone first takes just the cells and wires under it. This is proved of each press, movement and lift, and so is that a stroke keeps to what it has settled on. That the page passes them on, from the pointer or the keyboard, is only tested, as are the ring's geometry and its color.
+10. **The best for a shape of silver is the highest verdict that exactly those cells have had,** and there's none before the first. A verdict changes no other shape's best, and no best is ever lost. That the page keeps them from when it's loaded, and at every frame shows the one for the silver in the tank, is only tested.
 
 The proofs are about calls that return. The sizes of the lists, and some indexes and sums, are checked as the program runs, and one that failed would stop the world. A test makes random gestures to look for that.
 
@@ -64,6 +64,10 @@ The ring has the plastic's color while a stroke takes only plastic, and while it
 ## How a try is judged
 
 A pendant is judged as it would come out of the tank. The goal's progress, the verdict, its evenness and the best score go by the whole outline that would be exposed if all the plastic were taken away. Outline that's under plastic, or shut in by it, counts with the coat that it has. So masking a part that already has its 10 µm is fair, and masking a bare one holds the goal at zero. A hole that the metal itself seals doesn't count.
+
+A best belongs to a shape of silver, and two shapes are the same just when the same cells are silver. Plastic, wires, bars, knobs and the button that you began from make no difference. The panel shows the best for the shape that's in the tank, or none if that has had no verdict. Changing the silver loses no best, so when a shape comes back, its best does too.
+
+Any shape can get a verdict, and it counts for the shape that's in the tank at that moment. So you may add a piece to draw current off a tip, and erase it before the end. A verdict comes only as the outline goes from short of the goal to covered. If the piece was covered too, and is then erased whole, what's left needs a try of its own.
 
 While plastic hides outline that's short of the goal, the advice says so. Only a supply that's off, used-up bars or a loose piece is named first.
 
@@ -91,7 +95,7 @@ It's all in `site/src`. Start with `world.stet`, which steps everything on the C
 | `rules/` | The copper, what's connected and exposed, and the gauges, with their proofs |
 | `rig/` | Drawings, bars and wires, and how they become cells and an outline, with the proofs of that |
 | `physics/` | The field, the flow, plating, ions and bubbles |
-| `hand.stet`, `readings.stet`, `verdict.stet` | What the pointer does, what the instruments say, and how a try is judged |
+| `hand.stet`, `readings.stet`, `verdict.stet` | What the pointer does, what the instruments say, and how a try is judged and its best kept |
 | `picture/` | The shaders |
 | `page/` | The controls, the panel and the frame loop |
 

@@ -4,16 +4,19 @@ import ./rig/designs { Design }
 import ./rules/sketch { at, settle_on, tank_of }
 import ./world { World }
 
-// A speck of metal, whose left side has the thinnest coat and whose other three have the thickest.
-fn coat_of(thinnest: Size, thickest: Size) -> Bath {
-  var bath = Bath(tank_of(["", ".@"]))
+// Gives a speck of metal the thinnest coat on its left side, and the thickest on its other three.
+fn coat_speck(edit bath: Bath, speck: Cell, thinnest: Size, thickest: Size) {
   for side in 0..4 {
-    face = grid.face_of(at(1, 1), side)
+    face = grid.face_of(speck, side)
     grains = gauge.grains_per_nanometer * if side == grid.west { thinnest } else { thickest }
     bath.dissolve(0, grid.beyond(face) else panic("no cell"), grains)
     _ = settle_on(edit bath, face, grains)
   }
+}
 
+fn coat_of(thinnest: Size, thickest: Size) -> Bath {
+  var bath = Bath(tank_of(["", ".@"]))
+  coat_speck(edit bath, at(1, 1), thinnest, thickest)
   bath
 }
 
@@ -97,4 +100,32 @@ test "the evenness counts a thinnest or a thickest spot that's under plastic" {
   var bath = coat_of(10_000, 40_000), judge = Judge()
   bath.rearrange(tank_of(each(["...", "=@.", "..."], [".=.", ".@=", ".=."], ["===", "=@=", "==="])))
   expect judge.inspect(bath) == 25
+}
+
+test "a best goes by the cells of silver, and not by plastic, wires or bars" {
+  var judge = Judge()
+  expect judge.inspect(coat_of(10_000, 40_000)) == 25
+  for same in [["", ".#"], ["==", "=@..B"]] { expect judge.best_for(Bath(tank_of(same))) == 25 }
+  for other in [["", ""], ["", "..@"], ["", ".@#"], ["", ".="]] {
+    expect judge.best_for(Bath(tank_of(other))) is none
+  }
+}
+
+test "a verdict counts for the silver that's left, once a spare piece has been erased" {
+  var bath = coat_of(10_000, 40_000), judge = Judge()
+  bath.rearrange(tank_of(["", ".@.@"]))
+  expect judge.inspect(bath) is none
+  bath.rearrange(tank_of(["", ".@"]))
+  expect judge.inspect(bath) == 25 and judge.best_for(bath) == 25
+  expect judge.best_for(Bath(tank_of(["", ".@.@"]))) is none
+}
+
+test "silver that's left when a judged piece is erased whole needs a try of its own" {
+  var bath = coat_of(10_000, 40_000), judge = Judge()
+  bath.rearrange(tank_of(["", ".@.@"]))
+  coat_speck(edit bath, at(3, 1), 10_000, 50_000)
+  expect judge.inspect(bath) == 20
+  bath.rearrange(tank_of(["", ".@"]))
+  expect judge.inspect(bath) is none and judge.best_for(bath) is none
+  expect judge.inspect(coat_of(0, 0)) is none and judge.inspect(coat_of(10_000, 40_000)) == 25
 }

@@ -1,13 +1,11 @@
-// The goal, and the best that the visitor has done with each pendant.
+// The goal, and the best that the visitor has done with the silver that's in the tank.
 import widgets/toasts
 import ../readings { goal_nanometers }
-import ../rig/designs { Design }
 import ../rules/bath { Bath }
 import ../verdict { Judge, rank_for }
-import ./controls
 
 var judge = Judge()
-var best = Map<Design, Int>()
+var best: Int? = none
 
 pub fn consider(bath: Bath) {
   evenness = @judge.inspect(bath) else return
@@ -16,8 +14,9 @@ pub fn consider(bath: Bath) {
     kind: :success,
     duration: 12s,
   )
-  @best[controls.design] = max(@best.get(controls.design) else 0, evenness)
 }
+
+pub fn show_best(bath: Bath) { @best = @judge.best_for(bath) }
 
 pub view Goal(nanometers: Int) {
   <section class="target">
@@ -31,7 +30,7 @@ pub view Goal(nanometers: Int) {
       value="{nanometers}"
     ></progress>
     <p id="best" class="muted">
-      if @best.get(controls.design) is some(evenness) {
+      if @best is some(evenness) {
         "Your best is {evenness}% even: {rank_for(evenness)}."
       } else {
         "The more even it is by then, the better."

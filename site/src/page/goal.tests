@@ -1,7 +1,7 @@
 import random
 import shading { Vec2, vec2 }
 import test_tabs { BrowserTab, becomes_true, css, open_tab, wait }
-import ../visitor { drag }
+import ../visitor { drag, point_to }
 
 with test_tabs
 
@@ -24,12 +24,10 @@ fn use_tool(tab: BrowserTab, tool: Str, path: [Vec2]) {
   drag(tab, path)
 }
 
-// Goes back and forth over all that a ready-made pendant covers.
+// Begins in the middle of a ready-made pendant, and goes back and forth over all that it covers.
 fn erase_pendant(tab: BrowserTab) {
-  use_tool(tab, "Erase", List.filled_by(28, k => {
-    vec2(if k % 4 is 0 | 3 { 45 } else { 100 }, 10 + 4 * F32(k / 2))
-  }))
-
+  rows = List.filled_by(28, k => vec2(if k % 4 is 0 | 3 { 45 } else { 100 }, 10 + 4 * F32(k / 2)))
+  use_tool(tab, "Erase", [dot].list() + rows)
   expect tab.texts(css(".loupes b")) == ["–", "–"]
 }
 
@@ -62,27 +60,112 @@ test "a dot that's plated in the star's place earns the star no best" {
   expect shown_best(tab) is none
 }
 
+// Hangs the bars all round, with 0.7 V and full air, and strips the coat.
+fn set_up_carefully(tab: BrowserTab) {
+  use_tool(tab, "Move", [vec2(25.5, 15), vec2(104, 16)])
+  use_tool(tab, "Move", [vec2(10.5, 27), vec2(41, 16)])
+  use_tool(tab, "Move", [vec2(30.5, 58), vec2(104, 56)])
+  use_tool(tab, "Move", [vec2(15.5, 48), vec2(41, 56)])
+  tab.type("Voltage", "7")
+  tab.type("Air", "100")
+  strip(tab)
+}
+
+test "the star's best outlasts other work, and is back whenever the star is" {
+  set_time_limit(15m)
+  tab = open_slowly()
+  set_up_carefully(tab)
+  tab.click("Fast forward")
+  first = verdict_of(tab)
+  expect 37 <= first <= 39 and shown_best(tab) == first
+
+  // With no coat, nothing that follows can earn the star a new verdict.
+  tab.click("Supply")
+  strip(tab)
+  use_tool(tab, "Shield", [vec2(60, 24), vec2(85, 24)])
+  use_tool(tab, "Move", [vec2(41, 16), vec2(20, 16)])
+  use_tool(tab, "Wire", [dot])
+  expect shown_best(tab) == first
+  use_tool(tab, "Draw", [vec2(115, 37)])
+  expect shown_best(tab) is none
+  use_tool(tab, "Erase", [vec2(115, 37)])
+  expect shown_best(tab) == first
+
+  erase_pendant(tab)
+  use_tool(tab, "Draw", [dot])
+  strip(tab)
+  expect shown_best(tab) is none
+  tab.click("Supply")
+  for_the_dot = verdict_of(tab)
+  expect for_the_dot > 90 and shown_best(tab) == for_the_dot
+  start_over(tab, "Star")
+  expect shown_best(tab) == first
+}
+
+test "a dot's best goes when it's drawn on, and is back with the same dot" {
+  set_time_limit(4m)
+  tab = open_slowly()
+  start_over(tab, "Blank")
+  drag(tab, [dot])
+  first = verdict_of(tab)
+  expect shown_best(tab) == first
+  drag(tab, [dot, vec2(90, 37)])
+  expect shown_best(tab) is none
+
+  start_over(tab, "Blank")
+  drag(tab, [dot])
+  expect shown_best(tab) == first
+}
+
+test "the best follows the silver at each frame, and not just at each reading" {
+  set_time_limit(4m)
+  tab = open_slowly()
+  start_over(tab, "Blank")
+  drag(tab, [dot])
+  first = verdict_of(tab)
+  strip(tab)
+
+  tab.set_frame_rate(60)
+  wait(100ms)
+  point_to(tab, vec2(115, 37))
+  for (key, expected) in [("2", none), ("4", some(first))] {
+    tab.press(key)
+    tab.pointer_down()
+    tab.pointer_up()
+    wait(17ms)
+    expect shown_best(tab) == expected
+  }
+}
+
 // Two beads can come and go, each with its own wire. Nothing else changes the silver.
 const beads = [vec2(60.5, 32.5), vec2(60.5, 44.5)]
-type Step = toggle_bead(Int) | plate | shield | turn_bar | begin_with(Text)
+type Beads = [Bool; 2]
+type Step = change_to(Beads) | plate | shield | turn_bar | begin_with(Text)
+
+// Each shape is plated twice, in a shuffled order and with other work in between.
+fn shuffled_steps(edit rng: random.Rng) -> List<Step> {
+  shapes: List<Beads> = [[true, false], [false, true], [true, true]]
+  var rounds: List<List<Step>> = (shapes + shapes).map(shape => [:change_to(shape), :plate])
+  rounds.extend([[:shield], [:turn_bar], [:begin_with("Blank")], [:begin_with("Heart")]])
+  rng.shuffle(edit rounds)
+  rounds.flat_map(round => round) + shapes.map(shape => Step.change_to(shape))
+}
 
 test "whatever is done, the best that's shown is the highest verdict on just that silver" {
   set_time_limit(15m)
   tab = open_slowly()
   start_over(tab, "Blank")
   tab.click("Supply")
-  var rng = random.new(each(1, 2)), has_bead = [false, false], verdicts = List<([Bool; 2], Int)>()
-  var steps: List<Step> = [:shield, :turn_bar, :begin_with("Blank"), :begin_with("Heart")]
-  for _ in 0..6 { steps.extend([:toggle_bead(0), :toggle_bead(1), :plate]) }
-  rng.shuffle(edit steps)
-  for step in steps {
+  var rng = random.new(1), has_bead = [false, false], verdicts = List<(Beads, Int)>()
+  for step in shuffled_steps(edit rng) {
     match step {
-      :toggle_bead(k) => {
-        use_tool(tab, if has_bead[k] { "Erase" } else { "Draw" }, [beads[k]])
-        if not has_bead[k] and has_bead[1 - k] { use_tool(tab, "Wire", [beads[k]]) }
-        has_bead[k] = not has_bead[k]
+      :change_to(wanted) => for k, bead in beads {
+        if has_bead[k] == wanted[k] { continue }
+        use_tool(tab, if wanted[k] { "Draw" } else { "Erase" }, [bead])
+        if wanted[k] and has_bead[1 - k] { use_tool(tab, "Wire", [bead]) }
+        has_bead[k] = wanted[k]
       }
-      :plate => if has_bead.has(true) {
+      :plate => {
         tab.type("Voltage", "{rng.between(12, 25)}")
         tab.click("Supply")
         verdicts.push((has_bead, verdict_of(tab)))

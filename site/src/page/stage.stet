@@ -82,6 +82,9 @@ task play {
       last_reading = now
     }
 
+    // This can't wait for a reading, or new silver would be shown with the old one's best.
+    goal.show_best(world.bath)
+
     if @has_gpu == true {
       drawn.follow(world)
       draw(Scene(world, drawn, hand, controls.tool, @latest?.survey), loupes)
