@@ -1,6 +1,7 @@
 import random
 import shading { Vec2, vec2 }
 import test_tabs { BrowserTab, becomes_true, css, open_tab, wait }
+import ../rig/designs { Design }
 import ../visitor { drag, point_to }
 
 with test_tabs
@@ -48,6 +49,16 @@ fn verdict_of(tab: BrowserTab) -> Int {
   evenness = tab.texts(css("#evenness"))[0].cut('%').0.to_int() else panic("no evenness")
   expect tab.has_text(css("body"), "Covered all over, and {evenness}% even")
   evenness
+}
+
+test "on every pendant, the goal asks for 10 microns all over" {
+  set_time_limit(2m)
+  tab = open_slowly()
+  tab.click("Supply")
+  for design in Design.all {
+    start_over(tab, design.label)
+    expect tab.texts(css(".target h2")) == ["Get 10 µm all over 0%"]
+  }
 }
 
 test "a dot that's plated in the star's place earns the star no best" {
