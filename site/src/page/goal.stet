@@ -21,7 +21,7 @@ pub fn show_best(bath: Bath) { @best = @judge.best_for(bath) }
 pub view Goal(nanometers: Int) {
   <section class="target">
     <h2>
-      "Get {goal_nanometers / 1000} µm on the thinnest spot"
+      "Get {goal_nanometers / 1000} µm all over"
       <b>"{nanometers * 100 / goal_nanometers}%"</b>
     </h2>
     <progress
