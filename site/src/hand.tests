@@ -155,6 +155,15 @@ test "erasing in open water leaves the coat as thick as it was" {
   expect thicknesses(world) == before
 }
 
+test "erasing a dot that's far away leaves the coat as thick as it was" {
+  var world = World(:maple)
+  run_for(edit world, 2)
+  before = thicknesses(world)
+  drag(edit world, :draw, [vec2(110, 10)])
+  drag(edit world, :erase, [vec2(110, 10)])
+  expect thicknesses(world) == before
+}
+
 fn cells_of(world: World, stuff: Stuff) -> Int {
   world.bath.tank.layout.count(each => each == stuff)
 }
