@@ -12,7 +12,7 @@ The job is to get 10 µm on the whole outline, as evenly as you can.
 
 With a keyboard, tab to the tank. The arrow keys move the tool, five cells at a time with Shift, and Space presses it for as long as it's held.
 
-Nothing is saved. Once you've changed what's in the tank, the page asks before it hangs another pendant, and has the browser ask before a reload.
+Once you've changed what's in the tank, the page asks before it hangs another pendant, and has the browser ask before a reload.
 
 It needs a browser that has WebGPU.
 
@@ -20,10 +20,10 @@ It needs a browser that has WebGPU.
     stet prove    # proves the claims
     stet test     # runs the tests, some of them in Chromium
 
-## Questions for the owner
+## Its limits
 
-- **Must every slit be finishable?** One that's a cell wide and ten deep has under 4 µm after six minutes, with bars all round, 0.7 V and full air. It can be drawn over. The alternative is to leave such slits out of the goal.
-- **Should work be saved, or a stroke be undone?** Neither is. A reload loses the best scores without asking, and the S key strips the coat at once.
+- **A deep slit stays in the goal, however long it takes,** since it would really come out bare. One that's a cell wide and ten deep has under 4 µm after six minutes, with bars all round, 0.7 V and full air. It can be drawn over.
+- **There's no saving or undoing.** A reload loses the best scores without asking, and the S key strips the coat at once.
 
 ## The rules that it keeps
 
@@ -81,7 +81,7 @@ The thinnest and thickest figures, their loupes and the chart, with its own "% e
 - The solution never overflows. What a drawing or a bar pushes aside is shared among the other cells in proportion to what they hold, so a large drawing has a stronger, darker bath.
 - A loose piece blocks the current as plastic does. Real metal would pass some along.
 - Where the solution is below an eighth of its strength, a wall takes only in proportion to what's left, so some copper gets past the mouth of a notch.
-- Air mixes the bath in two ways. Its bubbles drive the flow, and it speeds up diffusion everywhere, which stands for eddies too fine for the grid. That's what feeds the bottom of a narrow notch. A slit that's much deeper than the maple's notches may still take too long to finish.
+- Air mixes the bath in two ways. Its bubbles drive the flow, and it speeds up diffusion everywhere, which stands for eddies too fine for the grid. That's what feeds the bottom of a narrow notch.
 - The coat doesn't change the pendant's shape in the field. It's drawn a cell deep for each 10 µm at first, and is squeezed as it thickens, so read it by its rings. The lumps are a drawing of how much of it went on rough.
 - The streaks are markers that move faster than the copper does, and aren't counted.
 - If outline is erased or drawn over, its coat goes back to the bars. If an edit only changes its slant, its coat is measured over the area that it was laid on, until it's stripped.
