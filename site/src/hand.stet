@@ -46,6 +46,10 @@ fn reaches(world: World, stuff: Stuff, from: Vec2, to: Vec2) -> Bool {
 
 // What this movement settles, for a stroke that has reached nothing before it.
 fn erasing_for(world: World, from: Vec2, to: Vec2) -> Erasing {
+  spec reaches_plastic = reaches(world, :plastic, from, to)
+  claim (result is :only_plastic) == reaches_plastic
+  claim (result is :everything) == (reaches(world, :metal, from, to) and not reaches_plastic)
+
   if reaches(world, :plastic, from, to) { return :only_plastic }
   if reaches(world, :metal, from, to) { :everything } else { :nothing_yet }
 }
@@ -73,6 +77,7 @@ spec fn has_erased(before: World, after: World, erasing: Erasing, from: Vec2, to
 
 pub fn Hand.press(edit self, edit world: World, tool: Tool, at: Vec2) {
   claim keeps_coat((old world).bath, world.bath)
+  claim identical(@at, some(at))
   claim if tool == :erase and reaches(old world, :plastic, at, at) {
     spares_pendant(old world, world)
   }
@@ -104,6 +109,7 @@ pub fn Hand.press(edit self, edit world: World, tool: Tool, at: Vec2) {
 
 pub fn Hand.move(edit self, edit world: World, to: Vec2) {
   claim keeps_coat((old world).bath, world.bath)
+  claim identical(@at, some(to))
 
   // The eraser keeps to what it has settled on.
   spec start = (old @at) else to
@@ -115,9 +121,6 @@ pub fn Hand.move(edit self, edit world: World, to: Vec2) {
   // A stroke that reaches plastic first does no harm, on its way there or from then on.
   claim if @grip is :eraser(:nothing_yet) { identical(world, old world) }
   claim if @grip is :eraser(:only_plastic) { spares_pendant(old world, world) }
-  claim if old @grip is :eraser(:nothing_yet) and reaches(old world, :plastic, start, to) {
-    @grip is :eraser(:only_plastic)
-  }
 
   from = @at else to
   @at = to
