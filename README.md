@@ -9,10 +9,11 @@ The job is to get 10 µm on the whole outline, as evenly as you can.
 - **Shield** a greedy tip with plastic, so that the current has to go round. To take a shield off without harm, start the eraser on it.
 - Lower the **voltage** for a slower and smoother coat, and turn on the **air** to keep the bath mixed.
 - **Strip** the coat to try again. Its copper is cast back into the bars.
+- The **notebook** has an entry for each verdict, and for each time that you **write it down**. Any of them can be **set up** again.
 
 With a keyboard, tab to the tank. The arrow keys move the tool, five cells at a time with Shift, and Space presses it for as long as it's held.
 
-Once you've changed what's in the tank, the page asks before it hangs another pendant, and has the browser ask before a reload.
+Once you've changed what's in the tank, the page asks before it hangs another pendant or sets up an entry. The notebook and the tank are kept in the browser, so they outlast a reload.
 
 It needs a browser that has WebGPU.
 
@@ -23,7 +24,7 @@ It needs a browser that has WebGPU.
 ## Its limits
 
 - **A deep slit stays in the goal, however long it takes,** since it would really come out bare. One that's a cell wide and ten deep has under 4 µm after six minutes, with bars all round, 0.7 V and full air. It can be drawn over.
-- **There's no saving or undoing.** A reload loses the best scores without asking, and the S key strips the coat at once.
+- **The coat isn't saved, and there's no undoing.** A reload strips it, and so does the S key, at once.
 
 ## The rules that it keeps
 
@@ -65,13 +66,31 @@ The ring has the plastic's color while a stroke takes only plastic, and while it
 
 A pendant is judged as it would come out of the tank. The goal's progress, the verdict, its evenness and the best score go by the whole outline that would be exposed if all the plastic were taken away. Outline that's under plastic, or shut in by it, counts with the coat that it has. So masking a part that already has its 10 µm is fair, and masking a bare one holds the goal at zero. A hole that the metal itself seals doesn't count.
 
-A best belongs to a shape of silver, and two shapes are the same just when the same cells are silver. Plastic, wires, bars, knobs and the button that you began from make no difference. The panel shows the best for the shape that's in the tank, or none if that has had no verdict. Changing the silver loses no best, so when a shape comes back, its best does too.
+A best belongs to a shape of silver, and two shapes are the same just when the same cells are silver. Plastic, wires, bars, knobs and the button that you began from make no difference. The panel shows the notebook's highest verdict for the shape that's in the tank, or none if it has none. Changing the silver loses no best, so when a shape comes back, its best does too.
 
 Any shape can get a verdict, and it counts for the shape that's in the tank at that moment. So you may add a piece to draw current off a tip, and erase it before the end. A verdict comes only as the outline goes from short of the goal to covered. If the piece was covered too, and is then erased whole, what's left needs a try of its own.
 
 While plastic hides outline that's short of the goal, the advice says so. Only a supply that's off, used-up bars or a loose piece is named first.
 
 The thinnest and thickest figures, their loupes and the chart, with its own "% even", go by the exposed outline.
+
+## The notebook
+
+A *rig* is the silver, plastic, wires and bars.
+
+- **The clock** counts the bath's own seconds while the supply is on, so fast forward doesn't change a try's time. Stripping, hanging a pendant or setting up an entry zeroes it.
+- **Each verdict writes one entry.** "Write it down" writes one whenever there's silver in the tank. That has the goal's percentage in place of a verdict, even at 100%, and never counts toward a best. An entry's thinnest and thickest go by the whole outline, as the goal does.
+- **"Hands-on"** means that the rig, the voltage or the air was changed, or the solution was stirred by hand, after the clock had started, even if it was changed back. The two switches don't count, and nor does a tap on the solution or a gesture that changes nothing.
+- **Entries are listed newest first,** and a switch narrows them to the silver that's in the tank. Each shape's highest verdict is marked "Best", the earliest if they tie.
+- **"Set up"** puts an entry's rig in place of all that's in the tank, with its voltage, its air, its pendant's button and a stripped coat. The two switches and the tool stay as they are. That rig counts as unchanged until you change it.
+- **"Remove"** asks first, and nothing else drops or alters an entry.
+
+## What's saved
+
+- A reload brings back the notebook, the pendant's button, the voltage, the air, the rig as the last finished gesture left it, and whether that counts as changed.
+- Tabs share the notebook, and each keeps its own tank. A reload gets the tank that was saved last. That's whenever a gesture ends, a knob is turned, a pendant is hung or an entry is set up.
+- If saving fails, the page says so and works on, and has the browser ask before a reload.
+- If something that's saved is damaged, or has a rig that the tank's rules forbid, the page says so and opens the rest. For a damaged tank, it hangs the Star. A damaged entry is left where it's saved.
 
 ## What the brief left open
 
