@@ -1,6 +1,6 @@
 import math { tau }
 import shading { direction, vec2 }
-import ./jeweler { run_for, survey_of }
+import ./jeweler { run_for, set_voltage, survey_of }
 import ./rig/designs { Design, middle }
 import ./rig/outline { Point }
 import ./rules/gauge
@@ -95,7 +95,7 @@ test "a name of seven letters can have all of them plated" {
 
 test "bars all round make a more even coat, and shields at the tips improve on that" {
   var world = World(:star)
-  world.set_supply(true, 1)
+  set_voltage(edit world, 10)
   one_sided = evenness_after_a_try(edit world)
 
   for id, goal in [vec2(98, 14), vec2(47, 14), vec2(44, 48), vec2(101, 48)] {
@@ -173,7 +173,7 @@ fn shielded_star() -> World {
   var world = World(:star)
   drag(edit world, :shield, [vec2(60, 24), vec2(85, 24)])
   run_for(edit world, 10)
-  world.set_supply(false, 2)
+  world.set_supply(false)
   expect cells_of(world, :metal) == 748 and cells_of(world, :plastic) == 38
   expect world.rig.clips.size == 1
   world
@@ -188,7 +188,7 @@ fn expect_shield_comes_off(path: [Vec2]) {
   expect world.rig.metal == before.rig.metal and world.rig.clips == before.rig.clips
   expect thicknesses(world) == thicknesses(before)
 
-  world.set_supply(true, 2)
+  world.set_supply(true)
   run_for(edit world, 1)
   expect readings.read(world).advice is not :hidden | :loose
 }

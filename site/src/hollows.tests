@@ -2,7 +2,8 @@
 import math { tau }
 import shading { direction, vec2 }
 import ./jeweler {
-  are_within_a_fifth, careful_rig, change_rig, coat_at, point_at, run_for, star_tip, survey_of,
+  are_within_a_fifth, careful_rig, change_rig, coat_at, point_at, run_for, set_air, set_voltage,
+  star_tip, survey_of,
 }
 import ./readings { goal_nanometers }
 import ./rig/bar { Bar }
@@ -25,7 +26,7 @@ test "the heart's notch keeps gaining, on both of its walls" {
 test "with no air, the walls of the star's lower hollow lag behind the tips together" {
   set_time_limit(15m)
   var world = careful_rig(:star)
-  world.air = 0
+  set_air(edit world, 0)
   run_for(edit world, 180)
   (left, right) = (coat_at(world, vec2(71.6, 48.5)), coat_at(world, vec2(73.4, 48.5)))
   expect are_within_a_fifth(left, right)
@@ -63,7 +64,7 @@ const right_notch = vec2(79.5, 30.7)
 test "with no air a deep notch lags badly but never stops, and stirring it helps" {
   set_time_limit(8m)
   var world = careful_rig(:maple)
-  world.air = 0
+  set_air(edit world, 0)
   run_for(edit world, 45)
   (left, right) = (coat_at(world, left_notch), coat_at(world, right_notch))
   for tick in 0..30 * 60 {
@@ -83,7 +84,7 @@ test "full air doesn't stop a notch from paling, or the tips from outrunning it 
   expect world.bath.dissolved[point_at(world, left_notch).outside] < full_strength / 2
   expect coat_at(world, tip.at) > 3 * coat_at(world, left_notch)
 
-  world.set_supply(true, 4)
+  set_voltage(edit world, 40)
   run_for(edit world, 3)
   expect world.cathode.growth[tip.face].roughness > 3000
 }
@@ -91,7 +92,7 @@ test "full air doesn't stop a notch from paling, or the tips from outrunning it 
 test "shaking a bar on the far side of the tank doesn't feed a pale notch" {
   set_time_limit(4m)
   var world = careful_rig(:maple)
-  world.air = 0
+  set_air(edit world, 0)
   run_for(edit world, 30)
   notch = point_at(world, right_notch).outside
   before = world.bath.dissolved[notch]

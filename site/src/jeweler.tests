@@ -1,6 +1,7 @@
 // What a careful jeweler sets up and measures, for the tests that plate a pendant for minutes.
 import math
 import shading { Vec2, vec2 }
+import ./knobs { Air, Knobs, Tenths }
 import ./rig/bar { Bar }
 import ./rig/designs { Design, middle }
 import ./rig/outline { Point }
@@ -19,8 +20,7 @@ pub fn careful_rig(design: Design) -> World {
     if design == :moon { rig.toggle_clip(vec2(84.5, 37)) }
   })
 
-  world.set_supply(true, 0.7)
-  world.air = 1
+  world.turn(Knobs { tenths_of_a_volt: 7, percent_air: 100 })
   world.strip()
   world
 }
@@ -29,6 +29,14 @@ pub fn change_rig(edit world: World, change: fn(edit Rig)) {
   var rig = copy world.rig
   change(edit rig)
   world.rearrange(rig)
+}
+
+pub fn set_voltage(edit world: World, tenths_of_a_volt: Tenths) {
+  world.turn(Knobs { ..world.knobs, tenths_of_a_volt })
+}
+
+pub fn set_air(edit world: World, percent_air: Air) {
+  world.turn(Knobs { ..world.knobs, percent_air })
 }
 
 pub fn run_for(edit world: World, seconds: Int) {

@@ -1,5 +1,6 @@
 import shading { vec2 }
-import ./jeweler { careful_rig, run_for }
+import ./jeweler { careful_rig, run_for, set_voltage }
+import ./knobs { Tenths }
 import ./rig/designs { Design }
 
 fn advice_after_a_moment(edit world: World) -> Advice {
@@ -9,7 +10,7 @@ fn advice_after_a_moment(edit world: World) -> Advice {
 
 fn advice_for(design: Design, is_on: Bool = true) -> Advice {
   var world = World(design)
-  world.set_supply(is_on, 2)
+  world.set_supply(is_on)
   advice_after_a_moment(edit world)
 }
 
@@ -30,13 +31,13 @@ test "a pendant that's boxed in with no bar has nothing exposed, and gets no cop
 }
 
 // All that's said in a minute of plating the maple with full air.
-fn said_of_the_maple(volts: F64) -> List<Text> {
+fn said_of_the_maple(tenths: Tenths) -> List<Text> {
   var world = careful_rig(:maple), said = List<Text>()
-  world.set_supply(true, volts)
+  set_voltage(edit world, tenths)
   for _ in 0..60 {
     run_for(edit world, 1)
     said.push(read(world).advice
-      .words(Limits { is_voltage_lowest: volts == 0.7, is_air_full: true }))
+      .words(Limits { is_voltage_lowest: tenths == 7, is_air_full: true }))
   }
 
   said
@@ -44,12 +45,12 @@ fn said_of_the_maple(volts: F64) -> List<Text> {
 
 test "with full air, the advice never says to turn it up" {
   set_time_limit(5m)
-  expect not said_of_the_maple(4).any(text => text.contains("air"))
+  expect not said_of_the_maple(40).any(text => text.contains("air"))
 }
 
 test "at the lowest voltage, the advice never says to lower it" {
   set_time_limit(5m)
-  expect not said_of_the_maple(0.7).any(text => text.contains("voltage"))
+  expect not said_of_the_maple(7).any(text => text.contains("voltage"))
 }
 
 test "a thickness is shown to the hundredth of a micron below it" (nanometers: u32) {

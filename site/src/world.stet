@@ -1,5 +1,6 @@
 // The whole tank, moving on a step at a time. Nothing here needs a GPU.
 import shading { Vec2 }
+import ./knobs { Knobs }
 import ./physics/anodes { Anode }
 import ./physics/bubbles { Bubbles }
 import ./physics/cathode { Cathode }
@@ -16,7 +17,7 @@ import ./rules/grid { Face }
 
 pub const step_seconds = 1.0 / 60.0
 
-// `air` runs from 0 to 1, and `grains_per_second` is how fast the pendant is being plated.
+// `grains_per_second` is how fast the pendant is being plated.
 // `is_altered` says whether the rig has been changed since the pendant was hung.
 pub type World {
   pub readonly rig: Rig,
@@ -28,8 +29,7 @@ pub type World {
   pub readonly flow: Flow,
   pub readonly ions: Ions = Ions(),
   pub readonly bubbles: Bubbles = Bubbles(),
-  pub readonly volts: F64 = 2.0,
-  pub air: F64 = 0.0,
+  pub readonly knobs: Knobs = Knobs {},
   pub readonly grains_per_second: F64 = 0.0,
   pub readonly time: F64 = 0.0,
   pub readonly is_altered: Bool = false,
@@ -106,15 +106,21 @@ pub fn World.point_on(self, face: Face) -> Point? {
   @outline.first_where(point => point.face == face)
 }
 
-pub fn World.set_supply(edit self, is_on: Bool, volts: F64) {
+pub fn World.set_supply(edit self, is_on: Bool) {
   claim @bath.is_switched_on == is_on and @bath.coat == (old @bath).coat
 
-  (@bath.is_switched_on, @volts) = (is_on, volts)
+  @bath.is_switched_on = is_on
+}
+
+pub fn World.turn(edit self, knobs: Knobs) {
+  claim @knobs == knobs and identical(@bath, old @bath)
+
+  @knobs = knobs
 }
 
 // The voltage across the bath. There's none once the bars have all been eaten away.
 pub fn World.drive(self) -> F64 {
-  if @bath.is_switched_on and @bath.bars.any(grains => grains > 0) { @volts } else { 0.0 }
+  if @bath.is_switched_on and @bath.bars.any(grains => grains > 0) { @knobs.volts() } else { 0.0 }
 }
 
 pub fn World.step(edit self) {
@@ -132,7 +138,7 @@ pub fn World.step(edit self) {
   plated = @cathode.plate(edit @bath, @outline, @field, volts, step_seconds)
   anodes.dissolve(edit @anodes, edit @bath, @field, plated)
   @flow.step(@bath, step_seconds)
-  transport.spread(edit @bath, @field.potentials(), @flow, volts, @air, step_seconds)
+  transport.spread(edit @bath, @field.potentials(), @flow, volts, @knobs.air(), step_seconds)
   @move_ions(step_seconds)
   @move_bubbles()
   @grains_per_second = F64(plated) / step_seconds
@@ -140,7 +146,7 @@ pub fn World.step(edit self) {
 
 fn World.solve_field(edit self, sweeps: Int) {
   sources = anodes.contacts(@anodes, @bath)
-  sinks = @cathode.contacts(@bath, @outline, @volts)
+  sinks = @cathode.contacts(@bath, @outline, @knobs.volts())
   @field.solve(sources, sinks, sweeps)
 }
 
@@ -150,7 +156,7 @@ fn World.move_ions(edit self, seconds: F64) {
 }
 
 fn World.move_bubbles(edit self) {
-  @bubbles.blow(@air, step_seconds)
+  @bubbles.blow(@knobs.air(), step_seconds)
   @bubbles.fizz(@outline, @cathode, step_seconds)
   @bubbles.rise(edit @flow, @rig, step_seconds)
 }

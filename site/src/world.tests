@@ -1,5 +1,5 @@
 import shading { vec2 }
-import ./jeweler { change_rig, coat_at, point_at, run_for }
+import ./jeweler { change_rig, coat_at, point_at, run_for, set_air, set_voltage }
 import ./readings
 import ./rig/designs { middle }
 import ./rig/geometry { cell_near }
@@ -41,7 +41,7 @@ test "a piece with no wire stays bare, and is reported as the thinnest" {
 
 test "nothing is plated or dissolved while the supply is off" {
   var world = World(:star)
-  world.set_supply(false, 2)
+  world.set_supply(false)
   run_for(edit world, 1)
   expect world.bath.coat.sum() == 0 and world.bath.bars.all(grains => grains == bath.fresh_bar)
 }
@@ -55,7 +55,7 @@ test "spent solution rises from the pendant, and rich solution sinks from the ba
 
 test "tips go rough and hollows don't, and nothing does at a gentle voltage" {
   var fierce = World(:star), gentle = World(:star)
-  gentle.set_supply(true, 0.8)
+  set_voltage(edit gentle, 8)
   run_for(edit fierce, 5)
   run_for(edit gentle, 5)
   expect fierce.cathode.growth[point_near(fierce, near_tip).face].roughness > 3000
@@ -69,7 +69,7 @@ test "ions head from the bars toward the pendant, and none set out while the sup
   crossing = world.ions.all.filter(ion => 34 < ion.at.x < 42)
   expect crossing.size > 30 and crossing.all(ion => ion.velocity.x > 0)
 
-  world.set_supply(false, 2)
+  world.set_supply(false)
   run_for(edit world, 1)
   expect world.ions.all.all(ion => ion.age > 0.99)
 }
@@ -80,7 +80,7 @@ fn mean_strength_at_outline(world: World) -> F64 {
 
 test "air stirs fresh solution up to the pendant" {
   var still = World(:star), stirred = World(:star)
-  stirred.air = 1
+  set_air(edit stirred, 100)
   run_for(edit still, 15)
   run_for(edit stirred, 15)
   expect mean_strength_at_outline(stirred) > mean_strength_at_outline(still) + 0.08
@@ -109,8 +109,7 @@ test "when the bars are used up the current stops, and stripping starts it again
 test "the bath stays sane when it's whipped at full voltage, and calms down afterward" {
   set_time_limit(2m)
   var world = World(:maple)
-  world.set_supply(true, 4)
-  world.air = 1
+  world.turn(Knobs { tenths_of_a_volt: 40, percent_air: 100 })
   for tick in 0..900 {
     turn = shading.direction(F32(tick) * 0.05)
     world.stir(middle + turn * 27, turn.perpendicular() * 24)
@@ -119,8 +118,8 @@ test "the bath stays sane when it's whipped at full voltage, and calms down afte
 
   expect world.bath.dissolved.all(grains => grains < 3 * full_strength)
 
-  world.set_supply(false, 4)
-  world.air = 0
+  world.set_supply(false)
+  set_air(edit world, 0)
   world.strip()
   run_for(edit world, 20)
   expect (world.flow.east + world.flow.south).all(speed => speed.abs() < 2)
@@ -147,13 +146,13 @@ test "a plaque that takes up most of the tank is plated" {
 test "round a drawing of any size, a mixed bath stays level until the supply is on, and then plates" {
   set_time_limit(3m)
   var world = with_plaque(each(110, 90, 70, 50, 30, 0))
-  world.set_supply(false, 2)
+  world.set_supply(false)
   run_for(edit world, 10)
   (top, bottom) =
     (strength_of(world, cell_near(vec2(2, 2))), strength_of(world, cell_near(vec2(2, 69))))
   expect (top / bottom - 1).abs() < 0.002
 
-  world.set_supply(true, 2)
+  world.set_supply(true)
   run_for(edit world, 5)
   expect world.grains_per_second > 1_000_000
   expect (world.bath.dissolved.sum() - bath.fresh_solution).abs() < full_strength

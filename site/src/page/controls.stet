@@ -3,26 +3,20 @@ import icons { Icon }
 import widgets/dialog
 import widgets/shortcuts { Command }
 import ../hand { Tool }
+import ../knobs { Knobs, air_step, fewest_tenths, full_air, most_tenths }
 import ../readings { Limits }
 import ../rig/designs { Design }
 import ./orders
-
-const fewest_tenths = 7
-const full_air = 100
 
 pub var tool = Tool.move
 pub var design = Design.star
 pub var is_switched_on = true
 pub var is_fast = false
-var tenths_of_a_volt = 20
-var percent_air = 0
-
-pub live volts = F64(@tenths_of_a_volt) / 10
-pub live air = F64(@percent_air) / full_air
+var dialed = Knobs {}
 
 pub live limits = Limits {
-  is_voltage_lowest: @tenths_of_a_volt == fewest_tenths,
-  is_air_full: @percent_air == full_air,
+  is_voltage_lowest: @dialed.tenths_of_a_volt == fewest_tenths,
+  is_air_full: @dialed.percent_air == full_air,
 }
 
 table label_of(tool: Tool) -> Str {
@@ -58,6 +52,11 @@ action hang(design: Design, has_work: Bool) {
   @design = design
   @tool = if design == :blank { :draw } else { :move }
   orders.send(:hang(design))
+}
+
+fn turn(to: Knobs) {
+  @dialed = to
+  orders.send(:turn(to))
 }
 
 pub type Action = pick(Tool) | switch_supply | fast_forward | strip
@@ -127,15 +126,24 @@ pub view Supply() {
         id="voltage"
         type="range"
         min="{fewest_tenths}"
-        max="40"
-        value={edit @tenths_of_a_volt}
+        max="{most_tenths}"
+        value={@dialed.tenths_of_a_volt}
+        on.input={turn(Knobs { ..@dialed, tenths_of_a_volt: value })}
       />
-      <span class="number">"{@volts.to_fixed(1)} V"</span>
+      <span class="number">"{@dialed.volts().to_fixed(1)} V"</span>
     </div>
     <div class="knob">
       <label for="air">"Air"</label>
-      <input id="air" type="range" min="0" max="{full_air}" step="5" value={edit @percent_air}/>
-      <span class="number">"{@percent_air}%"</span>
+      <input
+        id="air"
+        type="range"
+        min="0"
+        max="{full_air}"
+        step="{air_step}"
+        value={@dialed.percent_air}
+        on.input={turn(Knobs { ..@dialed, percent_air: value })}
+      />
+      <span class="number">"{@dialed.percent_air}%"</span>
     </div>
     <button class="primary" on.click={run(:strip)}>"Strip the coat and try again"</button>
   </section>

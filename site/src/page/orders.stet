@@ -1,8 +1,9 @@
 // What the visitor has asked for since the last frame. Handlers add to it, and the world takes it.
 import shading { Vec2 }
+import ../knobs { Knobs }
 import ../rig/designs { Design }
 
-pub type Order = press(Vec2) | move(Vec2) | release | leave | hang(Design) | strip
+pub type Order = press(Vec2) | move(Vec2) | release | leave | hang(Design) | strip | turn(Knobs)
 
 var waiting: List<Order> = []
 

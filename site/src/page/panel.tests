@@ -1,5 +1,6 @@
 import shading { vec2 }
 import test_tabs { BrowserTab, becomes_true, css, open_tab, wait }
+import ../jeweler { set_voltage }
 import ../readings
 import ../visitor { drag }
 import ../world { World }
@@ -15,7 +16,7 @@ fn number_in(tab: BrowserTab, selector: Str) -> F64 {
 
 fn readings_after(steps: Int) -> readings.Readings {
   var world = World(:star)
-  world.set_supply(true, 1)
+  set_voltage(edit world, 10)
   for _ in 0..steps { world.step() }
   readings.read(world)
 }

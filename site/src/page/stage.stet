@@ -93,8 +93,7 @@ task play {
 }
 
 fn step(edit world: World, edit hand: Hand, edit loupes: [Loupe; 2]) {
-  world.set_supply(controls.is_switched_on, controls.volts)
-  world.air = controls.air
+  world.set_supply(controls.is_switched_on)
   hand.step(edit world)
   for _ in 0..if controls.is_fast { fast_forward } else { 1 } { world.step() }
   if @latest?.survey is some(survey) {
@@ -111,6 +110,7 @@ fn obey(order: Order, edit world: World, edit hand: Hand) {
     :leave => hand.leave()
     :hang(design) => world.hang(design)
     :strip => world.strip()
+    :turn(knobs) => world.turn(knobs)
   }
 }
 

@@ -1,4 +1,4 @@
-import ../jeweler { are_within_a_fifth, careful_rig }
+import ../jeweler { are_within_a_fifth, careful_rig, set_voltage }
 import ../rig/designs { Design }
 import ../rules/tank { surface }
 import ../world { World, step_seconds }
@@ -7,7 +7,7 @@ import ../world { World, step_seconds }
 // of each other from fresh solution.
 fn alike_walls(world: World) -> List<(Point, Point)> {
   var bath = copy world.bath, cathode = Cathode(), pairs = List<(Point, Point)>()
-  _ = cathode.plate(edit bath, world.outline, world.field, world.volts, step_seconds)
+  _ = cathode.plate(edit bath, world.outline, world.field, world.knobs.volts(), step_seconds)
   for k, a in world.outline {
     for b in world.outline[..k] {
       if a.outside != b.outside or (area_of(bath, a) - area_of(bath, b)).abs() > 0.05 { continue }
@@ -26,7 +26,7 @@ fn plated_from_a_trickle(world: World, grains: Size) -> Bath {
   for cell in fronts { bath.carry(cell, surface, full_strength) }
   for _ in 0..max(4000 / grains, 40) {
     for cell in fronts { bath.carry(surface, cell, grains) }
-    _ = cathode.plate(edit bath, world.outline, world.field, world.volts, step_seconds)
+    _ = cathode.plate(edit bath, world.outline, world.field, world.knobs.volts(), step_seconds)
   }
 
   bath
@@ -35,7 +35,7 @@ fn plated_from_a_trickle(world: World, grains: Size) -> Bath {
 test "walls that gain alike from fresh solution gain alike from the palest" {
   set_time_limit(8m)
   var world = careful_rig(each(Design.star, :maple, :heart, :key, :moon))
-  world.set_supply(true, each(0.7, 4.0))
+  set_voltage(edit world, each(7, 40))
   for _ in 0..60 { world.step() }
   world.strip()
 
