@@ -131,7 +131,8 @@ aside b { color: var(--foreground); font-weight: 600; font-variant-numeric: tabu
 .toasts { --toasts-inset: auto 23rem 5rem auto; }
 
 .supply { display: grid; gap: 0.5rem; }
-.switches { display: flex; gap: 1.5rem; }
+.switches { display: flex; align-items: center; gap: 1.5rem; }
+#clock { margin-left: auto; }
 .knob { display: grid; grid-template-columns: 3.5rem 1fr 2.6rem; align-items: center; gap: 0.5rem; }
 .knob .number { text-align: right; }
 

@@ -32,7 +32,7 @@ view Page() {
         <panel.Profile samples={readings.samples} evenness={readings.survey?.evenness()}/>
         <panel.AdviceLine advice={readings.advice} limits={controls.limits}/>
       }
-      <controls.Supply/>
+      <controls.Supply seconds={stage.latest?.seconds else 0}/>
       if stage.latest is some(readings) { <panel.Ledger tally={readings.tally}/> }
     </aside>
     <dialog.ConfirmDialog/>

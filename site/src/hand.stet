@@ -7,7 +7,7 @@ import ./rules/bath { BarId }
 import ./rules/gauge { keeps_coat, thickness }
 import ./rules/grid { Cell, Face, cell_count }
 import ./rules/reach { Stuff }
-import ./world { World, step_seconds }
+import ./world { World, notes_meddling, step_seconds }
 
 pub type Tool = move | draw | shield | erase | wire
 
@@ -122,11 +122,14 @@ pub fn Hand.move(edit self, edit world: World, to: Vec2) {
   claim if @grip is :eraser(:nothing_yet) { identical(world, old world) }
   claim if @grip is :eraser(:only_plastic) { spares_pendant(old world, world) }
 
+  claim if old @grip is :rod(_) { notes_meddling(old world, world, to != start) }
+
   from = @at else to
   @at = to
   @travel += (to - from).length()
   match edit @grip {
-    :nothing | :rod(_) => {}
+    :nothing => {}
+    :rod(_) => if to != from { world.meddle() }
     :bar(id, offset) => drag_bar(edit world, id, to + offset)
     :pen(path) => {
       if (to - path[path.size - 1]).length() > 1 { path.push(to) }

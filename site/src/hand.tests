@@ -286,3 +286,44 @@ test "any stroke of the eraser goes by the first thing that it reaches" (
     }
   }
 }
+
+test "a try is hands-on once the rig is changed or the bath stirred, after its clock has started" {
+  (tool, path) = each(
+    (Tool.move, [vec2(10.5, 27)].list()),
+    (Tool.move, [vec2(110, 20), vec2(110, 30)].list()),
+    (Tool.draw, [vec2(110, 30)].list()),
+    (Tool.shield, [vec2(110, 30)].list()),
+    (Tool.erase, [middle].list()),
+    (Tool.wire, [middle].list()),
+  )
+  var early = World(:star), late = World(:star)
+  early.set_supply(false)
+  drag(edit early, tool, path)
+  early.set_supply(true)
+  early.step()
+  expect not early.is_hands_on
+
+  late.step()
+  late.set_supply(false)
+  drag(edit late, tool, path)
+  expect late.is_hands_on
+  late.strip()
+  expect not late.is_hands_on
+}
+
+test "a gesture that changes nothing and stirs nothing isn't hands-on" {
+  var world = World(:star)
+  world.step()
+  for tool in [Tool.move, :erase, :wire] { drag(edit world, tool, [vec2(110, 30)]) }
+  expect not world.is_hands_on
+}
+
+test "a knob that's turned and turned back is hands-on, though no step came between" {
+  var world = World(:star)
+  world.step()
+  set_voltage(edit world, 20)
+  expect not world.is_hands_on
+  set_voltage(edit world, 21)
+  set_voltage(edit world, 20)
+  expect world.is_hands_on
+}

@@ -58,13 +58,15 @@ claim every advice: Advice, is_voltage_lowest: Bool, is_air_full: Bool {
 }
 
 // `survey` and `samples` are of the exposed outline, and the samples go clockwise round each piece,
-// from its top. `progress` is how many of the goal's nanometers the whole outline has.
+// from its top. `progress` is how many of the goal's nanometers the whole outline has, and
+// `seconds` is the clock.
 pub data Readings {
   survey: Survey?,
   progress: Int,
   tally: Tally,
   samples: List<Sample>,
   advice: Advice,
+  seconds: Size,
 }
 
 spec fn is_hiding(bath: Bath) -> Bool {
@@ -96,7 +98,7 @@ spec fn exposes_loose_metal(bath: Bath) -> Bool {
 
 pub fn read(world: World) -> Readings {
   claim result.survey == gauge.survey(world.bath) and result.tally == gauge.tally(world.bath)
-  claim result.progress == progress(world.bath)
+  claim result.progress == progress(world.bath) and result.seconds == world.seconds_plated()
 
   // The gauge can survey other extents too, so this says outright which one is reported.
   claim match result.survey {
@@ -150,6 +152,7 @@ pub fn read(world: World) -> Readings {
     tally: gauge.tally(world.bath),
     samples,
     advice: advise(world, exposed),
+    seconds: world.seconds_plated(),
   }
 }
 
@@ -216,3 +219,7 @@ pub fn microns(nanometers: Int) -> Text {
 }
 
 expect microns(9_999) == "9.99 µm" and microns(12_050) == "12.05 µm"
+
+pub fn clock(seconds: Size) -> Text { "{seconds / 60}:{(seconds % 60).zero_pad(2)}" }
+
+expect clock(0) == "0:00" and clock(67) == "1:07" and clock(3_660) == "61:00"

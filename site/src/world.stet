@@ -15,10 +15,12 @@ import ./rules/bath { Bath, is_connected }
 import ./rules/gauge { keeps_coat }
 import ./rules/grid { Face }
 
-pub const step_seconds = 1.0 / 60.0
+const steps_per_second = 60
+pub const step_seconds = 1.0 / steps_per_second
 
 // `grains_per_second` is how fast the pendant is being plated.
-// `is_altered` says whether the rig has been changed since the pendant was hung.
+// `is_altered` says whether the rig has been changed since the pendant was hung. `steps_plated` is
+// this coat's clock, and `is_hands_on` says whether the jeweler has stepped in since that started.
 pub type World {
   pub readonly rig: Rig,
   pub readonly bath: Bath,
@@ -33,10 +35,15 @@ pub type World {
   pub readonly grains_per_second: F64 = 0.0,
   pub readonly time: F64 = 0.0,
   pub readonly is_altered: Bool = false,
+  pub readonly steps_plated: Size = 0,
+  pub readonly is_hands_on: Bool = false,
 }
   // The bath's rules go by its tank, and the jeweler draws and sees the rig. They never differ.
   claim @rig.is_shown_by(@bath.tank)
   claim is_outline_of(@outline, @bath.tank)
+
+  // Nothing that's done before the clock starts is held against a try.
+  claim if @is_hands_on { @steps_plated > 0 }
 
 pub fn World.new(design: Design) -> World {
   claim every face: Face { result.bath.coat[face] == 0 }
@@ -65,14 +72,35 @@ fn World.start_current(edit self) {
   for _ in 0..120 { @move_ions(0.08) }
 }
 
+pub fn World.seconds_plated(self) -> Size { @steps_plated / steps_per_second }
+
+// The clock is as it was, and a change makes the try hands-on if that had started.
+pub spec fn notes_meddling(before: World, after: World, has_meddled: Bool) -> Bool {
+  after.steps_plated == before.steps_plated
+    and after.is_hands_on == (before.is_hands_on or (has_meddled and before.steps_plated > 0))
+}
+
+// The jeweler has done something that the rig and the knobs alone wouldn't repeat.
+pub fn World.meddle(edit self) {
+  claim notes_meddling(old self, self, true)
+  claim identical(self, World { ..old self, is_hands_on: @is_hands_on })
+
+  if @steps_plated > 0 { @is_hands_on = true }
+}
+
 pub fn World.rearrange(edit self, take rig: Rig) {
   claim identical(@rig, rig)
   claim keeps_coat(old @bath, @bath)
+  claim notes_meddling(old self, self, rig != old @rig)
+
+  if rig != @rig {
+    @is_altered = true
+    @meddle()
+  }
 
   @bath.rearrange(rig.tank())
   @outline = outline.trace(rig, @bath.tank)
   @anodes = anodes.find(rig, @bath.tank)
-  if rig != @rig { @is_altered = true }
   @rig = rig
   @cathode.forget_bare_faces(@bath)
   @field.fit(@bath.tank)
@@ -83,7 +111,9 @@ pub fn World.rearrange(edit self, take rig: Rig) {
 pub fn World.strip(edit self) {
   claim every face: Face { @bath.coat[face] == 0 }
   claim identical(@rig, old @rig)
+  claim @steps_plated == 0 and not @is_hands_on
 
+  (@steps_plated, @is_hands_on) = (0, false)
   @bath.strip()
   @bath.mix()
   @cathode.forget_bare_faces(@bath)
@@ -91,6 +121,7 @@ pub fn World.strip(edit self) {
 
 pub fn World.hang(edit self, design: Design) {
   claim every face: Face { @bath.coat[face] == 0 }
+  claim @steps_plated == 0
 
   @rearrange(Rig(design))
   @is_altered = false
@@ -108,13 +139,16 @@ pub fn World.point_on(self, face: Face) -> Point? {
 
 pub fn World.set_supply(edit self, is_on: Bool) {
   claim @bath.is_switched_on == is_on and @bath.coat == (old @bath).coat
+  claim notes_meddling(old self, self, false)
 
   @bath.is_switched_on = is_on
 }
 
 pub fn World.turn(edit self, knobs: Knobs) {
   claim @knobs == knobs and identical(@bath, old @bath)
+  claim notes_meddling(old self, self, knobs != old @knobs)
 
+  if knobs != @knobs { @meddle() }
   @knobs = knobs
 }
 
@@ -131,8 +165,11 @@ pub fn World.step(edit self) {
   claim every face: Face { @bath.coat[face] >= (old @bath).coat[face] }
   claim (old @bath).is_switched_on or @bath.bars == (old @bath).bars
   claim identical(@rig, old @rig) and @bath.is_switched_on == (old @bath).is_switched_on
+  claim @steps_plated == old @steps_plated + if @bath.is_switched_on { 1 } else { 0 }
+  claim @is_hands_on == old @is_hands_on
 
   @time += step_seconds
+  if @bath.is_switched_on { @steps_plated += 1 }
   @solve_field(6)
   volts = @drive()
   plated = @cathode.plate(edit @bath, @outline, @field, volts, step_seconds)

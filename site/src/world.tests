@@ -157,3 +157,18 @@ test "round a drawing of any size, a mixed bath stays level until the supply is 
   expect world.grains_per_second > 1_000_000
   expect (world.bath.dissolved.sum() - bath.fresh_solution).abs() < full_strength
 }
+
+test "the clock counts the bath's seconds while the supply is on, until a strip or a new pendant" {
+  var world = World(:star)
+  run_for(edit world, 2)
+  world.set_supply(false)
+  run_for(edit world, 1)
+  expect world.seconds_plated() == 2
+
+  if each(true, false) { world.strip() } else { world.hang(:heart) }
+  world.set_supply(true)
+  for _ in 0..59 { world.step() }
+  expect world.seconds_plated() == 0
+  world.step()
+  expect world.seconds_plated() == 1
+}

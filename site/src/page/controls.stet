@@ -4,7 +4,7 @@ import widgets/dialog
 import widgets/shortcuts { Command }
 import ../hand { Tool }
 import ../knobs { Knobs, air_step, fewest_tenths, full_air, most_tenths }
-import ../readings { Limits }
+import ../readings { Limits, clock }
 import ../rig/designs { Design }
 import ./orders
 
@@ -114,11 +114,19 @@ pub view Tools() {
   <p class="hint muted">{hint_for(@tool)}</p>
 }
 
-pub view Supply() {
+pub view Supply(seconds: Size) {
   <section class="supply" aria-label="Supply">
     <div class="switches">
       <label><input type="checkbox" role="switch" checked={edit @is_switched_on}/>"Supply"</label>
       <label><input type="checkbox" role="switch" checked={edit @is_fast}/>"Fast forward"</label>
+      <b
+        id="clock"
+        role="timer"
+        aria-label="Time plated"
+        data-tip="How long this coat has been plated"
+      >
+        {clock(seconds)}
+      </b>
     </div>
     <div class="knob">
       <label for="voltage">"Voltage"</label>

@@ -57,3 +57,21 @@ test "once the work has been given up, there's nothing to ask about" {
   tab.reload()
   expect tab.browser_messages() == []
 }
+
+test "the clock runs with the supply, faster with fast forward, and starts again with a strip" {
+  set_time_limit(2m)
+  tab = open_slowly()
+  wait(2.5s)
+  expect tab.texts(css("#clock")) == ["0:02"]
+  tab.click("Supply")
+  wait(2s)
+  expect tab.texts(css("#clock")) == ["0:02"]
+
+  tab.click("Strip the coat and try again")
+  wait(210ms)
+  expect tab.texts(css("#clock")) == ["0:00"]
+  tab.click("Fast forward")
+  tab.click("Supply")
+  wait(1.6s)
+  expect tab.texts(css("#clock")) == ["0:04"]
+}
