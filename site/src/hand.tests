@@ -1,6 +1,6 @@
 import math { tau }
 import shading { direction, vec2 }
-import ./jeweler { run_for, set_voltage, survey_of }
+import ./jeweler { run_for, set_voltage, shielded_careful_star, survey_of }
 import ./rig/designs { Design, middle }
 import ./rig/outline { Point }
 import ./rules/gauge
@@ -326,4 +326,22 @@ test "a knob that's turned and turned back is hands-on, though no step came betw
   set_voltage(edit world, 21)
   set_voltage(edit world, 20)
   expect world.is_hands_on
+}
+
+test "a rig is set up whole, though a bar lies where its silver goes and silver where a bar goes" {
+  written = shielded_careful_star()
+  var world = World(:blank)
+  drag(edit world, :draw, [vec2(98, 16), vec2(110, 16)])
+  drag(edit world, :move, [vec2(25.5, 15), vec2(72, 37)])
+  drag(edit world, :move, [vec2(72, 37)])
+  set_voltage(edit world, 40)
+  run_for(edit world, 1)
+  expect world.rig.bars[0] == Bar { center: vec2(72, 37), is_upright: false }
+
+  world.set_up(written.setup())
+  expect world.setup() == written.setup() and world.outline == written.outline
+  expect cells_of(world, :metal) == 748 and cells_of(world, :plastic) == 100
+  expect world.rig.clips.size == 1 and world.design == :star and world.drive() == 0.7
+  expect gauge.tally(world.bath) == gauge.Tally { bars: 2000, solution: 760, coat: 0 }
+  expect not world.is_altered and not world.is_hands_on and world.seconds_plated() == 0
 }

@@ -61,3 +61,21 @@ pub fn are_within_a_fifth(a: Int, b: Int) -> Bool { 5 * (a - b).abs() <= min(a, 
 pub fn star_tip(k: Int) -> Vec2 {
   middle + vec2(0, 1) + shading.direction((F32(k) / 5 - 0.25) * math.tau) * 24
 }
+
+// One shield off each of the star's tips, from one place to another.
+pub const five_shields = [
+  (vec2(67.5, 11), vec2(77.5, 11)),
+  (vec2(96.5, 25), vec2(99.5, 34.5)),
+  (vec2(92.5, 57), vec2(84.5, 63)),
+  (vec2(60.5, 63), vec2(52.5, 57)),
+  (vec2(45.5, 34.5), vec2(48.5, 25)),
+]
+
+pub fn shielded_careful_star() -> World {
+  var world = careful_rig(:star)
+  change_rig(edit world, (edit rig) => {
+    for (from, to) in five_shields { rig.draw_plastic(from, to) }
+  })
+
+  world
+}

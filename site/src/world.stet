@@ -14,14 +14,16 @@ import ./rig/rig { Rig }
 import ./rules/bath { Bath, is_connected }
 import ./rules/gauge { keeps_coat }
 import ./rules/grid { Face }
+import ./setup { Setup }
 
 const steps_per_second = 60
 pub const step_seconds = 1.0 / steps_per_second
 
 // `grains_per_second` is how fast the pendant is being plated.
-// `is_altered` says whether the rig has been changed since the pendant was hung. `steps_plated` is
+// `is_altered` says whether the rig has been changed since it was hung or set up. `steps_plated` is
 // this coat's clock, and `is_hands_on` says whether the jeweler has stepped in since that started.
 pub type World {
+  pub readonly design: Design,
   pub readonly rig: Rig,
   pub readonly bath: Bath,
   pub readonly outline: List<Point>,
@@ -31,7 +33,7 @@ pub type World {
   pub readonly flow: Flow,
   pub readonly ions: Ions = Ions(),
   pub readonly bubbles: Bubbles = Bubbles(),
-  pub readonly knobs: Knobs = Knobs {},
+  pub readonly knobs: Knobs,
   pub readonly grains_per_second: F64 = 0.0,
   pub readonly time: F64 = 0.0,
   pub readonly is_altered: Bool = false,
@@ -48,10 +50,20 @@ pub type World {
 pub fn World.new(design: Design) -> World {
   claim every face: Face { result.bath.coat[face] == 0 }
 
-  rig = Rig(design)
+  World.resume(Setup(design), is_altered: false)
+}
+
+// A world that has the rig and the knobs of an earlier visit, and a bare pendant.
+pub fn World.resume(setup: Setup, is_altered: Bool) -> World {
+  claim result.is_fresh_from(setup) and result.is_altered == is_altered
+
+  rig = setup.rig
   tank = rig.tank()
   var world = World {
+    design: setup.design,
     rig,
+    knobs: setup.knobs,
+    is_altered,
     bath: Bath(tank),
     outline: outline.trace(rig, tank),
     anodes: anodes.find(rig, tank),
@@ -62,6 +74,18 @@ pub fn World.new(design: Design) -> World {
 
   world.start_current()
   world
+}
+
+pub fn World.setup(self) -> Setup { Setup { design: @design, rig: @rig, knobs: @knobs } }
+
+// It has exactly this rig, these knobs and this button, with no coat and a clock at zero.
+pub spec fn World.is_fresh_from(self, setup: Setup) -> Bool {
+  identical(@rig, setup.rig)
+    and @knobs == setup.knobs
+    and @design == setup.design
+    and @steps_plated == 0
+    and not @is_hands_on
+    and every face: Face { @bath.coat[face] == 0 }
 }
 
 // The current is already running when a pendant appears.
@@ -121,10 +145,18 @@ pub fn World.strip(edit self) {
 
 pub fn World.hang(edit self, design: Design) {
   claim every face: Face { @bath.coat[face] == 0 }
-  claim @steps_plated == 0
+  claim @is_fresh_from(Setup(design, knobs: old @knobs)) and not @is_altered
 
-  @rearrange(Rig(design))
-  @is_altered = false
+  @set_up(Setup(design, knobs: @knobs))
+}
+
+// Puts a rig in place of all that's in the tank.
+pub fn World.set_up(edit self, setup: Setup) {
+  claim @is_fresh_from(setup) and not @is_altered
+  claim @bath.is_switched_on == (old @bath).is_switched_on
+
+  @rearrange(setup.rig)
+  (@design, @knobs, @is_altered) = (setup.design, setup.knobs, false)
   @strip()
   @start_current()
 }

@@ -1,0 +1,11 @@
+// All that a try begins from.
+import ./knobs { Knobs }
+import ./rig/designs { Design }
+import ./rig/rig { Rig }
+
+// `design` is the pendant that the rig began as, whose button is lit.
+pub data Setup { design: Design, rig: Rig, knobs: Knobs }
+
+pub fn Setup.new(design: Design, knobs: Knobs = Knobs {}) -> Setup {
+  Setup { design, rig: Rig(design), knobs }
+}
