@@ -140,6 +140,7 @@ test "the tank stands up to any gestures" (design: Design, gestures: [Gesture; 4
     expect world.field.potentials().all(potential => -1 < potential < 2)
     expect world.outline.all(point => point.at.is_finite())
     expect is_in_unbroken_loops(world.outline)
+    expect Rig.of(world.rig.parts()) == world.rig
   }
 }
 

@@ -11,10 +11,14 @@ import ./geometry {
 }
 import ./shape { Shape }
 
+part parts
 part submerged
 
 // Metal is kept this far from the bars, or it would short the supply.
 const clearance: F32 = 2.5
+
+// Plastic and other bars are kept this far from a bar.
+const bar_gap: F32 = 1.2
 
 pub const metal_radius: F32 = 1.7
 pub const plastic_radius: F32 = 0.9
@@ -114,7 +118,9 @@ pub fn Rig.draw_plastic(edit self, from: Vec2, to: Vec2) {
 }
 
 // A shield may reach the walls and the floor, but stops short of the surface.
-fn to_room_for_plastic(at: Vec2, bars: [Bar]) -> F32 { max(to_room(at, bars, 1, 1.2), 2.2 - at.y) }
+fn to_room_for_plastic(at: Vec2, bars: [Bar]) -> F32 {
+  max(to_room(at, bars, 1, bar_gap), 2.2 - at.y)
+}
 
 fn to_room_for_metal(at: Vec2, bars: [Bar]) -> F32 { to_room(at, bars, 3.5, clearance) }
 
@@ -197,12 +203,12 @@ pub fn Rig.move_bar(edit self, id: BarId, wanted: Bar) -> Bool {
 
   bar = wanted.kept_in_tank()
   for other_id, other in @bars {
-    if other_id != id and bar.gap_to(other) < 1.2 { return false }
+    if other_id != id and bar.gap_to(other) < bar_gap { return false }
   }
 
   for cell in 0..cell_count {
     if @metal.covers(cell) and bar.distance_to(center_of(cell)) < clearance { return false }
-    if @plastic.covers(cell) and bar.distance_to(center_of(cell)) < 1.2 { return false }
+    if @plastic.covers(cell) and bar.distance_to(center_of(cell)) < bar_gap { return false }
   }
 
   proof a_kept_bar_is_submerged(wanted)

@@ -89,3 +89,53 @@ test "a wire only clips onto metal, and a second touch takes it off" {
   rig.toggle_clip(middle + 1)
   expect rig.clips == Rig(:star).clips
 }
+
+test "each ready-made pendant's rig can be put together again from its parts" {
+  rig = Rig(each(Design.all))
+  expect Rig.of(rig.parts()) == rig
+}
+
+fn dot_at(place: Vec2) -> Shape {
+  var shape = Shape()
+  shape.add(at => (at - place).length() - 0.6)
+  shape
+}
+
+fn filled_with(distance: F32) -> Shape {
+  var shape = Shape()
+  shape.trim(_ => distance)
+  shape
+}
+
+test "parts that the tank's rules forbid make no rig" {
+  fair = Parts { ..Rig(:blank).parts(), metal: dot_at(vec2(72.5, 37.5)) }
+  others = fair.bars[1..].list()
+  expect Rig.of(fair) is not none
+  forbidden: List<Parts> = [
+    Parts { ..fair, bars: others },
+    Parts { ..fair, bars: fair.bars + [Bar { center: vec2(100, 30) }] },
+    Parts { ..fair, bars: others + [others[0]] },
+    Parts { ..fair, bars: others + [Bar { center: vec2(100, 5) }] },
+    Parts { ..fair, bars: others + [Bar { center: vec2(F32.nan(), 30) }] },
+    Parts { ..fair, bars: others + [Bar { center: middle }] },
+    Parts { ..fair, bars: others + [Bar { center: middle + vec2(3.5, 0) }] },
+    Parts { ..fair, clips: [cell_near(vec2(100, 30))] },
+    Parts { ..fair, metal: dot_at(vec2(0.5, 30.5)) },
+    Parts { ..fair, metal: dot_at(vec2(60.5, 2.5)) },
+    Parts { ..fair, metal: filled_with(F32.nan()) },
+    Parts { ..fair, plastic: dot_at(vec2(60.5, 1.5)) },
+    Parts { ..fair, plastic: dot_at(vec2(10.5, 27.5)) },
+    Parts { ..fair, plastic: filled_with(F32.infinity()) },
+  ]
+  expect forbidden.find_where(parts => Rig.of(parts) is not none) is none
+}
+
+test "a rig whose bars stand right at their margins is allowed" {
+  var rig = Rig(:blank)
+  rig.draw_metal(vec2(72.5, 37.5), vec2(72.5, 37.5))
+  expect rig.move_bar(0, Bar { center: vec2(77.5, 37) })
+  expect not rig.move_bar(0, Bar { center: vec2(77.4, 37) })
+  expect rig.move_bar(1, Bar { center: vec2(500, -500), is_upright: false })
+  rig.draw_plastic(vec2(-5, 2), vec2(125, 3))
+  expect Rig.of(rig.parts()) == rig
+}

@@ -1,5 +1,6 @@
 // A drawing, kept as the distance from the center of each cell to its edge. That says which cells
 // are solid, and also where between them the edge runs, so it can be drawn and plated smoothly.
+import bytes { Bytes }
 import shading { Vec2, vec2 }
 import ../rules/grid { Cell, Side, cell_count, columns, east, north, south, west }
 import ./geometry { center_of }
@@ -7,12 +8,16 @@ import ./geometry { center_of }
 const far: F32 = 12
 
 pub type Shape { pub readonly distances: List<F32> } where distances.size == cell_count
+pub Shape is Bytes
 
 pub fn Shape.new() -> Shape { Shape { distances: List.filled(cell_count, far) } }
 
 pub fn Shape.covers(self, cell: Cell) -> Bool { @distances[cell] < 0 }
 
 pub fn Shape.is_empty(self) -> Bool { @distances.all(distance => distance >= 0) }
+
+// Whether each distance is one that a drawing in the tank could have.
+pub fn Shape.is_measured(self) -> Bool { @distances.all(distance => -columns <= distance <= far) }
 
 pub fn Shape.add(edit self, distance_to: fn(Vec2) -> F32) {
   claim every cell: Cell {
