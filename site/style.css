@@ -26,6 +26,7 @@ h1 { margin: 0 auto 0 0; font-size: 1.35rem; font-weight: 500; color: #f0b48c; }
 
 .stage { grid-area: stage; position: relative; }
 .stage .alert { position: absolute; inset: 40% 15% auto; pointer-events: none; }
+.stage .unsaved { inset: 0.3rem 0.6rem auto; margin: 0; }
 
 #tank {
   position: absolute;

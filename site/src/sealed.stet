@@ -2,8 +2,10 @@
 // they were damaged, so it goes with a checksum.
 import bytes { Anywhere, Bytes }
 import crc
+import json { Json }
 
 pub data Sealed { contents: List<u8>, checksum: u32 }
+pub Sealed is Json { is_saved = true }
 
 pub fn seal<T: Bytes<Anywhere>>(value: T) -> Sealed {
   contents = bytes.encode(value)

@@ -1,6 +1,6 @@
 // What a visitor to the page does and sees, for the tests that open it.
 import shading { Vec2 }
-import test_tabs { BrowserTab, TestColor, css, open_blank_tab, wait }
+import test_tabs { BrowserTab, TestColor, css, open_blank_tab, open_tab, wait }
 
 // Each frame is four steps of the world. Few of them are drawn, since this GPU is slow.
 pub fn open_bath() -> BrowserTab {
@@ -11,6 +11,13 @@ pub fn open_bath() -> BrowserTab {
   tab.set_gpu_drawing(false)
   tab.visit("/")
   watch(tab, 100ms)
+  tab
+}
+
+// This tab has no GPU. The world runs all the same.
+pub fn open_slowly() -> BrowserTab {
+  tab = open_tab("/")
+  tab.set_frame_rate(15)
   tab
 }
 
@@ -83,3 +90,13 @@ pub fn is_plastic(color: TestColor) -> Bool {
 pub fn is_white(color: TestColor) -> Bool { min(color.r, min(color.g, color.b)) > 245 }
 pub fn is_mint(color: TestColor) -> Bool { color.g > 200 and color.r < 160 and color.g > color.b }
 pub fn is_pink(color: TestColor) -> Bool { color.r > 210 and Int(color.b) > Int(color.g) + 30 }
+
+// Reloads, and waits for the first frames.
+pub fn reload(tab: BrowserTab) {
+  tab.reload()
+  wait(210ms)
+}
+
+pub fn lit_pendant(tab: BrowserTab) -> Text {
+  tab.texts(css("[aria-label=Pendant] [aria-pressed=true]")).join(" ")
+}

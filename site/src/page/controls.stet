@@ -6,13 +6,14 @@ import ../hand { Tool }
 import ../knobs { Knobs, air_step, fewest_tenths, full_air, most_tenths }
 import ../readings { Limits, clock }
 import ../rig/designs { Design }
+import ./bench
 import ./orders
 
 pub var tool = Tool.move
-pub var design = Design.star
+pub var design = bench.kept.setup.design
 pub var is_switched_on = true
 pub var is_fast = false
-var dialed = Knobs {}
+var dialed = bench.kept.setup.knobs
 
 pub live limits = Limits {
   is_voltage_lowest: @dialed.tenths_of_a_volt == fewest_tenths,

@@ -1,14 +1,8 @@
 import shading { vec2 }
-import test_tabs { BrowserTab, css, open_tab, wait }
-import ../visitor { drag }
+import test_tabs { css, wait }
+import ../visitor { drag, open_slowly }
 
 with test_tabs
-
-fn open_slowly() -> BrowserTab {
-  tab = open_tab("/")
-  tab.set_frame_rate(15)
-  tab
-}
 
 test "a drawing outlasts a stray click on Blank" {
   set_time_limit(2m)
@@ -37,8 +31,11 @@ test "whichever tool made it, work is only thrown away after a question" {
   tab.click("Keep mine")
   wait(300ms)
   expect tab.attribute("Star", "aria-pressed") == "true"
+
   tab.reload()
-  expect tab.browser_messages() == ["Leave site?"]
+  wait(300ms)
+  tab.click("Heart")
+  expect tab.browser_messages() == [] and tab.is_visible("Keep mine")
 }
 
 test "once the work has been given up, there's nothing to ask about" {

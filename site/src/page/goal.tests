@@ -1,18 +1,12 @@
 import random
 import shading { Vec2, vec2 }
-import test_tabs { BrowserTab, becomes_true, css, open_tab, wait }
+import test_tabs { BrowserTab, becomes_true, css, wait }
 import ../rig/designs { Design }
-import ../visitor { drag, point_to }
+import ../visitor { drag, open_slowly, point_to }
 
 with test_tabs
 
 const dot = vec2(72, 37)
-
-fn open_slowly() -> BrowserTab {
-  tab = open_tab("/")
-  tab.set_frame_rate(15)
-  tab
-}
 
 fn shown_best(tab: BrowserTab) -> Int? {
   text = tab.texts(css("#best"))[0]

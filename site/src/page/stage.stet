@@ -2,7 +2,6 @@
 import browser
 import gpu
 import graphics
-import router
 import shading { Vec2, vec2 }
 import ../hand { Hand }
 import ../picture/lens
@@ -13,9 +12,11 @@ import ../readings { Readings }
 import ../rig/designs
 import ../rig/geometry { tank_size }
 import ../world { World, step_seconds }
+import ./bench
 import ./controls
 import ./goal
 import ./orders { Order }
+import ./trouble { SaveAlert }
 
 const fast_forward = 3
 const reading_gap_ms = 120
@@ -26,7 +27,7 @@ pub table End | class: Literal {
 }
 
 pub var latest: Readings? = none
-pub var has_work = false
+pub var has_work = bench.kept.is_altered
 var screen: HTMLCanvasElement? = none
 var loupe_screens: [HTMLCanvasElement?; 2] = [none, none]
 var has_gpu: Bool? = none
@@ -52,15 +53,9 @@ task find_gpu {
   }
 }
 
-// Nothing is saved.
-task guard_work {
-  run while @has_work
-
-  await router.ask_before_leaving("Leave, and lose what's in the tank?")
-}
-
 task play {
-  var world = World(controls.design), hand = Hand(), loupes = [Loupe(), Loupe()]
+  var world = World.resume(bench.kept.setup, bench.kept.is_altered)
+  var hand = Hand(), loupes = [Loupe(), Loupe()]
   var drawn = Likeness(world)
   var last_frame = await Window.next_frame(), last_reading = 0.0, unspent = step_seconds / 4
   loop {
@@ -111,6 +106,12 @@ fn obey(order: Order, edit world: World, edit hand: Hand) {
     :hang(design) => world.hang(design)
     :strip => world.strip()
     :turn(knobs) => world.turn(knobs)
+  }
+
+  match order {
+    :release | :hang(_) => bench.keep(world)
+    :turn(knobs) => bench.keep_knobs(knobs)
+    :press(_) | :move(_) | :leave | :strip => {}
   }
 }
 
@@ -187,6 +188,7 @@ pub view Stage() {
     if @has_gpu == false {
       <p class="alert">"This page needs WebGPU to show the tank."</p>
     }
+    <SaveAlert/>
   </div>
 }
 

@@ -1,0 +1,19 @@
+// What the page says and does while something can't be saved.
+import router
+import ./bench
+
+live has_failed = bench.has_failed
+
+task guard_work {
+  run while @has_failed
+
+  await router.ask_before_leaving("Leave, and lose what couldn't be saved?")
+}
+
+pub view SaveAlert() {
+  if @has_failed {
+    <p class="alert warning unsaved" role="alert">
+      "The page couldn't save. It works on, but your latest changes will go when it's closed."
+    </p>
+  }
+}
