@@ -28,7 +28,7 @@ view Page() {
     <aside>
       if stage.latest is some(readings) {
         <panel.Loupes survey={readings.survey}/>
-        <Goal nanometers={readings.progress}/>
+        <Goal nanometers={readings.progress} silver={stage.silver}/>
         <panel.Profile samples={readings.samples} evenness={readings.survey?.evenness()}/>
         <panel.AdviceLine advice={readings.advice} limits={controls.limits}/>
       }

@@ -9,6 +9,8 @@ import ./world { World }
 // The job is done once the whole outline has this much, even where it's under plastic.
 pub const goal_nanometers = 10_000
 
+pub fn goal_percent(progress: Int) -> Int { progress * 100 / goal_nanometers }
+
 // One point of the exposed outline. `rate` is in nanometers a second.
 pub data Sample { face: Face, nanometers: Int, rate: F64 }
 
@@ -156,7 +158,7 @@ pub fn read(world: World) -> Readings {
   }
 }
 
-fn progress(bath: Bath) -> Int {
+pub fn progress(bath: Bath) -> Int {
   claim 0 <= result <= goal_nanometers
   claim every face: Face {
     if bath.tank.would_be_exposed(face) { result <= gauge.thickness(bath, face) }

@@ -1,9 +1,8 @@
-// Judging a pendant, at the moment when its whole outline reaches the goal, and keeping the best
-// verdict on each shape of silver.
+// Judging a pendant, at the moment when its whole outline reaches the goal.
 import ./readings { goal_nanometers }
 import ./rules/bath { Bath }
 import ./rules/gauge { thickness }
-import ./rules/grid { Cell, Face }
+import ./rules/grid { Face }
 import ./world { World }
 
 pub table rank_for(evenness: Int) -> Str {
@@ -20,28 +19,13 @@ spec fn is_covered_all_over(bath: Bath) -> Bool {
   }
 }
 
-spec fn have_same_silver(a: Bath, b: Bath) -> Bool {
-  every cell: Cell {
-    (a.tank.layout[cell] is :metal) == (b.tank.layout[cell] is :metal)
-  }
-}
-
-// Whether each cell is silver.
-type Silver = List<Bool>
-
-fn silver_in(bath: Bath) -> Silver { bath.tank.layout.map(stuff => stuff is :metal) }
-
-pub type Judge { was_covered: Bool = false, bests: Map<Silver, Int> = Map() }
+pub type Judge { was_covered: Bool = false }
 
 pub fn Judge.new() -> Judge {
   claim not result.was_covered
-  claim every bath: Bath { result.best_for(bath) is none }
 
   Judge {}
 }
-
-// The highest verdict on just this bath's silver, or none if that has had none.
-pub fn Judge.best_for(self, bath: Bath) -> Int? { @bests.get(silver_in(bath)) }
 
 // The goal's bar is full just when the judge would call the pendant covered.
 pub proof fn progress_is_full_just_when_covered(world: World) {
@@ -57,21 +41,29 @@ pub fn Judge.inspect(edit self, bath: Bath) -> Int? {
   claim result is none or result == gauge.survey(bath, extent: :whole)?.evenness()
   claim if result is some(evenness) { 0 <= evenness <= 100 }
 
-  // A verdict counts wherever the same cells are silver, and nowhere else. No best is ever lost.
-  claim every other: Bath {
-    before = (old self).best_for(other)
-    if result is some(evenness) and have_same_silver(other, bath) {
-      @best_for(other) == max(before else evenness, evenness)
-    } else {
-      @best_for(other) == before
-    }
-  }
-
   survey = gauge.survey(bath, extent: :whole)
   is_covered = survey is some(found) and found.thinnest.nanometers >= goal_nanometers
   was_covered = replace(edit @was_covered, is_covered)
   if was_covered or not is_covered { return none }
-  evenness = try survey?.evenness()
-  @bests[silver_in(bath)] = max(@best_for(bath) else evenness, evenness)
-  evenness
+  survey?.evenness()
+}
+
+// The same, but quick enough for every step, so that fast forward doesn't make a verdict late.
+pub fn Judge.follow(edit self, world: World) -> Int? {
+  claim (result is not none) == (is_covered_all_over(world.bath) and not old @was_covered)
+  claim @was_covered == is_covered_all_over(world.bath)
+  claim result is none or result == gauge.survey(world.bath, extent: :whole)?.evenness()
+
+  if is_covered(world) == @was_covered { none } else { @inspect(world.bath) }
+}
+
+fn is_covered(world: World) -> Bool {
+  claim result == is_covered_all_over(world.bath)
+
+  bath = world.bath
+  world.outline.any(point => bath.tank.would_be_exposed(point.face))
+    and world.outline.all(
+      point => not bath.tank.would_be_exposed(point.face)
+        or thickness(bath, point.face) >= goal_nanometers
+    )
 }

@@ -5,7 +5,7 @@ import ./rules/sketch { at, settle_on, tank_of }
 import ./world { World }
 
 // Gives a speck of metal the thinnest coat on its left side, and the thickest on its other three.
-fn coat_speck(edit bath: Bath, speck: Cell, thinnest: Size, thickest: Size) {
+fn coat_speck(edit bath: Bath, speck: grid.Cell, thinnest: Size, thickest: Size) {
   for side in 0..4 {
     face = grid.face_of(speck, side)
     grains = gauge.grains_per_nanometer * if side == grid.west { thinnest } else { thickest }
@@ -102,22 +102,12 @@ test "the evenness counts a thinnest or a thickest spot that's under plastic" {
   expect judge.inspect(bath) == 25
 }
 
-test "a best goes by the cells of silver, and not by plastic, wires or bars" {
-  var judge = Judge()
-  expect judge.inspect(coat_of(10_000, 40_000)) == 25
-  for same in [["", ".#"], ["==", "=@..B"]] { expect judge.best_for(Bath(tank_of(same))) == 25 }
-  for other in [["", ""], ["", "..@"], ["", ".@#"], ["", ".="]] {
-    expect judge.best_for(Bath(tank_of(other))) is none
-  }
-}
-
-test "a verdict counts for the silver that's left, once a spare piece has been erased" {
+test "there's a verdict on the silver that's left, once a spare piece has been erased" {
   var bath = coat_of(10_000, 40_000), judge = Judge()
   bath.rearrange(tank_of(["", ".@.@"]))
   expect judge.inspect(bath) is none
   bath.rearrange(tank_of(["", ".@"]))
-  expect judge.inspect(bath) == 25 and judge.best_for(bath) == 25
-  expect judge.best_for(Bath(tank_of(["", ".@.@"]))) is none
+  expect judge.inspect(bath) == 25
 }
 
 test "silver that's left when a judged piece is erased whole needs a try of its own" {
@@ -126,6 +116,24 @@ test "silver that's left when a judged piece is erased whole needs a try of its 
   coat_speck(edit bath, at(3, 1), 10_000, 50_000)
   expect judge.inspect(bath) == 20
   bath.rearrange(tank_of(["", ".@"]))
-  expect judge.inspect(bath) is none and judge.best_for(bath) is none
+  expect judge.inspect(bath) is none
   expect judge.inspect(coat_of(0, 0)) is none and judge.inspect(coat_of(10_000, 40_000)) == 25
+}
+
+test "following the world gives the verdict at the very step where a survey would" {
+  var world = World(:blank), quick = Judge(), slow = Judge(), verdicts = 0
+  change_rig(edit world, (edit rig) => {
+    rig.draw_metal(vec2(72, 37), vec2(72, 37))
+    rig.toggle_clip(vec2(72, 37))
+  })
+
+  for tick in 0..1200 {
+    if tick == 600 { world.strip() }
+    world.step()
+    verdict = quick.follow(world)
+    expect verdict == slow.inspect(world.bath)
+    if verdict is not none { verdicts += 1 }
+  }
+
+  expect verdicts == 2
 }

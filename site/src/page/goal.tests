@@ -2,7 +2,7 @@ import random
 import shading { Vec2, vec2 }
 import test_tabs { BrowserTab, becomes_true, css, wait }
 import ../rig/designs { Design }
-import ../visitor { drag, open_slowly, point_to }
+import ../visitor { drag, open_slowly, point_to, reload }
 
 with test_tabs
 
@@ -120,6 +120,25 @@ test "a dot's best goes when it's drawn on, and is back with the same dot" {
   start_over(tab, "Blank")
   drag(tab, [dot])
   expect shown_best(tab) == first
+}
+
+test "a best outlasts a reload, and comes back with its silver" {
+  set_time_limit(4m)
+  tab = open_slowly()
+  start_over(tab, "Blank")
+  drag(tab, [dot])
+  strip(tab)
+  first = verdict_of(tab)
+  drag(tab, [vec2(115, 37)])
+  reload(tab)
+  expect tab.browser_messages() == [] and shown_best(tab) is none
+
+  tab.click("Star")
+  tab.click("Keep mine")
+  tab.click("Supply")
+  strip(tab)
+  use_tool(tab, "Erase", [vec2(115, 37)])
+  expect 50 <= first <= 54 and shown_best(tab) == first
 }
 
 test "the best follows the silver at each frame, and not just at each reading" {

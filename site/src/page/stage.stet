@@ -3,7 +3,9 @@ import browser
 import gpu
 import graphics
 import shading { Vec2, vec2 }
+import widgets/toasts
 import ../hand { Hand }
+import ../notebook/entry { Silver }
 import ../picture/lens
 import ../picture/likeness { Likeness }
 import ../picture/loupe { Loupe }
@@ -11,10 +13,11 @@ import ../picture/scene { Scene }
 import ../readings { Readings }
 import ../rig/designs
 import ../rig/geometry { tank_size }
+import ../verdict { Judge, rank_for }
 import ../world { World, step_seconds }
 import ./bench
+import ./book
 import ./controls
-import ./goal
 import ./orders { Order }
 import ./trouble { SaveAlert }
 
@@ -28,6 +31,7 @@ pub table End | class: Literal {
 
 pub var latest: Readings? = none
 pub var has_work = bench.kept.is_altered
+pub var silver: Silver = []
 var screen: HTMLCanvasElement? = none
 var loupe_screens: [HTMLCanvasElement?; 2] = [none, none]
 var has_gpu: Bool? = none
@@ -55,7 +59,7 @@ task find_gpu {
 
 task play {
   var world = World.resume(bench.kept.setup, bench.kept.is_altered)
-  var hand = Hand(), loupes = [Loupe(), Loupe()]
+  var hand = Hand(), judge = Judge(), loupes = [Loupe(), Loupe()]
   var drawn = Likeness(world)
   var last_frame = await Window.next_frame(), last_reading = 0.0, unspent = step_seconds / 4
   loop {
@@ -63,22 +67,21 @@ task play {
     for order in orders.take_all() { obey(order, edit world, edit hand) }
     @has_work = world.is_altered
 
+    // This can't wait for a reading, or new silver would be shown with the old one's best.
+    @silver = world.rig.metal.cells()
+
     // Steps are all the same length. A hidden tab gets no frames, so the gap is limited.
     unspent = min(unspent + (now - last_frame) / 1000, 4.25 * step_seconds)
     last_frame = now
     while unspent >= step_seconds {
-      step(edit world, edit hand, edit loupes)
+      if step(edit world, edit hand, edit judge, edit loupes) { last_reading = now }
       unspent -= step_seconds
     }
 
     if @latest is none or now - last_reading >= reading_gap_ms {
       @latest = readings.read(world)
-      goal.consider(world.bath)
       last_reading = now
     }
-
-    // This can't wait for a reading, or new silver would be shown with the old one's best.
-    goal.show_best(world.bath)
 
     if @has_gpu == true {
       drawn.follow(world)
@@ -87,14 +90,33 @@ task play {
   }
 }
 
-fn step(edit world: World, edit hand: Hand, edit loupes: [Loupe; 2]) {
+// Returns whether there was a verdict, which comes with a reading of its own.
+fn step(edit world: World, edit hand: Hand, edit judge: Judge, edit loupes: [Loupe; 2]) -> Bool {
   world.set_supply(controls.is_switched_on)
   hand.step(edit world)
-  for _ in 0..if controls.is_fast { fast_forward } else { 1 } { world.step() }
+  var has_verdict = false
+  for _ in 0..if controls.is_fast { fast_forward } else { 1 } {
+    world.step()
+    announce(world, judge.follow(world) else continue)
+    has_verdict = true
+  }
+
   if @latest?.survey is some(survey) {
     loupes[Int(End.thinnest)].follow(world, survey.thinnest, step_seconds)
     loupes[Int(End.thickest)].follow(world, survey.thickest, step_seconds)
   }
+
+  has_verdict
+}
+
+fn announce(world: World, evenness: Int) {
+  book.write(world, evenness)
+  @latest = readings.read(world)
+  toasts.show(
+    "Covered all over, and {evenness}% even: {rank_for(evenness)}.",
+    kind: :success,
+    duration: 12s,
+  )
 }
 
 fn obey(order: Order, edit world: World, edit hand: Hand) {

@@ -1,8 +1,9 @@
 // What the page says and does while something can't be saved.
 import router
 import ./bench
+import ./book
 
-live has_failed = bench.has_failed
+live has_failed = bench.has_failed or book.has_failed
 
 task guard_work {
   run while @has_failed

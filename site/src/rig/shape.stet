@@ -16,6 +16,18 @@ pub fn Shape.covers(self, cell: Cell) -> Bool { @distances[cell] < 0 }
 
 pub fn Shape.is_empty(self) -> Bool { @distances.all(distance => distance >= 0) }
 
+// The cells that it covers, in order.
+pub fn Shape.cells(self) -> List<Cell> {
+  claim result == range_list(0, cell_count).filter(cell => @covers(cell))
+
+  var found = List<Cell>()
+  for cell in 0..cell_count {
+    if @covers(cell) { found.push(cell) }
+  }
+
+  found
+}
+
 // Whether each distance is one that a drawing in the tank could have.
 pub fn Shape.is_measured(self) -> Bool { @distances.all(distance => -columns <= distance <= far) }
 

@@ -1,0 +1,29 @@
+import shading { vec2 }
+import ../jeweler { change_rig, run_for, survey_of }
+import ../knobs { Knobs }
+
+test "an entry that's written by hand goes by the whole outline, and has no verdict" {
+  var world = World(:star)
+  change_rig(edit world, (edit rig) => rig.draw_plastic(vec2(60, 24), vec2(85, 24)))
+  world.strip()
+  run_for(edit world, 10)
+  entry = Entry.of(world, none, 7) else panic("no entry")
+  expect entry.facts.outcome == :by_hand(0) and entry.evenness() is none
+  expect entry.facts.thinnest == 0 and 50 <= survey_of(world).thinnest.nanometers < 150
+  expect entry.facts.thickest == survey_of(world).thickest.nanometers
+  expect entry.facts.seconds == 10 and not entry.facts.is_hands_on
+  expect entry.facts.setup.knobs == Knobs { tenths_of_a_volt: 20, percent_air: 0 }
+  expect entry.silver.size == 748
+  expect json.try_decode<Entry>(json.encode(entry)) == entry
+}
+
+test "any silver can be written down, even if plastic hides it all, but an empty tank can't" {
+  var world = World(:blank)
+  expect Entry.of(world, none, 0) is none
+  change_rig(edit world, (edit rig) => {
+    rig.draw_metal(vec2(72, 37), vec2(72, 37))
+    for y in 33..=41 { rig.draw_plastic(vec2(66, F32(y)), vec2(78, F32(y))) }
+  })
+
+  expect gauge.survey(world.bath) is none and Entry.of(world, none, 0) is not none
+}

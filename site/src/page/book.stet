@@ -1,0 +1,19 @@
+// The notebook as the browser keeps it. Each entry is a record of its own, so that two tabs can't
+// lose each other's, and damage to one spares the rest.
+import page
+import storage
+import ../notebook/entry { Entry, Percent }
+import ../notebook/notebook
+import ../world { World }
+
+live saved = storage.records<Entry>("notebook", shows_notice: false)
+
+pub live entries = @saved.all
+pub live has_failed = @saved.has_failed
+
+// `evenness` is the verdict, if there's just been one. Returns false if there's no silver.
+pub fn write(world: World, evenness: Percent?) -> ignorable Bool {
+  stamp = notebook.next_stamp(@saved.all, Clock.now().ms())
+  @saved.set(page.uuid(), Entry.of(world, evenness, stamp) else return false)
+  true
+}
