@@ -45,14 +45,14 @@ aside {
   grid-area: aside;
   display: flex;
   flex-direction: column;
-  gap: 0.9rem;
-  padding: 1rem;
+  gap: 0.7rem;
+  padding: 0.75rem 1rem;
   overflow-y: auto;
   background: #14171f;
   border-left: 1px solid #252a36;
 }
 
-aside h2 {
+aside section h2 {
   display: flex;
   justify-content: space-between;
   margin: 0 0 0.4rem;
@@ -66,8 +66,8 @@ aside b { color: var(--foreground); font-weight: 600; font-variant-numeric: tabu
 .loupes figure { display: grid; justify-items: center; gap: 0.4rem; margin: 0; }
 
 .loupes canvas {
-  width: 8.5rem;
-  height: 8.5rem;
+  width: 7.5rem;
+  height: 7.5rem;
   border-radius: 50%;
   box-shadow: 0 0 0 2px var(--rim);
 }
@@ -136,6 +136,46 @@ aside b { color: var(--foreground); font-weight: 600; font-variant-numeric: tabu
 #clock { margin-left: auto; }
 .knob { display: grid; grid-template-columns: 3.5rem 1fr 2.6rem; align-items: center; gap: 0.5rem; }
 .knob .number { text-align: right; }
+
+.notebook-buttons { display: grid; grid-template-columns: 1fr 1fr; gap: 0.5rem; }
+
+dialog.notebook[open] {
+  display: flex;
+  flex-direction: column;
+  gap: 0.6rem;
+  width: min(25rem, 100vw);
+  max-width: none;
+  padding: 0.75rem 0 0;
+  background: #14171f;
+}
+
+/* The bath runs on behind it. */
+dialog.notebook::backdrop { background: rgb(0 0 0 / 0.2); backdrop-filter: none; }
+dialog.notebook > * { margin: 0 1rem; }
+dialog.notebook > header { display: flex; align-items: center; justify-content: space-between; }
+dialog.notebook h2 { margin: 0; }
+dialog.notebook > .entries { flex: 1; min-height: 0; margin: 0; padding: 0 1rem; overflow-y: auto; }
+.entries ul { margin: 0; padding: 0; list-style: none; }
+
+.entry {
+  display: grid;
+  grid-template-columns: 120px minmax(0, 1fr);
+  gap: 0.4rem 0.75rem;
+  margin: 0;
+  padding: 0.7rem 0;
+  border-top: 1px solid #252a36;
+}
+
+.entry h3 { display: flex; align-items: center; gap: 0.4rem; margin: 0; font: inherit; font-weight: 600; }
+.entry p { margin: 0; font-variant-numeric: tabular-nums; }
+.entry p.muted { font-size: 0.85rem; }
+
+.sketch { width: 120px; height: 72px; background: #124fa8; border-radius: 4px; }
+.sketch .silver { fill: #d5d9e0; }
+.sketch .plastic { fill: #c8e65a; }
+.sketch rect { fill: #e08a4c; }
+.sketch .wires { stroke: #0d0f15; stroke-width: 0.8; }
+.sketch circle { fill: #0d0f15; }
 
 @media (max-width: 820px) {
   .workshop { grid-template: "header" "stage" "footer" "aside" / minmax(0, 1fr); height: auto; }

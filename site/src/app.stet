@@ -4,6 +4,7 @@ import widgets/shortcuts
 import widgets/toasts
 import widgets/tooltips
 import ./page/controls
+import ./page/drawer { Notebook }
 import ./page/goal { Goal }
 import ./page/help { Help }
 import ./page/panel
@@ -33,6 +34,7 @@ view Page() {
         <panel.AdviceLine advice={readings.advice} limits={controls.limits}/>
       }
       <controls.Supply seconds={stage.latest?.seconds else 0}/>
+      <Notebook silver={stage.silver}/>
       if stage.latest is some(readings) { <panel.Ledger tally={readings.tally}/> }
     </aside>
     <dialog.ConfirmDialog/>

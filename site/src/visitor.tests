@@ -1,6 +1,6 @@
 // What a visitor to the page does and sees, for the tests that open it.
-import shading { Vec2 }
-import test_tabs { BrowserTab, TestColor, css, open_blank_tab, open_tab, wait }
+import shading { Vec2, vec2 }
+import test_tabs { BrowserTab, TestColor, becomes_true, css, open_blank_tab, open_tab, wait }
 
 // Each frame is four steps of the world. Few of them are drawn, since this GPU is slow.
 pub fn open_bath() -> BrowserTab {
@@ -62,7 +62,7 @@ pub fn is_silver(color: TestColor) -> Bool {
 // How many of the pixels down a line, from one place to another that's below it, pass a test.
 pub fn count_down(tab: BrowserTab, top: Vec2, length: F32, test: fn(TestColor) -> Bool) -> Int {
   (x, from) = pixel_of(tab, top)
-  (_, to) = pixel_of(tab, top + shading.vec2(0, length))
+  (_, to) = pixel_of(tab, top + vec2(0, length))
   List
     .filled_by((to - from).to_int_clamped(0, 999), k => from + F64(k))
     .count(y => test(tab.color_at(css("#tank"), x, y)))
@@ -99,4 +99,58 @@ pub fn reload(tab: BrowserTab) {
 
 pub fn lit_pendant(tab: BrowserTab) -> Text {
   tab.texts(css("[aria-label=Pendant] [aria-pressed=true]")).join(" ")
+}
+
+pub fn shown_best(tab: BrowserTab) -> Int? {
+  text = tab.texts(css("#best"))[0]
+  if text == "The more even it is by then, the better." { return none }
+  text.strip_prefix("Your best is ")?.cut('%').0.to_int() else panic("no best in {text}")
+}
+
+pub fn use_tool(tab: BrowserTab, tool: Str, path: [Vec2]) {
+  tab.click(tool)
+  drag(tab, path)
+}
+
+pub fn start_over(tab: BrowserTab, design: Str) {
+  tab.click(design)
+  if tab.is_visible("Start over") { tab.click("Start over") }
+  wait(210ms)
+}
+
+pub fn strip(tab: BrowserTab) {
+  tab.click("Strip the coat and try again")
+  wait(210ms)
+}
+
+// Plates until there's a verdict, and returns its evenness.
+pub fn verdict_of(tab: BrowserTab) -> Int {
+  expect becomes_true(3m, () => tab.texts(css(".target b")) == ["100%"])
+  evenness = tab.texts(css("#evenness"))[0].cut('%').0.to_int() else panic("no evenness")
+  expect tab.has_text(css("body"), "Covered all over, and {evenness}% even")
+  evenness
+}
+
+// Hangs the bars all round, with 0.7 V and full air, and strips the coat.
+pub fn set_up_carefully(tab: BrowserTab) {
+  use_tool(tab, "Move", [vec2(25.5, 15), vec2(104, 16)])
+  use_tool(tab, "Move", [vec2(10.5, 27), vec2(41, 16)])
+  use_tool(tab, "Move", [vec2(30.5, 58), vec2(104, 56)])
+  use_tool(tab, "Move", [vec2(15.5, 48), vec2(41, 56)])
+  tab.type("Voltage", "7")
+  tab.type("Air", "100")
+  strip(tab)
+}
+
+pub fn write_down(tab: BrowserTab) {
+  tab.click("Write it down")
+  wait(140ms)
+}
+
+// Opens the notebook, reads one part of each entry from the top down, and closes it.
+pub fn listed(tab: BrowserTab, part: Str) -> List<Text> {
+  tab.click("Notebook")
+  texts = tab.texts(css(".entry {part}"))
+  tab.click("Close")
+  texts
 }

@@ -1,6 +1,5 @@
 // The order of the notebook's entries, and the best verdict on each shape of silver.
 import ../rules/grid { Cell }
-import ../rules/tank { Tank }
 import ../world { World }
 import ./entry { Entry, Percent, Silver }
 
@@ -14,6 +13,43 @@ pub fn next_stamp(entries: Entries, now: Int) -> Int {
   var stamp = now
   for _, entry in entries { stamp = max(stamp, entry.facts.stamp + 1) }
   stamp
+}
+
+// Two tabs could give the same stamp, so the id settles a tie.
+fn is_earlier(entries: Entries, a: Str, b: Str) -> Bool {
+  (entries[a].facts.stamp, a) < (entries[b].facts.stamp, b)
+}
+
+// The ids of all the entries, or of those that have just this silver.
+pub fn newest_first(entries: Entries, only: Silver?) -> List<Text> {
+  claim is_permutation(
+    result,
+    entries.keys().filter(id => only is none or only == entries[id].silver),
+  )
+  claim every k in 1..result.size { not is_earlier(entries, result[k - 1], result[k]) }
+
+  entries.keys()
+    .filter(id => only is none or only == entries[id].silver)
+    .sorted_by(id => (entries[id].facts.stamp, id))
+    .reversed()
+}
+
+// Whether an entry is the highest verdict on its silver, and the earliest of any that tie.
+pub fn is_best(entries: Entries, id: Str) -> Bool {
+  entry = entries.get(id) else return false
+  evenness = entry.evenness() else return false
+  not entries.any(
+    (other_id, other) => other.evenness() is some(rival)
+      and (rival > evenness or (rival == evenness and is_earlier(entries, other_id, id)))
+      and other.silver == entry.silver
+  )
+}
+
+// The mark agrees with the panel, and no shape has two.
+pub proof fn a_shape_has_one_best(entries: Entries, a: Text, b: Text) {
+  require is_best(entries, a) and is_best(entries, b)
+  claim best_for(entries, entries[a].silver) == entries[a].evenness()
+  claim a == b or entries[a].silver != entries[b].silver
 }
 
 // The highest verdict on just this silver, or none if it has none.

@@ -1,3 +1,4 @@
+import random
 import shading { vec2 }
 import ../rig/bar { Bar }
 import ../rig/rig { Rig }
@@ -47,4 +48,33 @@ test "a best goes by the cells of silver, and not by plastic, wires or bars" {
 test "a new entry is the newest, even if the clock has been put back" {
   entries = notebook_of([entry_of(rig_of(:left), 25, stamp: 500)])
   expect [400, 500, 600].map(now => next_stamp(entries, now)) == [501, 501, 600]
+}
+
+type Evenness = Int where 30 <= it <= 32
+data Written { dots: Dots, evenness: Evenness? }
+type Tries = List<Written> where it.size <= 8
+
+// The model has the tries in the order that they were written, and the notebook has them shuffled.
+test "the order, the marks and the bests agree with a plain list" (tries: Tries, seed: u8) {
+  set_time_limit(2m)
+  var places = List.filled_by(tries.size, k => k), rng = random.new(seed)
+  rng.shuffle(edit places)
+  entries =
+    Map.of(places, k => ("{k}", entry_of(rig_of(tries[k].dots), tries[k].evenness, stamp: k)))
+  expect newest_first(entries, none) == places.sorted().reversed().map(k => "{k}")
+
+  for dots in Dots.all {
+    silver = rig_of(dots).metal.cells()
+    own = places.sorted().filter(k => tries[k].dots == dots)
+    best = own.filter_map(k => tries[k].evenness).max()
+    marked = own.first_where(k => best is not none and tries[k].evenness == best)
+    expect newest_first(entries, silver) == own.reversed().map(k => "{k}")
+    expect best_for(entries, silver) == best
+    for k in own { expect is_best(entries, "{k}") == (k == marked) }
+  }
+}
+
+test "of two verdicts that two tabs wrote at one moment, just the lower in the list is marked" {
+  entries = notebook_of([entry_of(rig_of(:left), 25), entry_of(rig_of(:left), 25)])
+  expect newest_first(entries, none).map(id => is_best(entries, id)) == [false, true]
 }

@@ -9,6 +9,7 @@ import ../world { World }
 live saved = storage.records<Entry>("notebook", shows_notice: false)
 
 pub live entries = @saved.all
+pub live is_loading = @saved.is_loading
 pub live has_failed = @saved.has_failed
 
 // `evenness` is the verdict, if there's just been one. Returns false if there's no silver.

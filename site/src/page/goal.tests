@@ -1,48 +1,18 @@
 import random
-import shading { Vec2, vec2 }
-import test_tabs { BrowserTab, becomes_true, css, wait }
+import shading { vec2 }
+import test_tabs { BrowserTab, css, wait }
 import ../rig/designs { Design }
-import ../visitor { drag, open_slowly, point_to, reload }
+import ../visitor { drag, open_slowly, point_to, reload, set_up_carefully, shown_best, start_over, strip, use_tool, verdict_of }
 
 with test_tabs
 
 const dot = vec2(72, 37)
-
-fn shown_best(tab: BrowserTab) -> Int? {
-  text = tab.texts(css("#best"))[0]
-  if text == "The more even it is by then, the better." { return none }
-  text.strip_prefix("Your best is ")?.cut('%').0.to_int() else panic("no best in {text}")
-}
-
-fn use_tool(tab: BrowserTab, tool: Str, path: [Vec2]) {
-  tab.click(tool)
-  drag(tab, path)
-}
 
 // Begins in the middle of a ready-made pendant, and goes back and forth over all that it covers.
 fn erase_pendant(tab: BrowserTab) {
   rows = List.filled_by(28, k => vec2(if k % 4 is 0 | 3 { 45 } else { 100 }, 10 + 4 * F32(k / 2)))
   use_tool(tab, "Erase", [dot].list() + rows)
   expect tab.texts(css(".loupes b")) == ["–", "–"]
-}
-
-fn start_over(tab: BrowserTab, design: Str) {
-  tab.click(design)
-  if tab.is_visible("Start over") { tab.click("Start over") }
-  wait(210ms)
-}
-
-fn strip(tab: BrowserTab) {
-  tab.click("Strip the coat and try again")
-  wait(210ms)
-}
-
-// Plates until there's a verdict, and returns its evenness.
-fn verdict_of(tab: BrowserTab) -> Int {
-  expect becomes_true(3m, () => tab.texts(css(".target b")) == ["100%"])
-  evenness = tab.texts(css("#evenness"))[0].cut('%').0.to_int() else panic("no evenness")
-  expect tab.has_text(css("body"), "Covered all over, and {evenness}% even")
-  evenness
 }
 
 test "on every pendant, the goal asks for 10 microns all over" {
@@ -63,17 +33,6 @@ test "a dot that's plated in the star's place earns the star no best" {
   expect verdict_of(tab) == shown_best(tab)
   start_over(tab, "Star")
   expect shown_best(tab) is none
-}
-
-// Hangs the bars all round, with 0.7 V and full air, and strips the coat.
-fn set_up_carefully(tab: BrowserTab) {
-  use_tool(tab, "Move", [vec2(25.5, 15), vec2(104, 16)])
-  use_tool(tab, "Move", [vec2(10.5, 27), vec2(41, 16)])
-  use_tool(tab, "Move", [vec2(30.5, 58), vec2(104, 56)])
-  use_tool(tab, "Move", [vec2(15.5, 48), vec2(41, 56)])
-  tab.type("Voltage", "7")
-  tab.type("Air", "100")
-  strip(tab)
 }
 
 test "the star's best outlasts other work, and is back whenever the star is" {

@@ -3,7 +3,15 @@ import shading { Vec2 }
 import ../knobs { Knobs }
 import ../rig/designs { Design }
 
-pub type Order = press(Vec2) | move(Vec2) | release | leave | hang(Design) | strip | turn(Knobs)
+pub type Order =
+  | press(Vec2)
+  | move(Vec2)
+  | release
+  | leave
+  | hang(Design)
+  | strip
+  | turn(Knobs)
+  | write_down
 
 var waiting: List<Order> = []
 

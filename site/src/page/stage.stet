@@ -128,12 +128,13 @@ fn obey(order: Order, edit world: World, edit hand: Hand) {
     :hang(design) => world.hang(design)
     :strip => world.strip()
     :turn(knobs) => world.turn(knobs)
+    :write_down => if book.write(world, none) { toasts.show("Written down in the notebook.", duration: 2s) }
   }
 
   match order {
     :release | :hang(_) => bench.keep(world)
     :turn(knobs) => bench.keep_knobs(knobs)
-    :press(_) | :move(_) | :leave | :strip => {}
+    :press(_) | :move(_) | :leave | :strip | :write_down => {}
   }
 }
 
