@@ -168,6 +168,7 @@ dialog.notebook > .entries { flex: 1; min-height: 0; margin: 0; padding: 0 1rem;
 
 .entry h3 { display: flex; align-items: center; gap: 0.4rem; margin: 0; font: inherit; font-weight: 600; }
 .entry p { margin: 0; font-variant-numeric: tabular-nums; }
+.entry .actions { grid-column: 2; display: flex; gap: 0.5rem; }
 .entry p.muted { font-size: 0.85rem; }
 
 .sketch { width: 120px; height: 72px; background: #124fa8; border-radius: 4px; }

@@ -3,12 +3,16 @@ import widgets/dialog
 import widgets/shortcuts
 import widgets/toasts
 import widgets/tooltips
+import ./page/book
 import ./page/controls
 import ./page/drawer { Notebook }
 import ./page/goal { Goal }
 import ./page/help { Help }
 import ./page/panel
 import ./page/stage { Stage }
+
+// An entry is only removed on a yes.
+claim before book.remove(_) { dialog.confirm returned true }
 
 view Page() {
   var listener = shortcuts.Listener()
@@ -34,7 +38,7 @@ view Page() {
         <panel.AdviceLine advice={readings.advice} limits={controls.limits}/>
       }
       <controls.Supply seconds={stage.latest?.seconds else 0}/>
-      <Notebook silver={stage.silver}/>
+      <Notebook/>
       if stage.latest is some(readings) { <panel.Ledger tally={readings.tally}/> }
     </aside>
     <dialog.ConfirmDialog/>

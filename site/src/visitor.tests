@@ -1,6 +1,11 @@
 // What a visitor to the page does and sees, for the tests that open it.
+import json
 import shading { Vec2, vec2 }
-import test_tabs { BrowserTab, TestColor, becomes_true, css, open_blank_tab, open_tab, wait }
+import test_tabs {
+  BrowserTab, TestColor, becomes_true, css, in_row, open_blank_tab, open_tab, wait,
+}
+import ./page/bench { Bench }
+import ./sealed { Sealed }
 
 // Each frame is four steps of the world. Few of them are drawn, since this GPU is slow.
 pub fn open_bath() -> BrowserTab {
@@ -153,4 +158,18 @@ pub fn listed(tab: BrowserTab, part: Str) -> List<Text> {
   texts = tab.texts(css(".entry {part}"))
   tab.click("Close")
   texts
+}
+
+pub fn saved_in(tab: BrowserTab) -> Bench {
+  text = tab.stored(:local, "tank") else panic("nothing is saved")
+  json.decode<Sealed>(text).open<Bench>() else panic("it's damaged")
+}
+
+pub fn knobs_in(tab: BrowserTab) -> List<Text> { tab.texts(css(".knob .number")) }
+
+// Opens the notebook if need be, and presses a button of the entry that shows this text.
+pub fn press_for_entry(tab: BrowserTab, text: Str, button: Str) {
+  if tab.count(css("dialog.notebook")) == 0 { tab.click("Notebook") }
+  tab.click(in_row(text, button))
+  wait(210ms)
 }

@@ -1,18 +1,11 @@
 import shading { vec2 }
-import test_tabs { BrowserTab, css, wait }
+import test_tabs { css, wait }
 import ../rig/bar { Bar }
 import ../rig/rig { Parts, Rig }
 import ../rig/designs { Design }
-import ../visitor { drag, lit_pendant, open_slowly, point_to, reload }
+import ../visitor { drag, knobs_in, lit_pendant, open_slowly, point_to, reload, saved_in }
 
 with test_tabs
-
-fn saved_in(tab: BrowserTab) -> Bench {
-  text = tab.stored(:local, key) else panic("nothing is saved")
-  json.decode<Sealed>(text).open<Bench>() else panic("it's damaged")
-}
-
-fn knobs_in(tab: BrowserTab) -> List<Text> { tab.texts(css(".knob .number")) }
 
 test "a reload brings back the rig, the knobs and the button, with a stripped coat" {
   set_time_limit(2m)

@@ -18,3 +18,5 @@ pub fn write(world: World, evenness: Percent?) -> ignorable Bool {
   @saved.set(page.uuid(), Entry.of(world, evenness, stamp) else return false)
   true
 }
+
+pub fn remove(id: Str) { @saved.remove(id) }

@@ -6,6 +6,7 @@ import ../hand { Tool }
 import ../knobs { Knobs, air_step, fewest_tenths, full_air, most_tenths }
 import ../readings { Limits, clock }
 import ../rig/designs { Design }
+import ../setup { Setup }
 import ./bench
 import ./orders
 
@@ -53,6 +54,11 @@ action hang(design: Design, has_work: Bool) {
   @design = design
   @tool = if design == :blank { :draw } else { :move }
   orders.send(:hang(design))
+}
+
+pub fn set_up(setup: Setup) {
+  (@design, @dialed) = (setup.design, setup.knobs)
+  orders.send(:set_up(setup))
 }
 
 fn turn(to: Knobs) {

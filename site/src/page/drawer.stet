@@ -1,33 +1,66 @@
 // The notebook's two buttons, and the drawer that lists its entries.
 import icons { Icon }
 import widgets/dialog
-import ../notebook/entry { Entry, Outcome, Silver }
+import ../notebook/entry { Entry, Outcome }
 import ../notebook/notebook
 import ../readings { clock, microns }
+import ../setup { Setup }
 import ../verdict { rank_for }
 import ./book
+import ./controls
 import ./orders
 import ./sketch { Sketch }
+import ./stage
 import ./trouble { SaveAlert }
 
 var is_open = false
 var is_narrowed = false
 
-// `silver` is what's in the tank.
-pub view Notebook(silver: Silver) {
+action set_up(setup: Setup) {
+  skip if running
+
+  if stage.has_work {
+    is_sure = await dialog.confirm(
+      "Set up this rig?",
+      detail: "It will take the place of your drawing, shields, wires and bars.",
+      accept: "Replace mine",
+      decline: "Keep mine",
+      is_destructive: true,
+    )
+    if not is_sure { return }
+  }
+
+  controls.set_up(setup)
+  @is_open = false
+}
+
+action remove(id: Text, title: Text) {
+  skip if running
+
+  is_sure = await dialog.confirm(
+    "Remove this entry?",
+    detail: "{title}. It can't be brought back.",
+    accept: "Remove it",
+    decline: "Keep it",
+    is_destructive: true,
+  )
+  if is_sure { book.remove(id) }
+}
+
+pub view Notebook() {
   <div class="notebook-buttons">
-    <button disabled={silver.is_empty()} on.click={orders.send(:write_down)}>
+    <button disabled={stage.silver.is_empty()} on.click={orders.send(:write_down)}>
       <Icon name={icons.pen_line}/>
       "Write it down"
     </button>
     <button on.click={@is_open = true}><Icon name={icons.notebook}/>"Notebook"</button>
   </div>
-  if @is_open { <Drawer silver={silver}/> }
+  if @is_open { <Drawer/> }
 }
 
-view Drawer(silver: Silver) {
+view Drawer() {
   live ids =
-    notebook.newest_first(book.entries, only: if @is_narrowed { some(silver) } else { none })
+    notebook.newest_first(book.entries, only: if @is_narrowed { some(stage.silver) } else { none })
 
   <dialog.Sheet side={:right} class="notebook" aria-label="Notebook" on.close={@is_open = false}>
     <header>
@@ -52,7 +85,7 @@ view Drawer(silver: Silver) {
         <p class="empty">"No entry has just the silver that's in the tank."</p>
       }
       <ul>
-        for id in @ids row_height 132 {
+        for id in @ids row_height 138 {
           entry = book.entries.get(id) else continue
           <Row id={id} entry={entry} is_best={notebook.is_best(book.entries, id)}/>
         }
@@ -85,6 +118,18 @@ view Row(id: Str, entry: Entry, is_best: Bool) {
       <p class="figures muted">
         "{clock(facts.seconds)} · {facts.milligrams.with_commas()} mg · {knobs.volts().to_fixed(1)} V · {knobs.percent_air}% air"
       </p>
+    </div>
+    <div class="actions">
+      <button class="small" aria-describedby="entry-{id}" on.click={set_up(facts.setup)}>
+        "Set up"
+      </button>
+      <button
+        class="small ghost"
+        aria-describedby="entry-{id}"
+        on.click={remove(id, "{facts.setup.design.label}, {words_for(facts.outcome)}")}
+      >
+        "Remove"
+      </button>
     </div>
   </li>
 }

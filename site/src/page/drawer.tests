@@ -1,8 +1,9 @@
 import shading { vec2 }
-import test_tabs { css, wait }
+import test_tabs { BrowserTab, css, wait }
+import ../jeweler { five_shields }
 import ../visitor {
   drag, listed, lit_pendant, open_slowly, reload, shown_best, start_over, strip, use_tool,
-  write_down,
+  write_down, knobs_in, press_for_entry, saved_in, set_up_carefully, verdict_of,
 }
 
 with test_tabs
@@ -102,4 +103,118 @@ test "two tabs that write in the same frame lose nothing" {
   reload(first)
   expect listed(first, ".pendant").sorted() == ["Heart", "Heart", "Star", "Star"]
   expect listed(second, ".pendant") == listed(first, ".pendant")
+}
+
+fn draw_five_shields(tab: BrowserTab) {
+  for (from, to) in five_shields { use_tool(tab, "Shield", [from, to]) }
+}
+
+// Each of the numbers in one part of the top entry, where a clock has two.
+fn numbers_on_top(tab: BrowserTab, part: Str) -> List<F64> {
+  listed(tab, part)[0].replace(":", " ").split(' ').list().filter_map(word => word.to_float())
+}
+
+fn expect_careful_star_on_top(tab: BrowserTab) {
+  [thinnest, thickest] = numbers_on_top(tab, ".range") else panic("no range")
+  [minutes, seconds, milligrams, _] = numbers_on_top(tab, ".figures") else panic("no figures")
+  expect 10 <= thinnest <= 10.01 and 25.6 <= thickest <= 26.2
+  expect minutes == 1 and 6 <= seconds <= 8 and 147 <= milligrams <= 149
+  expect listed(tab, ".outcome")[0] == "38% even: journeyman work"
+  expect listed(tab, ".figures")[0].ends_with("0.7 V · 100% air")
+}
+
+test "the star's tries are written, marked, set up again and removed" {
+  set_time_limit(30m)
+  tab = open_slowly()
+  set_up_carefully(tab)
+  tab.click("Fast forward")
+  expect verdict_of(tab) == 38
+  wait(1s)
+  expect listed(tab, "h3") == ["Star Best"]
+  expect_careful_star_on_top(tab)
+  tab.click("Dismiss")
+
+  draw_five_shields(tab)
+  strip(tab)
+  expect verdict_of(tab) == 41 and listed(tab, "h3") == ["Star Best", "Star"]
+  expect 13 <= numbers_on_top(tab, ".figures")[1] <= 15
+
+  // Both switches stay as they are, and neither makes a try hands-on.
+  tab.click("Supply")
+  press_for_entry(tab, "38% even: journeyman work", "Set up")
+  tab.click("Replace mine")
+  wait(1s)
+  expect tab.count(css("dialog")) == 0 and saved_in(tab).setup.rig.plastic.is_empty()
+  expect tab.texts(css("#clock")) == ["0:00"] and tab.has_text(css(".ledger"), "Coat 0")
+  expect not tab.is_checked("Supply") and tab.is_checked("Fast forward")
+  tab.click("Supply")
+  expect verdict_of(tab) == 38 and shown_best(tab) == 41
+  expect listed(tab, "h3") == ["Star", "Star Best", "Star"]
+  expect_careful_star_on_top(tab)
+
+  press_for_entry(tab, "41% even: journeyman work", "Remove")
+  tab.click("Keep it")
+  expect tab.count(css(".entry")) == 3 and shown_best(tab) == 41
+  press_for_entry(tab, "41% even: journeyman work", "Remove")
+  tab.click("Remove it")
+  expect tab.texts(css(".entry h3")) == ["Star", "Star Best"] and shown_best(tab) == 38
+  for _ in 0..2 {
+    press_for_entry(tab, "Best", "Remove")
+    tab.click("Remove it")
+  }
+
+  expect shown_best(tab) is none
+  wait(210ms)
+  reload(tab)
+  expect shown_best(tab) is none and listed(tab, "h3") == []
+}
+
+test "an entry is set up exactly, whatever is in its way, and then counts as unchanged" {
+  set_time_limit(5m)
+  tab = open_slowly()
+  set_up_carefully(tab)
+  draw_five_shields(tab)
+  write_down(tab)
+  written = saved_in(tab).setup
+  expect written.rig.metal.cells().size == 748 and written.rig.plastic.cells().size == 100
+
+  start_over(tab, "Blank")
+  drag(tab, [vec2(98, 16), vec2(110, 16)])
+  use_tool(tab, "Move", [vec2(25.5, 15), vec2(72, 37)])
+  drag(tab, [vec2(72, 37)])
+  tab.type("Voltage", "40")
+  tab.type("Air", "0")
+  wait(140ms)
+  if each(false, true) { reload(tab) }
+  mine = saved_in(tab)
+  press_for_entry(tab, "Star", "Set up")
+  tab.click("Keep mine")
+  wait(140ms)
+  expect saved_in(tab) == mine and lit_pendant(tab) == "Blank"
+
+  press_for_entry(tab, "Star", "Set up")
+  tab.click("Replace mine")
+  wait(210ms)
+  expect saved_in(tab).setup == written and knobs_in(tab) == ["0.7 V", "100%"]
+  expect lit_pendant(tab) == "Star" and tab.texts(css(".ledger b")) == ["2,760 mg"]
+  tab.click("Heart")
+  expect lit_pendant(tab) == "Heart"
+}
+
+test "an entry can be written, set up and removed from the keyboard" {
+  set_time_limit(2m)
+  tab = open_slowly()
+  wait(140ms)
+  tab.focus("Strip the coat and try again")
+  for key in ["tab", "enter"] { tab.press(key) }
+  start_over(tab, "Key")
+
+  tab.press_in("Notebook", "enter")
+  for key in ["tab", "tab", "enter"] { tab.press(key) }
+  expect lit_pendant(tab) == "Star" and tab.is_focused("Notebook")
+  for key in ["enter", "tab", "tab", "tab", "enter"] { tab.press(key) }
+  tab.press_in("Remove it", "enter")
+  expect tab.count(css(".entry")) == 0 and tab.is_focused(css(".entries"))
+  tab.press("escape")
+  expect tab.is_focused("Notebook")
 }

@@ -2,7 +2,10 @@ import random
 import shading { vec2 }
 import test_tabs { BrowserTab, css, wait }
 import ../rig/designs { Design }
-import ../visitor { drag, open_slowly, point_to, reload, set_up_carefully, shown_best, start_over, strip, use_tool, verdict_of }
+import ../visitor {
+  drag, open_slowly, point_to, reload, set_up_carefully, shown_best, start_over, strip, use_tool,
+  verdict_of,
+}
 
 with test_tabs
 

@@ -2,6 +2,7 @@
 import shading { Vec2 }
 import ../knobs { Knobs }
 import ../rig/designs { Design }
+import ../setup { Setup }
 
 pub type Order =
   | press(Vec2)
@@ -9,6 +10,7 @@ pub type Order =
   | release
   | leave
   | hang(Design)
+  | set_up(Setup)
   | strip
   | turn(Knobs)
   | write_down

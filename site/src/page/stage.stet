@@ -126,13 +126,20 @@ fn obey(order: Order, edit world: World, edit hand: Hand) {
     :release => hand.release(edit world)
     :leave => hand.leave()
     :hang(design) => world.hang(design)
+    :set_up(setup) => {
+      // A finger that's still down mustn't go on to change it.
+      hand.leave()
+      world.set_up(setup)
+    }
     :strip => world.strip()
     :turn(knobs) => world.turn(knobs)
-    :write_down => if book.write(world, none) { toasts.show("Written down in the notebook.", duration: 2s) }
+    :write_down => if book.write(world, none) {
+      toasts.show("Written down in the notebook.", duration: 2s)
+    }
   }
 
   match order {
-    :release | :hang(_) => bench.keep(world)
+    :release | :hang(_) | :set_up(_) => bench.keep(world)
     :turn(knobs) => bench.keep_knobs(knobs)
     :press(_) | :move(_) | :leave | :strip | :write_down => {}
   }
