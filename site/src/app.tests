@@ -170,3 +170,20 @@ test "the page fits a phone" {
   test_tabs.wait(100ms)
   expect not tab.overflows_horizontally(css("html")) and tab.bounding_box(css("#tank")).height > 240
 }
+
+test "the panel fits at 1100 by 680, and the notebook fits a phone" {
+  set_time_limit(2m)
+  tab = visitor.open_slowly()
+  tab.resize(1100, 680)
+  test_tabs.wait(1s)
+  ledger = tab.bounding_box(css(".ledger"))
+  expect ledger.y + ledger.height <= 680 - 12
+
+  tab.resize(390, 800)
+  visitor.write_down(tab)
+  tab.click("Notebook")
+  test_tabs.wait(500ms)
+  box = tab.bounding_box(css("dialog"))
+  expect box.x >= 0 and box.x + box.width <= 390 and tab.count(css(".entry .sketch")) == 1
+  for part in ["html", "dialog", ".entries"] { expect not tab.overflows_horizontally(css(part)) }
+}

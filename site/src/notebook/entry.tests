@@ -1,6 +1,7 @@
 import shading { vec2 }
-import ../jeweler { change_rig, run_for, survey_of }
+import ../jeweler { careful_rig, change_rig, run_for, survey_of }
 import ../knobs { Knobs }
+import ../verdict { Judge }
 
 test "an entry that's written by hand goes by the whole outline, and has no verdict" {
   var world = World(:star)
@@ -26,4 +27,22 @@ test "any silver can be written down, even if plastic hides it all, but an empty
   })
 
   expect gauge.survey(world.bath) is none and Entry.of(world, none, 0) is not none
+}
+
+test "a pause of the supply leaves a try's figures about as they were" {
+  set_time_limit(10m)
+  var world = careful_rig(:star), judge = Judge(), evenness: Int? = none
+  run_for(edit world, 30)
+  world.set_supply(false)
+  run_for(edit world, 30)
+  world.set_supply(true)
+  while evenness is none and world.seconds_plated() < 90 {
+    world.step()
+    evenness = judge.follow(world)
+  }
+
+  facts = Entry.of(world, evenness, 0)?.facts else panic("no entry")
+  expect facts.outcome == :verdict(38) and not facts.is_hands_on
+  expect 10_000 <= facts.thinnest < 10_010 and 25_600 < facts.thickest < 26_200
+  expect 66 <= facts.seconds <= 68 and 147 <= facts.milligrams <= 149
 }

@@ -74,6 +74,7 @@ view Drawer() {
       "Only the silver that's in the tank"
     </label>
     <SaveAlert/>
+    if book.complaint is some(text) { <p class="alert warning">{text}</p> }
     <div class="entries" tabindex="-1">
       if book.is_loading {
         <p class="empty">"Opening…"</p>

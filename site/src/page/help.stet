@@ -28,6 +28,12 @@ pub view Help() {
         "For an even coat, put bars all round, draw shields off the tips, lower the voltage and keep the bath moving. Watch the “Arriving now” line flatten, and then strip the coat for a clean try."
       </p>
       <p>
+        "Each verdict is kept in the notebook, and “Write it down” adds a try at any moment. The clock counts the bath's own seconds while the supply is on. “Hands-on” means that you changed something or stirred after it started, so that rig alone may not repeat the result."
+      </p>
+      <p>
+        "“Set up” brings back an entry's rig, voltage and air, and your bests are the notebook's highest verdicts. This browser keeps the notebook and the tank for your next visit, but not the coat."
+      </p>
+      <p>
         "With a keyboard, tab to the tank. The arrow keys move the tool, and go further with Shift. Tap Space to tap, or hold it to drag."
       </p>
       <shortcuts.Sheet commands={controls.commands}/>

@@ -211,7 +211,7 @@ test "the advice drops each obstacle as soon as it's gone" {
 test "the help opens and closes" {
   tab = open_tab("/")
   tab.click("How it works")
-  expect tab.has_text(css("dialog"), "Strip the coat")
+  expect tab.has_text(css("dialog"), "Strip the coat") and tab.has_text(css("dialog"), "notebook")
   tab.click("Back to the bath")
   expect tab.count(css("dialog")) == 0
 }
