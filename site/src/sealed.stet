@@ -17,3 +17,7 @@ pub fn Sealed.open<T: Bytes<Anywhere> + Owned>(self) -> T? {
   if crc.crc32(0, @contents) != @checksum { return none }
   bytes.try_decode<T>(@contents)
 }
+
+pub proof fn it_reads_back_from_its_text(sealed: Sealed) {
+  claim json.try_decode<Sealed>(json.encode(sealed)) == sealed
+}

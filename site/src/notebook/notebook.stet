@@ -1,4 +1,5 @@
 // The order of the notebook's entries, and the best verdict on each shape of silver.
+import ../rig/shape
 import ../rules/grid { Cell }
 import ../world { World }
 import ./entry { Entry, Percent, Silver }
@@ -34,22 +35,47 @@ pub fn newest_first(entries: Entries, only: Silver?) -> List<Text> {
     .reversed()
 }
 
-// Whether an entry is the highest verdict on its silver, and the earliest of any that tie.
-pub fn is_best(entries: Entries, id: Str) -> Bool {
-  entry = entries.get(id) else return false
-  evenness = entry.evenness() else return false
-  not entries.any(
-    (other_id, other) => other.evenness() is some(rival)
-      and (rival > evenness or (rival == evenness and is_earlier(entries, other_id, id)))
-      and other.silver == entry.silver
-  )
+// The id of the highest verdict on just this silver, which is the earliest of any that tie.
+fn find_best(entries: Entries, silver: Silver) -> Text? {
+  claim if result is some(id) {
+    entries.has(id) and entries[id].silver == silver and entries[id].evenness() is not none
+  }
+
+  claim every id, entry in entries {
+    if entry.silver == silver and entry.evenness() is not none {
+      result is some(best) and not beats(entries, id, best)
+    }
+  }
+
+  var best: Text? = none
+  for id, entry in entries {
+    if entry.evenness() is none or (best is some(so_far) and not beats(entries, id, so_far)) {
+      continue
+    }
+
+    if entry.silver == silver { best = id }
+  }
+
+  best
 }
 
-// The mark agrees with the panel, and no shape has two.
-pub proof fn a_shape_has_one_best(entries: Entries, a: Text, b: Text) {
-  require is_best(entries, a) and is_best(entries, b)
-  claim best_for(entries, entries[a].silver) == entries[a].evenness()
-  claim a == b or entries[a].silver != entries[b].silver
+fn beats(entries: Entries, a: Str, b: Str) -> Bool {
+  (own, rival) = (entries[a].evenness() else -1, entries[b].evenness() else -1)
+  own > rival or (own == rival and is_earlier(entries, a, b))
+}
+
+// Whether an entry is marked "Best".
+pub fn is_best(entries: Entries, id: Str) -> Bool {
+  claim result
+    == (entries.get(id) is some(entry)
+      and entry.evenness() is some(evenness)
+      and every other_id, other in entries {
+        if other_id != id and other.silver == entry.silver and other.evenness() is some(rival) {
+          rival < evenness or (rival == evenness and is_earlier(entries, id, other_id))
+        }
+      })
+
+  entries.get(id) is some(entry) and find_best(entries, entry.silver) == id
 }
 
 // The highest verdict on just this silver, or none if it has none.
@@ -63,13 +89,7 @@ pub fn best_for(entries: Entries, silver: Silver) -> Percent? {
   claim result is none
     or any _, entry in entries { entry.silver == silver and entry.evenness() == result }
 
-  var best: Percent? = none
-  for _, entry in entries {
-    evenness = entry.evenness() else continue
-    if evenness > (best else -1) and entry.silver == silver { best = evenness }
-  }
-
-  best
+  entries[try find_best(entries, silver)].evenness()
 }
 
 // An entry has the silver that's in the tank just when the same cells are silver.
@@ -77,4 +97,6 @@ pub proof fn silver_goes_by_its_cells(entry: Entry, world: World) {
   claim (entry.silver == world.rig.metal.cells()) == every cell: Cell {
     entry.facts.setup.rig.metal.covers(cell) == (world.bath.tank.layout[cell] is :metal)
   }
+
+  shape.cells_go_by_what_is_covered(entry.facts.setup.rig.metal, world.rig.metal)
 }

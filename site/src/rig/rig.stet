@@ -1,9 +1,11 @@
 // What the jeweler has put in the tank, and how that becomes cells.
+import bytes { Bytes }
 import shading { Vec2, vec2 }
 import ../rules/bath { BarId, bar_count }
 import ../rules/grid { Cell, Face, cell_count, face_count }
 import ../rules/reach { Stuff }
 import ../rules/tank { Area, Tank }
+import ../sealed { seal }
 import ./bar { Bar }
 import ./designs { Design }
 import ./geometry {

@@ -139,3 +139,40 @@ test "a rig whose bars stand right at their margins is allowed" {
   rig.draw_plastic(vec2(-5, 2), vec2(125, 3))
   expect Rig.of(rig.parts()) == rig
 }
+
+// In eighths of a cell. These reach a little past the tank on every side.
+type Across = Int where -40 <= it <= 1000
+type Down = Int where -40 <= it <= 616
+type Place = (Across, Down)
+
+type Edit =
+  | metal(Place, Place)
+  | fill([Place; 3])
+  | plastic(Place, Place)
+  | erase(Place, Place)
+  | wire(Place)
+  | bar(id: BarId, toward: Place, is_upright: Bool)
+
+fn vec_of(place: Place) -> Vec2 { vec2(F32(place.0), F32(place.1)) / 8 }
+
+test "no rig that the tools can make is refused when it's read back" (edits: [Edit; 6]) {
+  set_time_limit(3m)
+  var rig = Rig(:moon)
+  for step in edits {
+    match step {
+      :metal(from, to) => rig.draw_metal(vec_of(from), vec_of(to))
+      :fill(corners) => rig.fill_metal(corners.map(place => vec_of(place)))
+      :plastic(from, to) => rig.draw_plastic(vec_of(from), vec_of(to))
+      :erase(from, to) => rig.erase(vec_of(from), vec_of(to))
+      :wire(at) => rig.toggle_clip(vec_of(at))
+
+      // It's dragged until it's right up against something.
+      :bar(id, toward, is_upright) => for _ in 0..40 {
+        center = rig.bars[id].center + (vec_of(toward) - rig.bars[id].center) / 16
+        if not rig.move_bar(id, Bar { center, is_upright }) { break }
+      }
+    }
+
+    expect Rig.of(rig.parts()) == rig
+  }
+}

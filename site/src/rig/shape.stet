@@ -28,6 +28,14 @@ pub fn Shape.cells(self) -> List<Cell> {
   found
 }
 
+pub proof fn cells_go_by_what_is_covered(a: Shape, b: Shape) {
+  claim (a.cells() == b.cells()) == every cell: Cell { a.covers(cell) == b.covers(cell) }
+
+  if every cell: Cell { a.covers(cell) == b.covers(cell) } {
+    filter_same(range_list(0, cell_count), cell => a.covers(cell), cell => b.covers(cell))
+  }
+}
+
 // Whether each distance is one that a drawing in the tank could have.
 pub fn Shape.is_measured(self) -> Bool { @distances.all(distance => -columns <= distance <= far) }
 

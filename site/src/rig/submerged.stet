@@ -57,3 +57,36 @@ proof fn a_cell_of_a_kept_bar_is_submerged(bar: Bar, cell: Cell) {
     prove 2 <= at.y <= 70
   }
 }
+
+proof fn allowed_parts_are_free(parts: Parts) {
+  require parts.are_allowed()
+  claim every cell: Cell {
+    if parts.metal.covers(cell) or parts.plastic.covers(cell) { is_free(cell, parts.bars) }
+  } by {
+    room_for_metal_is_free([])
+    room_for_plastic_is_free([])
+  }
+
+  claim every bar in parts.bars { stays_submerged(bar) } by {
+    a_bar_that_needs_no_moving_is_itself(bar)
+    a_kept_bar_is_submerged(bar)
+  }
+}
+
+// It's no NaN, and no zero, whose sign `==` would miss.
+proof fn a_bar_that_needs_no_moving_is_itself(bar: Bar) {
+  require bar == bar.kept_in_tank()
+  claim identical(bar, bar.kept_in_tank())
+
+  spec kept = bar.kept_in_tank()
+  if bar.is_upright {
+    prove bar.half_size() == vec2(1.5, 9)
+  } else {
+    prove bar.half_size() == vec2(9, 1.5)
+  }
+
+  prove kept.center.x >= 4.5
+  prove kept.center.y >= 4.5
+  prove identical(bar.center.x, kept.center.x)
+  prove identical(bar.center.y, kept.center.y)
+}
