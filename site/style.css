@@ -26,7 +26,8 @@ h1 { margin: 0 auto 0 0; font-size: 1.35rem; font-weight: 500; color: #f0b48c; }
 
 .stage { grid-area: stage; position: relative; }
 .stage .alert { position: absolute; inset: 40% 15% auto; pointer-events: none; }
-.stage .unsaved { inset: 0.3rem 0.6rem auto; margin: 0; }
+.stage .unsaved { inset: 0 0.6rem auto; margin: 0; padding-block: 0.15rem; font-size: 0.8rem; }
+h2[tabindex] { outline: none; }
 
 #tank {
   position: absolute;

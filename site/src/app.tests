@@ -187,3 +187,11 @@ test "the panel fits at 1100 by 680, and the notebook fits a phone" {
   expect box.x >= 0 and box.x + box.width <= 390 and tab.count(css(".entry .sketch")) == 1
   for part in ["html", "dialog", ".entries"] { expect not tab.overflows_horizontally(css(part)) }
 }
+
+test "the help opens at its top, though it's taller than the window" {
+  tab = visitor.open_slowly()
+  tab.resize(1100, 680)
+  tab.click("How it works")
+  test_tabs.wait(500ms)
+  expect tab.bounding_box(css("dialog h2")).y > 0
+}

@@ -24,6 +24,7 @@ test "a reload brings back the rig, the knobs and the button, with a stripped co
   reload(tab)
   expect tab.browser_messages() == [] and lit_pendant(tab) == "Blank"
   expect knobs_in(tab) == ["1.5 V", "35%"] and tab.texts(css("#clock")) == ["0:00"]
+  expect tab.value("Voltage") == "15" and tab.value("Air") == "35"
   expect tab.has_text(css(".ledger"), "Coat 0")
 
   // A stir saves the tank afresh, from the world that was brought back.

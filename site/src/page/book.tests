@@ -1,6 +1,7 @@
 import json
 import shading { vec2 }
 import test_tabs { BrowserTab, css, open_tab, wait }
+import ../notebook/entry { Facts }
 import ../rig/designs { Design }
 import ../sealed { Sealed }
 import ../visitor {
@@ -101,4 +102,26 @@ test "fast forward changes none of an entry's figures, and plating on writes no 
   set_time_limit(4m)
   slow = entry_for_a_dot("slow", is_fast: false)
   expect slow.size == 1 and entry_for_a_dot("fast", is_fast: true) == slow
+}
+
+test "of 200 entries only a few are drawn, and the keyboard can reach any of them" {
+  set_time_limit(10m)
+  tab = open_slowly()
+  tab.resize(390, 800)
+  facts = Entry.of(World(:star), none, 0)?.facts else panic("no entry")
+  for k in 0..200 {
+    entry = Entry(Facts { ..facts, stamp: k, milligrams: k, outcome: :verdict(k % 50) })
+    tab.store_file("notebook/{k}", json.encode(entry).bytes)
+  }
+
+  reload(tab)
+  expect shown_best(tab) == 49
+  tab.click("Notebook")
+  wait(300ms)
+  expect 4 < tab.count(css(".entry")) < 30
+
+  // The switch comes first, and then each entry has two buttons.
+  for _ in 0..1 + 2 * 151 { tab.press("tab") }
+  expect tab.texts(css(".entry:focus-within .facts"))
+    == ["Star Best 49% even: journeyman work 0.00 µm to 0.00 µm 0:00 · 49 mg · 2.0 V · 0% air"]
 }

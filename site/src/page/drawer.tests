@@ -196,6 +196,7 @@ test "an entry is set up exactly, whatever is in its way, and then counts as unc
   tab.click("Replace mine")
   wait(210ms)
   expect saved_in(tab).setup == written and knobs_in(tab) == ["0.7 V", "100%"]
+  expect tab.value("Voltage") == "7" and tab.value("Air") == "100"
   expect lit_pendant(tab) == "Star" and tab.texts(css(".ledger b")) == ["2,760 mg"]
   tab.click("Heart")
   expect lit_pendant(tab) == "Heart"

@@ -17,7 +17,8 @@ pub view Help() {
   </button>
   if @is_open {
     <dialog.Dialog aria-label="How it works" on.close={@is_open = false}>
-      <h2>"How it works"</h2>
+      // With the focus on the button, it would open at its end.
+      <h2 tabindex="-1" autofocus>"How it works"</h2>
       <p>
         "Copper dissolves from the bars, follows the electric field, and settles on any silver that has a wire. The field crowds onto points, so they grow thick and lumpy while hollows stay bare."
       </p>

@@ -1,5 +1,6 @@
 // What the page says and does while something can't be saved.
 import router
+import widgets/toasts
 import ./bench
 import ./book
 
@@ -8,6 +9,8 @@ live has_failed = bench.has_failed or book.has_failed
 task guard_work {
   run while @has_failed
 
+  // On a phone, the alert may be scrolled out of sight.
+  toasts.show("That couldn't be saved.", kind: :warning)
   await router.ask_before_leaving("Leave, and lose what couldn't be saved?")
 }
 
