@@ -25,6 +25,8 @@ It needs a browser that has WebGPU.
 
 - **A deep slit stays in the goal, however long it takes,** since it would really come out bare. One that's a cell wide and ten deep has under 4 µm after six minutes, with bars all round, 0.7 V and full air. It can be drawn over.
 - **The coat isn't saved, and there's no undoing.** A reload strips it, and so does the S key, at once.
+- **A try repeats closely, but not exactly,** since stripping and setting up leave the solution moving. The Star gets its 38% again with bars all round and full air, but a lone dot with no air gets from about 45% to 52%.
+- **The notebook belongs to one browser,** and goes if its site data is cleared. An entry takes about 90 KB there.
 
 ## The rules that it keeps
 
@@ -39,7 +41,10 @@ Copper is counted in whole grains, on a grid of cells. The physics only proposes
 7. **The cells and wires that these rules go by are always the jeweler's.** A cell is metal, plastic or bar just when the drawing or a bar covers its center, except that plastic passes behind metal. The wires are just those that the rig has, and each is on metal. A brush adds just the cells under its stroke, where there's room for them. A tap takes off one wire that it touches, or else clips one on if there's metal there, and leaves all the others. The geometry that measures strokes, taps, bars, that room and the inside of a closed line is only tested. So is that the pointer works each tool, and that a bar moves when it has room.
 8. **The whole top row of the solution stays liquid,** whatever is drawn or moved, and "joined to the surface" means to any cell of it. Nothing stands in the glass, and no bar shares a cell with metal or plastic.
 9. **A stroke of the eraser that reaches plastic first never changes any silver, coat or wire.** It takes just the plastic under it. One that reaches silver alone first takes just the cells and wires under it. This is proved of each press, movement and lift, and so is that a stroke keeps to what it has settled on. That the page passes them on, from the pointer or the keyboard, is only tested, as are the ring's geometry and its color.
-10. **The best for a shape of silver is the highest verdict that exactly those cells have had,** and there's none before the first. A verdict changes no other shape's best, and no best is ever lost. That the page keeps them from when it's loaded, and at every frame shows the one for the silver in the tank, is only tested.
+10. **The best for a shape of silver is the notebook's highest verdict on exactly those cells,** and there's none if it has none. An entry is marked "Best" just when it's that verdict, and the earliest of any that tie. The list has each entry once, or each that has the chosen silver, newest first, and a new entry is newer than all that the tab knows of. That the page shows these, and at every frame the best for the silver in the tank, is only tested.
+11. **The clock gains one step of the bath just when the supply is on,** and stripping, hanging or setting up zeroes it. A change of rig or knob, or a movement of the rod, makes a try hands-on just when the clock has started. The steps and the supply's switch never do. That the page passes these on is only tested.
+12. **An entry has the rig, knobs, clock, weight and whole outline's figures of its moment,** and a verdict just when it's given one. That the page writes one for each verdict, and can for any silver, is only tested. So is that nothing but "Remove" drops one. It's proved that "Remove" only does after a yes.
+13. **Setting up gives the world exactly the rig, voltage, air and button that it's handed,** whatever was in the tank, with no coat. So does opening the page with a saved tank. A rig's parts read back from what's saved to the last bit, and are either refused or make just that rig, which keeps rules 7 and 8. That a rig which the tools made is never refused is only tested. So are the rest of an entry's way to storage and back, and all that's said under "What's saved".
 
 The proofs are about calls that return. The sizes of the lists, and some indexes and sums, are checked as the program runs, and one that failed would stop the world. A test makes random gestures to look for that.
 
@@ -50,7 +55,7 @@ The rest is only tested:
 - That each of the five pendants can be finished in six minutes, with bars all round, 0.7 V and full air.
 - How much outline each cell's side stands for, which a thickness is worked out from, and where the smooth edge runs between the cells.
 - That each cell of metal or plastic is drawn, or touches one that is, even a sliver that the eraser has left. That silver looks joined to its wire, and solution to the open bath, just when it is, apart from solution behind the corner of a loose piece.
-- The picture and the page. Tests look at pixels for the solution, pendant, bars, wires, shields, coat, lumps, ions, bubbles, rod, rings and loupes, and read the panel's figures and chart back. Others work the tools from the keyboard, and see that the page asks before work is lost. Nothing tests the room or the lines of equal voltage.
+- The picture and the page. Tests look at pixels for the solution, pendant, bars, wires, shields, coat, lumps, ions, bubbles, rod, rings and loupes, and read the panel's figures and chart back. Others work the tools from the keyboard, see that the page asks before work is lost, and take the notebook through reloads, two tabs, damage and full storage. Nothing tests the room or the lines of equal voltage.
 
 ## What the eraser takes
 
@@ -88,9 +93,11 @@ A *rig* is the silver, plastic, wires and bars.
 ## What's saved
 
 - A reload brings back the notebook, the pendant's button, the voltage, the air, the rig as the last finished gesture left it, and whether that counts as changed.
+- An entry is on disk a moment after it's written, and the browser would ask before a reload in that moment.
 - Tabs share the notebook, and each keeps its own tank. A reload gets the tank that was saved last. That's whenever a gesture ends, a knob is turned, a pendant is hung or an entry is set up.
 - If saving fails, the page says so and works on, and has the browser ask before a reload.
-- If something that's saved is damaged, or has a rig that the tank's rules forbid, the page says so and opens the rest. For a damaged tank, it hangs the Star. A damaged entry is left where it's saved.
+- If something that's saved is damaged, or has a rig that the tank's rules forbid, the page says so and opens the rest. For a damaged tank, it hangs the Star. A damaged entry is left where it's saved, and is reported at each visit.
+- A checksum finds damage. A rig is forbidden if it hasn't four bars, has a wire that isn't on silver, or has anything nearer to a bar, the glass or the surface than the tools allow.
 
 ## What the brief left open
 
@@ -114,8 +121,10 @@ It's all in `site/src`. Start with `world.stet`, which steps everything on the C
 | `rules/` | The copper, what's connected and exposed, and the gauges, with their proofs |
 | `rig/` | Drawings, bars and wires, and how they become cells and an outline, with the proofs of that |
 | `physics/` | The field, the flow, plating, ions and bubbles |
-| `hand.stet`, `readings.stet`, `verdict.stet` | What the pointer does, what the instruments say, and how a try is judged and its best kept |
+| `hand.stet`, `readings.stet`, `verdict.stet` | What the pointer does, what the instruments say, and how a try is judged |
+| `knobs.stet`, `setup.stet`, `sealed.stet` | What a try begins from, and the checksum that it's saved with |
+| `notebook/` | An entry, the entries' order and the bests |
 | `picture/` | The shaders |
-| `page/` | The controls, the panel and the frame loop |
+| `page/` | The controls, the panel, the frame loop, the notebook's drawer, and saving |
 
-The page uses Stet's look, icons, dialog, toasts, tooltips and shortcuts. It leaves out extra/zoomable, since dragging on the tank is taken by the tools, and the loupes do the magnifying. It leaves out tabs too, since the tools and pendants are choices that have no panels.
+The page uses Stet's look, icons, dialog, toasts, tooltips and shortcuts. It leaves out extra/zoomable, since dragging on the tank is taken by the tools, and the loupes do the magnifying. It leaves out tabs too, since the tools and pendants are choices that have no panels. And it leaves out extra/data_table, since the notebook is a list of pictured entries in one fixed order, with nothing to sort or select.
