@@ -94,7 +94,7 @@ A *rig* is the silver, plastic, wires and bars.
 
 - A reload brings back the notebook, the pendant's button, the voltage, the air, the rig as the last finished gesture left it, and whether that counts as changed.
 - An entry is on disk a moment after it's written, and the browser would ask before a reload in that moment.
-- Tabs share the notebook, and each keeps its own tank. A reload gets the tank that was saved last. That's whenever a gesture ends, a knob is turned, a pendant is hung or an entry is set up.
+- Tabs share the notebook, and each keeps its own tank. A reload gets the tank that was saved last. That's whenever a gesture that changed the rig ends, a knob is turned, a pendant is hung or an entry is set up.
 - If saving fails, the page says so and works on, and has the browser ask before a reload.
 - If something that's saved is damaged, or has a rig that the tank's rules forbid, the page says so and opens the rest. For a damaged tank, it hangs the Star. A damaged entry is left where it's saved, and is reported at each visit.
 - A checksum finds damage. A rig is forbidden if it hasn't four bars, has a wire that isn't on silver, or has anything nearer to a bar, the glass or the surface than the tools allow.

@@ -27,9 +27,9 @@ test "a reload brings back the rig, the knobs and the button, with a stripped co
   expect tab.value("Voltage") == "15" and tab.value("Air") == "35"
   expect tab.has_text(css(".ledger"), "Coat 0")
 
-  // A stir saves the tank afresh, from the world that was brought back.
+  // Turning a bar and turning it back saves the tank afresh, from the world that was brought back.
   tab.store(:local, key, none)
-  drag(tab, [vec2(90, 20), vec2(90, 30)])
+  for _ in 0..2 { drag(tab, [vec2(30.5, 58)]) }
   expect saved_in(tab) == before
   tab.click("Star")
   expect tab.is_visible("Keep mine")
@@ -70,6 +70,7 @@ test "two tabs keep their own tanks, and a reload gets the one that was saved la
   second.click("Heart")
   second.type("Air", "50")
   wait(300ms)
+  drag(first, [vec2(100, 20), vec2(100, 30)])
   expect lit_pendant(first) == "Key" and knobs_in(first) == ["2.0 V", "0%"]
   reload(first)
   expect lit_pendant(first) == "Heart" and knobs_in(first) == ["2.0 V", "50%"]

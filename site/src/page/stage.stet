@@ -139,7 +139,8 @@ fn obey(order: Order, edit world: World, edit hand: Hand) {
   }
 
   match order {
-    :release | :hang(_) | :set_up(_) => bench.keep(world)
+    :release => bench.keep_if_changed(world)
+    :hang(_) | :set_up(_) => bench.keep(world)
     :turn(knobs) => bench.keep_knobs(knobs)
     :press(_) | :move(_) | :leave | :strip | :write_down => {}
   }
