@@ -173,8 +173,8 @@ dialog.notebook > .entries { flex: 1; min-height: 0; margin: 0; padding: 0 1rem;
 .entry p.muted { font-size: 0.85rem; }
 
 .sketch { width: 120px; height: 72px; background: #124fa8; border-radius: 4px; }
-.sketch .silver { fill: #d5d9e0; }
-.sketch .plastic { fill: #c8e65a; }
+.sketch .silver { fill: #aab1bd; }
+.sketch .plastic { fill: #c6f02c; stroke: #c6f02c; stroke-width: 0.8; }
 .sketch rect { fill: #e08a4c; }
 .sketch .wires { stroke: #0d0f15; stroke-width: 0.8; }
 .sketch circle { fill: #0d0f15; }

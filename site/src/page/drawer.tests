@@ -189,6 +189,10 @@ test "an entry is set up exactly, whatever is in its way, and then counts as unc
   mine = saved_in(tab)
   press_for_entry(tab, "Star", "Set up")
   tab.click("Keep mine")
+
+  // The picture is still of the entry's rig, with its top shield, its upright bars and its wire.
+  expect tab.attribute(css(".sketch .plastic"), "d")?.starts_with("M78 10v1h-11v-1z") == true
+  expect tab.count(css(`.sketch rect[height="18"]`)) == 4 and tab.count(css(".sketch circle")) == 1
   wait(140ms)
   expect saved_in(tab) == mine and lit_pendant(tab) == "Blank"
 
