@@ -7,6 +7,7 @@ The job is to get 10 µm on the whole outline, as evenly as you can.
 - **Move** the bars, or tap one to turn it. Drag through the solution to stir it.
 - **Draw** your own pendant, or pick one of five. **Erase** cuts it, and **Wire** connects a loose piece.
 - **Shield** a greedy tip with plastic, so that the current has to go round. To take a shield off without harm, start the eraser on it.
+- **Undo** takes back your last stroke, with any coat that it cost. So does Ctrl+Z, or Cmd+Z on a Mac.
 - Lower the **voltage** for a slower and smoother coat, and turn on the **air** to keep the bath mixed.
 - **Strip** the coat to try again. Its copper is cast back into the bars.
 - The **notebook** has an entry for each verdict, and for each time that you **write it down**. Any of them can be **set up** again.
@@ -24,7 +25,7 @@ It needs a browser that has WebGPU.
 ## Its limits
 
 - **A deep slit stays in the goal, however long it takes,** since it would really come out bare. One that's a cell wide and ten deep has under 4 µm after six minutes, with bars all round, 0.7 V and full air. It can be drawn over.
-- **The coat isn't saved, and there's no undoing.** A reload strips it, and so does the S key, at once.
+- **The coat isn't saved, and a strip can't be undone.** A reload strips it, and so does the S key, at once.
 - **A try repeats closely, but not exactly,** since stripping and setting up leave the solution moving. The Star gets its 38% again with bars all round and full air, but a lone dot with no air gets from about 45% to 52%.
 - **The notebook belongs to one browser,** and goes if its site data is cleared. An entry takes about 90 KB there.
 
@@ -67,6 +68,18 @@ A stroke goes by the first thing that its ring covers. Each one is decided afres
 
 The ring has the plastic's color while a stroke takes only plastic, and while it hovers where a press would start such a stroke.
 
+## What Undo takes back
+
+A *stroke* here is one gesture, from press to lift, that changed the rig: drawing, shielding, erasing, wiring, or moving or turning a bar.
+
+- Undo takes back the last stroke, however long ago that was. The silver, plastic, wires and bars are exactly as they were at its press, with the same smooth edges.
+- **Outline that the stroke erased or drew over** comes back with the coat that it had at the press, as thick and as rough. Outline that goes away is treated as if it had been erased.
+- **It isn't a rewind.** The rest of the outline keeps the coat that it has now, and the clock, knobs, switches and tool stay as they are.
+- It counts as changing the rig for "Hands-on", and is saved as a finished gesture is. The page then asks before hanging a pendant only if it would have before the stroke.
+- **There's one step, and no redo.** Stirring or turning a knob doesn't use it up. Nor does a gesture that leaves every cell, edge, wire and bar as it found them, such as drawing on a bar.
+- There's nothing to undo after an undo, a strip, hanging a pendant, setting up an entry or a reload. That goes for a gesture that was under way at a strip or a hanging too. Then, and during any gesture, the button is disabled and the keys do nothing.
+- **The coat that comes back is taken from the bars,** where it went. If they've been used up since, the solution lends the rest, and is paler until the next strip. If even that isn't enough, all of that coat comes back thinner in proportion, since no copper can be made and the rest of the coat is never touched.
+
 ## How a try is judged
 
 A pendant is judged as it would come out of the tank. The goal's progress, the verdict, its evenness and the best score go by the whole outline that would be exposed if all the plastic were taken away. Outline that's under plastic, or shut in by it, counts with the coat that it has. So masking a part that already has its 10 µm is fair, and masking a bare one holds the goal at zero. A hole that the metal itself seals doesn't count.
@@ -92,9 +105,9 @@ A *rig* is the silver, plastic, wires and bars.
 
 ## What's saved
 
-- A reload brings back the notebook, the pendant's button, the voltage, the air, the rig as the last finished gesture left it, and whether that counts as changed.
+- A reload brings back the notebook, the pendant's button, the voltage, the air, the rig as the last finished gesture or undo left it, and whether that counts as changed.
 - An entry is on disk a moment after it's written, and the browser would ask before a reload in that moment.
-- Tabs share the notebook, and each keeps its own tank. A reload gets the tank that was saved last. That's whenever a gesture that changed the rig ends, a knob is turned, a pendant is hung or an entry is set up.
+- Tabs share the notebook, and each keeps its own tank. A reload gets the tank that was saved last. That's whenever a gesture that changed the rig ends or is undone, a knob is turned, a pendant is hung or an entry is set up.
 - If saving fails, the page says so and works on, and has the browser ask before a reload.
 - If something that's saved is damaged, or has a rig that the tank's rules forbid, the page says so and opens the rest. For a damaged tank, it hangs the Star. A damaged entry is left where it's saved, and is reported at each visit.
 - A checksum finds damage. A rig is forbidden if it hasn't four bars, has a wire that isn't on silver, or has anything nearer to a bar, the glass or the surface than the tools allow.
