@@ -15,12 +15,14 @@ pub const fresh_solution = 760_000_000
 pub const all_copper = bar_count * fresh_bar + fresh_solution
 
 // `dissolved` goes by cell, and `coat` by face. `areas` is how much outline each coat lies on.
+// `owed` is what the solution has lent to coat that was put back.
 pub type Bath {
   pub readonly tank: Tank,
   pub readonly bars: List<Size>,
   pub readonly dissolved: List<Size>,
   pub readonly coat: List<Size>,
   pub readonly areas: List<Area>,
+  pub readonly owed: Size = 0,
   pub is_switched_on: Bool = true,
 }
   where bars.size == bar_count
@@ -125,7 +127,7 @@ spec fn share_for(bath: Bath, demands: [Demand], demand: Demand) -> Int {
 }
 
 // Lays grains on faces from the cells in front of them, and returns how many each demand got. This
-// is the only way for a coat to grow.
+// is the only way for new coat to grow.
 pub fn Bath.settle(edit self, demands: [Demand]) -> List<Size> {
   claim result.size == demands.size
   claim every k, demand in demands { result[k] == share_for(old self, demands, demand) }
@@ -244,6 +246,55 @@ pub fn Bath.rearrange(edit self, take tank: Tank) {
   share_among_bars(edit @bars, scrap)
   displace(edit @dissolved, @tank, tank)
   @tank = tank
+}
+
+// Goes back to an earlier bath's tank. Outline that returns has the coat that it had then, and the
+// rest keeps what it has now. Returns how many grains each face got back.
+pub fn Bath.put_back(edit self, earlier: Bath) -> List<Size> {
+  var returning = List.filled_by(face_count, face => if @tank.is_outline(face) {
+    Size(0)
+  } else {
+    earlier.coat[face]
+  })
+
+  @rearrange(earlier.tank)
+
+  // That copper went to the bars, but they may have been used up since.
+  wanted = returning.sum()
+  from_bars = min(wanted, @bars.sum())
+  from_solution = min(wanted - from_bars, @dissolved.sum())
+  take_in_proportion(edit @bars, from_bars)
+  take_in_proportion(edit @dissolved, from_solution)
+  take_in_proportion(edit returning, wanted - from_bars - from_solution)
+  @owed += from_solution
+
+  for face, grains in returning {
+    if grains > 0 { (@coat[face], @areas[face]) = (grains, earlier.areas[face]) }
+  }
+
+  returning
+}
+
+// Gives the solution what it's owed, from the bars. Plating never would, since they only give up as
+// much as the pendant takes.
+pub fn Bath.repay(edit self) {
+  grains = min(@owed, @bars.sum())
+  take_in_proportion(edit @bars, grains)
+  pour(edit @dissolved, @tank, grains)
+  @owed -= grains
+}
+
+fn take_in_proportion(edit amounts: List<Size>, grains: Size) {
+  require grains <= amounts.sum()
+
+  if grains == 0 { return }
+  whole = amounts.sum()
+  var carry = 0
+  for k in 0..amounts.size {
+    due = grains * amounts[k] + carry
+    amounts[k] -= due / whole
+    carry = due % whole
+  }
 }
 
 fn take_lost_coat(edit coat: List<Size>, tank: Tank) -> Size {

@@ -76,3 +76,66 @@ test "mixing evens out a pale patch" {
   bath.mix()
   expect is_about_level(bath, at(5, 5)) and is_about_level(bath, at(6, 5))
 }
+
+const left_end = face_of(at(0, 0), west)
+const right_end = face_of(at(2, 0), east)
+const right_top = face_of(at(2, 0), grid.north)
+
+// Moves grains from the bars to one face, by way of the cell in front of it.
+fn plate(edit bath: Bath, face: Face, grains: Size) {
+  cell = grid.beyond(face) else panic("it faces nothing")
+  var left = grains
+  for bar in 0..bar_count {
+    taken = min(left, bath.bars[bar])
+    bath.dissolve(bar, cell, taken)
+    left -= taken
+  }
+
+  expect settle_on(edit bath, face, grains) == grains
+}
+
+test "outline that's put back has its old coat on its old area, and the rest keeps its new one" {
+  var bath = Bath(tank_of(["@##"], area: 80))
+  plate(edit bath, left_end, 300)
+  plate(edit bath, right_end, 400)
+  bath.rearrange(tank_of(["@##"], area: 90))
+  earlier = copy bath
+
+  bath.rearrange(tank_of(["@#"]))
+  plate(edit bath, left_end, 50)
+  plate(edit bath, face_of(at(1, 0), east), 7)
+  expect bath.put_back(earlier).sum() == 400 and bath.tank == earlier.tank
+  expect bath.coat[left_end] == 350 and bath.coat[right_end] == 400 and bath.coat.sum() == 750
+  expect bath.areas[right_end] == 80 and bath.areas[right_top] == 90
+  expect bath.bars.sum() == bar_count * fresh_bar - 750 and bath.dissolved.sum() == fresh_solution
+}
+
+test "the solution lends what the bars no longer have, and is repaid once they're recast" {
+  var bath = Bath(tank_of(["@##"]))
+  plate(edit bath, right_end, 9000)
+  earlier = copy bath
+  bath.rearrange(tank_of(["@#"]))
+  plate(edit bath, left_end, bar_count * fresh_bar - 1000)
+
+  _ = bath.put_back(earlier)
+  expect bath.coat[right_end] == 9000 and bath.coat[left_end] == bar_count * fresh_bar - 1000
+  expect bath.bars.sum() == 0 and bath.dissolved.sum() == fresh_solution - 8000
+
+  bath.strip()
+  for _ in 0..2 { bath.repay() }
+  expect bath.bars.sum() == bar_count * fresh_bar and bath.dissolved.sum() == fresh_solution
+}
+
+test "with too little copper left anywhere, the coat that's put back goes short in proportion" {
+  var bath = Bath(tank_of(["@##"]))
+  plate(edit bath, right_end, 3 * fresh_bar)
+  plate(edit bath, right_top, fresh_bar)
+  earlier = copy bath
+  bath.rearrange(tank_of(["@#"]))
+  plate(edit bath, left_end, bar_count * fresh_bar)
+
+  _ = bath.put_back(earlier)
+  expect bath.coat[right_end] == 570_000_000 and bath.coat[right_top] == 190_000_000
+  expect bath.coat[left_end] == bar_count * fresh_bar
+  expect bath.bars.sum() == 0 and bath.dissolved.sum() == 0
+}
