@@ -90,6 +90,7 @@ pub fn Hand.press(edit self, edit world: World, tool: Tool, at: Vec2) {
 
   claim if @grip is :eraser(:nothing_yet) { identical(world, old world) }
 
+  world.begin_gesture()
   (@at, @travel) = (at, 0)
   @grip = match tool {
     :move => if bar_under(world, at) is some(id) {
@@ -152,6 +153,8 @@ pub fn Hand.release(edit self, edit world: World) {
     :pen(path) => finish_drawing(edit world, path, @travel)
     else => {}
   }
+
+  world.end_gesture()
 }
 
 pub fn Hand.leave(edit self) { (@at, @grip) = (none, :nothing) }

@@ -1,23 +1,10 @@
 import math { tau }
 import shading { direction, vec2 }
-import ./jeweler { run_for, set_voltage, shielded_careful_star, survey_of }
+import ./jeweler { cells_of, drag, run_for, set_voltage, shielded_careful_star, survey_of }
 import ./rig/designs { Design, middle }
 import ./rig/outline { Point }
 import ./rules/gauge
-import ./rules/reach { Stuff }
 import ./readings
-
-fn drag(edit world: World, tool: Tool, path: [Vec2]) {
-  var hand = Hand()
-  hand.press(edit world, tool, path[0])
-  for at in path[1..] {
-    hand.move(edit world, at)
-    hand.step(edit world)
-    world.step()
-  }
-
-  hand.release(edit world)
-}
 
 fn arc(turns: F32) -> List<Vec2> {
   List.filled_by(17, k => middle + direction(F32(k) / 16 * turns * tau) * 12)
@@ -163,10 +150,6 @@ test "erasing a dot that's far away leaves the coat as thick as it was" {
   drag(edit world, :draw, [vec2(110, 10)])
   drag(edit world, :erase, [vec2(110, 10)])
   expect thicknesses(world) == before
-}
-
-fn cells_of(world: World, stuff: Stuff) -> Int {
-  world.bath.tank.layout.count(each => each == stuff)
 }
 
 // A star with a shield across its top point, plated for ten seconds and then switched off.

@@ -1,12 +1,14 @@
 // What a careful jeweler sets up and measures, for the tests that plate a pendant for minutes.
 import math
 import shading { Vec2, vec2 }
+import ./hand { Hand, Tool }
 import ./knobs { Air, Knobs, Tenths }
 import ./rig/bar { Bar }
 import ./rig/designs { Design, middle }
 import ./rig/outline { Point }
 import ./rig/rig { Rig }
 import ./rules/gauge { Survey }
+import ./rules/reach { Stuff }
 import ./world { World }
 
 // Bars all round, a wire on every piece, the lowest voltage, full air and a clean start.
@@ -31,6 +33,18 @@ pub fn change_rig(edit world: World, change: fn(edit Rig)) {
   world.rearrange(rig)
 }
 
+pub fn drag(edit world: World, tool: Tool, path: [Vec2]) {
+  var hand = Hand()
+  hand.press(edit world, tool, path[0])
+  for at in path[1..] {
+    hand.move(edit world, at)
+    hand.step(edit world)
+    world.step()
+  }
+
+  hand.release(edit world)
+}
+
 pub fn set_voltage(edit world: World, tenths_of_a_volt: Tenths) {
   world.turn(Knobs { ..world.knobs, tenths_of_a_volt })
 }
@@ -49,6 +63,10 @@ pub fn point_at(world: World, at: Vec2) -> Point {
 
 pub fn coat_at(world: World, at: Vec2) -> Int {
   gauge.thickness(world.bath, point_at(world, at).face)
+}
+
+pub fn cells_of(world: World, stuff: Stuff) -> Int {
+  world.bath.tank.layout.count(each => each == stuff)
 }
 
 pub fn survey_of(world: World) -> Survey {

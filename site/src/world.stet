@@ -19,9 +19,15 @@ import ./setup { Setup }
 const steps_per_second = 60
 pub const step_seconds = 1.0 / steps_per_second
 
+// All that undoing a stroke goes back to.
+pub type Snapshot { rig: Rig, bath: Bath, cathode: Cathode, is_altered: Bool }
+  claim @rig.is_shown_by(@bath.tank)
+
 // `grains_per_second` is how fast the pendant is being plated.
 // `is_altered` says whether the rig has been changed since it was hung or set up. `steps_plated` is
 // this coat's clock, and `is_hands_on` says whether the jeweler has stepped in since that started.
+// `before_gesture` is from the press of a gesture that's under way, and `before_stroke` from that
+// of the last one that changed the rig.
 pub type World {
   pub readonly design: Design,
   pub readonly rig: Rig,
@@ -39,6 +45,8 @@ pub type World {
   pub readonly is_altered: Bool = false,
   pub readonly steps_plated: Size = 0,
   pub readonly is_hands_on: Bool = false,
+  pub readonly before_gesture: Snapshot? = none,
+  pub readonly before_stroke: Snapshot? = none,
 }
   // The bath's rules go by its tank, and the jeweler draws and sees the rig. They never differ.
   claim @rig.is_shown_by(@bath.tank)
@@ -124,11 +132,40 @@ pub fn World.rearrange(edit self, take rig: Rig) {
 
   @bath.rearrange(rig.tank())
   @outline = outline.trace(rig, @bath.tank)
-  @anodes = anodes.find(rig, @bath.tank)
   @rig = rig
+  @fit_physics()
+}
+
+fn World.fit_physics(edit self) {
+  @anodes = anodes.find(@rig, @bath.tank)
   @cathode.forget_bare_faces(@bath)
   @field.fit(@bath.tank)
   @flow.fit(@bath.tank)
+}
+
+pub fn World.begin_gesture(edit self) {
+  @before_gesture = Snapshot { rig: @rig, bath: @bath, cathode: @cathode, is_altered: @is_altered }
+}
+
+pub fn World.end_gesture(edit self) {
+  if @before_gesture.take() is some(before) and before.rig != @rig { @before_stroke = before }
+}
+
+pub fn World.can_undo(self) -> Bool { @before_stroke is not none and @before_gesture is none }
+
+// Takes back the last stroke. Returns false if it can't just now.
+pub fn World.undo(edit self) -> ignorable Bool {
+  if @before_gesture is not none { return false }
+  before = @before_stroke.take() else return false
+
+  @meddle()
+  @is_altered = before.is_altered
+  returned = @bath.put_back(before.bath)
+  @cathode.put_back(before.cathode, before.bath, returned)
+  @outline = outline.trace(before.rig, @bath.tank)
+  @rig = before.rig
+  @fit_physics()
+  true
 }
 
 // Begins another try with the same rig, and the same copper.
@@ -138,7 +175,9 @@ pub fn World.strip(edit self) {
   claim @steps_plated == 0 and not @is_hands_on
 
   (@steps_plated, @is_hands_on) = (0, false)
+  (@before_gesture, @before_stroke) = (none, none)
   @bath.strip()
+  @bath.repay()
   @bath.mix()
   @cathode.forget_bare_faces(@bath)
 }

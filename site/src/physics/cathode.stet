@@ -124,6 +124,18 @@ fn Growth.add(edit self, nanometers: F64, strength: F64, seconds: F64) {
   @roughness += nanometers * @strain
 }
 
+// Coat that's put back is as rough as it was in an earlier bath. `returned` is how many grains each
+// face got back, and if that's only part of them, it gets that part of its lumps.
+pub fn Cathode.put_back(edit self, earlier: Cathode, earlier_bath: Bath, returned: [Size]) {
+  for face, grains in returned {
+    if grains == 0 { continue }
+    @growth[face] = earlier.growth[face]
+    if grains < earlier_bath.coat[face] {
+      @growth[face].roughness *= F64(grains) / F64(earlier_bath.coat[face])
+    }
+  }
+}
+
 // Lumps go when the coat that they're part of does.
 pub fn Cathode.forget_bare_faces(edit self, bath: Bath) {
   for face in 0..face_count {
