@@ -120,3 +120,29 @@ test "a gesture that was under way at a strip or a hanging can't be undone" {
   hand.release(edit world)
   expect not world.undo() and world.bath.coat.sum() == 0
 }
+
+test "a gesture that leaves every cell, edge, wire and bar as it was doesn't use up the undo" {
+  (tool, path) = each(
+    (Tool.draw, [vec2(10.5, 27)].list()),
+    (Tool.draw, [vec2(-2, 30), vec2(-2, 50)].list()),
+    (Tool.draw, [vec2(80, 36), vec2(72, 37), vec2(80, 48)].list()),
+    (Tool.shield, [vec2(10.5, 27)].list()),
+    (Tool.shield, [vec2(60, -3)].list()),
+    (Tool.wire, [vec2(110, 30)].list()),
+    (Tool.move, [vec2(10.5, 27), vec2(10.5, 20), vec2(10.5, 27)].list()),
+  )
+  var world = World(:star)
+  drag(edit world, :erase, [vec2(86, 32), vec2(97, 30)])
+  drag(edit world, tool, path)
+  expect cells_of(world, :metal) == 704 and world.rig.plastic.is_empty()
+  expect world.undo() and world.rig == World(:star).rig and not world.is_altered
+}
+
+test "a stroke that moves a smooth edge, but takes in no cell, is undone by itself" {
+  var world = World(:blank)
+  drag(edit world, :draw, [vec2(72, 37)])
+  dot = copy world.rig
+  drag(edit world, :draw, [vec2(72.05, 37)])
+  expect world.rig.metal.cells() == dot.metal.cells()
+  expect world.undo() and world.rig == dot
+}

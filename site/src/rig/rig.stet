@@ -220,6 +220,14 @@ pub fn Rig.move_bar(edit self, id: BarId, wanted: Bar) -> Bool {
 
 // ## Reading it
 
+// Whether two rigs have the same cells, edges, bars and wires.
+pub fn Rig.looks_like(self, other: Rig) -> Bool {
+  @metal.looks_like(other.metal)
+    and @plastic.looks_like(other.plastic)
+    and @bars == other.bars
+    and @clips == other.clips
+}
+
 // Whether a tank has just what's in this rig, cell for cell and wire for wire. Where plastic has
 // been drawn across metal, it passes behind.
 pub spec fn Rig.is_shown_by(self, tank: Tank) -> Bool {

@@ -36,6 +36,22 @@ pub proof fn cells_go_by_what_is_covered(a: Shape, b: Shape) {
   }
 }
 
+// Whether two shapes have the same cells and the same smooth edge. A brush that finds no room still
+// changes the distances further off.
+pub fn Shape.looks_like(self, other: Shape) -> Bool {
+  for cell in 0..cell_count {
+    if @covers(cell) != other.covers(cell) { return false }
+    if @distances[cell] != other.distances[cell] and @is_at_edge(cell) { return false }
+  }
+
+  true
+}
+
+// Whether the edge runs between this cell and one that touches it.
+fn Shape.is_at_edge(self, cell: Cell) -> Bool {
+  [north, east, south, west].any(side => (@beside(cell, side) < 0) != @covers(cell))
+}
+
 // Whether each distance is one that a drawing in the tank could have.
 pub fn Shape.is_measured(self) -> Bool { @distances.all(distance => -columns <= distance <= far) }
 
