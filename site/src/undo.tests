@@ -3,11 +3,11 @@ import shading { Vec2, vec2 }
 import ./hand { Hand, Tool }
 import ./jeweler { careful_rig, cells_of, drag, run_for, set_voltage, survey_of }
 import ./rig/bar { Bar }
-import ./rig/designs { middle }
-import ./rules/bath { fresh_solution, full_strength }
+import ./rig/designs { Design, middle }
 import ./rules/gauge
+import ./rules/grid { Cell, Face, columns, face_count }
 import ./verdict { Judge }
-import ./world { World }
+import ./world { World, spend_bars_on }
 
 fn half_done_star() -> World {
   var world = careful_rig(:star)
@@ -145,4 +145,121 @@ test "a stroke that moves a smooth edge, but takes in no cell, is undone by itse
   drag(edit world, :draw, [vec2(72.05, 37)])
   expect world.rig.metal.cells() == dot.metal.cells()
   expect world.undo() and world.rig == dot
+}
+
+// A face's grains, its thickness and how much of that is rough.
+fn coat_on(world: World, face: Face) -> (Size, Int, F64) {
+  (world.bath.coat[face], gauge.thickness(world.bath, face), world.cathode.growth[face].roughness)
+}
+
+// The ticket's rule, face by face: what undoing a stroke that began at `pressed` should leave.
+fn expect_undo_to(edit world: World, pressed: World) {
+  stroked = copy world
+  expect world.undo() and not world.can_undo()
+  expect world.rig == pressed.rig and world.outline == pressed.outline
+  expect world.is_altered == pressed.is_altered and world.steps_plated == stroked.steps_plated
+  for face in 0..face_count {
+    if not pressed.bath.tank.is_outline(face) {
+      expect coat_on(world, face) == (0, 0, 0.0)
+    } else if stroked.bath.tank.is_outline(face) {
+      expect coat_on(world, face) == coat_on(stroked, face)
+    } else {
+      expect coat_on(world, face) == coat_on(pressed, face)
+    }
+  }
+}
+
+// In cells from the pendant's middle, so that strokes often meet it.
+type Offset = Int where -25 <= it <= 25
+type Step = gesture(Tool, [(Offset, Offset); 2]) | tap_bar | undo | strip
+
+test "after any gestures, an undo brings back the rig and the lost coat, and nothing else" (
+  design: Design,
+  steps: [Step; 5],
+) {
+  set_time_limit(5m)
+  var world = World(design), last: World? = none
+  set_voltage(edit world, 40)
+  for step in steps.list() + [Step.undo] {
+    for _ in 0..4 { world.step() }
+    pressed = copy world
+    match step {
+      :gesture(tool, path) => {
+        drag(edit world, tool, path.map(((x, y)) => middle + vec2(F32(x), F32(y))))
+      }
+      :tap_bar => drag(edit world, :move, [world.rig.bars[3].center])
+      :undo => if last.take() is some(before) { expect_undo_to(edit world, before) }
+      :strip => {
+        world.strip()
+        last = none
+      }
+    }
+
+    if step is :gesture(_, _) | :tap_bar and drawing_of(world) != drawing_of(pressed) {
+      last = pressed
+    }
+
+    expect world.can_undo() == (last is not none)
+  }
+}
+
+// What a jeweler could tell apart: the cells, bars and wires, and where the edges cross the cells.
+fn drawing_of(world: World) -> (List<Cell>, List<Bar>, List<Cell>, List<Vec2>, List<F32>) {
+  plastic = world.rig.plastic
+  rim = plastic.cells()
+    .flat_map(
+      cell => [cell - 1, cell + 1, cell - columns, cell + columns]
+        .filter(other => not plastic.covers(other))
+        .flat_map(other => [plastic.distances[cell], plastic.distances[other]])
+    )
+  (plastic.cells(), world.rig.bars, world.rig.clips, world.outline.map(point => point.at), rim)
+}
+
+// Two rods, each with a wire and a rough coat. The left one has had the rest of the bars, or not.
+fn two_rods(is_left_heavy: Bool) -> World {
+  var world = World(:blank)
+  drag(edit world, :draw, [vec2(45, 15), vec2(45, 60)])
+  drag(edit world, :draw, [vec2(100, 15), vec2(100, 60)])
+  drag(edit world, :wire, [vec2(100, 15)])
+  set_voltage(edit world, 40)
+  run_for(edit world, 2)
+  if is_left_heavy { spend_bars_on(edit world, vec2(47, 30)) }
+  world
+}
+
+fn lose_left_rod_and_bars(edit world: World) {
+  drag(edit world, :erase, [vec2(45, 15), vec2(45, 60)])
+  spend_bars_on(edit world, vec2(102, 30))
+}
+
+test "a coat comes back whole after the bars are used up, and a strip makes the solution good" {
+  pressed = two_rods(is_left_heavy: false)
+  var world = copy pressed
+  lose_left_rod_and_bars(edit world)
+  expect_undo_to(edit world, pressed)
+  expect gauge.tally(world.bath).solution < 750
+
+  world.strip()
+  expect gauge.tally(world.bath) == gauge.Tally { bars: 2000, solution: 760, coat: 0 }
+}
+
+test "a coat that outweighs all the loose copper comes back thinner, and the tank recovers" {
+  pressed = two_rods(is_left_heavy: true)
+  left_rod = pressed.outline.filter(point => point.at.x < 70).map(point => point.face)
+  var world = copy pressed
+  lose_left_rod_and_bars(edit world)
+  share = F64(world.bath.dissolved.sum()) / F64(left_rod.sum(face => pressed.bath.coat[face]))
+  expect share < 0.5 and left_rod.any(face => coat_on(pressed, face).2 > 1000)
+
+  expect world.undo() and world.rig == pressed.rig and gauge.tally(world.bath).coat == 2760
+  for face in left_rod {
+    ((grains, _, rough), (had, _, was_rough)) = (coat_on(world, face), coat_on(pressed, face))
+    expect (F64(grains) - share * F64(had)).abs() <= 1 and (rough - share * was_rough).abs() < 1
+  }
+
+  run_for(edit world, 5)
+  world.strip()
+  expect gauge.tally(world.bath) == gauge.Tally { bars: 2000, solution: 760, coat: 0 }
+  run_for(edit world, 1)
+  expect world.grains_per_second > 1_000_000
 }

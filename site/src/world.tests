@@ -95,6 +95,13 @@ fn wear_out_bars(edit world: World) {
   }
 }
 
+// Moves all that's left of the bars onto the outline near a place.
+pub fn spend_bars_on(edit world: World, at: Vec2) {
+  (point, grains) = (point_at(world, at), world.bath.bars.sum())
+  for bar in 0..bath.bar_count { world.bath.dissolve(bar, point.outside, grains) }
+  _ = world.bath.settle([Demand { face: point.face, grains }])
+}
+
 test "when the bars are used up the current stops, and stripping starts it again" {
   var world = World(:star)
   wear_out_bars(edit world)
