@@ -22,7 +22,7 @@ html, body { margin: 0; background: #0d0f15; }
 .workshop > header { grid-area: header; }
 .workshop > footer { grid-area: footer; }
 h1 { margin: 0 auto 0 0; font-size: 1.35rem; font-weight: 500; color: #f0b48c; }
-.hint { flex: 1 1 12rem; margin: 0; line-height: 1.25; }
+.hint { flex: 1 1 20rem; margin: 0; line-height: 1.25; }
 
 .stage { grid-area: stage; position: relative; }
 .stage .alert { position: absolute; inset: 40% 15% auto; pointer-events: none; }
@@ -188,4 +188,18 @@ dialog.notebook > .entries { flex: 1; min-height: 0; margin: 0; padding: 0 1rem;
   .workshop > header .segmented { order: 1; }
   .segmented { width: 100%; }
   .segmented button { flex: 1; padding-inline: 0.3rem; }
+}
+
+/* The tools make room for Undo beside them. */
+@media (max-width: 900px) {
+  .workshop > footer { column-gap: 0.5rem; }
+  .workshop > footer .segmented { flex: 1; width: auto; }
+  .workshop > footer .segmented button { flex: 1; padding-inline: 0.3rem; }
+  .hint { flex-basis: 100%; }
+}
+
+/* Six buttons only fit across a phone with their icons above their words. */
+@media (max-width: 520px) {
+  .workshop > footer { align-items: stretch; }
+  .workshop > footer button { flex-direction: column; gap: 0.1rem; height: auto; padding-block: 0.3rem; }
 }

@@ -29,7 +29,7 @@ view Page() {
       <Help/>
     </header>
     <Stage/>
-    <footer><controls.Tools/></footer>
+    <footer><controls.Tools can_undo={stage.can_undo}/></footer>
     <aside>
       if stage.latest is some(readings) {
         <panel.Loupes survey={readings.survey}/>

@@ -81,6 +81,20 @@ test "the eraser's ring is drawn in the plastic's color over a shield, and white
   expect count_down(tab, vec2(72.5, 20.9), 1, is_white) >= 1
 }
 
+test "a tip that's erased and then undone is drawn again, with its coat" {
+  set_time_limit(8m)
+  tab = open_bath()
+  (in_the_arm, off_the_tip) = (middle + vec2(-14, -4), middle + vec2(-23.2, -6.3))
+  watch(tab, 6s)
+  tab.click("Supply")
+  tab.click("Erase")
+  drag(tab, [middle + vec2(-12, -4), middle + vec2(-24, -6)])
+  expect is_blue(color_of(tab, in_the_arm)) and is_blue(color_of(tab, off_the_tip))
+  tab.click("Undo")
+  watch(tab, 70ms)
+  expect is_silver(color_of(tab, in_the_arm)) and is_copper(color_of(tab, off_the_tip))
+}
+
 test "a speck that the eraser leaves can be seen, since it holds the goal at zero" {
   set_time_limit(8m)
   tab = open_bath()
@@ -169,6 +183,25 @@ test "the page fits a phone" {
   tab.resize(360, 740)
   test_tabs.wait(100ms)
   expect not tab.overflows_horizontally(css("html")) and tab.bounding_box(css("#tank")).height > 240
+}
+
+test "Undo is beside the tools at any width, and no tool's hint moves the tank" {
+  set_time_limit(2m)
+  tab = visitor.open_slowly()
+  for width in [360, 390, 521, 821, 901, 1100] {
+    tab.resize(width, 800)
+    test_tabs.wait(100ms)
+    (tools, undo) = (tab.bounding_box(css("[aria-label=Tool]")), tab.bounding_box("Undo"))
+    expect undo.x >= tools.x + tools.width and undo.x + undo.width <= F64(width)
+    expect (undo.y - tools.y).abs() < 1
+    for part in ["html", "[aria-label=Tool]"] { expect not tab.overflows_horizontally(css(part)) }
+  }
+
+  tank = tab.bounding_box(css("#tank"))
+  for tool in ["Draw", "Shield", "Erase", "Wire"] {
+    tab.click(tool)
+    expect tab.bounding_box(css("#tank")) == tank
+  }
 }
 
 test "the panel fits at 1100 by 680, and the notebook fits a phone" {

@@ -148,7 +148,9 @@ pub fn World.begin_gesture(edit self) {
 }
 
 pub fn World.end_gesture(edit self) {
-  if @before_gesture.take() is some(before) and not @rig.looks_like(before.rig) { @before_stroke = before }
+  if @before_gesture.take() is some(before) and not @rig.looks_like(before.rig) {
+    @before_stroke = before
+  }
 }
 
 pub fn World.can_undo(self) -> Bool { @before_stroke is not none and @before_gesture is none }

@@ -14,7 +14,7 @@ pub data Bench is Bytes { setup: Setup, is_altered: Bool }
 
 var found = read_saved()
 
-// The rig as the last finished gesture left it, and the knobs as they are now.
+// The rig as the last finished gesture or undo left it, and the knobs as they are now.
 pub var kept = match @found {
   :saved(bench) => bench
   :nothing | :damaged => Bench { setup: Setup(:star), is_altered: false }

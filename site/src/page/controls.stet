@@ -66,7 +66,7 @@ fn turn(to: Knobs) {
   orders.send(:turn(to))
 }
 
-pub type Action = pick(Tool) | switch_supply | fast_forward | strip
+pub type Action = pick(Tool) | undo | switch_supply | fast_forward | strip
 
 fn key_for(tool: Tool) -> Text { "{Int(tool) + 1}" }
 
@@ -76,6 +76,7 @@ pub live commands = Tool.all.map(each => Command {
   keys: key_for(each),
 })
   + [
+    Command { id: Action.undo, label: "Undo the last stroke", keys: "mod+z" },
     Command { id: Action.switch_supply, label: "Switch the supply on or off", keys: "p" },
     Command { id: Action.fast_forward, label: "Fast forward", keys: "f" },
     Command { id: Action.strip, label: "Strip the coat", keys: "s" },
@@ -84,6 +85,7 @@ pub live commands = Tool.all.map(each => Command {
 pub fn run(chosen: Action) {
   match chosen {
     :pick(picked) => @tool = picked
+    :undo => orders.send(:undo)
     :switch_supply => @is_switched_on = not @is_switched_on
     :fast_forward => @is_fast = not @is_fast
     :strip => orders.send(:strip)
@@ -98,7 +100,7 @@ pub view Designs(has_work: Bool) {
   </div>
 }
 
-pub view Tools() {
+pub view Tools(can_undo: Bool) {
   <div class="segmented" role="group" aria-label="Tool">
     for each in Tool.all {
       <button
@@ -118,6 +120,15 @@ pub view Tools() {
       </button>
     }
   </div>
+  <button
+    disabled={not can_undo}
+    data-tip="Undo the last stroke"
+    data-tip-keys="Ctrl+Z"
+    on.click={run(:undo)}
+  >
+    <Icon name={icons.undo_2}/>
+    "Undo"
+  </button>
   <p class="hint muted">{hint_for(@tool)}</p>
 }
 

@@ -29,6 +29,9 @@ pub view Help() {
         "For an even coat, put bars all round, draw shields off the tips, lower the voltage and keep the bath moving. Watch the “Arriving now” line flatten, and then strip the coat for a clean try."
       </p>
       <p>
+        "“Undo” takes back your last stroke, however long ago it was, and so does Ctrl+Z, or Cmd+Z on a Mac. Outline that it erased or drew over comes back with the coat that it had, and the rest keeps what it has now. There's one step and no redo, and it goes when you strip, hang a pendant, set up an entry or reload."
+      </p>
+      <p>
         "Each verdict is kept in the notebook, and “Write it down” adds a try at any moment. The clock counts the bath's own seconds while the supply is on. “Hands-on” means that you changed something or stirred after it started, so that rig alone may not repeat the result."
       </p>
       <p>

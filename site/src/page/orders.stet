@@ -9,6 +9,7 @@ pub type Order =
   | move(Vec2)
   | release
   | leave
+  | undo
   | hang(Design)
   | set_up(Setup)
   | strip

@@ -31,6 +31,7 @@ pub table End | class: Literal {
 
 pub var latest: Readings? = none
 pub var has_work = bench.kept.is_altered
+pub var can_undo = false
 pub var silver: Silver = []
 var screen: HTMLCanvasElement? = none
 var loupe_screens: [HTMLCanvasElement?; 2] = [none, none]
@@ -65,7 +66,7 @@ task play {
   loop {
     now = await Window.next_frame()
     for order in orders.take_all() { obey(order, edit world, edit hand) }
-    @has_work = world.is_altered
+    (@has_work, @can_undo) = (world.is_altered, world.can_undo())
 
     // This can't wait for a reading, or new silver would be shown with the old one's best.
     @silver = world.rig.metal.cells()
@@ -125,6 +126,7 @@ fn obey(order: Order, edit world: World, edit hand: Hand) {
     :move(at) => hand.move(edit world, at)
     :release => hand.release(edit world)
     :leave => hand.leave()
+    :undo => if not world.undo() { return }
     :hang(design) => world.hang(design)
     :set_up(setup) => {
       // A finger that's still down mustn't go on to change it.
@@ -139,7 +141,7 @@ fn obey(order: Order, edit world: World, edit hand: Hand) {
   }
 
   match order {
-    :release => bench.keep_if_changed(world)
+    :release | :undo => bench.keep_if_changed(world)
     :hang(_) | :set_up(_) => bench.keep(world)
     :turn(knobs) => bench.keep_knobs(knobs)
     :press(_) | :move(_) | :leave | :strip | :write_down => {}
