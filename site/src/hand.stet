@@ -7,7 +7,9 @@ import ./rules/bath { BarId }
 import ./rules/gauge { keeps_coat, thickness }
 import ./rules/grid { Cell, Face, cell_count }
 import ./rules/reach { Stuff }
-import ./world { World, notes_meddling, step_seconds }
+import ./world {
+  World, ends_gesture, is_same_but_for_undo, keeps_undo, notes_meddling, step_seconds,
+}
 
 pub type Tool = move | draw | shield | erase | wire
 
@@ -88,7 +90,9 @@ pub fn Hand.press(edit self, edit world: World, tool: Tool, at: Vec2) {
     @grip == :eraser(erasing) and has_erased(old world, world, erasing, at, at)
   }
 
-  claim if @grip is :eraser(:nothing_yet) { identical(world, old world) }
+  claim if @grip is :eraser(:nothing_yet) { is_same_but_for_undo(old world, world) }
+  claim identical(world.before_gesture, some((old world).snapshot()))
+  claim identical(world.before_stroke, (old world).before_stroke)
 
   world.begin_gesture()
   (@at, @travel) = (at, 0)
@@ -110,7 +114,7 @@ pub fn Hand.press(edit self, edit world: World, tool: Tool, at: Vec2) {
 
 pub fn Hand.move(edit self, edit world: World, to: Vec2) {
   claim keeps_coat((old world).bath, world.bath)
-  claim identical(@at, some(to))
+  claim identical(@at, some(to)) and keeps_undo(old world, world)
 
   // The eraser keeps to what it has settled on.
   spec start = (old @at) else to
@@ -146,7 +150,8 @@ pub fn Hand.move(edit self, edit world: World, to: Vec2) {
 
 pub fn Hand.release(edit self, edit world: World) {
   claim keeps_coat((old world).bath, world.bath)
-  claim if old @grip is :eraser(_) { identical(world, old world) }
+  claim if old @grip is :eraser(_) { is_same_but_for_undo(old world, world) }
+  claim ends_gesture(old world, world)
 
   match replace(edit @grip, :nothing) {
     :bar(id, _) if @travel < 1 => turn_bar(edit world, id)
@@ -170,7 +175,7 @@ pub fn Hand.takes_only_plastic(self, world: World, tool: Tool) -> Bool {
 
 // The rod stirs for as long as it's moving, so this is called at each step of the world.
 pub fn Hand.step(edit self, edit world: World) {
-  claim identical(world.bath, (old world).bath)
+  claim identical(world.bath, (old world).bath) and keeps_undo(old world, world)
   claim if old @grip is :eraser(_) { identical(self, old self) and identical(world, old world) }
 
   if edit @grip is :rod(at) and @at is some(goal) {

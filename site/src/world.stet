@@ -12,7 +12,7 @@ import ./rig/designs { Design }
 import ./rig/outline { Point, is_outline_of }
 import ./rig/rig { Rig }
 import ./rules/bath { Bath, is_connected }
-import ./rules/gauge { keeps_coat }
+import ./rules/gauge { keeps_coat, thickness }
 import ./rules/grid { Face }
 import ./setup { Setup }
 
@@ -86,13 +86,15 @@ pub fn World.resume(setup: Setup, is_altered: Bool) -> World {
 
 pub fn World.setup(self) -> Setup { Setup { design: @design, rig: @rig, knobs: @knobs } }
 
-// It has exactly this rig, these knobs and this button, with no coat and a clock at zero.
+// It has exactly this rig, these knobs and this button, with no coat, a clock at zero and nothing
+// to undo.
 pub spec fn World.is_fresh_from(self, setup: Setup) -> Bool {
   identical(@rig, setup.rig)
     and @knobs == setup.knobs
     and @design == setup.design
     and @steps_plated == 0
     and not @is_hands_on
+    and @has_nothing_to_undo()
     and every face: Face { @bath.coat[face] == 0 }
 }
 
@@ -123,7 +125,7 @@ pub fn World.meddle(edit self) {
 pub fn World.rearrange(edit self, take rig: Rig) {
   claim identical(@rig, rig)
   claim keeps_coat(old @bath, @bath)
-  claim notes_meddling(old self, self, rig != old @rig)
+  claim notes_meddling(old self, self, rig != old @rig) and keeps_undo(old self, self)
 
   if rig != @rig {
     @is_altered = true
@@ -143,11 +145,44 @@ fn World.fit_physics(edit self) {
   @flow.fit(@bath.tank)
 }
 
-pub fn World.begin_gesture(edit self) {
-  @before_gesture = Snapshot { rig: @rig, bath: @bath, cathode: @cathode, is_altered: @is_altered }
+pub fn World.snapshot(self) -> Snapshot {
+  Snapshot { rig: @rig, bath: @bath, cathode: @cathode, is_altered: @is_altered }
 }
 
+pub spec fn World.has_nothing_to_undo(self) -> Bool {
+  @before_gesture is none and @before_stroke is none
+}
+
+// An undo would go back to just what it would have.
+pub spec fn keeps_undo(before: World, after: World) -> Bool {
+  identical(after.before_gesture, before.before_gesture)
+    and identical(after.before_stroke, before.before_stroke)
+}
+
+// Nothing has changed, except perhaps what an undo would go back to.
+pub spec fn is_same_but_for_undo(before: World, after: World) -> Bool {
+  identical(after, World {
+    ..before,
+    before_gesture: after.before_gesture,
+    before_stroke: after.before_stroke,
+  })
+}
+
+// The gesture is over. It's the stroke to undo if it changed the rig, and if not, the last one is.
+pub spec fn ends_gesture(before: World, after: World) -> Bool {
+  is_stroke = before.before_gesture is some(pressed) and not after.rig.looks_like(pressed.rig)
+  after.before_gesture is none
+    and identical(
+      after.before_stroke,
+      if is_stroke { before.before_gesture } else { before.before_stroke },
+    )
+}
+
+pub fn World.begin_gesture(edit self) { @before_gesture = @snapshot() }
+
 pub fn World.end_gesture(edit self) {
+  claim ends_gesture(old self, self) and is_same_but_for_undo(old self, self)
+
   if @before_gesture.take() is some(before) and not @rig.looks_like(before.rig) {
     @before_stroke = before
   }
@@ -155,8 +190,50 @@ pub fn World.end_gesture(edit self) {
 
 pub fn World.can_undo(self) -> Bool { @before_stroke is not none and @before_gesture is none }
 
+// Outline that returns has no more than it had at the press. Unless the copper has run out, it has
+// just that, as thick and as rough.
+spec fn brings_back_coat(pressed: Snapshot, before: World, after: World) -> Bool {
+  every face: Face {
+    (had, has) = (pressed.bath.coat[face], after.bath.coat[face])
+    if not before.bath.tank.is_outline(face) {
+      has <= had
+        and if not after.bath.is_drained() {
+          has == had
+            and thickness(after.bath, face) == thickness(pressed.bath, face)
+            and (had == 0 or identical(after.cathode.growth[face], pressed.cathode.growth[face]))
+        }
+    }
+  }
+}
+
+// Outline that was there and still is has the same copper, as thick and as rough.
+spec fn spares_other_coat(before: World, after: World) -> Bool {
+  every face: Face {
+    had = before.bath.coat[face]
+    if before.bath.tank.is_outline(face) and after.bath.tank.is_outline(face) {
+      after.bath.coat[face] == had
+        and thickness(after.bath, face) == thickness(before.bath, face)
+        and (had == 0 or identical(after.cathode.growth[face], before.cathode.growth[face]))
+    }
+  }
+}
+
 // Takes back the last stroke. Returns false if it can't just now.
 pub fn World.undo(edit self) -> ignorable Bool {
+  claim result == (old self).can_undo()
+  claim if result { @has_nothing_to_undo() } else { identical(self, old self) }
+  claim if result and old @before_stroke is some(pressed) {
+    identical(@rig, pressed.rig)
+      and @is_altered == pressed.is_altered
+      and brings_back_coat(pressed, old self, self)
+  }
+
+  // It isn't a rewind.
+  claim spares_other_coat(old self, self)
+  claim notes_meddling(old self, self, result)
+  claim @knobs == old @knobs and @design == old @design
+  claim @bath.is_switched_on == (old @bath).is_switched_on
+
   if @before_gesture is not none { return false }
   before = @before_stroke.take() else return false
 
@@ -174,7 +251,7 @@ pub fn World.undo(edit self) -> ignorable Bool {
 pub fn World.strip(edit self) {
   claim every face: Face { @bath.coat[face] == 0 }
   claim identical(@rig, old @rig)
-  claim @steps_plated == 0 and not @is_hands_on
+  claim @steps_plated == 0 and not @is_hands_on and @has_nothing_to_undo()
 
   (@steps_plated, @is_hands_on) = (0, false)
   (@before_gesture, @before_stroke) = (none, none)
@@ -212,14 +289,14 @@ pub fn World.point_on(self, face: Face) -> Point? {
 
 pub fn World.set_supply(edit self, is_on: Bool) {
   claim @bath.is_switched_on == is_on and @bath.coat == (old @bath).coat
-  claim notes_meddling(old self, self, false)
+  claim notes_meddling(old self, self, false) and keeps_undo(old self, self)
 
   @bath.is_switched_on = is_on
 }
 
 pub fn World.turn(edit self, knobs: Knobs) {
   claim @knobs == knobs and identical(@bath, old @bath)
-  claim notes_meddling(old self, self, knobs != old @knobs)
+  claim notes_meddling(old self, self, knobs != old @knobs) and keeps_undo(old self, self)
 
   if knobs != @knobs { @meddle() }
   @knobs = knobs
@@ -239,7 +316,7 @@ pub fn World.step(edit self) {
   claim (old @bath).is_switched_on or @bath.bars == (old @bath).bars
   claim identical(@rig, old @rig) and @bath.is_switched_on == (old @bath).is_switched_on
   claim @steps_plated == old @steps_plated + if @bath.is_switched_on { 1 } else { 0 }
-  claim @is_hands_on == old @is_hands_on
+  claim @is_hands_on == old @is_hands_on and keeps_undo(old self, self)
 
   @time += step_seconds
   if @bath.is_switched_on { @steps_plated += 1 }

@@ -27,7 +27,7 @@ pub const starving_strength = full_strength / 8
 pub data Growth { rate: F64 = 0.0, strain: F64 = 0.0, roughness: F64 = 0.0, owed: F64 = 0.0 }
 
 // `growth` goes by face.
-pub type Cathode { pub readonly growth: List<Growth> }
+pub type Cathode { pub readonly growth: List<Growth> } where growth.size == face_count
 
 pub fn Cathode.new() -> Cathode { Cathode { growth: List.filled(face_count, Growth {}) } }
 
@@ -127,6 +127,15 @@ fn Growth.add(edit self, nanometers: F64, strength: F64, seconds: F64) {
 // Coat that's put back is as rough as it was in an earlier bath. `returned` is how many grains each
 // face got back, and if that's only part of them, it gets that part of its lumps.
 pub fn Cathode.put_back(edit self, earlier: Cathode, earlier_bath: Bath, returned: [Size]) {
+  require returned.size == face_count
+  claim every face: Face {
+    if returned[face] == 0 {
+      identical(@growth[face], (old @growth)[face])
+    } else if returned[face] >= earlier_bath.coat[face] {
+      identical(@growth[face], earlier.growth[face])
+    }
+  }
+
   for face, grains in returned {
     if grains == 0 { continue }
     @growth[face] = earlier.growth[face]
@@ -138,6 +147,10 @@ pub fn Cathode.put_back(edit self, earlier: Cathode, earlier_bath: Bath, returne
 
 // Lumps go when the coat that they're part of does.
 pub fn Cathode.forget_bare_faces(edit self, bath: Bath) {
+  claim every face: Face {
+    bath.coat[face] == 0 or identical(@growth[face], (old @growth)[face])
+  }
+
   for face in 0..face_count {
     if bath.coat[face] == 0 { @growth[face] = Growth {} }
   }

@@ -222,6 +222,14 @@ pub fn Rig.move_bar(edit self, id: BarId, wanted: Bar) -> Bool {
 
 // Whether two rigs have the same cells, edges, bars and wires.
 pub fn Rig.looks_like(self, other: Rig) -> Bool {
+  claim if self == other { result }
+  claim if result {
+    @bars == other.bars and @clips == other.clips and every cell: Cell {
+      @metal.covers(cell) == other.metal.covers(cell)
+        and @plastic.covers(cell) == other.plastic.covers(cell)
+    }
+  }
+
   @metal.looks_like(other.metal)
     and @plastic.looks_like(other.plastic)
     and @bars == other.bars

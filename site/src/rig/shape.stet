@@ -39,6 +39,11 @@ pub proof fn cells_go_by_what_is_covered(a: Shape, b: Shape) {
 // Whether two shapes have the same cells and the same smooth edge. A brush that finds no room still
 // changes the distances further off.
 pub fn Shape.looks_like(self, other: Shape) -> Bool {
+  claim result == every cell: Cell {
+    @covers(cell) == other.covers(cell)
+      and (@distances[cell] == other.distances[cell] or not @is_at_edge(cell))
+  }
+
   for cell in 0..cell_count {
     if @covers(cell) != other.covers(cell) { return false }
     if @distances[cell] != other.distances[cell] and @is_at_edge(cell) { return false }

@@ -251,6 +251,29 @@ pub fn Bath.rearrange(edit self, take tank: Tank) {
 // Goes back to an earlier bath's tank. Outline that returns has the coat that it had then, and the
 // rest keeps what it has now. Returns how many grains each face got back.
 pub fn Bath.put_back(edit self, earlier: Bath) -> List<Size> {
+  claim identical(@tank, earlier.tank) and @is_switched_on == old @is_switched_on
+  claim result.size == face_count
+  claim every face: Face {
+    if (old @tank).is_outline(face) {
+      result[face] == 0
+        and @coat[face] == if @tank.is_outline(face) { (old @coat)[face] } else { 0 }
+    } else {
+      result[face] == @coat[face] and @coat[face] <= earlier.coat[face]
+    }
+  }
+
+  claim every face: Face {
+    @coat[face] == 0
+      or @areas[face] == if result[face] > 0 { earlier.areas[face] } else { (old @areas)[face] }
+  }
+
+  // The solution only lends once the bars are gone, and a coat only goes short once both are.
+  claim @dissolved.sum() + @owed == (old @dissolved).sum() + old @owed
+  claim @owed == old @owed or @bars.sum() == 0
+  claim @is_drained() or every face: Face {
+    (old @tank).is_outline(face) or @coat[face] == earlier.coat[face]
+  }
+
   var returning = List.filled_by(face_count, face => if @tank.is_outline(face) {
     Size(0)
   } else {
@@ -268,16 +291,34 @@ pub fn Bath.put_back(edit self, earlier: Bath) -> List<Size> {
   take_in_proportion(edit returning, wanted - from_bars - from_solution)
   @owed += from_solution
 
+  spec (kept, kept_areas) = (@coat, @areas)
   for face, grains in returning {
+    invariant @coat.size == face_count and @areas.size == face_count
+    invariant @coat.sum() == kept.sum() + returning[..face].sum()
+    invariant every other: Face {
+      if other < face and returning[other] > 0 {
+        @coat[other] == returning[other] and @areas[other] == earlier.areas[other]
+      } else {
+        @coat[other] == kept[other] and @areas[other] == kept_areas[other]
+      }
+    }
+
     if grains > 0 { (@coat[face], @areas[face]) = (grains, earlier.areas[face]) }
   }
 
   returning
 }
 
+// All the copper is in the coat.
+pub spec fn Bath.is_drained(self) -> Bool { @bars.sum() == 0 and @dissolved.sum() == 0 }
+
 // Gives the solution what it's owed, from the bars. Plating never would, since they only give up as
 // much as the pendant takes.
 pub fn Bath.repay(edit self) {
+  claim @owed == 0 or @bars.sum() == 0
+  claim @dissolved.sum() + @owed == (old @dissolved).sum() + old @owed
+  claim identical(self, Bath { ..old self, bars: @bars, dissolved: @dissolved, owed: @owed })
+
   grains = min(@owed, @bars.sum())
   take_in_proportion(edit @bars, grains)
   pour(edit @dissolved, @tank, grains)
@@ -285,12 +326,21 @@ pub fn Bath.repay(edit self) {
 }
 
 fn take_in_proportion(edit amounts: List<Size>, grains: Size) {
-  require grains <= amounts.sum()
+  proved require grains <= amounts.sum()
+  claim amounts.size == (old amounts).size and amounts.sum() == (old amounts).sum() - grains
+  claim every k, amount in amounts { amount <= (old amounts)[k] }
+  claim grains > 0 or amounts == old amounts
 
   if grains == 0 { return }
   whole = amounts.sum()
   var carry = 0
   for k in 0..amounts.size {
+    invariant amounts.size == (old amounts).size and 0 <= carry < whole
+    invariant (whole - amounts.sum()) * whole + carry == grains * (old amounts)[..k].sum()
+    invariant every j, amount in amounts {
+      if j < k { amount <= (old amounts)[j] } else { amount == (old amounts)[j] }
+    }
+
     due = grains * amounts[k] + carry
     amounts[k] -= due / whole
     carry = due % whole
