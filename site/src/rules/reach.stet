@@ -75,6 +75,7 @@ fn neighbors_in(layout: Layout, medium: Stuff, cell: Cell) -> List<Cell> {
     if neighbor(cell, side) is some(other) and layout[other] == medium { found.push(other) }
   }
 
+  // Any cell that touches this one is on one of its four sides, so none was missed.
   prove every other: Cell {
     if touch(cell, other) and layout[other] == medium { found.has(other) }
   } by {
