@@ -34,7 +34,7 @@ It needs a browser that has WebGPU.
 Copper is counted in whole grains, on a grid of cells. The physics only proposes moves, and the code in `site/src/rules` makes them. These are proved:
 
 1. **The copper in the bars, the bath and the coat always adds up to the same amount.** None of it is dissolved inside a solid, or coats anything but the metal's outline. What settles on a wall comes out of the cell in front of it, and no other. The three figures that are worked out for the panel add up too, and each is less than a milligram out.
-2. **Copper settles only on metal that's connected to the supply.** That means that the supply is on, and that a path of metal cells, joined side to side, leads to a wire. No step of the world changes the coat anywhere else, thins it, or wears the bars while the supply is off. Moving, drawing, erasing, wiring or stirring never adds to it, and outline that's still there keeps just the copper and the thickness that it had. That any copper is proposed at all is only tested.
+2. **Copper settles only on metal that's connected to the supply.** That means that the supply is on, and that a path of metal cells, joined side to side, leads to a wire. No step of the world changes the coat anywhere else, thins it, or wears the bars while the supply is off. Moving, drawing, erasing, wiring or stirring never adds to it, and outline that's still there keeps just the copper and the thickness that it had. An undo only puts back coat that had settled, as rule 14 says. That any copper is proposed at all is only tested.
 3. **Neither of two walls that face the same cell is served ahead of the other.** Connected metal takes all that's proposed for it if the cell in front of it has enough for all its walls. If not, they all go short in proportion, rounded down to a grain, whatever order they come in. That the physics proposes about the same for walls that the rig treats alike is only tested.
 4. **The thinnest spot that's reported is the true thinnest on the exposed outline,** to the nanometer, and so is the thickest. There's no report only if nothing is exposed. The chart's samples are each exposed side of a cell just once, with its true thickness. That they run clockwise, and that the chart draws them, is only tested. The panel takes a reading about eight times a second.
 5. **"Covered all over" is said just when the whole outline comes to have 10 µm,** which is all that would be exposed if the plastic were taken away. The verdict's evenness is that of the whole outline. The goal's progress is just what its thinnest spot has, up to 10 µm, or zero if it has no spots, so it's full just when the pendant is covered. That the page shows these is only tested.
@@ -46,6 +46,7 @@ Copper is counted in whole grains, on a grid of cells. The physics only proposes
 11. **The clock gains one step of the bath just when the supply is on,** and stripping, hanging or setting up zeroes it. A change of rig or knob, or a movement of the rod, makes a try hands-on just when the clock has started. The steps and the supply's switch never do. That the page passes these on is only tested.
 12. **An entry has the rig, knobs, clock, weight and whole outline's figures of its moment,** and a verdict just when it's given one. That the page writes one for each verdict, and can for any silver, is only tested. So is that nothing but "Remove" drops one. It's proved that "Remove" only does after a yes.
 13. **Setting up gives the world exactly the rig, voltage, air and button that it's handed,** whatever was in the tank, with no coat. So does opening the page with a saved tank. A rig's parts read back from what's saved to the last bit, and are either refused or make just that rig, which keeps rules 7 and 8. That a rig which the tools made is never refused is only tested. So are the rest of an entry's way to storage and back, and all that's said under "What's saved".
+14. **Undo gives exactly the rig from the last stroke's press, and never changes the coat on outline that the stroke left alone.** Outline that comes back has the copper, thickness and roughness that it had at the press, unless the bars and the solution have both run out, and it never has more. The clock, knobs and supply stay, the try is hands-on if the clock has started, and the rig counts as changed just if it did at the press. A gesture takes the last stroke's place just when it changes a cell, a smooth edge, a wire or a bar, and neither plating nor a knob uses it up. An undo is refused, and changes nothing, just during a gesture or when there's no stroke, and there's none after an undo, a strip, a hanging or a set-up, or as the page opens. That the button and keys pass it on, and that it's saved, is only tested. So is that a coat which goes short does so in proportion, that a strip repays the solution, and which cells an edge runs between.
 
 The proofs are about calls that return. The sizes of the lists, and some indexes and sums, are checked as the program runs, and one that failed would stop the world. A test makes random gestures to look for that.
 
@@ -56,7 +57,7 @@ The rest is only tested:
 - That each of the five pendants can be finished in six minutes, with bars all round, 0.7 V and full air.
 - How much outline each cell's side stands for, which a thickness is worked out from, and where the smooth edge runs between the cells.
 - That each cell of metal or plastic is drawn, or touches one that is, even a sliver that the eraser has left. That silver looks joined to its wire, and solution to the open bath, just when it is, apart from solution behind the corner of a loose piece.
-- The picture and the page. Tests look at pixels for the solution, pendant, bars, wires, shields, coat, lumps, ions, bubbles, rod, rings and loupes, and read the panel's figures and chart back. Others work the tools from the keyboard, see that the page asks before work is lost, and take the notebook through reloads, two tabs, damage and full storage. Nothing tests the room or the lines of equal voltage.
+- The picture and the page. Tests look at pixels for the solution, pendant, bars, wires, shields, coat, lumps, ions, bubbles, rod, rings and loupes, and read the panel's figures and chart back. Others work the tools from the keyboard, undo strokes, see that the page asks before work is lost, and take the notebook through reloads, two tabs, damage and full storage. Nothing tests the room or the lines of equal voltage.
 
 ## What the eraser takes
 
@@ -86,7 +87,7 @@ A pendant is judged as it would come out of the tank. The goal's progress, the v
 
 A best belongs to a shape of silver, and two shapes are the same just when the same cells are silver. Plastic, wires, bars, knobs and the button that you began from make no difference. The panel shows the notebook's highest verdict for the shape that's in the tank, or none if it has none. Changing the silver loses no best, so when a shape comes back, its best does too.
 
-Any shape can get a verdict, and it counts for the shape that's in the tank at that moment. So you may add a piece to draw current off a tip, and erase it before the end. A verdict comes only as the outline goes from short of the goal to covered. If the piece was covered too, and is then erased whole, what's left needs a try of its own.
+Any shape can get a verdict, and it counts for the shape that's in the tank at that moment. So you may add a piece to draw current off a tip, and erase it or undo it before the end. A verdict comes only as the outline goes from short of the goal to covered. If the piece was covered too, and is then erased whole, what's left needs a try of its own. An undo that takes the outline from short to covered gets a verdict too, even if that coat has had one.
 
 While plastic hides outline that's short of the goal, the advice says so. Only a supply that's off, used-up bars or a loose piece is named first.
 
@@ -127,7 +128,7 @@ A *rig* is the silver, plastic, wires and bars.
 
 ## The code
 
-It's all in `site/src`. Start with `world.stet`, which steps everything on the CPU.
+It's all in `site/src`. Start with `world.stet`, which steps everything on the CPU, and keeps what an undo goes back to.
 
 | | |
 |-|-|
