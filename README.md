@@ -31,27 +31,37 @@ It needs a browser that has WebGPU.
 
 ## The rules that it keeps
 
-Copper is counted in whole grains, on a grid of cells. The physics only proposes moves, and the code in `site/src/rules` makes them. These are proved:
+Copper is counted in whole grains, on a grid of cells. A *wall* is a side of a metal cell that's on the outline, and a *rig* is the silver, plastic, wires and bars. The physics only proposes how copper should move, and the code in `site/src/rules` moves it.
 
-1. **The copper in the bars, the bath and the coat always adds up to the same amount.** None of it is dissolved inside a solid, or coats anything but the metal's outline. What settles on a wall comes out of the cell in front of it, and no other. The three figures that are worked out for the panel add up too, and each is less than a milligram out.
-2. **Copper settles only on metal that's connected to the supply.** That means that the supply is on, and that a path of metal cells, joined side to side, leads to a wire. No step of the world changes the coat anywhere else, thins it, or wears the bars while the supply is off. Moving, drawing, erasing, wiring or stirring never adds to it, and outline that's still there keeps just the copper and the thickness that it had. An undo only puts back coat that had settled, as rule 14 says. That any copper is proposed at all is only tested.
-3. **Neither of two walls that face the same cell is served ahead of the other.** Connected metal takes all that's proposed for it if the cell in front of it has enough for all its walls. If not, they all go short in proportion, rounded down to a grain, whatever order they come in. That the physics proposes about the same for walls that the rig treats alike is only tested.
-4. **The thinnest spot that's reported is the true thinnest on the exposed outline,** to the nanometer, and so is the thickest. There's no report only if nothing is exposed. The chart's samples are each exposed side of a cell just once, with its true thickness. That they run clockwise, and that the chart draws them, is only tested. The panel takes a reading about eight times a second.
-5. **"Covered all over" is said just when the whole outline comes to have 10 µm,** which is all that would be exposed if the plastic were taken away. The verdict's evenness is that of the whole outline. The goal's progress is just what its thinnest spot has, up to 10 µm, or zero if it has no spots, so it's full just when the pendant is covered. That the page shows these is only tested.
-6. **The advice names what stops the plating only when it's so:** nothing exposed, a supply that's off, used-up bars, a loose piece that's exposed, or plastic that hides outline that's short of 10 µm. If any of them is so, it names one, and says nothing of how the coat is going. Its words leave out the voltage when it's at its lowest, and the air when it's full. Its choice among the other advice, which includes "No current is getting through", and that the page tells it where the knobs are, is only tested. So is its timing: the page shows new advice once it has held for 0.6 seconds, but drops one of these at the first reading where it isn't so.
-7. **The cells and wires that these rules go by are always the jeweler's.** A cell is metal, plastic or bar just when the drawing or a bar covers its center, except that plastic passes behind metal. The wires are just those that the rig has, and each is on metal. A brush adds just the cells under its stroke, where there's room for them. A tap takes off one wire that it touches, or else clips one on if there's metal there, and leaves all the others. The geometry that measures strokes, taps, bars, that room and the inside of a closed line is only tested. So is that the pointer works each tool, and that a bar moves when it has room.
-8. **The whole top row of the solution stays liquid,** whatever is drawn or moved, and "joined to the surface" means to any cell of it. Nothing stands in the glass, and no bar shares a cell with metal or plastic.
-9. **A stroke of the eraser that reaches plastic first never changes any silver, coat or wire.** It takes just the plastic under it. One that reaches silver alone first takes just the cells and wires under it. This is proved of each press, movement and lift, and so is that a stroke keeps to what it has settled on. That the page passes them on, from the pointer or the keyboard, is only tested, as are the ring's geometry and its color.
-10. **The best for a shape of silver is the notebook's highest verdict on exactly those cells,** and there's none if it has none. An entry is marked "Best" just when it's that verdict, and the earliest of any that tie. The list has each entry once, or each that has the chosen silver, newest first, and a new entry is newer than all that the tab knows of. That the page shows these, and at every frame the best for the silver in the tank, is only tested.
-11. **The clock gains one step of the bath just when the supply is on,** and stripping, hanging or setting up zeroes it. A change of rig or knob, or a movement of the rod, makes a try hands-on just when the clock has started. The steps and the supply's switch never do. That the page passes these on is only tested.
-12. **An entry has the rig, knobs, clock, weight and whole outline's figures of its moment,** and a verdict just when it's given one. That the page writes one for each verdict, and can for any silver, is only tested. So is that nothing but "Remove" drops one. It's proved that "Remove" only does after a yes.
-13. **Setting up gives the world exactly the rig, voltage, air and button that it's handed,** whatever was in the tank, with no coat. So does opening the page with a saved tank. A rig's parts read back from what's saved to the last bit, and are either refused or make just that rig, which keeps rules 7 and 8. That a rig which the tools made is never refused is only tested. So are the rest of an entry's way to storage and back, and all that's said under "What's saved".
-14. **Undo gives exactly the rig from the last stroke's press, and never changes the coat on outline that the stroke left alone.** Outline that comes back has the copper, thickness and roughness that it had at the press, unless the bars and the solution have both run out, and it never has more. The clock, knobs and supply stay, the try is hands-on if the clock has started, and the rig counts as changed just if it did at the press. A gesture takes the last stroke's place just when it changes a cell, a smooth edge, a wire or a bar, and neither plating nor a knob uses it up. An undo is refused, and changes nothing, just during a gesture or when there's no stroke, and there's none after an undo, a strip, a hanging or a set-up, or as the page opens. That the button and keys pass it on, and that it's saved, is only tested. So is that a coat which goes short does so in proportion, that a strip repays the solution, and which cells an edge runs between.
+These rules are proved, apart from what each one says is only tested. **The proofs stop short of the page.** That it passes on your gestures, keys, knobs and buttons, shows the answers and saves them is only tested.
 
-The proofs are about calls that return. The sizes of the lists, and some indexes and sums, are checked as the program runs, and one that failed would stop the world. A test makes random gestures to look for that.
+1. **The copper in the bars, the bath and the coat always adds up to the same amount.** None of it is dissolved inside a solid, or coats anything but the metal's outline. What settles on a wall comes out of the cell in front of it. The panel's three weights add up too, and each is less than a milligram out.
+2. **Copper settles only on metal that's connected to the supply.** That means that the supply is on, and that a path of metal cells, joined side to side, leads to a wire. Plating never takes copper off the coat, and the bars don't wear while the supply is off. No tool adds to the coat, and outline that a tool leaves in place keeps its copper and its thickness. Undo only puts back what had settled, as rule 14 says. That any copper settles at all is only tested.
+3. **Neither of two walls that face the same cell is served ahead of the other.** Each connected wall gets all that's proposed for it, if the cell has enough. If not, they all go short in proportion, to the grain. That the physics proposes for all the walls at once, and about the same for walls that the rig treats alike, is only tested.
+4. **The thinnest spot that's reported is the true thinnest on the exposed outline,** to the nanometer, and so is the thickest. There's a report whenever anything is exposed. The chart has each exposed wall once, with its true thickness. That it runs clockwise is only tested.
+5. **"Covered all over" is said just when the whole outline comes to have 10 µm.** The *whole outline* is all that would be exposed if the plastic were taken away, and the verdict's evenness goes by it too. The goal's progress is what its thinnest spot has, so it's full just when the pendant is covered.
+6. **The advice names what stops the plating only when it's so:** nothing exposed, a supply that's off, used-up bars, an exposed piece with no wire, or plastic that hides outline that's short of 10 µm. If any of them is so, it names one. It never asks for a knob to be turned further than it goes. Its choice among the other advice, including "No current is getting through", is only tested.
+7. **The bath always has just the cells and wires that you gave it.** A cell is metal, plastic or bar just when a drawing or a bar covers its center, except that plastic passes behind metal. A brush adds just the cells under it, where there's room. Every wire is on metal. A tap of Wire takes off one wire that it touches, or else clips one on if there's metal there.
+8. **The whole top row of the solution stays liquid,** whatever is drawn or moved. That row is the *surface*. Nothing stands in the glass, and no bar shares a cell with metal or plastic.
+9. **A stroke of the eraser that reaches plastic first never changes any silver, coat or wire.** It takes just the plastic under it. One that reaches silver alone first takes just the cells and wires under it. The proof covers the coat's copper and thickness, but not its lumps.
+10. **The best for a shape of silver is the notebook's highest verdict on exactly those cells,** and there's none if it has none. Just that entry is marked "Best", or the earliest if several tie. The list has each entry once, newest first, and can be narrowed to just those with one shape. Telling which of two entries is the earlier is only tested.
+11. **The clock counts the bath's steps just while the supply is on.** Stripping, hanging a pendant or setting up an entry zeroes it. Once it has started, changing the rig or a knob, or stirring, makes the try hands-on. Nothing does before then, and plating and the supply's switch never do. A gesture that changes nothing shouldn't either, but that isn't proved, and REVIEWS.md has a case where it does.
+12. **An entry has the rig, knobs, clock, weight and whole outline's figures of its moment.** "Remove" drops one only after a yes, which is the one thing that's proved of the page. That each verdict writes an entry, and that nothing else drops one, is only tested.
+13. **Setting up an entry gives exactly its rig, voltage, air and pendant's button,** with no coat, whatever was in the tank. So does starting from a saved tank. A saved rig is either refused or rebuilt to the last bit, and then keeps rules 7 and 8. That a rig which the tools made is never refused is only tested, as is all that's said under "What's saved".
+14. **Undo gives exactly the rig from before the last stroke, and never changes the coat on outline that the stroke left alone.** It goes back to a copy that's made at the stroke's press. That the copy is a true one is only tested.
+    - Outline that comes back has the copper, thickness and lumps that it had. It has less only if the bars and the solution have both run out, and never has more.
+    - The clock, knobs and supply stay as they are. The try is hands-on if the clock has started, and the rig counts as changed just if it did before the stroke.
+    - A gesture that changes a cell, a wire or a bar becomes the stroke to undo. Plating and knobs never use the undo up. That moving only a smooth edge does, and that drawing on a bar doesn't, is only tested.
+    - Undo is refused, with nothing changed, only during a gesture or when there's no stroke to undo. There's no stroke as the page opens, or after undoing, stripping, hanging or setting up.
+
+The proofs don't rule out a crash. The sizes of the lists, and some indexes and sums, are checked as the program runs, and one that failed would stop the bath. A test makes random gestures to look for that.
+
+The panel takes a reading about eight times a second. It shows new advice once that has held for 0.6 seconds, but drops any of rule 6's obstacles at the first reading where it's gone.
 
 The rest is only tested:
 
+- The geometry: what a brush, the eraser or a tap reaches, where there's room to draw, what's inside a closed line, and that a bar moves when it has room.
+- That a coat which an undo can't bring back whole is thinned in proportion, and that a strip repays what the solution lent to it.
 - The physics: that copper drifts along the field, that tips get more than hollows and go rough, that the solution pales and rises, that bars all round, shields, air and stirring each help, and that notches keep gaining.
 - That drawings up to the size of the tank are plated, and that pale solution stays pale when it makes way.
 - That each of the five pendants can be finished in six minutes, with bars all round, 0.7 V and full air.
