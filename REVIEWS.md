@@ -49,3 +49,52 @@ In a scratch copy, all 233 claims still proved with these slips planted. The pro
 - A tap on the solution makes a try hands-on (rule 11).
 - Any edit, even erasing only plastic, wipes all the lumps (rule 9).
 - Half of the outline is served before the other half (rule 3).
+
+## 2027-01-09, at b2ed73e
+
+A second look at the same code, where the first didn't go. Its two bugs and seven questions still stand. The "lone dot" is one tap of Draw at (72, 37) on Blank, with the bars as they're hung, 2.0 V and no air. After a reload, it gets 50% if it's left alone.
+
+I worked the built page in Chromium, and looked at the picture in a test's tab. These went right:
+
+- The careful rig finishes all five pendants, and a drawing and its mirror image get the same figures. Three four-minute tries at 4.0 V left the bath at 760 mg.
+- A tank full of silver, one full of plastic, a dot boxed in with one bar until that ran out, undoing a wire, and opening the Key's hole and undoing that.
+- A closed scribble of 2,000 movements is filled in 0.2 seconds. Erasing in a tank full of slivers takes under 0.1 seconds a frame.
+- Blocked storage, site data cleared under an open page, Back, and restarting the browser.
+- Shortcuts with Caps Lock, other modifiers and a Cyrillic layout, and behind the help and the start-over question. The end of a 60-entry notebook can be reached on seven touch screens, from 320 to 1,024 pixels wide.
+
+### Bugs, worst first
+
+**1. Holding the stirring rod still changes the verdict, and can set a best, but the entry isn't "Hands-on".**
+
+- *Input:* Reload with the lone dot. At once, press Move at (72, 44), and hold it without moving until the verdict, about six seconds later.
+  - *Right:* Either the 50% that the rig gets alone, or an entry that's marked "Hands-on". That mark is how the notebook says that a "rig alone may not repeat the result". Of presses on the solution, README.md excuses only a tap and "a gesture that changes nothing".
+  - *Seen:* "58% even: a masterpiece", marked "Best" and not "Hands-on". Setting that rig up four times gave 48% to 51%. Held at (72, 33), the rod gives 10%, also unmarked. It makes no difference to the careful Star's 38%, which has full air.
+
+**2. A drag of Move that stirs nothing makes the try "Hands-on".**
+
+- *Input:* Reload with the careful Star, and plate it for two seconds. With Move, drag from (72, 37) to (73, 37), as if to shift the pendant. Or drag above the tank, from (60, -8) to (70, -8). Plate on to the verdict.
+  - *Right:* The entry isn't "Hands-on". No solution was stirred, and README.md says that "a gesture that changes nothing" doesn't count.
+  - *Seen:* It's "Hands-on", though its figures and every point of its chart are just those of a try that was left alone. The first review's bug 1 is about Draw and Shield, and this one changes no rig.
+
+**3. A line that's under way when a pendant is hung comes back, filled in, on the new pendant.** It takes both hands, so it's rare.
+
+- *Input:* On Blank, draw from (60, 20) by (90, 20), (90, 50) and (60, 50) to (60, 21), and keep the button down. Shift+Tab to Heart, press Enter, and answer "Start over" from the keyboard. Then lift the button, without moving.
+  - *Right:* Just the Heart, with its 998 cells. The question said "Your drawing, shields and wires will go".
+  - *Seen:* The old square is filled in across the Heart, which makes 1,266 cells. That's saved, and Undo is disabled.
+
+**4. Whether a line is filled can be wrong by up to a cell, if it ends slowly.** This one is small. README.md says that "a line is filled in if it ends within five cells of where it began". Both inputs draw on Blank from (60, 30) by (85, 30) and (85, 50) to (60, 50), and then go on.
+
+- *Input:* On to (60, 35.1), and then (60, 34.2), which is 4.2 cells from the start.
+  - *Right:* It's filled, with 692 cells, as it is without the stop at (60, 35.1).
+  - *Seen:* It's left open, with 351.
+- *Input:* On by (60, 30) to (60, 25.1), and then (60, 24.2), which is 5.8 cells from the start.
+  - *Right:* It's left open, with 377 cells, as it is without the stop at (60, 25.1).
+  - *Seen:* It's filled, with 713.
+
+### For the owner to decide
+
+README.md allows each of these, and I saw each one happen.
+
+1. **Should switching the supply off and on make a try "Hands-on"?** The solution recovers while the clock is stopped. With one second on and six off, the lone dot gets over 80% in place of 50%. With three on and six off, the careful Star with no air gets 32% at 1:23, in place of 6% at 7:01. Nothing in such an entry shows why, and "Set up" can't repeat it.
+2. **Should a tap be allowed to slip a little?** On an emulated phone 390 pixels wide, a tap on the solution that slips one pixel makes the try "Hands-on". A tap on a bar that slips four moves the bar and doesn't turn it. I had no real phone to try.
+3. **Should moving a bar give a finished coat more verdicts?** This is the first review's question 2, without Undo. Finish a ring whose sealed hole has room for a bar. One drag of a bar into the hole and out again, three times over, wrote three more entries.
