@@ -302,6 +302,15 @@ test "a gesture that changes nothing and stirs nothing isn't hands-on" {
   expect not world.is_hands_on
 }
 
+test "a tap on a bar that has no room to turn changes nothing, wherever it lands" {
+  var world = World(:star)
+  drag(edit world, :move, [vec2(10.5, 27), vec2(20.1, 12.7)])
+  world.set_up(world.setup())
+  world.step()
+  for k in 0..20 { drag(edit world, :move, [vec2(20.1, 2 + F32(k) * 0.13)]) }
+  expect not world.is_hands_on and not world.is_altered and not world.can_undo()
+}
+
 test "a knob that's turned and turned back is hands-on, though no step came between" {
   var world = World(:star)
   world.step()

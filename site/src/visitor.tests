@@ -117,6 +117,13 @@ pub fn use_tool(tab: BrowserTab, tool: Str, path: [Vec2]) {
   drag(tab, path)
 }
 
+// Taps Draw and then Shield, on one of the bars as they're hung and above the tank.
+pub fn tap_where_nothing_fits(tab: BrowserTab) {
+  for tool in ["Draw", "Shield"] {
+    for at in [vec2(10.5, 27), vec2(60, -8)] { use_tool(tab, tool, [at]) }
+  }
+}
+
 pub fn start_over(tab: BrowserTab, design: Str) {
   tab.click(design)
   if tab.is_visible("Start over") { tab.click("Start over") }

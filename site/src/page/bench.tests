@@ -3,7 +3,10 @@ import test_tabs { css, wait }
 import ../rig/bar { Bar }
 import ../rig/rig { Parts, Rig }
 import ../rig/designs { Design }
-import ../visitor { drag, knobs_in, lit_pendant, open_slowly, point_to, reload, saved_in }
+import ../visitor {
+  drag, knobs_in, lit_pendant, open_slowly, point_to, reload, saved_in, start_over,
+  tap_where_nothing_fits,
+}
 
 with test_tabs
 
@@ -74,6 +77,23 @@ test "two tabs keep their own tanks, and a reload gets the one that was saved la
   expect lit_pendant(first) == "Key" and knobs_in(first) == ["2.0 V", "0%"]
   reload(first)
   expect lit_pendant(first) == "Heart" and knobs_in(first) == ["2.0 V", "50%"]
+}
+
+test "a tap that draws nothing leaves another tab's drawing saved, even after a save has failed" {
+  set_time_limit(3m)
+  (first, second) = (open_slowly(), open_slowly())
+  if each(false, true) {
+    second.set_storage_full(true)
+    drag(second, [vec2(30.5, 58)])
+    expect second.has_text(css("body"), "couldn't save")
+    second.set_storage_full(false)
+  }
+
+  start_over(first, "Blank")
+  drag(first, [vec2(50, 20), vec2(90, 20), vec2(90, 50)])
+  tap_where_nothing_fits(second)
+  reload(first)
+  expect lit_pendant(first) == "Blank" and saved_in(first).setup.rig.metal.cells().size == 291
 }
 
 // These are written as a Bench is, but can hold what no rig can.
