@@ -8,7 +8,7 @@ import ./rules/gauge { keeps_coat, thickness }
 import ./rules/grid { Cell, Face, cell_count }
 import ./rules/reach { Stuff }
 import ./world {
-  World, ends_gesture, is_same_but_for_undo, keeps_undo, notes_meddling, step_seconds,
+  World, ends_gesture, is_same_but_for_undo, keeps_undo, leaves_no_unseen_trace, notes_meddling, step_seconds,
 }
 
 pub type Tool = move | draw | shield | erase | wire
@@ -79,6 +79,7 @@ spec fn has_erased(before: World, after: World, erasing: Erasing, from: Vec2, to
 
 pub fn Hand.press(edit self, edit world: World, tool: Tool, at: Vec2) {
   claim keeps_coat((old world).bath, world.bath)
+  claim if world.rig.looks_like((old world).rig) { is_same_but_for_undo(old world, world) }
   claim identical(@at, some(at))
   claim if tool == :erase and reaches(old world, :plastic, at, at) {
     spares_pendant(old world, world)
@@ -115,6 +116,7 @@ pub fn Hand.press(edit self, edit world: World, tool: Tool, at: Vec2) {
 pub fn Hand.move(edit self, edit world: World, to: Vec2) {
   claim keeps_coat((old world).bath, world.bath)
   claim identical(@at, some(to)) and keeps_undo(old world, world)
+  claim old @grip is :rod(_) or leaves_no_unseen_trace(old world, world)
 
   // The eraser keeps to what it has settled on.
   spec start = (old @at) else to
@@ -151,7 +153,7 @@ pub fn Hand.move(edit self, edit world: World, to: Vec2) {
 pub fn Hand.release(edit self, edit world: World) {
   claim keeps_coat((old world).bath, world.bath)
   claim if old @grip is :eraser(_) { is_same_but_for_undo(old world, world) }
-  claim ends_gesture(old world, world)
+  claim ends_gesture(old world, world) and leaves_no_unseen_trace(old world, world)
 
   match replace(edit @grip, :nothing) {
     :bar(id, _) if @travel < 1 => turn_bar(edit world, id)

@@ -8,6 +8,7 @@ import ./rig/designs { Design, middle }
 import ./rig/outline { Point }
 import ./rig/rig { Rig }
 import ./rules/gauge { Survey }
+import ./rules/grid { Cell, columns }
 import ./rules/reach { Stuff }
 import ./world { World }
 
@@ -67,6 +68,18 @@ pub fn coat_at(world: World, at: Vec2) -> Int {
 
 pub fn cells_of(world: World, stuff: Stuff) -> Int {
   world.bath.tank.layout.count(each => each == stuff)
+}
+
+// What a jeweler could tell apart: the cells, bars and wires, and where the edges cross the cells.
+pub fn drawing_of(world: World) -> (List<Cell>, List<Bar>, List<Cell>, List<Vec2>, List<F32>) {
+  plastic = world.rig.plastic
+  rim = plastic.cells()
+    .flat_map(
+      cell => [cell - 1, cell + 1, cell - columns, cell + columns]
+        .filter(other => not plastic.covers(other))
+        .flat_map(other => [plastic.distances[cell], plastic.distances[other]])
+    )
+  (plastic.cells(), world.rig.bars, world.rig.clips, world.outline.map(point => point.at), rim)
 }
 
 pub fn survey_of(world: World) -> Survey {

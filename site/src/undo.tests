@@ -1,11 +1,11 @@
 // Taking back a stroke, from the hand to the copper.
 import shading { Vec2, vec2 }
 import ./hand { Hand, Tool }
-import ./jeweler { careful_rig, cells_of, drag, run_for, set_voltage, survey_of }
+import ./jeweler { careful_rig, cells_of, drag, drawing_of, run_for, set_voltage, survey_of }
 import ./rig/bar { Bar }
 import ./rig/designs { Design, middle }
 import ./rules/gauge
-import ./rules/grid { Cell, Face, columns, face_count }
+import ./rules/grid { Face, face_count }
 import ./verdict { Judge }
 import ./world { World, spend_bars_on }
 
@@ -201,18 +201,6 @@ test "after any gestures, an undo brings back the rig and the lost coat, and not
 
     expect world.can_undo() == (last is not none)
   }
-}
-
-// What a jeweler could tell apart: the cells, bars and wires, and where the edges cross the cells.
-fn drawing_of(world: World) -> (List<Cell>, List<Bar>, List<Cell>, List<Vec2>, List<F32>) {
-  plastic = world.rig.plastic
-  rim = plastic.cells()
-    .flat_map(
-      cell => [cell - 1, cell + 1, cell - columns, cell + columns]
-        .filter(other => not plastic.covers(other))
-        .flat_map(other => [plastic.distances[cell], plastic.distances[other]])
-    )
-  (plastic.cells(), world.rig.bars, world.rig.clips, world.outline.map(point => point.at), rim)
 }
 
 // Two rods, each with a wire and a rough coat. The left one has had the rest of the bars, or not.

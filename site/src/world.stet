@@ -168,6 +168,13 @@ pub spec fn is_same_but_for_undo(before: World, after: World) -> Bool {
   })
 }
 
+// Until a gesture changes a cell, edge, wire or bar, it leaves no trace. The coat, "Hands-on", the
+// question before starting over and what's saved all go by the world.
+pub spec fn leaves_no_unseen_trace(before: World, after: World) -> Bool {
+  is_as_pressed = before.before_gesture is not some(pressed) or after.rig.looks_like(pressed.rig)
+  if is_as_pressed and after.rig.looks_like(before.rig) { is_same_but_for_undo(before, after) }
+}
+
 // The gesture is over. It's the stroke to undo if it changed the rig, and if not, the last one is.
 pub spec fn ends_gesture(before: World, after: World) -> Bool {
   is_stroke = before.before_gesture is some(pressed) and not after.rig.looks_like(pressed.rig)
