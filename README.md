@@ -79,6 +79,11 @@ A stroke goes by the first thing that its ring covers. Each one is decided afres
 
 The ring has the plastic's color while a stroke takes only plastic, and while it hovers where a press would start such a stroke.
 
+## What counts as a change
+
+- **A gesture that at no moment changes a cell, edge, wire or bar, or stirs any solution, is no change.** It isn't "Hands-on", the page doesn't ask on its account, and it saves nothing, even if an earlier save failed. Drawing on a bar, above the tank or wholly inside the silver is such a gesture.
+- A gesture that changes something and puts it back, as when a bar is dragged away and home again, is a change.
+
 ## What Undo takes back
 
 A *stroke* here is one gesture, from press to lift, that changed the rig: drawing, shielding, erasing, wiring, or moving or turning a bar.

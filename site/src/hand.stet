@@ -8,7 +8,8 @@ import ./rules/gauge { keeps_coat, thickness }
 import ./rules/grid { Cell, Face, cell_count }
 import ./rules/reach { Stuff }
 import ./world {
-  World, ends_gesture, is_same_but_for_undo, keeps_undo, leaves_no_unseen_trace, notes_meddling, step_seconds,
+  World, ends_gesture, is_same_but_for_undo, keeps_undo, leaves_no_unseen_trace, notes_meddling,
+  step_seconds,
 }
 
 pub type Tool = move | draw | shield | erase | wire
@@ -16,10 +17,11 @@ pub type Tool = move | draw | shield | erase | wire
 // What a stroke of the eraser takes. That's settled by the first thing that it reaches.
 pub type Erasing = nothing_yet | only_plastic | everything
 
-// `offset` goes from the pointer to the bar's center. A rod follows the pointer, a little behind.
+// A bar was at `center` when it was picked up by `held_at`. A rod follows the pointer, a little
+// behind.
 pub type Grip =
   | nothing
-  | bar(id: BarId, offset: Vec2)
+  | bar(id: BarId, center: Vec2, held_at: Vec2)
   | rod(at: Vec2)
   | pen(path: List<Vec2>)
   | plastic
@@ -99,7 +101,7 @@ pub fn Hand.press(edit self, edit world: World, tool: Tool, at: Vec2) {
   (@at, @travel) = (at, 0)
   @grip = match tool {
     :move => if bar_under(world, at) is some(id) {
-      :bar(id, world.rig.bars[id].center - at)
+      :bar(id, world.rig.bars[id].center, at)
     } else {
       :rod(at)
     }
@@ -109,8 +111,11 @@ pub fn Hand.press(edit self, edit world: World, tool: Tool, at: Vec2) {
     :wire => :nothing
   }
 
-  if tool == :wire { change_rig(edit world, (edit rig) => rig.toggle_clip(at)) }
-  @move(edit world, at)
+  match tool {
+    :move => {}
+    :draw | :shield | :erase => @move(edit world, at)
+    :wire => change_rig(edit world, (edit rig) => rig.toggle_clip(at))
+  }
 }
 
 pub fn Hand.move(edit self, edit world: World, to: Vec2) {
@@ -137,7 +142,7 @@ pub fn Hand.move(edit self, edit world: World, to: Vec2) {
   match edit @grip {
     :nothing => {}
     :rod(_) => if to != from { world.meddle() }
-    :bar(id, offset) => drag_bar(edit world, id, to + offset)
+    :bar(id, center, held_at) => drag_bar(edit world, id, center + (to - held_at))
     :pen(path) => {
       if (to - path[path.size - 1]).length() > 1 { path.push(to) }
       change_rig(edit world, (edit rig) => rig.draw_metal(from, to))
@@ -156,7 +161,7 @@ pub fn Hand.release(edit self, edit world: World) {
   claim ends_gesture(old world, world) and leaves_no_unseen_trace(old world, world)
 
   match replace(edit @grip, :nothing) {
-    :bar(id, _) if @travel < 1 => turn_bar(edit world, id)
+    :bar(id, _, _) if @travel < 1 => turn_bar(edit world, id)
     :pen(path) => finish_drawing(edit world, path, @travel)
     else => {}
   }

@@ -122,16 +122,23 @@ pub fn World.meddle(edit self) {
   if @steps_plated > 0 { @is_hands_on = true }
 }
 
+// A brush that finds no room still changes the distances far from any edge, which the plating would
+// feel. So those are only taken as part of a stroke that has changed something else.
 pub fn World.rearrange(edit self, take rig: Rig) {
-  claim identical(@rig, rig)
-  claim keeps_coat(old @bath, @bath)
-  claim notes_meddling(old self, self, rig != old @rig) and keeps_undo(old self, self)
+  claim (identical(@rig, rig) and @is_altered and notes_meddling(old self, self, true))
+    or (rig.looks_like(@rig) and identical(self, old self))
+  claim if rig == old @rig { identical(self, old self) }
+  claim keeps_coat(old @bath, @bath) and keeps_undo(old self, self)
+  claim leaves_no_unseen_trace(old self, self)
 
-  if rig != @rig {
-    @is_altered = true
-    @meddle()
-  }
+  is_as_pressed = @before_gesture is not some(pressed) or rig.looks_like(pressed.rig)
+  if rig == @rig or (is_as_pressed and rig.looks_like(@rig)) { return }
+  @is_altered = true
+  @meddle()
+  @put_in(rig)
+}
 
+fn World.put_in(edit self, take rig: Rig) {
   @bath.rearrange(rig.tank())
   @outline = outline.trace(rig, @bath.tank)
   @rig = rig
@@ -280,7 +287,7 @@ pub fn World.set_up(edit self, setup: Setup) {
   claim @is_fresh_from(setup) and not @is_altered
   claim @bath.is_switched_on == (old @bath).is_switched_on
 
-  @rearrange(setup.rig)
+  @put_in(setup.rig)
   (@design, @knobs, @is_altered) = (setup.design, setup.knobs, false)
   @strip()
   @start_current()

@@ -46,9 +46,7 @@ pub fn keep(world: World) {
 
 // A stir or a stray tap mustn't save this rig over one that another tab has drawn since.
 pub fn keep_if_changed(world: World) {
-  if @has_failed or world.rig != @kept.setup.rig or world.is_altered != @kept.is_altered {
-    keep(world)
-  }
+  if world.rig != @kept.setup.rig or world.is_altered != @kept.is_altered { keep(world) }
 }
 
 // A knob can be turned while the other hand is drawing, so this leaves the rig alone.
