@@ -1,0 +1,106 @@
+// Which gestures get a verdict, and which don't.
+import math { pi }
+import shading { direction, vec2 }
+import test_tabs { BrowserTab, becomes_true, css, wait }
+import ../visitor {
+  drag, listed, open_slowly, press_for_entry, set_up_carefully, start_over, strip, use_tool,
+  verdict_of,
+}
+
+with test_tabs
+
+fn is_covered(tab: BrowserTab) -> Bool { tab.texts(css(".target b")) == ["100%"] }
+
+fn is_announced(tab: BrowserTab) -> Bool { tab.has_text(css("body"), "Covered all over") }
+
+fn undo(tab: BrowserTab) {
+  tab.click("Undo")
+  wait(210ms)
+}
+
+// Takes the outline from short back to covered, which mustn't be announced.
+fn expect_no_verdict(tab: BrowserTab, gesture: fn()) {
+  wait(210ms)
+  expect not is_covered(tab)
+  gesture()
+  wait(210ms)
+  expect is_covered(tab) and not is_announced(tab)
+}
+
+test "neither an undo nor the eraser gets the finished Star another verdict, but a strip does" {
+  set_time_limit(15m)
+  tab = open_slowly()
+  set_up_carefully(tab)
+  tab.click("Fast forward")
+  expect verdict_of(tab) == 38 and is_announced(tab)
+  tab.click("Dismiss")
+  wait(3.4s)
+
+  use_tool(tab, "Erase", [vec2(86, 32), vec2(97, 30)])
+  expect_no_verdict(tab, () => undo(tab))
+  use_tool(tab, "Draw", [vec2(15, 37)])
+  expect_no_verdict(tab, () => use_tool(tab, "Erase", [vec2(15, 37)]))
+  expect listed(tab, "h3") == ["Star Best"]
+
+  strip(tab)
+  expect verdict_of(tab) == 38 and listed(tab, "h3") == ["Star", "Star Best"]
+}
+
+test "a bar that's moved into a sealed hole and out gets the ring no more verdicts" {
+  set_time_limit(10m)
+  tab = open_slowly()
+  start_over(tab, "Blank")
+  set_up_carefully(tab)
+  for half in [F32(0), 1] {
+    arc = List.filled_by(17, k => vec2(72, 37) + direction((half + F32(k) / 16) * pi) * 15)
+    use_tool(tab, "Draw", arc)
+  }
+
+  strip(tab)
+  tab.click("Fast forward")
+  expect 80 <= verdict_of(tab) <= 82
+  tab.click("Dismiss")
+  for _ in 0..3 {
+    use_tool(tab, "Move", [vec2(104, 16), vec2(72, 37)])
+    expect_no_verdict(tab, () => drag(tab, [vec2(72, 37), vec2(104, 16)]))
+  }
+
+  expect listed(tab, "h3") == ["Blank Best"]
+}
+
+test "erasing a loose dot gets the Star its first verdict" {
+  set_time_limit(10m)
+  tab = open_slowly()
+  set_up_carefully(tab)
+  use_tool(tab, "Draw", [vec2(15, 37)])
+  strip(tab)
+  tab.click("Fast forward")
+  expect becomes_true(1m, () => tab.texts(css("#clock")) == ["1:20"])
+  expect not is_announced(tab) and listed(tab, "h3") == []
+  use_tool(tab, "Erase", [vec2(15, 37)])
+  expect 37 <= verdict_of(tab) <= 39 and listed(tab, "h3") == ["Star Best Hands-on"]
+}
+
+test "removing a dot's entry gets it no verdict from an undo, but plating it afresh gets one" {
+  set_time_limit(5m)
+  tab = open_slowly()
+  start_over(tab, "Blank")
+  drag(tab, [vec2(72, 37)])
+  _ = verdict_of(tab)
+  tab.click("Dismiss")
+  undo(tab)
+  drag(tab, [vec2(72, 37)])
+  _ = verdict_of(tab)
+  tab.click("Dismiss")
+  expect listed(tab, ".pendant") == ["Blank", "Blank"]
+
+  for _ in 0..2 {
+    press_for_entry(tab, "Best", "Remove")
+    tab.click("Remove it")
+  }
+
+  tab.click("Close")
+  drag(tab, [vec2(110, 37)])
+  expect_no_verdict(tab, () => undo(tab))
+  expect listed(tab, ".pendant") == []
+}
