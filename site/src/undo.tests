@@ -38,10 +38,7 @@ test "a tip that was erased comes back with its coat, and the try goes on to its
   expect world.seconds_plated() == 42
 
   var verdict: Int? = none
-  while verdict is none and world.seconds_plated() < 120 {
-    world.step()
-    verdict = judge.follow(world)
-  }
+  while verdict is none and world.seconds_plated() < 120 { verdict = judge.step(edit world) }
 
   expect verdict == 38 and world.is_hands_on
 }

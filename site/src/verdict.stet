@@ -1,4 +1,5 @@
 // Judging a pendant, at the moment when its whole outline reaches the goal.
+import ./notebook/entry { Silver }
 import ./readings { goal_nanometers }
 import ./rules/bath { Bath }
 import ./rules/gauge { thickness }
@@ -19,10 +20,11 @@ spec fn is_covered_all_over(bath: Bath) -> Bool {
   }
 }
 
-pub type Judge { was_covered: Bool = false }
+// `judged` has each shape that has had a verdict since the clock was last zeroed.
+pub type Judge { was_covered: Bool = false, judged: Set<Silver> = Set() }
 
 pub fn Judge.new() -> Judge {
-  claim not result.was_covered
+  claim not result.was_covered and result.judged.is_empty()
 
   Judge {}
 }
@@ -34,8 +36,37 @@ pub proof fn progress_is_full_just_when_covered(world: World) {
   }
 }
 
+spec fn Judge.has_judged(self, silver: Silver, world: World) -> Bool {
+  world.steps_plated > 0 and @judged.has(silver)
+}
+
+// Steps the world, and returns the evenness if there's a verdict. The judge sees both sides of the
+// step, so it can tell what the plating did from what the jeweler has done since the last one.
+pub fn Judge.step(edit self, edit world: World) -> Int? {
+  spec silver = (old world).rig.metal.cells()
+  spec has_had_one = (old self).has_judged(silver, old world)
+  spec is_short = not is_covered_all_over((old world).bath)
+  claim (result is not none)
+    == (is_covered_all_over(world.bath) and (is_short or not (old @was_covered or has_had_one)))
+  claim result is none or result == gauge.survey(world.bath, extent: :whole)?.evenness()
+  claim @was_covered == is_covered_all_over(world.bath)
+  claim every shape: Silver {
+    @judged.has(shape)
+      == ((old self).has_judged(shape, old world) or (shape == silver and result is not none))
+  }
+
+  // Only plating that makes up a shortfall can get a shape a second verdict.
+  claim if has_had_one and result is not none { is_short and (old world).bath.is_switched_on }
+
+  if world.steps_plated == 0 { @judged = Set() }
+  world.step()
+  evenness = try @follow(world)
+  _ = @judged.add(world.rig.metal.cells())
+  evenness
+}
+
 // Returns the evenness if the goal has just been reached, and not again until it has been lost.
-pub fn Judge.inspect(edit self, bath: Bath) -> Int? {
+fn Judge.inspect(edit self, bath: Bath) -> Int? {
   claim (result is not none) == (is_covered_all_over(bath) and not old @was_covered)
   claim @was_covered == is_covered_all_over(bath)
   claim result is none or result == gauge.survey(bath, extent: :whole)?.evenness()
@@ -49,7 +80,7 @@ pub fn Judge.inspect(edit self, bath: Bath) -> Int? {
 }
 
 // The same, but quick enough for every step, so that fast forward doesn't make a verdict late.
-pub fn Judge.follow(edit self, world: World) -> Int? {
+fn Judge.follow(edit self, world: World) -> Int? {
   claim (result is not none) == (is_covered_all_over(world.bath) and not old @was_covered)
   claim @was_covered == is_covered_all_over(world.bath)
   claim result is none or result == gauge.survey(world.bath, extent: :whole)?.evenness()

@@ -129,8 +129,7 @@ test "following the world gives the verdict at the very step where a survey woul
 
   for tick in 0..1200 {
     if tick == 600 { world.strip() }
-    world.step()
-    verdict = quick.follow(world)
+    verdict = quick.step(edit world)
     expect verdict == slow.inspect(world.bath)
     if verdict is not none { verdicts += 1 }
   }

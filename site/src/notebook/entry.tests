@@ -36,10 +36,7 @@ test "a pause of the supply leaves a try's figures about as they were" {
   world.set_supply(false)
   run_for(edit world, 30)
   world.set_supply(true)
-  while evenness is none and world.seconds_plated() < 90 {
-    world.step()
-    evenness = judge.follow(world)
-  }
+  while evenness is none and world.seconds_plated() < 90 { evenness = judge.step(edit world) }
 
   facts = Entry.of(world, evenness, 0)?.facts else panic("no entry")
   expect facts.outcome == :verdict(38) and not facts.is_hands_on

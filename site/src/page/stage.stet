@@ -97,8 +97,8 @@ fn step(edit world: World, edit hand: Hand, edit judge: Judge, edit loupes: [Lou
   hand.step(edit world)
   var has_verdict = false
   for _ in 0..if controls.is_fast { fast_forward } else { 1 } {
-    world.step()
-    announce(world, judge.follow(world) else continue)
+    evenness = judge.step(edit world) else continue
+    announce(world, evenness)
     has_verdict = true
   }
 
