@@ -102,7 +102,9 @@ A pendant is judged as it would come out of the tank. The goal's progress, the v
 
 A best belongs to a shape of silver, and two shapes are the same just when the same cells are silver. Plastic, wires, bars, knobs and the button that you began from make no difference. The panel shows the notebook's highest verdict for the shape that's in the tank, or none if it has none. Changing the silver loses no best, so when a shape comes back, its best does too.
 
-Any shape can get a verdict, and it counts for the shape that's in the tank at that moment. So you may add a piece to draw current off a tip, and erase it or undo it before the end. A verdict comes only as the outline goes from short of the goal to covered. If the piece was covered too, and is then erased whole, what's left needs a try of its own. An undo that takes the outline from short to covered gets a verdict too, even if that coat has had one.
+Any shape can get a verdict, and it counts for the shape that's in the tank at that moment. So you may add a piece to draw current off a tip, and erase it or undo it before the end. A verdict comes only as the outline goes from short of the goal to covered. If the piece was covered too, and is then erased whole, what's left needs a try of its own.
+
+Plating that takes the outline from short to covered always gets a verdict. A gesture or an undo that does so gets one only if that shape has had none since the clock was last zeroed. Removing its entry makes no difference to that.
 
 While plastic hides outline that's short of the goal, the advice says so. Only a supply that's off, used-up bars or a loose piece is named first.
 

@@ -59,6 +59,9 @@ pub fn Judge.step(edit self, edit world: World) -> Int? {
   claim if has_had_one and result is not none { is_short and (old world).bath.is_switched_on }
 
   if world.steps_plated == 0 { @judged = Set() }
+
+  // Only a gesture or an undo can have changed the outline since the last step.
+  @was_covered = is_covered(world) and (@was_covered or @judged.has(world.rig.metal.cells()))
   world.step()
   evenness = try @follow(world)
   _ = @judged.add(world.rig.metal.cells())
