@@ -29,7 +29,7 @@ test "any silver can be written down, even if plastic hides it all, but an empty
   expect gauge.survey(world.bath) is none and Entry.of(world, none, 0) is not none
 }
 
-test "a pause of the supply leaves a try's figures about as they were" {
+test "a pause of the supply leaves the careful Star's figures about as they were, but is hands-on" {
   set_time_limit(10m)
   var world = careful_rig(:star), judge = Judge(), evenness: Int? = none
   run_for(edit world, 30)
@@ -39,7 +39,7 @@ test "a pause of the supply leaves a try's figures about as they were" {
   while evenness is none and world.seconds_plated() < 90 { evenness = judge.step(edit world) }
 
   facts = Entry.of(world, evenness, 0)?.facts else panic("no entry")
-  expect facts.outcome == :verdict(38) and not facts.is_hands_on
+  expect facts.outcome == :verdict(38) and facts.is_hands_on
   expect 10_000 <= facts.thinnest < 10_010 and 25_600 < facts.thickest < 26_200
   expect 66 <= facts.seconds <= 68 and 147 <= facts.milligrams <= 149
 }

@@ -1,6 +1,10 @@
 // What the notebook marks "Hands-on", and what it doesn't.
-import test_tabs { wait }
-import ../visitor { listed, lit_pendant, open_slowly, tap_where_nothing_fits, write_down }
+import shading { vec2 }
+import test_tabs { BrowserTab, becomes_true, css, wait }
+import ../visitor {
+  drag, listed, lit_pendant, open_slowly, reload, start_over, strip, tap_where_nothing_fits,
+  verdict_of, write_down,
+}
 
 with test_tabs
 
@@ -13,4 +17,45 @@ test "taps that draw nothing aren't hands-on, and leave nothing to ask about" {
   expect listed(tab, "h3") == ["Star"]
   tab.click("Heart")
   expect lit_pendant(tab) == "Heart"
+}
+
+// It gets 50% if it's left alone.
+fn lone_dot() -> BrowserTab {
+  tab = open_slowly()
+  start_over(tab, "Blank")
+  drag(tab, [vec2(72, 37)])
+  reload(tab)
+  tab
+}
+
+test "resting the supply is hands-on once it's back on, but no other use of the switches is" {
+  set_time_limit(5m)
+  tab = lone_dot()
+  expect becomes_true(4s, () => tab.texts(css("#clock")) == ["0:03"])
+  tab.click("Supply")
+  write_down(tab)
+  wait(6s)
+  tab.click("Supply")
+  expect 65 <= verdict_of(tab) <= 69
+  expect listed(tab, "h3") == ["Blank Best Hands-on", "Blank"]
+
+  tab.click("Supply")
+  strip(tab)
+  tab.click("Supply")
+  for _ in 0..2 {
+    tab.click("Fast forward")
+    wait(210ms)
+  }
+
+  _ = verdict_of(tab)
+  expect listed(tab, "h3") == ["Blank", "Blank Best Hands-on", "Blank"]
+}
+
+test "the supply's key counts as its switch does, though no step comes between off and on" {
+  set_time_limit(2m)
+  tab = open_slowly()
+  wait(1s)
+  for _ in 0..2 { tab.press("p") }
+  write_down(tab)
+  expect tab.is_checked("Supply") and listed(tab, "h3") == ["Star Hands-on"]
 }
