@@ -1,7 +1,7 @@
 // Tries that the jeweler has touched, beside the same tries left alone.
 import shading { Vec2, vec2 }
 import ./hand { Hand, Tool }
-import ./jeweler { drawing_of }
+import ./jeweler { drawing_of, set_voltage }
 import ./rig/designs { Design }
 import ./world { World }
 
@@ -40,5 +40,55 @@ test "a gesture that never changes a cell, edge, wire or bar leaves no trace" (
     if drawing_of(world) != drawing_of(alone) { is_changed = true }
     expect (world.is_hands_on, world.is_altered) == (is_changed, is_changed)
     expect is_changed or world == alone
+  }
+}
+
+type Event =
+  | press(Tool, Spot)
+  | move(Spot)
+  | lift
+  | flip_supply
+  | set_voltage(is_usual: Bool)
+  | undo
+  | strip
+
+fn Event.happen(self, edit world: World, edit hand: Hand) {
+  match self {
+    :press(tool, spot) => if tool != :move and hand.grip is :nothing {
+      hand.press(edit world, tool, spot.at)
+    }
+    :move(spot) => hand.move(edit world, spot.at)
+    :lift => hand.release(edit world)
+    :flip_supply => world.set_supply(not world.bath.is_switched_on)
+    :set_voltage(is_usual) => set_voltage(edit world, if is_usual { 20 } else { 30 })
+    :undo => world.undo()
+    :strip => world.strip()
+  }
+}
+
+test "a try that isn't hands-on has the coat that it would have had if left alone" (
+  early: [Event; 3],
+  late: [Event; 5],
+) {
+  set_time_limit(5m)
+  var world = World(:star), hand = Hand(), alone: World? = none
+  for event in early { event.happen(edit world, edit hand) }
+  for event in late {
+    for _ in 0..3 {
+      hand.step(edit world)
+      world.step()
+      if world.steps_plated == 0 { continue }
+      if alone is none { alone = copy world }
+      if edit alone is some(twin) and not world.is_hands_on {
+        if twin.steps_plated < world.steps_plated { twin.step() }
+        expect world.bath.coat == twin.bath.coat
+
+        // The solution shows a difference long before the coat does.
+        expect world.bath.dissolved == twin.bath.dissolved or not world.bath.is_switched_on
+      }
+    }
+
+    event.happen(edit world, edit hand)
+    if event is :strip { alone = none }
   }
 }

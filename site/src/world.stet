@@ -114,6 +114,11 @@ pub spec fn notes_meddling(before: World, after: World, has_meddled: Bool) -> Bo
     and after.is_hands_on == (before.is_hands_on or (has_meddled and before.steps_plated > 0))
 }
 
+// Once the clock has started, whatever could change how the coat grows makes the try hands-on.
+pub spec fn is_marked_or_harmless(before: World, after: World) -> Bool {
+  before.steps_plated == 0 or after.is_hands_on or is_same_but_for_undo(before, after)
+}
+
 // The jeweler has done something that the rig and the knobs alone wouldn't repeat.
 pub fn World.meddle(edit self) {
   claim notes_meddling(old self, self, true)
@@ -129,7 +134,7 @@ pub fn World.rearrange(edit self, take rig: Rig) {
     or (rig.looks_like(@rig) and identical(self, old self))
   claim if rig == old @rig { identical(self, old self) }
   claim keeps_coat(old @bath, @bath) and keeps_undo(old self, self)
-  claim leaves_no_unseen_trace(old self, self)
+  claim leaves_no_unseen_trace(old self, self) and is_marked_or_harmless(old self, self)
 
   is_as_pressed = @before_gesture is not some(pressed) or rig.looks_like(pressed.rig)
   if rig == @rig or (is_as_pressed and rig.looks_like(@rig)) { return }
@@ -244,7 +249,7 @@ pub fn World.undo(edit self) -> ignorable Bool {
 
   // It isn't a rewind.
   claim spares_other_coat(old self, self)
-  claim notes_meddling(old self, self, result)
+  claim notes_meddling(old self, self, result) and is_marked_or_harmless(old self, self)
   claim @knobs == old @knobs and @design == old @design
   claim @bath.is_switched_on == (old @bath).is_switched_on
 
@@ -305,12 +310,16 @@ pub fn World.set_supply(edit self, is_on: Bool) {
   claim @bath.is_switched_on == is_on and @bath.coat == (old @bath).coat
   claim notes_meddling(old self, self, false) and keeps_undo(old self, self)
 
+  // No coat grows while it's off.
+  claim not is_on or is_marked_or_harmless(old self, self)
+
   @bath.is_switched_on = is_on
 }
 
 pub fn World.turn(edit self, knobs: Knobs) {
   claim @knobs == knobs and identical(@bath, old @bath)
   claim notes_meddling(old self, self, knobs != old @knobs) and keeps_undo(old self, self)
+  claim is_marked_or_harmless(old self, self)
 
   if knobs != @knobs { @meddle() }
   @knobs = knobs
