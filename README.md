@@ -116,7 +116,7 @@ A *rig* is the silver, plastic, wires and bars.
 
 - **The clock** counts the bath's own seconds while the supply is on, so fast forward doesn't change a try's time. Stripping, hanging a pendant or setting up an entry zeroes it.
 - **Each verdict writes one entry.** "Write it down" writes one whenever there's silver in the tank. That has the goal's percentage in place of a verdict, even at 100%, and never counts toward a best. An entry's thinnest and thickest go by the whole outline, as the goal does.
-- **"Hands-on"** means that the rig, the voltage or the air was changed, or the solution was stirred by hand, after the clock had started, even if it was changed back. The two switches don't count, and nor does a tap on the solution or a gesture that changes nothing.
+- **"Hands-on"** means that the rig, the voltage or the air was changed, or the solution was stirred by hand, or the supply was switched back on, after the clock had started, even if it was changed back. Switching the supply off doesn't count, and nor does fast forward, a tap on the solution or a gesture that changes nothing.
 - **Entries are listed newest first,** and a switch narrows them to the silver that's in the tank. Each shape's highest verdict is marked "Best", the earliest if they tie.
 - **"Set up"** puts an entry's rig in place of all that's in the tank, with its voltage, its air, its pendant's button and a stripped coat. The two switches and the tool stay as they are. That rig counts as unchanged until you change it.
 - **"Remove"** asks first, and nothing else drops or alters an entry.

@@ -306,13 +306,16 @@ pub fn World.point_on(self, face: Face) -> Point? {
   @outline.first_where(point => point.face == face)
 }
 
+// The solution recovers while the supply is off, which the clock doesn't show.
 pub fn World.set_supply(edit self, is_on: Bool) {
   claim @bath.is_switched_on == is_on and @bath.coat == (old @bath).coat
-  claim notes_meddling(old self, self, false) and keeps_undo(old self, self)
+  claim notes_meddling(old self, self, is_on and not (old @bath).is_switched_on)
+  claim keeps_undo(old self, self)
 
   // No coat grows while it's off.
   claim not is_on or is_marked_or_harmless(old self, self)
 
+  if is_on and not @bath.is_switched_on { @meddle() }
   @bath.is_switched_on = is_on
 }
 

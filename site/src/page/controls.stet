@@ -12,7 +12,7 @@ import ./orders
 
 pub var tool = Tool.move
 pub var design = bench.kept.setup.design
-pub var is_switched_on = true
+var is_switched_on = true
 pub var is_fast = false
 var dialed = bench.kept.setup.knobs
 
@@ -66,6 +66,11 @@ fn turn(to: Knobs) {
   orders.send(:turn(to))
 }
 
+fn set_supply(is_on: Bool) {
+  @is_switched_on = is_on
+  orders.send(:set_supply(is_on))
+}
+
 pub type Action = pick(Tool) | undo | switch_supply | fast_forward | strip
 
 fn key_for(tool: Tool) -> Text { "{Int(tool) + 1}" }
@@ -86,7 +91,7 @@ pub fn run(chosen: Action) {
   match chosen {
     :pick(picked) => @tool = picked
     :undo => orders.send(:undo)
-    :switch_supply => @is_switched_on = not @is_switched_on
+    :switch_supply => set_supply(not @is_switched_on)
     :fast_forward => @is_fast = not @is_fast
     :strip => orders.send(:strip)
   }
@@ -135,7 +140,15 @@ pub view Tools(can_undo: Bool) {
 pub view Supply(seconds: Size) {
   <section class="supply" aria-label="Supply">
     <div class="switches">
-      <label><input type="checkbox" role="switch" checked={edit @is_switched_on}/>"Supply"</label>
+      <label>
+        <input
+          type="checkbox"
+          role="switch"
+          checked={@is_switched_on}
+          on.change={set_supply(checked)}
+        />
+        "Supply"
+      </label>
       <label><input type="checkbox" role="switch" checked={edit @is_fast}/>"Fast forward"</label>
       <b
         id="clock"

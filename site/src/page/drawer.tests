@@ -139,7 +139,7 @@ test "the star's tries are written, marked, set up again and removed" {
   expect verdict_of(tab) == 41 and listed(tab, "h3") == ["Star Best", "Star"]
   expect 13 <= numbers_on_top(tab, ".figures")[1] <= 15
 
-  // Both switches stay as they are, and neither makes a try hands-on.
+  // Both switches stay as they are, and switching on at 0:00 isn't hands-on.
   tab.click("Supply")
   press_for_entry(tab, "38% even: journeyman work", "Set up")
   tab.click("Replace mine")

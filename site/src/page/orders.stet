@@ -14,6 +14,7 @@ pub type Order =
   | set_up(Setup)
   | strip
   | turn(Knobs)
+  | set_supply(is_on: Bool)
   | write_down
 
 var waiting: List<Order> = []

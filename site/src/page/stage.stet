@@ -93,7 +93,6 @@ task play {
 
 // Returns whether there was a verdict, which comes with a reading of its own.
 fn step(edit world: World, edit hand: Hand, edit judge: Judge, edit loupes: [Loupe; 2]) -> Bool {
-  world.set_supply(controls.is_switched_on)
   hand.step(edit world)
   var has_verdict = false
   for _ in 0..if controls.is_fast { fast_forward } else { 1 } {
@@ -135,6 +134,7 @@ fn obey(order: Order, edit world: World, edit hand: Hand) {
     }
     :strip => world.strip()
     :turn(knobs) => world.turn(knobs)
+    :set_supply(is_on) => world.set_supply(is_on)
     :write_down => if book.write(world, none) {
       toasts.show("Written down in the notebook.", duration: 2s)
     }
@@ -144,7 +144,7 @@ fn obey(order: Order, edit world: World, edit hand: Hand) {
     :release | :undo => bench.keep_if_changed(world)
     :hang(_) | :set_up(_) => bench.keep(world)
     :turn(knobs) => bench.keep_knobs(knobs)
-    :press(_) | :move(_) | :leave | :strip | :write_down => {}
+    :press(_) | :move(_) | :leave | :strip | :set_supply(_) | :write_down => {}
   }
 }
 
