@@ -302,6 +302,17 @@ test "a gesture that changes nothing and stirs nothing isn't hands-on" {
   expect not world.is_hands_on
 }
 
+test "a rod that was dragged before the clock started is hands-on if it's still in the solution" {
+  var world = World(:star), hand = Hand()
+  hand.press(edit world, :move, vec2(100, 15))
+  hand.move(edit world, vec2(100, 25))
+  for _ in 0..120 { hand.step(edit world) }
+  world.step()
+  expect not world.is_hands_on
+  hand.step(edit world)
+  expect world.is_hands_on
+}
+
 test "a tap on a bar that has no room to turn changes nothing, wherever it lands" {
   var world = World(:star)
   drag(edit world, :move, [vec2(10.5, 27), vec2(20.1, 12.7)])

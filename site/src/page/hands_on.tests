@@ -2,19 +2,23 @@
 import shading { vec2 }
 import test_tabs { BrowserTab, becomes_true, css, wait }
 import ../visitor {
-  drag, listed, lit_pendant, open_slowly, reload, start_over, strip, tap_where_nothing_fits,
-  verdict_of, write_down,
+  drag, listed, lit_pendant, open_slowly, point_to, reload, start_over, strip,
+  tap_where_nothing_fits, use_tool, verdict_of, write_down,
 }
 
 with test_tabs
 
-test "taps that draw nothing aren't hands-on, and leave nothing to ask about" {
+test "taps that draw nothing and drags that stir nothing aren't hands-on, or asked about" {
   set_time_limit(2m)
   tab = open_slowly()
   wait(2s)
   tap_where_nothing_fits(tab)
+  use_tool(tab, "Move", [vec2(72, 37), vec2(73, 37)])
+  drag(tab, [vec2(60, -8), vec2(70, -8)])
   write_down(tab)
-  expect listed(tab, "h3") == ["Star"]
+  drag(tab, [vec2(100, 15), vec2(100, 25)])
+  write_down(tab)
+  expect listed(tab, "h3") == ["Star Hands-on", "Star"]
   tab.click("Heart")
   expect lit_pendant(tab) == "Heart"
 }
@@ -58,4 +62,21 @@ test "the supply's key counts as its switch does, though no step comes between o
   for _ in 0..2 { tab.press("p") }
   write_down(tab)
   expect tab.is_checked("Supply") and listed(tab, "h3") == ["Star Hands-on"]
+}
+
+test "a rod that's held still leaves the lone dot with the entry that it gets alone" {
+  set_time_limit(5m)
+  tab = lone_dot()
+  expect verdict_of(tab) == 50
+  for at in [vec2(72, 44), vec2(72, 33)] {
+    reload(tab)
+    point_to(tab, at)
+    tab.pointer_down()
+    expect verdict_of(tab) == 50
+    tab.pointer_up()
+    wait(210ms)
+  }
+
+  expect listed(tab, "h3") == ["Blank", "Blank", "Blank Best"]
+  for part in [".range", ".figures"] { expect Set.of(listed(tab, part)).size == 1 }
 }
