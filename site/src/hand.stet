@@ -8,7 +8,7 @@ import ./rules/gauge { keeps_coat, thickness }
 import ./rules/grid { Cell, Face, cell_count }
 import ./rules/reach { Stuff }
 import ./world {
-  World, ends_gesture, is_same_but_for_undo, keeps_undo, leaves_no_unseen_trace, notes_meddling,
+  World, ends_gesture, is_marked_or_harmless, is_same_but_for_undo, keeps_undo, leaves_no_unseen_trace, notes_meddling,
   step_seconds,
 }
 
@@ -82,6 +82,7 @@ spec fn has_erased(before: World, after: World, erasing: Erasing, from: Vec2, to
 pub fn Hand.press(edit self, edit world: World, tool: Tool, at: Vec2) {
   claim keeps_coat((old world).bath, world.bath)
   claim if world.rig.looks_like((old world).rig) { is_same_but_for_undo(old world, world) }
+  claim is_marked_or_harmless(old world, world)
   claim identical(@at, some(at))
   claim if tool == :erase and reaches(old world, :plastic, at, at) {
     spares_pendant(old world, world)
@@ -122,6 +123,7 @@ pub fn Hand.move(edit self, edit world: World, to: Vec2) {
   claim keeps_coat((old world).bath, world.bath)
   claim identical(@at, some(to)) and keeps_undo(old world, world)
   claim old @grip is :rod(_) or leaves_no_unseen_trace(old world, world)
+  claim is_marked_or_harmless(old world, world)
 
   // The eraser keeps to what it has settled on.
   spec start = (old @at) else to
@@ -159,6 +161,7 @@ pub fn Hand.release(edit self, edit world: World) {
   claim keeps_coat((old world).bath, world.bath)
   claim if old @grip is :eraser(_) { is_same_but_for_undo(old world, world) }
   claim ends_gesture(old world, world) and leaves_no_unseen_trace(old world, world)
+  claim is_marked_or_harmless(old world, world)
 
   match replace(edit @grip, :nothing) {
     :bar(id, _, _) if @travel < 1 => turn_bar(edit world, id)
@@ -183,6 +186,7 @@ pub fn Hand.takes_only_plastic(self, world: World, tool: Tool) -> Bool {
 // The rod stirs for as long as it's moving, so this is called at each step of the world.
 pub fn Hand.step(edit self, edit world: World) {
   claim identical(world.bath, (old world).bath) and keeps_undo(old world, world)
+  claim is_marked_or_harmless(old world, world)
   claim if old @grip is :eraser(_) { identical(self, old self) and identical(world, old world) }
 
   if edit @grip is :rod(at) and @at is some(goal) {

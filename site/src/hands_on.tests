@@ -1,6 +1,6 @@
 // Tries that the jeweler has touched, beside the same tries left alone.
 import shading { Vec2, vec2 }
-import ./hand { Hand, Tool }
+import ./hand { Hand, Tool, bar_under }
 import ./jeweler { drawing_of, set_voltage }
 import ./rig/designs { Design }
 import ./world { World }
@@ -43,6 +43,26 @@ test "a gesture that never changes a cell, edge, wire or bar leaves no trace" (
   }
 }
 
+test "a drag of the rod is hands-on just if the solution feels it" (path: Path) {
+  set_time_limit(5m)
+  var alone = World(:star)
+  alone.step()
+  if bar_under(alone, path.places()[0]) is not none { return }
+
+  var world = copy alone, hand = Hand()
+  for k, at in path.places() {
+    if k == 0 { hand.press(edit world, :move, at) } else { hand.move(edit world, at) }
+    hand.step(edit world)
+    world.step()
+    alone.step()
+  }
+
+  hand.release(edit world)
+  expect world.is_hands_on == (world.flow != alone.flow) and not world.is_altered
+  expect world.is_hands_on or world == alone
+  if path.places().all(at => at == path.places()[0]) { expect not world.is_hands_on }
+}
+
 type Event =
   | press(Tool, Spot)
   | move(Spot)
@@ -54,9 +74,7 @@ type Event =
 
 fn Event.happen(self, edit world: World, edit hand: Hand) {
   match self {
-    :press(tool, spot) => if tool != :move and hand.grip is :nothing {
-      hand.press(edit world, tool, spot.at)
-    }
+    :press(tool, spot) => if hand.grip is :nothing { hand.press(edit world, tool, spot.at) }
     :move(spot) => hand.move(edit world, spot.at)
     :lift => hand.release(edit world)
     :flip_supply => world.set_supply(not world.bath.is_switched_on)
