@@ -82,6 +82,7 @@ The ring has the plastic's color while a stroke takes only plastic, and while it
 ## What counts as a change
 
 - **A gesture that at no moment changes a cell, edge, wire or bar, or stirs any solution, is no change.** It isn't "Hands-on", the page doesn't ask on its account, and it saves nothing, even if an earlier save failed. Drawing on a bar, above the tank or wholly inside the silver is such a gesture.
+- **A press of Move that hasn't moved leaves the solution alone,** however long it's held. Once it has moved, the rod stirs any solution within five cells of it until it's lifted. Held still, it then slows that solution, which is stirring too. A drag through the solution counts however quick it is.
 - A gesture that changes something and puts it back, as when a bar is dragged away and home again, is a change.
 
 ## What Undo takes back

@@ -8,9 +8,11 @@ import ./rules/gauge { keeps_coat, thickness }
 import ./rules/grid { Cell, Face, cell_count }
 import ./rules/reach { Stuff }
 import ./world {
-  World, ends_gesture, is_marked_or_harmless, is_same_but_for_undo, keeps_undo, leaves_no_unseen_trace, notes_meddling,
-  step_seconds,
+  World, ends_gesture, is_marked_or_harmless, is_same_but_for_undo, keeps_undo,
+  leaves_no_unseen_trace, notes_meddling, step_seconds, stirring_reach,
 }
+
+pub const rod_radius: F32 = 1.5
 
 pub type Tool = move | draw | shield | erase | wire
 
@@ -22,7 +24,7 @@ pub type Erasing = nothing_yet | only_plastic | everything
 pub type Grip =
   | nothing
   | bar(id: BarId, center: Vec2, held_at: Vec2)
-  | rod(at: Vec2)
+  | rod(at: Vec2, has_moved: Bool)
   | pen(path: List<Vec2>)
   | plastic
   | eraser(Erasing)
@@ -83,7 +85,7 @@ pub fn Hand.press(edit self, edit world: World, tool: Tool, at: Vec2) {
   claim keeps_coat((old world).bath, world.bath)
   claim if world.rig.looks_like((old world).rig) { is_same_but_for_undo(old world, world) }
   claim is_marked_or_harmless(old world, world)
-  claim identical(@at, some(at))
+  claim identical(@at, some(at)) and @grip is not :rod(_, true)
   claim if tool == :erase and reaches(old world, :plastic, at, at) {
     spares_pendant(old world, world)
   }
@@ -104,7 +106,7 @@ pub fn Hand.press(edit self, edit world: World, tool: Tool, at: Vec2) {
     :move => if bar_under(world, at) is some(id) {
       :bar(id, world.rig.bars[id].center, at)
     } else {
-      :rod(at)
+      :rod(at, has_moved: false)
     }
     :draw => :pen([at])
     :shield => :plastic
@@ -122,7 +124,6 @@ pub fn Hand.press(edit self, edit world: World, tool: Tool, at: Vec2) {
 pub fn Hand.move(edit self, edit world: World, to: Vec2) {
   claim keeps_coat((old world).bath, world.bath)
   claim identical(@at, some(to)) and keeps_undo(old world, world)
-  claim old @grip is :rod(_) or leaves_no_unseen_trace(old world, world)
   claim is_marked_or_harmless(old world, world)
 
   // The eraser keeps to what it has settled on.
@@ -136,14 +137,28 @@ pub fn Hand.move(edit self, edit world: World, to: Vec2) {
   claim if @grip is :eraser(:nothing_yet) { identical(world, old world) }
   claim if @grip is :eraser(:only_plastic) { spares_pendant(old world, world) }
 
-  claim if old @grip is :rod(_) { notes_meddling(old world, world, to != start) }
+  // A drag through the solution is a stir, even if it's over before the rod has caught up.
+  spec is_stir =
+    old @grip is :rod(..) and to != start and (old world).has_solution_near(start, to, rod_radius)
+  claim if is_stir {
+    notes_meddling(old world, world, true)
+  } else {
+    leaves_no_unseen_trace(old world, world)
+  }
+
+  claim if old @grip is :rod(_, had_moved) {
+    @grip is :rod(_, has_moved) and has_moved == (had_moved or to != start)
+  }
 
   from = @at else to
   @at = to
   @travel += (to - from).length()
   match edit @grip {
     :nothing => {}
-    :rod(_) => if to != from { world.meddle() }
+    :rod(_, has_moved) => if to != from {
+      has_moved = true
+      if world.has_solution_near(from, to, rod_radius) { world.meddle() }
+    }
     :bar(id, center, held_at) => drag_bar(edit world, id, center + (to - held_at))
     :pen(path) => {
       if (to - path[path.size - 1]).length() > 1 { path.push(to) }
@@ -183,13 +198,16 @@ pub fn Hand.takes_only_plastic(self, world: World, tool: Tool) -> Bool {
   }
 }
 
-// The rod stirs for as long as it's moving, so this is called at each step of the world.
+// Once the rod has moved, it stirs for as long as it's held, so this is called at each step of the
+// world.
 pub fn Hand.step(edit self, edit world: World) {
   claim identical(world.bath, (old world).bath) and keeps_undo(old world, world)
   claim is_marked_or_harmless(old world, world)
-  claim if old @grip is :eraser(_) { identical(self, old self) and identical(world, old world) }
+  claim old @grip is :rod(_, true) or (identical(self, old self) and identical(world, old world))
+  claim identical(world, old world)
+    or (@grip is :rod(at, _) and (old world).has_solution_near(at, at, stirring_reach))
 
-  if edit @grip is :rod(at) and @at is some(goal) {
+  if edit @grip is :rod(at, has_moved) and has_moved and @at is some(goal) {
     velocity = (goal - at) * 14
     at += velocity * step_seconds
     world.stir(at, velocity * (24 / max(velocity.length(), 24)))

@@ -9,15 +9,17 @@ import ./physics/flow { Flow }
 import ./physics/ions { Ions }
 import ./physics/transport
 import ./rig/designs { Design }
+import ./rig/geometry { center_of, distance_to_segment }
 import ./rig/outline { Point, is_outline_of }
 import ./rig/rig { Rig }
 import ./rules/bath { Bath, is_connected }
 import ./rules/gauge { keeps_coat, thickness }
-import ./rules/grid { Face }
+import ./rules/grid { Cell, Face, cell_count }
 import ./setup { Setup }
 
 const steps_per_second = 60
 pub const step_seconds = 1.0 / steps_per_second
+pub const stirring_reach: F32 = 5
 
 // All that undoing a stroke goes back to.
 pub type Snapshot { rig: Rig, bath: Bath, cathode: Cathode, is_altered: Bool }
@@ -298,7 +300,31 @@ pub fn World.set_up(edit self, setup: Setup) {
   @start_current()
 }
 
-pub fn World.stir(edit self, at: Vec2, velocity: Vec2) { @flow.push(at, 5, velocity, 0.3) }
+// Whether there's any solution within `reach` of a line.
+pub fn World.has_solution_near(self, from: Vec2, to: Vec2, reach: F32) -> Bool {
+  claim result == any cell: Cell {
+    @bath.tank.is_wet(cell) and distance_to_segment(center_of(cell), from, to) < reach
+  }
+
+  for cell in 0..cell_count {
+    if @bath.tank.is_wet(cell) and distance_to_segment(center_of(cell), from, to) < reach {
+      return true
+    }
+  }
+
+  false
+}
+
+// Drags the solution round a place toward a velocity, if there's any there.
+pub fn World.stir(edit self, at: Vec2, velocity: Vec2) {
+  spec is_felt = (old self).has_solution_near(at, at, stirring_reach)
+  claim notes_meddling(old self, self, is_felt) and (is_felt or identical(self, old self))
+  claim identical(self, World { ..old self, flow: @flow, is_hands_on: @is_hands_on })
+
+  if not @has_solution_near(at, at, stirring_reach) { return }
+  @meddle()
+  @flow.push(at, stirring_reach, velocity, 0.3)
+}
 
 pub fn World.point_on(self, face: Face) -> Point? {
   claim if result is some(point) { point.face == face } else { not @bath.tank.is_outline(face) }

@@ -1,6 +1,6 @@
 // The copper bars, and the rails and wires that everything hangs from.
 import shading { Quad, Rgb, Rgba, Vec2, fract, noise, rgb, smoothstep, vec2 }
-import ../hand { Hand }
+import ../hand { Hand, rod_radius }
 import ../physics/bubbles { nozzles, pipe_y }
 import ../rig/bar { Bar, half_length, half_width }
 import ../rig/geometry { center_of, distance_to_box, share_along, tank_size }
@@ -26,7 +26,7 @@ pub fn rods(world: World, hand: Hand) -> List<Rod> {
 
   rods.extend(rail(negative_rail, black))
   for clip in world.rig.clips { rods.extend(wire(negative_rail, center_of(clip), black)) }
-  if hand.grip is :rod(at) { rods.extend(stirring_rod(at)) }
+  if hand.grip is :rod(at, _) { rods.extend(stirring_rod(at)) }
   rods
 }
 
@@ -34,7 +34,7 @@ fn stirring_rod(at: Vec2) -> List<Rod> {
   glass = rgb(0.55, 0.85, 0.85)
   [
     Rod { from: at - vec2(0, 400), to: at, radius: 0.6, color: glass },
-    Rod { from: at, to: at, radius: 1.5, color: glass },
+    Rod { from: at, to: at, radius: rod_radius, color: glass },
   ]
 }
 
