@@ -1,6 +1,7 @@
 import shading { vec2 }
-import test_tabs { css, wait }
-import ../visitor { drag, open_slowly }
+import test_tabs { BrowserTab, css, wait }
+import ../rig/rig { Rig }
+import ../visitor { drag, lit_pendant, open_slowly, point_to, saved_in, start_over }
 
 with test_tabs
 
@@ -53,6 +54,47 @@ test "once the work has been given up, there's nothing to ask about" {
   expect tab.attribute("Heart", "aria-pressed") == "true"
   tab.reload()
   expect tab.browser_messages() == []
+}
+
+// Draws a closed line, and with the button still down, picks Heart and answers from the keyboard.
+fn pick_heart_while_drawing(answer: Str) -> BrowserTab {
+  tab = open_slowly()
+  start_over(tab, "Blank")
+  for k, at in [vec2(60, 20), vec2(90, 20), vec2(90, 50), vec2(60, 50), vec2(60, 21)] {
+    point_to(tab, at)
+    if k == 0 { tab.pointer_down() }
+  }
+
+  wait(140ms)
+  tab.press_in("Heart", "enter")
+  tab.press_in(answer, "enter")
+  wait(210ms)
+  tab
+}
+
+test "a line that's under way goes with the old pendant, and the next press works as usual" {
+  set_time_limit(4m)
+  tab = pick_heart_while_drawing("Start over")
+  if each(none, some(vec2(40, 60)), some(vec2(140, 30))) is some(at) { point_to(tab, at) }
+  tab.pointer_up()
+  wait(210ms)
+  expect saved_in(tab).setup.rig.metal.cells().size == 998
+  expect saved_in(tab).setup.rig == Rig(:heart) and tab.is_disabled("Undo")
+  tab.click("Key")
+  expect lit_pendant(tab) == "Key"
+
+  wait(210ms)
+  drag(tab, [vec2(10.5, 27)])
+  expect not saved_in(tab).setup.rig.bars[1].is_upright and tab.is_enabled("Undo")
+}
+
+test "a line that's under way outlasts Keep mine, and is filled in when it's lifted" {
+  set_time_limit(2m)
+  tab = pick_heart_while_drawing("Keep mine")
+  tab.pointer_up()
+  wait(210ms)
+  expect lit_pendant(tab) == "Blank" and tab.is_enabled("Undo")
+  expect saved_in(tab).setup.rig.metal.cells().size > 30 * 30
 }
 
 test "the clock runs with the supply, faster with fast forward, and starts again with a strip" {
