@@ -124,6 +124,7 @@ pub fn Hand.press(edit self, edit world: World, tool: Tool, at: Vec2) {
 pub fn Hand.move(edit self, edit world: World, to: Vec2) {
   claim keeps_coat((old world).bath, world.bath)
   claim identical(@at, some(to)) and keeps_undo(old world, world)
+  claim if old @grip is :nothing { @grip is :nothing and identical(world, old world) }
   claim is_marked_or_harmless(old world, world)
 
   // The eraser keeps to what it has settled on.
@@ -174,7 +175,7 @@ pub fn Hand.move(edit self, edit world: World, to: Vec2) {
 
 pub fn Hand.release(edit self, edit world: World) {
   claim keeps_coat((old world).bath, world.bath)
-  claim if old @grip is :eraser(_) { is_same_but_for_undo(old world, world) }
+  claim if old @grip is :nothing | :eraser(_) { is_same_but_for_undo(old world, world) }
   claim ends_gesture(old world, world) and leaves_no_unseen_trace(old world, world)
   claim is_marked_or_harmless(old world, world)
 
