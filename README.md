@@ -83,6 +83,7 @@ The ring has the plastic's color while a stroke takes only plastic, and while it
 
 - **A gesture that at no moment changes a cell, edge, wire or bar, or stirs any solution, is no change.** It isn't "Hands-on", the page doesn't ask on its account, and it saves nothing, even if an earlier save failed. Drawing on a bar, above the tank or wholly inside the silver is such a gesture.
 - **A press of Move that hasn't moved leaves the solution alone,** however long it's held. Once it has moved, the rod stirs any solution within five cells of it until it's lifted. Held still, it then slows that solution, which is stirring too. A drag through the solution counts however quick it is.
+- **Hanging a pendant or setting up an entry ends any gesture that's under way,** so moving on or lifting changes nothing.
 - A gesture that changes something and puts it back, as when a bar is dragged away and home again, is a change.
 
 ## What Undo takes back
@@ -94,7 +95,7 @@ A *stroke* here is one gesture, from press to lift, that changed the rig: drawin
 - **It isn't a rewind.** The rest of the outline keeps the coat that it has now, and the clock, knobs, switches and tool stay as they are.
 - It counts as changing the rig for "Hands-on", and is saved as a finished gesture is. The page then asks before hanging a pendant only if it would have before the stroke.
 - **There's one step, and no redo.** Stirring or turning a knob doesn't use it up. Nor does a gesture that leaves every cell, edge, wire and bar as it found them, such as drawing on a bar.
-- There's nothing to undo after an undo, a strip, hanging a pendant, setting up an entry or a reload. That goes for a gesture that was under way at a strip or a hanging too. Then, and during any gesture, the button is disabled and the keys do nothing.
+- There's nothing to undo after an undo, a strip, hanging a pendant, setting up an entry or a reload. That goes for a gesture that was under way at a strip too. Then, and during any gesture, the button is disabled and the keys do nothing.
 - **The coat that comes back is taken from the bars,** where it went. If they've been used up since, the solution lends the rest, and is paler until the next strip. If even that isn't enough, all of that coat comes back thinner in proportion, since no copper can be made and the rest of the coat is never touched.
 
 ## How a try is judged

@@ -188,6 +188,9 @@ pub fn Hand.release(edit self, edit world: World) {
   world.end_gesture()
 }
 
+// Ends a gesture without finishing it, so that moving on or lifting changes nothing.
+pub fn Hand.let_go(edit self) { @grip = :nothing }
+
 pub fn Hand.leave(edit self) { (@at, @grip) = (none, :nothing) }
 
 // Whether this stroke takes only plastic, or a press where the tool hovers would start such a one.

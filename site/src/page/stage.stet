@@ -133,7 +133,10 @@ fn obey(order: Order, edit world: World, edit hand: Hand) {
     :release => hand.release(edit world)
     :leave => hand.leave()
     :undo => if not world.undo() { return }
-    :hang(design) => world.hang(design)
+    :hang(design) => {
+      hand.let_go()
+      world.hang(design)
+    }
     :set_up(setup) => {
       // A finger that's still down mustn't go on to change it.
       hand.leave()
