@@ -32,7 +32,13 @@ pub view Help() {
         "“Undo” takes back your last stroke, however long ago it was, and so does Ctrl+Z, or Cmd+Z on a Mac. Outline that it erased or drew over comes back with the coat that it had, and the rest keeps what it has now. There's one step and no redo, and it goes when you strip, hang a pendant, set up an entry or reload."
       </p>
       <p>
-        "Each verdict is kept in the notebook, and “Write it down” adds a try at any moment. The clock counts the bath's own seconds while the supply is on. “Hands-on” means that you changed something or stirred after it started, so that rig alone may not repeat the result."
+        "Each verdict is kept in the notebook, and “Write it down” adds a try at any moment. The clock counts the bath's own seconds while the supply is on. “Hands-on” means that you changed something, stirred or switched the supply back on after it started, so that rig alone may not repeat the result."
+      </p>
+      <p>
+        "A gesture that changes nothing and stirs nothing doesn't count, and the rod only stirs once you've moved it. Hanging a pendant ends any gesture that's under way."
+      </p>
+      <p>
+        "Plating that covers the pendant all over always gets a verdict. A gesture or an undo that takes it from short to covered gets one only if that shape of silver has had none since the clock was zeroed."
       </p>
       <p>
         "“Set up” brings back an entry's rig, voltage and air, and your bests are the notebook's highest verdicts. This browser keeps the notebook and the tank for your next visit, but not the coat."

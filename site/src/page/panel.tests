@@ -212,6 +212,10 @@ test "the help opens and closes" {
   tab = open_tab("/")
   tab.click("How it works")
   expect tab.has_text(css("dialog"), "Strip the coat") and tab.has_text(css("dialog"), "notebook")
+  for words in ["supply back on", "stirs nothing", "ends any gesture", "has had none"] {
+    expect tab.has_text(css("dialog"), words)
+  }
+
   tab.click("Back to the bath")
   expect tab.count(css("dialog")) == 0
 }
