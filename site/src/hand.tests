@@ -61,6 +61,13 @@ test "a flower with a very long edge is filled" {
   expect world.bath.tank.is_wired[cell_near(middle)]
 }
 
+test "a stroke that has changed the rig goes on to smooth a seam, though that moves no edge" {
+  var world = World(:blank)
+  drag(edit world, :draw, [vec2(60, 30), vec2(80, 30), vec2(80, 33), vec2(60, 33)])
+  drag(edit world, :draw, [vec2(85, 31.5), vec2(75, 31.5), vec2(68, 31.5)])
+  expect world.rig.metal.distances[cell_near(vec2(70, 31.5))] < -1.6
+}
+
 test "a cut through the metal stops the plating beyond it, until that has its own wire" {
   var world = World(:key)
   drag(edit world, :erase, [middle + vec2(-8, 4), middle + vec2(8, 4)])
