@@ -26,33 +26,42 @@ It needs a browser that has WebGPU.
 
 - **A deep slit stays in the goal, however long it takes,** since it would really come out bare. One that's a cell wide and ten deep has under 4 µm after six minutes, with bars all round, 0.7 V and full air. It can be drawn over.
 - **The coat isn't saved, and a strip can't be undone.** A reload strips it, and so does the S key, at once.
-- **A try repeats closely, but not exactly,** since stripping and setting up leave the solution moving. The Star gets its 38% again with bars all round and full air, but a lone dot with no air gets from about 45% to 52%.
+- **A try repeats closely, but not exactly,** since stripping and setting up leave the solution moving. The Star gets its 38% again with bars all round and full air, but a lone dot with no air gets from about 45% to 52%. With a little air, it gets from about 43% to 57%.
 - **The notebook belongs to one browser,** and goes if its site data is cleared. An entry takes about 90 KB there.
+- **A knob that's turned in an old tab saves that tab's rig,** in place of whatever another tab has drawn since.
+- **An undo doesn't say when it brings back only part of a coat.** And plastic that's drawn where it's hidden behind silver uses the undo up.
+- **A rig that was set up counts as unchanged, even once its entry is removed,** so the page doesn't ask before dropping it.
+- **A tap on the solution that slips is a stir,** even by a pixel.
+- **Space has to go down before Shift,** or it doesn't press the tool.
+- **The five cells for filling a line can be a cell out,** either way, if the line ends slowly.
 
 ## The rules that it keeps
 
 Copper is counted in whole grains, on a grid of cells. A *wall* is a side of a metal cell that's on the outline, and a *rig* is the silver, plastic, wires and bars. The physics only proposes how copper should move, and the code in `site/src/rules` moves it.
 
-These rules are proved, apart from what each one says is only tested. **The proofs stop short of the page.** That it passes on your gestures, keys, knobs and buttons, shows the answers and saves them is only tested.
+These rules are proved, apart from what each one says is only tested. **The proofs stop short of the page,** except for the yes in rule 12 and all of rule 17. That it passes on your gestures, keys, knobs and buttons, shows the answers and saves them is only tested.
 
 1. **The copper in the bars, the bath and the coat always adds up to the same amount.** None of it is dissolved inside a solid, or coats anything but the metal's outline. What settles on a wall comes out of the cell in front of it. The panel's three weights add up too, and each is less than a milligram out.
 2. **Copper settles only on metal that's connected to the supply.** That means that the supply is on, and that a path of metal cells, joined side to side, leads to a wire. Plating never takes copper off the coat, and the bars don't wear while the supply is off. No tool adds to the coat, and outline that a tool leaves in place keeps its copper and its thickness. Undo only puts back what had settled, as rule 14 says. That any copper settles at all is only tested.
 3. **Neither of two walls that face the same cell is served ahead of the other.** Each connected wall gets all that's proposed for it, if the cell has enough. If not, they all go short in proportion, to the grain. That the physics proposes for all the walls at once, and about the same for walls that the rig treats alike, is only tested.
 4. **The thinnest spot that's reported is the true thinnest on the exposed outline,** to the nanometer, and so is the thickest. There's a report whenever anything is exposed. The chart has each exposed wall once, with its true thickness. That it runs clockwise is only tested.
-5. **"Covered all over" is said just when the whole outline comes to have 10 µm.** The *whole outline* is all that would be exposed if the plastic were taken away, and the verdict's evenness goes by it too. The goal's progress is what its thinnest spot has, so it's full just when the pendant is covered.
+5. **"Covered all over" is said just when the whole outline comes to have 10 µm, except that no gesture or undo gets a shape of silver a second verdict before the clock is zeroed.** The *whole outline* is all that would be exposed if the plastic were taken away, and the verdict's evenness goes by it too. The goal's progress is what its thinnest spot has, so it's full just when the pendant is covered.
 6. **The advice names what stops the plating only when it's so:** nothing exposed, a supply that's off, used-up bars, an exposed piece with no wire, or plastic that hides outline that's short of 10 µm. If any of them is so, it names one. It never asks for a knob to be turned further than it goes. Its choice among the other advice, including "No current is getting through", is only tested.
 7. **The bath always has just the cells and wires that you gave it.** A cell is metal, plastic or bar just when a drawing or a bar covers its center, except that plastic passes behind metal. A brush adds just the cells under it, where there's room. Every wire is on metal. A tap of Wire takes off one wire that it touches, or else clips one on if there's metal there.
 8. **The whole top row of the solution stays liquid,** whatever is drawn or moved. That row is the *surface*. Nothing stands in the glass, and no bar shares a cell with metal or plastic.
 9. **A stroke of the eraser that reaches plastic first never changes any silver, coat or wire.** It takes just the plastic under it. One that reaches silver alone first takes just the cells and wires under it. The proof covers the coat's copper and thickness, but not its lumps.
 10. **The best for a shape of silver is the notebook's highest verdict on exactly those cells,** and there's none if it has none. Just that entry is marked "Best", or the earliest if several tie. The list has each entry once, newest first, and can be narrowed to just those with one shape. Telling which of two entries is the earlier is only tested.
-11. **The clock counts the bath's steps just while the supply is on.** Stripping, hanging a pendant or setting up an entry zeroes it. Once it has started, changing the rig or a knob, or stirring, makes the try hands-on. Nothing does before then, and plating and the supply's switch never do. A gesture that changes nothing shouldn't either, but that isn't proved, and REVIEWS.md has a case where it does.
-12. **An entry has the rig, knobs, clock, weight and whole outline's figures of its moment.** "Remove" drops one only after a yes, which is the one thing that's proved of the page. That each verdict writes an entry, and that nothing else drops one, is only tested.
+11. **The clock counts the bath's steps just while the supply is on.** Stripping, hanging a pendant or setting up an entry zeroes it. Once it has started, changing the rig or a knob, stirring, or switching the supply back on makes the try hands-on. Nothing does before then, and plating and switching off never do.
+12. **An entry has the rig, knobs, clock, weight and whole outline's figures of its moment.** "Remove" drops one only after a yes. That each verdict writes an entry, and that nothing else drops one, is only tested.
 13. **Setting up an entry gives exactly its rig, voltage, air and pendant's button,** with no coat, whatever was in the tank. So does starting from a saved tank. A saved rig is either refused or rebuilt to the last bit, and then keeps rules 7 and 8. That a rig which the tools made is never refused is only tested, as is all that's said under "What's saved".
 14. **Undo gives exactly the rig from before the last stroke, and never changes the coat on outline that the stroke left alone.** It goes back to a copy that's made at the stroke's press. That the copy is a true one is only tested.
     - Outline that comes back has the copper, thickness and lumps that it had. It has less only if the bars and the solution have both run out, and never has more.
     - The clock, knobs and supply stay as they are. The try is hands-on if the clock has started, and the rig counts as changed just if it did before the stroke.
     - A gesture that changes a cell, a wire or a bar becomes the stroke to undo. Plating and knobs never use the undo up. That moving only a smooth edge does, and that drawing on a bar doesn't, is only tested.
     - Undo is refused, with nothing changed, only during a gesture or when there's no stroke to undo. There's no stroke as the page opens, or after undoing, stripping, hanging or setting up.
+15. **A gesture that at no moment changes a cell, edge, wire or bar, or stirs any solution, leaves the tank, the coat and the try exactly as they were.** So it isn't hands-on, and doesn't make the rig count as changed. A press of Move stirs nothing until it has moved, and nor does a rod that has no solution within five cells. That drawing on a bar or above the tank changes no edge, and that the page then saves nothing, is only tested.
+16. **Once the clock has started, a gesture, a knob, an undo or switching on either makes the try hands-on, or leaves the tank and the coat exactly as they were.** That such a try goes on to have the coat of one that was left alone, with or without fast forward, is only tested.
+17. **Hanging a pendant or setting up an entry ends any gesture that's under way.** Moving on or lifting then changes nothing in the tank.
 
 The proofs don't rule out a crash. The sizes of the lists, and some indexes and sums, are checked as the program runs, and one that failed would stop the bath. A test makes random gestures to look for that.
 
@@ -67,7 +76,7 @@ The rest is only tested:
 - That each of the five pendants can be finished in six minutes, with bars all round, 0.7 V and full air.
 - How much outline each cell's side stands for, which a thickness is worked out from, and where the smooth edge runs between the cells.
 - That each cell of metal or plastic is drawn, or touches one that is, even a sliver that the eraser has left. That silver looks joined to its wire, and solution to the open bath, just when it is, apart from solution behind the corner of a loose piece.
-- The picture and the page. Tests look at pixels for the solution, pendant, bars, wires, shields, coat, lumps, ions, bubbles, rod, rings and loupes, and read the panel's figures and chart back. Others work the tools from the keyboard, undo strokes, see that the page asks before work is lost, and take the notebook through reloads, two tabs, damage and full storage. Nothing tests the room or the lines of equal voltage.
+- The picture and the page. Tests look at pixels for the solution, pendant, bars, wires, shields, coat, lumps, ions, bubbles, rod, rings and loupes, and read the panel's figures and chart back. Others work the tools from the keyboard, undo strokes, make stray gestures, rest the supply, try for second verdicts, see that the page asks before work is lost, and take the notebook through reloads, two tabs, damage and full storage. Nothing tests the room or the lines of equal voltage.
 
 ## What the eraser takes
 
@@ -81,7 +90,7 @@ The ring has the plastic's color while a stroke takes only plastic, and while it
 
 ## What counts as a change
 
-- **A gesture that at no moment changes a cell, edge, wire or bar, or stirs any solution, is no change.** It isn't "Hands-on", the page doesn't ask on its account, and it saves nothing, even if an earlier save failed. Drawing on a bar, above the tank or wholly inside the silver is such a gesture.
+- **A gesture that at no moment changes a cell, edge, wire or bar, or stirs any solution, is no change.** It isn't "Hands-on", the page doesn't ask on its account, and it saves nothing, even if an earlier save failed. Drawing on a bar, above the tank or wholly inside the silver is such a gesture, unless it's near enough to an edge to nudge it.
 - **A press of Move that hasn't moved leaves the solution alone,** however long it's held. Once it has moved, the rod stirs any solution within five cells of it until it's lifted. Held still, it then slows that solution, which is stirring too. A drag through the solution counts however quick it is.
 - **Hanging a pendant or setting up an entry ends any gesture that's under way,** so moving on or lifting changes nothing.
 - A gesture that changes something and puts it back, as when a bar is dragged away and home again, is a change.
@@ -128,7 +137,7 @@ A *rig* is the silver, plastic, wires and bars.
 - A reload brings back the notebook, the pendant's button, the voltage, the air, the rig as the last finished gesture or undo left it, and whether that counts as changed.
 - An entry is on disk a moment after it's written, and the browser would ask before a reload in that moment.
 - Tabs share the notebook, and each keeps its own tank. A reload gets the tank that was saved last. That's whenever a gesture that changed the rig ends or is undone, a knob is turned, a pendant is hung or an entry is set up.
-- If saving fails, the page says so and works on, and has the browser ask before a reload.
+- If saving fails, the page says so and works on, and has the browser ask before a reload. It tries the tank again at the next of those moments.
 - If something that's saved is damaged, or has a rig that the tank's rules forbid, the page says so and opens the rest. For a damaged tank, it hangs the Star. A damaged entry is left where it's saved, and is reported at each visit.
 - A checksum finds damage. A rig is forbidden if it hasn't four bars, has a wire that isn't on silver, or has anything nearer to a bar, the glass or the surface than the tools allow.
 

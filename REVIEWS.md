@@ -98,3 +98,7 @@ README.md allows each of these, and I saw each one happen.
 1. **Should switching the supply off and on make a try "Hands-on"?** The solution recovers while the clock is stopped. With one second on and six off, the lone dot gets over 80% in place of 50%. With three on and six off, the careful Star with no air gets 32% at 1:23, in place of 6% at 7:01. Nothing in such an entry shows why, and "Set up" can't repeat it.
 2. **Should a tap be allowed to slip a little?** On an emulated phone 390 pixels wide, a tap on the solution that slips one pixel makes the try "Hands-on". A tap on a bar that slips four moves the bar and doesn't turn it. I had no real phone to try.
 3. **Should moving a bar give a finished coat more verdicts?** This is the first review's question 2, without Undo. Finish a ring whose sealed hole has room for a bar. One drag of a bar into the hole and out again, three times over, wrote three more entries.
+
+## 2027-01-09, what came of those two
+
+None of their findings is open. The owner's ticket had these mended: the first review's bug 1 and question 2, and the second's bugs 1 to 3 and questions 1 and 3. The rest stay as they are, and are under "Its limits" in README.md.
