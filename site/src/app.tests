@@ -179,7 +179,7 @@ test "the stirring rod shows while it's held" {
 }
 
 test "the page fits a phone" {
-  tab = test_tabs.open_tab("/")
+  tab = visitor.open_without_gpu(frames_a_second: 60)
   tab.resize(360, 740)
   test_tabs.wait(100ms)
   expect not tab.overflows_horizontally(css("html")) and tab.bounding_box(css("#tank")).height > 240
@@ -187,7 +187,7 @@ test "the page fits a phone" {
 
 test "Undo is beside the tools at any width, and no tool's hint moves the tank" {
   set_time_limit(2m)
-  tab = visitor.open_slowly()
+  tab = visitor.open_without_gpu()
   for width in [360, 390, 521, 821, 901, 1100] {
     tab.resize(width, 800)
     test_tabs.wait(100ms)
@@ -206,7 +206,7 @@ test "Undo is beside the tools at any width, and no tool's hint moves the tank" 
 
 test "the panel fits at 1100 by 680, and the notebook fits a phone" {
   set_time_limit(2m)
-  tab = visitor.open_slowly()
+  tab = visitor.open_without_gpu()
   tab.resize(1100, 680)
   test_tabs.wait(1s)
   ledger = tab.bounding_box(css(".ledger"))
@@ -222,7 +222,7 @@ test "the panel fits at 1100 by 680, and the notebook fits a phone" {
 }
 
 test "the help opens at its top, though it's taller than the window" {
-  tab = visitor.open_slowly()
+  tab = visitor.open_without_gpu()
   tab.resize(1100, 680)
   tab.click("How it works")
   test_tabs.wait(500ms)

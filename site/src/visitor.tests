@@ -19,12 +19,17 @@ pub fn open_bath() -> BrowserTab {
   tab
 }
 
-// This tab has no GPU. The world runs all the same.
-pub fn open_slowly() -> BrowserTab {
-  tab = open_tab("/")
-  tab.set_frame_rate(15)
+// The world runs all the same, and the panel reports on it. Few frames make a test quick, but with
+// fewer than 20 a second, the bath falls a little behind the page's time.
+pub fn open_without_gpu(frames_a_second: Int = 15, browser: Str = "tab") -> BrowserTab {
+  tab = open_tab("/", browser: browser)
+  tab.set_frame_rate(frames_a_second)
   tab
 }
+
+// Waits until what was just done has been carried out, and the panel has taken a reading of it. At
+// 15 frames a second, the first takes one frame and the second up to two more.
+pub fn wait_for_panel() { wait(210ms) }
 
 // Lets time pass, and then draws a picture to look at.
 pub fn watch(tab: BrowserTab, time: Duration) {
@@ -99,7 +104,7 @@ pub fn is_pink(color: TestColor) -> Bool { color.r > 210 and Int(color.b) > Int(
 // Reloads, and waits for the first frames.
 pub fn reload(tab: BrowserTab) {
   tab.reload()
-  wait(210ms)
+  wait_for_panel()
 }
 
 pub fn lit_pendant(tab: BrowserTab) -> Text {
@@ -127,17 +132,24 @@ pub fn tap_where_nothing_fits(tab: BrowserTab) {
 pub fn start_over(tab: BrowserTab, design: Str) {
   tab.click(design)
   if tab.is_visible("Start over") { tab.click("Start over") }
-  wait(210ms)
+  wait_for_panel()
 }
 
 pub fn strip(tab: BrowserTab) {
   tab.click("Strip the coat and try again")
-  wait(210ms)
+  wait_for_panel()
 }
 
+pub fn undo(tab: BrowserTab) {
+  tab.click("Undo")
+  wait_for_panel()
+}
+
+pub fn is_covered(tab: BrowserTab) -> Bool { tab.texts(css(".target b")) == ["100%"] }
+
 // Plates until there's a verdict, and returns its evenness.
-pub fn verdict_of(tab: BrowserTab) -> Int {
-  expect becomes_true(3m, () => tab.texts(css(".target b")) == ["100%"])
+pub fn verdict_of(tab: BrowserTab, within: Duration = 3m) -> Int {
+  expect becomes_true(within, () => is_covered(tab))
   evenness = tab.texts(css("#evenness"))[0].cut('%').0.to_int() else panic("no evenness")
   expect tab.has_text(css("body"), "Covered all over, and {evenness}% even")
   evenness
@@ -178,5 +190,5 @@ pub fn knobs_in(tab: BrowserTab) -> List<Text> { tab.texts(css(".knob .number"))
 pub fn press_for_entry(tab: BrowserTab, text: Str, button: Str) {
   if tab.count(css("dialog.notebook")) == 0 { tab.click("Notebook") }
   tab.click(in_row(text, button))
-  wait(210ms)
+  wait_for_panel()
 }

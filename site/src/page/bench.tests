@@ -4,7 +4,7 @@ import ../rig/bar { Bar }
 import ../rig/rig { Parts, Rig }
 import ../rig/designs { Design }
 import ../visitor {
-  drag, knobs_in, lit_pendant, open_slowly, point_to, reload, saved_in, start_over,
+  drag, knobs_in, lit_pendant, open_without_gpu, point_to, reload, saved_in, start_over,
   tap_where_nothing_fits,
 }
 
@@ -12,7 +12,7 @@ with test_tabs
 
 test "a reload brings back the rig, the knobs and the button, with a stripped coat" {
   set_time_limit(2m)
-  tab = open_slowly()
+  tab = open_without_gpu()
   tab.click("Blank")
   drag(tab, [vec2(72, 37)])
   drag(tab, [vec2(115, 37)])
@@ -40,7 +40,7 @@ test "a reload brings back the rig, the knobs and the button, with a stripped co
 
 test "a pendant that's only been picked is still unchanged after a reload" {
   set_time_limit(2m)
-  tab = open_slowly()
+  tab = open_without_gpu()
   tab.click("Key")
   wait(100ms)
   reload(tab)
@@ -51,7 +51,7 @@ test "a pendant that's only been picked is still unchanged after a reload" {
 
 test "a gesture isn't saved until it's finished, though a knob is turned during it" {
   set_time_limit(2m)
-  tab = open_slowly()
+  tab = open_without_gpu()
   tab.click("Draw")
   point_to(tab, vec2(110, 30))
   tab.pointer_down()
@@ -67,7 +67,7 @@ test "a gesture isn't saved until it's finished, though a knob is turned during 
 
 test "two tabs keep their own tanks, and a reload gets the one that was saved last" {
   set_time_limit(2m)
-  (first, second) = (open_slowly(), open_slowly())
+  (first, second) = (open_without_gpu(), open_without_gpu())
   first.click("Key")
   wait(100ms)
   second.click("Heart")
@@ -81,7 +81,7 @@ test "two tabs keep their own tanks, and a reload gets the one that was saved la
 
 test "a tap that draws nothing leaves another tab's drawing saved, even after a save has failed" {
   set_time_limit(3m)
-  (first, second) = (open_slowly(), open_slowly())
+  (first, second) = (open_without_gpu(), open_without_gpu())
   if each(false, true) {
     second.set_storage_full(true)
     drag(second, [vec2(30.5, 58)])
@@ -109,7 +109,7 @@ fn heart_with_bar_at(x: F32) -> Text {
 
 test "a tank that's damaged or forbidden is reported, and the star is hung" {
   set_time_limit(3m)
-  tab = open_slowly()
+  tab = open_without_gpu()
   fair = heart_with_bar_at(110)
   tab.store(:local, key, fair)
   reload(tab)
@@ -131,7 +131,7 @@ test "a tank that's damaged or forbidden is reported, and the star is hung" {
 
 test "while the tank can't be saved, the page says so and the browser asks before a reload" {
   set_time_limit(2m)
-  tab = open_slowly()
+  tab = open_without_gpu()
   tab.set_storage_full(true)
   drag(tab, [vec2(10.5, 27)])
   expect tab.has_text(css("body"), "couldn't save")

@@ -1,12 +1,12 @@
 import json
 import shading { vec2 }
-import test_tabs { BrowserTab, css, open_tab, wait }
+import test_tabs { BrowserTab, css, wait }
 import ../notebook/entry { Facts }
 import ../rig/designs { Design }
 import ../sealed { Sealed }
 import ../visitor {
-  drag, listed, lit_pendant, open_slowly, press_for_entry, reload, shown_best, start_over, strip,
-  verdict_of, write_down,
+  drag, listed, lit_pendant, open_without_gpu, press_for_entry, reload, shown_best, start_over,
+  strip, verdict_of, wait_for_panel, write_down,
 }
 
 with test_tabs
@@ -24,7 +24,7 @@ fn with_a_bit_flipped(text: Str) -> Text {
 
 test "a damaged entry is reported and left alone, and the others can be set up" {
   set_time_limit(4m)
-  tab = open_slowly()
+  tab = open_without_gpu()
   whole = saved_entry(:heart, 2)
   damaged = each(whole.first_bytes(900).text(), with_a_bit_flipped(whole))
   for (id, text) in [("a", saved_entry(:key, 1)), ("b", whole), ("c", saved_entry(:moon, 3))] {
@@ -50,13 +50,13 @@ test "a damaged entry is reported and left alone, and the others can be set up" 
 
 test "a verdict that can't be saved is still an entry, and the browser asks before a reload" {
   set_time_limit(4m)
-  tab = open_slowly()
+  tab = open_without_gpu()
   start_over(tab, "Blank")
   drag(tab, [vec2(72, 37)])
   tab.set_storage_full(true)
   expect not tab.has_text(css("body"), "couldn't save")
   evenness = verdict_of(tab)
-  wait(210ms)
+  wait_for_panel()
   expect tab.has_text(css("body"), "couldn't save")
 
   start_over(tab, "Star")
@@ -68,7 +68,7 @@ test "a verdict that can't be saved is still an entry, and the browser asks befo
 
 test "entries that couldn't be saved go with the next one that can" {
   set_time_limit(2m)
-  tab = open_slowly()
+  tab = open_without_gpu()
   wait(140ms)
   tab.set_storage_full(true)
   write_down(tab)
@@ -83,8 +83,7 @@ test "entries that couldn't be saved go with the next one that can" {
 // Plates a dot in a browser of its own, and returns all that its entry says. A strip leaves the
 // solution moving, and a dot feels that, so the two tries are the same until the supply goes on.
 fn entry_for_a_dot(browser: Str, is_fast: Bool) -> List<Text> {
-  tab = open_tab("/", browser: browser)
-  tab.set_frame_rate(15)
+  tab = open_without_gpu(browser: browser)
   tab.click("Supply")
   start_over(tab, "Blank")
   drag(tab, [vec2(72, 37)])
@@ -106,7 +105,7 @@ test "fast forward changes none of an entry's figures, and plating on writes no 
 
 test "of 200 entries only a few are drawn, and the keyboard can reach any of them" {
   set_time_limit(10m)
-  tab = open_slowly()
+  tab = open_without_gpu()
   tab.resize(390, 800)
   facts = Entry.of(World(:star), none, 0)?.facts else panic("no entry")
   for k in 0..200 {

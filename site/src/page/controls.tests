@@ -1,13 +1,15 @@
 import shading { vec2 }
 import test_tabs { BrowserTab, css, wait }
 import ../rig/rig { Rig }
-import ../visitor { drag, lit_pendant, open_slowly, point_to, saved_in, start_over }
+import ../visitor {
+  drag, lit_pendant, open_without_gpu, point_to, saved_in, start_over, wait_for_panel,
+}
 
 with test_tabs
 
 test "a drawing outlasts a stray click on Blank" {
   set_time_limit(2m)
-  tab = open_slowly()
+  tab = open_without_gpu()
   tab.click("Blank")
   drag(tab, [vec2(50, 30), vec2(70, 30)])
   tab.click("Blank")
@@ -17,7 +19,7 @@ test "a drawing outlasts a stray click on Blank" {
 
 test "whichever tool made it, work is only thrown away after a question" {
   set_time_limit(5m)
-  tab = open_slowly()
+  tab = open_without_gpu()
   (label, place) = each(
     ("Move", vec2(10.5, 27)),
     ("Draw", vec2(110, 30)),
@@ -41,7 +43,7 @@ test "whichever tool made it, work is only thrown away after a question" {
 
 test "once the work has been given up, there's nothing to ask about" {
   set_time_limit(2m)
-  tab = open_slowly()
+  tab = open_without_gpu()
   drag(tab, [vec2(10.5, 27)])
   tab.click("Blank")
   tab.click("Start over")
@@ -58,7 +60,7 @@ test "once the work has been given up, there's nothing to ask about" {
 
 // Draws a closed line, and with the button still down, picks Heart and answers from the keyboard.
 fn pick_heart_while_drawing(answer: Str) -> BrowserTab {
-  tab = open_slowly()
+  tab = open_without_gpu()
   start_over(tab, "Blank")
   for k, at in [vec2(60, 20), vec2(90, 20), vec2(90, 50), vec2(60, 50), vec2(60, 21)] {
     point_to(tab, at)
@@ -68,7 +70,7 @@ fn pick_heart_while_drawing(answer: Str) -> BrowserTab {
   wait(140ms)
   tab.press_in("Heart", "enter")
   tab.press_in(answer, "enter")
-  wait(210ms)
+  wait_for_panel()
   tab
 }
 
@@ -77,13 +79,13 @@ test "a line that's under way goes with the old pendant, and the next press work
   tab = pick_heart_while_drawing("Start over")
   if each(none, some(vec2(40, 60)), some(vec2(140, 30))) is some(at) { point_to(tab, at) }
   tab.pointer_up()
-  wait(210ms)
+  wait_for_panel()
   expect saved_in(tab).setup.rig.metal.cells().size == 998
   expect saved_in(tab).setup.rig == Rig(:heart) and tab.is_disabled("Undo")
   tab.click("Key")
   expect lit_pendant(tab) == "Key"
 
-  wait(210ms)
+  wait_for_panel()
   drag(tab, [vec2(10.5, 27)])
   expect not saved_in(tab).setup.rig.bars[1].is_upright and tab.is_enabled("Undo")
 }
@@ -92,14 +94,14 @@ test "a line that's under way outlasts Keep mine, and is filled in when it's lif
   set_time_limit(2m)
   tab = pick_heart_while_drawing("Keep mine")
   tab.pointer_up()
-  wait(210ms)
+  wait_for_panel()
   expect lit_pendant(tab) == "Blank" and tab.is_enabled("Undo")
   expect saved_in(tab).setup.rig.metal.cells().size > 30 * 30
 }
 
 test "the clock runs with the supply, faster with fast forward, and starts again with a strip" {
   set_time_limit(2m)
-  tab = open_slowly()
+  tab = open_without_gpu()
   wait(2.5s)
   expect tab.texts(css("#clock")) == ["0:02"]
   tab.click("Supply")
@@ -107,7 +109,7 @@ test "the clock runs with the supply, faster with fast forward, and starts again
   expect tab.texts(css("#clock")) == ["0:02"]
 
   tab.click("Strip the coat and try again")
-  wait(210ms)
+  wait_for_panel()
   expect tab.texts(css("#clock")) == ["0:00"]
   tab.click("Fast forward")
   tab.click("Supply")

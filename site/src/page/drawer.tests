@@ -2,15 +2,15 @@ import shading { vec2 }
 import test_tabs { BrowserTab, css, wait }
 import ../jeweler { five_shields }
 import ../visitor {
-  drag, listed, lit_pendant, open_slowly, reload, shown_best, start_over, strip, use_tool,
-  write_down, knobs_in, press_for_entry, saved_in, set_up_carefully, verdict_of,
+  drag, knobs_in, listed, lit_pendant, open_without_gpu, press_for_entry, reload, saved_in,
+  set_up_carefully, shown_best, start_over, strip, use_tool, verdict_of, wait_for_panel, write_down,
 }
 
 with test_tabs
 
 test "an empty notebook says how to fill it, and the bath runs on behind it" {
   set_time_limit(2m)
-  tab = open_slowly()
+  tab = open_without_gpu()
   tab.click("Notebook")
   wait(2.5s)
   expect tab.has_text(css("dialog"), "Cover a pendant all over, or press “Write it down”")
@@ -19,17 +19,14 @@ test "an empty notebook says how to fill it, and the bath runs on behind it" {
 
 test "what's written by hand has the whole outline's figures, and says if I stepped in" {
   set_time_limit(5m)
-  tab = open_slowly()
-
-  // At any slower rate, the bath falls a little behind the page's time.
-  tab.set_frame_rate(20)
+  tab = open_without_gpu(frames_a_second: 20)
   tab.click("Supply")
   use_tool(tab, "Shield", [vec2(60, 24), vec2(85, 24)])
   strip(tab)
   tab.click("Supply")
   wait(10.2s)
   tab.click("Supply")
-  wait(210ms)
+  wait_for_panel()
   write_down(tab)
   (thinnest, thickest) = (tab.texts(css(".thinnest b"))[0], tab.texts(css(".thickest b"))[0])
   coat = tab.texts(css(".ledger li.coat"))[0].replace("Coat ", "")
@@ -54,7 +51,7 @@ test "what's written by hand has the whole outline's figures, and says if I step
 
 test "the switch narrows the notebook to the silver in the tank, and Blank can't be written down" {
   set_time_limit(2m)
-  tab = open_slowly()
+  tab = open_without_gpu()
   for design in ["Star", "Heart", "Star"] {
     start_over(tab, design)
     write_down(tab)
@@ -77,7 +74,7 @@ test "the switch narrows the notebook to the silver in the tank, and Blank can't
 
 test "two tabs keep each other's entries, newest first, and their own pendants" {
   set_time_limit(3m)
-  (first, second) = (open_slowly(), open_slowly())
+  (first, second) = (open_without_gpu(), open_without_gpu())
   start_over(second, "Heart")
   write_down(first)
   write_down(second)
@@ -93,7 +90,7 @@ test "two tabs keep each other's entries, newest first, and their own pendants" 
 
 test "two tabs that write in the same frame lose nothing" {
   set_time_limit(3m)
-  (first, second) = (open_slowly(), open_slowly())
+  (first, second) = (open_without_gpu(), open_without_gpu())
   start_over(second, "Heart")
   for _ in 0..2 {
     for tab in [first, second] { tab.click("Write it down") }
@@ -125,7 +122,7 @@ fn expect_careful_star_on_top(tab: BrowserTab) {
 
 test "the star's tries are written, marked, set up again and removed" {
   set_time_limit(30m)
-  tab = open_slowly()
+  tab = open_without_gpu()
   set_up_carefully(tab)
   tab.click("Fast forward")
   expect verdict_of(tab) == 38
@@ -164,14 +161,14 @@ test "the star's tries are written, marked, set up again and removed" {
   }
 
   expect shown_best(tab) is none
-  wait(210ms)
+  wait_for_panel()
   reload(tab)
   expect shown_best(tab) is none and listed(tab, "h3") == []
 }
 
 test "an entry is set up exactly, whatever is in its way, and then counts as unchanged" {
   set_time_limit(5m)
-  tab = open_slowly()
+  tab = open_without_gpu()
   set_up_carefully(tab)
   draw_five_shields(tab)
   write_down(tab)
@@ -198,7 +195,7 @@ test "an entry is set up exactly, whatever is in its way, and then counts as unc
 
   press_for_entry(tab, "Star", "Set up")
   tab.click("Replace mine")
-  wait(210ms)
+  wait_for_panel()
   expect saved_in(tab).setup == written and knobs_in(tab) == ["0.7 V", "100%"]
   expect tab.value("Voltage") == "7" and tab.value("Air") == "100"
   expect lit_pendant(tab) == "Star" and tab.texts(css(".ledger b")) == ["2,760 mg"]
@@ -208,7 +205,7 @@ test "an entry is set up exactly, whatever is in its way, and then counts as unc
 
 test "an entry can be written, set up and removed from the keyboard" {
   set_time_limit(2m)
-  tab = open_slowly()
+  tab = open_without_gpu()
   wait(140ms)
   tab.focus("Strip the coat and try again")
   for key in ["tab", "enter"] { tab.press(key) }

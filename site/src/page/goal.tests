@@ -3,8 +3,8 @@ import shading { vec2 }
 import test_tabs { BrowserTab, css, wait }
 import ../rig/designs { Design }
 import ../visitor {
-  drag, open_slowly, point_to, reload, set_up_carefully, shown_best, start_over, strip, use_tool,
-  verdict_of,
+  drag, open_without_gpu, point_to, reload, set_up_carefully, shown_best, start_over, strip,
+  use_tool, verdict_of,
 }
 
 with test_tabs
@@ -20,7 +20,7 @@ fn erase_pendant(tab: BrowserTab) {
 
 test "on every pendant, the goal asks for 10 microns all over" {
   set_time_limit(2m)
-  tab = open_slowly()
+  tab = open_without_gpu()
   tab.click("Supply")
   for design in Design.all {
     start_over(tab, design.label)
@@ -30,7 +30,7 @@ test "on every pendant, the goal asks for 10 microns all over" {
 
 test "a dot that's plated in the star's place earns the star no best" {
   set_time_limit(4m)
-  tab = open_slowly()
+  tab = open_without_gpu()
   erase_pendant(tab)
   use_tool(tab, "Draw", [dot])
   expect verdict_of(tab) == shown_best(tab)
@@ -40,7 +40,7 @@ test "a dot that's plated in the star's place earns the star no best" {
 
 test "the star's best outlasts other work, and is back whenever the star is" {
   set_time_limit(15m)
-  tab = open_slowly()
+  tab = open_without_gpu()
   set_up_carefully(tab)
   tab.click("Fast forward")
   first = verdict_of(tab)
@@ -71,7 +71,7 @@ test "the star's best outlasts other work, and is back whenever the star is" {
 
 test "a dot's best goes when it's drawn on, and is back with the same dot" {
   set_time_limit(4m)
-  tab = open_slowly()
+  tab = open_without_gpu()
   start_over(tab, "Blank")
   drag(tab, [dot])
   first = verdict_of(tab)
@@ -86,7 +86,7 @@ test "a dot's best goes when it's drawn on, and is back with the same dot" {
 
 test "a best outlasts a reload, and comes back with its silver" {
   set_time_limit(4m)
-  tab = open_slowly()
+  tab = open_without_gpu()
   start_over(tab, "Blank")
   drag(tab, [dot])
   strip(tab)
@@ -105,7 +105,7 @@ test "a best outlasts a reload, and comes back with its silver" {
 
 test "the best follows the silver at each frame, and not just at each reading" {
   set_time_limit(4m)
-  tab = open_slowly()
+  tab = open_without_gpu()
   start_over(tab, "Blank")
   drag(tab, [dot])
   first = verdict_of(tab)
@@ -139,7 +139,7 @@ fn shuffled_steps(edit rng: random.Rng) -> List<Step> {
 
 test "whatever is done, the best that's shown is the highest verdict on just that silver" {
   set_time_limit(15m)
-  tab = open_slowly()
+  tab = open_without_gpu()
   start_over(tab, "Blank")
   tab.click("Supply")
   var rng = random.new(1), has_bead = [false, false], verdicts = List<(Beads, Int)>()

@@ -2,15 +2,15 @@
 import shading { vec2 }
 import test_tabs { BrowserTab, becomes_true, css, wait }
 import ../visitor {
-  drag, listed, lit_pendant, open_slowly, point_to, reload, start_over, strip,
-  tap_where_nothing_fits, use_tool, verdict_of, write_down,
+  drag, listed, lit_pendant, open_without_gpu, point_to, reload, start_over, strip,
+  tap_where_nothing_fits, use_tool, verdict_of, wait_for_panel, write_down,
 }
 
 with test_tabs
 
 test "taps that draw nothing and drags that stir nothing aren't hands-on, or asked about" {
   set_time_limit(2m)
-  tab = open_slowly()
+  tab = open_without_gpu()
   wait(2s)
   tap_where_nothing_fits(tab)
   use_tool(tab, "Move", [vec2(72, 37), vec2(73, 37)])
@@ -25,7 +25,7 @@ test "taps that draw nothing and drags that stir nothing aren't hands-on, or ask
 
 // It gets 50% if it's left alone.
 fn lone_dot() -> BrowserTab {
-  tab = open_slowly()
+  tab = open_without_gpu()
   start_over(tab, "Blank")
   drag(tab, [vec2(72, 37)])
   reload(tab)
@@ -48,7 +48,7 @@ test "resting the supply is hands-on once it's back on, but no other use of the 
   tab.click("Supply")
   for _ in 0..2 {
     tab.click("Fast forward")
-    wait(210ms)
+    wait_for_panel()
   }
 
   _ = verdict_of(tab)
@@ -57,7 +57,7 @@ test "resting the supply is hands-on once it's back on, but no other use of the 
 
 test "the supply's key counts as its switch does, though no step comes between off and on" {
   set_time_limit(2m)
-  tab = open_slowly()
+  tab = open_without_gpu()
   wait(1s)
   for _ in 0..2 { tab.press("p") }
   write_down(tab)
@@ -74,7 +74,7 @@ test "a rod that's held still leaves the lone dot with the entry that it gets al
     tab.pointer_down()
     expect verdict_of(tab) == 50
     tab.pointer_up()
-    wait(210ms)
+    wait_for_panel()
   }
 
   expect listed(tab, "h3") == ["Blank", "Blank", "Blank Best"]

@@ -1,13 +1,14 @@
 import shading { vec2 }
-import test_tabs { BrowserTab, becomes_true, css, open_tab, wait }
+import test_tabs { BrowserTab, becomes_true, css, wait }
 import ../jeweler { set_voltage }
 import ../readings
-import ../visitor { drag }
+import ../visitor {
+  drag, is_covered, open_without_gpu, shown_best, strip, verdict_of, wait_for_panel,
+}
 import ../world { World }
 
 with test_tabs
 
-// These tabs have no GPU. The world runs all the same, and the panel reports on it.
 fn number_in(tab: BrowserTab, selector: Str) -> F64 {
   text = tab.texts(css(selector))[0].replace(",", "").replace("%", "")
   text.split(' ').list().filter_map(word => word.to_float()).first()
@@ -29,7 +30,7 @@ fn is_between(shown: F64, early: Spot?, late: Spot?) -> Bool {
 
 test "the panel reports what the same world has when it's run by itself" {
   set_time_limit(2m)
-  tab = open_tab("/")
+  tab = open_without_gpu(frames_a_second: 60)
   tab.type("Voltage", "10")
   wait(10s)
   (early, late) = (readings_after(570), readings_after(630))
@@ -43,7 +44,7 @@ test "the panel reports what the same world has when it's run by itself" {
 }
 
 test "the coat stands still while the supply is off, and stripping clears it" {
-  tab = open_tab("/")
+  tab = open_without_gpu(frames_a_second: 60)
   wait(1s)
   tab.click("Supply")
   wait(300ms)
@@ -59,7 +60,7 @@ test "the coat stands still while the supply is off, and stripping clears it" {
 }
 
 test "an empty tank has no figures, and says what to do" {
-  tab = open_tab("/")
+  tab = open_without_gpu(frames_a_second: 60)
   tab.click("Blank")
   wait(1s)
   expect tab.texts(css(".loupes b")) == ["–", "–"]
@@ -68,10 +69,9 @@ test "an empty tank has no figures, and says what to do" {
   expect tab.is_visible("This page needs WebGPU to show the tank.")
 }
 
-test "a bead that's covered all over is judged, and the best is kept for that pendant" {
+test "a bead that's covered all over is judged, and the best is kept for that shape alone" {
   set_time_limit(4m)
-  tab = open_tab("/")
-  tab.set_frame_rate(15)
+  tab = open_without_gpu()
   tab.click("Blank")
   tab.type("Voltage", "10")
   tab.click(css("#tank"))
@@ -89,8 +89,7 @@ test "a bead that's covered all over is judged, and the best is kept for that pe
 
 test "on the way to the goal, its bar and its percentage follow the thinnest spot" {
   set_time_limit(4m)
-  tab = open_tab("/")
-  tab.set_frame_rate(15)
+  tab = open_without_gpu()
   tab.click("Blank")
   tab.type("Voltage", "10")
   tab.click(css("#tank"))
@@ -103,34 +102,29 @@ test "on the way to the goal, its bar and its percentage follow the thinnest spo
   expect not tab.has_text(css("body"), "Covered all over")
 }
 
-// Strips the coat, plates at this many tenths of a volt until there's a verdict, and returns how
-// even the coat is then.
-fn try_at(tab: BrowserTab, tenths: Str) -> Int {
-  tab.type("Voltage", tenths)
-  tab.click("Strip the coat and try again")
-  expect becomes_true(1s, () => number_in(tab, ".target b") < 100)
-  expect becomes_true(30s, () => number_in(tab, ".target b") == 100)
-  evenness = number_in(tab, "#evenness").to_int_clamped()
-  expect tab.has_text(css("body"), "Covered all over, and {evenness}% even")
-  evenness
+fn start_again_at(tab: BrowserTab, tenths_of_a_volt: Str) {
+  tab.type("Voltage", tenths_of_a_volt)
+  strip(tab)
+  expect not is_covered(tab)
 }
 
 test "a better try becomes the best, and a worse one doesn't" {
   set_time_limit(4m)
-  tab = open_tab("/")
-  tab.set_frame_rate(15)
+  tab = open_without_gpu()
   tab.click("Blank")
   tab.click(css("#tank"))
-  first = try_at(tab, "20")
-  better = try_at(tab, "10")
-  expect better > first and tab.has_text(css("#best"), "Your best is {better}% even")
-  expect try_at(tab, "30") < better and tab.has_text(css("#best"), "Your best is {better}% even")
+  start_again_at(tab, "20")
+  first = verdict_of(tab, within: 30s)
+  start_again_at(tab, "10")
+  better = verdict_of(tab, within: 30s)
+  expect better > first and shown_best(tab) == better
+  start_again_at(tab, "30")
+  expect verdict_of(tab, within: 30s) < better and shown_best(tab) == better
 }
 
 test "a bead with a bare patch under plastic makes no progress, and isn't judged" {
   set_time_limit(4m)
-  tab = open_tab("/")
-  tab.set_frame_rate(15)
+  tab = open_without_gpu()
   tab.click("Blank")
   tab.type("Voltage", "10")
   tab.click("Supply")
@@ -148,7 +142,7 @@ test "a bead with a bare patch under plastic makes no progress, and isn't judged
 
 test "the advice drops the voltage as soon as that's at its lowest, and not before" {
   set_time_limit(2m)
-  tab = open_tab("/")
+  tab = open_without_gpu(frames_a_second: 60)
   tab.type("Voltage", "8")
   wait(2s)
   expect tab.is_visible("The tips are ahead of the hollows. Try shields, and a gentler voltage.")
@@ -158,8 +152,7 @@ test "the advice drops the voltage as soon as that's at its lowest, and not befo
 
 test "the advice drops the air as soon as that's full, and not before" {
   set_time_limit(4m)
-  tab = open_tab("/")
-  tab.set_frame_rate(15)
+  tab = open_without_gpu()
   tab.click("Heart")
   tab.type("Voltage", "14")
   tab.click("Fast forward")
@@ -172,8 +165,7 @@ test "the advice drops the air as soon as that's full, and not before" {
 
 test "once a bead is drawn, the advice stops saying that nothing is exposed" {
   set_time_limit(2m)
-  tab = open_tab("/")
-  tab.set_frame_rate(15)
+  tab = open_without_gpu()
   tab.click("Blank")
   wait(1s)
   expect tab.has_text(css(".advice"), "Nothing is exposed")
@@ -187,14 +179,13 @@ test "once a bead is drawn, the advice stops saying that nothing is exposed" {
 fn expect_dropped(tab: BrowserTab, words: Str, remedy: fn()) {
   expect becomes_true(3s, () => tab.has_text(css(".advice"), words))
   remedy()
-  wait(210ms)
+  wait_for_panel()
   expect not tab.has_text(css(".advice"), words)
 }
 
 test "the advice drops each obstacle as soon as it's gone" {
   set_time_limit(4m)
-  tab = open_tab("/")
-  tab.set_frame_rate(15)
+  tab = open_without_gpu()
   tab.click("Blank")
   expect_dropped(tab, "Nothing is exposed", () => drag(tab, [vec2(60.5, 32.5)]))
   tab.click("Supply")
@@ -209,7 +200,7 @@ test "the advice drops each obstacle as soon as it's gone" {
 }
 
 test "the help opens and closes" {
-  tab = open_tab("/")
+  tab = open_without_gpu(frames_a_second: 60)
   tab.click("How it works")
   expect tab.has_text(css("dialog"), "Strip the coat") and tab.has_text(css("dialog"), "notebook")
   for words in ["supply back on", "stirs nothing", "ends any gesture", "has had none"] {
@@ -235,7 +226,7 @@ fn charted_coat(tab: BrowserTab) -> List<F64> {
 
 test "the chart draws each sample in its turn, to the scale of the goal's line" {
   set_time_limit(2m)
-  tab = open_tab("/")
+  tab = open_without_gpu(frames_a_second: 60)
   tab.type("Voltage", "10")
   wait(10s)
   (early, late, charted) = (readings_after(570), readings_after(630), charted_coat(tab))
@@ -250,7 +241,7 @@ test "the chart draws each sample in its turn, to the scale of the goal's line" 
 }
 
 test "the chart leaves out the key's sealed hole, which stays bare" {
-  tab = open_tab("/")
+  tab = open_without_gpu(frames_a_second: 60)
   tab.click("Key")
   wait(2s)
   charted = charted_coat(tab)
@@ -264,7 +255,7 @@ fn peak_of(tab: BrowserTab, line: Str) -> F64 {
 }
 
 test "the chart peaks at the star's left tip, four fifths of the way round" {
-  tab = open_tab("/")
+  tab = open_without_gpu(frames_a_second: 60)
   wait(2s)
   expect 78 < peak_of(tab, "polygon.coat") < 84 and 78 < peak_of(tab, "polyline.arriving") < 84
 }

@@ -1,13 +1,12 @@
 import shading { vec2 }
-import test_tabs { BrowserTab, css, open_tab, wait }
-import ../visitor { drag, point_to }
+import test_tabs { BrowserTab, css, wait }
+import ../visitor { drag, open_without_gpu, point_to }
 
 with test_tabs
 
 // Hangs a pendant, and tabs on to the tank.
 fn at_the_tank(design: Str) -> BrowserTab {
-  tab = open_tab("/")
-  tab.set_frame_rate(15)
+  tab = open_without_gpu()
   tab.click(design)
   tab.focus("How it works")
   tab.press("tab")

@@ -4,20 +4,16 @@ import test_tabs { BrowserTab, becomes_true, css, wait }
 import ../jeweler { five_shields }
 import ../rig/rig { Rig }
 import ../visitor {
-  drag, knobs_in, listed, lit_pendant, open_slowly, point_to, press_for_entry, reload, saved_in,
-  set_up_carefully, shown_best, start_over, strip, use_tool, verdict_of, write_down,
+  drag, knobs_in, listed, lit_pendant, open_without_gpu, point_to, press_for_entry, reload,
+  saved_in, set_up_carefully, shown_best, start_over, strip, undo, use_tool, verdict_of,
+  wait_for_panel, write_down,
 }
 
 with test_tabs
 
-fn undo(tab: BrowserTab) {
-  tab.click("Undo")
-  wait(210ms)
-}
-
 fn press_keys(tab: BrowserTab, keys: Str) {
   tab.press(keys)
-  wait(210ms)
+  wait_for_panel()
 }
 
 fn draw_shield(tab: BrowserTab, k: Int) {
@@ -33,7 +29,7 @@ fn coat_in(tab: BrowserTab) -> List<Text> {
 
 test "a slip of the eraser is undone, and the try ends as the Star's best, though hands-on" {
   set_time_limit(10m)
-  tab = open_slowly()
+  tab = open_without_gpu()
   set_up_carefully(tab)
   star = saved_rig(tab)
   expect becomes_true(1m, () => tab.texts(css("#clock")) == ["0:40"])
@@ -49,10 +45,10 @@ test "a slip of the eraser is undone, and the try ends as the Star's best, thoug
 
 test "the keys bring back a wire and its coat, and leave the switches alone" {
   set_time_limit(3m)
-  tab = open_slowly()
+  tab = open_without_gpu()
   wait(3s)
   tab.click("Supply")
-  wait(210ms)
+  wait_for_panel()
   (coat, clock) = (coat_in(tab), tab.texts(css("#clock")))
   use_tool(tab, "Erase", [vec2(72.5, 14), vec2(72.5, 24)])
   expect saved_rig(tab).clips.is_empty() and coat_in(tab) != coat
@@ -67,7 +63,7 @@ test "the keys bring back a wire and its coat, and leave the switches alone" {
 
 test "a stir, a miss and a knob don't use it up, and the keys work from the knob" {
   set_time_limit(3m)
-  tab = open_slowly()
+  tab = open_without_gpu()
   set_up_carefully(tab)
   before = saved_rig(tab)
   drag(tab, List.filled_by(21, k => vec2(104, 16).mix(vec2(110, 30), F32(k) / 20)))
@@ -76,14 +72,14 @@ test "a stir, a miss and a knob don't use it up, and the keys work from the knob
   use_tool(tab, "Erase", [vec2(20, 37)])
   tab.type("Voltage", "10")
   tab.press_in("Voltage", "ctrl+z")
-  wait(210ms)
+  wait_for_panel()
   expect saved_rig(tab) == before and saved_in(tab).setup.knobs.tenths_of_a_volt == 10
   expect knobs_in(tab) == ["1.0 V", "100%"] and tab.is_disabled("Undo")
 }
 
 test "there's one step, which is saved, and a reload leaves nothing to undo" {
   set_time_limit(3m)
-  tab = open_slowly()
+  tab = open_without_gpu()
   expect tab.is_disabled("Undo")
   for k in 0..2 { draw_shield(tab, k) }
   expect saved_rig(tab).plastic.cells().size > 22
@@ -104,7 +100,7 @@ test "there's one step, which is saved, and a reload leaves nothing to undo" {
 
 test "undoing the only stroke leaves no silver, wire or coat, and nothing to ask about" {
   set_time_limit(3m)
-  tab = open_slowly()
+  tab = open_without_gpu()
   start_over(tab, "Blank")
   drag(tab, [vec2(72, 37)])
   wait(3s)
@@ -118,7 +114,7 @@ test "undoing the only stroke leaves no silver, wire or coat, and nothing to ask
 
 test "a strip, a new pendant and an entry each leave nothing to undo, but Keep mine keeps it" {
   set_time_limit(4m)
-  tab = open_slowly()
+  tab = open_without_gpu()
   write_down(tab)
   draw_shield(tab, 0)
   expect not tab.is_disabled("Undo")
@@ -132,7 +128,7 @@ test "a strip, a new pendant and an entry each leave nothing to undo, but Keep m
   draw_shield(tab, 0)
   press_for_entry(tab, "Star", "Set up")
   tab.click("Replace mine")
-  wait(210ms)
+  wait_for_panel()
   expect lit_pendant(tab) == "Star" and tab.is_disabled("Undo")
 
   draw_shield(tab, 0)
@@ -146,7 +142,7 @@ test "a strip, a new pendant and an entry each leave nothing to undo, but Keep m
 
 test "during any gesture, the button is disabled and the keys neither undo nor save" {
   set_time_limit(3m)
-  tab = open_slowly()
+  tab = open_without_gpu()
   draw_shield(tab, 0)
   shielded = saved_rig(tab)
   tool = each("Move", "Draw", "Wire")
@@ -164,7 +160,7 @@ test "during any gesture, the button is disabled and the keys neither undo nor s
 
 test "an undo in one tab takes back that tab's stroke, and is the tank that was saved last" {
   set_time_limit(3m)
-  (first, second) = (open_slowly(), open_slowly())
+  (first, second) = (open_without_gpu(), open_without_gpu())
   draw_shield(first, 0)
   use_tool(second, "Move", [vec2(10.5, 27)])
   undo(first)

@@ -3,33 +3,26 @@ import math { pi }
 import shading { direction, vec2 }
 import test_tabs { BrowserTab, becomes_true, css, wait }
 import ../visitor {
-  drag, listed, open_slowly, press_for_entry, set_up_carefully, start_over, strip, use_tool,
-  verdict_of,
+  drag, is_covered, listed, open_without_gpu, press_for_entry, set_up_carefully, start_over, strip,
+  undo, use_tool, verdict_of, wait_for_panel,
 }
 
 with test_tabs
 
-fn is_covered(tab: BrowserTab) -> Bool { tab.texts(css(".target b")) == ["100%"] }
-
 fn is_announced(tab: BrowserTab) -> Bool { tab.has_text(css("body"), "Covered all over") }
-
-fn undo(tab: BrowserTab) {
-  tab.click("Undo")
-  wait(210ms)
-}
 
 // Takes the outline from short back to covered, which mustn't be announced.
 fn expect_no_verdict(tab: BrowserTab, gesture: fn()) {
-  wait(210ms)
+  wait_for_panel()
   expect not is_covered(tab)
   gesture()
-  wait(210ms)
+  wait_for_panel()
   expect is_covered(tab) and not is_announced(tab)
 }
 
 test "neither an undo nor the eraser gets the finished Star another verdict, but a strip does" {
   set_time_limit(15m)
-  tab = open_slowly()
+  tab = open_without_gpu()
   set_up_carefully(tab)
   tab.click("Fast forward")
   expect verdict_of(tab) == 38 and is_announced(tab)
@@ -48,7 +41,7 @@ test "neither an undo nor the eraser gets the finished Star another verdict, but
 
 test "a bar that's moved into a sealed hole and out gets the ring no more verdicts" {
   set_time_limit(10m)
-  tab = open_slowly()
+  tab = open_without_gpu()
   start_over(tab, "Blank")
   set_up_carefully(tab)
   for half in [F32(0), 1] {
@@ -70,7 +63,7 @@ test "a bar that's moved into a sealed hole and out gets the ring no more verdic
 
 test "erasing a loose dot gets the Star its first verdict" {
   set_time_limit(10m)
-  tab = open_slowly()
+  tab = open_without_gpu()
   set_up_carefully(tab)
   use_tool(tab, "Draw", [vec2(15, 37)])
   strip(tab)
@@ -83,7 +76,7 @@ test "erasing a loose dot gets the Star its first verdict" {
 
 test "removing a dot's entry gets it no verdict from an undo, but plating it afresh gets one" {
   set_time_limit(5m)
-  tab = open_slowly()
+  tab = open_without_gpu()
   start_over(tab, "Blank")
   drag(tab, [vec2(72, 37)])
   _ = verdict_of(tab)
