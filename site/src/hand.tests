@@ -278,67 +278,6 @@ test "any stroke of the eraser goes by the first thing that it reaches" (
   }
 }
 
-test "a try is hands-on once the rig is changed or the bath stirred, after its clock has started" {
-  (tool, path) = each(
-    (Tool.move, [vec2(10.5, 27)].list()),
-    (Tool.move, [vec2(110, 20), vec2(110, 30)].list()),
-    (Tool.draw, [vec2(110, 30)].list()),
-    (Tool.shield, [vec2(110, 30)].list()),
-    (Tool.erase, [middle].list()),
-    (Tool.wire, [middle].list()),
-  )
-  var early = World(:star), late = World(:star)
-  early.set_supply(false)
-  drag(edit early, tool, path)
-  early.set_supply(true)
-  early.step()
-  expect not early.is_hands_on
-
-  late.step()
-  late.set_supply(false)
-  drag(edit late, tool, path)
-  expect late.is_hands_on
-  late.strip()
-  expect not late.is_hands_on
-}
-
-test "a gesture that changes nothing and stirs nothing isn't hands-on" {
-  var world = World(:star)
-  world.step()
-  for tool in [Tool.move, :erase, :wire] { drag(edit world, tool, [vec2(110, 30)]) }
-  expect not world.is_hands_on
-}
-
-test "a rod that was dragged before the clock started is hands-on if it's still in the solution" {
-  var world = World(:star), hand = Hand()
-  hand.press(edit world, :move, vec2(100, 15))
-  hand.move(edit world, vec2(100, 25))
-  for _ in 0..120 { hand.step(edit world) }
-  world.step()
-  expect not world.is_hands_on
-  hand.step(edit world)
-  expect world.is_hands_on
-}
-
-test "a tap on a bar that has no room to turn changes nothing, wherever it lands" {
-  var world = World(:star)
-  drag(edit world, :move, [vec2(10.5, 27), vec2(20.1, 12.7)])
-  world.set_up(world.setup())
-  world.step()
-  for k in 0..20 { drag(edit world, :move, [vec2(20.1, 2 + F32(k) * 0.13)]) }
-  expect not world.is_hands_on and not world.is_altered and not world.can_undo()
-}
-
-test "a knob that's turned and turned back is hands-on, though no step came between" {
-  var world = World(:star)
-  world.step()
-  set_voltage(edit world, 20)
-  expect not world.is_hands_on
-  set_voltage(edit world, 21)
-  set_voltage(edit world, 20)
-  expect world.is_hands_on
-}
-
 test "a rig is set up whole, though a bar lies where its silver goes and silver where a bar goes" {
   written = shielded_careful_star()
   var world = World(:blank)

@@ -1,25 +1,87 @@
-// Tries that the jeweler has touched, beside the same tries left alone.
+// What makes a try hands-on, and that one which isn't goes just as it would if left alone.
 import shading { Vec2, vec2 }
 import ./hand { Hand, Tool, bar_under }
-import ./jeweler { drawing_of, set_voltage }
-import ./rig/designs { Design }
+import ./jeweler { drag, drawing_of, set_voltage }
+import ./rig/designs { Design, middle }
 import ./world { World }
 
-// Most of these are places where a tool may find nothing to do.
-table Spot | at: Vec2 {
-  bar      | vec2(10.5, 27)
-  above    | vec2(60, -8)
-  surface  | vec2(60, 0)
-  glass    | vec2(-1, 60)
-  pendant  | vec2(72, 37)
-  solution | vec2(100, 50)
+test "a try is hands-on once the rig is changed or the bath stirred, after its clock has started" {
+  (tool, path) = each(
+    (Tool.move, [vec2(10.5, 27)].list()),
+    (Tool.move, [vec2(110, 20), vec2(110, 30)].list()),
+    (Tool.draw, [vec2(110, 30)].list()),
+    (Tool.shield, [vec2(110, 30)].list()),
+    (Tool.erase, [middle].list()),
+    (Tool.wire, [middle].list()),
+  )
+  var early = World(:star), late = World(:star)
+  early.set_supply(false)
+  drag(edit early, tool, path)
+  early.set_supply(true)
+  early.step()
+  expect not early.is_hands_on
+
+  late.step()
+  late.set_supply(false)
+  drag(edit late, tool, path)
+  expect late.is_hands_on
+  late.strip()
+  expect not late.is_hands_on
 }
 
-type Tenths = Int where -20 <= it <= 20
-data Path { spot: Spot, offsets: [(Tenths, Tenths); 3] }
+test "a gesture that changes nothing and stirs nothing isn't hands-on" {
+  var world = World(:star)
+  world.step()
+  for tool in [Tool.move, :erase, :wire] { drag(edit world, tool, [vec2(110, 30)]) }
+  expect not world.is_hands_on
+}
+
+test "a rod that was dragged before the clock started is hands-on if it's still in the solution" {
+  var world = World(:star), hand = Hand()
+  hand.press(edit world, :move, vec2(100, 15))
+  hand.move(edit world, vec2(100, 25))
+  for _ in 0..120 { hand.step(edit world) }
+  world.step()
+  expect not world.is_hands_on
+  hand.step(edit world)
+  expect world.is_hands_on
+}
+
+test "a tap on a bar that has no room to turn changes nothing, wherever it lands" {
+  var world = World(:star)
+  drag(edit world, :move, [vec2(10.5, 27), vec2(20.1, 12.7)])
+  world.set_up(world.setup())
+  world.step()
+  for k in 0..20 { drag(edit world, :move, [vec2(20.1, 2 + F32(k) * 0.13)]) }
+  expect not world.is_hands_on and not world.is_altered and not world.can_undo()
+}
+
+test "a knob that's turned and turned back is hands-on, though no step came between" {
+  var world = World(:star)
+  world.step()
+  set_voltage(edit world, 20)
+  expect not world.is_hands_on
+  set_voltage(edit world, 21)
+  set_voltage(edit world, 20)
+  expect world.is_hands_on
+}
+
+// Most of these are places where a tool may find nothing to do.
+table Landmark | at: Vec2 {
+  bar          | vec2(10.5, 27)
+  above        | vec2(60, -8)
+  surface      | vec2(60, 0)
+  glass        | vec2(-1, 60)
+  pendant      | vec2(72, 37)
+  solution     | vec2(100, 50)
+}
+
+// In tenths of a cell.
+type Offset = Int where -20 <= it <= 20
+data Path { landmark: Landmark, offsets: [(Offset, Offset); 3] }
 
 fn Path.places(self) -> List<Vec2> {
-  @offsets.map(((x, y)) => @spot.at + vec2(F32(x), F32(y)) / 10)
+  @offsets.map(((x, y)) => @landmark.at + vec2(F32(x), F32(y)) / 10)
 }
 
 test "a gesture that never changes a cell, edge, wire or bar leaves no trace" (
@@ -64,8 +126,8 @@ test "a drag of the rod is hands-on just if the solution feels it" (path: Path) 
 }
 
 type Event =
-  | press(Tool, Spot)
-  | move(Spot)
+  | press(Tool, Landmark)
+  | move(Landmark)
   | lift
   | flip_supply
   | set_voltage(is_usual: Bool)
@@ -74,8 +136,8 @@ type Event =
 
 fn Event.happen(self, edit world: World, edit hand: Hand) {
   match self {
-    :press(tool, spot) => if hand.grip is :nothing { hand.press(edit world, tool, spot.at) }
-    :move(spot) => hand.move(edit world, spot.at)
+    :press(tool, landmark) => if hand.grip is :nothing { hand.press(edit world, tool, landmark.at) }
+    :move(landmark) => hand.move(edit world, landmark.at)
     :lift => hand.release(edit world)
     :flip_supply => world.set_supply(not world.bath.is_switched_on)
     :set_voltage(is_usual) => set_voltage(edit world, if is_usual { 20 } else { 30 })

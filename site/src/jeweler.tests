@@ -10,6 +10,7 @@ import ./rig/rig { Rig }
 import ./rules/gauge { Survey }
 import ./rules/grid { Cell, columns }
 import ./rules/reach { Stuff }
+import ./verdict { Judge }
 import ./world { World }
 
 // Bars all round, a wire on every piece, the lowest voltage, full air and a clean start.
@@ -57,6 +58,23 @@ pub fn set_air(edit world: World, percent_air: Air) {
 pub fn run_for(edit world: World, seconds: Int) {
   for _ in 0..seconds * 60 { world.step() }
 }
+
+// Plates as the page does, and returns the verdict, or none if there's none in so many seconds.
+// `check` is called after each second.
+pub fn plate_to_verdict(edit world: World, seconds: Int, check: fn(World) = check_nothing) -> Int? {
+  var judge = Judge()
+  for _ in 0..seconds {
+    for _ in 0..60 {
+      if judge.step(edit world) is some(evenness) { return evenness }
+    }
+
+    check(world)
+  }
+
+  none
+}
+
+pub fn check_nothing(_: World) {}
 
 pub fn point_at(world: World, at: Vec2) -> Point {
   world.outline.min_by(point => (point.at - at).length()) else panic("no outline")

@@ -1,12 +1,13 @@
 // Taking back a stroke, from the hand to the copper.
 import shading { Vec2, vec2 }
 import ./hand { Hand, Tool }
-import ./jeweler { careful_rig, cells_of, drag, drawing_of, run_for, set_voltage, survey_of }
+import ./jeweler {
+  careful_rig, cells_of, drag, drawing_of, plate_to_verdict, run_for, set_voltage, survey_of,
+}
 import ./rig/bar { Bar }
 import ./rig/designs { Design, middle }
 import ./rules/gauge
 import ./rules/grid { Face, face_count }
-import ./verdict { Judge }
 import ./world { World, spend_bars_on }
 
 fn half_done_star() -> World {
@@ -29,7 +30,7 @@ fn figures_of(world: World) -> (Int, Int, Int) {
 
 test "a tip that was erased comes back with its coat, and the try goes on to its verdict" {
   set_time_limit(5m)
-  var world = half_done_star(), judge = Judge()
+  var world = half_done_star()
   drag(edit world, :erase, [vec2(86, 32), vec2(97, 30)])
   expect cells_of(world, :metal) == 704 and figures_of(world).0 == 78
   run_for(edit world, 2)
@@ -37,10 +38,7 @@ test "a tip that was erased comes back with its coat, and the try goes on to its
   expect cells_of(world, :metal) == 748 and figures_of(world) == (92, 63, 162)
   expect world.seconds_plated() == 42
 
-  var verdict: Int? = none
-  while verdict is none and world.seconds_plated() < 120 { verdict = judge.step(edit world) }
-
-  expect verdict == 38 and world.is_hands_on
+  expect plate_to_verdict(edit world, 78) == 38 and world.is_hands_on
 }
 
 test "a wire that was erased comes back, and the coat is just as it was" {
@@ -149,7 +147,7 @@ fn coat_on(world: World, face: Face) -> (Size, Int, F64) {
   (world.bath.coat[face], gauge.thickness(world.bath, face), world.cathode.growth[face].roughness)
 }
 
-// The ticket's rule, face by face: what undoing a stroke that began at `pressed` should leave.
+// Undoes a stroke that began at `pressed`, and checks the coat that this leaves on every face.
 fn expect_undo_to(edit world: World, pressed: World) {
   stroked = copy world
   expect world.undo() and not world.can_undo()

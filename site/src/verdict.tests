@@ -1,5 +1,7 @@
 import shading { vec2 }
-import ./jeweler { careful_rig, change_rig, point_at, run_for, star_tip, survey_of }
+import ./jeweler {
+  careful_rig, change_rig, plate_to_verdict, point_at, run_for, star_tip, survey_of,
+}
 import ./rig/designs { Design }
 import ./rules/sketch { at, settle_on, tank_of }
 import ./world { World }
@@ -32,17 +34,12 @@ test "each try is judged once, when its thinnest spot gets to 10 microns" {
 expect [14, 15, 35, 55].map(evenness => rank_for(evenness))
   == ["a lumpy keepsake", "apprentice work", "journeyman work", "a masterpiece"]
 
-// Plates until there's a verdict, and returns its evenness, or none if the time runs out. All the
-// while, the advice has to speak of plastic if `is_hiding`, and otherwise mustn't.
+// Plates to a verdict. All the while, the advice has to speak of plastic if `is_hiding`, and
+// otherwise mustn't.
 fn verdict_within(edit world: World, seconds: Int, is_hiding: Bool = false) -> Int? {
-  var judge = Judge()
-  for _ in 0..seconds {
-    run_for(edit world, 1)
-    expect (readings.read(world).advice is :hidden) == is_hiding
-    if judge.inspect(world.bath) is some(evenness) { return evenness }
-  }
-
-  none
+  plate_to_verdict(edit world, seconds, check: now => {
+    expect (readings.read(now).advice is :hidden) == is_hiding
+  })
 }
 
 test "with the careful rig, each pendant gets its verdict within six minutes" {

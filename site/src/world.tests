@@ -86,25 +86,20 @@ test "air stirs fresh solution up to the pendant" {
   expect mean_strength_at_outline(stirred) > mean_strength_at_outline(still) + 0.08
 }
 
-// Moves all but a crumb of each bar onto the pendant, as a quarter of an hour's plating would.
-fn wear_out_bars(edit world: World) {
-  point = point_near(world, near_tip)
+// Moves the bars onto the outline near a place, as a quarter of an hour's plating would. Each is
+// left with so many grains.
+pub fn spend_bars_on(edit world: World, at: Vec2, leaving: Size = 0) {
+  point = point_at(world, at)
   for bar in 0..bath.bar_count {
-    world.bath.dissolve(bar, point.outside, bath.fresh_bar - 200_000)
-    _ = world.bath.settle([Demand { face: point.face, grains: bath.fresh_bar - 200_000 }])
+    grains = world.bath.bars[bar] - leaving
+    world.bath.dissolve(bar, point.outside, grains)
+    _ = world.bath.settle([Demand { face: point.face, grains }])
   }
-}
-
-// Moves all that's left of the bars onto the outline near a place.
-pub fn spend_bars_on(edit world: World, at: Vec2) {
-  (point, grains) = (point_at(world, at), world.bath.bars.sum())
-  for bar in 0..bath.bar_count { world.bath.dissolve(bar, point.outside, grains) }
-  _ = world.bath.settle([Demand { face: point.face, grains }])
 }
 
 test "when the bars are used up the current stops, and stripping starts it again" {
   var world = World(:star)
-  wear_out_bars(edit world)
+  spend_bars_on(edit world, middle + near_tip, leaving: 200_000)
   run_for(edit world, 3)
   expect world.grains_per_second == 0 and readings.read(world).advice is :spent
 

@@ -1,7 +1,6 @@
 import shading { vec2 }
-import ../jeweler { careful_rig, change_rig, run_for, survey_of }
+import ../jeweler { careful_rig, change_rig, plate_to_verdict, run_for, survey_of }
 import ../knobs { Knobs }
-import ../verdict { Judge }
 
 test "an entry that's written by hand goes by the whole outline, and has no verdict" {
   var world = World(:star)
@@ -31,12 +30,12 @@ test "any silver can be written down, even if plastic hides it all, but an empty
 
 test "a pause of the supply leaves the careful Star's figures about as they were, but is hands-on" {
   set_time_limit(10m)
-  var world = careful_rig(:star), judge = Judge(), evenness: Int? = none
+  var world = careful_rig(:star)
   run_for(edit world, 30)
   world.set_supply(false)
   run_for(edit world, 30)
   world.set_supply(true)
-  while evenness is none and world.seconds_plated() < 90 { evenness = judge.step(edit world) }
+  evenness = plate_to_verdict(edit world, 60)
 
   facts = Entry.of(world, evenness, 0)?.facts else panic("no entry")
   expect facts.outcome == :verdict(38) and facts.is_hands_on
