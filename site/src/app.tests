@@ -1,10 +1,10 @@
 import shading { vec2 }
-import test_tabs { css }
+import test_tabs { BrowserTab, css }
 import ./picture/coat
 import ./rig/designs { middle }
 import ./visitor {
   color_in_loupe, color_of, count_down, drag, is_blue, is_copper, is_mint, is_pink, is_plastic,
-  is_silver, is_white, open_bath, point_to, watch,
+  is_silver, is_white, open_bath, pixel_of, point_to, watch,
 }
 
 with test_tabs
@@ -36,6 +36,30 @@ test "ions stream across the gap, but not behind the pendant" {
   tab = open_bath()
   expect count_down(tab, vec2(38, 45), 20, color => color.r > 110) >= 2
   expect count_down(tab, vec2(114, 45), 20, color => color.r > 110) == 0
+}
+
+// How many faint lines one row crosses, between the bars and the star. The solution has almost no
+// red, and an ion has far more than a line.
+fn lines_across(tab: BrowserTab, y: F32) -> Int {
+  ((from, row), (to, _)) = (pixel_of(tab, vec2(33, y)), pixel_of(tab, vec2(46, y)))
+  reds = List.filled_by(
+    (to - from).to_int_clamped(0, 999),
+    k => tab.color_at(css("#tank"), from + F64(k), row).r,
+  )
+  List
+    .filled_by(reds.size - 2, k => (reds[k], reds[k + 1], reds[k + 2]))
+    .count(((left, red, right)) => 28 < red < 60 and left < red and red >= right)
+}
+
+test "lines of equal voltage run down between the bars and the pendant, while the supply is on" {
+  set_time_limit(8m)
+  tab = open_bath()
+  rows = [F32(26), 30, 34]
+  watch(tab, 620ms)
+  expect rows.all(y => lines_across(tab, y) >= 5)
+  tab.click("Supply")
+  watch(tab, 70ms)
+  expect rows.all(y => lines_across(tab, y) == 0)
 }
 
 test "a bar that's dragged is drawn where it was put, on a red wire" {
@@ -168,7 +192,7 @@ test "a fierce voltage grows lumps, which stand out past the smooth coat" {
 test "the stirring rod shows while it's held" {
   set_time_limit(8m)
   tab = open_bath()
-  (x, y) = visitor.pixel_of(tab, vec2(110, 40))
+  (x, y) = pixel_of(tab, vec2(110, 40))
   tab.point_at(css("#tank"), x, y)
   tab.pointer_down()
   watch(tab, 70ms)

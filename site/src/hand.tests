@@ -1,6 +1,9 @@
 import math { tau }
 import shading { direction, vec2 }
-import ./jeweler { cells_of, drag, run_for, set_voltage, shielded_careful_star, survey_of }
+import ./jeweler {
+  cells_of, drag, run_for, set_voltage, shielded_careful_star, star_tip, survey_of,
+}
+import ./picture/lumps
 import ./rig/designs { Design, middle }
 import ./rig/outline { Point }
 import ./rules/gauge
@@ -42,6 +45,14 @@ test "a closed line is filled and wired, and an open one isn't filled" {
   drag(edit open, :draw, arc(0.75))
   expect closed.bath.tank.is_wired[cell_near(middle)]
   expect open.bath.tank.is_wet(cell_near(middle)) and open.rig.clips.size == 1
+}
+
+test "a small loop stays open as an eye, and one that's a little longer is filled" {
+  (end, cells, is_filled) = each((vec2(70, 36), 76, false), (vec2(70, 34.5), 77, true))
+  var world = World(:blank)
+  drag(edit world, :draw, [vec2(70, 35), vec2(75, 35), vec2(75, 40), vec2(70, 40), end])
+  expect cells_of(world, :metal) == cells
+  expect world.rig.metal.covers(cell_near(vec2(72.5, 37.5))) == is_filled
 }
 
 test "a star that's drawn in one crossing line is filled to its middle" {
@@ -142,6 +153,8 @@ fn thicknesses(world: World) -> List<Int> {
   world.outline.map(point => gauge.thickness(world.bath, point.face))
 }
 
+fn roughnesses(world: World) -> List<F64> { world.cathode.growth.map(growth => growth.roughness) }
+
 test "erasing in open water leaves the coat as thick as it was" {
   var world = World(:maple)
   run_for(edit world, 2)
@@ -157,6 +170,26 @@ test "erasing a dot that's far away leaves the coat as thick as it was" {
   drag(edit world, :draw, [vec2(110, 10)])
   drag(edit world, :erase, [vec2(110, 10)])
   expect thicknesses(world) == before
+}
+
+test "drawing a shield, moving a bar and erasing the shield leave every wall's lumps as they were" {
+  var world = World(:star)
+  run_for(edit world, 10)
+  world.set_supply(false)
+  world.step()
+  before = copy world
+  expect lumps.all(before).any(lump => (lump.at - star_tip(4)).length() < 3)
+
+  for (tool, from, to) in [
+    (Tool.shield, vec2(60, 24), vec2(85, 24)),
+    (Tool.move, vec2(10.5, 27), vec2(10.5, 40)),
+    (Tool.erase, vec2(60, 24), vec2(85, 24)),
+  ] {
+    pressed = copy world.rig
+    drag(edit world, tool, [from, to])
+    expect not world.rig.looks_like(pressed)
+    expect roughnesses(world) == roughnesses(before) and lumps.all(world) == lumps.all(before)
+  }
 }
 
 // A star with a shield across its top point, plated for ten seconds and then switched off.

@@ -166,6 +166,15 @@ pub fn set_up_carefully(tab: BrowserTab) {
   strip(tab)
 }
 
+// Opens a tab on one tap of Draw, just after a reload. It gets 50% if it's left alone.
+pub fn lone_dot() -> BrowserTab {
+  tab = open_without_gpu()
+  start_over(tab, "Blank")
+  drag(tab, [vec2(72, 37)])
+  reload(tab)
+  tab
+}
+
 pub fn write_down(tab: BrowserTab) {
   tab.click("Write it down")
   wait(140ms)

@@ -2,7 +2,7 @@ import shading { vec2 }
 import test_tabs { BrowserTab, css, wait }
 import ../rig/rig { Rig }
 import ../visitor {
-  drag, lit_pendant, open_without_gpu, point_to, saved_in, start_over, wait_for_panel,
+  drag, lit_pendant, open_without_gpu, point_to, saved_in, start_over, wait_for_panel, write_down,
 }
 
 with test_tabs
@@ -58,9 +58,8 @@ test "once the work has been given up, there's nothing to ask about" {
   expect tab.browser_messages() == []
 }
 
-// Draws a closed line, and with the button still down, picks Heart and answers from the keyboard.
-fn pick_heart_while_drawing(answer: Str) -> BrowserTab {
-  tab = open_without_gpu()
+// Draws a closed line on Blank, and keeps the button down.
+fn begin_closed_line(tab: BrowserTab) {
   start_over(tab, "Blank")
   for k, at in [vec2(60, 20), vec2(90, 20), vec2(90, 50), vec2(60, 50), vec2(60, 21)] {
     point_to(tab, at)
@@ -68,6 +67,12 @@ fn pick_heart_while_drawing(answer: Str) -> BrowserTab {
   }
 
   wait(140ms)
+}
+
+// With a line under way, picks Heart and answers from the keyboard.
+fn pick_heart_while_drawing(answer: Str) -> BrowserTab {
+  tab = open_without_gpu()
+  begin_closed_line(tab)
   tab.press_in("Heart", "enter")
   tab.press_in(answer, "enter")
   wait_for_panel()
@@ -97,6 +102,22 @@ test "a line that's under way outlasts Keep mine, and is filled in when it's lif
   wait_for_panel()
   expect lit_pendant(tab) == "Blank" and tab.is_enabled("Undo")
   expect saved_in(tab).setup.rig.metal.cells().size > 30 * 30
+}
+
+test "a line that's under way goes when an entry is set up, which then counts as unchanged" {
+  set_time_limit(2m)
+  tab = open_without_gpu()
+  write_down(tab)
+  begin_closed_line(tab)
+  for button in ["Notebook", "Set up", "Replace mine"] { tab.press_in(button, "enter") }
+  wait_for_panel()
+  point_to(tab, vec2(61, 22))
+  tab.pointer_up()
+  wait_for_panel()
+  expect saved_in(tab).setup.rig.metal.cells().size == 748
+  expect saved_in(tab).setup.rig == Rig(:star) and tab.is_disabled("Undo")
+  tab.click("Key")
+  expect lit_pendant(tab) == "Key"
 }
 
 test "the clock runs with the supply, faster with fast forward, and starts again with a strip" {

@@ -2,7 +2,7 @@
 import shading { vec2 }
 import test_tabs { BrowserTab, becomes_true, css, wait }
 import ../visitor {
-  drag, listed, lit_pendant, open_without_gpu, point_to, reload, start_over, strip,
+  drag, listed, lit_pendant, lone_dot, open_without_gpu, point_to, reload, strip,
   tap_where_nothing_fits, use_tool, verdict_of, wait_for_panel, write_down,
 }
 
@@ -23,13 +23,16 @@ test "taps that draw nothing and drags that stir nothing aren't hands-on, or ask
   expect lit_pendant(tab) == "Heart"
 }
 
-// It gets 50% if it's left alone.
-fn lone_dot() -> BrowserTab {
+test "a bar that's dragged away and home again can't be undone, but is hands-on and asked about" {
+  set_time_limit(2m)
   tab = open_without_gpu()
-  start_over(tab, "Blank")
-  drag(tab, [vec2(72, 37)])
-  reload(tab)
-  tab
+  wait(2s)
+  drag(tab, [vec2(10.5, 27), vec2(10.5, 20), vec2(10.5, 27)])
+  expect tab.is_disabled("Undo")
+  write_down(tab)
+  expect listed(tab, "h3") == ["Star Hands-on"]
+  tab.click("Heart")
+  expect tab.is_visible("Keep mine")
 }
 
 test "resting the supply is hands-on once it's back on, but no other use of the switches is" {

@@ -3,7 +3,8 @@ import test_tabs { BrowserTab, becomes_true, css, wait }
 import ../jeweler { set_voltage }
 import ../readings
 import ../visitor {
-  drag, is_covered, open_without_gpu, shown_best, strip, verdict_of, wait_for_panel,
+  drag, is_covered, open_without_gpu, shown_best, start_over, strip, use_tool, verdict_of,
+  wait_for_panel,
 }
 import ../world { World }
 
@@ -197,6 +198,35 @@ test "the advice drops each obstacle as soon as it's gone" {
   drag(tab, [vec2(82.5, 32.5)])
   tab.click("Erase")
   expect_dropped(tab, "Plastic is hiding", () => drag(tab, [vec2(84.5, 32.5)]))
+}
+
+test "with the bars shut in, the advice says that no current gets through, until that's undone" {
+  set_time_limit(2m)
+  tab = open_without_gpu()
+  use_tool(tab, "Shield", [vec2(0, 3), vec2(40, 3), vec2(40, 72)])
+  wait(5s)
+  expect tab.texts(css(".advice")) == ["No current is getting through to the pendant."]
+  wait(5s)
+  expect tab.texts(css(".ledger li.coat")) == ["Coat 0"]
+
+  tab.click("Undo")
+  expect becomes_true(
+    3s,
+    () => tab.texts(css(".advice"))
+      == ["Part of the outline is getting almost nothing. Drag some bars round to face it."],
+  )
+}
+
+test "a dot with a gentle voltage and full air is said to be going on nicely" {
+  set_time_limit(2m)
+  tab = open_without_gpu()
+  start_over(tab, "Blank")
+  tab.type("Voltage", "7")
+  tab.type("Air", "100")
+  drag(tab, [vec2(72, 37)])
+  wait(5s)
+  expect tab.texts(css(".advice"))
+    == ["It's going on nicely. Strip the coat for a clean try with this rig."]
 }
 
 test "the help opens and closes" {

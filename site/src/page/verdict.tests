@@ -3,8 +3,8 @@ import math { pi }
 import shading { direction, vec2 }
 import test_tabs { BrowserTab, becomes_true, css, wait }
 import ../visitor {
-  drag, is_covered, listed, open_without_gpu, press_for_entry, set_up_carefully, start_over, strip,
-  undo, use_tool, verdict_of, wait_for_panel,
+  drag, is_covered, listed, lone_dot, open_without_gpu, press_for_entry, set_up_carefully,
+  shown_best, start_over, strip, undo, use_tool, verdict_of, wait_for_panel,
 }
 
 with test_tabs
@@ -96,4 +96,22 @@ test "removing a dot's entry gets it no verdict from an undo, but plating it afr
   drag(tab, [vec2(110, 37)])
   expect_no_verdict(tab, () => undo(tab))
   expect listed(tab, ".pendant") == []
+}
+
+test "an undo gets the lone dot no second verdict, though another shape has had one in between" {
+  set_time_limit(5m)
+  tab = lone_dot()
+  expect verdict_of(tab) == 50
+  tab.click("Dismiss")
+  use_tool(tab, "Draw", [vec2(90, 37)])
+  use_tool(tab, "Wire", [vec2(90, 37)])
+  expect 21 <= verdict_of(tab) <= 23
+  tab.click("Dismiss")
+
+  use_tool(tab, "Erase", [vec2(90, 37)])
+  use_tool(tab, "Draw", [vec2(110, 37)])
+  wait_for_panel()
+  expect tab.texts(css(".target b")) == ["0%"]
+  expect_no_verdict(tab, () => undo(tab))
+  expect listed(tab, ".pendant") == ["Blank", "Blank"] and shown_best(tab) == 50
 }

@@ -1,4 +1,5 @@
-import ../jeweler { are_within_a_fifth, careful_rig, set_voltage }
+import shading { vec2 }
+import ../jeweler { are_within_a_fifth, careful_rig, change_rig, set_voltage }
 import ../rig/designs { Design }
 import ../rules/tank { surface }
 import ../world { World, step_seconds }
@@ -44,5 +45,27 @@ test "walls that gain alike from fresh solution gain alike from the palest" {
   expect not pairs.is_empty()
   for (a, b) in pairs {
     expect are_within_a_fifth(bath.coat[a.face], bath.coat[b.face])
+  }
+}
+
+// Each wall of the slit is a whole side of the outline away from the one that faces it. One long
+// moment asks for more than the slit holds, so a wall that was served first would take it all.
+test "the two walls of a slit share its copper, however far apart they are along the outline" {
+  var world = World(:blank)
+  change_rig(edit world, (edit rig) => {
+    for x in [F32(70), 75] {
+      rig.draw_metal(vec2(x, 35), vec2(x, 39))
+      rig.toggle_clip(vec2(x, 37))
+    }
+  })
+
+  world.step()
+  var bath = copy world.bath, cathode = Cathode()
+  _ = cathode.plate(edit bath, world.outline, world.field, world.knobs.volts(), 1e9)
+  for row in 35..39 {
+    slit = grid.cell_at(72, row)
+    (left, right) = (grid.face_of(slit - 1, grid.east), grid.face_of(slit + 1, grid.west))
+    expect bath.dissolved[slit] <= 1
+    expect are_within_a_fifth(bath.coat[left], bath.coat[right])
   }
 }
