@@ -11,7 +11,7 @@ import ./rules/gauge { Survey }
 import ./rules/grid { Cell, columns }
 import ./rules/reach { Stuff }
 import ./verdict { Judge }
-import ./world { World }
+import ./world { World, step_seconds }
 
 // Bars all round, a wire on every piece, the lowest voltage, full air and a clean start.
 pub fn careful_rig(design: Design) -> World {
@@ -82,6 +82,13 @@ pub fn point_at(world: World, at: Vec2) -> Point {
 
 pub fn coat_at(world: World, at: Vec2) -> Int {
   gauge.thickness(world.bath, point_at(world, at).face)
+}
+
+// How fast the pendant is being plated, going by the next step.
+pub fn grains_per_second(world: World) -> F64 {
+  var next = copy world
+  next.step()
+  F64(next.bath.coat.sum() - world.bath.coat.sum()) / step_seconds
 }
 
 pub fn cells_of(world: World, stuff: Stuff) -> Int {

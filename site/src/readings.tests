@@ -1,5 +1,5 @@
 import shading { vec2 }
-import ./jeweler { careful_rig, run_for, set_voltage }
+import ./jeweler { careful_rig, grains_per_second, run_for, set_voltage }
 import ./knobs { Tenths }
 import ./rig/designs { Design }
 
@@ -27,7 +27,7 @@ test "a pendant that's boxed in with no bar has nothing exposed, and gets no cop
   for k in 0..4 { rig.draw_plastic(corners[k], corners[(k + 1) % 4]) }
   world.rearrange(rig)
   expect advice_after_a_moment(edit world) is :hidden and read(world).survey is none
-  expect advice_after_a_moment(edit world) is :hidden and world.grains_per_second == 0
+  expect advice_after_a_moment(edit world) is :hidden and grains_per_second(world) == 0
 }
 
 // All that's said in a minute of plating the maple with full air.

@@ -2,7 +2,8 @@
 import shading { Vec2, vec2 }
 import ./hand { Hand, Tool }
 import ./jeweler {
-  careful_rig, cells_of, drag, drawing_of, plate_to_verdict, run_for, set_voltage, survey_of,
+  careful_rig, cells_of, drag, drawing_of, grains_per_second, plate_to_verdict, run_for,
+  set_voltage, survey_of,
 }
 import ./rig/bar { Bar }
 import ./rig/designs { Design, middle }
@@ -244,5 +245,5 @@ test "a coat that outweighs all the loose copper comes back thinner, and the tan
   world.strip()
   expect gauge.tally(world.bath) == gauge.Tally { bars: 2000, solution: 760, coat: 0 }
   run_for(edit world, 1)
-  expect world.grains_per_second > 1_000_000
+  expect grains_per_second(world) > 1_000_000
 }

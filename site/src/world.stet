@@ -25,7 +25,6 @@ pub const stirring_reach: F32 = 5
 pub type Snapshot { rig: Rig, bath: Bath, cathode: Cathode, is_altered: Bool }
   claim @rig.is_shown_by(@bath.tank)
 
-// `grains_per_second` is how fast the pendant is being plated.
 // `is_altered` says whether the rig has been changed since it was hung or set up. `steps_plated` is
 // this coat's clock, and `is_hands_on` says whether the jeweler has stepped in since that started.
 // `before_gesture` is from the press of a gesture that's under way, and `before_stroke` from that
@@ -42,7 +41,6 @@ pub type World {
   pub readonly ions: Ions = Ions(),
   pub readonly bubbles: Bubbles = Bubbles(),
   pub readonly knobs: Knobs,
-  pub readonly grains_per_second: F64 = 0.0,
   pub readonly time: F64 = 0.0,
   pub readonly is_altered: Bool = false,
   pub readonly steps_plated: Size = 0,
@@ -283,7 +281,6 @@ pub fn World.strip(edit self) {
 }
 
 pub fn World.hang(edit self, design: Design) {
-  claim every face: Face { @bath.coat[face] == 0 }
   claim @is_fresh_from(Setup(design, knobs: old @knobs)) and not @is_altered
 
   @set_up(Setup(design, knobs: @knobs))
@@ -380,7 +377,6 @@ pub fn World.step(edit self) {
   transport.spread(edit @bath, @field.potentials(), @flow, volts, @knobs.air(), step_seconds)
   @move_ions(step_seconds)
   @move_bubbles()
-  @grains_per_second = F64(plated) / step_seconds
 }
 
 fn World.solve_field(edit self, sweeps: Int) {

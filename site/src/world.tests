@@ -1,5 +1,5 @@
 import shading { vec2 }
-import ./jeweler { change_rig, coat_at, point_at, run_for, set_air, set_voltage }
+import ./jeweler { change_rig, coat_at, grains_per_second, point_at, run_for, set_air, set_voltage }
 import ./readings
 import ./rig/designs { middle }
 import ./rig/geometry { cell_near }
@@ -101,11 +101,11 @@ test "when the bars are used up the current stops, and stripping starts it again
   var world = World(:star)
   spend_bars_on(edit world, middle + near_tip, leaving: 200_000)
   run_for(edit world, 3)
-  expect world.grains_per_second == 0 and readings.read(world).advice is :spent
+  expect grains_per_second(world) == 0 and readings.read(world).advice is :spent
 
   world.strip()
   run_for(edit world, 1)
-  expect world.grains_per_second > 0 and readings.read(world).advice is not :spent
+  expect grains_per_second(world) > 0 and readings.read(world).advice is not :spent
 }
 
 test "the bath stays sane when it's whipped at full voltage, and calms down afterward" {
@@ -156,7 +156,7 @@ test "round a drawing of any size, a mixed bath stays level until the supply is 
 
   world.set_supply(true)
   run_for(edit world, 5)
-  expect world.grains_per_second > 1_000_000
+  expect grains_per_second(world) > 1_000_000
   expect (world.bath.dissolved.sum() - bath.fresh_solution).abs() < full_strength
 }
 
