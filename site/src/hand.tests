@@ -326,5 +326,5 @@ test "a rig is set up whole, though a bar lies where its silver goes and silver 
   expect cells_of(world, :metal) == 748 and cells_of(world, :plastic) == 100
   expect world.rig.clips.size == 1 and world.design == :star and world.drive() == 0.7
   expect gauge.tally(world.bath) == gauge.Tally { bars: 2000, solution: 760, coat: 0 }
-  expect not world.is_altered and not world.is_hands_on and world.seconds_plated() == 0
+  expect not world.is_altered and not world.clock.is_hands_on and world.clock.seconds() == 0
 }

@@ -19,21 +19,21 @@ test "a try is hands-on once the rig is changed or the bath stirred, after its c
   drag(edit early, tool, path)
   early.set_supply(true)
   early.step()
-  expect not early.is_hands_on
+  expect not early.clock.is_hands_on
 
   late.step()
   late.set_supply(false)
   drag(edit late, tool, path)
-  expect late.is_hands_on
+  expect late.clock.is_hands_on
   late.strip()
-  expect not late.is_hands_on
+  expect not late.clock.is_hands_on
 }
 
 test "a gesture that changes nothing and stirs nothing isn't hands-on" {
   var world = World(:star)
   world.step()
   for tool in [Tool.move, :erase, :wire] { drag(edit world, tool, [vec2(110, 30)]) }
-  expect not world.is_hands_on
+  expect not world.clock.is_hands_on
 }
 
 test "a rod that was dragged before the clock started is hands-on if it's still in the solution" {
@@ -42,9 +42,9 @@ test "a rod that was dragged before the clock started is hands-on if it's still 
   hand.move(edit world, vec2(100, 25))
   for _ in 0..120 { hand.step(edit world) }
   world.step()
-  expect not world.is_hands_on
+  expect not world.clock.is_hands_on
   hand.step(edit world)
-  expect world.is_hands_on
+  expect world.clock.is_hands_on
 }
 
 test "a tap on a bar that has no room to turn changes nothing, wherever it lands" {
@@ -53,17 +53,17 @@ test "a tap on a bar that has no room to turn changes nothing, wherever it lands
   world.set_up(world.setup())
   world.step()
   for k in 0..20 { drag(edit world, :move, [vec2(20.1, 2 + F32(k) * 0.13)]) }
-  expect not world.is_hands_on and not world.is_altered and not world.can_undo()
+  expect not world.clock.is_hands_on and not world.is_altered and not world.can_undo()
 }
 
 test "a knob that's turned and turned back is hands-on, though no step came between" {
   var world = World(:star)
   world.step()
   set_voltage(edit world, 20)
-  expect not world.is_hands_on
+  expect not world.clock.is_hands_on
   set_voltage(edit world, 21)
   set_voltage(edit world, 20)
-  expect world.is_hands_on
+  expect world.clock.is_hands_on
 }
 
 // Most of these are places where a tool may find nothing to do.
@@ -100,7 +100,7 @@ test "a gesture that never changes a cell, edge, wire or bar leaves no trace" (
 
     hand.release(edit world)
     if drawing_of(world) != drawing_of(alone) { is_changed = true }
-    expect (world.is_hands_on, world.is_altered) == (is_changed, is_changed)
+    expect (world.clock.is_hands_on, world.is_altered) == (is_changed, is_changed)
     expect is_changed or world == alone
   }
 }
@@ -120,9 +120,9 @@ test "a drag of the rod is hands-on just if the solution feels it" (path: Path) 
   }
 
   hand.release(edit world)
-  expect world.is_hands_on == (world.flow != alone.flow) and not world.is_altered
-  expect world.is_hands_on or world == alone
-  if path.places().all(at => at == path.places()[0]) { expect not world.is_hands_on }
+  expect world.clock.is_hands_on == (world.flow != alone.flow) and not world.is_altered
+  expect world.clock.is_hands_on or world == alone
+  if path.places().all(at => at == path.places()[0]) { expect not world.clock.is_hands_on }
 }
 
 type Event =
@@ -157,10 +157,10 @@ test "a try that isn't hands-on has the coat that it would have had if left alon
     for _ in 0..3 {
       hand.step(edit world)
       world.step()
-      if world.steps_plated == 0 { continue }
+      if world.clock.steps == 0 { continue }
       if alone is none { alone = copy world }
-      if edit alone is some(twin) and not world.is_hands_on {
-        if twin.steps_plated < world.steps_plated { twin.step() }
+      if edit alone is some(twin) and not world.clock.is_hands_on {
+        if twin.clock.steps < world.clock.steps { twin.step() }
         expect world.bath.coat == twin.bath.coat
 
         // The solution shows a difference long before the coat does.

@@ -100,7 +100,7 @@ spec fn exposes_loose_metal(bath: Bath) -> Bool {
 
 pub fn read(world: World) -> Readings {
   claim result.survey == gauge.survey(world.bath) and result.tally == gauge.tally(world.bath)
-  claim result.progress == progress(world.bath) and result.seconds == world.seconds_plated()
+  claim result.progress == progress(world.bath) and result.seconds == world.clock.seconds()
 
   // The gauge can survey other extents too, so this says outright which one is reported.
   claim match result.survey {
@@ -154,7 +154,7 @@ pub fn read(world: World) -> Readings {
     tally: gauge.tally(world.bath),
     samples,
     advice: advise(world, exposed),
-    seconds: world.seconds_plated(),
+    seconds: world.clock.seconds(),
   }
 }
 

@@ -37,9 +37,9 @@ test "a tip that was erased comes back with its coat, and the try goes on to its
   run_for(edit world, 2)
   expect world.undo()
   expect cells_of(world, :metal) == 748 and figures_of(world) == (92, 63, 162)
-  expect world.seconds_plated() == 42
+  expect world.clock.seconds() == 42
 
-  expect plate_to_verdict(edit world, 78) == 38 and world.is_hands_on
+  expect plate_to_verdict(edit world, 78) == 38 and world.clock.is_hands_on
 }
 
 test "a wire that was erased comes back, and the coat is just as it was" {
@@ -52,7 +52,7 @@ test "a wire that was erased comes back, and the coat is just as it was" {
   run_for(edit world, 10)
   expect world.undo()
   expect world.rig == before.rig and world.bath.coat == before.bath.coat
-  expect figures_of(world) == (88, 60, 154) and world.seconds_plated() == 50
+  expect figures_of(world) == (88, 60, 154) and world.clock.seconds() == 50
 }
 
 test "outline that was drawn over comes back with its coat" {
@@ -102,8 +102,8 @@ test "an undo is hands-on once the clock has started, though the stroke wasn't" 
   drag(edit world, :shield, [vec2(110, 30)])
   has_started = each(false, true)
   if has_started { world.step() }
-  expect not world.is_hands_on and world.undo()
-  expect world.is_hands_on == has_started
+  expect not world.clock.is_hands_on and world.undo()
+  expect world.clock.is_hands_on == has_started
 }
 
 test "a gesture that was under way at a strip or a hanging can't be undone" {
@@ -153,7 +153,7 @@ fn expect_undo_to(edit world: World, pressed: World) {
   stroked = copy world
   expect world.undo() and not world.can_undo()
   expect world.rig == pressed.rig and world.outline == pressed.outline
-  expect world.is_altered == pressed.is_altered and world.steps_plated == stroked.steps_plated
+  expect world.is_altered == pressed.is_altered and world.clock.steps == stroked.clock.steps
   for face in 0..face_count {
     if not pressed.bath.tank.is_outline(face) {
       expect coat_on(world, face) == (0, 0, 0.0)

@@ -37,7 +37,7 @@ pub proof fn progress_is_full_just_when_covered(world: World) {
 }
 
 spec fn Judge.has_judged(self, silver: Silver, world: World) -> Bool {
-  world.steps_plated > 0 and @judged.has(silver)
+  world.clock.steps > 0 and @judged.has(silver)
 }
 
 // Steps the world, and returns the evenness if there's a verdict. The judge sees both sides of the
@@ -58,7 +58,7 @@ pub fn Judge.step(edit self, edit world: World) -> Int? {
   // Only plating that makes up a shortfall can get a shape a second verdict.
   claim if has_had_one and result is not none { is_short and (old world).bath.is_switched_on }
 
-  if world.steps_plated == 0 { @judged = Set() }
+  if world.clock.steps == 0 { @judged = Set() }
 
   // Only a gesture or an undo can have changed the outline since the last step.
   @was_covered = is_covered(world) and (@was_covered or @judged.has(world.rig.metal.cells()))

@@ -16,8 +16,8 @@ import ./rules/bath { Bath, is_connected }
 import ./rules/gauge { keeps_coat, thickness }
 import ./rules/grid { Cell, Face, cell_count }
 import ./setup { Setup }
+import ./world/try_clock { TryClock, steps_per_second }
 
-const steps_per_second = 60
 pub const step_seconds = 1.0 / steps_per_second
 pub const stirring_reach: F32 = 5
 
@@ -25,8 +25,7 @@ pub const stirring_reach: F32 = 5
 pub type Snapshot { rig: Rig, bath: Bath, cathode: Cathode, is_altered: Bool }
   claim @rig.is_shown_by(@bath.tank)
 
-// `is_altered` says whether the rig has been changed since it was hung or set up. `steps_plated` is
-// this coat's clock, and `is_hands_on` says whether the jeweler has stepped in since that started.
+// `is_altered` says whether the rig has been changed since it was hung or set up.
 // `before_gesture` is from the press of a gesture that's under way, and `before_stroke` from that
 // of the last one that changed the rig.
 pub type World {
@@ -43,17 +42,13 @@ pub type World {
   pub readonly knobs: Knobs,
   pub readonly time: F64 = 0.0,
   pub readonly is_altered: Bool = false,
-  pub readonly steps_plated: Size = 0,
-  pub readonly is_hands_on: Bool = false,
+  pub readonly clock: TryClock = TryClock(),
   pub readonly before_gesture: Snapshot? = none,
   pub readonly before_stroke: Snapshot? = none,
 }
   // The bath's rules go by its tank, and the jeweler draws and sees the rig. They never differ.
   claim @rig.is_shown_by(@bath.tank)
   claim is_outline_of(@outline, @bath.tank)
-
-  // Nothing that's done before the clock starts is held against a try.
-  claim if @is_hands_on { @steps_plated > 0 }
 
 pub fn World.new(design: Design) -> World {
   claim every face: Face { result.bath.coat[face] == 0 }
@@ -92,8 +87,8 @@ pub spec fn World.is_fresh_from(self, setup: Setup) -> Bool {
   identical(@rig, setup.rig)
     and @knobs == setup.knobs
     and @design == setup.design
-    and @steps_plated == 0
-    and not @is_hands_on
+    and @clock.steps == 0
+    and not @clock.is_hands_on
     and @has_nothing_to_undo()
     and every face: Face { @bath.coat[face] == 0 }
 }
@@ -106,25 +101,24 @@ fn World.start_current(edit self) {
   for _ in 0..120 { @move_ions(0.08) }
 }
 
-pub fn World.seconds_plated(self) -> Size { @steps_plated / steps_per_second }
-
 // The clock is as it was, and a change makes the try hands-on if that had started.
 pub spec fn notes_meddling(before: World, after: World, has_meddled: Bool) -> Bool {
-  after.steps_plated == before.steps_plated
-    and after.is_hands_on == (before.is_hands_on or (has_meddled and before.steps_plated > 0))
+  after.clock.steps == before.clock.steps
+    and after.clock.is_hands_on
+      == (before.clock.is_hands_on or (has_meddled and before.clock.steps > 0))
 }
 
 // Once the clock has started, whatever could change how the coat grows makes the try hands-on.
 pub spec fn is_marked_or_harmless(before: World, after: World) -> Bool {
-  before.steps_plated == 0 or after.is_hands_on or is_same_but_for_undo(before, after)
+  before.clock.steps == 0 or after.clock.is_hands_on or is_same_but_for_undo(before, after)
 }
 
 // The jeweler has done something that the rig and the knobs alone wouldn't repeat.
 pub fn World.meddle(edit self) {
   claim notes_meddling(old self, self, true)
-  claim identical(self, World { ..old self, is_hands_on: @is_hands_on })
+  claim identical(self, World { ..old self, clock: @clock })
 
-  if @steps_plated > 0 { @is_hands_on = true }
+  @clock.mark_hands_on()
 }
 
 // A brush that finds no room still changes the distances far from any edge, which the plating would
@@ -139,7 +133,7 @@ pub fn World.rearrange(edit self, take rig: Rig) {
   is_as_pressed = @before_gesture is not some(pressed) or rig.looks_like(pressed.rig)
   if rig == @rig or (is_as_pressed and rig.looks_like(@rig)) { return }
   @is_altered = true
-  @meddle()
+  @clock.mark_hands_on()
   @put_in(rig)
 }
 
@@ -256,7 +250,7 @@ pub fn World.undo(edit self) -> ignorable Bool {
   if @before_gesture is not none { return false }
   before = @before_stroke.take() else return false
 
-  @meddle()
+  @clock.mark_hands_on()
   @is_altered = before.is_altered
   returned = @bath.put_back(before.bath)
   @cathode.put_back(before.cathode, before.bath, returned)
@@ -270,9 +264,9 @@ pub fn World.undo(edit self) -> ignorable Bool {
 pub fn World.strip(edit self) {
   claim every face: Face { @bath.coat[face] == 0 }
   claim identical(@rig, old @rig)
-  claim @steps_plated == 0 and not @is_hands_on and @has_nothing_to_undo()
+  claim @clock.steps == 0 and not @clock.is_hands_on and @has_nothing_to_undo()
 
-  (@steps_plated, @is_hands_on) = (0, false)
+  @clock = TryClock()
   (@before_gesture, @before_stroke) = (none, none)
   @bath.strip()
   @bath.repay()
@@ -316,10 +310,10 @@ pub fn World.has_solution_near(self, from: Vec2, to: Vec2, reach: F32) -> Bool {
 pub fn World.stir(edit self, at: Vec2, velocity: Vec2) {
   spec is_felt = (old self).has_solution_near(at, at, stirring_reach)
   claim notes_meddling(old self, self, is_felt) and (is_felt or identical(self, old self))
-  claim identical(self, World { ..old self, flow: @flow, is_hands_on: @is_hands_on })
+  claim identical(self, World { ..old self, flow: @flow, clock: @clock })
 
   if not @has_solution_near(at, at, stirring_reach) { return }
-  @meddle()
+  @clock.mark_hands_on()
   @flow.push(at, stirring_reach, velocity, 0.3)
 }
 
@@ -338,7 +332,7 @@ pub fn World.set_supply(edit self, is_on: Bool) {
   // No coat grows while it's off.
   claim not is_on or is_marked_or_harmless(old self, self)
 
-  if is_on and not @bath.is_switched_on { @meddle() }
+  if is_on and not @bath.is_switched_on { @clock.mark_hands_on() }
   @bath.is_switched_on = is_on
 }
 
@@ -347,7 +341,7 @@ pub fn World.turn(edit self, knobs: Knobs) {
   claim notes_meddling(old self, self, knobs != old @knobs) and keeps_undo(old self, self)
   claim is_marked_or_harmless(old self, self)
 
-  if knobs != @knobs { @meddle() }
+  if knobs != @knobs { @clock.mark_hands_on() }
   @knobs = knobs
 }
 
@@ -364,11 +358,11 @@ pub fn World.step(edit self) {
   claim every face: Face { @bath.coat[face] >= (old @bath).coat[face] }
   claim (old @bath).is_switched_on or @bath.bars == (old @bath).bars
   claim identical(@rig, old @rig) and @bath.is_switched_on == (old @bath).is_switched_on
-  claim @steps_plated == old @steps_plated + if @bath.is_switched_on { 1 } else { 0 }
-  claim @is_hands_on == old @is_hands_on and keeps_undo(old self, self)
+  claim @clock.steps == old @clock.steps + if @bath.is_switched_on { 1 } else { 0 }
+  claim @clock.is_hands_on == old @clock.is_hands_on and keeps_undo(old self, self)
 
   @time += step_seconds
-  if @bath.is_switched_on { @steps_plated += 1 }
+  if @bath.is_switched_on { @clock.tick() }
   @solve_field(6)
   volts = @drive()
   plated = @cathode.plate(edit @bath, @outline, @field, volts, step_seconds)

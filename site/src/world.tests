@@ -165,12 +165,12 @@ test "the clock counts the bath's seconds while the supply is on, until a strip 
   run_for(edit world, 2)
   world.set_supply(false)
   run_for(edit world, 1)
-  expect world.seconds_plated() == 2
+  expect world.clock.seconds() == 2
 
   if each(true, false) { world.strip() } else { world.hang(:heart) }
   world.set_supply(true)
   for _ in 0..59 { world.step() }
-  expect world.seconds_plated() == 0
+  expect world.clock.seconds() == 0
   world.step()
-  expect world.seconds_plated() == 1
+  expect world.clock.seconds() == 1
 }

@@ -64,9 +64,9 @@ pub fn Entry.of(world: World, evenness: Percent?, stamp: Int) -> Entry? {
     },
     thinnest: survey.thinnest.nanometers,
     thickest: survey.thickest.nanometers,
-    seconds: world.seconds_plated(),
+    seconds: world.clock.seconds(),
     milligrams: gauge.tally(world.bath).coat,
-    is_hands_on: world.is_hands_on,
+    is_hands_on: world.clock.is_hands_on,
   })
 }
 
@@ -75,9 +75,9 @@ spec fn Facts.describe(self, world: World) -> Bool {
     and gauge.survey(world.bath, extent: :whole) is some(whole)
     and (@thinnest, @thickest) == (whole.thinnest.nanometers, whole.thickest.nanometers)
     and (if @outcome is :by_hand(percent) { percent == min(@thinnest / 100, 100) })
-    and @seconds == world.steps_plated / 60
+    and @seconds == world.clock.steps / 60
     and @milligrams == gauge.tally(world.bath).coat
-    and @is_hands_on == world.is_hands_on
+    and @is_hands_on == world.clock.is_hands_on
 }
 
 // Its verdict, or none if it was written by hand.
