@@ -8,8 +8,8 @@ import ./rules/gauge { keeps_coat, thickness }
 import ./rules/grid { Cell, Face, cell_count }
 import ./rules/reach { Stuff }
 import ./world {
-  World, ends_gesture, is_marked_or_harmless, is_same_but_for_undo, keeps_undo,
-  leaves_no_unseen_trace, notes_meddling, step_seconds, stirring_reach,
+  World, ends_gesture, is_marked_or_harmless, is_same_but_for_undo, leaves_no_unseen_trace,
+  notes_meddling, step_seconds, stirring_reach,
 }
 
 pub const rod_radius: F32 = 1.5
@@ -97,8 +97,8 @@ pub fn Hand.press(edit self, edit world: World, tool: Tool, at: Vec2) {
   }
 
   claim if @grip is :eraser(:nothing_yet) { is_same_but_for_undo(old world, world) }
-  claim identical(world.before_gesture, some((old world).snapshot()))
-  claim identical(world.before_stroke, (old world).before_stroke)
+  claim identical(world.history.before_gesture, some((old world).snapshot()))
+  claim identical(world.history.before_stroke, (old world).history.before_stroke)
 
   world.begin_gesture()
   (@at, @travel) = (at, 0)
@@ -123,7 +123,7 @@ pub fn Hand.press(edit self, edit world: World, tool: Tool, at: Vec2) {
 
 pub fn Hand.move(edit self, edit world: World, to: Vec2) {
   claim keeps_coat((old world).bath, world.bath)
-  claim identical(@at, some(to)) and keeps_undo(old world, world)
+  claim identical(@at, some(to)) and identical(world.history, (old world).history)
   claim if old @grip is :nothing { @grip is :nothing and identical(world, old world) }
   claim is_marked_or_harmless(old world, world)
 
@@ -205,7 +205,7 @@ pub fn Hand.takes_only_plastic(self, world: World, tool: Tool) -> Bool {
 // Once the rod has moved, it stirs for as long as it's held, so this is called at each step of the
 // world.
 pub fn Hand.step(edit self, edit world: World) {
-  claim identical(world.bath, (old world).bath) and keeps_undo(old world, world)
+  claim identical(world.bath, (old world).bath) and identical(world.history, (old world).history)
   claim is_marked_or_harmless(old world, world)
   claim old @grip is :rod(_, true) or (identical(self, old self) and identical(world, old world))
   claim identical(world, old world)

@@ -18,16 +18,12 @@ import ./rules/grid { Cell, Face, cell_count }
 import ./setup { Setup }
 import ./world/try_clock { TryClock, steps_per_second }
 
+part world/undo
+
 pub const step_seconds = 1.0 / steps_per_second
 pub const stirring_reach: F32 = 5
 
-// All that undoing a stroke goes back to.
-pub type Snapshot { rig: Rig, bath: Bath, cathode: Cathode, is_altered: Bool }
-  claim @rig.is_shown_by(@bath.tank)
-
 // `is_altered` says whether the rig has been changed since it was hung or set up.
-// `before_gesture` is from the press of a gesture that's under way, and `before_stroke` from that
-// of the last one that changed the rig.
 pub type World {
   pub readonly design: Design,
   pub readonly rig: Rig,
@@ -43,8 +39,7 @@ pub type World {
   pub readonly time: F64 = 0.0,
   pub readonly is_altered: Bool = false,
   pub readonly clock: TryClock = TryClock(),
-  pub readonly before_gesture: Snapshot? = none,
-  pub readonly before_stroke: Snapshot? = none,
+  pub readonly history: History = History {},
 }
   // The bath's rules go by its tank, and the jeweler draws and sees the rig. They never differ.
   claim @rig.is_shown_by(@bath.tank)
@@ -89,7 +84,7 @@ pub spec fn World.is_fresh_from(self, setup: Setup) -> Bool {
     and @design == setup.design
     and @clock.steps == 0
     and not @clock.is_hands_on
-    and @has_nothing_to_undo()
+    and @history.is_empty()
     and every face: Face { @bath.coat[face] == 0 }
 }
 
@@ -127,147 +122,68 @@ pub fn World.rearrange(edit self, take rig: Rig) {
   claim (identical(@rig, rig) and @is_altered and notes_meddling(old self, self, true))
     or (rig.looks_like(@rig) and identical(self, old self))
   claim if rig == old @rig { identical(self, old self) }
-  claim keeps_coat(old @bath, @bath) and keeps_undo(old self, self)
+  claim keeps_coat(old @bath, @bath) and identical(@history, old @history)
   claim leaves_no_unseen_trace(old self, self) and is_marked_or_harmless(old self, self)
 
-  is_as_pressed = @before_gesture is not some(pressed) or rig.looks_like(pressed.rig)
+  is_as_pressed = @history.before_gesture is not some(pressed) or rig.looks_like(pressed.rig)
   if rig == @rig or (is_as_pressed and rig.looks_like(@rig)) { return }
   @is_altered = true
   @clock.mark_hands_on()
-  @put_in(rig)
+  @put_in(:bare(rig))
 }
 
-fn World.put_in(edit self, take rig: Rig) {
-  @bath.rearrange(rig.tank())
-  @outline = outline.trace(rig, @bath.tank)
-  @rig = rig
-  @fit_physics()
-}
+// A rig's outline is bare where it's new, but one that comes back from a snapshot brings its coat.
+type Incoming = bare(Rig) | coated(Snapshot)
 
-fn World.fit_physics(edit self) {
+fn World.put_in(edit self, take incoming: Incoming) {
+  match take incoming {
+    :bare(rig) => {
+      @bath.rearrange(rig.tank())
+      @rig = rig
+    }
+    :coated(earlier) => {
+      returned = @bath.put_back(earlier.bath)
+      @cathode.put_back(earlier.cathode, earlier.bath, returned)
+      @rig = earlier.rig
+    }
+  }
+
+  @outline = outline.trace(@rig, @bath.tank)
   @anodes = anodes.find(@rig, @bath.tank)
   @cathode.forget_bare_faces(@bath)
   @field.fit(@bath.tank)
   @flow.fit(@bath.tank)
 }
 
-pub fn World.snapshot(self) -> Snapshot {
-  Snapshot { rig: @rig, bath: @bath, cathode: @cathode, is_altered: @is_altered }
-}
-
-pub spec fn World.has_nothing_to_undo(self) -> Bool {
-  @before_gesture is none and @before_stroke is none
-}
-
-// An undo would go back to just what it would have.
-pub spec fn keeps_undo(before: World, after: World) -> Bool {
-  identical(after.before_gesture, before.before_gesture)
-    and identical(after.before_stroke, before.before_stroke)
-}
-
 // Nothing has changed, except perhaps what an undo would go back to.
 pub spec fn is_same_but_for_undo(before: World, after: World) -> Bool {
-  identical(after, World {
-    ..before,
-    before_gesture: after.before_gesture,
-    before_stroke: after.before_stroke,
-  })
+  identical(after, World { ..before, history: after.history })
 }
 
 // Until a gesture changes a cell, edge, wire or bar, it leaves no trace. The coat, "Hands-on", the
 // question before starting over and what's saved all go by the world.
 pub spec fn leaves_no_unseen_trace(before: World, after: World) -> Bool {
-  is_as_pressed = before.before_gesture is not some(pressed) or after.rig.looks_like(pressed.rig)
+  is_as_pressed =
+    before.history.before_gesture is not some(pressed) or after.rig.looks_like(pressed.rig)
   if is_as_pressed and after.rig.looks_like(before.rig) { is_same_but_for_undo(before, after) }
 }
 
 // The gesture is over. It's the stroke to undo if it changed the rig, and if not, the last one is.
 pub spec fn ends_gesture(before: World, after: World) -> Bool {
-  is_stroke = before.before_gesture is some(pressed) and not after.rig.looks_like(pressed.rig)
-  after.before_gesture is none
-    and identical(
-      after.before_stroke,
-      if is_stroke { before.before_gesture } else { before.before_stroke },
-    )
-}
-
-pub fn World.begin_gesture(edit self) { @before_gesture = @snapshot() }
-
-pub fn World.end_gesture(edit self) {
-  claim ends_gesture(old self, self) and is_same_but_for_undo(old self, self)
-
-  if @before_gesture.take() is some(before) and not @rig.looks_like(before.rig) {
-    @before_stroke = before
-  }
-}
-
-pub fn World.can_undo(self) -> Bool { @before_stroke is not none and @before_gesture is none }
-
-// Outline that returns has no more than it had at the press. Unless the copper has run out, it has
-// just that, as thick and as rough.
-spec fn brings_back_coat(pressed: Snapshot, before: World, after: World) -> Bool {
-  every face: Face {
-    (had, has) = (pressed.bath.coat[face], after.bath.coat[face])
-    if not before.bath.tank.is_outline(face) {
-      has <= had
-        and if not after.bath.is_drained() {
-          has == had
-            and thickness(after.bath, face) == thickness(pressed.bath, face)
-            and (had == 0 or identical(after.cathode.growth[face], pressed.cathode.growth[face]))
-        }
-    }
-  }
-}
-
-// Outline that was there and still is has the same copper, as thick and as rough.
-spec fn spares_other_coat(before: World, after: World) -> Bool {
-  every face: Face {
-    had = before.bath.coat[face]
-    if before.bath.tank.is_outline(face) and after.bath.tank.is_outline(face) {
-      after.bath.coat[face] == had
-        and thickness(after.bath, face) == thickness(before.bath, face)
-        and (had == 0 or identical(after.cathode.growth[face], before.cathode.growth[face]))
-    }
-  }
-}
-
-// Takes back the last stroke. Returns false if it can't just now.
-pub fn World.undo(edit self) -> ignorable Bool {
-  claim result == (old self).can_undo()
-  claim if result { @has_nothing_to_undo() } else { identical(self, old self) }
-  claim if result and old @before_stroke is some(pressed) {
-    identical(@rig, pressed.rig)
-      and @is_altered == pressed.is_altered
-      and brings_back_coat(pressed, old self, self)
-  }
-
-  // It isn't a rewind.
-  claim spares_other_coat(old self, self)
-  claim notes_meddling(old self, self, result) and is_marked_or_harmless(old self, self)
-  claim @knobs == old @knobs and @design == old @design
-  claim @bath.is_switched_on == (old @bath).is_switched_on
-
-  if @before_gesture is not none { return false }
-  before = @before_stroke.take() else return false
-
-  @clock.mark_hands_on()
-  @is_altered = before.is_altered
-  returned = @bath.put_back(before.bath)
-  @cathode.put_back(before.cathode, before.bath, returned)
-  @outline = outline.trace(before.rig, @bath.tank)
-  @rig = before.rig
-  @fit_physics()
-  true
+  (was, now) = (before.history, after.history)
+  is_stroke = was.before_gesture is some(pressed) and not after.rig.looks_like(pressed.rig)
+  now.before_gesture is none
+    and identical(now.before_stroke, if is_stroke { was.before_gesture } else { was.before_stroke })
 }
 
 // Begins another try with the same rig, and the same copper.
 pub fn World.strip(edit self) {
   claim every face: Face { @bath.coat[face] == 0 }
   claim identical(@rig, old @rig)
-  claim @clock.steps == 0 and not @clock.is_hands_on and @has_nothing_to_undo()
+  claim @clock.steps == 0 and not @clock.is_hands_on and @history.is_empty()
 
   @clock = TryClock()
-  (@before_gesture, @before_stroke) = (none, none)
+  @history = History {}
   @bath.strip()
   @bath.repay()
   @bath.mix()
@@ -285,7 +201,7 @@ pub fn World.set_up(edit self, setup: Setup) {
   claim @is_fresh_from(setup) and not @is_altered
   claim @bath.is_switched_on == (old @bath).is_switched_on
 
-  @put_in(setup.rig)
+  @put_in(:bare(setup.rig))
   (@design, @knobs, @is_altered) = (setup.design, setup.knobs, false)
   @strip()
   @start_current()
@@ -327,7 +243,7 @@ pub fn World.point_on(self, face: Face) -> Point? {
 pub fn World.set_supply(edit self, is_on: Bool) {
   claim @bath.is_switched_on == is_on and @bath.coat == (old @bath).coat
   claim notes_meddling(old self, self, is_on and not (old @bath).is_switched_on)
-  claim keeps_undo(old self, self)
+  claim identical(@history, old @history)
 
   // No coat grows while it's off.
   claim not is_on or is_marked_or_harmless(old self, self)
@@ -338,7 +254,7 @@ pub fn World.set_supply(edit self, is_on: Bool) {
 
 pub fn World.turn(edit self, knobs: Knobs) {
   claim @knobs == knobs and identical(@bath, old @bath)
-  claim notes_meddling(old self, self, knobs != old @knobs) and keeps_undo(old self, self)
+  claim notes_meddling(old self, self, knobs != old @knobs) and identical(@history, old @history)
   claim is_marked_or_harmless(old self, self)
 
   if knobs != @knobs { @clock.mark_hands_on() }
@@ -359,7 +275,7 @@ pub fn World.step(edit self) {
   claim (old @bath).is_switched_on or @bath.bars == (old @bath).bars
   claim identical(@rig, old @rig) and @bath.is_switched_on == (old @bath).is_switched_on
   claim @clock.steps == old @clock.steps + if @bath.is_switched_on { 1 } else { 0 }
-  claim @clock.is_hands_on == old @clock.is_hands_on and keeps_undo(old self, self)
+  claim @clock.is_hands_on == old @clock.is_hands_on and identical(@history, old @history)
 
   @time += step_seconds
   if @bath.is_switched_on { @clock.tick() }

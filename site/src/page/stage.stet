@@ -123,7 +123,8 @@ fn obey(order: Order, edit world: World, edit hand: Hand) {
   // No gesture goes on into a rig that it didn't begin on. The world refuses an undo during one.
   claim match order {
     :press(_) | :move(_) | :undo => true
-    :release | :hang(_) | :set_up(_) => hand.grip is :nothing and world.before_gesture is none
+    :release | :hang(_) | :set_up(_) =>
+      hand.grip is :nothing and world.history.before_gesture is none
     else => identical(world.rig, (old world).rig)
   }
 
