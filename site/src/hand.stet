@@ -8,8 +8,8 @@ import ./rules/gauge { keeps_coat, thickness }
 import ./rules/grid { Cell, Face, cell_count }
 import ./rules/reach { Stuff }
 import ./world {
-  World, ends_gesture, is_marked_or_harmless, is_same_but_for_undo, leaves_no_unseen_trace,
-  notes_meddling, step_seconds, stirring_reach,
+  World, is_untouched, is_untouched_or_hands_on, is_untouched_unless_rig_changes,
+  marks_hands_on_just_if, remembers_last_stroke, step_seconds, stirring_reach,
 }
 
 pub const rod_radius: F32 = 1.5
@@ -83,8 +83,8 @@ spec fn has_erased(before: World, after: World, erasing: Erasing, from: Vec2, to
 
 pub fn Hand.press(edit self, edit world: World, tool: Tool, at: Vec2) {
   claim keeps_coat((old world).bath, world.bath)
-  claim if world.rig.looks_like((old world).rig) { is_same_but_for_undo(old world, world) }
-  claim is_marked_or_harmless(old world, world)
+  claim if world.rig.looks_like((old world).rig) { is_untouched(old world, world) }
+  claim is_untouched_or_hands_on(old world, world)
   claim identical(@at, some(at)) and @grip is not :rod(_, true)
   claim if tool == :erase and reaches(old world, :plastic, at, at) {
     spares_pendant(old world, world)
@@ -96,7 +96,7 @@ pub fn Hand.press(edit self, edit world: World, tool: Tool, at: Vec2) {
     @grip == :eraser(erasing) and has_erased(old world, world, erasing, at, at)
   }
 
-  claim if @grip is :eraser(:nothing_yet) { is_same_but_for_undo(old world, world) }
+  claim if @grip is :eraser(:nothing_yet) { is_untouched(old world, world) }
   claim identical(world.history.before_gesture, some((old world).snapshot()))
   claim identical(world.history.before_stroke, (old world).history.before_stroke)
 
@@ -125,7 +125,7 @@ pub fn Hand.move(edit self, edit world: World, to: Vec2) {
   claim keeps_coat((old world).bath, world.bath)
   claim identical(@at, some(to)) and identical(world.history, (old world).history)
   claim if old @grip is :nothing { @grip is :nothing and identical(world, old world) }
-  claim is_marked_or_harmless(old world, world)
+  claim is_untouched_or_hands_on(old world, world)
 
   // The eraser keeps to what it has settled on.
   spec start = (old @at) else to
@@ -142,9 +142,9 @@ pub fn Hand.move(edit self, edit world: World, to: Vec2) {
   spec is_stir =
     old @grip is :rod(..) and to != start and (old world).has_solution_near(start, to, rod_radius)
   claim if is_stir {
-    notes_meddling(old world, world, true)
+    marks_hands_on_just_if(old world, world, true)
   } else {
-    leaves_no_unseen_trace(old world, world)
+    is_untouched_unless_rig_changes(old world, world)
   }
 
   claim if old @grip is :rod(_, had_moved) {
@@ -175,9 +175,10 @@ pub fn Hand.move(edit self, edit world: World, to: Vec2) {
 
 pub fn Hand.release(edit self, edit world: World) {
   claim keeps_coat((old world).bath, world.bath)
-  claim if old @grip is :nothing | :eraser(_) { is_same_but_for_undo(old world, world) }
-  claim ends_gesture(old world, world) and leaves_no_unseen_trace(old world, world)
-  claim is_marked_or_harmless(old world, world)
+  claim if old @grip is :nothing | :eraser(_) { is_untouched(old world, world) }
+  claim remembers_last_stroke(old world, world)
+    and is_untouched_unless_rig_changes(old world, world)
+  claim is_untouched_or_hands_on(old world, world)
 
   match replace(edit @grip, :nothing) {
     :bar(id, _, _) if @travel < 1 => turn_bar(edit world, id)
@@ -206,7 +207,7 @@ pub fn Hand.takes_only_plastic(self, world: World, tool: Tool) -> Bool {
 // world.
 pub fn Hand.step(edit self, edit world: World) {
   claim identical(world.bath, (old world).bath) and identical(world.history, (old world).history)
-  claim is_marked_or_harmless(old world, world)
+  claim is_untouched_or_hands_on(old world, world)
   claim old @grip is :rod(_, true) or (identical(self, old self) and identical(world, old world))
   claim identical(world, old world)
     or (@grip is :rod(at, _) and (old world).has_solution_near(at, at, stirring_reach))

@@ -18,6 +18,7 @@ import ./rules/grid { Cell, Face, cell_count }
 import ./setup { Setup }
 import ./world/try_clock { TryClock, steps_per_second }
 
+part world/relations
 part world/undo
 
 pub const step_seconds = 1.0 / steps_per_second
@@ -96,21 +97,9 @@ fn World.start_current(edit self) {
   for _ in 0..120 { @move_ions(0.08) }
 }
 
-// The clock is as it was, and a change makes the try hands-on if that had started.
-pub spec fn notes_meddling(before: World, after: World, has_meddled: Bool) -> Bool {
-  after.clock.steps == before.clock.steps
-    and after.clock.is_hands_on
-      == (before.clock.is_hands_on or (has_meddled and before.clock.steps > 0))
-}
-
-// Once the clock has started, whatever could change how the coat grows makes the try hands-on.
-pub spec fn is_marked_or_harmless(before: World, after: World) -> Bool {
-  before.clock.steps == 0 or after.clock.is_hands_on or is_same_but_for_undo(before, after)
-}
-
 // The jeweler has done something that the rig and the knobs alone wouldn't repeat.
 pub fn World.meddle(edit self) {
-  claim notes_meddling(old self, self, true)
+  claim marks_hands_on_just_if(old self, self, true)
   claim identical(self, World { ..old self, clock: @clock })
 
   @clock.mark_hands_on()
@@ -119,11 +108,11 @@ pub fn World.meddle(edit self) {
 // A brush that finds no room still changes the distances far from any edge, which the plating would
 // feel. So those are only taken as part of a stroke that has changed something else.
 pub fn World.rearrange(edit self, take rig: Rig) {
-  claim (identical(@rig, rig) and @is_altered and notes_meddling(old self, self, true))
+  claim (identical(@rig, rig) and @is_altered and marks_hands_on_just_if(old self, self, true))
     or (rig.looks_like(@rig) and identical(self, old self))
   claim if rig == old @rig { identical(self, old self) }
   claim keeps_coat(old @bath, @bath) and identical(@history, old @history)
-  claim leaves_no_unseen_trace(old self, self) and is_marked_or_harmless(old self, self)
+  claim is_untouched_unless_rig_changes(old self, self) and is_untouched_or_hands_on(old self, self)
 
   is_as_pressed = @history.before_gesture is not some(pressed) or rig.looks_like(pressed.rig)
   if rig == @rig or (is_as_pressed and rig.looks_like(@rig)) { return }
@@ -153,27 +142,6 @@ fn World.put_in(edit self, take incoming: Incoming) {
   @cathode.forget_bare_faces(@bath)
   @field.fit(@bath.tank)
   @flow.fit(@bath.tank)
-}
-
-// Nothing has changed, except perhaps what an undo would go back to.
-pub spec fn is_same_but_for_undo(before: World, after: World) -> Bool {
-  identical(after, World { ..before, history: after.history })
-}
-
-// Until a gesture changes a cell, edge, wire or bar, it leaves no trace. The coat, "Hands-on", the
-// question before starting over and what's saved all go by the world.
-pub spec fn leaves_no_unseen_trace(before: World, after: World) -> Bool {
-  is_as_pressed =
-    before.history.before_gesture is not some(pressed) or after.rig.looks_like(pressed.rig)
-  if is_as_pressed and after.rig.looks_like(before.rig) { is_same_but_for_undo(before, after) }
-}
-
-// The gesture is over. It's the stroke to undo if it changed the rig, and if not, the last one is.
-pub spec fn ends_gesture(before: World, after: World) -> Bool {
-  (was, now) = (before.history, after.history)
-  is_stroke = was.before_gesture is some(pressed) and not after.rig.looks_like(pressed.rig)
-  now.before_gesture is none
-    and identical(now.before_stroke, if is_stroke { was.before_gesture } else { was.before_stroke })
 }
 
 // Begins another try with the same rig, and the same copper.
@@ -225,7 +193,7 @@ pub fn World.has_solution_near(self, from: Vec2, to: Vec2, reach: F32) -> Bool {
 // Drags the solution round a place toward a velocity, if there's any there.
 pub fn World.stir(edit self, at: Vec2, velocity: Vec2) {
   spec is_felt = (old self).has_solution_near(at, at, stirring_reach)
-  claim notes_meddling(old self, self, is_felt) and (is_felt or identical(self, old self))
+  claim marks_hands_on_just_if(old self, self, is_felt) and (is_felt or identical(self, old self))
   claim identical(self, World { ..old self, flow: @flow, clock: @clock })
 
   if not @has_solution_near(at, at, stirring_reach) { return }
@@ -242,11 +210,11 @@ pub fn World.point_on(self, face: Face) -> Point? {
 // The solution recovers while the supply is off, which the clock doesn't show.
 pub fn World.set_supply(edit self, is_on: Bool) {
   claim @bath.is_switched_on == is_on and @bath.coat == (old @bath).coat
-  claim notes_meddling(old self, self, is_on and not (old @bath).is_switched_on)
+  claim marks_hands_on_just_if(old self, self, is_on and not (old @bath).is_switched_on)
   claim identical(@history, old @history)
 
   // No coat grows while it's off.
-  claim not is_on or is_marked_or_harmless(old self, self)
+  claim not is_on or is_untouched_or_hands_on(old self, self)
 
   if is_on and not @bath.is_switched_on { @clock.mark_hands_on() }
   @bath.is_switched_on = is_on
@@ -254,8 +222,9 @@ pub fn World.set_supply(edit self, is_on: Bool) {
 
 pub fn World.turn(edit self, knobs: Knobs) {
   claim @knobs == knobs and identical(@bath, old @bath)
-  claim notes_meddling(old self, self, knobs != old @knobs) and identical(@history, old @history)
-  claim is_marked_or_harmless(old self, self)
+  claim marks_hands_on_just_if(old self, self, knobs != old @knobs)
+    and identical(@history, old @history)
+  claim is_untouched_or_hands_on(old self, self)
 
   if knobs != @knobs { @clock.mark_hands_on() }
   @knobs = knobs

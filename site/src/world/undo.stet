@@ -21,7 +21,7 @@ pub fn World.snapshot(self) -> Snapshot {
 pub fn World.begin_gesture(edit self) { @history.before_gesture = @snapshot() }
 
 pub fn World.end_gesture(edit self) {
-  claim ends_gesture(old self, self) and is_same_but_for_undo(old self, self)
+  claim remembers_last_stroke(old self, self) and is_untouched(old self, self)
 
   if @history.before_gesture.take() is some(before) and not @rig.looks_like(before.rig) {
     @history.before_stroke = before
@@ -44,7 +44,7 @@ pub fn World.undo(edit self) -> ignorable Bool {
 
   // It isn't a rewind.
   claim spares_other_coat(old self, self)
-  claim notes_meddling(old self, self, result) and is_marked_or_harmless(old self, self)
+  claim marks_hands_on_just_if(old self, self, result) and is_untouched_or_hands_on(old self, self)
   claim @knobs == old @knobs and @design == old @design
   claim @bath.is_switched_on == (old @bath).is_switched_on
 
