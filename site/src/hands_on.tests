@@ -102,6 +102,9 @@ test "a gesture that never changes a cell, edge, wire or bar leaves no trace" (
     if drawing_of(world) != drawing_of(alone) { is_changed = true }
     expect (world.clock.is_hands_on, world.is_altered) == (is_changed, is_changed)
     expect is_changed or world == alone
+
+    // The page saves only a rig that looks different, so no gesture may leave any other difference.
+    expect world.rig.looks_like(alone.rig) == (world.rig == alone.rig)
   }
 }
 

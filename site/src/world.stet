@@ -105,8 +105,6 @@ pub fn World.meddle(edit self) {
   @clock.mark_hands_on()
 }
 
-// A brush that finds no room still changes the distances far from any edge, which the plating would
-// feel. So those are only taken as part of a stroke that has changed something else.
 pub fn World.rearrange(edit self, take rig: Rig) {
   claim (identical(@rig, rig) and @is_altered and marks_hands_on_just_if(old self, self, true))
     or (rig.looks_like(@rig) and identical(self, old self))
@@ -114,11 +112,17 @@ pub fn World.rearrange(edit self, take rig: Rig) {
   claim keeps_coat(old @bath, @bath) and identical(@history, old @history)
   claim is_untouched_unless_rig_changes(old self, self) and is_untouched_or_hands_on(old self, self)
 
-  is_as_pressed = @history.before_gesture is not some(pressed) or rig.looks_like(pressed.rig)
-  if rig == @rig or (is_as_pressed and rig.looks_like(@rig)) { return }
+  if not @is_changed_by(rig) { return }
   @is_altered = true
   @clock.mark_hands_on()
   @put_in(:bare(rig))
+}
+
+// A brush that finds no room still shifts the distances far from any edge. Alone, that's no change,
+// and is dropped so that the plating can't feel it. But a stroke that has changed the rig keeps all
+// that it does, which is how it smooths a seam.
+fn World.is_changed_by(self, rig: Rig) -> Bool {
+  if @history.is_stroke(rig) { rig != @rig } else { not rig.looks_like(@rig) }
 }
 
 // A rig's outline is bare where it's new, but one that comes back from a snapshot brings its coat.

@@ -46,7 +46,9 @@ pub fn keep(world: World) {
 
 // A stir or a stray tap mustn't save this rig over one that another tab has drawn since.
 pub fn keep_if_changed(world: World) {
-  if world.rig != @kept.setup.rig or world.is_altered != @kept.is_altered { keep(world) }
+  if not world.rig.looks_like(@kept.setup.rig) or world.is_altered != @kept.is_altered {
+    keep(world)
+  }
 }
 
 // A knob can be turned while the other hand is drawing, so this leaves the rig alone.

@@ -220,7 +220,8 @@ pub fn Rig.move_bar(edit self, id: BarId, wanted: Bar) -> Bool {
 
 // ## Reading it
 
-// Whether two rigs have the same cells, edges, bars and wires.
+// Whether two rigs have the same cells, edges, bars and wires. Ask this to learn whether the rig
+// has changed, and not `==`, which also compares distances that are far from any edge.
 pub fn Rig.looks_like(self, other: Rig) -> Bool {
   claim if self == other { result }
   claim if result {

@@ -14,6 +14,11 @@ pub type History {
 
 pub spec fn History.is_empty(self) -> Bool { @before_gesture is none and @before_stroke is none }
 
+// Whether a gesture is under way, and this rig is a change from the one at its press.
+fn History.is_stroke(self, rig: Rig) -> Bool {
+  @before_gesture is some(pressed) and not rig.looks_like(pressed.rig)
+}
+
 pub fn World.snapshot(self) -> Snapshot {
   Snapshot { rig: @rig, bath: @bath, cathode: @cathode, is_altered: @is_altered }
 }
@@ -23,9 +28,8 @@ pub fn World.begin_gesture(edit self) { @history.before_gesture = @snapshot() }
 pub fn World.end_gesture(edit self) {
   claim remembers_last_stroke(old self, self) and is_untouched(old self, self)
 
-  if @history.before_gesture.take() is some(before) and not @rig.looks_like(before.rig) {
-    @history.before_stroke = before
-  }
+  if @history.is_stroke(@rig) { @history.before_stroke = @history.before_gesture.take() }
+  @history.before_gesture = none
 }
 
 pub fn World.can_undo(self) -> Bool {
