@@ -20,7 +20,8 @@ spec fn is_covered_all_over(bath: Bath) -> Bool {
   }
 }
 
-// `judged` has each shape that has had a verdict since the clock was last zeroed.
+// `was_covered` is whether the last step left the pendant covered all over. `judged` has each shape
+// that has had a verdict since the clock was last zeroed.
 pub type Judge { was_covered: Bool = false, judged: Set<Silver> = Set() }
 
 pub fn Judge.new() -> Judge {
@@ -49,6 +50,7 @@ pub fn Judge.step(edit self, edit world: World) -> Int? {
   claim (result is not none)
     == (is_covered_all_over(world.bath) and (is_short or not (old @was_covered or has_had_one)))
   claim result is none or result == gauge.survey(world.bath, extent: :whole)?.evenness()
+  claim if result is some(evenness) { 0 <= evenness <= 100 }
   claim @was_covered == is_covered_all_over(world.bath)
   claim every shape: Silver {
     @judged.has(shape)
@@ -58,39 +60,29 @@ pub fn Judge.step(edit self, edit world: World) -> Int? {
   // Only plating that makes up a shortfall can get a shape a second verdict.
   claim if has_had_one and result is not none { is_short and (old world).bath.is_switched_on }
 
-  if world.clock.steps == 0 { @judged = Set() }
-
-  // Only a gesture or an undo can have changed the outline since the last step.
-  @was_covered = is_covered(world) and (@was_covered or @judged.has(world.rig.metal.cells()))
+  if not world.clock.has_started() { @judged = Set() }
+  is_due = @is_verdict_due(world)
   world.step()
-  evenness = try @follow(world)
+  @was_covered = is_covered(world)
+  if not (is_due and @was_covered) { return none }
+
   _ = @judged.add(world.rig.metal.cells())
-  evenness
+  gauge.survey(world.bath, extent: :whole)?.evenness()
 }
 
-// Returns the evenness if the goal has just been reached, and not again until it has been lost.
-fn Judge.inspect(edit self, bath: Bath) -> Int? {
-  claim (result is not none) == (is_covered_all_over(bath) and not old @was_covered)
-  claim @was_covered == is_covered_all_over(bath)
-  claim result is none or result == gauge.survey(bath, extent: :whole)?.evenness()
-  claim if result is some(evenness) { 0 <= evenness <= 100 }
+// Whether there's to be a verdict, if the next step ends with the pendant covered.
+fn Judge.is_verdict_due(self, world: World) -> Bool {
+  // Plating that makes up a shortfall always earns one.
+  if not is_covered(world) { return true }
 
-  survey = gauge.survey(bath, extent: :whole)
-  is_covered = survey is some(found) and found.thinnest.nanometers >= goal_nanometers
-  was_covered = replace(edit @was_covered, is_covered)
-  if was_covered or not is_covered { return none }
-  survey?.evenness()
+  // A pendant that has stayed covered has done nothing new.
+  if @was_covered { return false }
+
+  // A gesture or an undo has covered it since the last step, which earns a shape only its first.
+  not @judged.has(world.rig.metal.cells())
 }
 
-// The same, but quick enough for every step, so that fast forward doesn't make a verdict late.
-fn Judge.follow(edit self, world: World) -> Int? {
-  claim (result is not none) == (is_covered_all_over(world.bath) and not old @was_covered)
-  claim @was_covered == is_covered_all_over(world.bath)
-  claim result is none or result == gauge.survey(world.bath, extent: :whole)?.evenness()
-
-  if is_covered(world) == @was_covered { none } else { @inspect(world.bath) }
-}
-
+// This is quick enough for every step, as a survey isn't, so fast forward makes no verdict late.
 fn is_covered(world: World) -> Bool {
   claim result == is_covered_all_over(world.bath)
 

@@ -1,34 +1,54 @@
-import shading { vec2 }
+import shading { Vec2, vec2 }
 import ./jeweler {
-  careful_rig, change_rig, plate_to_verdict, point_at, run_for, star_tip, survey_of,
+  careful_rig, change_rig, drag, plate_to_verdict, point_at, run_for, star_tip, survey_of,
 }
 import ./rig/designs { Design }
-import ./rules/sketch { at, settle_on, tank_of }
-import ./world { World }
+import ./rig/geometry { center_of }
+import ./rig/outline { Point }
+import ./world { World, coat_wall }
 
-// Gives a speck of metal the thinnest coat on its left side, and the thickest on its other three.
-fn coat_speck(edit bath: Bath, speck: grid.Cell, thinnest: Size, thickest: Size) {
-  for side in 0..4 {
-    face = grid.face_of(speck, side)
-    grains = gauge.grains_per_nanometer * if side == grid.west { thinnest } else { thickest }
-    bath.dissolve(0, grid.beyond(face) else panic("no cell"), grains)
-    _ = settle_on(edit bath, face, grains)
+const dot = vec2(72, 37)
+const spare = vec2(90, 37)
+
+fn draw_wired_dot(edit world: World, at: Vec2) {
+  change_rig(edit world, (edit rig) => {
+    rig.draw_metal(at, at)
+    rig.toggle_clip(at)
+  })
+}
+
+// A dot whose clock has started. The supply is off, so it has just the coat that a test gives it.
+fn resting_dot() -> World {
+  var world = World(:blank)
+  world.step()
+  world.set_supply(false)
+  draw_wired_dot(edit world, dot)
+  world
+}
+
+fn is_leftmost(point: Point, center: Vec2) -> Bool { point.at.x < center.x - 1.5 }
+
+// Gives a dot the thinnest coat on its leftmost walls, and the thickest on the rest.
+fn coat_dot(edit world: World, center: Vec2, thinnest: Int, thickest: Int) {
+  for point in world.outline.filter(point => (point.at - center).length() < 3) {
+    coat_wall(edit world, point, if is_leftmost(point, center) { thinnest } else { thickest })
   }
 }
 
-fn coat_of(thinnest: Size, thickest: Size) -> Bath {
-  var bath = Bath(tank_of(["", ".@"]))
-  coat_speck(edit bath, at(1, 1), thinnest, thickest)
-  bath
-}
-
 test "each try is judged once, when its thinnest spot gets to 10 microns" {
-  var judge = Judge()
-  expect judge.inspect(Bath(tank_of([]))) is none and judge.inspect(coat_of(9_999, 40_000)) is none
-  expect judge.inspect(coat_of(10_000, 40_000)) == 25
-  expect judge.inspect(coat_of(11_000, 41_000)) is none
-  expect judge.inspect(coat_of(0, 0)) is none
-  expect judge.inspect(coat_of(10_000, 20_000)) == 50
+  var empty = World(:blank), world = resting_dot(), judge = Judge()
+  expect judge.step(edit empty) is none
+  coat_dot(edit world, dot, 9_999, 40_000)
+  expect judge.step(edit world) is none
+  coat_dot(edit world, dot, 10_000, 40_000)
+  expect judge.step(edit world) == 25
+  coat_dot(edit world, dot, 11_000, 41_000)
+  expect judge.step(edit world) is none
+
+  world.strip()
+  expect judge.step(edit world) is none
+  coat_dot(edit world, dot, 10_000, 20_000)
+  expect judge.step(edit world) == 50
 }
 
 expect [14, 15, 35, 55].map(evenness => rank_for(evenness))
@@ -94,40 +114,78 @@ test "a tip that's masked once it has its coat is fair, and counts toward the ev
 }
 
 test "the evenness counts a thinnest or a thickest spot that's under plastic" {
-  var bath = coat_of(10_000, 40_000), judge = Judge()
-  bath.rearrange(tank_of(each(["...", "=@.", "..."], [".=.", ".@=", ".=."], ["===", "=@=", "==="])))
-  expect judge.inspect(bath) == 25
+  var world = resting_dot(), judge = Judge()
+  coat_dot(edit world, dot, 10_000, 40_000)
+  (hides_thin, hides_thick) = each((true, false), (false, true), (true, true))
+  masked =
+    world.outline.filter(point => if is_leftmost(point, dot) { hides_thin } else { hides_thick })
+  change_rig(edit world, (edit rig) => {
+    for point in masked {
+      rig.draw_plastic(center_of(point.outside), center_of(point.outside))
+    }
+  })
+
+  expect masked.size > 0 and masked.all(point => not world.bath.tank.is_exposed(point.face))
+  expect judge.step(edit world) == 25
 }
 
 test "there's a verdict on the silver that's left, once a spare piece has been erased" {
-  var bath = coat_of(10_000, 40_000), judge = Judge()
-  bath.rearrange(tank_of(["", ".@.@"]))
-  expect judge.inspect(bath) is none
-  bath.rearrange(tank_of(["", ".@"]))
-  expect judge.inspect(bath) == 25
+  var world = resting_dot(), judge = Judge()
+  coat_dot(edit world, dot, 10_000, 40_000)
+  draw_wired_dot(edit world, spare)
+  expect judge.step(edit world) is none
+  drag(edit world, :erase, [spare])
+  expect judge.step(edit world) == 25
 }
 
 test "silver that's left when a judged piece is erased whole needs a try of its own" {
-  var bath = coat_of(10_000, 40_000), judge = Judge()
-  bath.rearrange(tank_of(["", ".@.@"]))
-  coat_speck(edit bath, at(3, 1), 10_000, 50_000)
-  expect judge.inspect(bath) == 20
-  bath.rearrange(tank_of(["", ".@"]))
-  expect judge.inspect(bath) is none
-  expect judge.inspect(coat_of(0, 0)) is none and judge.inspect(coat_of(10_000, 40_000)) == 25
+  var world = resting_dot(), judge = Judge()
+  draw_wired_dot(edit world, spare)
+  coat_dot(edit world, dot, 10_000, 40_000)
+  coat_dot(edit world, spare, 10_000, 50_000)
+  expect judge.step(edit world) == 20
+  drag(edit world, :erase, [spare])
+  expect judge.step(edit world) is none
+
+  world.strip()
+  expect judge.step(edit world) is none
+  coat_dot(edit world, dot, 10_000, 40_000)
+  expect judge.step(edit world) == 25
 }
 
-test "following the world gives the verdict at the very step where a survey would" {
-  var world = World(:blank), quick = Judge(), slow = Judge(), verdicts = 0
-  change_rig(edit world, (edit rig) => {
-    rig.draw_metal(vec2(72, 37), vec2(72, 37))
-    rig.toggle_clip(vec2(72, 37))
-  })
+test "a shape that has had a verdict gets no second from the eraser or an undo" {
+  var world = resting_dot(), judge = Judge()
+  coat_dot(edit world, dot, 10_000, 40_000)
+  expect judge.step(edit world) == 25
+  drag(edit world, :draw, [spare])
+  expect judge.step(edit world) is none and readings.read(world).progress == 0
 
+  if each(true, false) { drag(edit world, :erase, [spare]) } else { world.undo() }
+  expect judge.step(edit world) is none and readings.read(world).progress == goal_nanometers
+}
+
+test "a shape that has had a verdict gets a second when it's plated afresh" {
+  var world = resting_dot(), judge = Judge()
+  coat_dot(edit world, dot, 10_000, 40_000)
+  expect judge.step(edit world) == 25
+  drag(edit world, :erase, [dot])
+  draw_wired_dot(edit world, dot)
+  coat_dot(edit world, dot, 9_999, 20_000)
+
+  world.set_supply(true)
+  expect judge.step(edit world) == 50
+}
+
+test "the verdict comes at the very step where a survey first finds the goal" {
+  var world = World(:blank), judge = Judge(), was_short = true, verdicts = 0
+  draw_wired_dot(edit world, dot)
   for tick in 0..1200 {
     if tick == 600 { world.strip() }
-    verdict = quick.step(edit world)
-    expect verdict == slow.inspect(world.bath)
+    verdict = judge.step(edit world)
+    survey = survey_of(world)
+    is_short = survey.thinnest.nanometers < goal_nanometers
+    expect verdict == if was_short and not is_short { survey.evenness() } else { none }
+    was_short = is_short
     if verdict is not none { verdicts += 1 }
   }
 

@@ -97,6 +97,17 @@ pub fn spend_bars_on(edit world: World, at: Vec2, leaving: Size = 0) {
   }
 }
 
+// Brings one wall's coat up to a thickness, with copper from the bars, whether the supply is on or
+// not.
+pub fn coat_wall(edit world: World, point: Point, nanometers: Int) {
+  was_on = replace(edit world.bath.is_switched_on, true)
+  wanted = (nanometers * gauge.grains_per_nanometer * world.bath.areas[point.face]).ceil_div(100)
+  grains = wanted - world.bath.coat[point.face]
+  world.bath.dissolve(0, point.outside, grains)
+  _ = world.bath.settle([Demand { face: point.face, grains }])
+  world.bath.is_switched_on = was_on
+}
+
 test "when the bars are used up the current stops, and stripping starts it again" {
   var world = World(:star)
   spend_bars_on(edit world, middle + near_tip, leaving: 200_000)
