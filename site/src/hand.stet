@@ -5,14 +5,12 @@ import ./rig/geometry { cell_near }
 import ./rig/rig { Rig, is_under_eraser }
 import ./rules/bath { BarId }
 import ./rules/gauge { keeps_coat, thickness }
-import ./rules/grid { Cell, Face, cell_count }
+import ./rules/grid { Cell, Face }
 import ./rules/reach { Stuff }
 import ./world {
   World, is_untouched, is_untouched_or_hands_on, is_untouched_unless_rig_changes,
-  marks_hands_on_just_if, remembers_last_stroke, step_seconds, stirring_reach,
+  marks_hands_on_just_if, remembers_last_stroke, rod_radius, step_seconds, stirring_reach,
 }
-
-pub const rod_radius: F32 = 1.5
 
 pub type Tool = move | draw | shield | erase | wire
 
@@ -43,11 +41,7 @@ fn reaches(world: World, stuff: Stuff, from: Vec2, to: Vec2) -> Bool {
     world.bath.tank.layout[cell] == stuff and is_under_eraser(cell, from, to)
   }
 
-  for cell in 0..cell_count {
-    if world.bath.tank.layout[cell] == stuff and is_under_eraser(cell, from, to) { return true }
-  }
-
-  false
+  world.bath.tank.has_any(stuff, cell => is_under_eraser(cell, from, to))
 }
 
 // What this movement settles, for a stroke that has reached nothing before it.
@@ -158,7 +152,7 @@ pub fn Hand.move(edit self, edit world: World, to: Vec2) {
     :nothing => {}
     :rod(_, has_moved) => if to != from {
       has_moved = true
-      if world.has_solution_near(from, to, rod_radius) { world.meddle() }
+      world.drag_rod(from, to)
     }
     :bar(id, center, held_at) => drag_bar(edit world, id, center + (to - held_at))
     :pen(path) => {

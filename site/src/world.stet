@@ -14,15 +14,15 @@ import ./rig/outline { Point, is_outline_of }
 import ./rig/rig { Rig }
 import ./rules/bath { Bath, is_connected }
 import ./rules/gauge { keeps_coat, thickness }
-import ./rules/grid { Cell, Face, cell_count }
+import ./rules/grid { Cell, Face }
 import ./setup { Setup }
 import ./world/try_clock { TryClock, steps_per_second }
 
 part world/relations
+part world/stirring
 part world/undo
 
 pub const step_seconds = 1.0 / steps_per_second
-pub const stirring_reach: F32 = 5
 
 // `is_altered` says whether the rig has been changed since it was hung or set up.
 pub type World {
@@ -97,14 +97,6 @@ fn World.start_current(edit self) {
   for _ in 0..120 { @move_ions(0.08) }
 }
 
-// The jeweler has done something that the rig and the knobs alone wouldn't repeat.
-pub fn World.meddle(edit self) {
-  claim marks_hands_on_just_if(old self, self, true)
-  claim identical(self, World { ..old self, clock: @clock })
-
-  @clock.mark_hands_on()
-}
-
 pub fn World.rearrange(edit self, take rig: Rig) {
   claim (identical(@rig, rig) and @is_altered and marks_hands_on_just_if(old self, self, true))
     or (rig.looks_like(@rig) and identical(self, old self))
@@ -177,32 +169,6 @@ pub fn World.set_up(edit self, setup: Setup) {
   (@design, @knobs, @is_altered) = (setup.design, setup.knobs, false)
   @strip()
   @start_current()
-}
-
-// Whether there's any solution within `reach` of a line.
-pub fn World.has_solution_near(self, from: Vec2, to: Vec2, reach: F32) -> Bool {
-  claim result == any cell: Cell {
-    @bath.tank.is_wet(cell) and distance_to_segment(center_of(cell), from, to) < reach
-  }
-
-  for cell in 0..cell_count {
-    if @bath.tank.is_wet(cell) and distance_to_segment(center_of(cell), from, to) < reach {
-      return true
-    }
-  }
-
-  false
-}
-
-// Drags the solution round a place toward a velocity, if there's any there.
-pub fn World.stir(edit self, at: Vec2, velocity: Vec2) {
-  spec is_felt = (old self).has_solution_near(at, at, stirring_reach)
-  claim marks_hands_on_just_if(old self, self, is_felt) and (is_felt or identical(self, old self))
-  claim identical(self, World { ..old self, flow: @flow, clock: @clock })
-
-  if not @has_solution_near(at, at, stirring_reach) { return }
-  @clock.mark_hands_on()
-  @flow.push(at, stirring_reach, velocity, 0.3)
 }
 
 pub fn World.point_on(self, face: Face) -> Point? {

@@ -1,11 +1,11 @@
 // The copper bars, and the rails and wires that everything hangs from.
 import shading { Quad, Rgb, Rgba, Vec2, fract, noise, rgb, smoothstep, vec2 }
-import ../hand { Hand, rod_radius }
+import ../hand { Hand }
 import ../physics/bubbles { nozzles, pipe_y }
 import ../rig/bar { Bar, half_length, half_width }
 import ../rig/geometry { center_of, distance_to_box, share_along, tank_size }
 import ../rules/bath { fresh_bar }
-import ../world { World }
+import ../world { World, rod_radius }
 import ./lens { Lens }
 import ./light { brass, copper, polished, rounded, silver }
 

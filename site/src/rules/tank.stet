@@ -4,7 +4,7 @@ import ./grid {
   Cell, Face, beyond, cell_count, columns, east, face_count, neighbor, north, owner, south, touch,
   west,
 }
-import ./reach { Layout, is_joined }
+import ./reach { Layout, Stuff, is_joined }
 
 // The top row of cells is the tank's rim, so the surface is the next one, from wall to wall.
 // Nothing may stand there, which leaves somewhere for the solution to go whatever else is covered.
@@ -99,6 +99,17 @@ fn find_inlets(layout: Layout) -> List<Cell> {
 }
 
 pub fn Tank.is_wet(self, cell: Cell) -> Bool { @layout[cell] is :liquid }
+
+// Whether any cell that's within some reach holds this stuff.
+pub fn Tank.has_any(self, stuff: Stuff, is_in_reach: fn(Cell) -> Bool) -> Bool {
+  claim result == any cell: Cell { @layout[cell] == stuff and is_in_reach(cell) }
+
+  for cell in 0..cell_count {
+    if @layout[cell] == stuff and is_in_reach(cell) { return true }
+  }
+
+  false
+}
 
 // The outline is wherever metal meets anything else.
 pub fn Tank.is_outline(self, face: Face) -> Bool {
