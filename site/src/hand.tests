@@ -4,10 +4,14 @@ import ./jeweler {
   cells_of, drag, run_for, set_voltage, shielded_careful_star, star_tip, survey_of,
 }
 import ./picture/lumps
+import ./rig/bar { Bar }
 import ./rig/designs { Design, middle }
+import ./rig/geometry { cell_near }
 import ./rig/outline { Point }
+import ./rig/rig { Rig }
 import ./rules/gauge
 import ./readings
+import ./rules/grid { Cell }
 
 fn arc(turns: F32) -> List<Vec2> {
   List.filled_by(17, k => middle + direction(F32(k) / 16 * turns * tau) * 12)

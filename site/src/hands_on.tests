@@ -1,6 +1,7 @@
 // What makes a try hands-on, and that one which isn't goes just as it would if left alone.
 import shading { Vec2, vec2 }
-import ./hand { Hand, Tool, bar_under }
+import ./grips/held_bar { bar_under }
+import ./hand { Hand, Tool }
 import ./jeweler { drag, drawing_of, set_voltage }
 import ./rig/designs { Design, middle }
 import ./world { World }

@@ -2,8 +2,8 @@
 import math { tau }
 import shading { direction, vec2 }
 import ./jeweler {
-  are_within_a_fifth, careful_rig, change_rig, coat_at, point_at, run_for, set_air, set_voltage,
-  star_tip, survey_of,
+  are_within_a_fifth, careful_rig, coat_at, point_at, run_for, set_air, set_voltage, star_tip,
+  survey_of,
 }
 import ./readings { goal_nanometers }
 import ./rig/bar { Bar }
@@ -47,7 +47,7 @@ test "a drawing with sharp notches that open every way can be finished" {
   set_time_limit(30m)
   teeth = each(7, 11, 13)
   var world = careful_rig(:blank)
-  change_rig(edit world, (edit rig) => {
+  world.change_rig((edit rig) => {
     rig.fill_metal(List.filled_by(2 * teeth, k => {
       middle + direction(F32(k) / F32(2 * teeth) * tau) * if k % 2 == 0 { 19 } else { 7 }
     }))
@@ -97,7 +97,7 @@ test "shaking a bar on the far side of the tank doesn't feed a pale notch" {
   notch = point_at(world, right_notch).outside
   before = world.bath.dissolved[notch]
   for k in 0..20 {
-    change_rig(edit world, (edit rig) => {
+    world.change_rig((edit rig) => {
       expect rig.move_bar(2, Bar { center: vec2(10.5 + F32(k % 2) * 5, 56) })
     })
   }

@@ -6,7 +6,6 @@ import ./knobs { Air, Knobs, Tenths }
 import ./rig/bar { Bar }
 import ./rig/designs { Design, middle }
 import ./rig/outline { Point }
-import ./rig/rig { Rig }
 import ./rules/gauge { Survey }
 import ./rules/grid { Cell, columns }
 import ./rules/reach { Stuff }
@@ -16,7 +15,7 @@ import ./world { World, step_seconds }
 // Bars all round, a wire on every piece, the lowest voltage, full air and a clean start.
 pub fn careful_rig(design: Design) -> World {
   var world = World(design)
-  change_rig(edit world, (edit rig) => {
+  world.change_rig((edit rig) => {
     for id, center in [vec2(41, 16), vec2(104, 16), vec2(41, 56), vec2(104, 56)] {
       if not rig.move_bar(id, Bar { center }) { panic("a bar doesn't fit") }
     }
@@ -27,12 +26,6 @@ pub fn careful_rig(design: Design) -> World {
   world.turn(Knobs { tenths_of_a_volt: 7, percent_air: 100 })
   world.strip()
   world
-}
-
-pub fn change_rig(edit world: World, change: fn(edit Rig)) {
-  var rig = copy world.rig
-  change(edit rig)
-  world.rearrange(rig)
 }
 
 pub fn drag(edit world: World, tool: Tool, path: [Vec2]) {
@@ -129,7 +122,7 @@ pub const five_shields = [
 
 pub fn shielded_careful_star() -> World {
   var world = careful_rig(:star)
-  change_rig(edit world, (edit rig) => {
+  world.change_rig((edit rig) => {
     for (from, to) in five_shields { rig.draw_plastic(from, to) }
   })
 

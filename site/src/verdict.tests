@@ -1,7 +1,5 @@
 import shading { Vec2, vec2 }
-import ./jeweler {
-  careful_rig, change_rig, drag, plate_to_verdict, point_at, run_for, star_tip, survey_of,
-}
+import ./jeweler { careful_rig, drag, plate_to_verdict, point_at, run_for, star_tip, survey_of }
 import ./rig/designs { Design }
 import ./rig/geometry { center_of }
 import ./rig/outline { Point }
@@ -11,7 +9,7 @@ const dot = vec2(72, 37)
 const spare = vec2(90, 37)
 
 fn draw_wired_dot(edit world: World, at: Vec2) {
-  change_rig(edit world, (edit rig) => {
+  world.change_rig((edit rig) => {
     rig.draw_metal(at, at)
     rig.toggle_clip(at)
   })
@@ -76,7 +74,7 @@ test "with the careful rig, each pendant gets its verdict within six minutes" {
 test "a heart with plastic in its notch gets no verdict" {
   set_time_limit(10m)
   var world = careful_rig(:heart)
-  change_rig(edit world, (edit rig) => rig.draw_plastic(vec2(72.5, 22.5), vec2(72.5, 25)))
+  world.change_rig((edit rig) => rig.draw_plastic(vec2(72.5, 22.5), vec2(72.5, 25)))
   world.strip()
   expect verdict_within(edit world, 120, is_hiding: true) is none
   expect survey_of(world).thinnest.nanometers > 0 and readings.read(world).progress == 0
@@ -86,7 +84,7 @@ test "a star with plastic on all but one arm gets no verdict" {
   set_time_limit(5m)
   var world = careful_rig(:star)
   masked = world.outline.filter(point => (point.at - star_tip(4)).length() > 12)
-  change_rig(edit world, (edit rig) => {
+  world.change_rig((edit rig) => {
     for point in masked { rig.draw_plastic(point.at, point.at + point.normal) }
   })
 
@@ -101,7 +99,7 @@ test "a tip that's masked once it has its coat is fair, and counts toward the ev
   var world = careful_rig(:star)
   run_for(edit world, 35)
   tip = point_at(world, star_tip(4))
-  change_rig(edit world, (edit rig) => rig.draw_plastic(tip.at, tip.at + tip.normal))
+  world.change_rig((edit rig) => rig.draw_plastic(tip.at, tip.at + tip.normal))
   masked = world.outline.filter(point => not world.bath.tank.is_exposed(point.face))
   expect masked.size > 0
     and masked.all(point => thickness(world.bath, point.face) > goal_nanometers)
@@ -119,7 +117,7 @@ test "the evenness counts a thinnest or a thickest spot that's under plastic" {
   (hides_thin, hides_thick) = each((true, false), (false, true), (true, true))
   masked =
     world.outline.filter(point => if is_leftmost(point, dot) { hides_thin } else { hides_thick })
-  change_rig(edit world, (edit rig) => {
+  world.change_rig((edit rig) => {
     for point in masked {
       rig.draw_plastic(center_of(point.outside), center_of(point.outside))
     }

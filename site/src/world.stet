@@ -110,6 +110,12 @@ pub fn World.rearrange(edit self, take rig: Rig) {
   @put_in(:bare(rig))
 }
 
+pub fn World.change_rig(edit self, change: fn(edit Rig)) {
+  var rig = copy @rig
+  change(edit rig)
+  @rearrange(rig)
+}
+
 // A brush that finds no room still shifts the distances far from any edge. Alone, that's no change,
 // and is dropped so that the plating can't feel it. But a stroke that has changed the rig keeps all
 // that it does, which is how it smooths a seam.

@@ -1,5 +1,5 @@
 import shading { vec2 }
-import ./jeweler { change_rig, coat_at, grains_per_second, point_at, run_for, set_air, set_voltage }
+import ./jeweler { coat_at, grains_per_second, point_at, run_for, set_air, set_voltage }
 import ./readings
 import ./rig/designs { middle }
 import ./rig/geometry { cell_near }
@@ -141,7 +141,7 @@ test "the bath stays sane when it's whipped at full voltage, and calms down afte
 // A plaque that fills the tank from its right wall to `left`, in a bath that's just been mixed.
 fn with_plaque(left: F32) -> World {
   var world = World(:blank)
-  change_rig(edit world, (edit rig) => {
+  world.change_rig((edit rig) => {
     rig.fill_metal([vec2(left, 5), vec2(115, 5), vec2(115, 67), vec2(left, 67)])
     rig.toggle_clip(vec2(114, 6))
   })

@@ -1,10 +1,10 @@
 import shading { vec2 }
-import ../jeweler { careful_rig, change_rig, plate_to_verdict, run_for, survey_of }
+import ../jeweler { careful_rig, plate_to_verdict, run_for, survey_of }
 import ../knobs { Knobs }
 
 test "an entry that's written by hand goes by the whole outline, and has no verdict" {
   var world = World(:star)
-  change_rig(edit world, (edit rig) => rig.draw_plastic(vec2(60, 24), vec2(85, 24)))
+  world.change_rig((edit rig) => rig.draw_plastic(vec2(60, 24), vec2(85, 24)))
   world.strip()
   run_for(edit world, 10)
   entry = Entry.of(world, none, 7) else panic("no entry")
@@ -20,7 +20,7 @@ test "an entry that's written by hand goes by the whole outline, and has no verd
 test "any silver can be written down, even if plastic hides it all, but an empty tank can't" {
   var world = World(:blank)
   expect Entry.of(world, none, 0) is none
-  change_rig(edit world, (edit rig) => {
+  world.change_rig((edit rig) => {
     rig.draw_metal(vec2(72, 37), vec2(72, 37))
     for y in 33..=41 { rig.draw_plastic(vec2(66, F32(y)), vec2(78, F32(y))) }
   })

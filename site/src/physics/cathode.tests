@@ -1,5 +1,5 @@
 import shading { vec2 }
-import ../jeweler { are_within_a_fifth, careful_rig, change_rig, set_voltage }
+import ../jeweler { are_within_a_fifth, careful_rig, set_voltage }
 import ../rig/designs { Design }
 import ../rules/tank { surface }
 import ../world { World, step_seconds }
@@ -52,7 +52,7 @@ test "walls that gain alike from fresh solution gain alike from the palest" {
 // moment asks for more than the slit holds, so a wall that was served first would take it all.
 test "the two walls of a slit share its copper, however far apart they are along the outline" {
   var world = World(:blank)
-  change_rig(edit world, (edit rig) => {
+  world.change_rig((edit rig) => {
     for x in [F32(70), 75] {
       rig.draw_metal(vec2(x, 35), vec2(x, 39))
       rig.toggle_clip(vec2(x, 37))

@@ -26,7 +26,7 @@ pub fn rods(world: World, hand: Hand) -> List<Rod> {
 
   rods.extend(rail(negative_rail, black))
   for clip in world.rig.clips { rods.extend(wire(negative_rail, center_of(clip), black)) }
-  if hand.grip is :rod(at, _) { rods.extend(stirring_rod(at)) }
+  if hand.grip is :rod(held) { rods.extend(stirring_rod(held.at)) }
   rods
 }
 

@@ -1,4 +1,3 @@
-import ../jeweler { change_rig }
 import ../rig/designs { Design, middle }
 import ../rig/geometry
 import ../rig/rig { Rig }
@@ -144,7 +143,7 @@ test "a corner is drawn open just while it keeps a piece from its wire" {
   var world = World(:blank), drawn = Likeness(world)
   (upper, lower) = (vec2(58.5, 28.5), vec2(61.5, 31.5))
   corner = 4 * 30 * dots_across + 4 * 60
-  change_rig(edit world, (edit rig) => {
+  world.change_rig((edit rig) => {
     rig.draw_metal(upper, upper)
     rig.draw_metal(lower, lower)
     rig.toggle_clip(upper)
@@ -153,7 +152,7 @@ test "a corner is drawn open just while it keeps a piece from its wire" {
   drawn.follow(world)
   expect not solid_dots(drawn.metal)[corner]
 
-  change_rig(edit world, (edit rig) => rig.toggle_clip(lower))
+  world.change_rig((edit rig) => rig.toggle_clip(lower))
   drawn.follow(world)
   expect solid_dots(drawn.metal)[corner]
 }

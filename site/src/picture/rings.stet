@@ -1,5 +1,6 @@
 // Rings that are drawn over the scene, to point things out.
 import shading { Quad, Rgb, Rgba, Vec2, black, srgb, white }
+import ../grips/held_bar { bar_under }
 import ../hand { Hand, Tool }
 import ../rig/rig { eraser_radius, metal_radius, plastic_radius }
 import ../rules/gauge { Survey }
@@ -14,11 +15,7 @@ pub data Ring { at: Vec2, radius: F32, color: Rgb }
 pub fn for_pointer(world: World, pointer: Hand, tool: Tool) -> Ring? {
   at = try pointer.at
   radius: F32 = match tool {
-    :move => if pointer.grip is :bar(..) or hand.bar_under(world, at) is not none {
-      3.2
-    } else {
-      0.6
-    }
+    :move => if pointer.grip is :bar(..) or bar_under(world, at) is not none { 3.2 } else { 0.6 }
     :draw => metal_radius
     :shield => plastic_radius
     :erase => eraser_radius

@@ -1,9 +1,8 @@
 import shading { vec2 }
-import ../jeweler { change_rig }
 
 fn shielded_star() -> World {
   var world = World(:star)
-  change_rig(edit world, (edit rig) => rig.draw_plastic(vec2(60, 24), vec2(85, 24)))
+  world.change_rig((edit rig) => rig.draw_plastic(vec2(60, 24), vec2(85, 24)))
   world
 }
 
