@@ -109,6 +109,7 @@ pub fn Hand.release(edit self, edit world: World) {
 // Ends a gesture without finishing it, so that moving on or lifting changes nothing.
 pub fn Hand.let_go(edit self) { @grip = :nothing }
 
+// Lets go, and takes the tool off the tank, so that it has no ring.
 pub fn Hand.leave(edit self) { (@at, @grip) = (none, :nothing) }
 
 // Whether this stroke takes only plastic, or a press where the tool hovers would start such a one.

@@ -2,7 +2,6 @@
 import browser
 import gpu
 import graphics
-import shading { Vec2, vec2 }
 import widgets/toasts
 import ../hand { Hand }
 import ../notebook/entry { Silver }
@@ -11,14 +10,13 @@ import ../picture/likeness { Likeness }
 import ../picture/loupe { Loupe }
 import ../picture/scene { Scene }
 import ../readings { Readings }
-import ../rig/designs
-import ../rig/geometry { tank_size }
 import ../verdict { Judge, rank_for }
 import ../world { World, step_seconds }
 import ./bench
 import ./book
 import ./controls
-import ./orders { Order }
+import ./input { place_of }
+import ./orders { obey }
 import ./trouble { SaveAlert }
 
 const fast_forward = 3
@@ -36,14 +34,6 @@ pub var silver: Silver = []
 var screen: HTMLCanvasElement? = none
 var loupe_screens: [HTMLCanvasElement?; 2] = [none, none]
 var has_gpu: Bool? = none
-
-// Only one finger works the tank at a time. The keyboard counts as one, by an id that no pointer
-// has.
-var pressed_pointer: Int? = none
-const keyboard = -2
-
-// Where the tool last was, which is where the arrow keys move it from.
-var aim = designs.middle
 
 // A browser may take its GPU away, as after a long sleep, and then have none for a while.
 task find_gpu {
@@ -65,7 +55,7 @@ task play {
   var last_frame = await Window.next_frame(), last_reading = 0.0, unspent = step_seconds / 4
   loop {
     now = await Window.next_frame()
-    for order in orders.take_all() { obey(order, edit world, edit hand) }
+    for order in orders.take_all() { obey(order, edit world, edit hand, controls.tool) }
     (@has_work, @can_undo) = (world.is_altered, world.can_undo())
 
     // This can't wait for a reading, or new silver would be shown with the old one's best.
@@ -119,46 +109,6 @@ fn announce(world: World, evenness: Int) {
   )
 }
 
-fn obey(order: Order, edit world: World, edit hand: Hand) {
-  // No gesture goes on into a rig that it didn't begin on. The world refuses an undo during one.
-  claim match order {
-    :press(_) | :move(_) | :undo => true
-    :release | :hang(_) | :set_up(_) =>
-      hand.grip is :nothing and world.history.before_gesture is none
-    else => identical(world.rig, (old world).rig)
-  }
-
-  match order {
-    :press(at) => hand.press(edit world, controls.tool, at)
-    :move(at) => hand.move(edit world, at)
-    :release => hand.release(edit world)
-    :leave => hand.leave()
-    :undo => if not world.undo() { return }
-    :hang(design) => {
-      hand.let_go()
-      world.hang(design)
-    }
-    :set_up(setup) => {
-      // A finger that's still down mustn't go on to change it.
-      hand.leave()
-      world.set_up(setup)
-    }
-    :strip => world.strip()
-    :turn(knobs) => world.turn(knobs)
-    :set_supply(is_on) => world.set_supply(is_on)
-    :write_down => if book.write(world, none) {
-      toasts.show("Written down in the notebook.", duration: 2s)
-    }
-  }
-
-  match order {
-    :release | :undo => bench.keep_if_changed(world)
-    :hang(_) | :set_up(_) => bench.keep(world)
-    :turn(knobs) => bench.keep_knobs(knobs)
-    :press(_) | :move(_) | :leave | :strip | :set_supply(_) | :write_down => {}
-  }
-}
-
 fn draw(scene: Scene, loupes: [Loupe]) {
   for k, loupe in loupes {
     glass = @loupe_screens[k] else continue
@@ -171,45 +121,6 @@ fn draw(scene: Scene, loupes: [Loupe]) {
   scene.draw(canvas, lens.whole_scene(F32(canvas.width) / F32(canvas.height)))
 }
 
-fn place_of(event: PointerEvent) -> Vec2 {
-  size = vec2(F32(max(event.width, 1)), F32(max(event.height, 1)))
-  camera = lens.whole_scene(size.x / size.y)
-  camera.top_left + vec2(F32(event.x), F32(event.y)) / size * camera.size
-}
-
-fn press(pointer: Int, at: Vec2) {
-  if @pressed_pointer is not none { return }
-  @pressed_pointer = pointer
-  orders.send(:press(at))
-}
-
-fn move(pointer: Int, to: Vec2) {
-  if (@pressed_pointer else pointer) != pointer { return }
-  @aim = to
-  orders.send(:move(to))
-}
-
-fn release(pointer: Int) {
-  if @pressed_pointer != pointer { return }
-  @pressed_pointer = none
-  orders.send(:release)
-}
-
-fn steer(event: KeyEvent) {
-  if event.ctrl or event.alt or event.meta { return }
-  heading = match event.key {
-    "ArrowLeft" => vec2(-1, 0)
-    "ArrowRight" => vec2(1, 0)
-    "ArrowUp" => vec2(0, -1)
-    "ArrowDown" => vec2(0, 1)
-    else => return
-  }
-
-  event.prevent_default()
-  cells: F32 = if event.shift { 5 } else { 1 }
-  move(keyboard, (@aim + heading * cells).max(Vec2.zero()).min(tank_size))
-}
-
 pub view Stage() {
   <div class="stage">
     <canvas
@@ -219,15 +130,15 @@ pub view Stage() {
       tabindex="0"
       aria-label="A pendant hangs in a blue bath with four copper bars. The arrow keys move the tool, and Space presses it."
       on.mount={@screen = element}
-      on.pointerdown={if event.button == 0 { press(event.id, place_of(event)) }}
-      on.pointermove={move(event.id, place_of(event))}
-      on.pointerup={release(event.id)}
-      on.pointercancel={release(event.id)}
-      on.pointerleave={if @pressed_pointer is none { orders.send(:leave) }}
-      on.keydown={steer(event)}
-      on.keydown.space.prevent={press(keyboard, @aim)}
-      on.keyup={if event.key == " " { release(keyboard) }}
-      on.blur={release(keyboard)}
+      on.pointerdown={if event.button == 0 { input.press(event.id, place_of(event)) }}
+      on.pointermove={input.move(event.id, place_of(event))}
+      on.pointerup={input.release(event.id)}
+      on.pointercancel={input.release(event.id)}
+      on.pointerleave={input.leave()}
+      on.keydown={input.steer(event)}
+      on.keydown.space.prevent={input.press_space()}
+      on.keyup={if event.key == " " { input.release_space() }}
+      on.blur={input.release_space()}
     ></canvas>
     if @has_gpu == false {
       <p class="alert">"This page needs WebGPU to show the tank."</p>
