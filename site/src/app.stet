@@ -6,6 +6,7 @@ import widgets/tooltips
 import ./page/book
 import ./page/controls
 import ./page/drawer { Notebook }
+import ./page/frames
 import ./page/goal { Goal }
 import ./page/help { Help }
 import ./page/panel
@@ -25,21 +26,21 @@ view Page() {
   >
     <header>
       <h1>"The Copper Plating Bath"</h1>
-      <controls.Designs has_work={stage.has_work}/>
+      <controls.Designs has_work={frames.has_work}/>
       <Help/>
     </header>
     <Stage/>
-    <footer><controls.Tools can_undo={stage.can_undo}/></footer>
+    <footer><controls.Tools can_undo={frames.can_undo}/></footer>
     <aside>
-      if stage.latest is some(readings) {
+      if frames.latest is some(readings) {
         <panel.Loupes survey={readings.survey}/>
-        <Goal nanometers={readings.progress} silver={stage.silver}/>
+        <Goal nanometers={readings.progress} silver={frames.silver}/>
         <panel.Profile samples={readings.samples} evenness={readings.survey?.evenness()}/>
         <panel.AdviceLine advice={readings.advice} limits={controls.limits}/>
       }
-      <controls.Supply seconds={stage.latest?.seconds else 0}/>
+      <controls.Supply seconds={frames.latest?.seconds else 0}/>
       <Notebook/>
-      if stage.latest is some(readings) { <panel.Ledger tally={readings.tally}/> }
+      if frames.latest is some(readings) { <panel.Ledger tally={readings.tally}/> }
     </aside>
     <dialog.ConfirmDialog/>
     <tooltips.Tooltips/>

@@ -8,9 +8,9 @@ import ../setup { Setup }
 import ../verdict { rank_for }
 import ./book
 import ./controls
+import ./frames
 import ./orders
 import ./sketch { Sketch }
-import ./stage
 import ./trouble { SaveAlert }
 
 var is_open = false
@@ -19,7 +19,7 @@ var is_narrowed = false
 action set_up(setup: Setup) {
   skip if running
 
-  if stage.has_work {
+  if frames.has_work {
     is_sure = await dialog.confirm(
       "Set up this rig?",
       detail: "It will take the place of your drawing, shields, wires and bars.",
@@ -49,7 +49,7 @@ action remove(id: Text, title: Text) {
 
 pub view Notebook() {
   <div class="notebook-buttons">
-    <button disabled={stage.silver.is_empty()} on.click={orders.send(:write_down)}>
+    <button disabled={frames.silver.is_empty()} on.click={orders.send(:write_down)}>
       <Icon name={icons.pen_line}/>
       "Write it down"
     </button>
@@ -60,7 +60,7 @@ pub view Notebook() {
 
 view Drawer() {
   live ids =
-    notebook.newest_first(book.entries, only: if @is_narrowed { some(stage.silver) } else { none })
+    notebook.newest_first(book.entries, only: if @is_narrowed { some(frames.silver) } else { none })
 
   <dialog.Sheet side={:right} class="notebook" aria-label="Notebook" on.close={@is_open = false}>
     <header>

@@ -1,8 +1,10 @@
-// The goal, and the best that the visitor has done with the silver that's in the tank.
+// The goal, the verdict on reaching it, and the best that's been done with the silver in the tank.
+import widgets/toasts
 import ../notebook/entry { Silver }
 import ../notebook/notebook
 import ../readings { goal_nanometers, goal_percent }
 import ../verdict { rank_for }
+import ../world { World }
 import ./book
 
 pub view Goal(nanometers: Int, silver: Silver) {
@@ -26,4 +28,14 @@ pub view Goal(nanometers: Int, silver: Silver) {
       }
     </p>
   </section>
+}
+
+// Writes a verdict in the notebook, and tells the visitor.
+pub fn announce(world: World, evenness: Int) {
+  book.write(world, evenness)
+  toasts.show(
+    "Covered all over, and {evenness}% even: {rank_for(evenness)}.",
+    kind: :success,
+    duration: 12s,
+  )
 }
