@@ -21,6 +21,12 @@ test "the advice names what's wrong" {
   expect advice_for(:star) is :lopsided
 }
 
+test "with bars all round and a fierce voltage, the advice says that the tips are going on rough" {
+  var world = careful_rig(:star)
+  set_voltage(edit world, 20)
+  expect advice_after_a_moment(edit world) is :rough
+}
+
 test "a pendant that's boxed in with no bar has nothing exposed, and gets no copper" {
   var world = World(:star), rig = copy world.rig
   corners = [vec2(42, 8), vec2(105, 8), vec2(105, 66), vec2(42, 66)]
