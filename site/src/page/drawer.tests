@@ -144,6 +144,7 @@ test "the star's tries are written, marked, set up again and removed" {
   expect tab.count(css("dialog")) == 0 and saved_in(tab).setup.rig.plastic.is_empty()
   expect tab.texts(css("#clock")) == ["0:00"] and tab.has_text(css(".ledger"), "Coat 0")
   expect not tab.is_checked("Supply") and tab.is_checked("Fast forward")
+  expect tab.attribute("Shield", "aria-pressed") == "true"
   tab.click("Supply")
   expect verdict_of(tab) == 38 and shown_best(tab) == 41
   expect listed(tab, "h3") == ["Star", "Star Best", "Star"]

@@ -136,7 +136,7 @@ test "a bead with a bare patch under plastic makes no progress, and isn't judged
   expect becomes_true(20s, () => number_in(tab, ".thinnest b") > 10.5)
 
   expect tab.texts(css(".target b")) == ["0%"] and tab.attribute(css("progress"), "value") == "0"
-  expect not tab.has_text(css("body"), "Covered all over")
+  expect number_in(tab, "#evenness") > 0 and not tab.has_text(css("body"), "Covered all over")
   expect tab.has_text(css(".advice"), "Plastic is hiding outline that's short of the goal.")
   expect tab.texts(css("#best")) == ["The more even it is by then, the better."]
 }
@@ -174,6 +174,17 @@ test "once a bead is drawn, the advice stops saying that nothing is exposed" {
   wait(600ms)
   expect number_in(tab, ".thinnest b") > 1
     and not tab.has_text(css(".advice"), "Nothing is exposed")
+}
+
+test "new advice has to hold for 0.6 seconds before it's shown" {
+  set_time_limit(2m)
+  tab = open_without_gpu()
+  wait(1s)
+  tab.click("Supply")
+  wait(590ms)
+  expect tab.has_text(css(".advice"), "getting almost nothing")
+  wait_for_panel()
+  expect tab.has_text(css(".advice"), "The supply is off")
 }
 
 // Expects the advice to have some words, and to drop them at the first reading after a remedy.
